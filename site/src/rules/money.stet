@@ -1,0 +1,56 @@
+// Reading and writing money. Every amount in the program is a whole number of cents.
+
+// The limits on prices, payoffs and lots keep every total well inside an Int.
+pub const max_price = 100_000_00
+
+// The price of one share, or of an option on one share.
+pub type Price = Int where 0 <= it <= max_price
+
+// Divides and rounds to the nearest whole number. A half goes away from zero, so that a line and
+// its mirror image are rounded alike.
+pub fn divide_rounded(amount: Int, divisor: Int) -> Int {
+  require divisor > 0
+  claim -divisor <= 2 * (result * divisor - amount) <= divisor
+
+  size = (2 * amount.abs() + divisor) / (2 * divisor)
+  if amount < 0 { -size } else { size }
+}
+
+// Writes an amount with its cents, as in "−$1,250.00".
+pub fn exact(cents: Int) -> Text {
+  sign = if cents < 0 { "−" } else { "" }
+  "{sign}${(cents.abs() / 100).with_commas()}.{(cents.abs() % 100).zero_pad(2)}"
+}
+
+// Writes an amount, and leaves out the cents if there are none.
+pub fn dollars(cents: Int) -> Text {
+  text = exact(cents)
+  text.strip_suffix(".00") else text
+}
+
+// Writes a gain or a loss, with its sign.
+pub fn signed(cents: Int) -> Text {
+  if cents > 0 { "+{dollars(cents)}" } else { dollars(cents) }
+}
+
+// Reads a price as people write it, such as "4.5", "$1,250.00" or "4,50". A fraction of a cent is
+// refused, since rounding it would misstate the cost.
+pub fn read_price(text: Str) -> Price? {
+  number = text.strip_prefix("$") else text
+  (whole, fraction) = split_at_decimal_mark(number)
+  if fraction.size > 2 or whole.size + fraction.size == 0 { return none }
+  if whole.has(',') and not is_in_thousands(whole) { return none }
+  digits = whole.replace(",", "") + fraction + "0".repeat(2 - fraction.size)
+  Price.of(try digits.parse_digits(10))
+}
+
+fn split_at_decimal_mark(number: Str) -> (Str, Str) {
+  has_decimal_comma = not number.has('.') and not is_in_thousands(number)
+  (whole, fraction) = if has_decimal_comma { number.cut(',') } else { number.cut('.') }
+  (whole, fraction else "")
+}
+
+fn is_in_thousands(digits: Str) -> Bool {
+  groups = digits.split(',').list()
+  1 <= groups[0].size <= 3 and not digits.starts_with("0") and groups[1..].all(it => it.size == 3)
+}

@@ -1,0 +1,65 @@
+// The options that are on offer.
+import json { Json }
+import ./money { Price }
+
+pub type Kind = call | put
+pub Kind is Json
+
+// The bid is what a seller gets for each share, and the ask is what a buyer pays.
+pub data Quote { kind: Kind, strike: Price, bid: Price, ask: Price } where strike > 0 and bid <= ask
+pub Quote is Json
+
+// The quotes for one share and one expiry date. No option is quoted twice.
+pub type Chain { pub readonly quotes: List<Quote> }
+  where not quotes.is_empty() and not has_repeats(quotes)
+
+pub Chain is Json
+
+fn has_repeats(quotes: [Quote]) -> Bool {
+  Set.of(quotes.map(quote => (quote.kind, quote.strike))).size < quotes.size
+}
+
+pub fn Chain.from(take quotes: List<Quote>) -> Chain? {
+  if quotes.is_empty() or has_repeats(quotes) { return none }
+  Chain { quotes }
+}
+
+pub fn Chain.find(self, kind: Kind, strike: Int) -> Quote? {
+  claim if result is some(quote) {
+    @quotes.has(quote) and quote.kind == kind and quote.strike == strike
+  }
+
+  claim (result is none)
+    == (every quote in @quotes { quote.kind != kind or quote.strike != strike })
+
+  @quotes.first_where(quote => quote.kind == kind and quote.strike == strike)
+}
+
+// Returns each strike that has a call or a put, from the lowest to the highest.
+pub fn Chain.strikes(self) -> List<Int> {
+  var strikes = List<Int>()
+  for quote in @quotes.sorted_by(it => it.strike) {
+    if strikes.last() != Int(quote.strike) { strikes.push(quote.strike) }
+  }
+
+  strikes
+}
+
+// Returns the listed strike that's closest to a price, or the lower of two that tie.
+pub fn Chain.nearest_strike(self, price: Int) -> Int {
+  nearest = @quotes.min_by(quote => ((quote.strike - price).abs(), quote.strike))
+  nearest?.strike else panic("a chain has a quote")
+}
+
+// Returns the strike that's closest to today's share price. The quotes don't give that price, but
+// it's where a call and a put cost the same. If no strike has both, the middle one stands in.
+pub fn Chain.at_the_money(self) -> Int {
+  differences = @quotes.filter(quote => quote.kind == :call).filter_map(call => {
+    put = try @find(:put, call.strike)
+    some(((call.bid + call.ask - put.bid - put.ask).abs(), call.strike))
+  })
+
+  if differences.min() is some((_, strike)) { return strike }
+  strikes = @strikes()
+  strikes[strikes.size / 2]
+}
