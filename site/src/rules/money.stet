@@ -33,6 +33,9 @@ pub fn signed(cents: Int) -> Text {
   if cents > 0 { "+{dollars(cents)}" } else { dollars(cents) }
 }
 
+// Writes a price as a bare number, as in "1250.00".
+pub fn plain(price: Int) -> Text { "{price / 100}.{(price % 100).zero_pad(2)}" }
+
 // Reads a price as people write it, such as "4.5", "$1,250.00" or "4,50". A fraction of a cent is
 // refused, since rounding it would misstate the cost.
 pub fn read_price(text: Str) -> Price? {

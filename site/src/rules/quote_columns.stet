@@ -1,0 +1,82 @@
+// Works out which column of a pasted table holds what.
+import ./quotes { Kind }
+
+// Where the bid and the ask of one option are. With no `kind`, each row says which it is.
+pub data PriceColumns { kind: Kind?, bid: Size, ask: Size }
+pub data Columns { count: Size, strike: Size, kind: Size?, prices: List<PriceColumns> }
+
+type Heading = strike | kind | bid(Kind?) | ask(Kind?) | other
+
+pub fn read_kind(cell: Str) -> Kind? {
+  match cell.lower_ascii() {
+    "c" | "call" | "calls" => some(:call)
+    "p" | "put" | "puts" => some(:put)
+    else => none
+  }
+}
+
+// Returns none unless the headings name one strike, and a bid and an ask to go with it.
+pub fn from_headings(cells: [Text]) -> Columns? { arrange(cells.map(cell => read_heading(cell))) }
+
+// Guesses the columns of a table that has no headings, from its first row.
+pub fn from_first_row(cells: [Text]) -> Columns? {
+  match (cells.size, cells.find_where(cell => read_kind(cell) is not none)) {
+    (5, none) => arrange([:strike, :bid(:call), :ask(:call), :bid(:put), :ask(:put)])
+    (4, some(0)) => arrange([:kind, :strike, :bid(none), :ask(none)])
+    (4, some(1)) => arrange([:strike, :kind, :bid(none), :ask(none)])
+    else => none
+  }
+}
+
+fn read_heading(cell: Str) -> Heading {
+  var name = cell.lower_ascii()
+  kind = Kind.all.first_where(it => name.contains(it.name))
+  is_both = Kind.all.all(it => name.contains(it.name))
+  for noise in [" ", "_", "-", "price", "option", "calls", "call", "puts", "put"] {
+    name = name.replace(noise, "")
+  }
+
+  match name {
+    "strike" | "k" => :strike
+    "type" | "kind" | "right" | "c/p" => :kind
+    "bid" => :bid(kind)
+    "ask" | "offer" => :ask(kind)
+    else => if is_both { :kind } else { :other }
+  }
+}
+
+fn arrange(given: [Heading]) -> Columns? {
+  strike = try given.find(:strike)
+  headings = if given.count(it => it == :bid(none)) == 2 {
+    with_sides(given, strike)
+  } else {
+    given
+  }
+
+  if headings.any(it => it != :other and headings.count(same => same == it) > 1) { return none }
+
+  kind = headings.find(:kind)
+  price_kinds: List<Kind?> = if kind is none { [:call, :put] } else { [none] }
+  var prices = List<PriceColumns>()
+  for price_kind in price_kinds {
+    (bid, ask) = (headings.find(:bid(price_kind)), headings.find(:ask(price_kind)))
+    if bid is none and ask is none { continue }
+    prices.push(PriceColumns { kind: price_kind, bid: try bid, ask: try ask })
+  }
+
+  if prices.is_empty() { return none }
+  Columns { count: headings.size, strike, kind, prices }
+}
+
+// An exchange prints its calls to the left of the strike and its puts to the right, under the same
+// headings.
+fn with_sides(headings: [Heading], strike: Size) -> List<Heading> {
+  List.filled_by(headings.size, at => {
+    kind = if at < strike { Kind.call } else { Kind.put }
+    match headings[at] {
+      :bid(none) => Heading.bid(kind)
+      :ask(none) => Heading.ask(kind)
+      else => headings[at]
+    }
+  })
+}

@@ -1,0 +1,162 @@
+// Reads a table of quotes that was pasted from a spreadsheet or typed by hand.
+import csv
+import ./money { Price }
+import ./quote_columns { Columns, PriceColumns }
+import ./quotes { Quote }
+
+// Lines are numbered from 1.
+pub data Problem { line: Int, message: Text }
+
+// A row that has a problem gives no quotes.
+pub data Reading { quotes: List<Quote> = [], problems: List<Problem> = [] }
+
+type Row { line: Int, cells: List<Text> }
+
+const columns_hint = "Give the columns as strike, call bid, call ask, put bid, put ask, "
+  + "or as type, strike, bid, ask."
+
+pub fn read(text: Str) -> Reading {
+  rows = split_rows(text) catch problem { return Reading { problems: [problem] } }
+  first = rows.first() else return Reading {}
+
+  // A title may stand above the headings, but a row of quotes is never passed over as one.
+  for at, row in rows {
+    if quote_columns.from_headings(row.cells) is some(columns) {
+      return read_rows(rows[at + 1..], columns)
+    }
+
+    if row.cells.count(cell => money.read_price(cell) is not none) >= 3 {
+      if at > 0 { break }
+      return read_rows(rows, quote_columns.from_first_row(row.cells) else break)
+    }
+  }
+
+  Reading { problems: [first.problem(columns_hint)] }
+}
+
+fn split_rows(text: Str) -> List<Row> {
+  separator = separator_of(text)
+  var rows = List<Row>()
+  for at, line in text.lines() {
+    // This passes over blank rows, and the rule that's drawn under headings.
+    if line.bytes.all(byte => " \t,;|-:=".has(byte)) { continue }
+    cells = split_cells(line, separator) catch _ {
+      fail Problem { line: at + 1, message: "A quotation mark is out of place." }
+    }
+
+    rows.push(Row { line: at + 1, cells })
+  }
+
+  rows
+}
+
+// Returns none for a table whose cells have only spaces between them.
+fn separator_of(text: Str) -> csv.Separator? {
+  if text.has('\t') { return '\t' }
+  if text.has(';') { return ';' }
+  if text.has('|') { return '|' }
+  is_spaced = text.lines().any(line => {
+    line.words()
+        .list()
+        .count(word => not word.ends_with(",") and money.read_price(word) is not none)
+      >= 3
+  })
+
+  if is_spaced { none } else { ',' }
+}
+
+fn split_cells(line: Str, separator: csv.Separator?) -> List<Text> {
+  between = separator else return split_at_spaces(line)
+  csv.rows(line, between).flat_map(cells => cells.map(cell => "{cell.trim()}"))
+}
+
+// A heading such as "Call bid" stays in one piece.
+fn split_at_spaces(line: Str) -> List<Text> {
+  var cells = List<Text>()
+  for word in line.words() {
+    follows_kind = cells.last() is some(last) and quote_columns.read_kind(last) is not none
+    if follows_kind and word.lower_ascii() is "bid" | "ask" {
+      cells[cells.size - 1] += word
+    } else {
+      cells.push(word)
+    }
+  }
+
+  cells
+}
+
+fn read_rows(rows: [Row], columns: Columns) -> Reading {
+  var reading = Reading {}
+  for row in rows {
+    found = row.quotes(columns, reading.quotes) catch problem {
+      reading.problems.push(problem)
+      continue
+    }
+
+    reading.quotes += found
+  }
+
+  reading
+}
+
+fn Row.quotes(self, columns: Columns, earlier: [Quote]) -> List<Quote> {
+  if @cells.size != columns.count {
+    fail @problem("There should be {columns.count} cells, not {@cells.size}.")
+  }
+
+  found = columns.prices.filter_map(prices => @quote(columns, prices))
+  for quote in found {
+    if earlier.any(it => it.kind == quote.kind and it.strike == quote.strike) {
+      fail @problem("The {money.dollars(quote.strike)} {quote.kind.name} is already quoted.")
+    }
+  }
+
+  found
+}
+
+// Returns none if both prices are left out, which means that the option isn't listed.
+fn Row.quote(self, columns: Columns, prices: PriceColumns) -> Quote? {
+  if is_left_out(@cells[prices.bid]) and is_left_out(@cells[prices.ask]) { return none }
+  kind_cell = if columns.kind is some(at) { @cells[at] } else { "" }
+  kind = prices.kind
+    else quote_columns.read_kind(kind_cell)
+    else fail @problem("“{kind_cell}” should be call or put.")
+
+  strike = @price(columns.strike, "strike")
+  bid = @price(prices.bid, "{kind.name}’s bid")
+  ask = @price(prices.ask, "{kind.name}’s ask")
+  if strike == 0 { fail @problem("The strike has to be above zero.") }
+  if bid > ask { fail @problem("The {kind.name}’s bid is above its ask.") }
+  Quote { kind, strike, bid, ask }
+}
+
+fn Row.price(self, column: Size, name: Str) -> Price {
+  cell = @cells[column]
+  if is_left_out(cell) { fail @problem("The {name} is missing.") }
+  money.read_price(cell) else {
+    limit = money.dollars(money.max_price)
+    fail @problem("The {name}, “{cell}”, should be from $0 to {limit} in whole cents.")
+  }
+}
+
+fn Row.problem(self, message: Str) -> Problem { Problem { line: @line, message } }
+
+fn is_left_out(cell: Str) -> Bool { cell.lower_ascii() is "" | "-" | "--" | "–" | "—" | "n/a" }
+
+// Writes quotes as a table that `read` takes back.
+pub fn write(chain: quotes.Chain) -> Text {
+  var text = aligned(["strike", "call_bid", "call_ask", "put_bid", "put_ask"])
+  for strike in chain.strikes() {
+    prices = quotes.Kind.all.flat_map(kind => price_cells(chain.find(kind, strike)))
+    text += aligned([money.plain(strike)] + prices)
+  }
+
+  text
+}
+
+fn price_cells(listed: Quote?) -> List<Text> {
+  quote = listed else return ["-", "-"]
+  [money.plain(quote.bid), money.plain(quote.ask)]
+}
+
+fn aligned(cells: [Text]) -> Text { cells.map(cell => cell.pad_start(9)).join(" ") + "\n" }

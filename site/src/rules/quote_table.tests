@@ -1,0 +1,64 @@
+const call_95 = Quote { kind: :call, strike: 95_00, bid: 7_10, ask: 7_30 }
+const put_95 = Quote { kind: :put, strike: 95_00, bid: 2_00, ask: 2_25 }
+
+fn problems(text: Str) -> List<Text> { read(text).problems.map(it => "{it.line}: {it.message}") }
+
+test "the same quotes are read from every layout" {
+  text = each(
+    "95 7.10 7.30 2 2.25",
+    "95, 7.10, 7.30, 2, 2.25",
+    "95;7,10;7,30;2;2,25",
+    "Strike  Call bid  Call ask  Put bid  Put ask\n95 7.10 7.30 2 2.25",
+    "Strike\tCall Bid\tCall Ask\tPut Bid\tPut Ask\r\n$95\t$7.10\t$7.30\t$2.00\t$2.25\r\n\t\t\t\t",
+    "put_ask,put_bid,Strike price,volume,call_ask,call_bid\n2.25,2,95,\"1,200\",7.30,7.10",
+    "Calls,,,Puts,\nBid,Ask,Strike,Bid,Ask\n7.10,7.30,95,2,2.25",
+    "| Type | Strike | Bid | Ask |\n|---|---|---|---|\n| C | 95 | 7.1 | 7.3 |\n| P | 95 | 2 | 2.25 |",
+    "Call/Put,Strike,Bid size,Bid,Offer\nCALL,95,40,7.1,7.3\nPUT,95,10,2,2.25",
+    "call 95 7.10 7.30\n\nput 95 2 2.25",
+    "95,c,7.10,7.30\n95,p,2,2.25",
+  )
+  expect read(text) == Reading { quotes: [call_95, put_95] }
+}
+
+test "an option with neither price isn't listed" {
+  expect read(each("95,7.10,7.30,,", "95 7.10 7.30 - -")) == Reading { quotes: [call_95] }
+}
+
+test "a comma in thousands doesn't split a spaced table" {
+  expect read("call 4,500 1,010.50 1,012").quotes
+    == [Quote { kind: :call, strike: 4_500_00, bid: 1_010_50, ask: 1_012_00 }]
+}
+
+test "each bad row is reported by its line" {
+  text = "95,7.10,7.30,2,2.25\n\n100,5,4,1,2\n105,1,2,x,3\n110,1,2\n95,1,2,,\n0,1,2,1,2\n115,,2,1,2"
+  expect read(text).quotes == [call_95, put_95]
+  expect problems(text) == [
+    "3: The call’s bid is above its ask.",
+    "4: The put’s bid, “x”, should be from $0 to $100,000 in whole cents.",
+    "5: There should be 5 cells, not 3.",
+    "6: The $95 call is already quoted.",
+    "7: The strike has to be above zero.",
+    "8: The call’s bid is missing.",
+  ]
+  expect problems("call 95 1 2\nswap 95 1 2") == ["2: “swap” should be call or put."]
+  expect problems("95,\"7.10,7.30,2,2.25") == ["1: A quotation mark is out of place."]
+}
+
+test "columns are never guessed when the headings leave doubt" {
+  text = each(
+    "hello",
+    "strike,bid,ask\n95,1,2",
+    "strike,bid,ask,bid,ask\n95,1,2,3,4",
+    "strike,call bid,call ask,put bid,put last\n95,1,2,3,4",
+    "k,pb,pa,cb,ca\n95,1,2,3,4",
+  )
+  expect problems(text) == ["1: {columns_hint}"]
+}
+
+test "no text makes the reader panic" (text: Text) { _ = read(text) }
+
+test "a written table reads back" (chain: quotes.Chain) {
+  reading = read(write(chain))
+  expect reading.problems.is_empty()
+  expect reading.quotes == chain.quotes.sorted_by(quote => (quote.strike, Int(quote.kind)))
+}
