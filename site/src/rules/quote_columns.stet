@@ -50,7 +50,7 @@ fn arrange(given: [Heading]) -> Columns? {
   headings = if given.count(it => it == :bid(none)) == 2 {
     with_sides(given, strike)
   } else {
-    given
+    copy given
   }
 
   if headings.any(it => it != :other and headings.count(same => same == it) > 1) { return none }

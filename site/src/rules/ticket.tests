@@ -1,0 +1,28 @@
+import ./helpers { position, ticket_of }
+
+fn ratio_spread() -> Ticket {
+  ticket_of([position(1, :call, 95_00, 7_10, 7_30), position(-3, :call, 105_00, 2_00, 2_25)])
+}
+
+test "purchases cost the ask, and sales bring in the bid" {
+  expect ratio_spread().positions.map(it => it.cost(100)) == [730_00, -600_00]
+  expect ratio_spread().cost() == 130_00
+  expect ratio_spread().cost_to_unwind() == 95_00
+}
+
+test "the payoff comes from the positions" {
+  payoffs = [90_00, 100_00, 105_00, 115_00].map(price => ratio_spread().payoff_at(price))
+  expect payoffs == [0, 500_00, 1_000_00, -1_000_00]
+  expect ticket_of([position(2, :put, 95_00, 1, 1)]).payoff_at(90_00) == 1_000_00
+}
+
+test "cash adds to the cost and the payoff alike" {
+  with_cash = Ticket { ..ratio_spread(), cash: 50_00 }
+  expect (with_cash.cost(), with_cash.payoff_at(0), with_cash.profit_at(0))
+    == (180_00, 50_00, -130_00)
+}
+
+test "sales are uncovered where they outnumber purchases of the same kind" {
+  expect (ratio_spread().uncovered(:call), ratio_spread().uncovered(:put)) == (2, 0)
+  expect ratio_spread().lots_traded() == 4
+}
