@@ -7,3 +7,14 @@ pub fn position(lots: Int, kind: Kind, strike: Price, bid: Price, ask: Price) ->
 }
 
 pub fn ticket_of(positions: [Position]) -> Ticket { Ticket { positions, lot_size: 100 } }
+
+// The numbers are tiny so that a test can try every cent, and so that ties are common.
+pub data SmallPosition { lots: SmallLots, kind: Kind, strike: SmallStrike, bid: SmallPrice }
+pub type SmallLots = Int where -3 <= it <= 3
+pub type SmallStrike = Int where 1 <= it <= 12
+pub type SmallPrice = Int where 0 <= it <= 3
+
+pub fn small_ticket(drawn: [SmallPosition]) -> Ticket {
+  held = drawn[..min(drawn.size, 6)].filter(it => it.lots != 0)
+  ticket_of(held.map(it => position(it.lots, it.kind, it.strike, it.bid, it.bid + it.strike % 2)))
+}

@@ -14,6 +14,20 @@ pub spec fn height(piece: Piece, price: Int) -> Int {
   piece.profit + piece.slope * (price - piece.from)
 }
 
+pub fn Piece.at(self, price: Int) -> Int {
+  claim result == height(self, price)
+
+  @profit + @slope * (price - @from)
+}
+
+pub fn Piece.low_end(self) -> Int {
+  if @slope < 0 { @to else @from } else { @from }
+}
+
+pub fn Piece.high_end(self) -> Int {
+  if @slope > 0 { @to else @from } else { @from }
+}
+
 pub fn of(ticket: Ticket) -> List<Piece> {
   claim every price: Int {
     if price >= 0 {
