@@ -31,7 +31,7 @@ pub fn Piece.high_end(self) -> Int {
 pub fn of(ticket: Ticket) -> List<Piece> {
   claim every price: Int {
     if price >= 0 {
-      any piece in result { covers(piece, price) }
+      any piece in result { covers(piece, price) and covers(piece, price + 1) }
     }
   }
 
@@ -41,7 +41,7 @@ pub fn of(ticket: Ticket) -> List<Piece> {
   loop {
     invariant from >= 0
     invariant every price in 0..from {
-      any piece in pieces { covers(piece, price) }
+      any piece in pieces { covers(piece, price) and covers(piece, price + 1) }
     }
 
     invariant every piece in pieces { is_piece_of(piece, ticket) }
