@@ -1,3 +1,4 @@
+import ./drawing { Corner, Drawing, Slope }
 import ./money { Price }
 import ./quotes { Kind, Quote }
 import ./ticket { Position, Ticket }
@@ -17,4 +18,10 @@ pub type SmallPrice = Int where 0 <= it <= 3
 pub fn small_ticket(drawn: [SmallPosition]) -> Ticket {
   held = drawn[..min(drawn.size, 6)].filter(it => it.lots != 0)
   ticket_of(held.map(it => position(it.lots, it.kind, it.strike, it.bid, it.bid + it.strike % 2)))
+}
+
+// The corners are given in whole dollars.
+pub fn line(left_slope: Slope, corners: [(Int, Int)], right_slope: Slope) -> Drawing {
+  in_cents = corners.map(((price, payoff)) => Corner.near(price * 100, payoff * 100))
+  Drawing { corners: in_cents, left_slope, right_slope }
 }

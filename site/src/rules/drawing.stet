@@ -1,0 +1,98 @@
+// The payoff line that the analyst draws.
+import json { Json }
+import ./money { Price, divide_rounded }
+
+pub const max_payoff = 10_000_000_00
+pub const max_slope = 1_000_000
+pub const max_corners = 24
+
+pub type Payoff = Int where -max_payoff <= it <= max_payoff
+
+// The dollars that the payoff gains for each dollar that the price rises.
+pub type Slope = Int
+  where -max_slope <= it <= max_slope, "A slope is a whole number, of at most 1,000,000 either way."
+
+pub data Corner { price: Price, payoff: Payoff }
+pub Corner is Json
+
+pub type Side = left | right
+
+// The line joins its corners, and runs on past the outer ones at the two slopes.
+pub data Drawing { corners: List<Corner>, left_slope: Slope = 0, right_slope: Slope = 0 }
+  where 1 <= corners.size <= max_corners and are_in_order(corners)
+
+pub Drawing is Json
+
+// A slope as an exact fraction.
+pub data Gradient { rise: Int, run: Int }
+
+pub fn are_in_order(corners: [Corner]) -> Bool {
+  for at in 1..corners.size {
+    if corners[at - 1].price >= corners[at].price { return false }
+  }
+
+  true
+}
+
+// Returns the closest corner that's within the limits.
+pub fn Corner.near(price: Int, payoff: Int) -> Corner {
+  Corner { price: price.clamp(0, money.max_price), payoff: payoff.clamp(-max_payoff, max_payoff) }
+}
+
+pub fn Drawing.outer_corner(self, side: Side) -> Corner {
+  @corners[if side == :left { 0 } else { @corners.size - 1 }]
+}
+
+pub fn Drawing.slope(self, side: Side) -> Slope {
+  if side == :left { @left_slope } else { @right_slope }
+}
+
+// Segment 0 is the left end, and each later one begins at a corner.
+pub fn Drawing.gradient(self, segment: Size) -> Gradient {
+  if segment == 0 { return Gradient { rise: @left_slope, run: 1 } }
+  if segment == @corners.size { return Gradient { rise: @right_slope, run: 1 } }
+  (from, to) = (@corners[segment - 1], @corners[segment])
+  Gradient { rise: to.payoff - from.payoff, run: to.price - from.price }
+}
+
+// The payoff to the nearest cent.
+pub fn Drawing.payoff_at(self, price: Int) -> Int {
+  segment = @corners.count(corner => corner.price <= price)
+  start = @corners[max(segment - 1, 0)]
+  gradient = @gradient(segment)
+  start.payoff + divide_rounded(gradient.rise * (price - start.price), gradient.run)
+}
+
+// A corner stops a cent short of its neighbors.
+pub fn Drawing.with_corner_moved(self, at: Size, to: Corner) -> Drawing {
+  lowest = if at == 0 { 0 } else { @corners[at - 1].price + 1 }
+  highest = if @corners.get(at + 1) is some(next) { next.price - 1 } else { money.max_price }
+  var corners = @corners
+  corners[at] = Corner { ..to, price: Int(to.price).clamp(lowest, highest) }
+  Drawing { ..self, corners }
+}
+
+// Puts a corner on the line, and returns its place too. Returns none if there's no room for it.
+pub fn Drawing.with_corner_added(self, price: Int) -> (Drawing, Size)? {
+  if Price.of(price) is none or @corners.size == max_corners { return none }
+  if @corners.any(corner => corner.price == price) { return none }
+  at = @corners.count(corner => corner.price < price)
+  var corners = @corners
+  corners.insert(at, Corner.near(price, @payoff_at(price)))
+  (Drawing { ..self, corners }, at)
+}
+
+// The last corner stays, since it holds the line in place.
+pub fn Drawing.without_corner(self, at: Size) -> Drawing {
+  var corners = @corners
+  if corners.size > 1 { _ = corners.remove(at) }
+  Drawing { ..self, corners }
+}
+
+pub fn Drawing.with_slope(self, side: Side, slope: Int) -> Drawing {
+  allowed = slope.clamp(-max_slope, max_slope)
+  match side {
+    :left => Drawing { ..self, left_slope: allowed }
+    :right => Drawing { ..self, right_slope: allowed }
+  }
+}

@@ -1,0 +1,38 @@
+import ./helpers { line }
+
+fn ramp() -> Drawing { line(-50, [(90, 0), (100, 1000)], 200) }
+
+test "the line joins its corners and runs on past them" {
+  payoffs = [80_00, 90_00, 92_50, 100_00, 101_00].map(price => ramp().payoff_at(price))
+  expect payoffs == [500_00, 0, 250_00, 1_000_00, 1_200_00]
+}
+
+test "a corner can't pass its neighbor" {
+  expect ramp().with_corner_moved(0, Corner.near(120_00, 7)).corners[0] == Corner.near(99_99, 7)
+  expect ramp().with_corner_moved(1, Corner.near(0, 7)).corners[1] == Corner.near(90_01, 7)
+}
+
+test "a new corner lies on the line" {
+  expect ramp().with_corner_added(95_00) == (line(-50, [(90, 0), (95, 500), (100, 1000)], 200), 1)
+  expect ramp().with_corner_added(each(90_00, -1)) is none
+}
+
+test "the last corner can't be removed" {
+  expect ramp().without_corner(0).without_corner(0) == line(-50, [(100, 1000)], 200)
+}
+
+type Edit = add(Price) | move(u8, Corner) | remove(u8) | tilt(Side, Int)
+
+test "no run of edits breaks a drawing" (edits: List<Edit>) {
+  var drawn = ramp()
+  for change in edits {
+    drawn = match change {
+      :add(price) => drawn.with_corner_added(price).map(added => added.0) else drawn
+      :move(at, to) => drawn.with_corner_moved(Int(at) % drawn.corners.size, to)
+      :remove(at) => drawn.without_corner(Int(at) % drawn.corners.size)
+      :tilt(side, slope) => drawn.with_slope(side, slope)
+    }
+  }
+
+  expect drawn.corners.all(corner => drawn.payoff_at(corner.price) == corner.payoff)
+}
