@@ -25,3 +25,21 @@ pub fn line(left_slope: Slope, corners: [(Int, Int)], right_slope: Slope) -> Dra
   in_cents = corners.map(((price, payoff)) => Corner.near(price * 100, payoff * 100))
   Drawing { corners: in_cents, left_slope, right_slope }
 }
+
+// A line in and around the sample's strikes.
+pub data SmallDrawing {
+  first: SmallCorner,
+  others: List<SmallCorner>,
+  left: SmallSlope,
+  right: SmallSlope,
+}
+
+pub data SmallCorner { price: NearbyPrice, payoff: i16 }
+pub type NearbyPrice = Int where 60 <= it <= 140
+pub type SmallSlope = Int where -350 <= it <= 350
+
+pub fn small_drawing(small: SmallDrawing) -> Drawing {
+  corners = [small.first] + small.others[..min(small.others.size, 5)]
+  by_price = Map.of(corners, it => (Int(it.price), Int(it.payoff) / 8))
+  line(small.left, by_price.map((price, payoff) => (price, payoff)).sorted(), small.right)
+}

@@ -1,0 +1,97 @@
+// Turns a drawn line into one that options can build, which bends only at listed strikes and only
+// by whole lots.
+import json { Json }
+import ./drawing { Corner, Drawing }
+import ./money { divide_rounded }
+import ./quotes { Chain }
+import ./ticket { LotSize, call_value }
+
+pub type Method = each_corner | every_strike
+pub Method is Json
+
+// At this strike, the slope changes by this many lots.
+pub data Bend { strike: Int, lots: Int }
+
+// There's a bend for each listed strike, in order, though most are of no lots. `level` is the
+// payoff at a price of zero, and `left_lots` is the slope there.
+pub data Fit { level: Int, left_lots: Int, bends: List<Bend>, lot_size: LotSize }
+
+pub spec fn bent(bends: [Bend], price: Int) -> Int {
+  bends.sum(bend => bend.lots * call_value(bend.strike, price))
+}
+
+pub spec fn fitted_payoff(fit: Fit, price: Int) -> Int {
+  fit.level + fit.lot_size * (fit.left_lots * price + bent(fit.bends, price))
+}
+
+pub fn of(drawn: Drawing, chain: Chain, lot_size: LotSize, method: Method) -> Fit {
+  match method {
+    :each_corner => by_each_corner(drawn, chain, lot_size)
+    :every_strike => by_every_strike(drawn, chain, lot_size)
+  }
+}
+
+// Moves each corner to its nearest strike, and rounds the slopes between them. To round the changes
+// of slope would be simpler, but then the errors add up, and a flat end could come out sloping.
+fn by_each_corner(drawn: Drawing, chain: Chain, lot_size: LotSize) -> Fit {
+  moved =
+    drawn.corners.map(corner => Corner.near(chain.nearest_strike(corner.price), corner.payoff))
+  strikes = chain.strikes()
+  slopes = [divide_rounded(drawn.left_slope, lot_size)] + strikes.map(strike => {
+    from = moved.last_where(it => it.price <= strike)
+      else return divide_rounded(drawn.left_slope, lot_size)
+    to = moved.first_where(it => it.price > strike)
+      else return divide_rounded(drawn.right_slope, lot_size)
+    divide_rounded(to.payoff - from.payoff, (to.price - from.price) * lot_size)
+  })
+
+  pinned = anchor(drawn)
+  from_slopes(strikes, slopes, lot_size).through(chain.nearest_strike(pinned.price), pinned.payoff)
+}
+
+// Walks outward from one strike, and steers back toward the drawing at each of the others.
+fn by_every_strike(drawn: Drawing, chain: Chain, lot_size: LotSize) -> Fit {
+  strikes = chain.strikes()
+  start = chain.nearest_strike(anchor(drawn).price)
+  slopes = [divide_rounded(drawn.left_slope, lot_size)]
+    + steer(drawn, strikes.filter(it => it <= start).reversed(), lot_size).reversed()
+    + steer(drawn, strikes.filter(it => it >= start), lot_size)
+    + [divide_rounded(drawn.right_slope, lot_size)]
+  from_slopes(strikes, slopes, lot_size).through(start, drawn.payoff_at(start))
+}
+
+// Returns the slope in lots from each of the strikes to the next.
+fn steer(drawn: Drawing, strikes: [Int], lot_size: LotSize) -> List<Int> {
+  var slopes = List<Int>(), reached = drawn.payoff_at(strikes[0])
+  for at in 1..strikes.size {
+    one_lot = (strikes[at] - strikes[at - 1]) * lot_size
+    climb = divide_rounded(drawn.payoff_at(strikes[at]) - reached, one_lot.abs())
+    reached += climb * one_lot.abs()
+    slopes.push(if one_lot > 0 { climb } else { -climb })
+  }
+
+  slopes
+}
+
+// The fit is pinned at the corner that's closest to zero. Then a line that starts from zero needs
+// no cash, however it's rounded.
+fn anchor(drawn: Drawing) -> Corner {
+  drawn.corners.min_by(corner => corner.payoff.abs()) else panic("a drawing has a corner")
+}
+
+// `slopes` has the slope below the first strike, and then the slope above each.
+fn from_slopes(strikes: [Int], slopes: [Int], lot_size: LotSize) -> Fit {
+  bends = List.filled_by(strikes.size, at => Bend {
+    strike: strikes[at],
+    lots: slopes[at + 1] - slopes[at],
+  })
+
+  Fit { level: 0, left_lots: slopes[0], bends, lot_size }
+}
+
+fn Fit.through(self, price: Int, payoff: Int) -> Fit {
+  claim fitted_payoff(result, price) == payoff
+
+  climb = @left_lots * price + @bends.sum(bend => bend.lots * max(price - bend.strike, 0))
+  Fit { ..self, level: payoff - @lot_size * climb }
+}
