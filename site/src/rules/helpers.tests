@@ -43,3 +43,7 @@ pub fn small_drawing(small: SmallDrawing) -> Drawing {
   by_price = Map.of(corners, it => (Int(it.price), Int(it.payoff) / 8))
   line(small.left, by_price.map((price, payoff) => (price, payoff)).sorted(), small.right)
 }
+
+pub fn legs(held: Ticket) -> Text {
+  held.positions.map(it => "{it.lots} {it.quote.kind.name} {it.quote.strike / 100}").join(", ")
+}

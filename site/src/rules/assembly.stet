@@ -1,0 +1,57 @@
+// Builds a fitted line from calls and puts.
+//
+// A call and a put at the same strike bend a line alike, so any bend can be shared between them.
+// Only the puts slope at the far left, so their lots have to add up to that slope, reversed. What's
+// left over is a constant, and cash makes that up.
+import ./fit { Fit, bent, fitted_payoff }
+import ./quotes { Chain, Kind }
+import ./ticket { Position, Ticket, call_value, put_value, true_payoff, worth }
+
+pub type Obstacle = unlisted(kind: Kind, strike: Int) | unbalanced
+
+// `puts` has the lots of puts to hold at each of the fit's bends, and calls do the rest.
+pub fn assemble(fit: Fit, puts: [Int], chain: Chain) -> Ticket {
+  require puts.size == fit.bends.size
+  claim if succeeds {
+    every position in result.positions { chain.quotes.has(position.quote) }
+  }
+
+  claim if succeeds {
+    every price: Int { true_payoff(result, price) == fitted_payoff(fit, price) }
+  }
+
+  var positions = List<Position>(), put_lots = 0, puts_at_zero = 0
+  for at, bend in fit.bends {
+    invariant every position in positions { chain.quotes.has(position.quote) }
+    invariant every price: Int {
+      worth(positions, price) == bent(fit.bends[..at], price) + puts_at_zero - put_lots * price
+    }
+
+    hold(edit positions, chain, :put, bend.strike, puts[at])
+    hold(edit positions, chain, :call, bend.strike, bend.lots - puts[at])
+    put_lots += puts[at]
+    puts_at_zero += puts[at] * bend.strike
+  }
+
+  if put_lots != -fit.left_lots { fail Obstacle.unbalanced }
+  Ticket { positions, lot_size: fit.lot_size, cash: fit.level - fit.lot_size * puts_at_zero }
+}
+
+fn hold(edit positions: List<Position>, chain: Chain, kind: Kind, strike: Int, lots: Int) {
+  claim every position in positions {
+    (old positions).has(position) or chain.quotes.has(position.quote)
+  }
+
+  claim if succeeds {
+    every price: Int {
+      worth(positions, price)
+        == worth(old positions, price)
+          + lots
+            * (if kind == :call { call_value(strike, price) } else { put_value(strike, price) })
+    }
+  }
+
+  if lots == 0 { return }
+  quote = chain.find(kind, strike) else fail Obstacle.unlisted(kind, strike)
+  positions.push(Position { quote, lots })
+}
