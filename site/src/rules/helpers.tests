@@ -1,6 +1,7 @@
 import ./drawing { Corner, Drawing, Slope }
 import ./money { Price }
-import ./quotes { Kind, Quote }
+import ./quote_table
+import ./quotes { Chain, Kind, Quote }
 import ./ticket { Position, Ticket }
 
 pub fn position(lots: Int, kind: Kind, strike: Price, bid: Price, ask: Price) -> Position {
@@ -46,4 +47,8 @@ pub fn small_drawing(small: SmallDrawing) -> Drawing {
 
 pub fn legs(held: Ticket) -> Text {
   held.positions.map(it => "{it.lots} {it.quote.kind.name} {it.quote.strike / 100}").join(", ")
+}
+
+pub fn chain_of(text: Str) -> Chain {
+  Chain.from(quote_table.read(text).quotes) else panic("the table has quotes")
 }

@@ -1,0 +1,57 @@
+// Finds the cheapest mix of calls and puts, among those that trade the fewest lots.
+//
+// A bend can be shared between its call and its put without trading anything extra, and each lot
+// that moves from one to the other changes the cost by the same amount. So it's enough to move lots
+// where that's cheapest first.
+import ./fit { Bend, Fit }
+import ./quotes { Chain, Kind }
+
+pub fn puts(fit: Fit, chain: Chain) -> List<Int> {
+  ranges = fit.bends.map(bend => free_range(bend, chain))
+  var chosen = ranges.map(range => range.0)
+  var missing = -fit.left_lots - chosen.sum()
+  for at in cheapest_first(fit.bends, chosen, 1, chain) {
+    moved = missing.clamp(0, ranges[at].1 - chosen[at])
+    chosen[at] += moved
+    missing -= moved
+  }
+
+  // Each lot that's still missing takes an extra put and an extra call.
+  direction = if missing < 0 { -1 } else { 1 }
+  if cheapest_first(fit.bends, chosen, direction, chain).first() is some(at) {
+    chosen[at] += missing
+  }
+
+  chosen
+}
+
+// The least and the most puts that a bend can have, with no extra lots and nothing unlisted.
+fn free_range(bend: Bend, chain: Chain) -> (Int, Int) {
+  if chain.find(:put, bend.strike) is none { return (0, 0) }
+  if chain.find(:call, bend.strike) is none { return (bend.lots, bend.lots) }
+  (min(bend.lots, 0), max(bend.lots, 0))
+}
+
+// Orders the bends that have both a call and a put by what it costs to add `step` to their puts.
+fn cheapest_first(bends: [Bend], chosen: [Int], step: Int, chain: Chain) -> List<Int> {
+  var ranked = List<(Int, Int)>()
+  for at, bend in bends {
+    before = cost_of(bend, chosen[at], chain) else continue
+    after = cost_of(bend, chosen[at] + step, chain) else continue
+    ranked.push((after - before, at))
+  }
+
+  ranked.sorted().map(it => it.1)
+}
+
+// The cost for each share. A put that's bought saves its strike in cash.
+fn cost_of(bend: Bend, put_lots: Int, chain: Chain) -> Int? {
+  put_premium = try premium(:put, bend.strike, put_lots, chain)
+  call_premium = try premium(:call, bend.strike, bend.lots - put_lots, chain)
+  put_premium + call_premium - put_lots * bend.strike
+}
+
+fn premium(kind: Kind, strike: Int, lots: Int, chain: Chain) -> Int? {
+  quote = try chain.find(kind, strike)
+  lots * (if lots > 0 { quote.ask } else { quote.bid })
+}

@@ -1,0 +1,67 @@
+import ./drawing { Drawing }
+import ./helpers { SmallDrawing, SmallLots, chain_of, legs, line, small_drawing }
+import ./quotes { Quote }
+import ./sample
+
+fn all_ways(drawn: Drawing, chain: Chain) -> List<Construction> {
+  Recipe.all.map(recipe => construct(recipe, fit.of(drawn, chain, 100, :each_corner), chain))
+}
+
+fn described(ways: [Construction]) -> List<Text> {
+  ways.map(way => way.ticket().map(held => "{legs(held)}: {held.cost() / 100}") else "blocked")
+}
+
+test "a butterfly is built from calls, from puts, and as an iron butterfly" {
+  ways = all_ways(line(0, [(90, 0), (100, 1000), (110, 0)], 0), sample.chain())
+  expect described(ways) == [
+    "1 call 90, -2 call 100, 1 call 110: 305",
+    "1 put 90, -2 put 100, 1 put 110: 305",
+    "1 put 90, -1 put 100, -1 call 100, 1 call 110: 295",
+    "1 put 90, -1 put 100, -1 call 100, 1 call 110: 295",
+  ]
+  expect cheapest(ways) == Recipe.out_of_the_money
+}
+
+test "a straight line is a call against a put" {
+  expect described(all_ways(line(100, [(100, 0)], 100), sample.chain()))[0]
+    == "-1 put 100, 1 call 100: 20"
+}
+
+test "with only calls listed, a left end can't be tilted" {
+  calls = chain_of("call 90 11 12\ncall 100 4 5")
+  expect described(all_ways(line(0, [(90, 0)], 100), calls))
+    == ["1 call 90: 1200", "1 call 90: 1200", "blocked", "1 call 90: 1200"]
+  expect cheapest(all_ways(line(-100, [(90, 0)], 0), calls)) is none
+}
+
+test "every recipe builds every line when each strike has both options" (small: SmallDrawing) {
+  expect all_ways(small_drawing(small), sample.chain()).all(way => way.ticket() is not none)
+}
+
+data Rung { lots: SmallLots, call_bid: u8, put_bid: u8, spread: u8 }
+
+test "no mix beats the one with the fewest lots" (rungs: [Rung; 3], left_lots: SmallLots) {
+  var listed = List<Quote>(), bends = List<Bend>()
+  for at, rung in rungs {
+    strike = 100 + 50 * at
+    listed.push(Quote {
+      kind: :call,
+      strike,
+      bid: rung.call_bid,
+      ask: Int(rung.call_bid) + rung.spread,
+    })
+
+    listed.push(Quote { kind: :put, strike, bid: rung.put_bid, ask: Int(rung.put_bid) + 9 })
+    bends.push(Bend { strike, lots: rung.lots })
+  }
+
+  chain = Chain.from(listed) else panic("the quotes are valid")
+  target = Fit { level: 0, left_lots, bends, lot_size: 1 }
+  found = construct(:fewest_lots, target, chain).ticket() else panic("everything is listed")
+  for first in -7..=7 {
+    for second in -7..=7 {
+      other = assembly.assemble(target, [first, second, -left_lots - first - second], chain)
+      expect (found.lots_traded(), found.cost()) <= (other.lots_traded(), other.cost())
+    }
+  }
+}
