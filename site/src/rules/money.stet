@@ -33,6 +33,17 @@ pub fn signed(cents: Int) -> Text {
   if cents > 0 { "+{dollars(cents)}" } else { dollars(cents) }
 }
 
+// Writes a round amount in few letters for an axis, as in "$250k".
+pub fn brief(cents: Int) -> Text {
+  for (unit, letter) in [(1_000_000_000, "B"), (1_000_000, "M"), (1_000, "k")] {
+    if cents.abs() >= unit * 10_00 and cents % unit == 0 {
+      return "{dollars(cents / unit)}{letter}"
+    }
+  }
+
+  dollars(cents)
+}
+
 // Writes a price as a bare number, as in "1250.00".
 pub fn plain(price: Int) -> Text { "{price / 100}.{(price % 100).zero_pad(2)}" }
 

@@ -1,6 +1,8 @@
 test "amounts are written with commas and a true minus sign" {
   expect exact(-1_250_00) == "−$1,250.00"
   expect dollars(1_250_00) == "$1,250"
+  expect [2_500_00, -12_500_00, 20_000_000_00].map(it => brief(it))
+    == ["$2,500", "−$12.50k", "$20M"]
   expect dollars(-5) == "−$0.05"
   expect [signed(3_50), signed(0), signed(-3_00)] == ["+$3.50", "$0", "−$3"]
 }

@@ -1,0 +1,48 @@
+// What the page tests share. Charts are read as a person reads them, by the labels on their axes.
+import test_tabs { BrowserTab, css }
+
+fn number_in(text: Str) -> F64 {
+  digits = text.replace("−", "-").bytes.filter(byte => "-.0123456789".has(byte))
+  digits.utf8_lossy().to_float() else panic("there's no number")
+}
+
+// Two labels of an axis, each as its place in percent and its value in dollars.
+type Ruler { first: (F64, F64), second: (F64, F64) }
+
+fn ruler(tab: BrowserTab, first: Str, second: Str) -> Ruler {
+  Ruler { first: label_at(tab, first), second: label_at(tab, second) }
+}
+
+fn label_at(tab: BrowserTab, selector: Str) -> (F64, F64) {
+  (number_in(tab.attribute(css(selector), "style") else ""), number_in(tab.texts(css(selector))[0]))
+}
+
+fn Ruler.dollars_a_percent(self) -> F64 { (@second.1 - @first.1) / (@second.0 - @first.0) }
+
+fn Ruler.value(self, percent: Str, nearest: F64) -> Int {
+  exact = @first.1 + (number_in(percent) - @first.0) * @dollars_a_percent()
+  ((exact / nearest).round() * nearest).to_int() else panic("it's off the chart")
+}
+
+fn price_ruler(tab: BrowserTab) -> Ruler {
+  ruler(tab, "#payoff + .price-labels :first-child", "#payoff + .price-labels :last-child")
+}
+
+fn amount_ruler(tab: BrowserTab, chart: Str) -> Ruler {
+  ruler(tab, "{chart} .upright + .level", "{chart} .level:last-child")
+}
+
+// Returns a line's points, to the nearest dollar of price and ten dollars of amount.
+pub fn read_line(tab: BrowserTab, chart: Str, line: Str) -> List<(Int, Int)> {
+  (prices, amounts) = (price_ruler(tab), amount_ruler(tab, chart))
+  points = tab.attribute(css("{chart} polyline{line}"), "points") else ""
+  points.words().list().map(point => {
+    (x, y) = point.cut(',')
+    (prices.value(x, 1.0), amounts.value(y else "", 10.0))
+  })
+}
+
+pub fn drawn_line(tab: BrowserTab) -> List<(Int, Int)> { read_line(tab, "#payoff", ".drawn") }
+pub fn built_line(tab: BrowserTab) -> List<(Int, Int)> { read_line(tab, "#payoff", ".built") }
+
+pub const first_line: List<(Int, Int)> = [(70, 0), (90, 0), (100, 1700), (110, 1700), (130, -300)]

@@ -1,0 +1,48 @@
+// Where prices and amounts go in a chart. Places are percentages from its top left corner.
+import ../rules/ticket { Ticket }
+import ../rules/work { Work }
+import ./axis { Axis }
+
+pub data Frame { prices: Axis, amounts: Axis }
+pub data Point { price: Int, amount: Int }
+
+// The frame that shows every strike, the drawn line and the built one.
+pub fn for_payoff(work: Work, built: Ticket?) -> Frame {
+  prices = price_axis(work)
+  lines = drawn_points(work, prices) + (built.map(it => payoff_points(it, prices)) else [])
+  least_span = prices.span() * min(work.lot_size, 100) / 3
+  Frame { prices, amounts: axis.around(lines.map(point => point.amount), least_span) }
+}
+
+fn price_axis(work: Work) -> Axis {
+  landmarks = work.landmarks()
+  (low, high) = (landmarks[0], landmarks[landmarks.size - 1])
+  margin = max((if high > low { high - low } else { high }) / 10, 2)
+  Axis { low: max(low - margin, 0), high: high + margin }
+}
+
+pub fn drawn_points(work: Work, prices: Axis) -> List<Point> {
+  across(prices, work.drawn.corners.map(it => Int(it.price)), price => work.drawn.payoff_at(price))
+}
+
+pub fn payoff_points(built: Ticket, prices: Axis) -> List<Point> {
+  across(prices, built.positions.map(it => Int(it.quote.strike)), price => built.payoff_at(price))
+}
+
+// Traces a line from one edge to the other, given the prices at which it bends.
+fn across(prices: Axis, bends: [Int], amount_at: fn(Int) -> Int) -> List<Point> {
+  var points = List<Point>()
+  for price in Set.of([prices.low] + bends.sorted() + [prices.high]) {
+    points.push(Point { price, amount: amount_at(price) })
+  }
+
+  points
+}
+
+pub fn Frame.x(self, price: Int) -> F64 { @prices.percent(price) }
+pub fn Frame.y(self, amount: Int) -> F64 { 100.0 - @amounts.percent(amount) }
+
+// Writes points as an SVG polyline takes them.
+pub fn Frame.path(self, points: [Point]) -> Text {
+  points.map(it => "{@x(it.price).to_fixed(2)},{@y(it.amount).to_fixed(2)}").join(" ")
+}
