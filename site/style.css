@@ -1,5 +1,6 @@
 @import "stet/look";
 @import "./styles/charts.css";
+@import "./styles/ticket.css";
 
 @palette { color: #3346d3; gray: warm }
 
@@ -36,4 +37,11 @@ main { display: grid; grid-template-columns: minmax(0, 1fr); gap: 1rem }
   border: 1px solid var(--border);
   border-radius: 0.8rem;
   background: var(--sheet);
+}
+
+.gain { color: var(--gain) }
+.loss { color: var(--loss) }
+
+@media (width >= 64rem) {
+  main { grid-template-columns: minmax(0, 1fr) 26rem }
 }

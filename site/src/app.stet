@@ -1,5 +1,6 @@
 // Draw the Payoff: drag a line, and get the options that build it.
 import ./views/payoff_chart { PayoffChart }
+import ./views/ticket_panel { TicketPanel }
 
 view Page() {
   <div class="page">
@@ -11,6 +12,7 @@ view Page() {
     </header>
     <main>
       <section class="panel board" aria-label="Charts"><PayoffChart/></section>
+      <TicketPanel/>
     </main>
   </div>
 }

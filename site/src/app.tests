@@ -1,5 +1,5 @@
-import test_tabs { open_tab }
-import ./browsing { built_line, drawn_line, first_line }
+import test_tabs { css, open_tab, role }
+import ./browsing { built_line, drawn_line, figures, first_line }
 
 with test_tabs
 
@@ -7,4 +7,23 @@ test "the page opens with a line, and what whole lots make of it" {
   tab = open_tab("/")
   expect drawn_line(tab) == first_line
   expect built_line(tab) == [(70, 0), (90, 0), (100, 2000), (110, 2000), (130, 0)]
+}
+
+test "the positions are listed with their cost and their break-evens" {
+  tab = open_tab("/")
+  expect tab.texts(css(".ticket td")).filter(it => it != "").chunks(3).map(it => it.join(" | "))
+    == [
+      "Buy 2 × $90 put | $2.25 ask | $450.00",
+      "Sell 2 × $100 put | $5.95 bid | −$1,190.00",
+      "Sell 1 × $110 call | $2.50 bid | −$250.00",
+    ]
+  expect tab.texts(css(".totals dd")) == ["−$990.00", "$2,000.00", "$1,010.00"]
+  expect figures(tab) == ["$1,010", "Unlimited", "$990", "$95.05", "$119.90"]
+}
+
+test "a loss without limit is stated" {
+  tab = open_tab("/")
+  expect tab.is_visible("This can lose without limit.")
+  warning = "1 sold call is uncovered. Above $110, each $1 rise costs another $100."
+  expect tab.has_text(css(".unlimited"), warning)
 }

@@ -46,3 +46,8 @@ pub fn drawn_line(tab: BrowserTab) -> List<(Int, Int)> { read_line(tab, "#payoff
 pub fn built_line(tab: BrowserTab) -> List<(Int, Int)> { read_line(tab, "#payoff", ".built") }
 
 pub const first_line: List<(Int, Int)> = [(70, 0), (90, 0), (100, 1700), (110, 1700), (130, -300)]
+
+pub fn trades(tab: BrowserTab) -> List<Text> { tab.texts(css(".ticket .trade")) }
+
+// The cost, the worst loss and the best gain, and then the break-evens.
+pub fn figures(tab: BrowserTab) -> List<Text> { tab.texts(css(".figures dd, .break-evens dd")) }

@@ -1,0 +1,89 @@
+// The positions, their cost, and how they can turn out.
+import fields
+import icons { Icon }
+import extra/data_table
+import ../desk
+import ../rules/money
+import ../rules/ticket { Ticket }
+import ../rules/wording
+
+pub data PositionRow { trade: Text, price: Text, cost: Text, is_sale: Bool }
+pub PositionRow is fields.Fields
+
+pub view TicketPanel() {
+  <section class="panel ticket" aria-label="Positions">
+    <header><h2>"Your positions"</h2></header>
+    if desk.built is some(held) {
+      if wording.unlimited_loss(held) is some(warning) {
+        <div class="unlimited" role="alert">
+          <Icon name={icons.triangle_alert}/>
+          <p><strong>"This can lose without limit."</strong> " {warning}"</p>
+        </div>
+      }
+      <Figures held={held}/>
+      <Positions held={held}/>
+      <Totals held={held}/>
+    } else {
+      <p class="alert warning" role="alert">
+        "These quotes can’t build this line. Add a strike that has both a call and a put."
+      </p>
+    }
+  </section>
+}
+
+view Figures(held: Ticket) {
+  <dl class="figures">
+    <div>
+      <dt>
+        if held.cost() < 0 { "You receive" } else { "You pay" }
+      </dt>
+      <dd>{money.dollars(held.cost().abs())}</dd>
+    </div>
+    <div><dt>"Worst loss"</dt><dd class="loss">{wording.most_lost(held)}</dd></div>
+    <div><dt>"Best gain"</dt><dd class="gain">{wording.most_gained(held)}</dd></div>
+  </dl>
+  <dl class="break-evens">
+    <dt>"Breaks even at"</dt>
+    for at, price in wording.break_even_prices(held) key at { <dd>{price}</dd> }
+  </dl>
+}
+
+view Positions(held: Ticket) {
+  live rows = held.positions.map(position => PositionRow {
+    trade: wording.trade(position),
+    price: wording.trade_price(position),
+    cost: money.exact(position.cost(held.lot_size)),
+    is_sale: position.lots < 0,
+  })
+
+  live columns = [
+    data_table.column("trade", "Lots", sortable: false),
+    data_table.column("price", "Per share", sortable: false, numeric: true),
+    data_table.column("cost", "Cost", sortable: false, numeric: true),
+  ]
+  live table = data_table.table(@rows, row => row.trade, @columns, is_paged: false)
+
+  <data_table.Table
+    table={@table}
+    label="Positions"
+    cards={false}
+    empty="No options are needed: in whole lots, this line is flat."
+  >
+    view cell(row, field) {
+      match field {
+        "trade" => <span class="trade" class.sale={row.is_sale}>{row.trade}</span>
+        else => "{@table.cell_text(row, field)}"
+      }
+    }
+  </data_table.Table>
+}
+
+view Totals(held: Ticket) {
+  <dl class="totals">
+    if held.cash != 0 {
+      <div><dt>"Options"</dt><dd>{money.exact(held.premium())}</dd></div>
+      <div><dt>{wording.cash(held.cash)}</dt><dd>{money.exact(held.cash)}</dd></div>
+    }
+    <div><dt>"Total cost today"</dt><dd>{money.exact(held.cost())}</dd></div>
+  </dl>
+}
