@@ -1,5 +1,5 @@
 // Draw the Payoff: drag a line, and get the options that build it.
-import ./views/payoff_chart { PayoffChart }
+import ./views/board { Board }
 import ./views/ticket_panel { TicketPanel }
 
 view Page() {
@@ -11,7 +11,7 @@ view Page() {
       </hgroup>
     </header>
     <main>
-      <section class="panel board" aria-label="Charts"><PayoffChart/></section>
+      <Board/>
       <TicketPanel/>
     </main>
   </div>

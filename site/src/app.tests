@@ -1,5 +1,5 @@
 import test_tabs { css, open_tab, role }
-import ./browsing { built_line, drawn_line, figures, first_line }
+import ./browsing { built_line, drawn_line, figures, first_line, read_line }
 
 with test_tabs
 
@@ -26,4 +26,13 @@ test "a loss without limit is stated" {
   expect tab.is_visible("This can lose without limit.")
   warning = "1 sold call is uncovered. Above $110, each $1 rise costs another $100."
   expect tab.has_text(css(".unlimited"), warning)
+}
+
+test "the lower chart shows the profit after cost, and the strip shows the lots" {
+  tab = open_tab("/")
+  expect read_line(tab, "#profit", ".profit")
+    == [(70, -1010), (90, -1010), (95, 0), (100, 990), (110, 990), (120, 0), (130, -1010)]
+  expect tab.texts(css(".break-even")) == ["$95.05", "$119.90"]
+  expect tab.is_visible("Loss grows without limit ↘")
+  expect tab.texts(css(".strikes b")) == ["+2", "−2", "−1"]
 }

@@ -1,4 +1,5 @@
 // Where prices and amounts go in a chart. Places are percentages from its top left corner.
+import ../rules/break_evens
 import ../rules/ticket { Ticket }
 import ../rules/work { Work }
 import ./axis { Axis }
@@ -14,6 +15,10 @@ pub fn for_payoff(work: Work, built: Ticket?) -> Frame {
   Frame { prices, amounts: axis.around(lines.map(point => point.amount), least_span) }
 }
 
+pub fn for_profit(points: [Point], prices: Axis) -> Frame {
+  Frame { prices, amounts: axis.around(points.map(point => point.amount), 10_00) }
+}
+
 fn price_axis(work: Work) -> Axis {
   landmarks = work.landmarks()
   (low, high) = (landmarks[0], landmarks[landmarks.size - 1])
@@ -27,6 +32,13 @@ pub fn drawn_points(work: Work, prices: Axis) -> List<Point> {
 
 pub fn payoff_points(built: Ticket, prices: Axis) -> List<Point> {
   across(prices, built.positions.map(it => Int(it.quote.strike)), price => built.payoff_at(price))
+}
+
+// There's a point at each break-even too, where the shading changes sides.
+pub fn profit_points(built: Ticket, prices: Axis) -> List<Point> {
+  crossings = break_evens.of(built).flat_map(it => it.prices()).filter(it => prices.has(it))
+  strikes = built.positions.map(it => Int(it.quote.strike))
+  across(prices, strikes + crossings, price => built.profit_at(price))
 }
 
 // Traces a line from one edge to the other, given the prices at which it bends.
@@ -45,4 +57,10 @@ pub fn Frame.y(self, amount: Int) -> F64 { 100.0 - @amounts.percent(amount) }
 // Writes points as an SVG polyline takes them.
 pub fn Frame.path(self, points: [Point]) -> Text {
   points.map(it => "{@x(it.price).to_fixed(2)},{@y(it.amount).to_fixed(2)}").join(" ")
+}
+
+// The outline of the area between a line and zero.
+pub fn Frame.area(self, points: [Point]) -> Text {
+  (start, end) = (Point { price: @prices.low, amount: 0 }, Point { price: @prices.high, amount: 0 })
+  @path([start] + points + [end])
 }

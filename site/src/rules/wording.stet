@@ -11,6 +11,12 @@ pub fn trade(position: Position) -> Text {
   "{verb} {position.lots.abs().with_commas()} × {dollars(position.quote.strike)} {position.quote.kind.name}"
 }
 
+// A number of lots, with its sign.
+pub fn lots(count: Int) -> Text {
+  sign = if count > 0 { "+" } else if count < 0 { "−" } else { "" }
+  "{sign}{count.abs().with_commas()}"
+}
+
 pub fn trade_price(position: Position) -> Text {
   "{money.exact(position.price())} {if position.lots > 0 { "ask" } else { "bid" }}"
 }
