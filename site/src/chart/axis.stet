@@ -1,4 +1,5 @@
 // A range of cents along one side of a chart.
+import ../rules/money { divide_rounded }
 
 pub data Axis { low: Int, high: Int } where low < high
 
@@ -37,6 +38,11 @@ pub fn Axis.step(self, parts: Int) -> Int {
     power *= 10
   }
 }
+
+// The step that a dragged corner moves by.
+pub fn Axis.fine_step(self) -> Int { @step(100) }
+
+pub fn Axis.rounded(self, value: Int) -> Int { divide_rounded(value, @fine_step()) * @fine_step() }
 
 pub fn Axis.ticks(self, parts: Int) -> List<Int> {
   step = @step(parts)

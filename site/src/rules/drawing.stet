@@ -63,12 +63,16 @@ pub fn Drawing.payoff_at(self, price: Int) -> Int {
   start.payoff + divide_rounded(gradient.rise * (price - start.price), gradient.run)
 }
 
-// A corner stops a cent short of its neighbors.
-pub fn Drawing.with_corner_moved(self, at: Size, to: Corner) -> Drawing {
+// Returns the closest price that a corner can move to. It stops a cent short of its neighbors.
+pub fn Drawing.between_neighbors(self, at: Size, price: Int) -> Price {
   lowest = if at == 0 { 0 } else { @corners[at - 1].price + 1 }
   highest = if @corners.get(at + 1) is some(next) { next.price - 1 } else { money.max_price }
+  price.clamp(lowest, highest)
+}
+
+pub fn Drawing.with_corner_moved(self, at: Size, to: Corner) -> Drawing {
   var corners = @corners
-  corners[at] = Corner { ..to, price: Int(to.price).clamp(lowest, highest) }
+  corners[at] = Corner { ..to, price: @between_neighbors(at, to.price) }
   Drawing { ..self, corners }
 }
 
