@@ -1,6 +1,7 @@
 @import "stet/look";
 @import "./styles/charts.css";
 @import "./styles/ticket.css";
+@import "./styles/editing.css";
 
 @palette { color: #3346d3; gray: warm }
 
@@ -14,7 +15,7 @@
   --loss: light-dark(#bb2d2d, #ff8f85);
 }
 
-body { background: var(--paper) }
+html, body { background: var(--paper) }
 
 .page {
   max-width: 90rem;

@@ -1,9 +1,10 @@
 // Draw the Payoff: drag a line, and get the options that build it.
+import ./desk
 import ./views/board { Board }
 import ./views/ticket_panel { TicketPanel }
 
 view Page() {
-  <div class="page">
+  <div class="page" on.keydown.escape={desk.cancel_drag()}>
     <header class="masthead">
       <hgroup>
         <h1>"Draw the Payoff"</h1>

@@ -51,3 +51,30 @@ pub fn trades(tab: BrowserTab) -> List<Text> { tab.texts(css(".ticket .trade")) 
 
 // The cost, the worst loss and the best gain, and then the break-evens.
 pub fn figures(tab: BrowserTab) -> List<Text> { tab.texts(css(".figures dd, .break-evens dd")) }
+
+fn Ruler.percent(self, dollars: Int) -> F64 {
+  @first.0 + (F64(dollars) - @first.1) / @dollars_a_percent()
+}
+
+// Returns the pixel of the payoff chart that shows a price and an amount.
+pub fn pixel_of(tab: BrowserTab, price: Int, amount: Int) -> (F64, F64) {
+  box = tab.bounding_box(css("#payoff"))
+  x = price_ruler(tab).percent(price) * box.width / 100.0
+  (x, amount_ruler(tab, "#payoff").percent(amount) * box.height / 100.0)
+}
+
+pub fn point_at(tab: BrowserTab, price: Int, amount: Int) {
+  (x, y) = pixel_of(tab, price, amount)
+  tab.point_at(css("#payoff"), x, y)
+}
+
+pub fn press_and_move(tab: BrowserTab, from: (Int, Int), to: (Int, Int)) {
+  point_at(tab, from.0, from.1)
+  tab.pointer_down()
+  point_at(tab, to.0, to.1)
+}
+
+pub fn drag(tab: BrowserTab, from: (Int, Int), to: (Int, Int)) {
+  press_and_move(tab, from, to)
+  tab.pointer_up()
+}

@@ -6,6 +6,7 @@ import ../desk
 import ../rules/money
 import ../rules/ticket { Ticket }
 import ../rules/wording
+import ./tables
 
 pub data PositionRow { trade: Text, price: Text, cost: Text, is_sale: Bool }
 pub PositionRow is fields.Fields
@@ -61,7 +62,7 @@ view Positions(held: Ticket) {
     data_table.column("price", "Per share", sortable: false, numeric: true),
     data_table.column("cost", "Cost", sortable: false, numeric: true),
   ]
-  live table = data_table.table(@rows, row => row.trade, @columns, is_paged: false)
+  live table = data_table.table(@rows, row => row.trade, @columns, tables.every_row)
 
   <data_table.Table
     table={@table}
