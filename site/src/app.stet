@@ -1,4 +1,5 @@
 // Draw the Payoff: drag a line, and get the options that build it.
+import widgets/toasts
 import ./desk
 import ./views/board { Board }
 import ./views/ticket_panel { TicketPanel }
@@ -15,5 +16,6 @@ view Page() {
       <Board/>
       <TicketPanel/>
     </main>
+    <toasts.ToastList/>
   </div>
 }

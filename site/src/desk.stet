@@ -39,13 +39,24 @@ pub fn redraw(drawn: Drawing) { change(Work { ..@settled, drawn }) }
 
 pub fn select(handle: Handle?) { @selected = handle }
 
-pub fn begin_drag(spot: Spot) {
-  @drag = gesture.begin(spot, @settled, @shown)
-  @selected = @drag?.handle
+pub fn add_corner() {
+  (drawn, at) =
+    @settled.drawn.with_corner_added(handles.roomiest_price(@settled.drawn, @shown)) else return
+  redraw(drawn)
+  @selected = :corner(at)
 }
 
+pub fn remove_corner(at: Size) { redraw(@current.drawn.without_corner(at)) }
+
+// The selection waits for a move or the release. To change it now would take away a field whose
+// entry hasn't been kept yet.
+pub fn begin_drag(spot: Spot) { @drag = gesture.begin(spot, @settled, @shown) }
+
 pub fn drag_to(spot: Spot) {
-  if edit @drag is some(drag) { drag.move_to(spot, @settled) }
+  if edit @drag is some(drag) {
+    drag.move_to(spot, @settled)
+    @selected = drag.handle
+  }
 }
 
 pub fn end_drag() {

@@ -1,5 +1,5 @@
 /* A finger scrolls the page from the chart's background, and drags from a grip. */
-#payoff { touch-action: pan-y }
+#payoff { touch-action: pan-y; outline: none }
 #payoff.dragging, #payoff.dragging .grip { cursor: grabbing }
 
 .grip {
@@ -31,3 +31,17 @@
 .grip.tilts::before { width: 14px; height: 14px; border-radius: 2px; rotate: 45deg }
 .grip:is(:hover, .selected)::before { box-shadow: 0 0 0 6px color-mix(in srgb, var(--drawn) 22%, transparent) }
 .grip.selected::before { background: var(--drawn) }
+
+.inspector {
+  display: flex;
+  flex-wrap: wrap;
+  gap: 0.4rem 1rem;
+  align-items: center;
+  min-height: 2.9rem;
+  margin-bottom: 0.75rem;
+  padding-bottom: 0.6rem;
+  border-bottom: 1px solid var(--border);
+}
+.inspector p { flex: 1 1 10rem; margin: 0 }
+.inspector label { display: flex; gap: 0.35rem; align-items: center; font-weight: 400 }
+.inspector input { width: 6.5rem; min-height: 2rem; padding-block: 0 }

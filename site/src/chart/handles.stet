@@ -41,6 +41,19 @@ fn end_price(side: Side, shown: Frame) -> Int {
   if side == :left { shown.prices.low + inset } else { shown.prices.high - inset }
 }
 
+// The middle of the longest stretch of the line that has no corner.
+pub fn roomiest_price(drawn: Drawing, shown: Frame) -> Int {
+  stops = [shown.prices.low]
+    + drawn.corners.map(it => Int(it.price))
+    + [min(shown.prices.high, money.max_price)]
+  var widest = (0, 0)
+  for at in 1..stops.size {
+    if stops[at] - stops[at - 1] >= widest.1 - widest.0 { widest = (stops[at - 1], stops[at]) }
+  }
+
+  shown.prices.rounded((widest.0 + widest.1) / 2)
+}
+
 pub fn Handle.dragged(self, to: Point, work: Work, shown: Frame, pull: Pull) -> Drawing {
   match self {
     :corner(at) => {

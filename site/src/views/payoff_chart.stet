@@ -34,11 +34,15 @@ view DragSurface(children: view()) {
     if event.button != 0 or (desk.drag is not none and event.id != @pointer) { return }
     @pointer = event.id
     desk.begin_drag(spot_of(event))
+
+    // A finger doesn't take the focus from a field, so its entry would otherwise be lost.
+    Window.focus("payoff")
   }
 
   <div
     id="payoff"
     class="plot"
+    tabindex="-1"
     class.dragging={desk.drag is not none}
     on.pointerdown={press(event)}
     on.pointermove={if event.id == @pointer { desk.drag_to(spot_of(event)) }}
@@ -62,5 +66,27 @@ view Grip(handle: Handle, point: frame.Point, shown: Frame) {
     aria-label={handle.label()}
     style.left="{shown.x(point.price)}%"
     style.top="{shown.y(point.amount).clamp(0.0, 100.0)}%"
+    autofocus={desk.selected == handle and desk.drag is none}
+    on.focus={if desk.drag is none { desk.select(handle) }}
+    on.keydown={press_key(handle, event)}
   ></button>
+}
+
+fn press_key(handle: Handle, event: KeyEvent) {
+  if desk.drag is not none or event.alt or event.meta { return }
+  stride = if event.shift { 5 } else { 1 }
+  match event.key {
+    "ArrowLeft" => nudge(handle, -stride, 0)
+    "ArrowRight" => nudge(handle, stride, 0)
+    "ArrowUp" => nudge(handle, 0, stride)
+    "ArrowDown" => nudge(handle, 0, -stride)
+    "Delete" | "Backspace" => if handle is :corner(at) { desk.remove_corner(at) }
+    else => return
+  }
+
+  event.prevent_default()
+}
+
+fn nudge(handle: Handle, across: Int, up: Int) {
+  desk.redraw(handle.nudged(across, up, desk.current, desk.shown))
 }

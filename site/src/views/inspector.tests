@@ -1,0 +1,63 @@
+import test_tabs { css, open_tab }
+import ../browsing { drag, drawn_line, first_line }
+
+with test_tabs
+
+test "a corner takes typed numbers, and a click doesn't snap it away from them" {
+  tab = open_tab("/")
+  tab.click("Corner 2")
+  tab.type("Price $", "99.80")
+  tab.type("Pays $", "-250")
+  if each(false, true) { tab.tap("Corner 1") } else { tab.click("Corner 1") }
+  expect (tab.value("Price $"), tab.value("Pays $")) == ("90.00", "0.00")
+  tab.click("Corner 2")
+  expect (tab.value("Price $"), tab.value("Pays $")) == ("99.80", "-250.00")
+}
+
+test "a price past a neighbor is refused, with the reason" {
+  tab = open_tab("/")
+  tab.click("Corner 2")
+  tab.type("Price $", "115")
+  tab.press("enter")
+  expect tab.is_visible("This corner can’t go past $109.99.")
+  expect tab.value("Price $") == "100.00" and drawn_line(tab) == first_line
+}
+
+test "an end takes a typed slope" {
+  tab = open_tab("/")
+  tab.click("Left end")
+  tab.type("Dollars gained for each $1 rise", "-40")
+  tab.press("enter")
+  expect drawn_line(tab)[0] == (70, 800)
+}
+
+test "a corner can be added, moved and removed without a pointer" {
+  tab = open_tab("/")
+  tab.click("Add corner")
+  tab.press("right")
+  tab.press("shift+up")
+  expect drawn_line(tab)[4] == (121, 950)
+  tab.press("delete")
+  expect drawn_line(tab) == first_line
+}
+
+test "the keys go to a corner that was just pulled out of the line" {
+  tab = open_tab("/")
+  tab.click("Corner 3")
+  drag(tab, (80, 0), (80, 1000))
+  tab.press("delete")
+  expect drawn_line(tab) == first_line
+}
+
+test "the last corner stays" {
+  tab = open_tab("/")
+  for _ in 0..2 {
+    tab.click("Corner 1")
+    tab.click("Remove")
+  }
+
+  tab.click("Corner 1")
+  tab.press("delete")
+  expect tab.is_disabled("Remove")
+  expect drawn_line(tab) == [(70, 1700), (110, 1700), (130, -300)]
+}
