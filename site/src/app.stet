@@ -1,21 +1,53 @@
 // Draw the Payoff: drag a line, and get the options that build it.
+import icons { Icon }
+import widgets/shortcuts { Command }
 import widgets/toasts
 import ./desk
 import ./views/board { Board }
 import ./views/ticket_panel { TicketPanel }
 
+type Shortcut = undo | redo | cancel
+
+const commands: List<Command<Shortcut>> = [
+  Command { id: :undo, label: "Undo", keys: "mod+z" },
+  Command { id: :redo, label: "Redo", keys: "mod+shift+z" },
+  Command { id: :cancel, label: "Abandon a drag", keys: "escape" },
+]
+
 view Page() {
-  <div class="page" on.keydown.escape={desk.cancel_drag()}>
-    <header class="masthead">
-      <hgroup>
-        <h1>"Draw the Payoff"</h1>
-        <p>"Drag the line you want. Get the options that build it."</p>
-      </hgroup>
-    </header>
+  var listener = shortcuts.Listener()
+
+  <div class="page" on.keydown={if @listener.press(event, commands) is some(id) { run(id) }}>
+    <Masthead/>
     <main>
       <Board/>
       <TicketPanel/>
     </main>
     <toasts.ToastList/>
   </div>
+}
+
+fn run(shortcut: Shortcut) {
+  match shortcut {
+    :undo => desk.step_back()
+    :redo => desk.step_forward()
+    :cancel => desk.cancel_drag()
+  }
+}
+
+view Masthead() {
+  <header class="masthead">
+    <hgroup>
+      <h1>"Draw the Payoff"</h1>
+      <p>"Drag the line you want. Get the options that build it."</p>
+    </hgroup>
+    <div class="row">
+      <button class="ghost" disabled={not desk.can_undo} on.click={desk.step_back()}>
+        <Icon name={icons.undo_2}/>"Undo"
+      </button>
+      <button class="ghost" disabled={not desk.can_redo} on.click={desk.step_forward()}>
+        <Icon name={icons.redo_2}/>"Redo"
+      </button>
+    </div>
+  </header>
 }

@@ -1,4 +1,6 @@
 // The analyst's work, and what follows from it.
+import storage
+import extra/undo { History }
 import ./chart/frame
 import ./chart/gesture { Gesture, Spot }
 import ./chart/handles { Handle }
@@ -7,7 +9,12 @@ import ./rules/fit
 import ./rules/recipes { Recipe }
 import ./rules/work { Work }
 
-var settled = work.first()
+live saved = storage.slot("work", work.first(), on.outside_change: follow_other_tab())
+live settled = @saved.value
+
+var history = History<Work>.new(max_steps: 200)
+pub live can_undo = @history.can_undo()
+pub live can_redo = @history.can_redo()
 
 // A drag has a drawing of its own until it's let go, so one that's interrupted leaves no trace.
 pub var drag: Gesture? = none
@@ -32,7 +39,30 @@ pub live shown = @drag?.frame() else frame.for_payoff(@current, @built)
 pub fn change(next: Work) {
   cancel_drag()
   if next.drawn.corners.size != @settled.drawn.corners.size { @selected = none }
-  @settled = next
+  if next == @settled { return }
+  @history.record(@settled)
+  @saved.set(next)
+}
+
+pub fn step_back() {
+  var earlier = copy @settled
+  if @history.undo(edit earlier) { restore(earlier) }
+}
+
+pub fn step_forward() {
+  var later = copy @settled
+  if @history.redo(edit later) { restore(later) }
+}
+
+fn restore(version: Work) {
+  (@drag, @selected) = (none, none)
+  @saved.set(version)
+}
+
+// Undo would erase the other tab's work, so the history goes.
+fn follow_other_tab() {
+  (@drag, @selected) = (none, none)
+  @history.clear()
 }
 
 pub fn redraw(drawn: Drawing) { change(Work { ..@settled, drawn }) }
@@ -53,10 +83,10 @@ pub fn remove_corner(at: Size) { redraw(@current.drawn.without_corner(at)) }
 pub fn begin_drag(spot: Spot) { @drag = gesture.begin(spot, @settled, @shown) }
 
 pub fn drag_to(spot: Spot) {
-  if edit @drag is some(drag) {
-    drag.move_to(spot, @settled)
-    @selected = drag.handle
-  }
+  var moving = @drag else return
+  moving.move_to(spot, @settled)
+  @selected = moving.handle
+  @drag = moving
 }
 
 pub fn end_drag() {

@@ -1,0 +1,60 @@
+import test_tabs { open_tab }
+import ./browsing { drawn_line, first_line, point_at, press_and_move }
+
+with test_tabs
+
+test "a whole drag is one step to undo, and a click is none" {
+  tab = open_tab("/")
+  tab.click("Corner 1")
+  expect tab.is_disabled("Undo")
+  press_and_move(tab, (100, 1700), (100, 500))
+  point_at(tab, 100, 1000)
+  tab.pointer_up()
+  tab.press("ctrl+z")
+  expect drawn_line(tab) == first_line and tab.is_disabled("Undo")
+  tab.click("Redo")
+  expect drawn_line(tab)[2] == (100, 1000)
+}
+
+test "undo can take away the corner that's being dragged" {
+  tab = open_tab("/")
+  tab.click("Add corner")
+  press_and_move(tab, (120, 700), (120, 1500))
+  tab.press("ctrl+z")
+  point_at(tab, 125, 1000)
+  tab.pointer_up()
+  expect drawn_line(tab) == first_line
+}
+
+test "the work is still there after a reload" {
+  tab = open_tab("/")
+  browsing.drag(tab, (100, 1700), (100, 1000))
+  tab.reload()
+  expect drawn_line(tab)[2] == (100, 1000)
+}
+
+test "saved work that breaks a rule isn't loaded" {
+  tab = open_tab("/")
+  tab.click("Add corner")
+  text = tab.stored(:local, "work") else panic("the work was saved")
+  tab.store(:local, "work", text.replace(`"price":9000`, `"price":10500`))
+  tab.reload()
+  expect drawn_line(tab) == first_line
+}
+
+test "the page goes on working when the browser can't save" {
+  tab = open_tab("/")
+  tab.set_storage_full(true)
+  browsing.drag(tab, (100, 1700), (100, 1000))
+  expect drawn_line(tab)[2] == (100, 1000)
+}
+
+test "a change in another tab ends this one's drag and its history" {
+  tab = open_tab("/")
+  tab.click("Add corner")
+  other = open_tab("/")
+  press_and_move(tab, (120, 700), (120, 1500))
+  other.press_in("Corner 4", "delete")
+  tab.pointer_up()
+  expect drawn_line(tab) == first_line and tab.is_disabled("Undo")
+}
