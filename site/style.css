@@ -2,6 +2,7 @@
 @import "./styles/charts.css";
 @import "./styles/ticket.css";
 @import "./styles/editing.css";
+@import "./styles/comparison.css";
 
 @palette { color: #3346d3; gray: warm }
 
@@ -39,6 +40,8 @@ main { display: grid; grid-template-columns: minmax(0, 1fr); gap: 1rem }
   border-radius: 0.8rem;
   background: var(--sheet);
 }
+
+.panel > hgroup { margin-bottom: 0.85rem }
 
 .gain { color: var(--gain) }
 .loss { color: var(--loss) }

@@ -4,6 +4,7 @@ import widgets/shortcuts { Command }
 import widgets/toasts
 import ./desk
 import ./views/board { Board }
+import ./views/comparison { Comparison }
 import ./views/ticket_panel { TicketPanel }
 
 type Shortcut = undo | redo | cancel
@@ -22,6 +23,7 @@ view Page() {
     <main>
       <Board/>
       <TicketPanel/>
+      <Comparison/>
     </main>
     <toasts.ToastList/>
   </div>

@@ -28,11 +28,16 @@ pub live current = if @drag is some(drag) {
 
 pub live fitted = fit.of(@current.drawn, @current.chain, @current.lot_size, @current.method)
 pub live constructions = Recipe.all.map(it => recipes.construct(it, @fitted, @current.chain))
-pub live cheapest = recipes.cheapest(@constructions)
+live cheapest = recipes.cheapest(@constructions)
+
+// The cheapest recipe is used unless another has been picked and can be built.
+var picked: Recipe? = none
+live can_build_picked = @constructions.any(it => it.recipe == @picked and it.ticket() is not none)
+pub live recipe = if @can_build_picked { @picked } else { @cheapest }
 
 // The positions that every figure and line on the page comes from. There are none if the line
 // needs an option that isn't listed.
-pub live built = @constructions.first_where(it => it.recipe == @cheapest)?.ticket()
+pub live built = @constructions.first_where(it => it.recipe == @recipe)?.ticket()
 
 pub live shown = @drag?.frame() else frame.for_payoff(@current, @built)
 
@@ -66,6 +71,11 @@ fn follow_other_tab() {
 }
 
 pub fn redraw(drawn: Drawing) { change(Work { ..@settled, drawn }) }
+
+// Picking the cheapest goes back to following whichever that is.
+pub fn pick(choice: Recipe) {
+  @picked = if choice == @cheapest { none } else { choice }
+}
 
 pub fn select(handle: Handle?) { @selected = handle }
 

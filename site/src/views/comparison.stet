@@ -1,0 +1,63 @@
+// The equivalent constructions, side by side.
+import ../desk
+import ../rules/money
+import ../rules/recipes { Construction }
+import ../rules/ticket { Ticket }
+import ../rules/wording
+
+const trades_on_a_card = 6
+
+pub view Comparison() {
+  <section class="panel comparison" aria-label="Constructions">
+    <hgroup>
+      <h2>"Ways to build it"</h2>
+      <p>
+        "A call and a put at one strike bend a line alike, so with cash making up the height, "
+        "all of these pay the same at every price. The cheapest is used until you pick another."
+      </p>
+    </hgroup>
+    <div class="ways">
+      for way in desk.constructions { <Way way={way}/> }
+    </div>
+  </section>
+}
+
+view Way(way: Construction) {
+  <button
+    type="button"
+    class="plain way"
+    aria-pressed={way.recipe == desk.recipe}
+    disabled={way.ticket() is none}
+    on.click={desk.pick(way.recipe)}
+  >
+    <strong class="way-title">{way.recipe.title}</strong>
+    <small>{way.recipe.summary}</small>
+    match way.outcome {
+      :built(held) => <Details held={held}/>
+      :blocked(obstacle) => <span class="obstacle">{wording.obstacle(obstacle)}</span>
+    }
+  </button>
+}
+
+view Details(held: Ticket) {
+  live least_cost = desk.constructions.filter_map(it => it.ticket()?.cost()).min() else 0
+  live extra = held.cost() - @least_cost
+
+  <span class="way-cost">
+    <b>{money.dollars(held.cost())}</b>
+    <span class="badge" class.success={@extra == 0}>
+      if @extra == 0 { "Cheapest" } else { "{money.dollars(@extra)} more" }
+    </span>
+  </span>
+  for at, position in held.positions[..min(held.positions.size, trades_on_a_card)] key at {
+    <span class="trade" class.sale={position.lots < 0}>{wording.trade(position)}</span>
+  }
+  if held.positions.size > trades_on_a_card {
+    <span>"and {held.positions.size - trades_on_a_card} more"</span>
+  }
+  <small class="way-sums">
+    "{held.lots_traded().with_noun("lot", "lots")} · options {money.dollars(held.premium())} · "
+    "cash {money.dollars(held.cash)}"
+  </small>
+  if wording.unlimited_loss(held) is not none { <small class="loss">"Unlimited loss"</small> }
+}
