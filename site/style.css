@@ -3,6 +3,7 @@
 @import "./styles/ticket.css";
 @import "./styles/editing.css";
 @import "./styles/comparison.css";
+@import "./styles/quotes.css";
 
 @palette { color: #3346d3; gray: warm }
 
@@ -34,6 +35,7 @@ html, body { background: var(--paper) }
 main { display: grid; grid-template-columns: minmax(0, 1fr); gap: 1rem }
 
 .panel {
+  --background: var(--sheet);
   min-width: 0;
   padding: 1rem clamp(0.6rem, 2vw, 1.25rem);
   border: 1px solid var(--border);

@@ -5,6 +5,8 @@ import widgets/toasts
 import ./desk
 import ./views/board { Board }
 import ./views/comparison { Comparison }
+import ./views/quotes_dialog { QuotesDialog }
+import ./views/quotes_panel { QuotesPanel }
 import ./views/ticket_panel { TicketPanel }
 
 type Shortcut = undo | redo | cancel
@@ -18,13 +20,19 @@ const commands: List<Command<Shortcut>> = [
 view Page() {
   var listener = shortcuts.Listener()
 
-  <div class="page" on.keydown={if @listener.press(event, commands) is some(id) { run(id) }}>
+  <div
+    class="page"
+    on.keydown={if @listener.press(event, commands) is some(id) { run(id) }}
+    on.paste={if not event.in_text_field { quotes_dialog.open_with(event.text) }}
+  >
     <Masthead/>
     <main>
       <Board/>
       <TicketPanel/>
       <Comparison/>
+      <QuotesPanel/>
     </main>
+    <QuotesDialog/>
     <toasts.ToastList/>
   </div>
 }
@@ -49,6 +57,9 @@ view Masthead() {
       </button>
       <button class="ghost" disabled={not desk.can_redo} on.click={desk.step_forward()}>
         <Icon name={icons.redo_2}/>"Redo"
+      </button>
+      <button class="primary" on.click={quotes_dialog.open()}>
+        <Icon name={icons.clipboard_paste}/>"Paste quotes"
       </button>
     </div>
   </header>

@@ -78,3 +78,8 @@ pub fn drag(tab: BrowserTab, from: (Int, Int), to: (Int, Int)) {
   press_and_move(tab, from, to)
   tab.pointer_up()
 }
+
+pub fn use_quotes(tab: BrowserTab, table: Str) {
+  tab.paste(css("h1"), table)
+  tab.click("Use these quotes")
+}

@@ -39,6 +39,16 @@ pub fn Corner.near(price: Int, payoff: Int) -> Corner {
   Corner { price: price.clamp(0, money.max_price), payoff: payoff.clamp(-max_payoff, max_payoff) }
 }
 
+// Makes a drawing from corners in order of price. Of several at one price, the first is kept.
+pub fn Drawing.through(corners: [Corner], left_slope: Slope, right_slope: Slope) -> Drawing {
+  var kept = List<Corner>()
+  for corner in corners {
+    if kept.last()?.price != corner.price { kept.push(corner) }
+  }
+
+  Drawing { corners: kept, left_slope, right_slope }
+}
+
 pub fn Drawing.outer_corner(self, side: Side) -> Corner {
   @corners[if side == :left { 0 } else { @corners.size - 1 }]
 }

@@ -89,6 +89,10 @@ pub fn Ticket.profit_at(self, price: Int) -> Int {
 
 pub fn Ticket.lots_traded(self) -> Int { @positions.sum(it => it.lots.abs()) }
 
+pub fn Ticket.lots_of(self, quote: Quote) -> Int {
+  @positions.sum(it => if it.quote == quote { it.lots } else { 0 })
+}
+
 // How many more lots of this kind are sold than bought.
 pub fn Ticket.uncovered(self, kind: Kind) -> Int {
   max(0, -@positions.sum(it => if it.quote.kind == kind { it.lots } else { 0 }))

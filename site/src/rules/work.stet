@@ -2,6 +2,7 @@
 import json { Json }
 import ./drawing { Corner, Drawing }
 import ./fit { Method }
+import ./money { divide_rounded }
 import ./quotes { Chain }
 import ./sample
 import ./ticket { LotSize }
@@ -28,4 +29,30 @@ pub fn first() -> Work {
 // Returns the strikes and the corners' prices in order. No line bends anywhere else.
 pub fn Work.landmarks(self) -> List<Int> {
   (@chain.strikes() + @drawn.corners.map(corner => Int(corner.price))).sorted()
+}
+
+// If the new strikes leave every corner behind, the line moves to them and keeps its slopes.
+pub fn Work.with_chain(self, chain: Chain) -> Work {
+  (old_low, old_high) = strike_range(@chain)
+  (low, high) = strike_range(chain)
+  (first_price, last_price) = (@drawn.outer_corner(:left).price, @drawn.outer_corner(:right).price)
+  if low <= last_price and first_price <= high { return Work { ..self, chain } }
+
+  (times, over) = if low < high and old_low < old_high {
+    (high - low, old_high - old_low)
+  } else {
+    (1, 1)
+  }
+
+  corners = @drawn.corners.map(corner => {
+    price = low + divide_rounded((corner.price - old_low) * times, over)
+    Corner.near(price, divide_rounded(corner.payoff * times, over))
+  })
+
+  Work { ..self, chain, drawn: Drawing.through(corners, @drawn.left_slope, @drawn.right_slope) }
+}
+
+fn strike_range(chain: Chain) -> (Int, Int) {
+  strikes = chain.strikes()
+  (strikes[0], strikes[strikes.size - 1])
 }

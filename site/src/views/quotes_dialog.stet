@@ -1,0 +1,81 @@
+// Where quotes are pasted, checked and taken into use.
+import widgets/dialog
+import widgets/toasts
+import ../desk
+import ../rules/quote_table { Problem }
+import ../rules/quotes { Chain }
+import ./quotes_panel { QuotesTable }
+
+const problems_shown = 5
+
+// The dialog is open while there's a draft.
+var draft: Text? = none
+
+pub fn open() { @draft = quote_table.write(desk.current.chain) }
+
+pub fn open_with(pasted: Str) {
+  if not pasted.is_blank() { @draft = pasted }
+}
+
+// A click outside leaves the dialog open, since it would throw away what was typed.
+pub view QuotesDialog() {
+  live reading = quote_table.read(@draft else "")
+  live chain = if @reading.problems.is_empty() { Chain.from(@reading.quotes) } else { none }
+
+  if @draft is some(text) {
+    <dialog.AlertDialog class="quotes-dialog" aria-label="Paste quotes" on.close={@draft = none}>
+      <h2>"Paste quotes"</h2>
+      <p class="muted">
+        "Copy them from a spreadsheet, or type them. The columns are strike, call bid, call ask, "
+        "put bid and put ask, or else type, strike, bid and ask. With headings, any order will do."
+      </p>
+      <textarea
+        id="quote-text"
+        aria-label="Table of quotes"
+        wrap="off"
+        spellcheck="false"
+        value={edit text}
+      ></textarea>
+      <Problems problems={@reading.problems}/>
+      if @chain is some(chain) {
+        <p role="status">"Read {chain.quotes.size.with_noun("quote", "quotes")}:"</p>
+        <QuotesTable chain={chain} held={none}/>
+      } else if @reading.problems.is_empty() {
+        <p role="status">"There are no quotes here yet."</p>
+      }
+      <footer class="row">
+        <button class="ghost" on.click={clear()}>"Clear"</button>
+        <button class="end" on.click={@draft = none}>"Cancel"</button>
+        <button
+          class="primary"
+          disabled={@chain is none}
+          on.click={if @chain is some(chain) { use(chain) }}
+        >
+          "Use these quotes"
+        </button>
+      </footer>
+    </dialog.AlertDialog>
+  }
+}
+
+view Problems(problems: [Problem]) {
+  if problems.is_empty() { return }
+  <ul class="problems loss" role="alert">
+    for problem in problems[..min(problems.size, problems_shown)] key problem.line {
+      <li>"Line {problem.line}: {problem.message}"</li>
+    }
+    if problems.size > problems_shown { <li>"And {problems.size - problems_shown} more."</li> }
+  </ul>
+}
+
+fn clear() {
+  @draft = ""
+  Window.focus("quote-text")
+}
+
+fn use(chain: Chain) {
+  next = desk.current.with_chain(chain)
+  if next.drawn != desk.current.drawn { toasts.show("Your line was moved to the new strikes.") }
+  desk.change(next)
+  @draft = none
+}

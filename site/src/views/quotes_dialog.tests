@@ -1,0 +1,56 @@
+import test_tabs { css, open_tab }
+import ../browsing { drawn_line, figures, first_line, trades, use_quotes }
+
+with test_tabs
+
+const three_calls = "Type\tStrike\tBid\tAsk\nCall\t90\t11\t12\nCall\t100\t5\t6\nCall\t110\t1\t2"
+
+test "pasted quotes price the same line again" {
+  tab = open_tab("/")
+  use_quotes(tab, three_calls)
+  expect trades(tab) == ["Buy 2 × $90 call", "Sell 2 × $100 call", "Sell 1 × $110 call"]
+  expect figures(tab) == ["$1,300", "Unlimited", "$700", "$96.50", "$117.00"]
+  expect tab.texts(css(".obstacle"))[0] == "It needs a $90 put, which isn’t quoted."
+  expect tab.texts(css(".quotes mark")) == ["+2 × 12.00", "−2 × 5.00", "−1 × 1.00"]
+  expect tab.texts(css(".quotes td"))[..5] == ["$90", "11.00", "+2 × 12.00", "–", "–"]
+}
+
+test "a table with a mistake can't be used, and Cancel keeps the old quotes" {
+  tab = open_tab("/")
+  tab.click("Paste quotes")
+  expect tab.is_visible("Read 22 quotes:")
+  tab.type("Table of quotes", "90 1 2 3 4\n95 2 1 3 4")
+  expect tab.texts(css(".problems li")) == ["Line 2: The call’s bid is above its ask."]
+  expect tab.is_disabled("Use these quotes")
+  tab.click("Clear")
+  expect tab.is_visible("There are no quotes here yet.") and tab.is_disabled("Use these quotes")
+  tab.click("Cancel")
+  expect figures(tab)[0] == "$1,010"
+}
+
+test "the line moves to strikes that are far away, and Undo brings both back" {
+  tab = open_tab("/")
+  use_quotes(tab, "c 4000 9 9\nc 4150 8 8\nc 4250 5 5\nc 4350 2 2\nc 4500 1 1")
+  expect tab.is_visible("Your line was moved to the new strikes.")
+  expect trades(tab) == ["Buy 2 × $4,150 call", "Sell 2 × $4,250 call", "Sell 1 × $4,350 call"]
+  tab.click("Undo")
+  expect drawn_line(tab) == first_line and figures(tab)[0] == "$1,010"
+}
+
+test "a line that the quotes can't build gets no positions or figures" {
+  tab = open_tab("/")
+  use_quotes(tab, three_calls)
+  tab.press_in("Left end", "up")
+  expect tab.has_text(css(".ticket"), "These quotes can’t build this line.")
+  expect figures(tab).is_empty() and tab.count(css("polyline.built")) == 0
+}
+
+test "smaller lots get closer to the line, and a lot of no shares is refused" {
+  tab = open_tab("/")
+  for size in ["10", "0"] {
+    tab.type("Shares in a lot", size)
+    tab.press("enter")
+    expect trades(tab) == ["Buy 17 × $90 put", "Sell 17 × $100 put", "Sell 10 × $110 call"]
+    expect figures(tab)[0] == "$821"
+  }
+}

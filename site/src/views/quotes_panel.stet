@@ -1,0 +1,72 @@
+// The quotes in use, with the prices that the positions trade at picked out.
+import fields
+import extra/data_table
+import ../desk
+import ../rules/money
+import ../rules/quotes { Chain, Kind }
+import ../rules/ticket { Ticket }
+import ../rules/wording
+import ../rules/work { Work }
+import ./tables
+
+pub data StrikeRow { strike: Int }
+pub StrikeRow is fields.Fields
+
+table PriceColumn | label: Str | kind: Kind | is_ask: Bool {
+  call_bid        | "Call bid" | :call      | false
+  call_ask        | "Call ask" | :call      | true
+  put_bid         | "Put bid"  | :put       | false
+  put_ask         | "Put ask"  | :put       | true
+}
+
+pub view QuotesPanel() {
+  <section class="panel quotes" aria-label="Quotes">
+    <hgroup>
+      <h2>"Quotes"</h2>
+      <p>"Prices are for one share. You buy at the ask, and sell at the bid."</p>
+    </hgroup>
+    <QuotesTable chain={desk.current.chain} held={desk.built}/>
+    <label class="lot-size">
+      "Shares in a lot"
+      <input
+        inputmode="numeric"
+        value={desk.current.lot_size}
+        on.change={desk.change(Work { ..desk.current, lot_size: value })}
+      />
+    </label>
+  </section>
+}
+
+pub view QuotesTable(chain: Chain, held: Ticket?) {
+  live rows = chain.strikes().map(strike => StrikeRow { strike })
+  live columns = [data_table.column("strike", "Strike", sortable: false)] + PriceColumn.all.map(
+    it => data_table.column(it.name, it.label, numeric: true, has_data: false)
+  )
+  live table = data_table.table(@rows, row => "{row.strike}", @columns, tables.every_row)
+
+  <data_table.Table table={@table} label="Quotes" cards={false} class="quotes-table">
+    view cell(row, field) {
+      if PriceColumn.from_name(field) is some(column) {
+        <PriceCell listed={chain.find(column.kind, row.strike)} column={column} held={held}/>
+      } else {
+        <b>{money.dollars(row.strike)}</b>
+      }
+    }
+  </data_table.Table>
+}
+
+view PriceCell(listed: quotes.Quote?, column: PriceColumn, held: Ticket?) {
+  if listed is some(quote) {
+    price = money.plain(if column.is_ask { quote.ask } else { quote.bid })
+    lots = held.map(it => it.lots_of(quote)) else 0
+    if lots != 0 and (lots > 0) == column.is_ask {
+      <mark class={if lots > 0 { "gain" } else { "loss" }}>
+        <small>"{wording.lots(lots)} × "</small>{price}
+      </mark>
+    } else {
+      {price}
+    }
+  } else {
+    "–"
+  }
+}

@@ -1,0 +1,18 @@
+.quotes-table { max-height: 32rem }
+.quotes-table :is(td, th) { height: auto; padding: 0.35rem 0.3rem }
+.quotes-table mark {
+  margin-right: -0.25rem;
+  padding: 0.15rem 0.25rem;
+  border-radius: 0.3rem;
+  background: color-mix(in srgb, currentColor 12%, transparent);
+  font-weight: 650;
+}
+.quotes-table mark small { display: inline; color: inherit; font-weight: 400 }
+
+.lot-size { display: flex; gap: 0.6rem; align-items: center; margin-top: 0.85rem }
+.lot-size input { width: 5rem }
+
+.quotes-dialog { width: min(40rem, 100% - 1rem); max-width: none }
+.quotes-dialog textarea { height: 14rem; field-sizing: fixed; font: 0.8rem/1.3 ui-monospace, monospace }
+.quotes-dialog .quotes-table { max-height: 10rem }
+.problems { margin: 0; padding: 0; list-style: none }
