@@ -7,6 +7,7 @@ import ./views/board { Board }
 import ./views/comparison { Comparison }
 import ./views/quotes_dialog { QuotesDialog }
 import ./views/quotes_panel { QuotesPanel }
+import ./views/shape_bar { ShapeBar }
 import ./views/ticket_panel { TicketPanel }
 
 type Shortcut = undo | redo | cancel
@@ -26,6 +27,7 @@ view Page() {
     on.paste={if not event.in_text_field { quotes_dialog.open_with(event.text) }}
   >
     <Masthead/>
+    <ShapeBar/>
     <main>
       <Board/>
       <TicketPanel/>

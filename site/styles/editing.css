@@ -45,3 +45,9 @@
 .inspector p { flex: 1 1 10rem; margin: 0 }
 .inspector label { display: flex; gap: 0.35rem; align-items: center; font-weight: 400 }
 .inspector input { width: 6.5rem; min-height: 2rem; padding-block: 0 }
+
+.shapes { display: flex; gap: 0.4rem; align-items: center; padding: 3px 0 0.75rem; overflow-x: auto }
+.shapes > * { flex: none }
+.shapes button { background: var(--sheet) }
+.shapes svg { width: 1.6rem; height: 1.1rem }
+.shapes polyline { fill: none; stroke: var(--drawn); stroke-width: 1.75; vector-effect: non-scaling-stroke }
