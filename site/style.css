@@ -4,6 +4,7 @@
 @import "./styles/editing.css";
 @import "./styles/comparison.css";
 @import "./styles/quotes.css";
+@import "./styles/risks.css";
 
 @palette { color: #3346d3; gray: warm }
 

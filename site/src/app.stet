@@ -7,6 +7,7 @@ import ./views/board { Board }
 import ./views/comparison { Comparison }
 import ./views/quotes_dialog { QuotesDialog }
 import ./views/quotes_panel { QuotesPanel }
+import ./views/risks_panel { RisksPanel }
 import ./views/shape_bar { ShapeBar }
 import ./views/ticket_panel { TicketPanel }
 
@@ -31,6 +32,7 @@ view Page() {
     <main>
       <Board/>
       <TicketPanel/>
+      <RisksPanel/>
       <Comparison/>
       <QuotesPanel/>
     </main>

@@ -1,5 +1,5 @@
 import test_tabs { css, open_tab, role }
-import ./browsing { built_line, drawn_line, figures, first_line, read_line }
+import ./browsing { built_line, drawn_line, figures, first_line, read_line, trades }
 
 with test_tabs
 
@@ -35,4 +35,18 @@ test "the lower chart shows the profit after cost, and the strip shows the lots"
   expect tab.texts(css(".break-even")) == ["$95.05", "$119.90"]
   expect tab.is_visible("Loss grows without limit ↘")
   expect tab.texts(css(".strikes b")) == ["+2", "−2", "−1"]
+}
+
+test "capping the loss buys a call at the highest strike" {
+  tab = open_tab("/")
+  expect tab.texts(css(".risks strong")) == [
+    "The loss has no limit",
+    "Whole lots miss your line",
+    "You’ve sold 3 lots",
+    "Backing out costs $70",
+  ]
+  tab.click("Cap the loss")
+  expect trades(tab).last() == "Buy 1 × $125 call"
+  expect figures(tab) == ["$1,063", "$1,063", "$937", "≈ $95.32", "$119.37"]
+  expect not tab.screen().lower_ascii().contains("limit")
 }

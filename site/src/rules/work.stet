@@ -52,6 +52,18 @@ pub fn Work.with_chain(self, chain: Chain) -> Work {
   Work { ..self, chain, drawn: Drawing.through(corners, @drawn.left_slope, @drawn.right_slope) }
 }
 
+// Makes the line flat from the highest strike on, which covers every call that's sold.
+pub fn Work.with_loss_capped(self) -> Work {
+  highest = strike_range(@chain).1
+  added = if highest > @drawn.outer_corner(:right).price {
+    @drawn.with_corner_added(highest)
+  } else {
+    none
+  }
+
+  Work { ..self, drawn: (added.map(it => it.0) else @drawn).with_slope(:right, 0) }
+}
+
 fn strike_range(chain: Chain) -> (Int, Int) {
   strikes = chain.strikes()
   (strikes[0], strikes[strikes.size - 1])

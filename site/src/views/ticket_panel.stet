@@ -19,6 +19,9 @@ pub view TicketPanel() {
         <div class="unlimited" role="alert">
           <Icon name={icons.triangle_alert}/>
           <p><strong>"This can lose without limit."</strong> " {warning}"</p>
+          <button class="small" on.click={desk.change(desk.current.with_loss_capped())}>
+            "Cap the loss"
+          </button>
         </div>
       }
       <Figures held={held}/>

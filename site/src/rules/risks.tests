@@ -1,0 +1,29 @@
+import ./helpers { line, position, ticket_of }
+
+fn described(held: Ticket, drawn: Drawing) -> List<Text> {
+  of(held, Work { ..work.first(), drawn }).map(risk => "{risk.title}. {risk.detail}")
+}
+
+test "a sold put is flagged, though its loss has a limit" {
+  sold_puts = ticket_of([position(-2, :put, 90_00, 2_15, 2_25)])
+  expect described(sold_puts, line(160, [(90, 0)], 0))[..4] == [
+    "2 sold puts are uncovered. Below $90, each $1 fall costs $200. "
+      + "If the share ends worthless, your result is −$17,570.",
+    "Whole lots miss your line. At $75 they pay $600 less than you drew. "
+      + "That’s the widest gap among the strikes and your corners.",
+    "The left end drifts from your line. Below $75, whole lots do $40 worse than your line on each $1 fall.",
+    "The loss stops at $17,570. You lose that much if the price ends at $0, and no price is worse.",
+  ]
+}
+
+test "a falling end that's rounded to flat is reported" {
+  expect described(ticket_of([]), line(0, [(125, 0)], -30))[0]
+    == "The right end drifts from your line. Above $125, whole lots do $30 better than your line on each $1 rise."
+}
+
+test "free money is put down to the quotes, and an exact fit has no gap" {
+  free_call = ticket_of([position(1, :call, 100_00, 0, 0)])
+  expect described(free_call, line(0, [(100, 0)], 100)) == [
+    "It can’t lose at expiry. If it can gain too, check the quotes. Real ones rarely give money away.",
+  ]
+}
