@@ -10,6 +10,7 @@ import ./views/quotes_panel { QuotesPanel }
 import ./views/risks_panel { RisksPanel }
 import ./views/shape_bar { ShapeBar }
 import ./views/ticket_panel { TicketPanel }
+import ./views/working_panel { WorkingPanel }
 
 type Shortcut = undo | redo | cancel
 
@@ -34,6 +35,7 @@ view Page() {
       <TicketPanel/>
       <RisksPanel/>
       <Comparison/>
+      <WorkingPanel/>
       <QuotesPanel/>
     </main>
     <QuotesDialog/>

@@ -3,13 +3,19 @@ import ../chart/frame { Frame }
 import ../chart/gesture { Spot }
 import ../chart/handles { Handle }
 import ../desk
+import ../rules/fit { Method }
+import ../rules/work { Work }
 import ./plot { Grid, Lines, PriceLabels }
 
 pub view PayoffChart(shown: Frame) {
   <header class="chart-title">
     <h2>"Payoff at expiry"</h2>
     <span class="key drawn">"Your line"</span>
-    <span class="key built">"Whole lots"</span>
+    <span class="key built">"Whole lots, traded at"</span>
+    <div class="segmented" role="group" aria-label="Where to trade">
+      <MethodButton method={:each_corner} label="Corners only"/>
+      <MethodButton method={:every_strike} label="Any strike"/>
+    </div>
   </header>
   <DragSurface>
     <Grid frame={shown} rows={8}/>
@@ -24,6 +30,16 @@ pub view PayoffChart(shown: Frame) {
     }
   </DragSurface>
   <PriceLabels frame={shown}/>
+}
+
+view MethodButton(method: Method, label: Str) {
+  <button
+    class="small"
+    aria-pressed={desk.current.method == method}
+    on.click={desk.change(Work { ..desk.current, method })}
+  >
+    {label}
+  </button>
 }
 
 view DragSurface(children: view()) {

@@ -1,0 +1,45 @@
+// The working, strike by strike: what was drawn, what it was rounded to, and what's traded for it.
+import fields
+import ./drawing { Drawing }
+import ./fit { Fit }
+import ./money
+import ./ticket { Ticket }
+import ./wording
+import ./work { Work }
+
+pub data Step { strike: Text, drawn: Text, slope: Text, contracts: Text }
+pub Step is fields.Fields
+
+// There's a step for each strike that's traded, or that's the nearest to a corner.
+pub fn steps(work: Work, fit: Fit, held: Ticket) -> List<Step> {
+  homes = work.drawn.corners.map(corner => work.chain.nearest_strike(corner.price))
+  var found = List<Step>(), slope = fit.left_lots
+  for bend in fit.bends {
+    var turns = List<Text>()
+    for at, home in homes {
+      if home == bend.strike { turns.push(turn_at(at, work.drawn, work.lot_size)) }
+    }
+
+    trades =
+      held.positions.filter(it => it.quote.strike == bend.strike).map(it => wording.trade(it))
+    if turns.is_empty() and trades.is_empty() { continue }
+    found.push(Step {
+      strike: money.dollars(bend.strike),
+      drawn: if turns.is_empty() { "No corner" } else { turns.join(", ") },
+      slope: "{wording.lots(slope)} → {wording.lots(slope + bend.lots)}",
+      contracts: if trades.is_empty() { "None" } else { trades.join(", ") },
+    })
+
+    slope += bend.lots
+  }
+
+  found
+}
+
+// The change of slope at a corner, as in "+1.70 lots at $90".
+fn turn_at(at: Size, drawn: Drawing, lot_size: Int) -> Text {
+  (before, after) = (drawn.gradient(at), drawn.gradient(at + 1))
+  turn = (F64(after.rise) / F64(after.run) - F64(before.rise) / F64(before.run)) / F64(lot_size)
+  sign = if turn < 0.0 { "−" } else { "+" }
+  "{sign}{turn.abs().to_fixed(2)} lots at {money.dollars(drawn.corners[at].price)}"
+}

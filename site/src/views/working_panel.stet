@@ -1,0 +1,38 @@
+import extra/data_table
+import ../desk
+import ../rules/money
+import ../rules/working
+import ./tables
+
+pub view WorkingPanel() {
+  live steps = desk.built.map(held => working.steps(desk.current, desk.fitted, held)) else []
+  live columns = [
+    data_table.column("strike", "Strike", sortable: false),
+    data_table.column("drawn", "Your line turns by", sortable: false, cell_class: "wrap"),
+    data_table.column("slope", "Slope in whole lots", sortable: false),
+    data_table.column("contracts", "Contracts", sortable: false, cell_class: "wrap"),
+  ]
+  live table = data_table.table(@steps, step => step.strike, @columns, tables.every_row)
+
+  <section class="panel working" aria-label="Working">
+    <hgroup>
+      <h2>"From slopes to contracts"</h2>
+      <p>
+        "A call pays whatever the price ends above its strike, and a put whatever it ends below. "
+        "So buying a lot of either turns the line upward at that strike, by "
+        "{money.dollars(desk.current.lot_size * 100)} for each $1 of price. Selling one turns it down."
+      </p>
+    </hgroup>
+    <data_table.Table
+      table={@table}
+      label="Working"
+      empty="There’s nothing to show until the line can be built."
+    />
+    <p class="muted">
+      match desk.current.method {
+        :each_corner => "Each corner moves to its nearest strike, and then each slope is rounded to whole lots."
+        :every_strike => "At every strike, the slope is the number of lots that lands closest to your line at the next."
+      }
+    </p>
+  </section>
+}

@@ -1,0 +1,24 @@
+import test_tabs { css, open_tab }
+import ../browsing { built_line }
+
+with test_tabs
+
+test "each change of slope is shown becoming contracts" {
+  tab = open_tab("/")
+  expect tab.texts(css(".working td")).chunks(4).map(row => row.join(" | ")) == [
+    "$90 | +1.70 lots at $90 | 0 → +2 | Buy 2 × $90 put",
+    "$100 | −1.70 lots at $100 | +2 → 0 | Sell 2 × $100 put",
+    "$110 | −1.00 lots at $110 | 0 → −1 | Sell 1 × $110 call",
+  ]
+  tab.click("Straddle")
+  expect tab.texts(css(".working td"))
+    == ["$100", "+2.00 lots at $100", "−1 → +1", "Buy 1 × $100 put, Buy 1 × $100 call"]
+}
+
+test "trading at any strike follows the line more closely" {
+  tab = open_tab("/")
+  tab.click("Any strike")
+  expect built_line(tab) == [(70, 0), (90, 0), (95, 1000), (100, 1500), (110, 1500), (130, -500)]
+  expect tab.texts(css(".working td"))[4..7] == ["$95", "No corner", "+2 → +1"]
+  expect tab.has_text(css(".risks"), "At $100 they pay $200 less than you drew.")
+}
