@@ -51,3 +51,24 @@
 .shapes button { background: var(--sheet) }
 .shapes svg { width: 1.6rem; height: 1.1rem }
 .shapes polyline { fill: none; stroke: var(--drawn); stroke-width: 1.75; vector-effect: non-scaling-stroke }
+
+.hairline, .readout, .new-corner { position: absolute; pointer-events: none }
+.hairline { height: 100%; border-left: 1px dashed var(--muted-foreground) }
+
+#payoff:has(.new-corner) { cursor: copy }
+.new-corner { width: 17px; height: 17px; translate: -50% -50%; border: 2px dotted var(--drawn); border-radius: 50%; background: var(--sheet) }
+
+.readout {
+  inset: 0.25rem auto auto 0.5rem;
+  display: grid;
+  grid-template-columns: auto minmax(3.5rem, auto);
+  gap: 0 0.75rem;
+  margin: 0;
+  padding: 0.4rem 0.6rem;
+  border: 1px solid var(--border);
+  border-radius: 0.5rem;
+  background: color-mix(in srgb, var(--sheet) 90%, transparent);
+  font-size: 0.8rem;
+}
+.readout.on-right { inset: 0.25rem 0.5rem auto auto }
+.readout dd { margin: 0; font-weight: 650; text-align: end }

@@ -33,14 +33,14 @@ pub fn begin(spot: Spot, work: Work, shown: Frame) -> Gesture? {
   Gesture { handle: :corner(at), drawn, start: shown, pressed: spot }
 }
 
-pub fn handle_near(spot: Spot, drawn: Drawing, shown: Frame) -> Handle? {
+fn handle_near(spot: Spot, drawn: Drawing, shown: Frame) -> Handle? {
   nearest = try handles.all(drawn, shown)
     .min_by(it => spot.distance(it.point(drawn, shown), shown).to_int() else 0)
   if spot.distance(nearest.point(drawn, shown), shown) <= handle_reach { nearest } else { none }
 }
 
 // Returns the price at which a press would make a corner, if it's close enough to the line.
-pub fn price_on_line(spot: Spot, work: Work, shown: Frame) -> Int? {
+fn price_on_line(spot: Spot, work: Work, shown: Frame) -> Int? {
   // Looking to each side catches a steep line, which is far above or below a pointer beside it.
   heights = [-line_reach, 0.0, line_reach].map(aside => {
     price = shown.prices.value_at((spot.x + aside / 2.0) / spot.width)

@@ -6,6 +6,7 @@ import ../desk
 import ../rules/fit { Method }
 import ../rules/work { Work }
 import ./plot { Grid, Lines, PriceLabels }
+import ./readout { Hairline, Readout }
 
 pub view PayoffChart(shown: Frame) {
   <header class="chart-title">
@@ -25,6 +26,8 @@ pub view PayoffChart(shown: Frame) {
       }
       <polyline class="drawn" points={shown.path(frame.drawn_points(desk.current, shown.prices))}/>
     </Lines>
+    <Hairline shown={shown}/>
+    <Readout shown={shown}/>
     for handle in handles.all(desk.current.drawn, shown) key handle.label() {
       <Grip handle={handle} point={handle.point(desk.current.drawn, shown)} shown={shown}/>
     }
@@ -45,6 +48,7 @@ view MethodButton(method: Method, label: Str) {
 view DragSurface(children: view()) {
   // Only the pointer that began a drag can move it or end it.
   var pointer = 0
+  var hovered: Spot? = none
 
   fn press(event: PointerEvent) {
     if event.button != 0 or (desk.drag is not none and event.id != @pointer) { return }
@@ -55,18 +59,43 @@ view DragSurface(children: view()) {
     Window.focus("payoff")
   }
 
+  fn move(event: PointerEvent) {
+    @hovered = spot_of(event)
+    readout.follow(event)
+    if event.id == @pointer { desk.drag_to(spot_of(event)) }
+  }
+
+  fn leave() {
+    @hovered = none
+    readout.hide()
+  }
+
   <div
     id="payoff"
     class="plot"
     tabindex="-1"
     class.dragging={desk.drag is not none}
     on.pointerdown={press(event)}
-    on.pointermove={if event.id == @pointer { desk.drag_to(spot_of(event)) }}
+    on.pointermove={move(event)}
+    on.pointerleave={leave()}
     on.pointerup={if event.id == @pointer { desk.end_drag() }}
     on.pointercancel={if event.id == @pointer { desk.cancel_drag() }}
   >
     children()
+    if desk.drag is none and @hovered is some(spot) { <NewCorner spot={spot} shown={desk.shown}/> }
   </div>
+}
+
+// Shows the corner that a press here would make, if it would make one.
+view NewCorner(spot: Spot, shown: Frame) {
+  if gesture.begin(spot, desk.current, shown) is some(press) and press.drawn != desk.current.drawn {
+    point = press.handle.point(press.drawn, shown)
+    <div
+      class="new-corner"
+      style.left="{shown.x(point.price)}%"
+      style.top="{shown.y(point.amount)}%"
+    ></div>
+  }
 }
 
 fn spot_of(event: PointerEvent) -> Spot {

@@ -6,6 +6,7 @@ import ../rules/money
 import ../rules/ticket { Ticket }
 import ../rules/wording
 import ./plot { Grid, Lines, PriceLabels }
+import ./readout { Hairline }
 
 pub view ProfitChart(held: Ticket, prices: Axis) {
   live points = frame.profit_points(held, prices)
@@ -17,7 +18,12 @@ pub view ProfitChart(held: Ticket, prices: Axis) {
       <strong class="runaway">"Loss grows without limit ↘"</strong>
     }
   </header>
-  <div id="profit" class="plot">
+  <div
+    id="profit"
+    class="plot"
+    on.pointermove={readout.follow(event)}
+    on.pointerleave={readout.hide()}
+  >
     <Grid frame={@shown} rows={5}/>
     <Lines label="The profit that the positions make at each price">
       <polygon
@@ -30,6 +36,7 @@ pub view ProfitChart(held: Ticket, prices: Axis) {
       />
       <polyline class="profit" points={@shown.path(@points)}/>
     </Lines>
+    <Hairline shown={@shown}/>
     <BreakEvenMarks held={held} shown={@shown}/>
   </div>
   <PriceLabels frame={@shown}/>
