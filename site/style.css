@@ -5,6 +5,7 @@
 @import "./styles/comparison.css";
 @import "./styles/quotes.css";
 @import "./styles/risks.css";
+@import "./styles/working.css";
 
 @palette { color: #3346d3; gray: warm }
 

@@ -87,6 +87,13 @@ pub fn Ticket.profit_at(self, price: Int) -> Int {
   @payoff_at(price) - @cost()
 }
 
+// Splits this into a ticket for each position, and one for any cash.
+pub fn Ticket.parts(self) -> List<Ticket> {
+  var parts = @positions.map(it => Ticket { positions: [it], lot_size: @lot_size })
+  if @cash != 0 { parts.push(Ticket { ..self, positions: [] }) }
+  parts
+}
+
 pub fn Ticket.lots_traded(self) -> Int { @positions.sum(it => it.lots.abs()) }
 
 pub fn Ticket.lots_of(self, quote: Quote) -> Int {

@@ -26,3 +26,8 @@ test "sales are uncovered where they outnumber purchases of the same kind" {
   expect (ratio_spread().uncovered(:call), ratio_spread().uncovered(:put)) == (2, 0)
   expect ratio_spread().lots_traded() == 4
 }
+
+test "each part pays its own share of the whole" {
+  parts = Ticket { ..ratio_spread(), cash: 50_00 }.parts()
+  expect parts.map(part => part.payoff_at(115_00)) == [2_000_00, -3_000_00, 50_00]
+}

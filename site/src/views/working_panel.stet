@@ -2,6 +2,7 @@ import extra/data_table
 import ../desk
 import ../rules/money
 import ../rules/working
+import ./addition { Addition }
 import ./tables
 
 pub view WorkingPanel() {
@@ -34,5 +35,6 @@ pub view WorkingPanel() {
         :every_strike => "At every strike, the slope is the number of lots that lands closest to your line at the next."
       }
     </p>
+    if desk.built is some(held) { <Addition held={held} prices={desk.shown.prices}/> }
   </section>
 }

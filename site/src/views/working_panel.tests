@@ -22,3 +22,18 @@ test "trading at any strike follows the line more closely" {
   expect tab.texts(css(".working td"))[4..7] == ["$95", "No corner", "+2 → +1"]
   expect tab.has_text(css(".risks"), "At $100 they pay $200 less than you drew.")
 }
+
+test "the positions are pictured adding up, on one scale" {
+  tab = open_tab("/")
+  expect tab.texts(css(".addition figcaption"))[2..]
+    == ["Sell 1 × $110 call", "Cash $2,000", "Whole lots"]
+  tab.click("Straddle")
+  pictures = [1, 2, 3].map(
+    at => tab.attribute(css(".addition > :nth-child({at}) polyline"), "points") else ""
+  )
+  expect pictures == [
+    "0.00,12.50 50.00,87.50 100.00,87.50",
+    "0.00,87.50 50.00,87.50 100.00,12.50",
+    "0.00,12.50 50.00,87.50 100.00,12.50",
+  ]
+}
