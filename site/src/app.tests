@@ -50,3 +50,20 @@ test "capping the loss buys a call at the highest strike" {
   expect figures(tab) == ["$1,063", "$1,063", "$937", "≈ $95.32", "$119.37"]
   expect not tab.screen().lower_ascii().contains("limit")
 }
+
+test "a copy of the positions carries the warning with it" {
+  tab = open_tab("/")
+  tab.click("Copy")
+  expect tab.copied() == """
+    Buy 2 × $90 put at $2.25 ask: $450.00
+    Sell 2 × $100 put at $5.95 bid: −$1,190.00
+    Sell 1 × $110 call at $2.50 bid: −$250.00
+    Cash set aside until expiry: $2,000.00
+    Total cost today: $1,010.00
+    Shares in a lot: 100
+    Break-evens: $95.05; $119.90
+    Best gain: $990
+    Worst loss: Unlimited
+    1 sold call is uncovered. Above $110, each $1 rise costs another $100.
+    """
+}

@@ -73,3 +73,18 @@ pub fn obstacle(found: Obstacle) -> Text {
     :unbalanced => "It needs a strike that has both a call and a put."
   }
 }
+
+// The whole answer as plain text, to paste into a note. The warning goes with it.
+pub fn summary(held: Ticket) -> Text {
+  var lines = held.positions.map(
+    it => "{trade(it)} at {trade_price(it)}: {money.exact(it.cost(held.lot_size))}"
+  )
+  if held.cash != 0 { lines.push("{cash(held.cash)}: {money.exact(held.cash)}") }
+  lines.push("Total cost today: {money.exact(held.cost())}")
+  lines.push("Shares in a lot: {held.lot_size}")
+  lines.push("Break-evens: {break_even_prices(held).join("; ")}")
+  lines.push("Best gain: {most_gained(held)}")
+  lines.push("Worst loss: {most_lost(held)}")
+  if unlimited_loss(held) is some(warning) { lines.push(warning) }
+  lines.join("\n")
+}

@@ -2,6 +2,7 @@
 import fields
 import icons { Icon }
 import extra/data_table
+import widgets/toasts
 import ../desk
 import ../rules/money
 import ../rules/ticket { Ticket }
@@ -13,7 +14,14 @@ pub PositionRow is fields.Fields
 
 pub view TicketPanel() {
   <section class="panel ticket" aria-label="Positions">
-    <header><h2>"Your positions"</h2></header>
+    <header>
+      <h2>"Your positions"</h2>
+      if desk.built is some(held) {
+        <button class="small ghost" on.click={copy_out(wording.summary(held))}>
+          <Icon name={icons.clipboard_copy}/>"Copy"
+        </button>
+      }
+    </header>
     if desk.built is some(held) {
       if wording.unlimited_loss(held) is some(warning) {
         <div class="unlimited" role="alert">
@@ -27,12 +35,32 @@ pub view TicketPanel() {
       <Figures held={held}/>
       <Positions held={held}/>
       <Totals held={held}/>
+      <small class="muted">
+        "A lot is {Int(held.lot_size).with_noun("share", "shares")}. "
+        if held.cash > 0 {
+          "The cash lifts the line to the height you drew, and comes back at expiry. "
+        }
+        if held.cash < 0 {
+          "The loan lowers the line to the height you drew, and is repaid at expiry. "
+        }
+        "Fees and interest are left out."
+      </small>
     } else {
       <p class="alert warning" role="alert">
         "These quotes can’t build this line. Add a strike that has both a call and a put."
       </p>
     }
   </section>
+}
+
+action copy_out(text: Text) {
+  skip if running
+
+  if await Clipboard.write(text) {
+    toasts.show("Copied the positions.", kind: :success)
+  } else {
+    toasts.show("This browser wouldn’t copy them.", kind: :error)
+  }
 }
 
 view Figures(held: Ticket) {
