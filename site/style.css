@@ -28,7 +28,7 @@ html, body { background: var(--paper) }
   font-variant-numeric: tabular-nums;
 }
 
-.page h2 { margin: 0; font-size: 1.2rem }
+.panel h2 { margin: 0; font-size: 1.2rem }
 
 .masthead { display: flex; flex-wrap: wrap; gap: 0.5rem 1rem; align-items: center; margin-bottom: 0.75rem }
 .masthead hgroup { display: flex; flex-flow: row wrap; gap: 0 1rem; align-items: baseline; margin-right: auto }

@@ -36,7 +36,7 @@ view Page() {
       <RisksPanel/>
       <Comparison/>
       <WorkingPanel/>
-      <QuotesPanel/>
+      <QuotesPanel on.revise={quotes_dialog.open_to_edit(desk.current.chain)}/>
     </main>
     <QuotesDialog/>
     <toasts.ToastList/>
@@ -64,7 +64,7 @@ view Masthead() {
       <button class="ghost" disabled={not desk.can_redo} on.click={desk.step_forward()}>
         <Icon name={icons.redo_2}/>"Redo"
       </button>
-      <button class="primary" on.click={quotes_dialog.open()}>
+      <button class="primary" on.click={quotes_dialog.open_empty()}>
         <Icon name={icons.clipboard_paste}/>"Paste quotes"
       </button>
     </div>

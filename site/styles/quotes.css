@@ -1,3 +1,5 @@
+.revise { float: right; margin-top: -0.2rem }
+
 .quotes-table { max-height: 32rem }
 .quotes-table :is(td, th) { height: auto; padding: 0.35rem 0.3rem }
 .quotes-table mark {
@@ -13,6 +15,6 @@
 .lot-size input { width: 5rem }
 
 .quotes-dialog { width: min(40rem, 100% - 1rem); max-width: none }
-.quotes-dialog textarea { height: 14rem; field-sizing: fixed; font: 0.8rem/1.3 ui-monospace, monospace }
+.quotes-dialog textarea { width: 100%; height: 14rem; field-sizing: fixed; font: 0.8rem/1.3 ui-monospace, monospace }
 .quotes-dialog .quotes-table { max-height: 10rem }
 .problems { margin: 0; padding: 0; list-style: none }

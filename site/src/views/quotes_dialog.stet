@@ -4,14 +4,23 @@ import widgets/toasts
 import ../desk
 import ../rules/quote_table { Problem }
 import ../rules/quotes { Chain }
+import ../rules/sample
 import ./quotes_panel { QuotesTable }
 
 const problems_shown = 5
 
+const example = """
+  strike  call bid  call ask  put bid  put ask
+      95      8.70      8.90     3.73     3.87
+     100      5.95      6.15     5.95     6.15
+  """
+
 // The dialog is open while there's a draft.
 var draft: Text? = none
 
-pub fn open() { @draft = quote_table.write(desk.current.chain) }
+pub fn open_empty() { @draft = "" }
+
+pub fn open_to_edit(chain: Chain) { @draft = quote_table.write(chain) }
 
 pub fn open_with(pasted: Str) {
   if not pasted.is_blank() { @draft = pasted }
@@ -30,7 +39,7 @@ pub view QuotesDialog() {
         "put bid and put ask, or else type, strike, bid and ask. With headings, any order will do."
       </p>
       <textarea
-        id="quote-text"
+        placeholder={example}
         aria-label="Table of quotes"
         wrap="off"
         spellcheck="false"
@@ -44,7 +53,7 @@ pub view QuotesDialog() {
         <p role="status">"There are no quotes here yet."</p>
       }
       <footer class="row">
-        <button class="ghost" on.click={clear()}>"Clear"</button>
+        <button class="ghost" on.click={open_to_edit(sample.chain())}>"Fill in the sample"</button>
         <button class="end" on.click={@draft = none}>"Cancel"</button>
         <button
           class="primary"
@@ -66,11 +75,6 @@ view Problems(problems: [Problem]) {
     }
     if problems.size > problems_shown { <li>"And {problems.size - problems_shown} more."</li> }
   </ul>
-}
-
-fn clear() {
-  @draft = ""
-  Window.focus("quote-text")
 }
 
 fn use(chain: Chain) {

@@ -17,12 +17,12 @@ test "pasted quotes price the same line again" {
 
 test "a table with a mistake can't be used, and Cancel keeps the old quotes" {
   tab = open_tab("/")
-  tab.click("Paste quotes")
+  tab.click("Edit quotes")
   expect tab.is_visible("Read 22 quotes:")
   tab.type("Table of quotes", "90 1 2 3 4\n95 2 1 3 4")
   expect tab.texts(css(".problems li")) == ["Line 2: The call’s bid is above its ask."]
   expect tab.is_disabled("Use these quotes")
-  tab.click("Clear")
+  tab.type("Table of quotes", "")
   expect tab.is_visible("There are no quotes here yet.") and tab.is_disabled("Use these quotes")
   tab.click("Cancel")
   expect figures(tab)[0] == "$1,010"
@@ -53,4 +53,16 @@ test "smaller lots get closer to the line, and a lot of no shares is refused" {
     expect trades(tab) == ["Buy 17 × $90 put", "Sell 17 × $100 put", "Sell 10 × $110 call"]
     expect figures(tab)[0] == "$821"
   }
+}
+
+test "a paste into the dialog replaces the old quotes, and the sample can be had back" {
+  tab = open_tab("/")
+  tab.click("Paste quotes")
+  tab.paste("Table of quotes", three_calls)
+  tab.click("Use these quotes")
+  expect figures(tab)[0] == "$1,300"
+  tab.click("Paste quotes")
+  tab.click("Fill in the sample")
+  tab.click("Use these quotes")
+  expect figures(tab)[0] == "$1,010"
 }

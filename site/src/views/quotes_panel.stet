@@ -19,11 +19,12 @@ table PriceColumn | label: Str | kind: Kind | is_ask: Bool {
   put_ask         | "Put ask"  | :put       | true
 }
 
-pub view QuotesPanel() {
+pub view QuotesPanel(on.revise) {
   <section class="panel quotes" aria-label="Quotes">
+    <button class="small revise" on.click={on.revise()}>"Edit quotes"</button>
     <hgroup>
       <h2>"Quotes"</h2>
-      <p>"Prices are for one share. You buy at the ask, and sell at the bid."</p>
+      <p>"Prices are per share. You buy at the ask and sell at the bid."</p>
     </hgroup>
     <QuotesTable chain={desk.current.chain} held={desk.built}/>
     <label class="lot-size">
