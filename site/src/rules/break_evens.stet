@@ -17,36 +17,91 @@ spec fn is_within_a_cent_above(found: BreakEven, price: Int) -> Bool {
 
 spec fn changes_sign(before: Int, after: Int) -> Bool { before < 0 < after or after < 0 < before }
 
+spec fn has_exact(all: [BreakEven], price: Int) -> Bool {
+  any found in all { is_exactly_at(found, price) }
+}
+
+spec fn has_near(all: [BreakEven], price: Int) -> Bool {
+  any found in all { is_within_a_cent_above(found, price) }
+}
+
+spec fn crosses_above(ticket: Ticket, price: Int) -> Bool {
+  price < Int.max_value()
+    and changes_sign(true_profit(ticket, price), true_profit(ticket, price + 1))
+}
+
 // Returns the break-evens from the lowest price to the highest, each once.
-pub fn of(ticket: Ticket) -> List<BreakEven> { joined(of_each_piece(ticket)) }
-
-fn of_each_piece(ticket: Ticket) -> List<BreakEven> {
+pub fn of(ticket: Ticket) -> List<BreakEven> {
   claim every price: Int {
-    if price >= 0 and true_profit(ticket, price) == 0 {
-      any found in result { is_exactly_at(found, price) }
-    }
+    has_exact(result, price) == (price >= 0 and true_profit(ticket, price) == 0)
   }
 
   claim every price: Int {
-    if price >= 0 and changes_sign(true_profit(ticket, price), true_profit(ticket, price + 1)) {
-      any found in result { is_within_a_cent_above(found, price) }
+    if price >= 0 and crosses_above(ticket, price) { has_near(result, price) }
+  }
+
+  line = pieces.of(ticket)
+  var all = List<BreakEven>()
+  for at, piece in line {
+    invariant every price: Int {
+      if has_exact(all, price) { price >= 0 and true_profit(ticket, price) == 0 }
+    }
+
+    invariant every done in line[..at] {
+      every price: Int {
+        if covers(done, price) and true_profit(ticket, price) == 0 { has_exact(all, price) }
+      }
+    }
+
+    invariant every done in line[..at] {
+      every price: Int {
+        if covers(done, price) and covers(done, price + 1) and crosses_above(ticket, price) {
+          has_near(all, price)
+        }
+      }
+    }
+
+    proof crosses_alike(piece, ticket)
+    if of_piece(piece) is some(found) { add(edit all, found) }
+    prove every price: Int {
+      if covers(piece, price) and covers(piece, price + 1) and crosses_above(ticket, price) {
+        has_near(all, price)
+      }
     }
   }
 
-  pieces.of(ticket).filter_map(piece => of_piece(piece))
+  all
+}
+
+proof fn crosses_alike(piece: Piece, ticket: Ticket) {
+  require is_piece_of(piece, ticket)
+  claim every price: Int {
+    if covers(piece, price) and covers(piece, price + 1) and crosses_above(ticket, price) {
+      piece_crosses_above(piece, price)
+    }
+  }
+
+  prove every price: Int {
+    if price < Int.max_value() and covers(piece, price + 1) {
+      height(piece, price + 1) == true_profit(ticket, price + 1)
+    }
+  }
+}
+
+spec fn piece_crosses_above(piece: Piece, price: Int) -> Bool {
+  covers(piece, price)
+    and covers(piece, price + 1)
+    and changes_sign(height(piece, price), height(piece, price + 1))
 }
 
 fn of_piece(piece: Piece) -> BreakEven? {
   claim every price: Int {
-    if covers(piece, price) and height(piece, price) == 0 {
-      result is some(found) and is_exactly_at(found, price)
-    }
+    (covers(piece, price) and height(piece, price) == 0)
+      == (result is some(found) and is_exactly_at(found, price))
   }
 
   claim every price: Int {
-    if covers(piece, price)
-        and covers(piece, price + 1)
-        and changes_sign(height(piece, price), height(piece, price + 1)) {
+    if piece_crosses_above(piece, price) {
       result is some(found) and is_within_a_cent_above(found, price)
     }
   }
@@ -65,17 +120,29 @@ fn of_piece(piece: Piece) -> BreakEven? {
 }
 
 // Neighboring pieces share an end, so a zero there is found twice.
-fn joined(all: [BreakEven]) -> List<BreakEven> {
-  var kept = List<BreakEven>()
-  for found in all {
-    if found is :exactly(from, to) and kept.last() is some(:exactly(start, end)) and end == from {
-      kept[kept.size - 1] = :exactly(start, to)
-    } else {
-      kept.push(found)
-    }
+fn add(edit all: List<BreakEven>, found: BreakEven) {
+  claim every price: Int {
+    has_exact(all, price) == (has_exact(old all, price) or is_exactly_at(found, price))
   }
 
-  kept
+  claim every price: Int {
+    has_near(all, price) == (has_near(old all, price) or is_within_a_cent_above(found, price))
+  }
+
+  if all.last() is some(last) and joined(last, found) is some(both) {
+    all[all.size - 1] = both
+  } else {
+    all.push(found)
+  }
+}
+
+fn joined(first: BreakEven, second: BreakEven) -> BreakEven? {
+  (:exactly(start, some(end)), :exactly(from, to)) = (first, second) else return none
+  if start <= end and end == from and from <= (to else from) {
+    some(:exactly(start, to))
+  } else {
+    none
+  }
 }
 
 // The one price of a break-even, or the ends of its range.
