@@ -1,5 +1,5 @@
 import test_tabs { css, open_tab, role }
-import ./browsing { built_line, drawn_line, figures, first_line, read_line, trades }
+import ./browsing { built_line, drawn_line, figures, first_line, read_line, trades, use_quotes }
 
 with test_tabs
 
@@ -66,4 +66,26 @@ test "a copy of the positions carries the warning with it" {
     Worst loss: Unlimited
     1 sold call is uncovered. Above $110, each $1 rise costs another $100.
     """
+}
+
+test "every one of many positions and strikes is listed" {
+  tab = open_tab("/")
+  use_quotes(tab, List.filled_by(120, at => "call {80 + at / 4}.{at % 4 * 25} 1 2").join("\n"))
+  tab.click("Any strike")
+  expect tab.count(css(".quotes td b")) == 120
+
+  // A slope of 1.7 lots dips from 2 to 1 on 12 of its 40 steps. That's 24 trades, and 3 at corners.
+  expect trades(tab).size == 27 and tab.count(css(".strikes b")) == 27
+}
+
+test "the page fits a phone" {
+  tab = open_tab("/")
+  tab.resize(360, 740)
+  tab.click("Corner 2")
+  expect not tab.overflows_horizontally(css("html"))
+}
+
+test "random use never breaks the page" {
+  set_time_limit(120s)
+  open_tab("/").run_random_steps(80)
 }

@@ -1,0 +1,53 @@
+import ../chart/frame
+import ./extremes
+import ./helpers { SmallDrawing, chain_of, small_drawing }
+import ./recipes { Recipe }
+import ./risks
+import ./ticket { Ticket }
+import ./wording
+
+fn tickets(entered: Work) -> List<Ticket> {
+  fitted = fit.of(entered.drawn, entered.chain, entered.lot_size, entered.method)
+  Recipe.all.filter_map(recipe => recipes.construct(recipe, fitted, entered.chain).ticket())
+}
+
+// Works out all that the page shows, which panics if a number overflows.
+fn check_everything(entered: Work) {
+  for held in tickets(entered) {
+    shown = frame.for_payoff(entered, held)
+    profits = frame.for_profit(frame.profit_points(held, shown.prices), shown.prices)
+    expect shown.amounts.ticks(8).has(0) and profits.amounts.ticks(5).has(0)
+    expect shown.amounts.fine_step() >= 1
+    is_unlimited = held.uncovered(:call) > 0
+    expect wording.summary(held).contains("Worst loss: Unlimited") == is_unlimited
+    expect (risks.of(held, entered)[0].title == "The loss has no limit") == is_unlimited
+  }
+}
+
+test "any work can be worked out, and an unlimited loss comes first" (entered: Work) {
+  check_everything(entered)
+}
+
+test "the steepest line at the highest prices doesn't overflow" (method: Method) {
+  corners = List.filled_by(drawing.max_corners, at => {
+    Corner.near(money.max_price - 30 + at, (1 - at % 2 * 2) * drawing.max_payoff)
+  })
+
+  rows = corners.map(corner => "{money.plain(corner.price)} 0 100000 0 100000")
+  chain = chain_of(rows.join("\n") + each("", "\n0.01 0 100000 0 100000"))
+  drawn = Drawing { corners, left_slope: drawing.max_slope, right_slope: -drawing.max_slope }
+  check_everything(Work { drawn, chain, method, lot_size: each(1, 1000) })
+}
+
+test "a line can be moved to any quotes" (entered: Work, chain: Chain) {
+  expect entered.with_chain(chain).drawn.right_slope == entered.drawn.right_slope
+}
+
+test "using the same strikes again leaves the line alone" (entered: Work) {
+  expect entered.with_chain(entered.chain) == entered
+}
+
+test "capping the loss always puts a limit on it" (small: SmallDrawing, method: Method) {
+  capped = tickets(Work { ..first(), drawn: small_drawing(small), method }.with_loss_capped())
+  expect capped.count(held => extremes.worst(held) is :limited(_, _)) == Recipe.all.size
+}
