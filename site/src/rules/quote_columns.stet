@@ -16,7 +16,13 @@ pub fn read_kind(cell: Str) -> Kind? {
 }
 
 // Returns none unless the headings name one strike, and a bid and an ask to go with it.
-pub fn from_headings(cells: [Text]) -> Columns? { arrange(cells.map(cell => read_heading(cell))) }
+// `titles` has the cells of any rows above them.
+pub fn from_headings(cells: [Text], titles: [Text]) -> Columns? {
+  headings = cells.map(cell => read_heading(cell))
+  if headings.count(it => it == :bid(none)) != 2 { return arrange(headings) }
+  left = titles.filter_map(title => read_kind(title)).first() else Kind.call
+  arrange(with_sides(headings, try headings.find(:strike), left))
+}
 
 // Guesses the columns of a table that has no headings, from its first row.
 pub fn from_first_row(cells: [Text]) -> Columns? {
@@ -45,14 +51,8 @@ fn read_heading(cell: Str) -> Heading {
   }
 }
 
-fn arrange(given: [Heading]) -> Columns? {
-  strike = try given.find(:strike)
-  headings = if given.count(it => it == :bid(none)) == 2 {
-    with_sides(given, strike)
-  } else {
-    copy given
-  }
-
+fn arrange(headings: [Heading]) -> Columns? {
+  strike = try headings.find(:strike)
   if headings.any(it => it != :other and headings.count(same => same == it) > 1) { return none }
 
   kind = headings.find(:kind)
@@ -69,10 +69,11 @@ fn arrange(given: [Heading]) -> Columns? {
 }
 
 // An exchange prints its calls to the left of the strike and its puts to the right, under the same
-// headings.
-fn with_sides(headings: [Heading], strike: Size) -> List<Heading> {
+// headings, unless its titles say otherwise.
+fn with_sides(headings: [Heading], strike: Size, left: Kind) -> List<Heading> {
+  right = if left == :call { Kind.put } else { Kind.call }
   List.filled_by(headings.size, at => {
-    kind = if at < strike { Kind.call } else { Kind.put }
+    kind = if at < strike { left } else { right }
     match headings[at] {
       :bid(none) => Heading.bid(kind)
       :ask(none) => Heading.ask(kind)

@@ -21,7 +21,8 @@ pub fn read(text: Str) -> Reading {
 
   // A title may stand above the headings, but a row of quotes is never passed over as one.
   for at, row in rows {
-    if quote_columns.from_headings(row.cells) is some(columns) {
+    titles = rows[max(at - 2, 0)..at].flat_map(above => above.cells)
+    if quote_columns.from_headings(row.cells, titles) is some(columns) {
       return read_rows(rows[at + 1..], columns)
     }
 
