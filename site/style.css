@@ -13,8 +13,8 @@
   --font-heading: "Iowan Old Style", Charter, "Bitstream Charter", Georgia, serif;
   --paper: light-dark(#f6f3ec, #151412);
   --sheet: light-dark(#fffefb, #1e1d1a);
-  --drawn: light-dark(#3346d3, #9daaff);
-  --built: light-dark(#f2b134, #b9801a);
+  --drawn: light-dark(#3346d3, #b9c2ff);
+  --built: light-dark(#f2b134, #a86f0c);
   --gain: light-dark(#0e7550, #5fd0a0);
   --loss: light-dark(#bb2d2d, #ff8f85);
 }
@@ -37,7 +37,6 @@ html, body { background: var(--paper) }
 main { display: grid; grid-template-columns: minmax(0, 1fr); gap: 1rem }
 
 .panel {
-  --background: var(--sheet);
   min-width: 0;
   padding: 1rem clamp(0.6rem, 2vw, 1.25rem);
   border: 1px solid var(--border);
@@ -45,6 +44,8 @@ main { display: grid; grid-template-columns: minmax(0, 1fr); gap: 1rem }
   background: var(--sheet);
 }
 
+.panel tr { --row-background: var(--sheet) }
+.panel :is(table, thead, th) { background: var(--sheet) }
 .panel > hgroup { margin-bottom: 0.85rem }
 
 .gain { color: var(--gain) }

@@ -23,4 +23,5 @@
 .way small:not(.loss) { color: var(--muted-foreground) }
 .way-cost { display: flex; gap: 0.6rem; align-items: center; margin: 0.3rem 0 }
 .way-cost b { font-size: 1.4rem }
-.way-sums { margin-top: auto; padding-top: 0.5rem }
+.way-summary { min-height: 2lh }
+.way-sums { padding-top: 0.5rem }

@@ -1,3 +1,4 @@
+.quotes { align-self: start }
 .revise { float: right; margin-top: -0.2rem }
 
 .quotes-table { max-height: 32rem }

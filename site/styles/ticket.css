@@ -13,7 +13,7 @@
   background: color-mix(in srgb, var(--loss) 9%, transparent);
 }
 .unlimited > svg { margin-top: 0.15rem; color: var(--loss) }
-.unlimited button { grid-column: 2; justify-self: start }
+.unlimited button { grid-column: 2; justify-self: start; background: var(--loss); color: var(--sheet) }
 .unlimited strong { display: block; color: var(--loss) }
 
 .figures { display: flex; flex-wrap: wrap; gap: 0.5rem 1.25rem; justify-content: space-between }

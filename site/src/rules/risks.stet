@@ -35,9 +35,14 @@ fn worst_case(held: Ticket) -> Risk {
       tone: :calm,
       detail: "You lose that much if the price ends at {dollars(price)}, and no price is worse.",
     }
+    :limited(_, _) if held.positions.is_empty() => Risk {
+      title: "Nothing is at risk",
+      tone: :calm,
+      detail: "With no options, you neither gain nor lose.",
+    }
     :limited(_, _) => Risk {
       title: "It can’t lose at expiry",
-      tone: if held.positions.is_empty() { :calm } else { :caution },
+      tone: :caution,
       detail: "If it can gain too, check the quotes. Real ones rarely give money away.",
     }
   }

@@ -23,6 +23,8 @@ pub view Comparison() {
 }
 
 view Way(way: Construction) {
+  live first_alike = desk.constructions.first_where(it => it.outcome == way.outcome)?.recipe
+
   <button
     type="button"
     class="plain way"
@@ -31,10 +33,13 @@ view Way(way: Construction) {
     on.click={desk.pick(way.recipe)}
   >
     <strong class="way-title">{way.recipe.title}</strong>
-    <small>{way.recipe.summary}</small>
+    <small class="way-summary">{way.recipe.summary}</small>
     match way.outcome {
       :built(held) => <Details held={held}/>
       :blocked(obstacle) => <span class="obstacle">{wording.obstacle(obstacle)}</span>
+    }
+    if way.outcome is :built(_) and @first_alike is some(other) and other != way.recipe {
+      <small class="alike">"Here that comes to the same as “{other.title}”."</small>
     }
   </button>
 }

@@ -9,6 +9,7 @@ test "each way shows its cost, and how much dearer it is" {
   expect tab.texts(css(".way .badge")) == ["$20 more", "Cheapest", "Cheapest", "Cheapest"]
   expect tab.texts(css(".way-sums"))[..2]
     == ["5 lots · options $1,030 · cash $0", "5 lots · options −$990 · cash $2,000"]
+  expect tab.texts(css(".alike")) == List.filled(2, "Here that comes to the same as “Puts”.")
   expect tab.count(css(".way .loss")) == 4
 }
 
