@@ -34,7 +34,7 @@ test "the lower chart shows the profit after cost, and the strip shows the lots"
     == [(70, -1010), (90, -1010), (95, 0), (100, 990), (110, 990), (120, 0), (130, -1010)]
   expect tab.texts(css(".break-even")) == ["$95.05", "$119.90"]
   expect tab.is_visible("Loss grows without limit ↘")
-  expect tab.texts(css(".strikes b")) == ["+2", "−2", "−1"]
+  expect tab.texts(css(".strikes b")) == ["+2", "−2", "−1"] and tab.count(css(".crowded")) == 0
 }
 
 test "capping the loss buys a call at the highest strike" {
@@ -72,7 +72,7 @@ test "every one of many positions and strikes is listed" {
   tab = open_tab("/")
   use_quotes(tab, List.filled_by(120, at => "call {80 + at / 4}.{at % 4 * 25} 1 2").join("\n"))
   tab.click("Any strike")
-  expect tab.count(css(".quotes td b")) == 120
+  expect tab.count(css(".quotes td b")) == 120 and tab.count(css(".crowded")) == 1
 
   // A slope of 1.7 lots dips from 2 to 1 on 12 of its 40 steps. That's 24 trades, and 3 at corners.
   expect trades(tab).size == 27 and tab.count(css(".strikes b")) == 27

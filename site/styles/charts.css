@@ -1,4 +1,4 @@
-.board { --gutter: 3.6rem }
+.board { --gutter: 3.6rem; align-self: start }
 
 .chart-title { display: flex; flex-wrap: wrap; gap: 0.25rem 1.1rem; align-items: center; margin-bottom: 0.75rem }
 .chart-title h2:first-child { margin-right: auto }
@@ -37,6 +37,8 @@
 .strikes i { width: 4px; height: 4px; border-radius: 50%; background: var(--muted-foreground) }
 .strikes b { z-index: 1; padding: 0 0.45em; border-radius: 1rem; background: var(--gain); color: var(--sheet); font-size: 0.85rem; white-space: nowrap }
 .strikes b.sale { background: var(--loss) }
+.strikes.crowded b { top: 25%; width: 3px; height: 50%; padding: 0; overflow: hidden; color: transparent }
+.strikes.crowded b.sale { top: 75% }
 
 #profit { height: clamp(8rem, 18vh, 13rem) }
 .lines .profit { stroke: var(--foreground); stroke-width: 1.75 }
