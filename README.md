@@ -1,12 +1,71 @@
 # Draw the Payoff
 
-A web page, written in Stet. Its tests and `stet run` need Node 22.15 or later.
+Drag the corners of the payoff you want, and get the options that build it: the positions, their
+cost, every break-even price and the risks that are left. It's a page with no server, for learning
+with made-up quotes. It's written in Stet, whose pages are experimental, and has only been tried in
+Chromium.
 
-    stet run --watch    # serves it at http://127.0.0.1:8080, and shows each change that you save
-    stet test           # checks the code and runs its tests
+    stet run --watch    # serves it on port 8080, and needs Node 22.15 or later
+    stet test           # the page tests need Chromium
+    stet prove
     stet release        # writes the site to site/dist
 
-- site/ is the page. There, src/app.stet is its code, src/app.tests has its tests, index.html has its title and style.css has its styles.
-- `stet new src server` adds a server, if you need one. `stet run --watch` then serves the app at http://127.0.0.1:8081, and the release is out/main.
-- package.stet limits what the page can access.
-- AGENTS.md has instructions for coding agents. `stet doc first page` prints the guide to the language and to pages.
+## Using it
+
+- **Draw.** Drag a circle to move a corner, a diamond to tilt an end, or the line to add a corner.
+  A selected one takes typed numbers, the arrow keys (Shift goes further) and Delete. Escape
+  abandons a drag, and Ctrl+Z undoes. Your work is kept in the browser.
+- **Paste quotes** anywhere on the page. The columns are `strike, call bid, call ask, put bid,
+  put ask` or `type, strike, bid, ask`, in any order if they have headings. Leave out both prices of
+  an option that isn't listed. A table with a mistake isn't used, and you're told the line.
+- **Choose where to trade.** *Corners only* moves each corner to its nearest strike and rounds the
+  slopes to whole lots. *Any strike* trades more, to steer back toward your line at every strike.
+- **Compare** four ways to build the result. The cheapest is used until you pick another.
+
+## The rules, and how they're checked
+
+These are proved, in site/src/rules, for any calculation that finishes. Prices are whole cents, and
+"every price" means from zero up, and not just those on the chart.
+
+| Rule | Where |
+|-|-|
+| Every position is a whole number of lots of a quoted option. | recipes, assembly |
+| Purchases cost the ask and sales bring in the bid, so buying and selling back never gains. | ticket |
+| The achieved payoff is what the listed positions and cash pay. | ticket |
+| Each way that can be built pays the same as the rounded line, at every price. | recipes, assembly |
+| A warning is worded just when the loss grows without limit. | wording, extremes |
+| A limited worst or best result is reached at some price, and no price goes beyond it. | extremes |
+| The exact break-evens are just the prices with no profit or loss. Each crossing between two cents is found too, to within a cent. | break_evens |
+
+These are only tested:
+
+- That the page shows those answers, including the warning. Page tests read back the figures, lists
+  and lines, and compare them with answers worked out by hand.
+- Reading quotes, and rounding the drawing to strikes and lots.
+- That a way is found whenever each strike has a call and a put, and that *Fewest lots* is the
+  cheapest of the mixes that trade least.
+- That break-evens come once each and in order, and that one marked ≈ is real and rounded rightly.
+- The other risks, and that the largest inputs don't overflow.
+- Dragging, the keys, undo and saving.
+
+## Where the brief is silent
+
+- The drawn line is the payoff at expiry, before cost. Break-evens, gains and losses are after cost.
+- Positions are options, and never shares. Options can't raise or lower a whole line, so cash that's
+  set aside or borrowed does that. It's listed, and counts in the cost.
+- There's one expiry, and no interest, fees or margin. So if the quotes have interest in them, it
+  tilts the comparison between ways that use different amounts of cash.
+- "Cheapest" compares the four ways. It doesn't hunt for free money in quotes that disagree.
+- Today's price is taken to be the strike whose call and put cost most nearly the same.
+- If new strikes lie wholly to one side of your corners, the line moves to them.
+- A lot is 100 shares, or any number up to 1,000. Prices go up to $100,000. A line has up to 24
+  corners, each within $10,000,000 of zero.
+
+## The code
+
+site/src/rules has the finance, and site/src/chart the geometry. Neither has any state, which is in
+desk.stet. The views are in site/src/views, and their styles in site/styles.
+
+The page uses Stet's look, data_table, dialog, toasts, shortcuts, undo and icons. It leaves out
+zoomable, since a drag here moves a corner and the axes fit themselves; tooltips, since the readout
+follows a price and not an element; and tabs, since the four ways are there to be seen side by side.
