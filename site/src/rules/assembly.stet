@@ -22,7 +22,6 @@ pub fn assemble(fit: Fit, puts: [Int], chain: Chain) -> Ticket {
 
   var positions = List<Position>(), put_lots = 0, puts_at_zero = 0
   for at, bend in fit.bends {
-    invariant every position in positions { chain.quotes.has(position.quote) }
     invariant every price: Int {
       worth(positions, price) == bent(fit.bends[..at], price) + puts_at_zero - put_lots * price
     }

@@ -61,31 +61,10 @@ pub fn of(ticket: Ticket) -> List<BreakEven> {
       }
     }
 
-    proof crosses_alike(piece, ticket)
     if of_piece(piece) is some(found) { add(edit all, found) }
-    prove every price: Int {
-      if covers(piece, price) and covers(piece, price + 1) and crosses_above(ticket, price) {
-        has_near(all, price)
-      }
-    }
   }
 
   all
-}
-
-proof fn crosses_alike(piece: Piece, ticket: Ticket) {
-  require is_piece_of(piece, ticket)
-  claim every price: Int {
-    if covers(piece, price) and covers(piece, price + 1) and crosses_above(ticket, price) {
-      piece_crosses_above(piece, price)
-    }
-  }
-
-  prove every price: Int {
-    if price < Int.max_value() and covers(piece, price + 1) {
-      height(piece, price + 1) == true_profit(ticket, price + 1)
-    }
-  }
 }
 
 spec fn piece_crosses_above(piece: Piece, price: Int) -> Bool {

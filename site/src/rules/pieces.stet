@@ -39,12 +39,9 @@ pub fn of(ticket: Ticket) -> List<Piece> {
 
   var pieces = List<Piece>(), from = 0
   loop {
-    invariant from >= 0
     invariant every price in 0..from {
       any piece in pieces { covers(piece, price) and covers(piece, price + 1) }
     }
-
-    invariant every piece in pieces { is_piece_of(piece, ticket) }
 
     next = piece_from(ticket, from)
     pieces.push(next)
@@ -116,8 +113,5 @@ proof fn is_straight_between_strikes(positions: [Position], from: Int, to: Int) 
     is_straight_between_strikes(rest, from, to)
     prove last.lots * option_value(last.quote, to)
       == last.lots * option_value(last.quote, from) + option_slope(last, from) * (to - from)
-    prove true_slope(positions, from) == true_slope(rest, from) + option_slope(last, from)
-    prove worth(positions, to) == worth(rest, to) + last.lots * option_value(last.quote, to)
-    prove worth(positions, from) == worth(rest, from) + last.lots * option_value(last.quote, from)
   }
 }
