@@ -1,5 +1,7 @@
 import test_tabs { css, open_tab, role }
-import ./browsing { built_line, drawn_line, figures, first_line, read_line, trades, use_quotes }
+import ./browsing {
+  built_line, drawn_line, figures, first_line, price_of_mark, read_line, trades, use_quotes,
+}
 
 with test_tabs
 
@@ -35,6 +37,15 @@ test "the lower chart shows the profit after cost, and the strip shows the lots"
   expect tab.texts(css(".break-even")) == ["$95.05", "$119.90"]
   expect tab.is_visible("Loss grows without limit ↘")
   expect tab.texts(css(".strikes b")) == ["+2", "−2", "−1"] and tab.count(css(".crowded")) == 0
+}
+
+test "marks stand at their prices, and gains and losses are shaded on their own sides" {
+  tab = open_tab("/")
+  expect ["$95.05", "$119.90"].map(it => price_of_mark(tab, ".break-even", it)) == [95, 120]
+  expect ["+2", "−2", "−1"].map(it => price_of_mark(tab, ".strikes b", it)) == [90, 100, 110]
+  expect read_line(tab, "#profit", ".gain").filter(it => it.1 != 0) == [(100, 990), (110, 990)]
+  expect read_line(tab, "#profit", ".loss").filter(it => it.1 != 0)
+    == [(70, -1010), (90, -1010), (130, -1010)]
 }
 
 test "capping the loss buys a call at the highest strike" {

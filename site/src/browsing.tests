@@ -35,11 +35,17 @@ fn amount_ruler(tab: BrowserTab, chart: Str) -> Ruler {
 // Returns a line's points, to the nearest dollar of price and ten dollars of amount.
 pub fn read_line(tab: BrowserTab, chart: Str, line: Str) -> List<(Int, Int)> {
   (prices, amounts) = (price_ruler(tab), amount_ruler(tab, chart))
-  points = tab.attribute(css("{chart} polyline{line}"), "points") else ""
+  points = tab.attribute(css("{chart} .lines {line}"), "points") else ""
   points.words().list().map(point => {
     (x, y) = point.cut(',')
     (prices.value(x, 1.0), amounts.value(y else "", 10.0))
   })
+}
+
+// Returns the price, to the nearest dollar, that a mark with this text stands at.
+pub fn price_of_mark(tab: BrowserTab, selector: Str, text: Str) -> Int {
+  style = tab.attribute(css(selector, text: text), "style") else ""
+  price_ruler(tab).value(style.cut(';').0, 1.0)
 }
 
 pub fn drawn_line(tab: BrowserTab) -> List<(Int, Int)> { read_line(tab, "#payoff", ".drawn") }

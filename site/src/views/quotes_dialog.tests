@@ -66,3 +66,11 @@ test "a paste into the dialog replaces the old quotes, and the sample can be had
   tab.click("Use these quotes")
   expect figures(tab)[0] == "$1,010"
 }
+
+test "a picked way that new quotes can't build gives way to one that they can" {
+  tab = open_tab("/")
+  tab.click(css(".way-title", text: "Out of the money"))
+  use_quotes(tab, three_calls)
+  expect tab.texts(css("[aria-pressed=true] .way-title")) == ["Calls"]
+  expect figures(tab)[0] == "$1,300"
+}
