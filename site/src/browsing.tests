@@ -1,5 +1,17 @@
 // What the page tests share. Charts are read as a person reads them, by the labels on their axes.
-import test_tabs { BrowserTab, css }
+import json
+import test_tabs { BrowserTab, css, open_tab }
+import ./rules/drawing { Drawing }
+import ./rules/fit { Method }
+import ./rules/work { Work }
+
+// Opens the page on this line and the sample quotes, as if they'd been saved on an earlier visit.
+pub fn open_with(drawn: Drawing, method: Method) -> BrowserTab {
+  tab = open_tab("/")
+  tab.store(:local, "work", json.encode(Work { ..work.first(), drawn, method }))
+  tab.reload()
+  tab
+}
 
 fn number_in(text: Str) -> F64 {
   digits = text.replace("−", "-").bytes.filter(byte => "-.0123456789".has(byte))

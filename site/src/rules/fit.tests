@@ -29,6 +29,11 @@ test "a slope that's too gentle for a lot becomes a staircase if every strike is
   expect bends(gentle, :every_strike) == [(90, 1), (95, -1), (105, 1), (110, -1)]
 }
 
+test "a line that never turns is matched at today's price" (method: Method) {
+  straight = each(line(130, [(80, 0)], 130), line(0, [(0, -10_400), (120, 5_200)], 130))
+  expect of(straight, sample.chain(), 100, method).at(100_00) == 2_600_00
+}
+
 test "rounding never tips an end the other way, or tilts a flat one" (
   small: SmallDrawing,
   method: Method,

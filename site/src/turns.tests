@@ -1,0 +1,57 @@
+// What the page makes of lines whose corners aren't simply turns at strikes.
+import test_tabs { BrowserTab, css }
+import ./browsing { figures, open_with, trades }
+import ./rules/fit { Method }
+import ./rules/helpers { line }
+
+with test_tabs
+
+fn either_method() -> Method { each(Method.each_corner, Method.every_strike) }
+
+fn shortfalls(tab: BrowserTab) -> List<Text> {
+  tab.texts(css(".risks li")).filter(it => it.contains("your line"))
+}
+
+test "a put that's drawn from $0 is one put" {
+  tab = open_with(line(each(0, -100), [(0, 10_000), (100, 0)], 0), either_method())
+  expect trades(tab) == ["Buy 1 × $100 put"] and shortfalls(tab).is_empty()
+  expect figures(tab) == ["$615", "$615", "$9,385", "$93.85"]
+}
+
+test "a straddle that's typed from a table is two options, and keeps its corners" {
+  typed = [(60, 4_000), (80, 2_000), (100, 0), (120, 2_000), (140, 4_000)]
+  tab = open_with(line(-100, typed, 100), either_method())
+  expect trades(tab) == ["Buy 1 × $100 put", "Buy 1 × $100 call"] and shortfalls(tab).is_empty()
+  expect figures(tab) == ["$1,230", "$1,230", "Unlimited", "$87.70", "$112.30"]
+  expect tab.count(css(".grip:not(.tilts)")) == 5
+}
+
+test "a corner between strikes that doesn't turn adds no lots" {
+  tab = open_with(line(0, [(100, 0), (107, 2_100)], 300), either_method())
+  expect trades(tab) == ["Buy 3 × $100 call"] and shortfalls(tab).is_empty()
+  expect figures(tab) == ["$1,845", "$1,845", "Unlimited", "$106.15"]
+}
+
+test "a corner past the strikes that doesn't turn adds no lots" {
+  tab = open_with(line(0, [(100, 0), (140, -4_000)], -100), either_method())
+  expect trades(tab) == ["Sell 1 × $100 call"] and shortfalls(tab).is_empty()
+  expect figures(tab) == ["$595", "Unlimited", "$595", "$105.95"]
+  expect tab.is_visible("You receive") and tab.is_visible("This can lose without limit.")
+}
+
+test "a corner that doesn't turn doesn't set the cash" {
+  tab = open_with(line(0, [(100, -300), (103, 0)], 100), either_method())
+  expect trades(tab) == ["Buy 1 × $100 call"] and shortfalls(tab).is_empty()
+  expect tab.texts(css(".totals dd")) == ["$615.00", "−$300.00", "$315.00"]
+}
+
+test "one more corner on the opening line leaves the opening answer" {
+  tab = open_with(line(0, [(90, 0), (93, 510), (100, 1_700), (110, 1_700)], -100), :each_corner)
+  expect trades(tab) == ["Buy 2 × $90 put", "Sell 2 × $100 put", "Sell 1 × $110 call"]
+  expect tab.texts(css(".totals dd")) == ["−$990.00", "$2,000.00", "$1,010.00"]
+}
+
+test "turns between strikes move to the nearest" {
+  tab = open_with(line(0, [(98, 0), (107, 900)], 0), :each_corner)
+  expect trades(tab) == ["Buy 2 × $100 call", "Sell 2 × $105 call"] and figures(tab)[0] == "$444"
+}
