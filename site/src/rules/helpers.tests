@@ -1,8 +1,11 @@
 import ./drawing { Corner, Drawing, Slope }
+import ./fit
 import ./money { Price }
 import ./quote_table
 import ./quotes { Chain, Kind, Quote }
+import ./recipes { Recipe }
 import ./ticket { Position, Ticket }
+import ./work { Work }
 
 pub fn position(lots: Int, kind: Kind, strike: Price, bid: Price, ask: Price) -> Position {
   Position { quote: Quote { kind, strike, bid, ask }, lots }
@@ -43,6 +46,12 @@ pub fn small_drawing(small: SmallDrawing) -> Drawing {
   corners = [small.first] + small.others[..min(small.others.size, 5)]
   by_price = Map.of(corners, it => (Int(it.price), Int(it.payoff) / 8))
   line(small.left, by_price.map((price, payoff) => (price, payoff)).sorted(), small.right)
+}
+
+// The positions of each way that can be built.
+pub fn tickets(entered: Work) -> List<Ticket> {
+  fitted = fit.of(entered.drawn, entered.chain, entered.lot_size, entered.method)
+  Recipe.all.filter_map(recipe => recipes.construct(recipe, fitted, entered.chain).ticket())
 }
 
 pub fn legs(held: Ticket) -> Text {

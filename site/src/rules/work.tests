@@ -1,15 +1,9 @@
 import ../chart/frame
 import ./extremes
-import ./helpers { SmallDrawing, chain_of, small_drawing }
+import ./helpers { SmallDrawing, chain_of, small_drawing, tickets }
 import ./recipes { Recipe }
 import ./risks
-import ./ticket { Ticket }
 import ./wording
-
-fn tickets(entered: Work) -> List<Ticket> {
-  fitted = fit.of(entered.drawn, entered.chain, entered.lot_size, entered.method)
-  Recipe.all.filter_map(recipe => recipes.construct(recipe, fitted, entered.chain).ticket())
-}
 
 // Works out all that the page shows, which panics if a number overflows.
 fn check_everything(entered: Work) {
