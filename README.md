@@ -18,9 +18,17 @@ Chromium.
 - **Paste quotes** anywhere on the page. The columns are `strike, call bid, call ask, put bid,
   put ask` or `type, strike, bid, ask`, in any order if they have headings. Leave out both prices of
   an option that isn't listed. A table with a mistake isn't used, and you're told the line.
-- **Choose where to trade.** *Corners only* moves each corner to its nearest strike and rounds the
+- **Choose where to trade.** *Corners only* moves each turn to its nearest strike and rounds the
   slopes to whole lots. *Any strike* trades more, to steer back toward your line at every strike.
 - **Compare** four ways to build the result. The cheapest is used until you pick another.
+
+## Which corners count
+
+- A corner at which the line doesn't turn has no effect on the positions, the cash or the figures,
+  with either choice of where to trade. It stays on the chart, to be dragged.
+- Prices don't go below zero, so a corner at $0 isn't a turn. The line starts there, whatever slope
+  its left end was given.
+- A line that never turns is matched at today's price.
 
 ## The rules, and how they're checked
 
@@ -42,6 +50,9 @@ These are only tested:
 - That the page shows those answers, including the warning. Page tests read back the figures, lists
   and lines, and compare them with answers worked out by hand.
 - Reading quotes, and rounding the drawing to strikes and lots.
+- That if whole lots of the quoted options, with cash, can pay your line exactly at every price,
+  just that line is built, with either choice of where to trade.
+- That adding or removing a corner that leaves the line the same changes no position and no figure.
 - That a way is found whenever each strike has a call and a put, and that *Fewest lots* is the
   cheapest of the mixes that trade least.
 - That break-evens come once each and in order, and that one marked ≈ is real and rounded rightly.

@@ -20,8 +20,8 @@ pub fn for_profit(points: [Point], prices: Axis) -> Frame {
 }
 
 fn price_axis(work: Work) -> Axis {
-  landmarks = work.landmarks()
-  (low, high) = (landmarks[0], landmarks[landmarks.size - 1])
+  prices = (work.chain.strikes() + work.drawn.corners.map(corner => Int(corner.price))).sorted()
+  (low, high) = (prices[0], prices[prices.size - 1])
   margin = max((if high > low { high - low } else { high }) / 10, 2)
   Axis { low: max(low - margin, 0), high: high + margin }
 }

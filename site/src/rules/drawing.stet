@@ -17,7 +17,8 @@ pub Corner is Json
 
 pub type Side = left | right
 
-// The line joins its corners, and runs on past the outer ones at the two slopes.
+// The line joins its corners, and runs on past the outer ones at the two slopes. A corner at $0
+// leaves no room for a left end, so `left_slope` then has no effect.
 pub data Drawing { corners: List<Corner>, left_slope: Slope = 0, right_slope: Slope = 0 }
   where 1 <= corners.size <= max_corners and are_in_order(corners)
 
@@ -25,6 +26,8 @@ pub Drawing is Json
 
 // A slope as an exact fraction.
 pub data Gradient { rise: Int, run: Int }
+
+pub data Turn { price: Int, payoff: Int, before: Gradient, after: Gradient }
 
 pub fn are_in_order(corners: [Corner]) -> Bool {
   for at in 1..corners.size {
@@ -57,12 +60,31 @@ pub fn Drawing.slope(self, side: Side) -> Slope {
   if side == :left { @left_slope } else { @right_slope }
 }
 
-// Segment 0 is the left end, and each later one begins at a corner.
+// Segment 0 is the one that the line starts on, and each later one begins at a corner.
 pub fn Drawing.gradient(self, segment: Size) -> Gradient {
+  if segment == 0 and @corners[0].price == 0 { return @gradient(1) }
   if segment == 0 { return Gradient { rise: @left_slope, run: 1 } }
   if segment == @corners.size { return Gradient { rise: @right_slope, run: 1 } }
   (from, to) = (@corners[segment - 1], @corners[segment])
   Gradient { rise: to.payoff - from.payoff, run: to.price - from.price }
+}
+
+// The slope that the line starts with at $0, or the one that it ends with.
+pub fn Drawing.end_gradient(self, side: Side) -> Gradient {
+  @gradient(if side == :left { 0 } else { @corners.size })
+}
+
+// Returns the corners at which the slope changes. The others are only there to be dragged.
+pub fn Drawing.turns(self) -> List<Turn> {
+  var found = List<Turn>()
+  for at, corner in @corners {
+    (before, after) = (@gradient(at), @gradient(at + 1))
+    if before.rise * after.run != after.rise * before.run {
+      found.push(Turn { price: corner.price, payoff: corner.payoff, before, after })
+    }
+  }
+
+  found
 }
 
 // The payoff to the nearest cent.

@@ -1,7 +1,7 @@
 // Turns a drawn line into one that options can build, which bends only at listed strikes and only
 // by whole lots.
 import json { Json }
-import ./drawing { Corner, Drawing }
+import ./drawing { Drawing, Side, Turn }
 import ./money { divide_rounded }
 import ./quotes { Chain }
 import ./ticket { LotSize, call_value }
@@ -31,32 +31,33 @@ pub fn of(drawn: Drawing, chain: Chain, lot_size: LotSize, method: Method) -> Fi
   }
 }
 
-// Moves each corner to its nearest strike, and rounds the slopes between them. To round the changes
+// A strike, and the payoff that the fit aims for there.
+data Target { strike: Int, payoff: Int }
+
+// Moves each turn to its nearest strike, and rounds the slopes between them. To round the changes
 // of slope would be simpler, but then the errors add up, and a flat end could come out sloping.
 fn by_each_corner(drawn: Drawing, chain: Chain, lot_size: LotSize) -> Fit {
-  moved =
-    drawn.corners.map(corner => Corner.near(chain.nearest_strike(corner.price), corner.payoff))
   strikes = chain.strikes()
-  slopes = [divide_rounded(drawn.left_slope, lot_size)] + strikes.map(strike => {
-    from = moved.last_where(it => it.price <= strike)
-      else return divide_rounded(drawn.left_slope, lot_size)
-    to = moved.first_where(it => it.price > strike)
-      else return divide_rounded(drawn.right_slope, lot_size)
-    divide_rounded(to.payoff - from.payoff, (to.price - from.price) * lot_size)
+  moved = drawn.turns().map(turn => at_nearest_strike(turn, chain))
+  (left, right) = (end_lots(drawn, :left, lot_size), end_lots(drawn, :right, lot_size))
+  slopes = [left] + strikes.map(strike => {
+    from = moved.last_where(it => it.strike <= strike) else return left
+    to = moved.first_where(it => it.strike > strike) else return right
+    divide_rounded(to.payoff - from.payoff, (to.strike - from.strike) * lot_size)
   })
 
-  pinned = anchor(drawn)
-  from_slopes(strikes, slopes, lot_size).through(chain.nearest_strike(pinned.price), pinned.payoff)
+  pinned = anchor(moved, drawn, chain)
+  from_slopes(strikes, slopes, lot_size).through(pinned.strike, pinned.payoff)
 }
 
 // Walks outward from one strike, and steers back toward the drawing at each of the others.
 fn by_every_strike(drawn: Drawing, chain: Chain, lot_size: LotSize) -> Fit {
   strikes = chain.strikes()
-  start = chain.nearest_strike(anchor(drawn).price)
-  slopes = [divide_rounded(drawn.left_slope, lot_size)]
+  start = anchor(drawn.turns().map(turn => at_nearest_strike(turn, chain)), drawn, chain).strike
+  slopes = [end_lots(drawn, :left, lot_size)]
     + steer(drawn, strikes.filter(it => it <= start).reversed(), lot_size).reversed()
     + steer(drawn, strikes.filter(it => it >= start), lot_size)
-    + [divide_rounded(drawn.right_slope, lot_size)]
+    + [end_lots(drawn, :right, lot_size)]
   from_slopes(strikes, slopes, lot_size).through(start, drawn.payoff_at(start))
 }
 
@@ -73,10 +74,21 @@ fn steer(drawn: Drawing, strikes: [Int], lot_size: LotSize) -> List<Int> {
   slopes
 }
 
-// The fit is pinned at the corner that's closest to zero. Then a line that starts from zero needs
-// no cash, however it's rounded.
-fn anchor(drawn: Drawing) -> Corner {
-  drawn.corners.min_by(corner => corner.payoff.abs()) else panic("a drawing has a corner")
+fn end_lots(drawn: Drawing, side: Side, lot_size: LotSize) -> Int {
+  gradient = drawn.end_gradient(side)
+  divide_rounded(gradient.rise, gradient.run * lot_size)
+}
+
+fn at_nearest_strike(turn: Turn, chain: Chain) -> Target {
+  Target { strike: chain.nearest_strike(turn.price), payoff: turn.payoff }
+}
+
+// The fit is pinned at the turn that's closest to zero. Then a line that starts from zero needs no
+// cash, however it's rounded. A line that never turns is pinned at today's price.
+fn anchor(turns: [Target], drawn: Drawing, chain: Chain) -> Target {
+  if turns.min_by(turn => turn.payoff.abs()) is some(closest) { return closest }
+  today = chain.at_the_money()
+  Target { strike: today, payoff: drawn.payoff_at(today) }
 }
 
 // `slopes` has the slope below the first strike, and then the slope above each.

@@ -1,7 +1,7 @@
 // What the positions leave uncovered, and where they fall short of the drawing.
-import ./drawing { Drawing, Side }
+import ./drawing { Drawing, Gradient, Side }
 import ./extremes
-import ./money { dollars }
+import ./money { divide_rounded, dollars }
 import ./ticket { Ticket }
 import ./wording
 import ./work { Work }
@@ -69,7 +69,7 @@ fn widest_gap(held: Ticket, work: Work) -> Risk? {
     title: "Whole lots miss your line",
     tone: :caution,
     detail: "At {dollars(price)} they pay {dollars(gap.abs())} {if gap > 0 { "more" } else { "less" }} "
-      + "than you drew. That’s the widest gap among the strikes and your corners.",
+      + "than you drew. That’s the widest gap among the strikes and your line’s turns.",
   }
 }
 
@@ -83,12 +83,20 @@ fn drift(held: Ticket, work: Work, side: Side) -> Risk? {
     (1_00, "Above", "rise")
   }
 
-  change = gap_at(held, work.drawn, edge + outward) - gap_at(held, work.drawn, edge)
-  if change == 0 or edge == 0 { return none }
+  // A line from a corner at $0 can drift by a fraction of a cent, so `change` is scaled by the run.
+  Gradient { rise, run } = work.drawn.end_gradient(side)
+  change = (held.payoff_at(edge + outward) - held.payoff_at(edge)) * run - rise * outward
+  if change == 0 { return none }
+  amount = if change.abs() < run {
+    "under $0.01"
+  } else {
+    dollars(divide_rounded(change.abs(), run))
+  }
+
   Risk {
     title: "The {side.name} end drifts from your line",
     tone: :caution,
-    detail: "{beyond} {dollars(edge)}, whole lots do {dollars(change.abs())} "
+    detail: "{beyond} {dollars(edge)}, whole lots do {amount} "
       + "{if change > 0 { "better" } else { "worse" }} than your line on each $1 {move}.",
   }
 }

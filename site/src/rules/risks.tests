@@ -1,3 +1,4 @@
+import ./drawing { Corner }
 import ./helpers { line, position, ticket_of }
 
 fn described(held: Ticket, drawn: Drawing) -> List<Text> {
@@ -10,7 +11,7 @@ test "a sold put is flagged, though its loss has a limit" {
     "2 sold puts are uncovered. Below $90, each $1 fall costs $200. "
       + "If the share ends worthless, your result is −$17,570.",
     "Whole lots miss your line. At $75 they pay $600 less than you drew. "
-      + "That’s the widest gap among the strikes and your corners.",
+      + "That’s the widest gap among the strikes and your line’s turns.",
     "The left end drifts from your line. Below $75, whole lots do $40 worse than your line on each $1 fall.",
     "The loss stops at $17,570. You lose that much if the price ends at $0, and no price is worse.",
   ]
@@ -19,6 +20,18 @@ test "a sold put is flagged, though its loss has a limit" {
 test "a falling end that's rounded to flat is reported" {
   expect described(ticket_of([]), line(0, [(125, 0)], -30))[0]
     == "The right end drifts from your line. Above $125, whole lots do $30 better than your line on each $1 rise."
+}
+
+test "a line from a corner at $0 drifts by its own slope, however slightly" {
+  put = ticket_of([position(1, :put, 100_00, 5_95, 6_15)])
+  expect described(put, line(-100, [(0, 12_345), (100, 0)], 0))[..2] == [
+    "Whole lots miss your line. At $75 they pay $586.25 less than you drew. "
+      + "That’s the widest gap among the strikes and your line’s turns.",
+    "The left end drifts from your line. Below $75, whole lots do $23.45 worse than your line on each $1 fall.",
+  ]
+  slight = Drawing { corners: [Corner.near(0, 9_999_99), Corner.near(100_00, 0)] }
+  expect described(put, slight)[0]
+    == "The left end drifts from your line. Below $75, whole lots do under $0.01 better than your line on each $1 fall."
 }
 
 test "free money is put down to the quotes, and an exact fit has no gap" {

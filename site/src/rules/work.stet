@@ -26,9 +26,9 @@ pub fn first() -> Work {
   Work { drawn: Drawing { corners, right_slope: -100 }, chain: sample.chain() }
 }
 
-// Returns the strikes and the corners' prices in order. No line bends anywhere else.
+// Returns the strikes and the turns' prices in order. No line bends anywhere else.
 pub fn Work.landmarks(self) -> List<Int> {
-  (@chain.strikes() + @drawn.corners.map(corner => Int(corner.price))).sorted()
+  (@chain.strikes() + @drawn.turns().map(turn => turn.price)).sorted()
 }
 
 // If the new strikes leave every corner behind, the line moves to them and keeps its slopes.

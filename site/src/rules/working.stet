@@ -1,6 +1,6 @@
 // The working, strike by strike: what was drawn, what it was rounded to, and what's traded for it.
 import fields
-import ./drawing { Drawing }
+import ./drawing { Turn }
 import ./fit { Fit }
 import ./money
 import ./ticket { Ticket }
@@ -10,14 +10,14 @@ import ./work { Work }
 pub data Step { strike: Text, drawn: Text, slope: Text, contracts: Text }
 pub Step is fields.Fields
 
-// There's a step for each strike that's traded, or that's the nearest to a corner.
+// There's a step for each strike that's traded, or that's the nearest to a turn.
 pub fn steps(work: Work, fit: Fit, held: Ticket) -> List<Step> {
-  homes = work.drawn.corners.map(corner => work.chain.nearest_strike(corner.price))
+  homes = work.drawn.turns().map(turn => (work.chain.nearest_strike(turn.price), turn))
   var found = List<Step>(), slope = fit.left_lots
   for bend in fit.bends {
     var turns = List<Text>()
-    for at, home in homes {
-      if home == bend.strike { turns.push(turn_at(at, work.drawn, work.lot_size)) }
+    for (home, turn) in homes {
+      if home == bend.strike { turns.push(described(turn, work.lot_size)) }
     }
 
     trades =
@@ -25,7 +25,7 @@ pub fn steps(work: Work, fit: Fit, held: Ticket) -> List<Step> {
     if turns.is_empty() and trades.is_empty() { continue }
     found.push(Step {
       strike: money.dollars(bend.strike),
-      drawn: if turns.is_empty() { "No corner" } else { turns.join(", ") },
+      drawn: if turns.is_empty() { "No turn" } else { turns.join(", ") },
       slope: "{wording.lots(slope)} → {wording.lots(slope + bend.lots)}",
       contracts: if trades.is_empty() { "None" } else { trades.join(", ") },
     })
@@ -36,10 +36,10 @@ pub fn steps(work: Work, fit: Fit, held: Ticket) -> List<Step> {
   found
 }
 
-// The change of slope at a corner, as in "+1.70 lots at $90".
-fn turn_at(at: Size, drawn: Drawing, lot_size: Int) -> Text {
-  (before, after) = (drawn.gradient(at), drawn.gradient(at + 1))
-  turn = (F64(after.rise) / F64(after.run) - F64(before.rise) / F64(before.run)) / F64(lot_size)
-  sign = if turn < 0.0 { "−" } else { "+" }
-  "{sign}{turn.abs().to_fixed(2)} lots at {money.dollars(drawn.corners[at].price)}"
+// The change of slope, as in "+1.70 lots at $90".
+fn described(turn: Turn, lot_size: Int) -> Text {
+  (before, after) = (turn.before, turn.after)
+  lots = (F64(after.rise) / F64(after.run) - F64(before.rise) / F64(before.run)) / F64(lot_size)
+  sign = if lots < 0.0 { "−" } else { "+" }
+  "{sign}{lots.abs().to_fixed(2)} lots at {money.dollars(turn.price)}"
 }

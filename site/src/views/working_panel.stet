@@ -31,9 +31,12 @@ pub view WorkingPanel() {
     />
     <p class="muted">
       match desk.current.method {
-        :each_corner => "Each corner moves to its nearest strike, and then each slope is rounded to whole lots."
+        :each_corner => "Each turn moves to its nearest strike, and then each slope is rounded to whole lots."
         :every_strike => "At every strike, the slope is the number of lots that lands closest to your line at the next."
       }
+      " A corner at which your line doesn’t turn has no effect. Nor is a corner at $0 a turn: "
+      "prices don’t go below zero, so the line starts there, whatever slope its left end was given. "
+      "A line that never turns is matched at today’s price."
     </p>
     if desk.built is some(held) { <Addition held={held} prices={desk.shown.prices}/> }
   </section>

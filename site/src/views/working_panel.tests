@@ -19,7 +19,7 @@ test "trading at any strike follows the line more closely" {
   tab = open_tab("/")
   tab.click("Any strike")
   expect built_line(tab) == [(70, 0), (90, 0), (95, 1000), (100, 1500), (110, 1500), (130, -500)]
-  expect tab.texts(css(".working td"))[4..7] == ["$95", "No corner", "+2 → +1"]
+  expect tab.texts(css(".working td"))[4..7] == ["$95", "No turn", "+2 → +1"]
   expect tab.has_text(css(".risks"), "At $100 they pay $200 less than you drew.")
 }
 
