@@ -55,3 +55,10 @@ test "turns between strikes move to the nearest" {
   tab = open_with(line(0, [(98, 0), (107, 900)], 0), :each_corner)
   expect trades(tab) == ["Buy 2 × $100 call", "Sell 2 × $105 call"] and figures(tab)[0] == "$444"
 }
+
+test "a turn past the strikes counts at the last strike, at the line's height there" {
+  tab = open_with(line(0, [(100, 0), (150, 5_000)], 0), :each_corner)
+  expect trades(tab) == ["Buy 1 × $100 call", "Sell 1 × $125 call"]
+  expect figures(tab) == ["$567", "$567", "$1,933", "$105.67"]
+  expect tab.has_text(css(".risks"), "At $150 they pay $2,500 less than you drew.")
+}
