@@ -1,3 +1,4 @@
+import ./drawing { Corner }
 import ./helpers { SmallDrawing, line, small_drawing }
 import ./sample
 
@@ -43,6 +44,23 @@ test "rounding never tips an end the other way, or tilts a flat one" (
   right_lots = fit.left_lots + fit.bends.sum(bend => bend.lots)
   expect (fit.left_lots * 100 - drawn.left_slope).abs() <= 50
   expect (right_lots * 100 - drawn.right_slope).abs() <= 50
+}
+
+test "turns past the strikes count only by the line's height at the outer strikes" (
+  small: SmallDrawing,
+) {
+  // The sample's strikes run from $75 to $125. This line turns outside them, and perhaps at $100.
+  outside = small_drawing(small).corners.filter(it => it.price < 75_00 or it.price > 125_00)
+  middle = each(List<Corner>(), [Corner.near(100_00, small.first.payoff)])
+  ends = [Corner.near(50_00, 1_234_56), Corner.near(150_00, -4_321_09)]
+  drawn = Drawing { corners: (outside + middle + ends).sorted_by(it => it.price) }
+
+  prices = [75_00] + middle.map(it => Int(it.price)) + [125_00]
+  cut = Drawing { corners: prices.map(price => Corner.near(price, drawn.payoff_at(price))) }
+  if cut.turns().size < prices.size { return }
+  lot_size = each(1, 100)
+  expect of(drawn, sample.chain(), lot_size, :each_corner)
+    == of(cut, sample.chain(), lot_size, :each_corner)
 }
 
 test "with every strike, the fit is within half a lot's step at each" (small: SmallDrawing) {
