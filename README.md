@@ -29,6 +29,9 @@ Chromium.
 - Prices don't go below zero, so a corner at $0 isn't a turn. The line starts there, whatever slope
   its left end was given.
 - A line that never turns is matched at today's price.
+- With *Corners only*, a turn below the lowest strike or above the highest counts as a corner at that
+  strike, at the height that the drawn line has there. So it doesn't steepen the line between the
+  strikes.
 
 ## The rules, and how they're checked
 

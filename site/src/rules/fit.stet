@@ -1,7 +1,7 @@
 // Turns a drawn line into one that options can build, which bends only at listed strikes and only
 // by whole lots.
 import json { Json }
-import ./drawing { Drawing, Side, Turn }
+import ./drawing { Drawing, Side }
 import ./money { divide_rounded }
 import ./quotes { Chain }
 import ./ticket { LotSize, call_value }
@@ -38,7 +38,14 @@ data Target { strike: Int, payoff: Int }
 // of slope would be simpler, but then the errors add up, and a flat end could come out sloping.
 fn by_each_corner(drawn: Drawing, chain: Chain, lot_size: LotSize) -> Fit {
   strikes = chain.strikes()
-  moved = drawn.turns().map(turn => at_nearest_strike(turn, chain))
+  moved = drawn.turns().map(turn => {
+    strike = chain.nearest_strike(turn.price)
+
+    // A turn outside the strikes would steepen the line between them, if it brought its own height.
+    is_outside = turn.price < strikes[0] or turn.price > strikes[strikes.size - 1]
+    Target { strike, payoff: if is_outside { drawn.payoff_at(strike) } else { turn.payoff } }
+  })
+
   (left, right) = (end_lots(drawn, :left, lot_size), end_lots(drawn, :right, lot_size))
   slopes = [left] + strikes.map(strike => {
     from = moved.last_where(it => it.strike <= strike) else return left
@@ -53,7 +60,9 @@ fn by_each_corner(drawn: Drawing, chain: Chain, lot_size: LotSize) -> Fit {
 // Walks outward from one strike, and steers back toward the drawing at each of the others.
 fn by_every_strike(drawn: Drawing, chain: Chain, lot_size: LotSize) -> Fit {
   strikes = chain.strikes()
-  start = anchor(drawn.turns().map(turn => at_nearest_strike(turn, chain)), drawn, chain).strike
+  turns =
+    drawn.turns().map(it => Target { strike: chain.nearest_strike(it.price), payoff: it.payoff })
+  start = anchor(turns, drawn, chain).strike
   slopes = [end_lots(drawn, :left, lot_size)]
     + steer(drawn, strikes.filter(it => it <= start).reversed(), lot_size).reversed()
     + steer(drawn, strikes.filter(it => it >= start), lot_size)
@@ -77,10 +86,6 @@ fn steer(drawn: Drawing, strikes: [Int], lot_size: LotSize) -> List<Int> {
 fn end_lots(drawn: Drawing, side: Side, lot_size: LotSize) -> Int {
   gradient = drawn.end_gradient(side)
   divide_rounded(gradient.rise, gradient.run * lot_size)
-}
-
-fn at_nearest_strike(turn: Turn, chain: Chain) -> Target {
-  Target { strike: chain.nearest_strike(turn.price), payoff: turn.payoff }
 }
 
 // The fit is pinned at the turn that's closest to zero. Then a line that starts from zero needs no

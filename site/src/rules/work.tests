@@ -33,6 +33,16 @@ test "the steepest line at the highest prices doesn't overflow" (method: Method)
   check_everything(Work { drawn, chain, method, lot_size: each(1, 1000) })
 }
 
+test "the steepest line from $0 doesn't overflow, however far off the strikes are" {
+  method = each(Method.each_corner, Method.every_strike)
+  fall = [Corner.near(0, drawing.max_payoff), Corner.near(1, -drawing.max_payoff)]
+  far = each(List<Corner>(), [Corner.near(money.max_price, drawing.max_payoff)])
+  drawn = Drawing { corners: fall + far, right_slope: each(-1, 1) * drawing.max_slope }
+  low = each("", "\n0.01 0 100000 0 100000", "\n99999.99 0 100000 0 100000")
+  chain = chain_of("100000 0 100000 0 100000{low}")
+  check_everything(Work { drawn, chain, method, lot_size: each(1, 1000) })
+}
+
 test "a line can be moved to any quotes" (entered: Work, chain: Chain) {
   expect entered.with_chain(chain).drawn.right_slope == entered.drawn.right_slope
 }

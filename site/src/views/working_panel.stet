@@ -31,7 +31,11 @@ pub view WorkingPanel() {
     />
     <p class="muted">
       match desk.current.method {
-        :each_corner => "Each turn moves to its nearest strike, and then each slope is rounded to whole lots."
+        :each_corner => {
+          "Each turn moves to its nearest strike, and then each slope is rounded to whole lots. "
+          "A turn below the lowest strike or above the highest counts as a corner at that strike, "
+          "at the height that your line has there."
+        }
         :every_strike => "At every strike, the slope is the number of lots that lands closest to your line at the next."
       }
       " A corner at which your line doesn’t turn has no effect. Nor is a corner at $0 a turn: "

@@ -23,6 +23,18 @@ test "trading at any strike follows the line more closely" {
   expect tab.has_text(css(".risks"), "At $100 they pay $200 less than you drew.")
 }
 
+test "the page explains which corners count" {
+  tab = open_tab("/")
+  outside =
+    "above the highest counts as a corner at that strike, at the height that your line has there."
+  expect tab.has_text(css(".working"), outside)
+  tab.click("Any strike")
+  expect not tab.has_text(css(".working"), outside)
+  for rule in ["doesn’t turn has no effect", "a corner at $0", "matched at today’s price"] {
+    expect tab.has_text(css(".working"), rule)
+  }
+}
+
 test "the positions are pictured adding up, on one scale" {
   tab = open_tab("/")
   expect tab.texts(css(".addition figcaption"))[2..]
