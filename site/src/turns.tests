@@ -62,3 +62,11 @@ test "a turn past the strikes counts at the last strike, at the line's height th
   expect figures(tab) == ["$567", "$567", "$1,933", "$105.67"]
   expect tab.has_text(css(".risks"), "At $150 they pay $2,500 less than you drew.")
 }
+
+test "adding a corner to a slope that isn't in whole cents changes nothing" {
+  tab = open_with(line(0, [(80, -1_000), (121, 2_000)], 0), either_method())
+  before = (trades(tab), figures(tab), tab.texts(css(".risks li, .working td")))
+  tab.click("Add corner")
+  expect tab.count(css(".grip:not(.tilts)")) == 3
+  expect (trades(tab), figures(tab), tab.texts(css(".risks li, .working td"))) == before
+}
