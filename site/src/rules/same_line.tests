@@ -115,3 +115,18 @@ test "corners that leave the line the same change no position and no figure" (
   same = with_corners_at(at_zero + places[..min(places.size, 6)], drawn, stray)
   expect answers(same, method) == answers(drawn, method)
 }
+
+type ChartPrice = Int where 0 <= it <= 150_00
+
+test "a corner that the page adds changes no position and no figure" (
+  small: SmallDrawing,
+  price: ChartPrice,
+  method: Method,
+) {
+  drawn = small_drawing(small)
+  (same, at) = drawn.with_corner_added(price) else return
+  expect answers(same, method) == answers(drawn, method)
+
+  // No stretch is longer than $80, and each is in whole cents at every hundredth of its length.
+  expect same.without_corner(at) == drawn and (same.corners[at].price - price).abs() < 80
+}
