@@ -28,6 +28,9 @@ Chromium.
   with either choice of where to trade. It stays on the chart, to be dragged.
 - Prices don't go below zero, so a corner at $0 isn't a turn. The line starts there, whatever slope
   its left end was given.
+- A new corner goes to the closest price at which the line pays whole cents, so that it doesn't turn.
+  Between corners that aren't in whole dollars, there may be no such price. Then its payoff is
+  rounded, and that's a turn, however slight.
 - A line that never turns is matched at today's price.
 - With *Corners only*, a turn below the lowest strike or above the highest counts as a corner at that
   strike, at the height that the drawn line has there. So it doesn't steepen the line between the

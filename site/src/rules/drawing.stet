@@ -113,9 +113,20 @@ pub fn Drawing.with_corner_added(self, price: Int) -> (Drawing, Size)? {
   if Price.of(price) is none or @corners.size == max_corners { return none }
   if @corners.any(corner => corner.price == price) { return none }
   at = @corners.count(corner => corner.price < price)
+  exact = @exact_price_near(price, at)
   var corners = @corners
-  corners.insert(at, Corner.near(price, @payoff_at(price)))
+  corners.insert(at, Corner.near(exact, @payoff_at(exact)))
   (Drawing { ..self, corners }, at)
+}
+
+// To round a new corner's payoff would make it a turn. So this returns the closest price inside the
+// segment at which the line pays whole cents, or the same price if there's none.
+fn Drawing.exact_price_near(self, price: Int, segment: Size) -> Int {
+  Gradient { rise, run } = @gradient(segment)
+  parts = rise.gcd(run)
+  if parts == 1 { return price }
+  (from, step) = (@corners[segment - 1].price, run / parts)
+  from + step * divide_rounded(price - from, step).clamp(1, parts - 1)
 }
 
 // The last corner stays, since it holds the line in place.

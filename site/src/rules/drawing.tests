@@ -17,6 +17,18 @@ test "a new corner lies on the line" {
   expect ramp().with_corner_added(each(90_00, -1)) is none
 }
 
+test "a new corner goes to the closest price at which the line pays whole cents" {
+  thirds = line(0, [(85, 0), (115, 1000)], 0)
+  (price, exact, payoff) =
+    each((85_01, 85_03, 1_00), (95_00, 94_99, 333_00), (114_99, 114_97, 999_00))
+  expect thirds.with_corner_added(price).map(it => it.0.corners[1]) == Corner.near(exact, payoff)
+}
+
+test "where the line never pays whole cents, a new corner's payoff is rounded" {
+  odd = Drawing { corners: [Corner.near(90_00, 0), Corner.near(99_83, 1_000_00)] }
+  expect odd.with_corner_added(95_00).map(it => it.0.corners[1]) == Corner.near(95_00, 508_65)
+}
+
 test "the last corner can't be removed" {
   expect ramp().without_corner(0).without_corner(0) == line(-50, [(100, 1000)], 200)
 }
