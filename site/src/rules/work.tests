@@ -1,6 +1,6 @@
 import ../chart/frame
 import ./extremes
-import ./helpers { SmallDrawing, chain_of, small_drawing, tickets }
+import ./helpers { SmallDrawing, SmallSlope, chain_of, legs, line, small_drawing, tickets }
 import ./recipes { Recipe }
 import ./risks
 import ./wording
@@ -45,6 +45,14 @@ test "the steepest line from $0 doesn't overflow, however far off the strikes ar
 
 test "a line can be moved to any quotes" (entered: Work, chain: Chain) {
   expect entered.with_chain(chain).drawn.right_slope == entered.drawn.right_slope
+}
+
+test "a put that's drawn from $0 is still a put when it's moved to new strikes" (
+  stray: SmallSlope,
+) {
+  put = Work { ..first(), drawn: line(stray, [(0, 10_000), (100, 0)], 0) }
+  moved = put.with_chain(chain_of("4000 260 261 10 11\n4250 90 91 90 91\n4500 10 11 260 261"))
+  expect tickets(moved).map(held => legs(held)) == List.filled(4, "1 put 4250")
 }
 
 test "using the same strikes again leaves the line alone" (entered: Work) {
