@@ -130,3 +130,18 @@ test "a corner that the page adds changes no position and no figure" (
   // No stretch is longer than $80, and each is in whole cents at every hundredth of its length.
   expect same.without_corner(at) == drawn and (same.corners[at].price - price).abs() < 80
 }
+
+test "a left slope that a corner at $0 hides has no effect after new quotes either" (
+  small: SmallDrawing,
+  stray: SmallSlope,
+  chain: Chain,
+  method: Method,
+) {
+  bent = small_drawing(small)
+  from_zero = Drawing { ..bent, corners: [Corner { price: 0, payoff: 777_00 }] + bent.corners }
+  moved = [from_zero, from_zero.with_slope(:left, stray)].map(drawn => {
+    tickets(Work { ..work.first(), drawn, method }.with_chain(chain))
+  })
+
+  expect moved[0] == moved[1]
+}
