@@ -27,7 +27,8 @@ Chromium.
 - A corner at which the line doesn't turn has no effect on the positions, the cash or the figures,
   with either choice of where to trade. It stays on the chart, to be dragged.
 - Prices don't go below zero, so a corner at $0 isn't a turn. The line starts there, whatever slope
-  its left end was given.
+  its left end was given. If new strikes move that corner, the left end takes the slope that the
+  line started with.
 - A new corner goes to the closest price at which the line pays whole cents, so that it doesn't turn.
   Between corners that aren't in whole dollars, there may be no such price. Then its payoff is
   rounded, and that's a turn, however slight.

@@ -49,7 +49,12 @@ pub fn Work.with_chain(self, chain: Chain) -> Work {
     Corner.near(price, divide_rounded(corner.payoff * times, over))
   })
 
-  Work { ..self, chain, drawn: Drawing.through(corners, @drawn.left_slope, @drawn.right_slope) }
+  moved = Drawing.through(corners, @drawn.left_slope, @drawn.right_slope)
+  if corners[0].price == 0 { return Work { ..self, chain, drawn: moved } }
+
+  // A corner that leaves $0 uncovers the left end, which carries on as the line started.
+  start = @drawn.end_gradient(:left)
+  Work { ..self, chain, drawn: moved.with_slope(:left, divide_rounded(start.rise, start.run)) }
 }
 
 // Makes the line flat from the highest strike on, which covers every call that's sold.
