@@ -28,16 +28,15 @@ pub live current = if @drag is some(drag) {
 
 pub live fitted = fit.of(@current.drawn, @current.chain, @current.lot_size, @current.method)
 pub live constructions = Recipe.all.map(it => recipes.construct(it, @fitted, @current.chain))
-live cheapest = recipes.cheapest(@constructions)
+pub live cheapest = recipes.cheapest(@constructions)
 
-// The cheapest recipe is used unless another has been picked and can be built.
 var picked: Recipe? = none
-live can_build_picked = @constructions.any(it => it.recipe == @picked and it.ticket() is not none)
-pub live recipe = if @can_build_picked { @picked } else { @cheapest }
+live in_use = recipes.in_use(@constructions, @picked)
+pub live recipe = @in_use?.recipe
 
 // The positions that every figure and line on the page comes from. There are none if the line
 // needs an option that isn't listed.
-pub live built = @constructions.first_where(it => it.recipe == @recipe)?.ticket()
+pub live built = @in_use?.ticket()
 
 pub live shown = @drag?.frame() else frame.for_payoff(@current, @built)
 
@@ -74,7 +73,7 @@ pub fn redraw(drawn: Drawing) { change(Work { ..@settled, drawn }) }
 
 // Picking the cheapest goes back to following whichever that is.
 pub fn pick(choice: Recipe) {
-  @picked = if choice == @cheapest { none } else { choice }
+  @picked = if choice == @cheapest?.recipe { none } else { choice }
 }
 
 pub fn select(handle: Handle?) { @selected = handle }

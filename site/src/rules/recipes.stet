@@ -4,7 +4,7 @@ import ./assembly { Obstacle }
 import ./fewest_lots
 import ./fit { Bend, Fit, fitted_payoff }
 import ./quotes { Chain }
-import ./ticket { Ticket, true_payoff }
+import ./ticket { Ticket, true_cost, true_payoff }
 
 pub table Recipe   | title: Str         | summary: Str {
   calls            | "Calls"            | "A call at each bend, with puts only to tilt the left end."
@@ -33,14 +33,41 @@ pub fn Construction.ticket(self) -> Ticket? {
   if @outcome is :built(held) { held } else { none }
 }
 
+// `way` is one of these, it can be built, and no other costs less.
+pub spec fn is_cheapest(way: Construction, ways: [Construction]) -> Bool {
+  ways.has(way) and way.outcome is :built(held) and every other in ways {
+    if other.outcome is :built(rival) { true_cost(held) <= true_cost(rival) }
+  }
+}
+
 // Of two that cost the same, the one with fewer lots wins, and then the one with less cash.
-pub fn cheapest(constructions: [Construction]) -> Recipe? {
-  ranked = constructions.filter_map(it => {
-    held = try it.ticket()
-    some(((held.cost(), held.lots_traded(), held.cash.abs()), it.recipe))
+pub fn cheapest(ways: [Construction]) -> Construction? {
+  claim (result is none) == (every way in ways { way.outcome is :blocked(_) })
+  claim if result is some(way) { is_cheapest(way, ways) }
+
+  ranked = ways.filter_map(way => {
+    held = try way.ticket()
+    some(((held.cost(), held.lots_traded(), held.cash.abs()), way))
   })
 
-  ranked.min_by(it => it.0).map(it => it.1)
+  (try ranked.min_by(it => it.0)).1
+}
+
+// The cheapest way is used, unless another has been picked and can be built.
+pub fn in_use(ways: [Construction], picked: Recipe?) -> Construction? {
+  spec can_build_picked = any way in ways { way.recipe == picked and way.outcome is :built(_) }
+  claim (result is none) == (every way in ways { way.outcome is :blocked(_) })
+  claim if result is some(way) {
+    ways.has(way)
+      and way.outcome is :built(_)
+      and if can_build_picked { way.recipe == picked } else { is_cheapest(way, ways) }
+  }
+
+  if ways.first_where(way => way.recipe == picked and way.outcome is :built(_)) is some(way) {
+    return way
+  }
+
+  cheapest(ways)
 }
 
 fn proposed_puts(recipe: Recipe, fit: Fit, chain: Chain) -> List<Int> {

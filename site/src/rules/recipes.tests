@@ -1,5 +1,7 @@
 import ./drawing { Drawing }
-import ./helpers { SmallDrawing, SmallLots, chain_of, legs, line, small_drawing }
+import ./helpers {
+  SmallDrawing, SmallLots, chain_of, legs, line, position, small_drawing, ticket_of,
+}
 import ./quotes { Quote }
 import ./sample
 
@@ -19,7 +21,7 @@ test "a butterfly is built from calls, from puts, and as an iron butterfly" {
     "1 put 90, -1 put 100, -1 call 100, 1 call 110: 295",
     "1 put 90, -1 put 100, -1 call 100, 1 call 110: 295",
   ]
-  expect cheapest(ways) == Recipe.out_of_the_money
+  expect cheapest(ways)?.recipe == Recipe.out_of_the_money
 }
 
 test "a straight line is a call against a put" {
@@ -32,6 +34,24 @@ test "with only calls listed, a left end can't be tilted" {
   expect described(all_ways(line(0, [(90, 0)], 100), calls))
     == ["1 call 90: 1200", "1 call 90: 1200", "blocked", "1 call 90: 1200"]
   expect cheapest(all_ways(line(-100, [(90, 0)], 0), calls)) is none
+}
+
+// A way that costs $10 in all.
+fn ten_dollar_way(recipe: Recipe, lots: Int, cash: Int) -> Construction {
+  price = (10_00 - cash) / (100 * lots)
+  held = Ticket { ..ticket_of([position(lots, :call, 90_00, price, price)]), cash }
+  Construction { recipe, outcome: :built(held) }
+}
+
+test "a tie in cost goes to the way with fewer lots, and then to the one with less cash" {
+  ways = [
+    ten_dollar_way(:calls, 2, 0),
+    ten_dollar_way(:puts, 1, -3_00),
+    ten_dollar_way(:out_of_the_money, 1, 2_00),
+    ten_dollar_way(:fewest_lots, 1, 4_00),
+  ]
+  expect ways.all(way => way.ticket()?.cost() == 10_00)
+  expect in_use(ways, none)?.recipe == Recipe.out_of_the_money
 }
 
 test "every recipe builds every line when each strike has both options" (small: SmallDrawing) {

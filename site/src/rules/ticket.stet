@@ -34,6 +34,8 @@ pub spec fn true_premium(ticket: Ticket) -> Int {
     * ticket.positions.sum(it => max(it.lots, 0) * it.quote.ask - max(-it.lots, 0) * it.quote.bid)
 }
 
+pub spec fn true_cost(ticket: Ticket) -> Int { true_premium(ticket) + ticket.cash }
+
 pub spec fn true_profit(ticket: Ticket, price: Int) -> Int {
   ticket.lot_size * worth(ticket.positions, price) - true_premium(ticket)
 }
@@ -70,7 +72,7 @@ pub fn Ticket.premium(self) -> Int {
 }
 
 pub fn Ticket.cost(self) -> Int {
-  claim result == true_premium(self) + @cash
+  claim result == true_cost(self)
 
   @premium() + @cash
 }

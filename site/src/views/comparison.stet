@@ -45,7 +45,7 @@ view Way(way: Construction) {
 }
 
 view Details(held: Ticket) {
-  live least_cost = desk.constructions.filter_map(it => it.ticket()?.cost()).min() else 0
+  live least_cost = desk.cheapest?.ticket()?.cost() else 0
   live extra = held.cost() - @least_cost
 
   <span class="way-cost">
