@@ -5,7 +5,6 @@ import ./chart/frame
 import ./chart/gesture { Gesture, Spot }
 import ./chart/handles { Handle }
 import ./rules/drawing { Drawing }
-import ./rules/fit
 import ./rules/recipes { Recipe }
 import ./rules/work { Work }
 
@@ -26,8 +25,9 @@ pub live current = if @drag is some(drag) {
   @settled
 }
 
-pub live fitted = fit.of(@current.drawn, @current.chain, @current.lot_size, @current.method)
-pub live constructions = Recipe.all.map(it => recipes.construct(it, @fitted, @current.chain))
+live solution = @current.solved()
+pub live fitted = @solution.fitted
+pub live constructions = @solution.ways
 pub live cheapest = recipes.cheapest(@constructions)
 
 var picked: Recipe? = none

@@ -3,15 +3,27 @@
 // A call and a put at the same strike bend a line alike, so any bend can be shared between them.
 // Only the puts slope at the far left, so their lots have to add up to that slope, reversed. What's
 // left over is a constant, and cash makes that up.
-import ./fit { Fit, bent, fitted_payoff }
-import ./quotes { Chain, Kind }
+import ./fit { Bend, Fit, bent, fitted_payoff }
+import ./quotes { Chain, Kind, lists }
 import ./ticket { Position, Ticket, call_value, put_value, true_payoff, worth }
 
 pub type Obstacle = unlisted(kind: Kind, strike: Int) | unbalanced
 
+// The bend can be made of this many puts, with calls doing the rest, from options that are quoted.
+pub spec fn can_share(bend: Bend, puts: Int, chain: Chain) -> Bool {
+  (puts == 0 or lists(chain, :put, bend.strike))
+    and (puts == bend.lots or lists(chain, :call, bend.strike))
+}
+
+pub spec fn can_share_all(bends: [Bend], puts: [Int], chain: Chain) -> Bool {
+  puts.size == bends.size and every at, bend in bends { can_share(bend, puts[at], chain) }
+}
+
 // `puts` has the lots of puts to hold at each of the fit's bends, and calls do the rest.
 pub fn assemble(fit: Fit, puts: [Int], chain: Chain) -> Ticket {
   require puts.size == fit.bends.size
+  claim succeeds == (can_share_all(fit.bends, puts, chain) and puts.sum() == -fit.left_lots)
+  claim if succeeds { result.lot_size == fit.lot_size }
   claim if succeeds {
     every position in result.positions { chain.quotes.has(position.quote) }
   }
@@ -37,6 +49,7 @@ pub fn assemble(fit: Fit, puts: [Int], chain: Chain) -> Ticket {
 }
 
 fn hold(edit positions: List<Position>, chain: Chain, kind: Kind, strike: Int, lots: Int) {
+  claim succeeds == (lots == 0 or lists(chain, kind, strike))
   claim every position in positions {
     (old positions).has(position) or chain.quotes.has(position.quote)
   }

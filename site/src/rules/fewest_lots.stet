@@ -3,10 +3,17 @@
 // A bend can be shared between its call and its put without trading anything extra, and each lot
 // that moves from one to the other changes the cost by the same amount. So it's enough to move lots
 // where that's cheapest first.
+import ./assembly { can_share_all }
 import ./fit { Bend, Fit }
-import ./quotes { Chain, Kind }
+import ./quotes { Chain, Kind, has_both, has_strike }
 
 pub fn puts(fit: Fit, chain: Chain) -> List<Int> {
+  claim if every bend in fit.bends { has_strike(chain, bend.strike) } {
+    can_share_all(fit.bends, result, chain)
+  }
+
+  claim if any bend in fit.bends { has_both(chain, bend.strike) } { result.sum() == -fit.left_lots }
+
   ranges = fit.bends.map(bend => free_range(bend, chain))
   var chosen = ranges.map(range => range.0)
   var missing = -fit.left_lots - chosen.sum()
@@ -34,8 +41,14 @@ fn free_range(bend: Bend, chain: Chain) -> (Int, Int) {
 
 // Orders the bends that have both a call and a put by what it costs to add `step` to their puts.
 fn cheapest_first(bends: [Bend], chosen: [Int], step: Int, chain: Chain) -> List<Int> {
+  claim every at in result { 0 <= at < bends.size and has_both(chain, bends[at].strike) }
+  claim if any bend in bends { has_both(chain, bend.strike) } { not result.is_empty() }
+
   var ranked = List<(Int, Int)>()
   for at, bend in bends {
+    invariant every it in ranked { 0 <= it.1 < at and has_both(chain, bends[it.1].strike) }
+    invariant if any done in bends[..at] { has_both(chain, done.strike) } { not ranked.is_empty() }
+
     before = cost_of(bend, chosen[at], chain) else continue
     after = cost_of(bend, chosen[at] + step, chain) else continue
     ranked.push((after - before, at))

@@ -3,7 +3,7 @@
 import json { Json }
 import ./drawing { Drawing, Side }
 import ./money { divide_rounded }
-import ./quotes { Chain }
+import ./quotes { Chain, are_strikes_of }
 import ./ticket { LotSize, call_value }
 
 pub type Method = each_corner | every_strike
@@ -24,7 +24,13 @@ pub spec fn fitted_payoff(fit: Fit, price: Int) -> Int {
   fit.level + fit.lot_size * (fit.left_lots * price + bent(fit.bends, price))
 }
 
+pub spec fn is_on_strikes(fit: Fit, chain: Chain) -> Bool {
+  are_strikes_of(fit.bends.map(bend => bend.strike), chain)
+}
+
 pub fn of(drawn: Drawing, chain: Chain, lot_size: LotSize, method: Method) -> Fit {
+  claim result.lot_size == lot_size and is_on_strikes(result, chain)
+
   match method {
     :each_corner => by_each_corner(drawn, chain, lot_size)
     :every_strike => by_every_strike(drawn, chain, lot_size)
@@ -98,6 +104,8 @@ fn anchor(turns: [Target], drawn: Drawing, chain: Chain) -> Target {
 
 // `slopes` has the slope below the first strike, and then the slope above each.
 fn from_slopes(strikes: [Int], slopes: [Int], lot_size: LotSize) -> Fit {
+  claim result.lot_size == lot_size and result.bends.map(bend => bend.strike) == strikes
+
   bends = List.filled_by(strikes.size, at => Bend {
     strike: strikes[at],
     lots: slopes[at + 1] - slopes[at],

@@ -1,9 +1,7 @@
 import ./drawing { Corner, Drawing, Slope }
-import ./fit
 import ./money { Price }
 import ./quote_table
 import ./quotes { Chain, Kind, Quote }
-import ./recipes { Recipe }
 import ./ticket { Position, Ticket }
 import ./work { Work }
 
@@ -50,8 +48,7 @@ pub fn small_drawing(small: SmallDrawing) -> Drawing {
 
 // The positions of each way that can be built.
 pub fn tickets(entered: Work) -> List<Ticket> {
-  fitted = fit.of(entered.drawn, entered.chain, entered.lot_size, entered.method)
-  Recipe.all.filter_map(recipe => recipes.construct(recipe, fitted, entered.chain).ticket())
+  entered.solved().ways.filter_map(way => way.ticket())
 }
 
 pub fn legs(held: Ticket) -> Text {

@@ -24,6 +24,27 @@ pub fn Chain.from(take quotes: List<Quote>) -> Chain? {
   Chain { quotes }
 }
 
+pub spec fn lists(chain: Chain, kind: Kind, strike: Int) -> Bool {
+  any quote in chain.quotes { quote.kind == kind and quote.strike == strike }
+}
+
+pub spec fn has_strike(chain: Chain, strike: Int) -> Bool {
+  any quote in chain.quotes { quote.strike == strike }
+}
+
+pub spec fn has_both(chain: Chain, strike: Int) -> Bool {
+  lists(chain, :call, strike) and lists(chain, :put, strike)
+}
+
+// These are all of the chain's strikes, once each and in order.
+pub spec fn are_strikes_of(strikes: [Int], chain: Chain) -> Bool {
+  (every strike in strikes { has_strike(chain, strike) })
+    and (every quote in chain.quotes { strikes.has(quote.strike) })
+    and every later in 0..strikes.size {
+      every earlier in 0..later { strikes[earlier] < strikes[later] }
+    }
+}
+
 pub fn Chain.find(self, kind: Kind, strike: Int) -> Quote? {
   claim if result is some(quote) {
     @quotes.has(quote) and quote.kind == kind and quote.strike == strike
@@ -37,6 +58,8 @@ pub fn Chain.find(self, kind: Kind, strike: Int) -> Quote? {
 
 // Returns each strike that has a call or a put, from the lowest to the highest.
 pub fn Chain.strikes(self) -> List<Int> {
+  claim are_strikes_of(result, self)
+
   var strikes = List<Int>()
   for quote in @quotes.sorted_by(it => it.strike) {
     if strikes.last() != Int(quote.strike) { strikes.push(quote.strike) }
@@ -47,6 +70,9 @@ pub fn Chain.strikes(self) -> List<Int> {
 
 // Returns the listed strike that's closest to a price, or the lower of two that tie.
 pub fn Chain.nearest_strike(self, price: Int) -> Int {
+  claim has_strike(self, result)
+  claim every quote in @quotes { (result - price).abs() <= (quote.strike - price).abs() }
+
   nearest = @quotes.min_by(quote => ((quote.strike - price).abs(), quote.strike))
   nearest?.strike else panic("a chain has a quote")
 }
@@ -54,6 +80,8 @@ pub fn Chain.nearest_strike(self, price: Int) -> Int {
 // Returns the strike that's closest to today's share price. The quotes don't give that price, but
 // it's where a call and a put cost the same. If no strike has both, the middle one stands in.
 pub fn Chain.at_the_money(self) -> Int {
+  claim has_strike(self, result)
+
   differences = @quotes.filter(quote => quote.kind == :call).filter_map(call => {
     put = try @find(:put, call.strike)
     some(((call.bid + call.ask - put.bid - put.ask).abs(), call.strike))

@@ -2,9 +2,11 @@
 // strike, and `assemble` sees to it that the payoff is right.
 import ./assembly { Obstacle }
 import ./fewest_lots
-import ./fit { Bend, Fit, fitted_payoff }
-import ./quotes { Chain }
-import ./ticket { Ticket, true_cost, true_payoff }
+import ./fit { Bend, Fit, fitted_payoff, is_on_strikes }
+import ./quotes { Chain, has_both }
+import ./ticket { Ticket, is_quoted, true_cost, true_payoff }
+
+part proofs/recipes
 
 pub table Recipe   | title: Str         | summary: Str {
   calls            | "Calls"            | "A call at each bend, with puts only to tilt the left end."
@@ -16,13 +18,67 @@ pub table Recipe   | title: Str         | summary: Str {
 pub type Outcome = built(Ticket) | blocked(Obstacle)
 pub data Construction { key recipe: Recipe, outcome: Outcome }
 
+// These are whole lots of quoted options, and with their cash they pay the fit at every price.
+pub spec fn builds(held: Ticket, fit: Fit, chain: Chain) -> Bool {
+  is_quoted(held, chain) and held.lot_size == fit.lot_size and every price: Int {
+    if price >= 0 { true_payoff(held, price) == fitted_payoff(fit, price) }
+  }
+}
+
+spec fn can_be_built(fit: Fit, chain: Chain) -> Bool {
+  (any strike: Int { has_both(chain, strike) }) or any held: Ticket { builds(held, fit, chain) }
+}
+
+pub spec fn has_a_way(ways: [Construction]) -> Bool {
+  any way in ways { way.outcome is :built(_) }
+}
+
+// Tries each recipe.
+pub fn ways_to_build(fit: Fit, chain: Chain) -> List<Construction> {
+  proved require is_on_strikes(fit, chain)
+  claim result.map(way => way.recipe) == Recipe.all
+  claim every way in result {
+    if way.outcome is :built(held) { builds(held, fit, chain) }
+  }
+
+  // The line is only refused if no positions whatever can build it.
+  claim every held: Ticket {
+    if builds(held, fit, chain) { has_a_way(result) }
+  }
+
+  // The page says that a strike with both a call and a put will cure that.
+  claim every strike: Int {
+    if has_both(chain, strike) { has_a_way(result) }
+  }
+
+  Recipe.all.map(recipe => construct(recipe, fit, chain))
+}
+
 pub fn construct(recipe: Recipe, fit: Fit, chain: Chain) -> Construction {
+  claim result.recipe == recipe
   claim if result.outcome is :built(held) {
-    (every position in held.positions { chain.quotes.has(position.quote) })
+    is_quoted(held, chain)
+      and held.lot_size == fit.lot_size
       and every price: Int { true_payoff(held, price) == fitted_payoff(fit, price) }
   }
 
-  held = assembly.assemble(fit, proposed_puts(recipe, fit, chain), chain) catch obstacle {
+  // The other recipes may be blocked, but this one finds a way whenever there is one.
+  claim if recipe == :fewest_lots and is_on_strikes(fit, chain) and can_be_built(fit, chain) {
+    result.outcome is :built(_)
+  }
+
+  puts = proposed_puts(recipe, fit, chain)
+  prove every other: Ticket {
+    if recipe == :fewest_lots and is_on_strikes(fit, chain) and builds(other, fit, chain) {
+      puts.sum() == -fit.left_lots
+    }
+  } by {
+    if not any bend in fit.bends { has_both(chain, bend.strike) } {
+      only_share_balances(other, fit, chain, puts)
+    }
+  }
+
+  held = assembly.assemble(fit, puts, chain) catch obstacle {
     return Construction { recipe, outcome: :blocked(obstacle) }
   }
 
@@ -42,7 +98,7 @@ pub spec fn is_cheapest(way: Construction, ways: [Construction]) -> Bool {
 
 // Of two that cost the same, the one with fewer lots wins, and then the one with less cash.
 pub fn cheapest(ways: [Construction]) -> Construction? {
-  claim (result is none) == (every way in ways { way.outcome is :blocked(_) })
+  claim (result is not none) == has_a_way(ways)
   claim if result is some(way) { is_cheapest(way, ways) }
 
   ranked = ways.filter_map(way => {
@@ -56,7 +112,7 @@ pub fn cheapest(ways: [Construction]) -> Construction? {
 // The cheapest way is used, unless another has been picked and can be built.
 pub fn in_use(ways: [Construction], picked: Recipe?) -> Construction? {
   spec can_build_picked = any way in ways { way.recipe == picked and way.outcome is :built(_) }
-  claim (result is none) == (every way in ways { way.outcome is :blocked(_) })
+  claim (result is not none) == has_a_way(ways)
   claim if result is some(way) {
     ways.has(way)
       and way.outcome is :built(_)

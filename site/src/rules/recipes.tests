@@ -6,7 +6,7 @@ import ./quotes { Quote }
 import ./sample
 
 fn all_ways(drawn: Drawing, chain: Chain) -> List<Construction> {
-  Recipe.all.map(recipe => construct(recipe, fit.of(drawn, chain, 100, :each_corner), chain))
+  ways_to_build(fit.of(drawn, chain, 100, :each_corner), chain)
 }
 
 fn described(ways: [Construction]) -> List<Text> {
@@ -84,4 +84,42 @@ test "no mix beats the one with the fewest lots" (rungs: [Rung; 3], left_lots: S
       expect (found.lots_traded(), found.cost()) <= (other.lots_traded(), other.cost())
     }
   }
+}
+
+type Listed = only_call | only_put | both
+
+test "no mix of patchy quotes beats the one with the fewest lots" (
+  rungs: [(Rung, Listed); 3],
+  left_lots: SmallLots,
+) {
+  var quotes = List<Quote>(), bends = List<Bend>()
+  for at, (rung, listed) in rungs {
+    strike = 100 + 50 * at
+    (call_bid, put_bid) = (Int(rung.call_bid), Int(rung.put_bid))
+    if listed != :only_put {
+      quotes.push(Quote { kind: :call, strike, bid: call_bid, ask: call_bid + 9 })
+    }
+
+    if listed != :only_call {
+      quotes.push(Quote { kind: :put, strike, bid: put_bid, ask: put_bid + rung.spread })
+    }
+
+    bends.push(Bend { strike, lots: rung.lots })
+  }
+
+  chain = Chain.from(quotes) else panic("the quotes are valid")
+  target = Fit { level: 0, left_lots, bends, lot_size: 1 }
+
+  // No best mix needs more puts at a strike than the left end and two other bends come to.
+  var mixes = List<(Int, Int)>()
+  for first in -9..=9 {
+    for second in -9..=9 {
+      puts = [first, second, -left_lots - first - second]
+      mix = assembly.assemble(target, puts, chain) catch _ { continue }
+      mixes.push((mix.lots_traded(), mix.cost()))
+    }
+  }
+
+  found = construct(:fewest_lots, target, chain).ticket()
+  expect found.map(it => (it.lots_traded(), it.cost())) == mixes.min()
 }

@@ -1,5 +1,5 @@
 // A set of option positions, with what it costs today and what it pays at expiry.
-import ./quotes { Kind, Quote }
+import ./quotes { Chain, Kind, Quote }
 
 pub const max_lot_size = 1000
 
@@ -38,6 +38,10 @@ pub spec fn true_cost(ticket: Ticket) -> Int { true_premium(ticket) + ticket.cas
 
 pub spec fn true_profit(ticket: Ticket, price: Int) -> Int {
   ticket.lot_size * worth(ticket.positions, price) - true_premium(ticket)
+}
+
+pub spec fn is_quoted(ticket: Ticket, chain: Chain) -> Bool {
+  every position in ticket.positions { chain.quotes.has(position.quote) }
 }
 
 // The price for each share that this position trades at.

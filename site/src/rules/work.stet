@@ -1,9 +1,10 @@
 // Everything that the analyst has entered. The rest of the page is worked out from this.
 import json { Json }
 import ./drawing { Corner, Drawing }
-import ./fit { Method }
+import ./fit { Fit, Method }
 import ./money { divide_rounded }
 import ./quotes { Chain }
+import ./recipes { Construction }
 import ./sample
 import ./ticket { LotSize }
 
@@ -24,6 +25,14 @@ pub fn first() -> Work {
     Corner { price: 110_00, payoff: 1_700_00 },
   ]
   Work { drawn: Drawing { corners, right_slope: -100 }, chain: sample.chain() }
+}
+
+// The line as it's rounded, and each way to build that.
+pub data Solution { fitted: Fit, ways: List<Construction> }
+
+pub fn Work.solved(self) -> Solution {
+  fitted = fit.of(@drawn, @chain, @lot_size, @method)
+  Solution { fitted, ways: recipes.ways_to_build(fitted, @chain) }
 }
 
 // Returns the strikes and the turns' prices in order. No line bends anywhere else.
