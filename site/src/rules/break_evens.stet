@@ -17,17 +17,56 @@ spec fn is_within_a_cent_above(found: BreakEven, price: Int) -> Bool {
 
 spec fn changes_sign(before: Int, after: Int) -> Bool { before < 0 < after or after < 0 < before }
 
-spec fn has_exact(all: [BreakEven], price: Int) -> Bool {
+pub spec fn has_exact(all: [BreakEven], price: Int) -> Bool {
   any found in all { is_exactly_at(found, price) }
 }
 
-spec fn has_near(all: [BreakEven], price: Int) -> Bool {
+pub spec fn has_near(all: [BreakEven], price: Int) -> Bool {
   any found in all { is_within_a_cent_above(found, price) }
 }
 
-spec fn crosses_above(ticket: Ticket, price: Int) -> Bool {
+pub spec fn crosses_above(ticket: Ticket, price: Int) -> Bool {
   price < Int.max_value()
     and changes_sign(true_profit(ticket, price), true_profit(ticket, price + 1))
+}
+
+// The line between two profits crosses zero, and no further from the first than from the second.
+spec fn crosses_closer_to(here: Int, there: Int) -> Bool {
+  changes_sign(here, there) and here.abs() <= there.abs()
+}
+
+pub spec fn is_real(found: BreakEven, ticket: Ticket) -> Bool {
+  match found {
+    :exactly(from, to) => 0 <= from <= (to else from) and true_profit(ticket, from) == 0
+    :near(price) => {
+      here = true_profit(ticket, price)
+      (price >= 0 and crosses_closer_to(here, true_profit(ticket, price + 1)))
+        or (price >= 1 and crosses_closer_to(here, true_profit(ticket, price - 1)))
+    }
+  }
+}
+
+spec fn lowest(found: BreakEven) -> Int {
+  match found {
+    :exactly(price, _) | :near(price) => price
+  }
+}
+
+spec fn highest(found: BreakEven) -> Int? {
+  match found {
+    :exactly(_, to) => to
+    :near(price) => price
+  }
+}
+
+// Only the crossings on the two sides of a sharp peak or dip can be near the same cent.
+spec fn comes_before(first: BreakEven, second: BreakEven) -> Bool {
+  highest(first) is some(end)
+    and if first is :near(_) and second is :near(_) {
+      end <= lowest(second)
+    } else {
+      end < lowest(second)
+    }
 }
 
 // Returns the break-evens from the lowest price to the highest, each once.
@@ -39,6 +78,9 @@ pub fn of(ticket: Ticket) -> List<BreakEven> {
   claim every price: Int {
     if price >= 0 and crosses_above(ticket, price) { has_near(result, price) }
   }
+
+  claim every found in result { is_real(found, ticket) }
+  claim every at in 1..result.size { comes_before(result[at - 1], result[at]) }
 
   line = pieces.of(ticket)
   var all = List<BreakEven>()
@@ -61,7 +103,19 @@ pub fn of(ticket: Ticket) -> List<BreakEven> {
       }
     }
 
-    if of_piece(piece) is some(found) { add(edit all, found) }
+    invariant every found in all { is_real(found, ticket) }
+    invariant every later in 1..all.size { comes_before(all[later - 1], all[later]) }
+    invariant if all.last() is some(last) and at < line.size {
+      highest(last) is some(end) and end <= line[at].from
+    }
+
+    if of_piece(piece) is some(found) {
+      prove is_real(found, ticket) by {
+        if found is :near(price) { crossing_is_real(piece, ticket, price) }
+      }
+
+      add(edit all, found)
+    }
   }
 
   all
@@ -71,6 +125,22 @@ spec fn piece_crosses_above(piece: Piece, price: Int) -> Bool {
   covers(piece, price)
     and covers(piece, price + 1)
     and changes_sign(height(piece, price), height(piece, price + 1))
+}
+
+spec fn piece_crosses_near(piece: Piece, price: Int) -> Bool {
+  here = height(piece, price)
+  (covers(piece, price + 1) and crosses_closer_to(here, height(piece, price + 1)))
+    or (covers(piece, price - 1) and crosses_closer_to(here, height(piece, price - 1)))
+}
+
+proof fn crossing_is_real(piece: Piece, ticket: Ticket, price: Int) {
+  require is_piece_of(piece, ticket) and covers(piece, price) and price < Int.max_value()
+  require piece_crosses_near(piece, price)
+  claim is_real(:near(price), ticket)
+
+  prove height(piece, price) == true_profit(ticket, price)
+  prove if covers(piece, price + 1) { height(piece, price + 1) == true_profit(ticket, price + 1) }
+  prove if covers(piece, price - 1) { height(piece, price - 1) == true_profit(ticket, price - 1) }
 }
 
 fn of_piece(piece: Piece) -> BreakEven? {
@@ -83,6 +153,21 @@ fn of_piece(piece: Piece) -> BreakEven? {
     if piece_crosses_above(piece, price) {
       result is some(found) and is_within_a_cent_above(found, price)
     }
+  }
+
+  claim if result is some(found) and covers(piece, piece.from) {
+    covers(piece, lowest(found))
+      and (if highest(found) is some(end) {
+        lowest(found) <= end and covers(piece, end)
+      } else {
+        piece.to is none
+      })
+  }
+
+  claim if result is some(:near(price)) { piece_crosses_near(piece, price) }
+
+  claim if result is some(:near(price)) and 0 <= piece.from <= money.max_price {
+    price < Int.max_value()
   }
 
   if piece.slope == 0 {
@@ -106,6 +191,12 @@ fn add(edit all: List<BreakEven>, found: BreakEven) {
 
   claim every price: Int {
     has_near(all, price) == (has_near(old all, price) or is_within_a_cent_above(found, price))
+  }
+
+  claim if (old all).last() is some(last) and joined(last, found) is some(both) {
+    all == (old all)[..(old all).size - 1] + [both]
+  } else {
+    all == old all + [found]
   }
 
   if all.last() is some(last) and joined(last, found) is some(both) {

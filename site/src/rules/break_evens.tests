@@ -11,6 +11,16 @@ test "a crossing between two cents is rounded to the nearer" {
   expect of(strap) == [:exactly(95_00, 95_00), :near(101_67)]
 }
 
+test "a sharp peak has a crossing on each side, though both are near one cent" {
+  // Five straddles are sold for a cent a share in all, and lose five cents for each that it moves.
+  peak = ticket_of([
+    position(-5, :call, 100_00, 1, 1),
+    position(-5, :put, 100_00, 0, 0),
+    position(1, :call, 200_00, 4, 4),
+  ])
+  expect of(peak) == [:near(100_00), :near(100_00)]
+}
+
 test "a line that only touches zero breaks even there once" {
   free = ticket_of([position(1, :call, 100_00, 0, 0), position(1, :put, 100_00, 0, 0)])
   expect of(free) == [:exactly(100_00, 100_00)]

@@ -1,5 +1,6 @@
 // A ticket's profit as straight pieces, from a price of zero upward without end. The best case, the
 // worst case and the break-evens are all read from these, so none depends on what a chart shows.
+import ./money
 import ./ticket { Position, Ticket, option_value, true_profit, worth }
 
 // `profit` is the profit at `from`, and `slope` is what it gains for each cent above that. The last
@@ -36,6 +37,8 @@ pub fn of(ticket: Ticket) -> List<Piece> {
   }
 
   claim every piece in result { is_piece_of(piece, ticket) }
+  claim every piece in result { piece.from <= money.max_price }
+  claim every at in 1..result.size { result[at - 1].to == result[at].from }
 
   var pieces = List<Piece>(), from = 0
   loop {
@@ -58,6 +61,7 @@ pub spec fn is_piece_of(piece: Piece, ticket: Ticket) -> Bool {
 fn piece_from(ticket: Ticket, from: Int) -> Piece {
   require from >= 0
   claim result.from == from and is_piece_of(result, ticket)
+  claim if result.to is some(to) { to <= money.max_price }
 
   slope = ticket.lot_size * lots_above(ticket.positions, from)
   piece = Piece {
@@ -77,7 +81,7 @@ fn piece_from(ticket: Ticket, from: Int) -> Piece {
 }
 
 fn next_strike(positions: [Position], above: Int) -> Int? {
-  claim if result is some(next) { next > above }
+  claim if result is some(next) { above < next <= money.max_price }
   claim every it in positions {
     it.quote.strike <= above or result is some(next) and next <= it.quote.strike
   }
