@@ -1,7 +1,9 @@
 import test_tabs { css, open_tab, role }
 import ./browsing {
-  built_line, drawn_line, figures, first_line, price_of_mark, read_line, trades, use_quotes,
+  built_line, drawn_line, figures, first_line, open_with, price_of_mark, read_line, trades,
+  use_quotes,
 }
+import ./rules/helpers { line }
 
 with test_tabs
 
@@ -21,6 +23,14 @@ test "the positions are listed with their cost and their break-evens" {
     ]
   expect tab.texts(css(".totals dd")) == ["−$990.00", "$2,000.00", "$1,010.00"]
   expect figures(tab) == ["$1,010", "Unlimited", "$990", "$95.05", "$119.90"]
+}
+
+test "each figure stands under its own name" {
+  tab = open_tab("/")
+  expect tab.texts(css(".figures dt, .figures dd"))
+    == ["You pay", "$1,010", "Worst loss", "Unlimited", "Best gain", "$990"]
+  expect tab.texts(css(".totals dt"))
+    == ["Options", "Cash set aside until expiry", "Total cost today"]
 }
 
 test "a loss without limit is stated" {
@@ -76,6 +86,20 @@ test "a copy of the positions carries the warning with it" {
     Best gain: $990
     Worst loss: Unlimited
     1 sold call is uncovered. Above $110, each $1 rise costs another $100.
+    """
+}
+
+test "a copy of positions whose loss has a limit gives that limit, and no warning" {
+  tab = open_with(line(-100, [(100, -300)], 0), :each_corner)
+  tab.click("Copy")
+  expect tab.copied() == """
+    Buy 1 × $100 put at $6.15 ask: $615.00
+    Cash borrowed until expiry: −$300.00
+    Total cost today: $315.00
+    Shares in a lot: 100
+    Break-evens: $93.85
+    Best gain: $9,385
+    Worst loss: $615
     """
 }
 

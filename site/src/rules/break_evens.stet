@@ -69,6 +69,18 @@ spec fn comes_before(first: BreakEven, second: BreakEven) -> Bool {
     }
 }
 
+pub spec fn always_gains(ticket: Ticket) -> Bool {
+  every price: Int {
+    if price >= 0 { true_profit(ticket, price) > 0 }
+  }
+}
+
+pub spec fn always_loses(ticket: Ticket) -> Bool {
+  every price: Int {
+    if price >= 0 { true_profit(ticket, price) < 0 }
+  }
+}
+
 // Returns the break-evens from the lowest price to the highest, each once.
 pub fn of(ticket: Ticket) -> List<BreakEven> {
   claim every price: Int {
@@ -81,6 +93,8 @@ pub fn of(ticket: Ticket) -> List<BreakEven> {
 
   claim every found in result { is_real(found, ticket) }
   claim every at in 1..result.size { comes_before(result[at - 1], result[at]) }
+
+  claim if result.is_empty() { always_gains(ticket) or always_loses(ticket) }
 
   line = pieces.of(ticket)
   var all = List<BreakEven>()
@@ -118,7 +132,28 @@ pub fn of(ticket: Ticket) -> List<BreakEven> {
     }
   }
 
+  prove every price: Int {
+    if all.is_empty() and price >= 0 {
+      (true_profit(ticket, price) > 0) == (true_profit(ticket, 0) > 0)
+    }
+  } by {
+    keeps_its_sign(ticket, price)
+  }
+
   all
+}
+
+proof fn keeps_its_sign(ticket: Ticket, up_to: Int) {
+  require 0 <= up_to <= Int.max_value()
+  require every price: Int {
+    if price >= 0 {
+      true_profit(ticket, price) != 0 and not crosses_above(ticket, price)
+    }
+  }
+
+  claim (true_profit(ticket, up_to) > 0) == (true_profit(ticket, 0) > 0)
+
+  if up_to > 0 { keeps_its_sign(ticket, up_to - 1) }
 }
 
 spec fn piece_crosses_above(piece: Piece, price: Int) -> Bool {

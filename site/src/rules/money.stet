@@ -16,20 +16,46 @@ pub fn divide_rounded(amount: Int, divisor: Int) -> Int {
   if amount < 0 { -size } else { size }
 }
 
+// How an amount should read, for the claims about words.
+spec fn whole_dollars(cents: Int) -> [u8] {
+  (if cents < 0 { "−$".bytes } else { "$".bytes }) + decimal_with_commas(cents.abs() / 100)
+}
+
+pub spec fn with_cents(cents: Int) -> [u8] {
+  whole_dollars(cents)
+    + ".".bytes
+    + signed_decimal(cents.abs() / 10 % 10)
+    + signed_decimal(cents.abs() % 10)
+}
+
+pub spec fn in_dollars(cents: Int) -> [u8] {
+  if cents % 100 == 0 { whole_dollars(cents) } else { with_cents(cents) }
+}
+
+pub spec fn with_sign(cents: Int) -> [u8] {
+  if cents > 0 { "+".bytes + in_dollars(cents) } else { in_dollars(cents) }
+}
+
 // Writes an amount with its cents, as in "−$1,250.00".
 pub fn exact(cents: Int) -> Text {
+  claim result == with_cents(cents)
+
   sign = if cents < 0 { "−" } else { "" }
   "{sign}${(cents.abs() / 100).with_commas()}.{(cents.abs() % 100).zero_pad(2)}"
 }
 
 // Writes an amount, and leaves out the cents if there are none.
 pub fn dollars(cents: Int) -> Text {
+  claim result == in_dollars(cents)
+
   text = exact(cents)
   text.strip_suffix(".00") else text
 }
 
 // Writes a gain or a loss, with its sign.
 pub fn signed(cents: Int) -> Text {
+  claim result == with_sign(cents)
+
   if cents > 0 { "+{dollars(cents)}" } else { dollars(cents) }
 }
 

@@ -37,7 +37,7 @@ pub fn of(ticket: Ticket) -> List<Piece> {
   }
 
   claim every piece in result { is_piece_of(piece, ticket) }
-  claim every piece in result { piece.from <= money.max_price }
+  claim every piece in result { piece.from <= (piece.to else piece.from) <= money.max_price }
   claim every at in 1..result.size { result[at - 1].to == result[at].from }
 
   var pieces = List<Piece>(), from = 0

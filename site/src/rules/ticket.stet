@@ -40,6 +40,11 @@ pub spec fn true_profit(ticket: Ticket, price: Int) -> Int {
   ticket.lot_size * worth(ticket.positions, price) - true_premium(ticket)
 }
 
+// How many more lots of this kind are bought than sold.
+pub spec fn net_lots(positions: [Position], kind: Kind) -> Int {
+  positions.sum(it => if it.quote.kind == kind { it.lots } else { 0 })
+}
+
 pub spec fn is_quoted(ticket: Ticket, chain: Chain) -> Bool {
   every position in ticket.positions { chain.quotes.has(position.quote) }
 }
@@ -108,6 +113,8 @@ pub fn Ticket.lots_of(self, quote: Quote) -> Int {
 
 // How many more lots of this kind are sold than bought.
 pub fn Ticket.uncovered(self, kind: Kind) -> Int {
+  claim result == max(0, -net_lots(@positions, kind))
+
   max(0, -@positions.sum(it => if it.quote.kind == kind { it.lots } else { 0 }))
 }
 

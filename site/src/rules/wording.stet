@@ -1,9 +1,9 @@
 // How positions and their figures are put into words.
 import ./assembly { Obstacle }
-import ./break_evens { BreakEven }
-import ./extremes
-import ./money { dollars }
-import ./ticket { Position, Ticket }
+import ./break_evens { BreakEven, always_gains, always_loses }
+import ./extremes { gains_without_limit, is_best_at, is_worst_at, loses_without_limit, runs_on }
+import ./money { dollars, in_dollars, with_cents }
+import ./ticket { Position, Ticket, net_lots, true_cost, true_profit }
 
 // As in "Sell 2 × $100 call".
 pub fn trade(position: Position) -> Text {
@@ -25,33 +25,85 @@ pub fn cash(amount: Int) -> Str {
   if amount < 0 { "Cash borrowed until expiry" } else { "Cash set aside until expiry" }
 }
 
+// As in "2 sold calls are".
+pub spec fn sold_lots(count: Int, kind: Str) -> [u8] {
+  decimal_with_commas(count) + " sold " + kind + if count == 1 { " is" } else { "s are" }
+}
+
+// The words give the true count of uncovered calls, and the true rate at which the loss grows.
+pub spec fn warns(words: [u8], held: Ticket) -> Bool {
+  slope = extremes.final_slope(held)
+  any from: Int {
+    runs_on(held, from, slope)
+      and words
+        == sold_lots(-net_lots(held.positions, :call), "call")
+          + " uncovered. Above "
+          + in_dollars(from)
+          + ", each $1 rise costs another "
+          + in_dollars(-slope * 100)
+          + "."
+  }
+}
+
 // Returns the warning for a loss that grows without limit, if there is such a loss.
 pub fn unlimited_loss(held: Ticket) -> Text? {
   // If there's no warning, then there's a floor that no price takes the profit below.
   claim if result is none {
     extremes.worst(held) is :limited(floor, _) and every price: Int {
-      if price >= 0 { ticket.true_profit(held, price) >= floor }
+      if price >= 0 { true_profit(held, price) >= floor }
     }
   }
 
   claim if result is not none { extremes.worst(held) is :unlimited(_, _) }
+  claim (result is not none) == loses_without_limit(held)
+  claim if result is some(words) { warns(words, held) }
 
+  proof extremes.final_slope_is_the_calls(held)
   :unlimited(from, slope) = extremes.worst(held) else return none
   calls = held.uncovered(:call).with_noun("sold call is", "sold calls are")
   "{calls} uncovered. Above {dollars(from)}, each $1 rise costs another {dollars(-slope * 100)}."
 }
 
+spec fn amount_or_none(cents: Int) -> [u8] {
+  if cents > 0 { in_dollars(cents) } else { "None" }
+}
+
+spec fn gives_worst_loss(words: [u8], held: Ticket) -> Bool {
+  if loses_without_limit(held) { return words == "Unlimited" }
+  any price: Int {
+    is_worst_at(held, price) and words == amount_or_none(-true_profit(held, price))
+  }
+}
+
+spec fn gives_best_gain(words: [u8], held: Ticket) -> Bool {
+  if gains_without_limit(held) { return words == "Unlimited" }
+  any price: Int {
+    is_best_at(held, price) and words == amount_or_none(true_profit(held, price))
+  }
+}
+
 pub fn most_lost(held: Ticket) -> Text {
+  claim gives_worst_loss(result, held)
+
   :limited(profit, _) = extremes.worst(held) else return "Unlimited"
   if profit < 0 { dollars(-profit) } else { "None" }
 }
 
 pub fn most_gained(held: Ticket) -> Text {
+  claim gives_best_gain(result, held)
+
   :limited(profit, _) = extremes.best(held) else return "Unlimited"
   if profit > 0 { dollars(profit) } else { "None" }
 }
 
 pub fn break_even_prices(held: Ticket) -> List<Text> {
+  claim if break_evens.of(held).is_empty() {
+    (always_gains(held) and result == ["None: it gains at every price"])
+      or (always_loses(held) and result == ["None: it loses at every price"])
+  } else {
+    result == break_evens.of(held).map(it => break_even(it))
+  }
+
   found = break_evens.of(held)
   if not found.is_empty() { return found.map(it => break_even(it)) }
   ["None: it {if held.profit_at(0) > 0 { "gains" } else { "loses" }} at every price"]
@@ -76,15 +128,41 @@ pub fn obstacle(found: Obstacle) -> Text {
 
 // The whole answer as plain text, to paste into a note. The warning goes with it.
 pub fn summary(held: Ticket) -> Text {
-  var lines = held.positions.map(
-    it => "{trade(it)} at {trade_price(it)}: {money.exact(it.cost(held.lot_size))}"
-  )
-  if held.cash != 0 { lines.push("{cash(held.cash)}: {money.exact(held.cash)}") }
-  lines.push("Total cost today: {money.exact(held.cost())}")
-  lines.push("Shares in a lot: {held.lot_size}")
-  lines.push("Break-evens: {break_even_prices(held).join("; ")}")
-  lines.push("Best gain: {most_gained(held)}")
-  lines.push("Worst loss: {most_lost(held)}")
-  if unlimited_loss(held) is some(warning) { lines.push(warning) }
-  lines.join("\n")
+  claim result.ends_with(figures(held))
+
+  var text = ""
+  for it in held.positions {
+    text.add("{trade(it)} at {trade_price(it)}: {money.exact(it.cost(held.lot_size))}\n")
+  }
+
+  if held.cash != 0 { text.add("{cash(held.cash)}: {money.exact(held.cash)}\n") }
+  text + figures(held)
+}
+
+fn figures(held: Ticket) -> Text {
+  claim result.starts_with("Total cost today: " + with_cents(true_cost(held)) + "\n")
+  claim result.ends_with(limits(held))
+
+  "Total cost today: {money.exact(held.cost())}\n"
+    + "Shares in a lot: {held.lot_size}\n"
+    + "Break-evens: {break_even_prices(held).join("; ")}\n"
+    + limits(held)
+}
+
+fn limits(held: Ticket) -> Text {
+  claim any gain: Text {
+    gives_best_gain(gain, held)
+      and if loses_without_limit(held) {
+        any warning: Text {
+          warns(warning, held) and result == "Best gain: {gain}\nWorst loss: Unlimited\n{warning}"
+        }
+      } else {
+        any loss: Text {
+          gives_worst_loss(loss, held) and result == "Best gain: {gain}\nWorst loss: {loss}"
+        }
+      }
+  }
+
+  both = "Best gain: {most_gained(held)}\nWorst loss: {most_lost(held)}"
+  if unlimited_loss(held) is some(warning) { "{both}\n{warning}" } else { both }
 }
