@@ -2,6 +2,8 @@
 import json { Json }
 import ./money { Price, divide_rounded }
 
+part proofs/drawing
+
 pub const max_payoff = 10_000_000_00
 pub const max_slope = 1_000_000
 pub const max_corners = 24
@@ -28,6 +30,69 @@ pub Drawing is Json
 pub data Gradient { rise: Int, run: Int }
 
 pub data Turn { price: Int, payoff: Int, before: Gradient, after: Gradient }
+
+// The spec functions say what line a drawing stands for, in exact fractions, and the claims hold
+// the code to them. A stretch is a straight line, given by one of its points and its slope.
+pub spec data Stretch { price: Int, payoff: Int, rise: Int, run: Int }
+
+// The straight line that the drawing follows from this price to the next cent.
+pub spec fn stretch_at(drawn: Drawing, price: Int) -> Stretch {
+  claim result.run > 0
+
+  corners = drawn.corners
+  passed = corners.count(corner => corner.price <= price)
+  from = corners[max(passed - 1, 0)]
+  (rise, run) = if passed == 0 {
+    (Int(drawn.left_slope), 1)
+  } else if passed == corners.size {
+    (Int(drawn.right_slope), 1)
+  } else {
+    (corners[passed].payoff - from.payoff, corners[passed].price - from.price)
+  }
+
+  Stretch { price: from.price, payoff: from.payoff, rise, run }
+}
+
+// How far a point is above a stretch, times the stretch's run.
+pub spec fn excess(stretch: Stretch, price: Int, amount: Int) -> Int {
+  (amount - stretch.payoff) * stretch.run - stretch.rise * (price - stretch.price)
+}
+
+pub spec fn passes_through(drawn: Drawing, price: Int, amount: Int) -> Bool {
+  excess(stretch_at(drawn, price), price, amount) == 0
+}
+
+// The point is no more than `gap` and half a cent from the stretch.
+pub spec fn is_within(stretch: Stretch, price: Int, amount: Int, gap: Int) -> Bool {
+  2 * excess(stretch, price, amount).abs() <= (2 * gap + 1) * stretch.run
+}
+
+pub spec fn are_parallel(first: Stretch, second: Stretch) -> Bool {
+  first.rise * second.run == second.rise * first.run
+}
+
+// This looks at the line alone, and not at where its corners are.
+pub spec fn turns_at(drawn: Drawing, price: Int) -> Bool {
+  price > 0 and not are_parallel(stretch_at(drawn, price - 1), stretch_at(drawn, price))
+}
+
+pub spec fn are_turns_of(turns: [Turn], drawn: Drawing) -> Bool {
+  (every turn in turns {
+    turns_at(drawn, turn.price) and passes_through(drawn, turn.price, turn.payoff)
+  })
+    and (every price: Int {
+      if turns_at(drawn, price) {
+        any turn in turns { turn.price == price }
+      }
+    })
+    and every later in 0..turns.size {
+      every earlier in 0..later { turns[earlier].price < turns[later].price }
+    }
+}
+
+pub spec fn end_stretch(drawn: Drawing, side: Side) -> Stretch {
+  stretch_at(drawn, if side == :left { 0 } else { money.max_price })
+}
 
 pub fn are_in_order(corners: [Corner]) -> Bool {
   for at in 1..corners.size {
@@ -71,17 +136,47 @@ pub fn Drawing.gradient(self, segment: Size) -> Gradient {
 
 // The slope that the line starts with at $0, or the one that it ends with.
 pub fn Drawing.end_gradient(self, side: Side) -> Gradient {
+  claim result.rise == end_stretch(self, side).rise and result.run == end_stretch(self, side).run
+
+  proof passed_corners(self, 0)
   @gradient(if side == :left { 0 } else { @corners.size })
 }
 
 // Returns the corners at which the slope changes. The others are only there to be dragged.
 pub fn Drawing.turns(self) -> List<Turn> {
+  claim are_turns_of(result, self)
+
+  proof corners_ascend(self)
   var found = List<Turn>()
   for at, corner in @corners {
+    invariant every turn in found {
+      turns_at(self, turn.price) and passes_through(self, turn.price, turn.payoff)
+    }
+
+    invariant every done in @corners[..at] {
+      if turns_at(self, done.price) {
+        any turn in found { turn.price == done.price }
+      }
+    }
+
+    invariant every turn in found { at > 0 and turn.price <= @corners[at - 1].price }
+    invariant every later in 0..found.size {
+      every earlier in 0..later { found[earlier].price < found[later].price }
+    }
+
+    proof meets_corner(self, at)
     (before, after) = (@gradient(at), @gradient(at + 1))
     if before.rise * after.run != after.rise * before.run {
       found.push(Turn { price: corner.price, payoff: corner.payoff, before, after })
     }
+  }
+
+  prove every price: Int {
+    if turns_at(self, price) {
+      any corner in @corners { corner.price == price }
+    }
+  } by {
+    turns_at_a_corner(self, price)
   }
 
   found
@@ -89,6 +184,9 @@ pub fn Drawing.turns(self) -> List<Turn> {
 
 // The payoff to the nearest cent.
 pub fn Drawing.payoff_at(self, price: Int) -> Int {
+  claim if price >= 0 { is_within(stretch_at(self, price), price, result, 0) }
+
+  proof passed_corners(self, price)
   segment = @corners.count(corner => corner.price <= price)
   start = @corners[max(segment - 1, 0)]
   gradient = @gradient(segment)

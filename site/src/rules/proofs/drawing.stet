@@ -1,0 +1,49 @@
+// Facts about the line that a drawing stands for.
+part of drawing
+
+spec fn passed(drawn: Drawing, price: Int) -> Int {
+  drawn.corners.count(corner => corner.price <= price)
+}
+
+proof fn corners_ascend(drawn: Drawing) {
+  claim every later in 0..drawn.corners.size {
+    every earlier in 0..later { drawn.corners[earlier].price < drawn.corners[later].price }
+  }
+}
+
+proof fn passed_corners(drawn: Drawing, price: Int) {
+  claim every at, corner in drawn.corners { (corner.price <= price) == (at < passed(drawn, price)) }
+
+  corners_ascend(drawn)
+  passed_come_first(drawn.corners, price)
+}
+
+proof fn passed_come_first(corners: [Corner], price: Int) {
+  require every later in 0..corners.size {
+    every earlier in 0..later { corners[earlier].price < corners[later].price }
+  }
+
+  claim every at, corner in corners {
+    (corner.price <= price) == (at < corners.count(it => it.price <= price))
+  }
+
+  if corners.size > 0 { passed_come_first(corners[..corners.size - 1], price) }
+}
+
+// The line goes through each corner, where one segment ends and the next begins.
+pub proof fn meets_corner(drawn: Drawing, at: Int) {
+  require 0 <= at < drawn.corners.size
+
+  spec corner = drawn.corners[at]
+  claim passes_through(drawn, corner.price, corner.payoff)
+  claim passed(drawn, corner.price - 1) == at and passed(drawn, corner.price) == at + 1
+
+  corners_ascend(drawn)
+  passed_corners(drawn, corner.price - 1)
+  passed_corners(drawn, corner.price)
+}
+
+pub proof fn turns_at_a_corner(drawn: Drawing, price: Int) {
+  require stretch_at(drawn, price - 1) != stretch_at(drawn, price)
+  claim any corner in drawn.corners { corner.price == price }
+}
