@@ -1,10 +1,12 @@
 // Turns a drawn line into one that options can build, which bends only at listed strikes and only
 // by whole lots.
 import json { Json }
-import ./drawing { Drawing, Side }
+import ./drawing { Drawing, Side, end_stretch, gaps_add_up, is_within, stretch_at }
 import ./money { divide_rounded }
 import ./quotes { Chain, are_strikes_of }
 import ./ticket { LotSize, call_value }
+
+part proofs/fit
 
 pub type Method = each_corner | every_strike
 pub Method is Json
@@ -28,8 +30,51 @@ pub spec fn is_on_strikes(fit: Fit, chain: Chain) -> Bool {
   are_strikes_of(fit.bends.map(bend => bend.strike), chain)
 }
 
+// The slope in lots, once this many of the bends have been passed.
+pub spec fn lots_after(fit: Fit, passed: Int) -> Int {
+  require 0 <= passed <= fit.bends.size
+
+  fit.left_lots + fit.bends[..passed].sum(bend => bend.lots)
+}
+
+// No other whole number of lots is closer to this slope.
+spec fn is_closest(lots: Int, rise: Int, run: Int, lot_size: Int) -> Bool {
+  2 * (lots * run * lot_size - rise).abs() <= run * lot_size
+}
+
+spec fn follows_the_ends(fit: Fit, drawn: Drawing) -> Bool {
+  (left, right) = (end_stretch(drawn, :left), end_stretch(drawn, :right))
+  is_closest(fit.left_lots, left.rise, left.run, fit.lot_size)
+    and is_closest(lots_after(fit, fit.bends.size), right.rise, right.run, fit.lot_size)
+}
+
+// The fit is no more than `gap` and half a cent from the drawing, at this price.
+spec fn is_near(fit: Fit, drawn: Drawing, price: Int, gap: Int) -> Bool {
+  is_within(stretch_at(drawn, price), price, fitted_payoff(fit, price), gap)
+}
+
+// The fit meets the drawing at one strike. At each other, it misses by no more than half of what
+// one lot climbs on the step out to that strike.
+spec fn follows_every_strike(fit: Fit, drawn: Drawing, start: Int) -> Bool {
+  0 <= start < fit.bends.size
+    and is_near(fit, drawn, fit.bends[start].strike, 0)
+    and every at in 1..fit.bends.size {
+      (lower, upper) = (fit.bends[at - 1].strike, fit.bends[at].strike)
+      is_near(
+        fit,
+        drawn,
+        if at > start { upper } else { lower },
+        (upper - lower) * fit.lot_size / 2,
+      )
+    }
+}
+
 pub fn of(drawn: Drawing, chain: Chain, lot_size: LotSize, method: Method) -> Fit {
   claim result.lot_size == lot_size and is_on_strikes(result, chain)
+  claim if method == :every_strike {
+    follows_the_ends(result, drawn)
+      and any start: Int { follows_every_strike(result, drawn, start) }
+  }
 
   match method {
     :each_corner => by_each_corner(drawn, chain, lot_size)
@@ -65,31 +110,81 @@ fn by_each_corner(drawn: Drawing, chain: Chain, lot_size: LotSize) -> Fit {
 
 // Walks outward from one strike, and steers back toward the drawing at each of the others.
 fn by_every_strike(drawn: Drawing, chain: Chain, lot_size: LotSize) -> Fit {
+  claim result.lot_size == lot_size and is_on_strikes(result, chain)
+  claim follows_the_ends(result, drawn)
+  claim any start: Int { follows_every_strike(result, drawn, start) }
+
   strikes = chain.strikes()
   turns =
     drawn.turns().map(it => Target { strike: chain.nearest_strike(it.price), payoff: it.payoff })
-  start = anchor(turns, drawn, chain).strike
+  start = strikes.find(anchor(turns, drawn, chain).strike) else panic("it's pinned at a strike")
+  (downward, upward) = (strikes[..start + 1].reversed(), strikes[start..])
+  (below, above) = (steer(drawn, downward, lot_size), steer(drawn, upward, lot_size))
+  spec (slopes_below, slopes_above) = (below, above)
   slopes = [end_lots(drawn, :left, lot_size)]
-    + steer(drawn, strikes.filter(it => it <= start).reversed(), lot_size).reversed()
-    + steer(drawn, strikes.filter(it => it >= start), lot_size)
+    + below.reversed()
+    + above
     + [end_lots(drawn, :right, lot_size)]
-  from_slopes(strikes, slopes, lot_size).through(start, drawn.payoff_at(start))
+  fit = from_slopes(strikes, slopes, lot_size)
+    .through(strikes[start], drawn.payoff_at(strikes[start]))
+  proof climbs_by_its_slopes(fit, strikes, slopes)
+  prove climbs_by(fit, upward, slopes_above)
+  prove climbs_by(fit, downward, slopes_below)
+  prove stays_near(fit, drawn, upward) and stays_near(fit, drawn, downward)
+  proof is_near_both_ways(fit, drawn, strikes, start)
+  fit
 }
 
 // Returns the slope in lots from each of the strikes to the next.
 fn steer(drawn: Drawing, strikes: [Int], lot_size: LotSize) -> List<Int> {
+  proved require not strikes.is_empty() and every strike in strikes { strike >= 0 }
+  spec start = drawn.payoff_at(strikes[0])
+  claim result.size == strikes.size - 1
+  claim every fit: Fit {
+    if fit.lot_size == lot_size
+        and fitted_payoff(fit, strikes[0]) == start
+        and climbs_by(fit, strikes, result) {
+      stays_near(fit, drawn, strikes)
+    }
+  }
+
   var slopes = List<Int>(), reached = drawn.payoff_at(strikes[0])
   for at in 1..strikes.size {
+    invariant slopes.size == at - 1
+    invariant every fit: Fit {
+      if fit.lot_size == lot_size
+          and fitted_payoff(fit, strikes[0]) == start
+          and climbs_by(fit, strikes, slopes) {
+        fitted_payoff(fit, strikes[at - 1]) == reached and stays_near(fit, drawn, strikes[..at])
+      }
+    }
+
     one_lot = (strikes[at] - strikes[at - 1]) * lot_size
     climb = divide_rounded(drawn.payoff_at(strikes[at]) - reached, one_lot.abs())
     reached += climb * one_lot.abs()
+    prove is_within(stretch_at(drawn, strikes[at]), strikes[at], reached, one_lot.abs() / 2) by {
+      gaps_add_up(
+        stretch_at(drawn, strikes[at]),
+        strikes[at],
+        drawn.payoff_at(strikes[at]),
+        reached,
+        one_lot.abs() / 2,
+      )
+    }
+
+    spec earlier = slopes
     slopes.push(if one_lot > 0 { climb } else { -climb })
+    prove every fit: Fit {
+      if climbs_by(fit, strikes, slopes) { climbs_by(fit, strikes, earlier) }
+    }
   }
 
   slopes
 }
 
 fn end_lots(drawn: Drawing, side: Side, lot_size: LotSize) -> Int {
+  claim is_closest(result, end_stretch(drawn, side).rise, end_stretch(drawn, side).run, lot_size)
+
   gradient = drawn.end_gradient(side)
   divide_rounded(gradient.rise, gradient.run * lot_size)
 }
@@ -105,17 +200,21 @@ fn anchor(turns: [Target], drawn: Drawing, chain: Chain) -> Target {
 // `slopes` has the slope below the first strike, and then the slope above each.
 fn from_slopes(strikes: [Int], slopes: [Int], lot_size: LotSize) -> Fit {
   claim result.lot_size == lot_size and result.bends.map(bend => bend.strike) == strikes
+  claim every passed in 0..=strikes.size { slopes.get(passed) == lots_after(result, passed) }
 
   bends = List.filled_by(strikes.size, at => Bend {
     strike: strikes[at],
     lots: slopes[at + 1] - slopes[at],
   })
 
-  Fit { level: 0, left_lots: slopes[0], bends, lot_size }
+  fit = Fit { level: 0, left_lots: slopes[0], bends, lot_size }
+  prove every passed in 0..=strikes.size { slopes.get(passed) == lots_after(fit, passed) }
+  fit
 }
 
 fn Fit.through(self, price: Int, payoff: Int) -> Fit {
   claim fitted_payoff(result, price) == payoff
+  claim result == Fit { ..self, level: result.level }
 
   climb = @left_lots * price + @bends.sum(bend => bend.lots * max(price - bend.strike, 0))
   Fit { ..self, level: payoff - @lot_size * climb }

@@ -47,3 +47,10 @@ pub proof fn turns_at_a_corner(drawn: Drawing, price: Int) {
   require stretch_at(drawn, price - 1) != stretch_at(drawn, price)
   claim any corner in drawn.corners { corner.price == price }
 }
+
+pub proof fn gaps_add_up(stretch: Stretch, price: Int, rounded: Int, amount: Int, gap: Int) {
+  require stretch.run > 0
+    and is_within(stretch, price, rounded, 0)
+    and (amount - rounded).abs() <= gap
+  claim is_within(stretch, price, amount, gap)
+}
