@@ -1,9 +1,11 @@
 // Turns a drawn line into one that options can build, which bends only at listed strikes and only
 // by whole lots.
 import json { Json }
-import ./drawing { Drawing, Side, end_stretch, gaps_add_up, is_within, stretch_at }
-import ./money { divide_rounded }
-import ./quotes { Chain, are_strikes_of }
+import ./drawing {
+  Drawing, Side, Turn, are_turns_of, end_stretch, gaps_add_up, is_within, stretch_at, turns_at,
+}
+import ./money { divide_rounded, is_rounded }
+import ./quotes { Chain, are_strikes_of, is_nearest_strike }
 import ./ticket { LotSize, call_value }
 
 part proofs/fit
@@ -37,9 +39,9 @@ pub spec fn lots_after(fit: Fit, passed: Int) -> Int {
   fit.left_lots + fit.bends[..passed].sum(bend => bend.lots)
 }
 
-// No other whole number of lots is closer to this slope.
+// This is the slope, rounded to whole lots.
 spec fn is_closest(lots: Int, rise: Int, run: Int, lot_size: Int) -> Bool {
-  2 * (lots * run * lot_size - rise).abs() <= run * lot_size
+  is_rounded(lots, rise, run * lot_size)
 }
 
 spec fn follows_the_ends(fit: Fit, drawn: Drawing) -> Bool {
@@ -69,11 +71,72 @@ spec fn follows_every_strike(fit: Fit, drawn: Drawing, start: Int) -> Bool {
     }
 }
 
+// A turn moves to its nearest strike. It keeps its height, unless it's outside the strikes.
+spec fn moves_to(turn: Turn, target: Target, drawn: Drawing, chain: Chain) -> Bool {
+  is_outside = (every quote in chain.quotes { turn.price < quote.strike })
+    or every quote in chain.quotes { turn.price > quote.strike }
+  is_nearest_strike(chain, turn.price, target.strike)
+    and if is_outside {
+      is_within(stretch_at(drawn, target.strike), target.strike, target.payoff, 0)
+    } else {
+      target.payoff == turn.payoff
+    }
+}
+
+spec fn are_moved(turns: [Turn], moved: [Target], drawn: Drawing, chain: Chain) -> Bool {
+  are_turns_of(turns, drawn)
+    and moved.size == turns.size
+    and every at, turn in turns { moves_to(turn, moved[at], drawn, chain) }
+}
+
+// Between two targets, the slope above a strike is the closest to theirs. Past them, it's an end's.
+spec fn joins_at(fit: Fit, moved: [Target], strike: Int, lots: Int) -> Bool {
+  (if every target in moved { strike < target.strike } { lots == fit.left_lots })
+    and (if every target in moved { target.strike <= strike } {
+      lots == lots_after(fit, fit.bends.size)
+    })
+    and every next in 1..moved.size {
+      (from, to) = (moved[next - 1], moved[next])
+      if from.strike <= strike < to.strike {
+        is_closest(lots, to.payoff - from.payoff, to.strike - from.strike, fit.lot_size)
+      }
+    }
+}
+
+// The fit joins the targets in whole lots, and goes through one of them.
+spec fn joins(fit: Fit, moved: [Target]) -> Bool {
+  (every at, bend in fit.bends { joins_at(fit, moved, bend.strike, lots_after(fit, at + 1)) })
+    and (moved.is_empty()
+      or any target in moved { fitted_payoff(fit, target.strike) == target.payoff })
+}
+
+spec fn follows_each_corner(fit: Fit, drawn: Drawing, chain: Chain) -> Bool {
+  any turns: List<Turn> {
+    any moved: List<Target> { are_moved(turns, moved, drawn, chain) and joins(fit, moved) }
+  }
+}
+
+// No lot is traded for a corner that doesn't turn.
+spec fn bends_only_for_turns(fit: Fit, drawn: Drawing, chain: Chain) -> Bool {
+  every bend in fit.bends {
+    bend.lots == 0 or any price: Int {
+      turns_at(drawn, price) and is_nearest_strike(chain, price, bend.strike)
+    }
+  }
+}
+
+spec fn never_turns(drawn: Drawing) -> Bool {
+  every price: Int { not turns_at(drawn, price) }
+}
+
 pub fn of(drawn: Drawing, chain: Chain, lot_size: LotSize, method: Method) -> Fit {
   claim result.lot_size == lot_size and is_on_strikes(result, chain)
+  claim follows_the_ends(result, drawn)
+  claim if never_turns(drawn) { is_near(result, drawn, chain.at_the_money(), 0) }
+  claim if method == :each_corner { follows_each_corner(result, drawn, chain) }
+  claim if method == :each_corner { bends_only_for_turns(result, drawn, chain) }
   claim if method == :every_strike {
-    follows_the_ends(result, drawn)
-      and any start: Int { follows_every_strike(result, drawn, start) }
+    any start: Int { follows_every_strike(result, drawn, start) }
   }
 
   match method {
@@ -88,30 +151,63 @@ data Target { strike: Int, payoff: Int }
 // Moves each turn to its nearest strike, and rounds the slopes between them. To round the changes
 // of slope would be simpler, but then the errors add up, and a flat end could come out sloping.
 fn by_each_corner(drawn: Drawing, chain: Chain, lot_size: LotSize) -> Fit {
-  strikes = chain.strikes()
-  moved = drawn.turns().map(turn => {
-    strike = chain.nearest_strike(turn.price)
+  claim result.lot_size == lot_size and is_on_strikes(result, chain)
+  claim follows_the_ends(result, drawn)
+  claim if never_turns(drawn) { is_near(result, drawn, chain.at_the_money(), 0) }
+  claim follows_each_corner(result, drawn, chain)
+  claim bends_only_for_turns(result, drawn, chain)
 
-    // A turn outside the strikes would steepen the line between them, if it brought its own height.
-    is_outside = turn.price < strikes[0] or turn.price > strikes[strikes.size - 1]
-    Target { strike, payoff: if is_outside { drawn.payoff_at(strike) } else { turn.payoff } }
-  })
+  (strikes, turns) = (chain.strikes(), drawn.turns())
+  moved = turns.map(turn => target_for(turn, drawn, chain, strikes))
+  prove are_moved(turns, moved, drawn, chain)
+  proof stay_in_order(turns, moved, drawn, chain)
 
   (left, right) = (end_lots(drawn, :left, lot_size), end_lots(drawn, :right, lot_size))
-  slopes = [left] + strikes.map(strike => {
-    from = moved.last_where(it => it.strike <= strike) else return left
-    to = moved.first_where(it => it.strike > strike) else return right
-    divide_rounded(to.payoff - from.payoff, (to.strike - from.strike) * lot_size)
-  })
-
+  slopes = [left] + strikes.map(strike => lots_above(strike, moved, left, right, lot_size))
   pinned = anchor(moved, drawn, chain)
-  from_slopes(strikes, slopes, lot_size).through(pinned.strike, pinned.payoff)
+  fit = from_slopes(strikes, slopes, lot_size).through(pinned.strike, pinned.payoff)
+  prove every at, bend in fit.bends {
+    is_slope_above(lots_after(fit, at + 1), bend.strike, moved, left, right, lot_size)
+  } by {
+    prove lots_after(fit, at + 1) == slopes[at + 1] and bend.strike == strikes[at]
+  }
+
+  proof joins_by_its_slopes(fit, moved, right, chain)
+  prove if moved.is_empty() { is_closest(left, drawn.right_slope, 1, lot_size) } by {
+    drawing.keeps_its_slope(drawn, 0, money.max_price)
+    is_closest_to_parallel(left, end_stretch(drawn, :left), end_stretch(drawn, :right), lot_size)
+  }
+
+  prove joins(fit, moved)
+  proof bends_only_at_targets(fit, moved, chain)
+  fit
+}
+
+fn target_for(turn: Turn, drawn: Drawing, chain: Chain, strikes: [Int]) -> Target {
+  proved require are_strikes_of(strikes, chain)
+  claim moves_to(turn, result, drawn, chain)
+
+  strike = chain.nearest_strike(turn.price)
+
+  // A turn outside the strikes would steepen the line between them, if it brought its own height.
+  is_outside = turn.price < strikes[0] or turn.price > strikes[strikes.size - 1]
+  Target { strike, payoff: if is_outside { drawn.payoff_at(strike) } else { turn.payoff } }
+}
+
+fn lots_above(strike: Int, moved: [Target], left: Int, right: Int, lot_size: LotSize) -> Int {
+  proved require are_in_order(moved)
+  claim is_slope_above(result, strike, moved, left, right, lot_size)
+
+  from = moved.last_where(it => it.strike <= strike) else return left
+  to = moved.first_where(it => it.strike > strike) else return right
+  divide_rounded(to.payoff - from.payoff, (to.strike - from.strike) * lot_size)
 }
 
 // Walks outward from one strike, and steers back toward the drawing at each of the others.
 fn by_every_strike(drawn: Drawing, chain: Chain, lot_size: LotSize) -> Fit {
   claim result.lot_size == lot_size and is_on_strikes(result, chain)
   claim follows_the_ends(result, drawn)
+  claim if never_turns(drawn) { is_near(result, drawn, chain.at_the_money(), 0) }
   claim any start: Int { follows_every_strike(result, drawn, start) }
 
   strikes = chain.strikes()
@@ -192,6 +288,13 @@ fn end_lots(drawn: Drawing, side: Side, lot_size: LotSize) -> Int {
 // The fit is pinned at the turn that's closest to zero. Then a line that starts from zero needs no
 // cash, however it's rounded. A line that never turns is pinned at today's price.
 fn anchor(turns: [Target], drawn: Drawing, chain: Chain) -> Target {
+  claim if turns.is_empty() {
+    result.strike == chain.at_the_money()
+      and is_within(stretch_at(drawn, result.strike), result.strike, result.payoff, 0)
+  } else {
+    turns.has(result)
+  }
+
   if turns.min_by(turn => turn.payoff.abs()) is some(closest) { return closest }
   today = chain.at_the_money()
   Target { strike: today, payoff: drawn.payoff_at(today) }

@@ -6,11 +6,17 @@ pub const max_price = 100_000_00
 // The price of one share, or of an option on one share.
 pub type Price = Int where 0 <= it <= max_price
 
+// `whole` is the nearest whole number to the fraction, or the further from zero of two that tie.
+pub spec fn is_rounded(whole: Int, amount: Int, divisor: Int) -> Bool {
+  over = 2 * (whole * divisor - amount)
+  if amount < 0 { -divisor <= over < divisor } else { -divisor < over <= divisor }
+}
+
 // Divides and rounds to the nearest whole number. A half goes away from zero, so that a line and
 // its mirror image are rounded alike.
 pub fn divide_rounded(amount: Int, divisor: Int) -> Int {
   require divisor > 0
-  claim -divisor <= 2 * (result * divisor - amount) <= divisor
+  claim is_rounded(result, amount, divisor)
 
   size = (2 * amount.abs() + divisor) / (2 * divisor)
   if amount < 0 { -size } else { size }

@@ -36,6 +36,13 @@ pub spec fn has_both(chain: Chain, strike: Int) -> Bool {
   lists(chain, :call, strike) and lists(chain, :put, strike)
 }
 
+pub spec fn is_nearest_strike(chain: Chain, price: Int, strike: Int) -> Bool {
+  has_strike(chain, strike) and every quote in chain.quotes {
+    (near, other) = ((strike - price).abs(), (quote.strike - price).abs())
+    near < other or (near == other and strike <= quote.strike)
+  }
+}
+
 // These are all of the chain's strikes, once each and in order.
 pub spec fn are_strikes_of(strikes: [Int], chain: Chain) -> Bool {
   (every strike in strikes { has_strike(chain, strike) })
@@ -70,8 +77,7 @@ pub fn Chain.strikes(self) -> List<Int> {
 
 // Returns the listed strike that's closest to a price, or the lower of two that tie.
 pub fn Chain.nearest_strike(self, price: Int) -> Int {
-  claim has_strike(self, result)
-  claim every quote in @quotes { (result - price).abs() <= (quote.strike - price).abs() }
+  claim is_nearest_strike(self, price, result)
 
   nearest = @quotes.min_by(quote => ((quote.strike - price).abs(), quote.strike))
   nearest?.strike else panic("a chain has a quote")

@@ -54,3 +54,21 @@ pub proof fn gaps_add_up(stretch: Stretch, price: Int, rounded: Int, amount: Int
     and (amount - rounded).abs() <= gap
   claim is_within(stretch, price, amount, gap)
 }
+
+pub proof fn keeps_its_slope(drawn: Drawing, from: Int, to: Int) {
+  require 0 <= from <= to
+  require every price in from + 1..=to { not turns_at(drawn, price) }
+  claim are_parallel(stretch_at(drawn, from), stretch_at(drawn, to))
+  decreases to - from
+
+  if from < to {
+    keeps_its_slope(drawn, from, to - 1)
+    prove not turns_at(drawn, to)
+    parallels_chain(stretch_at(drawn, from), stretch_at(drawn, to - 1), stretch_at(drawn, to))
+  }
+}
+
+proof fn parallels_chain(first: Stretch, second: Stretch, third: Stretch) {
+  require second.run > 0 and are_parallel(first, second) and are_parallel(second, third)
+  claim are_parallel(first, third)
+}

@@ -1,6 +1,9 @@
 // How a fit's slopes add up to its heights.
 part of fit
 
+import ../drawing { Stretch, are_parallel }
+import ../quotes { has_strike }
+
 // From each of these prices to the next, the fit climbs as a straight line of that many lots would.
 spec fn climbs_by(fit: Fit, prices: [Int], slopes: [Int]) -> Bool {
   slopes.size < prices.size and every at, lots in slopes {
@@ -75,4 +78,110 @@ proof fn is_near_both_ways(fit: Fit, drawn: Drawing, strikes: [Int], start: Int)
   } by {
     prove upward[at - start] == strikes[at] and upward[at - start - 1] == strikes[at - 1]
   }
+}
+
+spec fn are_in_order(moved: [Target]) -> Bool {
+  every later in 0..moved.size {
+    every earlier in 0..later { moved[earlier].strike <= moved[later].strike }
+  }
+}
+
+// No turn passes another on the way to its strike.
+proof fn stay_in_order(turns: [Turn], moved: [Target], drawn: Drawing, chain: Chain) {
+  require are_moved(turns, moved, drawn, chain)
+  claim are_in_order(moved)
+}
+
+proof fn is_closest_to_parallel(lots: Int, first: Stretch, second: Stretch, lot_size: Int) {
+  require first.run > 0 and second.run > 0 and lot_size > 0 and are_parallel(first, second)
+  require is_closest(lots, first.rise, first.run, lot_size)
+  claim is_closest(lots, second.rise, second.run, lot_size)
+}
+
+proof fn only_one_is_closest(lots: Int, other: Int, rise: Int, run: Int, lot_size: Int) {
+  require run > 0 and lot_size > 0
+  require is_closest(lots, rise, run, lot_size) and is_closest(other, rise, run, lot_size)
+  claim lots == other
+}
+
+// Any price is below all the targets, at or above them all, or between two neighbors.
+proof fn has_a_place(moved: [Target], price: Int) {
+  require are_in_order(moved)
+  claim (every target in moved { price < target.strike })
+    or (every target in moved { target.strike <= price })
+    or any next in 1..moved.size { moved[next - 1].strike <= price < moved[next].strike }
+
+  if moved.size > 1 { has_a_place(moved[..moved.size - 1], price) }
+}
+
+proof fn bends_only_at_targets(fit: Fit, moved: [Target], chain: Chain) {
+  require is_on_strikes(fit, chain) and joins(fit, moved) and are_in_order(moved)
+  require every target in moved { has_strike(chain, target.strike) }
+  claim every at, bend in fit.bends {
+    bend.lots == 0 or any target in moved { target.strike == bend.strike }
+  } by {
+    if every target in moved { target.strike != bend.strike } {
+      has_a_place(moved, bend.strike)
+      prove joins_at(fit, moved, bend.strike, lots_after(fit, at + 1))
+      prove lots_after(fit, at + 1) == lots_after(fit, at) + bend.lots
+      if at > 0 {
+        spec below = fit.bends[at - 1].strike
+        prove joins_at(fit, moved, below, lots_after(fit, at))
+        prove every target in moved { (target.strike <= below) == (target.strike <= bend.strike) }
+        prove every next in 1..moved.size {
+          if moved[next - 1].strike <= bend.strike < moved[next].strike { bend.lots == 0 }
+        } by {
+          only_one_is_closest(
+            lots_after(fit, at),
+            lots_after(fit, at + 1),
+            moved[next].payoff - moved[next - 1].payoff,
+            moved[next].strike - moved[next - 1].strike,
+            fit.lot_size,
+          )
+        }
+      }
+    }
+  }
+}
+
+spec fn is_slope_above(
+  lots: Int,
+  strike: Int,
+  moved: [Target],
+  left: Int,
+  right: Int,
+  lot_size: Int,
+) -> Bool {
+  if every target in moved { strike < target.strike } { return lots == left }
+  if every target in moved { target.strike <= strike } { return lots == right }
+  every next in 1..moved.size {
+    (from, to) = (moved[next - 1], moved[next])
+    if from.strike <= strike < to.strike {
+      is_closest(lots, to.payoff - from.payoff, to.strike - from.strike, lot_size)
+    }
+  }
+}
+
+proof fn joins_by_its_slopes(fit: Fit, moved: [Target], right: Int, chain: Chain) {
+  require is_on_strikes(fit, chain) and every target in moved { has_strike(chain, target.strike) }
+  require every at, bend in fit.bends {
+    is_slope_above(lots_after(fit, at + 1), bend.strike, moved, fit.left_lots, right, fit.lot_size)
+  }
+
+  claim lots_after(fit, fit.bends.size) == if moved.is_empty() { fit.left_lots } else { right }
+  claim every at, bend in fit.bends { joins_at(fit, moved, bend.strike, lots_after(fit, at + 1)) }
+
+  prove fit.bends.size > 0
+
+  spec highest = fit.bends[fit.bends.size - 1].strike
+  prove every target in moved { target.strike <= highest }
+  prove is_slope_above(
+    lots_after(fit, fit.bends.size),
+    highest,
+    moved,
+    fit.left_lots,
+    right,
+    fit.lot_size,
+  )
+  prove lots_after(fit, fit.bends.size) == if moved.is_empty() { fit.left_lots } else { right }
 }
