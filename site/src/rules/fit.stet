@@ -2,13 +2,15 @@
 // by whole lots.
 import json { Json }
 import ./drawing {
-  Drawing, Side, Turn, are_turns_of, end_stretch, gaps_add_up, is_within, stretch_at, turns_at,
+  Drawing, Side, Turn, are_turns_of, end_stretch, gaps_add_up, is_within, passes_through,
+  stretch_at, turns_at,
 }
 import ./money { divide_rounded, is_rounded }
 import ./quotes { Chain, are_strikes_of, is_nearest_strike }
-import ./ticket { LotSize, call_value }
+import ./ticket { LotSize, Ticket, call_value, is_quoted, true_payoff }
 
 part proofs/fit
+part proofs/exact_fit
 
 pub type Method = each_corner | every_strike
 pub Method is Json
@@ -129,6 +131,19 @@ spec fn never_turns(drawn: Drawing) -> Bool {
   every price: Int { not turns_at(drawn, price) }
 }
 
+// These are whole lots of quoted options, and with their cash they pay the drawing at every price.
+pub spec fn pays_exactly(held: Ticket, drawn: Drawing, chain: Chain, lot_size: Int) -> Bool {
+  is_quoted(held, chain) and held.lot_size == lot_size and every price: Int {
+    if price >= 0 { passes_through(drawn, price, true_payoff(held, price)) }
+  }
+}
+
+pub spec fn pays_the_fit(held: Ticket, fit: Fit) -> Bool {
+  every price: Int {
+    if price >= 0 { true_payoff(held, price) == fitted_payoff(fit, price) }
+  }
+}
+
 pub fn of(drawn: Drawing, chain: Chain, lot_size: LotSize, method: Method) -> Fit {
   claim result.lot_size == lot_size and is_on_strikes(result, chain)
   claim follows_the_ends(result, drawn)
@@ -139,10 +154,23 @@ pub fn of(drawn: Drawing, chain: Chain, lot_size: LotSize, method: Method) -> Fi
     any start: Int { follows_every_strike(result, drawn, start) }
   }
 
-  match method {
+  // A line that can be built as it's drawn isn't changed by the rounding.
+  claim every held: Ticket {
+    if pays_exactly(held, drawn, chain, lot_size) { pays_the_fit(held, result) }
+  }
+
+  fit = match method {
     :each_corner => by_each_corner(drawn, chain, lot_size)
     :every_strike => by_every_strike(drawn, chain, lot_size)
   }
+
+  prove every held: Ticket {
+    if pays_exactly(held, drawn, chain, lot_size) { pays_the_fit(held, fit) }
+  } by {
+    is_exact(fit, held, drawn, chain, chain.at_the_money())
+  }
+
+  fit
 }
 
 // A strike, and the payoff that the fit aims for there.

@@ -94,7 +94,7 @@ spec fn option_slope(position: Position, price: Int) -> Int {
   position.lots * (option_value(position.quote, price + 1) - option_value(position.quote, price))
 }
 
-spec fn true_slope(positions: [Position], price: Int) -> Int {
+pub spec fn true_slope(positions: [Position], price: Int) -> Int {
   positions.sum(it => option_slope(it, price))
 }
 
@@ -107,7 +107,7 @@ fn lots_above(positions: [Position], price: Int) -> Int {
   })
 }
 
-proof fn is_straight_between_strikes(positions: [Position], from: Int, to: Int) {
+pub proof fn is_straight_between_strikes(positions: [Position], from: Int, to: Int) {
   require from <= to
   require every it in positions { it.quote.strike <= from or to <= it.quote.strike }
   claim worth(positions, to) == worth(positions, from) + true_slope(positions, from) * (to - from)

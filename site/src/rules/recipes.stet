@@ -2,7 +2,7 @@
 // strike, and `assemble` sees to it that the payoff is right.
 import ./assembly { Obstacle }
 import ./fewest_lots
-import ./fit { Bend, Fit, fitted_payoff, is_on_strikes }
+import ./fit { Bend, Fit, fitted_payoff, is_on_strikes, pays_the_fit }
 import ./quotes { Chain, has_both }
 import ./ticket { Ticket, is_quoted, true_cost, true_payoff }
 
@@ -20,9 +20,7 @@ pub data Construction { key recipe: Recipe, outcome: Outcome }
 
 // These are whole lots of quoted options, and with their cash they pay the fit at every price.
 pub spec fn builds(held: Ticket, fit: Fit, chain: Chain) -> Bool {
-  is_quoted(held, chain) and held.lot_size == fit.lot_size and every price: Int {
-    if price >= 0 { true_payoff(held, price) == fitted_payoff(fit, price) }
-  }
+  is_quoted(held, chain) and held.lot_size == fit.lot_size and pays_the_fit(held, fit)
 }
 
 spec fn can_be_built(fit: Fit, chain: Chain) -> Bool {

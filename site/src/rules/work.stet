@@ -1,12 +1,12 @@
 // Everything that the analyst has entered. The rest of the page is worked out from this.
 import json { Json }
 import ./drawing { Corner, Drawing }
-import ./fit { Fit, Method }
+import ./fit { Fit, Method, pays_exactly }
 import ./money { divide_rounded }
 import ./quotes { Chain }
-import ./recipes { Construction }
+import ./recipes { Construction, has_a_way }
 import ./sample
-import ./ticket { LotSize }
+import ./ticket { LotSize, Ticket }
 
 pub data Work {
   drawn: Drawing,
@@ -31,6 +31,16 @@ pub fn first() -> Work {
 pub data Solution { fitted: Fit, ways: List<Construction> }
 
 pub fn Work.solved(self) -> Solution {
+  claim result.fitted == fit.of(@drawn, @chain, @lot_size, @method)
+  claim result.ways == recipes.ways_to_build(result.fitted, @chain)
+
+  // If any positions can pay the line just as it's drawn, then a way is found, and each way does.
+  claim if any held: Ticket { pays_exactly(held, @drawn, @chain, @lot_size) } {
+    has_a_way(result.ways) and every way in result.ways {
+      if way.outcome is :built(held) { pays_exactly(held, @drawn, @chain, @lot_size) }
+    }
+  }
+
   fitted = fit.of(@drawn, @chain, @lot_size, @method)
   Solution { fitted, ways: recipes.ways_to_build(fitted, @chain) }
 }

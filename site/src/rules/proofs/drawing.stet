@@ -72,3 +72,18 @@ proof fn parallels_chain(first: Stretch, second: Stretch, third: Stretch) {
   require second.run > 0 and are_parallel(first, second) and are_parallel(second, third)
   claim are_parallel(first, third)
 }
+
+// The stretch that leads up to a price is as high there as the one that leaves it.
+pub proof fn has_no_jump(drawn: Drawing, price: Int, amount: Int) {
+  spec (before, after) = (stretch_at(drawn, price - 1), stretch_at(drawn, price))
+  claim excess(before, price, amount) * after.run == excess(after, price, amount) * before.run
+
+  if before != after {
+    turns_at_a_corner(drawn, price)
+    if drawn.corners.find_where(corner => corner.price == price) is some(at) {
+      meets_corner(drawn, at)
+      prove excess(before, price, amount) == (amount - drawn.corners[at].payoff) * before.run
+      prove excess(after, price, amount) == (amount - drawn.corners[at].payoff) * after.run
+    }
+  }
+}
