@@ -1,9 +1,9 @@
 // What the positions leave uncovered, and where they fall short of the drawing.
 import ./drawing { Drawing, Gradient, Side }
-import ./extremes
-import ./money { divide_rounded, dollars }
-import ./ticket { Ticket }
-import ./wording
+import ./extremes { is_worst_at, loses_without_limit }
+import ./money { divide_rounded, dollars, in_dollars, with_sign }
+import ./ticket { Ticket, net_lots, true_profit }
+import ./wording { sold_lots, warns }
 import ./work { Work }
 
 pub type Tone = danger | caution | calm
@@ -11,6 +11,15 @@ pub data Risk { key title: Text, tone: Tone, detail: Text }
 
 // Returns the risks, with the gravest first.
 pub fn of(held: Ticket, work: Work) -> List<Risk> {
+  claim any risk in result { gives_worst_case(risk, held) }
+  claim if loses_without_limit(held) {
+    result.first() is some(risk) and gives_worst_case(risk, held)
+  }
+
+  claim if net_lots(held.positions, :put) < 0 {
+    any risk in result { gives_uncovered_puts(risk, held) }
+  }
+
   found = [
     some(worst_case(held)),
     uncovered_puts(held),
@@ -23,7 +32,36 @@ pub fn of(held: Ticket, work: Work) -> List<Risk> {
   found.filter_map(it => it).sorted_by(risk => Int(risk.tone))
 }
 
+spec fn gives_worst_case(risk: Risk, held: Ticket) -> Bool {
+  if loses_without_limit(held) {
+    return risk.title == "The loss has no limit"
+      and risk.tone == :danger
+      and any warning: Text { warns(warning, held) and risk.detail.starts_with(warning) }
+  }
+
+  any price: Int {
+    profit = true_profit(held, price)
+    is_worst_at(held, price)
+      and if profit < 0 {
+        risk.title == "The loss stops at " + in_dollars(-profit)
+          and risk.detail
+            == "You lose that much if the price ends at "
+              + in_dollars(price)
+              + ", and no price is worse."
+      } else {
+        risk.title
+          == if held.positions.is_empty() {
+            "Nothing is at risk"
+          } else {
+            "It can’t lose at expiry"
+          }
+      }
+  }
+}
+
 fn worst_case(held: Ticket) -> Risk {
+  claim gives_worst_case(result, held)
+
   match extremes.worst(held) {
     :unlimited(_, _) => Risk {
       title: "The loss has no limit",
@@ -48,10 +86,46 @@ fn worst_case(held: Ticket) -> Risk {
   }
 }
 
+spec fn cost_of_a_fall_to(held: Ticket, price: Int) -> Int {
+  true_profit(held, price + 1) - true_profit(held, price)
+}
+
+spec fn falls_steadily_below(held: Ticket, strike: Int) -> Bool {
+  strike > 0
+    and every price in 0..strike { cost_of_a_fall_to(held, price) == cost_of_a_fall_to(held, 0) }
+}
+
+spec fn fall_in_words(held: Ticket, strike: Int) -> [u8] {
+  cost = in_dollars(cost_of_a_fall_to(held, 0) * 100)
+  falling = "Below " + in_dollars(strike) + ", each $1 fall costs " + cost + ". "
+  falling + "If the share ends worthless, your result is " + with_sign(true_profit(held, 0)) + "."
+}
+
+spec fn gives_uncovered_puts(risk: Risk, held: Ticket) -> Bool {
+  risk.title == sold_lots(-net_lots(held.positions, :put), "put") + " uncovered"
+    and risk.tone == :danger
+    and any strike: Int {
+      falls_steadily_below(held, strike) and risk.detail == fall_in_words(held, strike)
+    }
+}
+
 fn uncovered_puts(held: Ticket) -> Risk? {
+  claim (result is not none) == (net_lots(held.positions, :put) < 0)
+  claim if result is some(risk) { gives_uncovered_puts(risk, held) }
+
+  // Nobody whose loss keeps growing as the share falls to nothing goes unwarned.
+  claim (result is not none) == (true_profit(held, 0) < true_profit(held, 1))
+
+  proof ticket.only_puts_slope_below_the_strikes(held.positions, 0)
   lots = held.uncovered(:put)
   if lots == 0 { return none }
   lowest = try held.positions.map(it => it.quote.strike).min()
+  prove cost_of_a_fall_to(held, 0) == lots * held.lot_size
+  prove every price in 0..lowest { cost_of_a_fall_to(held, price) == lots * held.lot_size } by {
+    ticket.only_puts_slope_below_the_strikes(held.positions, price)
+  }
+
+  prove falls_steadily_below(held, lowest)
   Risk {
     title: "{lots.with_noun("sold put is", "sold puts are")} uncovered",
     tone: :danger,

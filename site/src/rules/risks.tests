@@ -17,6 +17,16 @@ test "a sold put is flagged, though its loss has a limit" {
   ]
 }
 
+test "a bought put covers a sold one, and a bought call doesn't" {
+  sold = position(-3, :put, 90_00, 2_15, 2_25)
+  held = ticket_of([sold, position(2, :put, 80_00, 61, 67), position(5, :call, 110_00, 2_50, 2_60)])
+  expect described(held, line(0, [(90, 0)], 0))[0]
+    == "1 sold put is uncovered. Below $80, each $1 fall costs $100. "
+      + "If the share ends worthless, your result is −$11,789."
+  covered = ticket_of([sold, position(3, :put, 80_00, 61, 67)])
+  expect not described(covered, line(0, [(90, 0)], 0)).any(it => it.contains("uncovered"))
+}
+
 test "a falling end that's rounded to flat is reported" {
   expect described(ticket_of([]), line(0, [(125, 0)], -30))[0]
     == "The right end drifts from your line. Above $125, whole lots do $30 better than your line on each $1 rise."

@@ -122,3 +122,8 @@ pub fn Ticket.uncovered(self, kind: Kind) -> Int {
 pub fn Ticket.cost_to_unwind(self) -> Int {
   @lot_size * @positions.sum(it => it.lots.abs() * (it.quote.ask - it.quote.bid))
 }
+
+pub proof fn only_puts_slope_below_the_strikes(positions: [Position], price: Int) {
+  require every it in positions { price < it.quote.strike }
+  claim worth(positions, price + 1) - worth(positions, price) == -net_lots(positions, :put)
+}

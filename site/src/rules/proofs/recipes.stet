@@ -26,7 +26,7 @@ proof fn only_share_balances(held: Ticket, fit: Fit, chain: Chain, puts: [Int]) 
   }
 
   puts_add_up(held.positions, fit.bends.map(bend => bend.strike), puts)
-  starts_by_its_puts(held.positions)
+  ticket.only_puts_slope_below_the_strikes(held.positions, 0)
   prove bent(fit.bends, 0) == 0 and bent(fit.bends, 1) == 0
   prove true_payoff(held, 0) == fitted_payoff(fit, 0)
     and true_payoff(held, 1) == fitted_payoff(fit, 1)
@@ -57,11 +57,6 @@ proof fn fit_bends(bends: [Bend], at: Int) {
   spec strike = bends[at].strike
   claim bent(bends, strike + 1) - 2 * bent(bends, strike) + bent(bends, strike - 1)
     == bends[at].lots
-}
-
-proof fn starts_by_its_puts(positions: [Position]) {
-  claim worth(positions, 0) - worth(positions, 1)
-    == positions.sum(it => if it.quote.kind == :put { it.lots } else { 0 })
 }
 
 proof fn puts_add_up(positions: [Position], strikes: [Int], puts: [Int]) {
