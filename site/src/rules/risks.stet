@@ -1,13 +1,45 @@
 // What the positions leave uncovered, and where they fall short of the drawing.
-import ./drawing { Drawing, Gradient, Side }
+import ./drawing { Side }
 import ./extremes { is_worst_at, loses_without_limit }
-import ./money { divide_rounded, dollars, in_dollars, with_sign }
-import ./ticket { Ticket, net_lots, true_profit }
+import ./fit { pays_exactly }
+import ./money { divide_rounded, dollars, in_dollars, is_rounded, with_sign }
+import ./shortfalls { Drift, Gap, is_always_close, is_drift, is_never_wider, is_widest }
+import ./ticket { Ticket, is_quoted, net_lots, true_profit }
 import ./wording { sold_lots, warns }
 import ./work { Work }
 
 pub type Tone = danger | caution | calm
 pub data Risk { key title: Text, tone: Tone, detail: Text }
+
+spec fn is_a_shortfall(risk: Risk) -> Bool {
+  opaque
+  risk.title is "Whole lots miss your line" | "The left end drifts from your line"
+    | "The right end drifts from your line"
+}
+
+spec fn reports_a_shortfall(risks: [Risk]) -> Bool {
+  any risk in risks { is_a_shortfall(risk) }
+}
+
+spec fn gives_any_gap(risks: [Risk], held: Ticket, work: Work) -> Bool {
+  is_never_wider(held, work, 0) or any gap: Gap {
+    is_widest(gap, held, work) and any risk in risks { gives_gap(risk, gap) }
+  }
+}
+
+spec fn gives_any_drift(risks: [Risk], held: Ticket, work: Work, side: Side) -> Bool {
+  any drift: Drift {
+    is_drift(drift, held, work, side)
+      and (drift.change == 0 or any risk in risks { gives_drift(risk, drift, side) })
+  }
+}
+
+spec fn gives_any_shortfalls(risks: [Risk], held: Ticket, work: Work) -> Bool {
+  opaque
+  gives_any_gap(risks, held, work)
+    and gives_any_drift(risks, held, work, :left)
+    and gives_any_drift(risks, held, work, :right)
+}
 
 // Returns the risks, with the gravest first.
 pub fn of(held: Ticket, work: Work) -> List<Risk> {
@@ -20,16 +52,41 @@ pub fn of(held: Ticket, work: Work) -> List<Risk> {
     any risk in result { gives_uncovered_puts(risk, held) }
   }
 
-  found = [
-    some(worst_case(held)),
-    uncovered_puts(held),
-    widest_gap(held, work),
-    drift(held, work, :left),
-    drift(held, work, :right),
-    early_exercise(held),
-    spread(held),
-  ]
-  found.filter_map(it => it).sorted_by(risk => Int(risk.tone))
+  claim if is_quoted(held, work.chain) { gives_any_shortfalls(result, held, work) }
+
+  // Someone who's told of no miss and no drift gets what they drew, to the cent, at every price.
+  claim if is_quoted(held, work.chain) and not reports_a_shortfall(result) {
+    is_always_close(held, work)
+  }
+
+  // And nobody is told that whole lots fall short when they don't.
+  claim if pays_exactly(held, work.drawn, work.chain, held.lot_size) {
+    not reports_a_shortfall(result)
+  }
+
+  var found: List<Risk> = [worst_case(held)]
+  if uncovered_puts(held) is some(risk) { found.push(risk) }
+  short = falling_short(held, work)
+  found.extend(short)
+  if early_exercise(held) is some(risk) { found.push(risk) }
+  if spread(held) is some(risk) { found.push(risk) }
+
+  spec unranked = found
+  ranked = found.sorted_by(risk => Int(risk.tone))
+  prove every risk in unranked { ranked.has(risk) }
+  prove every risk in short { ranked.has(risk) }
+  prove every risk in ranked { short.has(risk) or not is_a_shortfall(risk) }
+  prove reports_a_shortfall(ranked) == not short.is_empty() by {
+    if short.first() is some(first) { prove ranked.has(first) }
+  }
+
+  proof more_risks_still_give(short, ranked, held, work)
+  ranked
+}
+
+proof fn more_risks_still_give(few: [Risk], more: [Risk], held: Ticket, work: Work) {
+  require every risk in few { more.has(risk) }
+  claim if gives_any_shortfalls(few, held, work) { gives_any_shortfalls(more, held, work) }
 }
 
 spec fn gives_worst_case(risk: Risk, held: Ticket) -> Bool {
@@ -60,7 +117,7 @@ spec fn gives_worst_case(risk: Risk, held: Ticket) -> Bool {
 }
 
 fn worst_case(held: Ticket) -> Risk {
-  claim gives_worst_case(result, held)
+  claim gives_worst_case(result, held) and not is_a_shortfall(result)
 
   match extremes.worst(held) {
     :unlimited(_, _) => Risk {
@@ -102,6 +159,7 @@ spec fn fall_in_words(held: Ticket, strike: Int) -> [u8] {
 }
 
 spec fn gives_uncovered_puts(risk: Risk, held: Ticket) -> Bool {
+  opaque
   risk.title == sold_lots(-net_lots(held.positions, :put), "put") + " uncovered"
     and risk.tone == :danger
     and any strike: Int {
@@ -111,7 +169,9 @@ spec fn gives_uncovered_puts(risk: Risk, held: Ticket) -> Bool {
 
 fn uncovered_puts(held: Ticket) -> Risk? {
   claim (result is not none) == (net_lots(held.positions, :put) < 0)
-  claim if result is some(risk) { gives_uncovered_puts(risk, held) }
+  claim if result is some(risk) {
+    gives_uncovered_puts(risk, held) and not is_a_shortfall(risk)
+  }
 
   // Nobody whose loss keeps growing as the share falls to nothing goes unwarned.
   claim (result is not none) == (true_profit(held, 0) < true_profit(held, 1))
@@ -134,33 +194,84 @@ fn uncovered_puts(held: Ticket) -> Risk? {
   }
 }
 
-// Both lines are straight between the landmarks, so the gap is widest at one of them.
-fn widest_gap(held: Ticket, work: Work) -> Risk? {
-  price = try work.landmarks().min_by(it => -gap_at(held, work.drawn, it).abs())
-  gap = gap_at(held, work.drawn, price)
-  if gap == 0 { return none }
+fn falling_short(held: Ticket, work: Work) -> List<Risk> {
+  claim every risk in result { is_a_shortfall(risk) }
+  claim if is_quoted(held, work.chain) { gives_any_shortfalls(result, held, work) }
+
+  claim if is_quoted(held, work.chain) and result.is_empty() { is_always_close(held, work) }
+  claim if pays_exactly(held, work.drawn, work.chain, held.lot_size) { result.is_empty() }
+
+  gap = shortfalls.widest_gap(held, work)
+  (left, right) = (shortfalls.drift(held, work, :left), shortfalls.drift(held, work, :right))
+  prove if is_quoted(held, work.chain) and gap is none and left.change == 0 and right.change == 0 {
+    is_always_close(held, work)
+  } by {
+    shortfalls.nothing_is_missed(held, work, left, right)
+  }
+
+  prove if pays_exactly(held, work.drawn, work.chain, held.lot_size) {
+    gap is none and left.change == 0 and right.change == 0
+  } by {
+    if gap is some(widest) { shortfalls.exact_has_no_gap(held, work, widest) }
+    shortfalls.exact_has_no_drift(held, work, :left, left)
+    shortfalls.exact_has_no_drift(held, work, :right, right)
+  }
+
+  var found = List<Risk>()
+  if gap is some(widest) { found.push(missed_by(widest)) }
+  if left.change != 0 { found.push(drifting(left, :left)) }
+  if right.change != 0 { found.push(drifting(right, :right)) }
+  found
+}
+
+spec fn gives_gap(risk: Risk, gap: Gap) -> Bool {
+  opaque
+  amount = in_dollars(gap.amount.abs()) + if gap.amount > 0 { " more" } else { " less" }
+  risk.title == "Whole lots miss your line"
+    and risk.detail.starts_with(
+      "At " + in_dollars(gap.price) + " they pay " + amount + " than you drew. "
+    )
+}
+
+fn missed_by(gap: Gap) -> Risk {
+  claim gives_gap(result, gap) and is_a_shortfall(result)
+
   Risk {
     title: "Whole lots miss your line",
     tone: :caution,
-    detail: "At {dollars(price)} they pay {dollars(gap.abs())} {if gap > 0 { "more" } else { "less" }} "
+    detail: "At {dollars(gap.price)} they pay {dollars(gap.amount.abs())} {if gap.amount > 0 { "more" } else { "less" }} "
       + "than you drew. That’s the widest gap among the strikes and your line’s turns.",
   }
 }
 
-// Past the last landmark, a rounded slope takes the lines further and further apart.
-fn drift(held: Ticket, work: Work, side: Side) -> Risk? {
-  landmarks = work.landmarks()
-  edge = try (if side == :left { landmarks.first() } else { landmarks.last() })
-  (outward, beyond, move) = if side == :left {
-    (-1_00, "Below", "fall")
-  } else {
-    (1_00, "Above", "rise")
-  }
+spec fn drift_in_words(drift: Drift, side: Side, amount: [u8]) -> [u8] {
+  place = (if side == :left { "Below " } else { "Above " }) + in_dollars(drift.edge)
+  outcome = amount + if drift.change > 0 { " better" } else { " worse" }
+  place
+    + ", whole lots do "
+    + outcome
+    + " than your line on each $1 "
+    + if side == :left { "fall." } else { "rise." }
+}
 
-  // A line from a corner at $0 can drift by a fraction of a cent, so `change` is scaled by the run.
-  Gradient { rise, run } = work.drawn.end_gradient(side)
-  change = (held.payoff_at(edge + outward) - held.payoff_at(edge)) * run - rise * outward
-  if change == 0 { return none }
+spec fn gives_drift(risk: Risk, drift: Drift, side: Side) -> Bool {
+  opaque
+  risk.title == "The {side.name} end drifts from your line"
+    and if drift.change.abs() < drift.run {
+      risk.detail == drift_in_words(drift, side, "under $0.01")
+    } else {
+      any cents: Int {
+        is_rounded(cents, drift.change.abs(), drift.run)
+          and risk.detail == drift_in_words(drift, side, in_dollars(cents))
+      }
+    }
+}
+
+fn drifting(drift: Drift, side: Side) -> Risk {
+  claim gives_drift(result, drift, side) and is_a_shortfall(result)
+
+  Drift { edge, change, run } = drift
+  (beyond, move) = if side == :left { ("Below", "fall") } else { ("Above", "rise") }
   amount = if change.abs() < run {
     "under $0.01"
   } else {
@@ -175,11 +286,9 @@ fn drift(held: Ticket, work: Work, side: Side) -> Risk? {
   }
 }
 
-fn gap_at(held: Ticket, drawn: Drawing, price: Int) -> Int {
-  held.payoff_at(price) - drawn.payoff_at(price)
-}
-
 fn early_exercise(held: Ticket) -> Risk? {
+  claim if result is some(risk) { not is_a_shortfall(risk) }
+
   sold = held.positions.sum(it => max(-it.lots, 0))
   if sold == 0 { return none }
   Risk {
@@ -190,6 +299,8 @@ fn early_exercise(held: Ticket) -> Risk? {
 }
 
 fn spread(held: Ticket) -> Risk? {
+  claim if result is some(risk) { not is_a_shortfall(risk) }
+
   if held.cost_to_unwind() == 0 { return none }
   Risk {
     title: "Backing out costs {dollars(held.cost_to_unwind())}",

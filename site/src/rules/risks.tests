@@ -1,4 +1,4 @@
-import ./drawing { Corner }
+import ./drawing { Corner, Drawing }
 import ./helpers { line, position, ticket_of }
 
 fn described(held: Ticket, drawn: Drawing) -> List<Text> {

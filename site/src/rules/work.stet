@@ -1,9 +1,9 @@
 // Everything that the analyst has entered. The rest of the page is worked out from this.
 import json { Json }
-import ./drawing { Corner, Drawing }
+import ./drawing { Corner, Drawing, turns_at }
 import ./fit { Fit, Method, pays_exactly }
 import ./money { divide_rounded }
-import ./quotes { Chain }
+import ./quotes { Chain, has_strike }
 import ./recipes { Construction, has_a_way }
 import ./sample
 import ./ticket { LotSize, Ticket }
@@ -45,8 +45,25 @@ pub fn Work.solved(self) -> Solution {
   Solution { fitted, ways: recipes.ways_to_build(fitted, @chain) }
 }
 
+pub spec fn is_landmark(work: Work, price: Int) -> Bool {
+  has_strike(work.chain, price) or turns_at(work.drawn, price)
+}
+
+pub spec fn are_landmarks_of(prices: [Int], work: Work) -> Bool {
+  not prices.is_empty()
+    and (every price in prices { is_landmark(work, price) and 0 < price <= money.max_price })
+    and (every price: Int {
+      if is_landmark(work, price) { prices.has(price) }
+    })
+    and every later in 0..prices.size {
+      every earlier in 0..later { prices[earlier] <= prices[later] }
+    }
+}
+
 // Returns the strikes and the turns' prices in order. No line bends anywhere else.
 pub fn Work.landmarks(self) -> List<Int> {
+  claim are_landmarks_of(result, self)
+
   (@chain.strikes() + @drawn.turns().map(turn => turn.price)).sorted()
 }
 

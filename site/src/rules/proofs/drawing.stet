@@ -87,3 +87,35 @@ pub proof fn has_no_jump(drawn: Drawing, price: Int, amount: Int) {
     }
   }
 }
+
+// With no turn between them, the stretch at one price carries on to the drawing's height at
+// another.
+pub proof fn is_straight(drawn: Drawing, from: Int, to: Int, amount: Int) {
+  require 0 <= from <= to and every price in from + 1..to { not turns_at(drawn, price) }
+
+  spec (first, last) = (stretch_at(drawn, from), stretch_at(drawn, to))
+  claim excess(first, to, amount) * last.run == excess(last, to, amount) * first.run
+
+  decreases to - from
+
+  if from < to {
+    spec before = stretch_at(drawn, to - 1)
+    is_straight(drawn, from, to - 1, amount)
+    keeps_its_slope(drawn, from, to - 1)
+    prove excess(first, to, amount) * before.run == excess(before, to, amount) * first.run
+    has_no_jump(drawn, to, amount)
+    fractions_chain(
+      excess(first, to, amount),
+      first.run,
+      excess(before, to, amount),
+      before.run,
+      excess(last, to, amount),
+      last.run,
+    )
+  }
+}
+
+pub proof fn fractions_chain(a: Int, a_run: Int, b: Int, b_run: Int, c: Int, c_run: Int) {
+  require b_run > 0 and a * b_run == b * a_run and b * c_run == c * b_run
+  claim a * c_run == c * a_run
+}
