@@ -105,11 +105,16 @@ spec fn joins_at(fit: Fit, moved: [Target], strike: Int, lots: Int) -> Bool {
     }
 }
 
-// The fit joins the targets in whole lots, and goes through one of them.
+spec fn is_closest_to_zero(target: Target, targets: [Target]) -> Bool {
+  targets.has(target) and every other in targets { target.payoff.abs() <= other.payoff.abs() }
+}
+
+// The fit joins the targets in whole lots, and goes through one that's closest to zero.
 spec fn joins(fit: Fit, moved: [Target]) -> Bool {
   (every at, bend in fit.bends { joins_at(fit, moved, bend.strike, lots_after(fit, at + 1)) })
-    and (moved.is_empty()
-      or any target in moved { fitted_payoff(fit, target.strike) == target.payoff })
+    and (moved.is_empty() or any target in moved {
+      is_closest_to_zero(target, moved) and fitted_payoff(fit, target.strike) == target.payoff
+    })
 }
 
 spec fn follows_each_corner(fit: Fit, drawn: Drawing, chain: Chain) -> Bool {
@@ -131,6 +136,22 @@ spec fn never_turns(drawn: Drawing) -> Bool {
   every price: Int { not turns_at(drawn, price) }
 }
 
+// The line never turns, or this is the nearest strike to a turn that's closest to zero.
+spec fn can_start_at(strike: Int, drawn: Drawing, chain: Chain) -> Bool {
+  never_turns(drawn) or any turns: List<Turn> {
+    are_turns_of(turns, drawn) and any turn in turns {
+      is_nearest_strike(chain, turn.price, strike)
+        and every other in turns { turn.payoff.abs() <= other.payoff.abs() }
+    }
+  }
+}
+
+spec fn steers_by_every_strike(fit: Fit, drawn: Drawing, chain: Chain) -> Bool {
+  any start, bend in fit.bends {
+    can_start_at(bend.strike, drawn, chain) and follows_every_strike(fit, drawn, start)
+  }
+}
+
 // These are whole lots of quoted options, and with their cash they pay the drawing at every price.
 pub spec fn pays_exactly(held: Ticket, drawn: Drawing, chain: Chain, lot_size: Int) -> Bool {
   is_quoted(held, chain) and held.lot_size == lot_size and every price: Int {
@@ -150,9 +171,7 @@ pub fn of(drawn: Drawing, chain: Chain, lot_size: LotSize, method: Method) -> Fi
   claim if never_turns(drawn) { is_near(result, drawn, chain.at_the_money(), 0) }
   claim if method == :each_corner { follows_each_corner(result, drawn, chain) }
   claim if method == :each_corner { bends_only_for_turns(result, drawn, chain) }
-  claim if method == :every_strike {
-    any start: Int { follows_every_strike(result, drawn, start) }
-  }
+  claim if method == :every_strike { steers_by_every_strike(result, drawn, chain) }
 
   // A line that can be built as it's drawn isn't changed by the rounding.
   claim every held: Ticket {
@@ -236,12 +255,13 @@ fn by_every_strike(drawn: Drawing, chain: Chain, lot_size: LotSize) -> Fit {
   claim result.lot_size == lot_size and is_on_strikes(result, chain)
   claim follows_the_ends(result, drawn)
   claim if never_turns(drawn) { is_near(result, drawn, chain.at_the_money(), 0) }
-  claim any start: Int { follows_every_strike(result, drawn, start) }
+  claim steers_by_every_strike(result, drawn, chain)
 
-  strikes = chain.strikes()
-  turns =
-    drawn.turns().map(it => Target { strike: chain.nearest_strike(it.price), payoff: it.payoff })
-  start = strikes.find(anchor(turns, drawn, chain).strike) else panic("it's pinned at a strike")
+  (strikes, turns) = (chain.strikes(), drawn.turns())
+  moved = turns.map(it => Target { strike: chain.nearest_strike(it.price), payoff: it.payoff })
+  start = strikes.find(anchor(moved, drawn, chain).strike) else panic("it's pinned at a strike")
+  prove can_start_at(strikes[start], drawn, chain)
+  prove if never_turns(drawn) { moved.is_empty() and strikes[start] == chain.at_the_money() }
   (downward, upward) = (strikes[..start + 1].reversed(), strikes[start..])
   (below, above) = (steer(drawn, downward, lot_size), steer(drawn, upward, lot_size))
   spec (slopes_below, slopes_above) = (below, above)
@@ -251,11 +271,13 @@ fn by_every_strike(drawn: Drawing, chain: Chain, lot_size: LotSize) -> Fit {
     + [end_lots(drawn, :right, lot_size)]
   fit = from_slopes(strikes, slopes, lot_size)
     .through(strikes[start], drawn.payoff_at(strikes[start]))
+  prove is_near(fit, drawn, strikes[start], 0)
   proof climbs_by_its_slopes(fit, strikes, slopes)
   prove climbs_by(fit, upward, slopes_above)
   prove climbs_by(fit, downward, slopes_below)
   prove stays_near(fit, drawn, upward) and stays_near(fit, drawn, downward)
   proof is_near_both_ways(fit, drawn, strikes, start)
+  prove fit.bends[start].strike == strikes[start]
   fit
 }
 
@@ -320,7 +342,7 @@ fn anchor(turns: [Target], drawn: Drawing, chain: Chain) -> Target {
     result.strike == chain.at_the_money()
       and is_within(stretch_at(drawn, result.strike), result.strike, result.payoff, 0)
   } else {
-    turns.has(result)
+    is_closest_to_zero(result, turns)
   }
 
   if turns.min_by(turn => turn.payoff.abs()) is some(closest) { return closest }

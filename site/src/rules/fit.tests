@@ -30,6 +30,16 @@ test "a slope that's too gentle for a lot becomes a staircase if every strike is
   expect bends(gentle, :every_strike) == [(90, 1), (95, -1), (105, 1), (110, -1)]
 }
 
+test "a line that starts from zero needs no cash, however it's rounded" {
+  method = each(Method.each_corner, Method.every_strike)
+  rounded = of(line(0, [(90, 0), (100, each(1_700, -1_700))], 0), sample.chain(), 100, method)
+  expect rounded.level == 0
+}
+
+test "a line that ends at zero is pinned there, and not at its first turn" (method: Method) {
+  expect of(line(0, [(90, 1_700), (100, 0)], 0), sample.chain(), 100, method).at(100_00) == 0
+}
+
 test "a line that never turns is matched at today's price" (method: Method) {
   straight = each(line(130, [(80, 0)], 130), line(0, [(0, -10_400), (120, 5_200)], 130))
   expect of(straight, sample.chain(), 100, method).at(100_00) == 2_600_00
