@@ -33,6 +33,31 @@ test "each figure stands under its own name" {
     == ["Options", "Cash set aside until expiry", "Total cost today"]
 }
 
+test "the note under the positions says which way any cash goes" {
+  (height, note) = each(
+    (300, "The cash lifts the line to the height you drew, and comes back at expiry. "),
+    (-300, "The loan lowers the line to the height you drew, and is repaid at expiry. "),
+    (0, ""),
+  )
+  tab = open_with(line(0, [(100, height)], 100), :each_corner)
+  expect tab.texts(css(".ticket > small"))
+    == ["A lot is 100 shares. {note}Fees and interest are left out."]
+}
+
+test "uncovered puts come first among the risks, and each risk is shown with its detail" {
+  tab = open_with(line(160, [(90, 0)], 0), :each_corner)
+  expect tab.texts(css(".risks li > *"))[..8] == [
+    "2 sold puts are uncovered",
+    "Below $90, each $1 fall costs $200. If the share ends worthless, your result is −$17,570.",
+    "Whole lots miss your line",
+    "At $75 they pay $600 less than you drew. That’s the widest gap among the strikes and your line’s turns.",
+    "The left end drifts from your line",
+    "Below $75, whole lots do $40 worse than your line on each $1 fall.",
+    "The loss stops at $17,570",
+    "You lose that much if the price ends at $0, and no price is worse.",
+  ]
+}
+
 test "a loss without limit is stated" {
   tab = open_tab("/")
   expect tab.is_visible("This can lose without limit.")

@@ -28,3 +28,13 @@ test "the pick lasts through a drag" {
   drag(tab, (100, 1700), (105, 1500))
   expect tab.texts(css("[aria-pressed=true] .way-title")) == ["Calls"]
 }
+
+test "picking the cheapest goes back to following whichever is cheapest" {
+  tab = open_tab("/")
+  tab.click(css(".way-title", text: "Calls"))
+  tab.click(css(".way-title", text: "Puts"))
+  tab.click("Butterfly")
+  expect tab.texts(css(".way-cost b")) == ["$305", "$305", "$295", "$295"]
+  expect tab.texts(css("[aria-pressed=true] .way-title")) == ["Out of the money"]
+  expect figures(tab)[0] == "$295"
+}
