@@ -110,6 +110,16 @@ pub fn break_even_prices(held: Ticket) -> List<Text> {
 }
 
 pub fn break_even(found: BreakEven) -> Text {
+  claim if found is :near(price) {
+    result == "≈ " + with_cents(price)
+  } else {
+    not result.starts_with("≈")
+  }
+
+  claim if found is :exactly(from, some(to)) {
+    result.starts_with(with_cents(from)) and result.ends_with(with_cents(to))
+  }
+
   match found {
     :near(price) => "≈ {money.exact(price)}"
     :exactly(0, none) => "Every price"
