@@ -172,10 +172,6 @@ proof fn crossing_is_real(piece: Piece, ticket: Ticket, price: Int) {
   require is_piece_of(piece, ticket) and covers(piece, price) and price < Int.max_value()
   require piece_crosses_near(piece, price)
   claim is_real(:near(price), ticket)
-
-  prove height(piece, price) == true_profit(ticket, price)
-  prove if covers(piece, price + 1) { height(piece, price + 1) == true_profit(ticket, price + 1) }
-  prove if covers(piece, price - 1) { height(piece, price - 1) == true_profit(ticket, price - 1) }
 }
 
 fn of_piece(piece: Piece) -> BreakEven? {

@@ -138,7 +138,6 @@ pub fn Drawing.gradient(self, segment: Size) -> Gradient {
 pub fn Drawing.end_gradient(self, side: Side) -> Gradient {
   claim result.rise == end_stretch(self, side).rise and result.run == end_stretch(self, side).run
 
-  proof passed_corners(self, 0)
   @gradient(if side == :left { 0 } else { @corners.size })
 }
 
@@ -149,10 +148,6 @@ pub fn Drawing.turns(self) -> List<Turn> {
   proof corners_ascend(self)
   var found = List<Turn>()
   for at, corner in @corners {
-    invariant every turn in found {
-      turns_at(self, turn.price) and passes_through(self, turn.price, turn.payoff)
-    }
-
     invariant every done in @corners[..at] {
       if turns_at(self, done.price) {
         any turn in found { turn.price == done.price }
@@ -160,9 +155,6 @@ pub fn Drawing.turns(self) -> List<Turn> {
     }
 
     invariant every turn in found { at > 0 and turn.price <= @corners[at - 1].price }
-    invariant every later in 0..found.size {
-      every earlier in 0..later { found[earlier].price < found[later].price }
-    }
 
     proof meets_corner(self, at)
     (before, after) = (@gradient(at), @gradient(at + 1))
@@ -175,8 +167,6 @@ pub fn Drawing.turns(self) -> List<Turn> {
     if turns_at(self, price) {
       any corner in @corners { corner.price == price }
     }
-  } by {
-    turns_at_a_corner(self, price)
   }
 
   found

@@ -206,7 +206,6 @@ fn by_each_corner(drawn: Drawing, chain: Chain, lot_size: LotSize) -> Fit {
 
   (strikes, turns) = (chain.strikes(), drawn.turns())
   moved = turns.map(turn => target_for(turn, drawn, chain, strikes))
-  prove are_moved(turns, moved, drawn, chain)
   proof stay_in_order(turns, moved, drawn, chain)
 
   (left, right) = (end_lots(drawn, :left, lot_size), end_lots(drawn, :right, lot_size))
@@ -225,7 +224,6 @@ fn by_each_corner(drawn: Drawing, chain: Chain, lot_size: LotSize) -> Fit {
     is_closest_to_parallel(left, end_stretch(drawn, :left), end_stretch(drawn, :right), lot_size)
   }
 
-  prove joins(fit, moved)
   proof bends_only_at_targets(fit, moved, chain)
   fit
 }
@@ -271,6 +269,10 @@ fn by_every_strike(drawn: Drawing, chain: Chain, lot_size: LotSize) -> Fit {
     + [end_lots(drawn, :right, lot_size)]
   fit = from_slopes(strikes, slopes, lot_size)
     .through(strikes[start], drawn.payoff_at(strikes[start]))
+
+  // The outer slopes are the ends', and each walk climbs by the slopes that it chose.
+  prove fit.left_lots == slopes[0] and lots_after(fit, strikes.size) == slopes[strikes.size]
+  prove follows_the_ends(fit, drawn)
   prove is_near(fit, drawn, strikes[start], 0)
   proof climbs_by_its_slopes(fit, strikes, slopes)
   prove climbs_by(fit, upward, slopes_above)
@@ -318,11 +320,7 @@ fn steer(drawn: Drawing, strikes: [Int], lot_size: LotSize) -> List<Int> {
       )
     }
 
-    spec earlier = slopes
     slopes.push(if one_lot > 0 { climb } else { -climb })
-    prove every fit: Fit {
-      if climbs_by(fit, strikes, slopes) { climbs_by(fit, strikes, earlier) }
-    }
   }
 
   slopes

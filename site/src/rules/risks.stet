@@ -71,11 +71,7 @@ pub fn of(held: Ticket, work: Work) -> List<Risk> {
   if early_exercise(held) is some(risk) { found.push(risk) }
   if spread(held) is some(risk) { found.push(risk) }
 
-  spec unranked = found
   ranked = found.sorted_by(risk => Int(risk.tone))
-  prove every risk in unranked { ranked.has(risk) }
-  prove every risk in short { ranked.has(risk) }
-  prove every risk in ranked { short.has(risk) or not is_a_shortfall(risk) }
   prove reports_a_shortfall(ranked) == not short.is_empty() by {
     if short.first() is some(first) { prove ranked.has(first) }
   }
@@ -176,16 +172,13 @@ fn uncovered_puts(held: Ticket) -> Risk? {
   // Nobody whose loss keeps growing as the share falls to nothing goes unwarned.
   claim (result is not none) == (true_profit(held, 0) < true_profit(held, 1))
 
-  proof ticket.only_puts_slope_below_the_strikes(held.positions, 0)
   lots = held.uncovered(:put)
   if lots == 0 { return none }
   lowest = try held.positions.map(it => it.quote.strike).min()
-  prove cost_of_a_fall_to(held, 0) == lots * held.lot_size
   prove every price in 0..lowest { cost_of_a_fall_to(held, price) == lots * held.lot_size } by {
     ticket.only_puts_slope_below_the_strikes(held.positions, price)
   }
 
-  prove falls_steadily_below(held, lowest)
   Risk {
     title: "{lots.with_noun("sold put is", "sold puts are")} uncovered",
     tone: :danger,

@@ -120,7 +120,6 @@ pub fn drift(held: Ticket, work: Work, side: Side) -> Drift {
 
   Gradient { rise, run } = work.drawn.end_gradient(side)
   change = (held.payoff_at(edge + outward) - held.payoff_at(edge)) * run - rise * outward
-  prove is_edge(work, side, edge)
   found = Drift { edge, change, run }
   prove if is_quoted(held, work.chain) { is_drift(found, held, work, side) } by {
     drifts_steadily(found, held, work, side)
@@ -141,7 +140,6 @@ pub proof fn nothing_is_missed(held: Ticket, work: Work, left: Drift, right: Dri
       prove is_close(held, work, left.edge, 0)
       keeps_its_distance(held, work, price, left.edge)
     } else if price > right.edge {
-      prove is_close(held, work, right.edge, 0)
       keeps_its_distance(held, work, right.edge, price)
     }
   }
@@ -151,10 +149,6 @@ pub proof fn nothing_is_missed(held: Ticket, work: Work, left: Drift, right: Dri
 pub proof fn exact_has_no_gap(held: Ticket, work: Work, gap: Gap) {
   require pays_exactly(held, work.drawn, work.chain, held.lot_size)
   claim not is_widest(gap, held, work)
-
-  prove if is_landmark(work, gap.price) {
-    passes_through(work.drawn, gap.price, true_payoff(held, gap.price))
-  }
 }
 
 pub proof fn exact_has_no_drift(held: Ticket, work: Work, side: Side, drift: Drift) {

@@ -14,7 +14,6 @@ proof fn corners_ascend(drawn: Drawing) {
 proof fn passed_corners(drawn: Drawing, price: Int) {
   claim every at, corner in drawn.corners { (corner.price <= price) == (at < passed(drawn, price)) }
 
-  corners_ascend(drawn)
   passed_come_first(drawn.corners, price)
 }
 
@@ -39,13 +38,6 @@ pub proof fn meets_corner(drawn: Drawing, at: Int) {
   claim passed(drawn, corner.price - 1) == at and passed(drawn, corner.price) == at + 1
 
   corners_ascend(drawn)
-  passed_corners(drawn, corner.price - 1)
-  passed_corners(drawn, corner.price)
-}
-
-pub proof fn turns_at_a_corner(drawn: Drawing, price: Int) {
-  require stretch_at(drawn, price - 1) != stretch_at(drawn, price)
-  claim any corner in drawn.corners { corner.price == price }
 }
 
 pub proof fn gaps_add_up(stretch: Stretch, price: Int, rounded: Int, amount: Int, gap: Int) {
@@ -61,16 +53,7 @@ pub proof fn keeps_its_slope(drawn: Drawing, from: Int, to: Int) {
   claim are_parallel(stretch_at(drawn, from), stretch_at(drawn, to))
   decreases to - from
 
-  if from < to {
-    keeps_its_slope(drawn, from, to - 1)
-    prove not turns_at(drawn, to)
-    parallels_chain(stretch_at(drawn, from), stretch_at(drawn, to - 1), stretch_at(drawn, to))
-  }
-}
-
-proof fn parallels_chain(first: Stretch, second: Stretch, third: Stretch) {
-  require second.run > 0 and are_parallel(first, second) and are_parallel(second, third)
-  claim are_parallel(first, third)
+  if from < to { keeps_its_slope(drawn, from, to - 1) }
 }
 
 // The stretch that leads up to a price is as high there as the one that leaves it.
@@ -79,11 +62,9 @@ pub proof fn has_no_jump(drawn: Drawing, price: Int, amount: Int) {
   claim excess(before, price, amount) * after.run == excess(after, price, amount) * before.run
 
   if before != after {
-    turns_at_a_corner(drawn, price)
     if drawn.corners.find_where(corner => corner.price == price) is some(at) {
       meets_corner(drawn, at)
       prove excess(before, price, amount) == (amount - drawn.corners[at].payoff) * before.run
-      prove excess(after, price, amount) == (amount - drawn.corners[at].payoff) * after.run
     }
   }
 }
@@ -99,23 +80,8 @@ pub proof fn is_straight(drawn: Drawing, from: Int, to: Int, amount: Int) {
   decreases to - from
 
   if from < to {
-    spec before = stretch_at(drawn, to - 1)
     is_straight(drawn, from, to - 1, amount)
     keeps_its_slope(drawn, from, to - 1)
-    prove excess(first, to, amount) * before.run == excess(before, to, amount) * first.run
     has_no_jump(drawn, to, amount)
-    fractions_chain(
-      excess(first, to, amount),
-      first.run,
-      excess(before, to, amount),
-      before.run,
-      excess(last, to, amount),
-      last.run,
-    )
   }
-}
-
-pub proof fn fractions_chain(a: Int, a_run: Int, b: Int, b_run: Int, c: Int, c_run: Int) {
-  require b_run > 0 and a * b_run == b * a_run and b * c_run == c * b_run
-  claim a * c_run == c * a_run
 }

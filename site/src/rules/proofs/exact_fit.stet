@@ -2,7 +2,7 @@
 // all at their strikes and its slopes are all in whole lots, so there's nothing to round.
 part of fit
 
-import ../drawing { Corner, excess, has_no_jump, turns_at_a_corner }
+import ../drawing { Corner, excess, has_no_jump }
 import ../money { max_price }
 import ../pieces { is_straight_between_strikes, true_slope }
 import ../quotes { has_strike }
@@ -99,7 +99,6 @@ proof fn meets_at_strike(
     spec upper = if at > start { at } else { at + 1 }
     spec one_lot = (fit.bends[upper].strike - fit.bends[upper - 1].strike) * fit.lot_size
     meets_at_strike(fit, held, drawn, chain, start, if at > start { at - 1 } else { at + 1 })
-    prove one_lot > 0
     near_bounds_the_gap(fit, held, drawn, chain, strike, one_lot / 2)
     gap_on_a_step(fit, held, chain, upper)
     spec extra_lots =
@@ -123,8 +122,6 @@ proof fn near_bounds_the_gap(
   claim gap_at(fit, held, price).abs() <= gap
 
   prove passes_through(drawn, price, true_payoff(held, price))
-  prove excess(stretch_at(drawn, price), price, fitted_payoff(fit, price))
-    == gap_at(fit, held, price) * stretch_at(drawn, price).run
 }
 
 proof fn gap_on_a_step(fit: Fit, held: Ticket, chain: Chain, upper: Int) {
@@ -165,13 +162,6 @@ proof fn is_exact_at_each_corner(
     stays_put(turn, moved[at], held, drawn, chain)
   }
 
-  prove every price in 1..=max_price {
-    if turns_at(drawn, price) {
-      any target in moved { target.strike == price }
-    }
-  }
-
-  stay_in_order(turns, moved, drawn, chain)
   ends_are_exact(fit, held, drawn, chain)
   prove every at, bend in fit.bends {
     lots_after(fit, at + 1) == true_slope(held.positions, bend.strike)
@@ -194,7 +184,6 @@ proof fn stays_put(turn: Turn, target: Target, held: Ticket, drawn: Drawing, cha
     and target.payoff == true_payoff(held, turn.price)
     and 0 < turn.price <= max_price
 
-  turns_at_a_corner(drawn, turn.price)
   turns_with_the_positions(held, drawn, chain, turn.price)
   if every it in held.positions { it.quote.strike != turn.price } {
     same_slope_between_strikes(held.positions, turn.price - 1, turn.price)
@@ -202,7 +191,6 @@ proof fn stays_put(turn: Turn, target: Target, held: Ticket, drawn: Drawing, cha
 
   prove has_strike(chain, turn.price)
   prove passes_through(drawn, turn.price, true_payoff(held, turn.price))
-  prove turn.payoff == true_payoff(held, turn.price)
 }
 
 proof fn joins_exactly(
@@ -230,7 +218,6 @@ proof fn joins_exactly(
   require lots_after(fit, fit.bends.size) == true_slope(held.positions, max_price)
   claim lots == true_slope(held.positions, strike)
 
-  has_a_place(moved, strike)
   if every target in moved { strike < target.strike } {
     is_straight_between_turns(held, drawn, chain, 0, strike)
   } else if every target in moved { target.strike <= strike } {
@@ -242,7 +229,6 @@ proof fn joins_exactly(
       }
     } by {
       spec (from, to) = (moved[next - 1], moved[next])
-      prove every target in moved { target.strike <= from.strike or to.strike <= target.strike }
       is_straight_between_turns(held, drawn, chain, from.strike, strike)
       is_straight_between_turns(held, drawn, chain, from.strike, to.strike - 1)
       whole_lots_need_no_rounding(
@@ -279,6 +265,7 @@ proof fn turns_with_the_positions(held: Ticket, drawn: Drawing, chain: Chain, pr
   claim turns_at(drawn, price)
     == (true_slope(held.positions, price - 1) != true_slope(held.positions, price))
 
+  // The two have the same slope on each side of the price.
   slopes_with_the_positions(held, drawn, chain, price - 1)
   slopes_with_the_positions(held, drawn, chain, price)
 }
@@ -302,8 +289,9 @@ proof fn ends_are_exact(fit: Fit, held: Ticket, drawn: Drawing, chain: Chain) {
   claim lots_after(fit, fit.bends.size) == true_slope(held.positions, max_price)
 
   spec (left, right) = (end_stretch(drawn, :left), end_stretch(drawn, :right))
+
+  // Each end of the drawing slopes by whole lots, since the positions do.
   slopes_with_the_positions(held, drawn, chain, 0)
-  slopes_with_the_positions(held, drawn, chain, max_price)
   whole_lots_need_no_rounding(
     fit.left_lots,
     true_slope(held.positions, 0),
@@ -311,6 +299,9 @@ proof fn ends_are_exact(fit: Fit, held: Ticket, drawn: Drawing, chain: Chain) {
     left.run,
     fit.lot_size,
   )
+
+  // The right end is the same.
+  slopes_with_the_positions(held, drawn, chain, max_price)
   whole_lots_need_no_rounding(
     lots_after(fit, fit.bends.size),
     true_slope(held.positions, max_price),
@@ -326,8 +317,6 @@ proof fn whole_lots_need_no_rounding(rounded: Int, lots: Int, rise: Int, run: In
     and rise == lots * run * lot_size
     and is_closest(rounded, rise, run, lot_size)
   claim rounded == lots
-
-  only_one_is_closest(rounded, lots, rise, run, lot_size)
 }
 
 proof fn same_slope_between_strikes(positions: [Position], from: Int, to: Int) {
@@ -341,6 +330,8 @@ proof fn same_slopes_pay_the_same(fit: Fit, held: Ticket, chain: Chain, pinned: 
   claim pays_the_fit(held, fit)
 
   gap_stays_the_same(fit, held, chain, pinned)
+
+  // The gap is zero where the fit is pinned, and it's the same everywhere.
   prove every price: Int {
     if price >= 0 { meets(fit, held, price) }
   } by {
@@ -365,7 +356,6 @@ proof fn gap_stays_the_same(fit: Fit, held: Ticket, chain: Chain, price: Int) {
     is_straight_between_bends(fit, passed, price - 1, price)
     same_slope_between_strikes(held.positions, from, price - 1)
     is_straight_between_strikes(held.positions, price - 1, price)
-    prove lots_after(fit, passed) == true_slope(held.positions, price - 1)
   }
 }
 

@@ -29,9 +29,6 @@ proof fn is_straight_between_bends(fit: Fit, passed: Int, from: Int, to: Int) {
 
   passed_bends_climb(fit.bends[..passed], from, to)
   prove bent(fit.bends[passed..], from) == 0 and bent(fit.bends[passed..], to) == 0
-  prove fit.bends == fit.bends[..passed] + fit.bends[passed..]
-  prove bent(fit.bends, to) - bent(fit.bends, from)
-    == fit.bends[..passed].sum(bend => bend.lots) * (to - from)
 }
 
 proof fn passed_bends_climb(bends: [Bend], from: Int, to: Int) {
@@ -66,17 +63,10 @@ proof fn is_near_both_ways(fit: Fit, drawn: Drawing, strikes: [Int], start: Int)
   claim follows_every_strike(fit, drawn, start)
 
   spec downward = strikes[..start + 1].reversed()
-  spec upward = strikes[start..]
   prove every at in 1..start + 1 {
     is_near(fit, drawn, strikes[at - 1], (strikes[at] - strikes[at - 1]) * fit.lot_size / 2)
   } by {
     prove downward[start - at + 1] == strikes[at - 1] and downward[start - at] == strikes[at]
-  }
-
-  prove every at in start + 1..strikes.size {
-    is_near(fit, drawn, strikes[at], (strikes[at] - strikes[at - 1]) * fit.lot_size / 2)
-  } by {
-    prove upward[at - start] == strikes[at] and upward[at - start - 1] == strikes[at - 1]
   }
 }
 
@@ -96,12 +86,6 @@ proof fn is_closest_to_parallel(lots: Int, first: Stretch, second: Stretch, lot_
   require first.run > 0 and second.run > 0 and lot_size > 0 and are_parallel(first, second)
   require is_closest(lots, first.rise, first.run, lot_size)
   claim is_closest(lots, second.rise, second.run, lot_size)
-}
-
-proof fn only_one_is_closest(lots: Int, other: Int, rise: Int, run: Int, lot_size: Int) {
-  require run > 0 and lot_size > 0
-  require is_closest(lots, rise, run, lot_size) and is_closest(other, rise, run, lot_size)
-  claim lots == other
 }
 
 // Any price is below all the targets, at or above them all, or between two neighbors.
@@ -130,14 +114,6 @@ proof fn bends_only_at_targets(fit: Fit, moved: [Target], chain: Chain) {
         prove every target in moved { (target.strike <= below) == (target.strike <= bend.strike) }
         prove every next in 1..moved.size {
           if moved[next - 1].strike <= bend.strike < moved[next].strike { bend.lots == 0 }
-        } by {
-          only_one_is_closest(
-            lots_after(fit, at),
-            lots_after(fit, at + 1),
-            moved[next].payoff - moved[next - 1].payoff,
-            moved[next].strike - moved[next - 1].strike,
-            fit.lot_size,
-          )
         }
       }
     }
@@ -171,17 +147,6 @@ proof fn joins_by_its_slopes(fit: Fit, moved: [Target], right: Int, chain: Chain
   claim lots_after(fit, fit.bends.size) == if moved.is_empty() { fit.left_lots } else { right }
   claim every at, bend in fit.bends { joins_at(fit, moved, bend.strike, lots_after(fit, at + 1)) }
 
-  prove fit.bends.size > 0
-
   spec highest = fit.bends[fit.bends.size - 1].strike
   prove every target in moved { target.strike <= highest }
-  prove is_slope_above(
-    lots_after(fit, fit.bends.size),
-    highest,
-    moved,
-    fit.left_lots,
-    right,
-    fit.lot_size,
-  )
-  prove lots_after(fit, fit.bends.size) == if moved.is_empty() { fit.left_lots } else { right }
 }

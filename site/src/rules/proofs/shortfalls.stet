@@ -1,9 +1,7 @@
 // Why the gaps at the landmarks and the two end slopes tell all: both lines are straight elsewhere.
 part of shortfalls
 
-import ../drawing {
-  are_parallel, has_no_jump, is_straight, keeps_its_slope, turns_at, turns_at_a_corner,
-}
+import ../drawing { are_parallel, has_no_jump, is_straight, keeps_its_slope, turns_at }
 import ../pieces { is_straight_between_strikes, true_slope }
 import ../work { are_landmarks_of }
 
@@ -16,8 +14,6 @@ proof fn is_widest_at_a_landmark(held: Ticket, work: Work, landmarks: [Int], gap
     if is_among_landmarks(work, price) { is_close(held, work, price, gap) }
   } by {
     if landmarks.find_where(it => it >= price) is some(next) and landmarks[next] != price {
-      prove next > 0
-      prove every other in landmarks { other <= landmarks[next - 1] or landmarks[next] <= other }
       is_close_between(held, work, landmarks[next - 1], price, landmarks[next], gap)
     }
   }
@@ -43,7 +39,9 @@ proof fn is_close_between(held: Ticket, work: Work, from: Int, price: Int, to: I
   spec rate = held.lot_size * true_slope(held.positions, from) * stretch.run - stretch.rise
   prove excess(stretch, price, middle) == excess(stretch, from, start) + rate * (price - from)
   prove excess(stretch, to, end) == excess(stretch, from, start) + rate * (to - from)
-  prove is_within(stretch, price, middle, gap) by { cases rate < 0 }
+  prove is_within(stretch, price, middle, gap)
+
+  // The drawing is still on that stretch here.
   is_straight(work.drawn, from, price, middle)
   is_as_close_to_both(stretch, stretch_at(work.drawn, price), price, middle, price, middle, gap)
 }
@@ -137,11 +135,6 @@ proof fn ends_in_parallel(work: Work, side: Side, edge: Int, price: Int) {
   claim are_parallel(stretch_at(work.drawn, price), end_stretch(work.drawn, side))
 
   spec far = if side == :left { 0 } else { max_price }
-  prove every other in min(price, far) + 1..=max(price, far) {
-    not turns_at(work.drawn, other)
-  } by {
-    prove not is_landmark(work, other)
-  }
 
   keeps_its_slope(work.drawn, min(price, far), max(price, far))
 }
@@ -154,7 +147,6 @@ proof fn keeps_its_distance(held: Ticket, work: Work, from: Int, to: Int) {
 
   if from < to {
     keeps_its_distance(held, work, from, to - 1)
-    prove gain_on(stretch_at(work.drawn, to - 1), held, to - 1) == 0
     has_no_jump(work.drawn, to, true_payoff(held, to))
     is_as_close_to_both(
       stretch_at(work.drawn, to - 1),
