@@ -41,6 +41,15 @@ spec fn gives_any_shortfalls(risks: [Risk], held: Ticket, work: Work) -> Bool {
     and gives_any_drift(risks, held, work, :right)
 }
 
+spec fn is_a_true_shortfall(risk: Risk, held: Ticket, work: Work) -> Bool {
+  opaque
+  (any gap: Gap { is_widest(gap, held, work) and gives_gap(risk, gap) }) or any side: Side {
+    any drift: Drift {
+      is_drift(drift, held, work, side) and drift.change != 0 and gives_drift(risk, drift, side)
+    }
+  }
+}
+
 // Returns the risks, with the gravest first.
 pub fn of(held: Ticket, work: Work) -> List<Risk> {
   claim any risk in result { gives_worst_case(risk, held) }
@@ -53,6 +62,11 @@ pub fn of(held: Ticket, work: Work) -> List<Risk> {
   }
 
   claim if is_quoted(held, work.chain) { gives_any_shortfalls(result, held, work) }
+  claim every risk in result {
+    if is_quoted(held, work.chain) and is_a_shortfall(risk) {
+      is_a_true_shortfall(risk, held, work)
+    }
+  }
 
   // Someone who's told of no miss and no drift gets what they drew, to the cent, at every price.
   claim if is_quoted(held, work.chain) and not reports_a_shortfall(result) {
@@ -190,6 +204,9 @@ fn uncovered_puts(held: Ticket) -> Risk? {
 fn falling_short(held: Ticket, work: Work) -> List<Risk> {
   claim every risk in result { is_a_shortfall(risk) }
   claim if is_quoted(held, work.chain) { gives_any_shortfalls(result, held, work) }
+  claim every risk in result {
+    if is_quoted(held, work.chain) { is_a_true_shortfall(risk, held, work) }
+  }
 
   claim if is_quoted(held, work.chain) and result.is_empty() { is_always_close(held, work) }
   claim if pays_exactly(held, work.drawn, work.chain, held.lot_size) { result.is_empty() }
