@@ -40,31 +40,58 @@ Chromium.
 ## The rules, and how they're checked
 
 These are proved, in site/src/rules, for any calculation that finishes. Prices are whole cents, and
-"every price" means from zero up, and not just those on the chart.
+"every price" means from zero up, and not just those on the chart. The *rounded line* is your line
+once it's been moved to listed strikes and whole lots.
 
-| Rule | Where |
+| From your line to the rounded line | Where |
+|-|-|
+| The turns are just the prices above $0 at which your line's slope changes. Its height at any price is read to the nearest cent. | drawing |
+| If whole lots of the quoted options, with cash, can pay your line exactly at every price, a way is found, and each way pays just that line. That holds with either choice of where to trade. | work, fit |
+| Each end slopes by the nearest whole number of lots. A line that never turns is matched at today's price. | fit |
+| *Corners only* bends only at a strike that's the nearest to a turn. It joins the moved turns by the nearest whole lots, and goes through one that's closest to zero. | fit |
+| *Any strike* meets your line at the nearest strike to a turn that's closest to zero. At each other strike, it's off by no more than half of what one lot climbs on the step out to it, to the nearest cent. | fit |
+
+| The positions | Where |
 |-|-|
 | Every position is a whole number of lots of a quoted option. | recipes, assembly |
 | Purchases cost the ask and sales bring in the bid, so buying and selling back never gains. | ticket |
 | The achieved payoff is what the listed positions and cash pay. | ticket |
 | Each way that can be built pays the same as the rounded line, at every price. | recipes, assembly |
-| A warning is worded just when the loss grows without limit. | wording, extremes |
-| A limited worst or best result is reached at some price, and no price goes beyond it. | extremes |
-| The exact break-evens are just the prices with no profit or loss. Each crossing between two cents is found too, to within a cent. | break_evens |
+| A way is found whenever any whole lots of the quoted options can pay the rounded line, and always if some strike has both a call and a put. | recipes |
+| The way in use is the one you picked, if that can be built. Otherwise none of the four costs less. | recipes |
 
-These are only tested:
+| The figures and the risks | Where |
+|-|-|
+| A warning is worded just when the loss grows without limit. It gives the true count of uncovered calls and the true rate of loss. It ends the copied text, and comes first among the risks. | wording, risks |
+| The worst loss and the best gain read "Unlimited" just when they are. Otherwise each is reached at some price, no price goes beyond it, and the words give that amount, or "None" if there's no loss or no gain. The copied text gives both, and the risks give the worst loss. | extremes, wording, risks, money |
+| The exact break-evens are just the prices with no profit or loss. Each crossing between two cents is found too. They come in order, and the exact ones once each. | break_evens |
+| A break-even that's marked ≈ is a real crossing, rounded to the nearer cent. If none is listed, it does gain, or lose, at every price. | break_evens, wording |
+| Uncovered puts are reported whenever more puts are sold than bought, with their true count, the cost of each $1 fall and the result at $0. | risks |
+| The widest gap is right to the nearest cent, and there's no wider one from the lowest strike or turn to the highest. Past those, each end drifts at the rate that's given. | shortfalls, risks |
+| If no miss and no drift is reported, the positions are within half a cent of your line at every price. If they pay it exactly, none is reported. | risks |
 
-- That the page shows those answers, including the warning. Page tests read back the figures, lists
-  and lines, and compare them with answers worked out by hand.
-- Reading quotes, and rounding the drawing to strikes and lots.
-- That if whole lots of the quoted options, with cash, can pay your line exactly at every price,
-  just that line is built, with either choice of where to trade.
+The proofs begin at the corners and the quotes as they're stored, and end at the words that the rules
+hand to the page. These are only tested:
+
+- That the page passes the rules the current line, quotes and pick, and shows their answers under
+  the right names, including the warning. Page tests read back the figures, lists and lines, and
+  compare them with answers worked out by hand.
+- Reading quotes, and which strike is today's price. It's only proved to be a listed one.
 - That adding or removing a corner that leaves the line the same changes no position and no figure.
-- That a way is found whenever each strike has a call and a put, and that *Fewest lots* is the
-  cheapest of the mixes that trade least.
-- That break-evens come once each and in order, and that one marked ≈ is real and rounded rightly.
-- The other risks, and that the largest inputs don't overflow.
-- Dragging, the keys, undo and saving.
+  The rules above go by the line alone, but they leave ties open, such as two turns that are equally
+  close to zero.
+- Which calls and puts each way chooses, that *Fewest lots* is the cheapest of the mixes that trade
+  least, and which of two ways that cost the same is used.
+- That a break-even marked ≈ isn't listed twice. Two do read alike if a sharp peak crosses zero on
+  each side of one cent.
+- The words for each position and for a break-even with no upper end, the copied text's other lines,
+  the working, the lots sold and the cost of backing out.
+- That every calculation finishes, and that the largest inputs don't overflow.
+- Dragging, the keys, moving the line to new strikes, capping the loss, undo and saving.
+
+These are checked as the page runs, whenever such a value is made or loaded, unless the compiler has
+proved that it needn't be: the limits below, that corners are in order, that no bid is above its ask,
+and that no option is quoted twice.
 
 ## Where the brief is silent
 
@@ -82,7 +109,9 @@ These are only tested:
 ## The code
 
 site/src/rules has the finance, and site/src/chart the geometry. Neither has any state, which is in
-desk.stet. The views are in site/src/views, and their styles in site/styles.
+desk.stet. The views are in site/src/views, and their styles in site/styles. A claim stands on the
+function that it's about, and the longer lemmas are in site/src/rules/proofs. Stet keeps the results
+of its longest searches in proofs/found.
 
 The page uses Stet's look, data_table, dialog, toasts, shortcuts, undo and icons. It leaves out
 zoomable, since a drag here moves a corner and the axes fit themselves; tooltips, since the readout
