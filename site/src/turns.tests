@@ -1,6 +1,7 @@
 // What the page makes of lines whose corners aren't simply turns at strikes.
 import test_tabs { BrowserTab, css }
 import ./browsing { figures, open_with, trades }
+import ./rules/drawing { Corner, Drawing }
 import ./rules/fit { Method }
 import ./rules/helpers { line }
 
@@ -69,4 +70,27 @@ test "adding a corner to a slope that isn't in whole cents changes nothing" {
   tab.click("Add corner")
   expect tab.count(css(".grip:not(.tilts)")) == 3
   expect (trades(tab), figures(tab), tab.texts(css(".risks li, .working td"))) == before
+}
+
+// Between its corners, this line pays whole cents at no price.
+fn odd_line() -> Drawing {
+  Drawing { corners: [Corner.near(80_00, -1_000_00), Corner.near(119_99, 2_200_00)] }
+}
+
+test "Add corner finds another place, if a corner in the longest stretch would bend the line" {
+  too_steep = line(0, [(80, 0)], 500_000)
+  tab = open_with(each(odd_line(), too_steep), either_method())
+  before = (trades(tab), figures(tab))
+  corners = tab.count(css(".grip"))
+  tab.click("Add corner")
+  expect (trades(tab), figures(tab)) == before and tab.count(css(".grip")) == corners + 1
+}
+
+test "where no corner fits on the line, a click leaves it alone and a drag still bends it" {
+  tab = open_with(odd_line(), :each_corner)
+  before = (trades(tab), figures(tab))
+  browsing.drag(tab, (95, 200), (95, 200))
+  expect (trades(tab), figures(tab)) == before and tab.is_disabled("Undo")
+  browsing.drag(tab, (95, 200), (95, 2_000))
+  expect browsing.drawn_line(tab)[2] == (95, 2_000)
 }
