@@ -198,6 +198,14 @@ pub fn Drawing.with_corner_moved(self, at: Size, to: Corner) -> Drawing {
 
 // Puts a corner on the line, and returns its place too. Returns none if there's no room for it.
 pub fn Drawing.with_corner_added(self, price: Int) -> (Drawing, Size)? {
+  claim if result is some((added, at)) {
+    corner = added.corners[at]
+    passes_through(self, corner.price, corner.payoff)
+      and added.corners == @corners[..at] + [corner] + @corners[at..]
+      and added.left_slope == @left_slope
+      and added.right_slope == @right_slope
+  }
+
   if Price.of(price) is none or @corners.size == max_corners { return none }
   if @corners.any(corner => corner.price == price) { return none }
   at = @corners.count(corner => corner.price < price)

@@ -29,6 +29,11 @@ test "where the line never pays whole cents, a new corner's payoff is rounded" {
   expect odd.with_corner_added(95_00).map(it => it.0.corners[1]) == Corner.near(95_00, 508_65)
 }
 
+test "a new corner never turns, on any line" (drawn: Drawing, price: Price) {
+  (added, _) = drawn.with_corner_added(price) else return
+  expect added.turns().map(it => it.price) == drawn.turns().map(it => it.price)
+}
+
 test "the last corner can't be removed" {
   expect ramp().without_corner(0).without_corner(0) == line(-50, [(100, 1000)], 200)
 }
