@@ -30,8 +30,9 @@ Chromium.
   its left end was given. If new strikes move that corner, the left end takes the slope that the
   line started with.
 - A new corner goes to the closest price at which the line pays whole cents, so that it doesn't turn.
-  Between corners that aren't in whole dollars, there may be no such price. Then its payoff is
-  rounded, and that's a turn, however slight.
+  There may be no such price between corners that aren't in whole dollars, or where the line is
+  past the largest payoff. There a click adds nothing, though a drag still bends the line, and *Add
+  corner* goes to the next longest stretch.
 - A line that never turns is matched at today's price.
 - With *Corners only*, a turn below the lowest strike or above the highest counts as a corner at that
   strike, at the height that the drawn line has there. So it doesn't steepen the line between the

@@ -78,9 +78,11 @@ pub fn pick(choice: Recipe) {
 
 pub fn select(handle: Handle?) { @selected = handle }
 
+live with_new_corner = handles.with_roomiest_corner(@settled.drawn, @shown)
+pub live can_add_corner = @with_new_corner is not none
+
 pub fn add_corner() {
-  (drawn, at) =
-    @settled.drawn.with_corner_added(handles.roomiest_price(@settled.drawn, @shown)) else return
+  (drawn, at) = @with_new_corner else return
   redraw(drawn)
   @selected = :corner(at)
 }
@@ -100,6 +102,7 @@ pub fn drag_to(spot: Spot) {
 
 pub fn end_drag() {
   finished = @drag.take() else return
+  if not finished.is_kept(@settled) { return select(none) }
   redraw(finished.drawn)
   @selected = finished.handle
 }

@@ -29,7 +29,7 @@ pub fn begin(spot: Spot, work: Work, shown: Frame) -> Gesture? {
     return Gesture { handle, drawn: work.drawn, start: shown, pressed: spot }
   }
 
-  (drawn, at) = try work.drawn.with_corner_added(try price_on_line(spot, work, shown))
+  (drawn, at) = try work.drawn.with_corner_near(try price_on_line(spot, work, shown))
   Gesture { handle: :corner(at), drawn, start: shown, pressed: spot }
 }
 
@@ -60,6 +60,12 @@ pub fn Gesture.move_to(edit self, spot: Spot, work: Work) {
   @has_moved = true
   so_far = Work { ..work, drawn: @drawn }
   @drawn = @handle.dragged(spot.point(@start), so_far, @start, spot.pull(@start))
+}
+
+// A click mustn't bend the line, so it only leaves a corner that's exactly on it.
+pub fn Gesture.is_kept(self, work: Work) -> Bool {
+  :corner(at) = @handle else return true
+  @has_moved or work.drawn.runs_through(@drawn.corners[at])
 }
 
 pub fn Gesture.frame(self) -> Frame {

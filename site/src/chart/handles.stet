@@ -41,17 +41,19 @@ fn end_price(side: Side, shown: Frame) -> Int {
   if side == :left { shown.prices.low + inset } else { shown.prices.high - inset }
 }
 
-// The middle of the longest stretch of the line that has no corner.
-pub fn roomiest_price(drawn: Drawing, shown: Frame) -> Int {
+// Adds a corner in the middle of the longest stretch that can take one, or the later of two that
+// tie.
+pub fn with_roomiest_corner(drawn: Drawing, shown: Frame) -> (Drawing, Size)? {
   stops = [shown.prices.low]
     + drawn.corners.map(it => Int(it.price))
     + [min(shown.prices.high, money.max_price)]
-  var widest = (0, 0)
-  for at in 1..stops.size {
-    if stops[at] - stops[at - 1] >= widest.1 - widest.0 { widest = (stops[at - 1], stops[at]) }
+  stretches = List.filled_by(stops.size - 1, at => (stops[at], stops[at + 1]))
+  for (from, to) in stretches.sorted_by(it => it.1 - it.0).reversed() {
+    added = drawn.with_corner_added(shown.prices.rounded((from + to) / 2))
+    if added is not none { return added }
   }
 
-  shown.prices.rounded((widest.0 + widest.1) / 2)
+  none
 }
 
 pub fn Handle.dragged(self, to: Point, work: Work, shown: Frame, pull: Pull) -> Drawing {

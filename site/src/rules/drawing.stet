@@ -196,7 +196,18 @@ pub fn Drawing.with_corner_moved(self, at: Size, to: Corner) -> Drawing {
   Drawing { ..self, corners }
 }
 
-// Puts a corner on the line, and returns its place too. Returns none if there's no room for it.
+pub fn Drawing.runs_through(self, corner: Corner) -> Bool {
+  claim result == passes_through(self, corner.price, corner.payoff)
+
+  proof passed_corners(self, corner.price)
+  segment = @corners.count(other => other.price <= corner.price)
+  start = @corners[max(segment - 1, 0)]
+  Gradient { rise, run } = @gradient(segment)
+  (corner.payoff - start.payoff) * run == rise * (corner.price - start.price)
+}
+
+// Puts a corner exactly on the line, and returns its place too. Returns none if there's no room
+// for it, or if the line pays whole cents nowhere on that segment, or pays more than a corner can.
 pub fn Drawing.with_corner_added(self, price: Int) -> (Drawing, Size)? {
   claim if result is some((added, at)) {
     corner = added.corners[at]
@@ -206,6 +217,12 @@ pub fn Drawing.with_corner_added(self, price: Int) -> (Drawing, Size)? {
       and added.right_slope == @right_slope
   }
 
+  (added, at) = try @with_corner_near(price)
+  if @runs_through(added.corners[at]) { (added, at) } else { none }
+}
+
+// Puts a corner as close to the line as it can go, which may bend the line. That's for a drag.
+pub fn Drawing.with_corner_near(self, price: Int) -> (Drawing, Size)? {
   if Price.of(price) is none or @corners.size == max_corners { return none }
   if @corners.any(corner => corner.price == price) { return none }
   at = @corners.count(corner => corner.price < price)

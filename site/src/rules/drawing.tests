@@ -24,9 +24,10 @@ test "a new corner goes to the closest price at which the line pays whole cents"
   expect thirds.with_corner_added(price).map(it => it.0.corners[1]) == Corner.near(exact, payoff)
 }
 
-test "where the line never pays whole cents, a new corner's payoff is rounded" {
+test "where the line never pays whole cents, only a drag gets a corner, and that's rounded" {
   odd = Drawing { corners: [Corner.near(90_00, 0), Corner.near(99_83, 1_000_00)] }
-  expect odd.with_corner_added(95_00).map(it => it.0.corners[1]) == Corner.near(95_00, 508_65)
+  expect odd.with_corner_added(95_00) is none
+  expect odd.with_corner_near(95_00).map(it => it.0.corners[1]) == Corner.near(95_00, 508_65)
 }
 
 test "a new corner never turns, on any line" (drawn: Drawing, price: Price) {

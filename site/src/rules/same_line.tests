@@ -124,7 +124,8 @@ test "a corner that the page adds changes no position and no figure" (
   method: Method,
 ) {
   drawn = small_drawing(small)
-  (same, at) = drawn.with_corner_added(price) else return
+  if drawn.corners.any(corner => corner.price == price) { return }
+  (same, at) = drawn.with_corner_added(price) else panic("a line in whole dollars has room")
   expect answers(same, method) == answers(drawn, method)
 
   // No stretch is longer than $80, and each is in whole cents at every hundredth of its length.

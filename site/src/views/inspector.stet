@@ -18,11 +18,7 @@ pub view Inspector() {
         "Drag a circle to move a corner, a diamond to tilt an end, or the line to bend it."
       </p>
     }
-    <button
-      class="small end"
-      disabled={desk.current.drawn.corners.size == drawing.max_corners}
-      on.click={desk.add_corner()}
-    >
+    <button class="small end" disabled={not desk.can_add_corner} on.click={desk.add_corner()}>
       <Icon name={icons.plus}/>"Add corner"
     </button>
   </div>
