@@ -1,6 +1,6 @@
 // What the page makes of lines whose corners aren't simply turns at strikes.
 import test_tabs { BrowserTab, css }
-import ./browsing { figures, open_with, trades }
+import ./browsing { figures, open_with, trades, use_quotes }
 import ./rules/drawing { Corner, Drawing }
 import ./rules/fit { Method }
 import ./rules/helpers { line }
@@ -93,4 +93,14 @@ test "where no corner fits on the line, a click leaves it alone and a drag still
   expect (trades(tab), figures(tab)) == before and tab.is_disabled("Undo")
   browsing.drag(tab, (95, 200), (95, 2_000))
   expect browsing.drawn_line(tab)[2] == (95, 2_000)
+}
+
+test "a put that's drawn from $0 is one put at any new strikes" {
+  (quotes, put) = each(
+    ("150 125 126 1 2\n275 20 21 20 21\n400 1 2 125 126", "Buy 1 × $275 put"),
+    ("40 11 12 1 2\n50 4 5 4 5\n60 1 2 11 12", "Buy 1 × $50 put"),
+  )
+  tab = open_with(line(-100, [(0, 10_000), (100, 0)], 0), either_method())
+  use_quotes(tab, quotes)
+  expect trades(tab) == [put] and shortfalls(tab).is_empty()
 }
