@@ -2,6 +2,7 @@ import ./drawing { Corner, Drawing, Slope }
 import ./money { Price }
 import ./quote_table
 import ./quotes { Chain, Kind, Quote }
+import ./sample
 import ./ticket { Position, Ticket }
 import ./work { Work }
 
@@ -53,6 +54,20 @@ pub fn tickets(entered: Work) -> List<Ticket> {
 
 pub fn legs(held: Ticket) -> Text {
   held.positions.map(it => "{it.lots} {it.quote.kind.name} {it.quote.strike / 100}").join(", ")
+}
+
+// Quotes like the sample's, from `low` dollars up, with the strikes `times` as far apart.
+pub data NewStrikes { low: LowStrike, times: Times }
+pub type LowStrike = Int where 1 <= it <= 400
+pub type Times = Int where 1 <= it <= 8
+
+pub fn NewStrikes.price_for(self, sample_price: Int) -> Int {
+  @low * 100 + (sample_price - 75_00) * @times
+}
+
+pub fn NewStrikes.chain(self) -> Chain {
+  quotes = sample.chain().quotes.map(it => Quote { ..it, strike: @price_for(it.strike) })
+  Chain.from(quotes) else panic("the quotes are valid")
 }
 
 pub fn chain_of(text: Str) -> Chain {

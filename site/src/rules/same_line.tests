@@ -1,7 +1,9 @@
 // The answer depends on the line from $0 up, and not on which corners it was drawn with.
 import ./drawing { Corner, Drawing }
 import ./fit { Method }
-import ./helpers { SmallDrawing, SmallLots, SmallSlope, SmallStrike, line, small_drawing, tickets }
+import ./helpers {
+  NewStrikes, SmallDrawing, SmallLots, SmallSlope, SmallStrike, line, small_drawing, tickets,
+}
 import ./quotes { Chain, Kind, Quote }
 import ./risks
 import ./ticket { LotSize, Position, Ticket }
@@ -90,20 +92,18 @@ fn with_corners_at(places: [Place], drawn: Drawing, slope_before_zero: Int) -> D
 }
 
 // Each way's positions and figures, with its risks and its working.
-fn answers(drawn: Drawing, method: Method) -> List<(Text, List<risks.Risk>, List<working.Step>)> {
-  entered = Work { ..work.first(), drawn, method }
-  fitted = fit.of(drawn, entered.chain, entered.lot_size, method)
+fn answers(entered: Work) -> List<(Text, List<risks.Risk>, List<working.Step>)> {
+  fitted = entered.solved().fitted
   tickets(entered).map(held => {
     (wording.summary(held), risks.of(held, entered), working.steps(entered, fitted, held))
   })
 }
 
-test "corners that leave the line the same change no position and no figure" (
-  small: SmallDrawing,
-  places: List<Place>,
-  stray: SmallSlope,
-  method: Method,
-) {
+data Twins { small: SmallDrawing, places: List<Place>, stray: SmallSlope, method: Method }
+
+// The same work twice, the second time with more corners on its line.
+fn Twins.works(self) -> (Work, Work) {
+  Twins { small, places, stray, method } = self
   bent = small_drawing(small)
   drawn = each(
     bent,
@@ -113,7 +113,22 @@ test "corners that leave the line the same change no position and no figure" (
 
   at_zero = each(List<Place>(), [Place { stretch: 0, hundredths: 0 }])
   same = with_corners_at(at_zero + places[..min(places.size, 6)], drawn, stray)
-  expect answers(same, method) == answers(drawn, method)
+  (Work { ..work.first(), drawn, method }, Work { ..work.first(), drawn: same, method })
+}
+
+test "corners that leave the line the same change no position and no figure" (twins: Twins) {
+  (plain, dotted) = twins.works()
+  expect answers(dotted) == answers(plain)
+}
+
+test "nor do they after the line is moved to new strikes" (twins: Twins, strikes: NewStrikes) {
+  (plain, dotted) = twins.works()
+  expect answers(dotted.with_chain(strikes.chain())) == answers(plain.with_chain(strikes.chain()))
+}
+
+test "nor do they with any other quotes" (twins: Twins, chain: Chain) {
+  (plain, dotted) = twins.works()
+  expect answers(dotted.with_chain(chain)) == answers(plain.with_chain(chain))
 }
 
 type ChartPrice = Int where 0 <= it <= 150_00
@@ -126,7 +141,8 @@ test "a corner that the page adds changes no position and no figure" (
   drawn = small_drawing(small)
   if drawn.corners.any(corner => corner.price == price) { return }
   (same, at) = drawn.with_corner_added(price) else panic("a line in whole dollars has room")
-  expect answers(same, method) == answers(drawn, method)
+  entered = Work { ..work.first(), drawn, method }
+  expect answers(Work { ..entered, drawn: same }) == answers(entered)
 
   // No stretch is longer than $80, and each is in whole cents at every hundredth of its length.
   expect same.without_corner(at) == drawn and (same.corners[at].price - price).abs() < 80

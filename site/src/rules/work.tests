@@ -1,6 +1,8 @@
 import ../chart/frame
 import ./extremes
-import ./helpers { SmallDrawing, SmallSlope, chain_of, legs, line, small_drawing, tickets }
+import ./helpers {
+  NewStrikes, SmallDrawing, SmallSlope, chain_of, legs, line, small_drawing, tickets,
+}
 import ./recipes { Recipe }
 import ./risks
 import ./wording
@@ -53,6 +55,30 @@ test "a put that's drawn from $0 is still a put when it's moved to new strikes" 
   put = Work { ..first(), drawn: line(stray, [(0, 10_000), (100, 0)], 0) }
   moved = put.with_chain(chain_of("4000 260 261 10 11\n4250 90 91 90 91\n4500 10 11 260 261"))
   expect tickets(moved).map(held => legs(held)) == List.filled(4, "1 put 4250")
+}
+
+test "a line that's moved is the same picture at the new strikes' scale" (
+  small: SmallDrawing,
+  strikes: NewStrikes,
+) {
+  bent = small_drawing(small)
+  drawn = each(bent, Drawing { ..bent, corners: [Corner.near(0, 777_00)] + bent.corners })
+  moved = Work { ..first(), drawn }.with_chain(strikes.chain()).drawn
+  turns = drawn.turns().map(turn => turn.price)
+  (low, high) = strike_range(strikes.chain())
+  if turns.any(it => it <= high) and turns.any(it => it >= low) {
+    expect moved == drawn
+    return
+  }
+
+  if turns.is_empty() and low <= 100_00 <= high { return }
+
+  // Heights are rounded to cents, and below the first turn that's left, the slope is rounded too.
+  first_turn = turns.first_where(it => strikes.price_for(it) > 0) else 0
+  for price in 75_00..=125_00 by 1_00 {
+    error = moved.payoff_at(strikes.price_for(price)) - drawn.payoff_at(price) * strikes.times
+    expect error.abs() <= (1 + max(first_turn - price, 0) / 2) * strikes.times
+  }
 }
 
 test "using the same strikes again leaves the line alone" (entered: Work) {
