@@ -27,8 +27,8 @@ Chromium.
 - A corner at which the line doesn't turn has no effect on the positions, the cash or the figures,
   with either choice of where to trade. It stays on the chart, to be dragged.
 - Prices don't go below zero, so a corner at $0 isn't a turn. The line starts there, whatever slope
-  its left end was given. If new strikes move that corner, the left end takes the slope that the
-  line started with.
+  its left end was given. If new strikes move the line, the left end takes the slope that it started
+  with, to the nearest whole number.
 - A new corner goes to the closest price at which the line pays whole cents, so that it doesn't turn.
   There may be no such price between corners that aren't in whole dollars, or where the line is
   past the largest payoff. There a click adds nothing, though a drag still bends the line, and *Add
@@ -103,7 +103,9 @@ and that no option is quoted twice.
   tilts the comparison between ways that use different amounts of cash.
 - "Cheapest" compares the four ways. It doesn't hunt for free money in quotes that disagree.
 - Today's price is taken to be the strike whose call and put cost most nearly the same.
-- If new strikes lie wholly to one side of your corners, the line moves to them.
+- If new strikes lie wholly to one side of your line's turns, the line moves to them, and is scaled
+  as they are. One that never turns goes by today's price. Whatever lands below $0 is cut off, and a
+  line that would break the limits below stays where it is.
 - A lot is 100 shares, or any number up to 1,000. Prices go up to $100,000. A line has up to 24
   corners, each within $10,000,000 of zero.
 

@@ -221,6 +221,16 @@ pub fn Drawing.with_corner_added(self, price: Int) -> (Drawing, Size)? {
   if @runs_through(added.corners[at]) { (added, at) } else { none }
 }
 
+// Leaves out any that there's no room for.
+pub fn Drawing.with_corners_added(self, prices: [Int]) -> Drawing {
+  var drawn = self
+  for price in prices {
+    if drawn.with_corner_added(price) is some((added, _)) { drawn = added }
+  }
+
+  drawn
+}
+
 // Puts a corner as close to the line as it can go, which may bend the line. That's for a drag.
 pub fn Drawing.with_corner_near(self, price: Int) -> (Drawing, Size)? {
   if Price.of(price) is none or @corners.size == max_corners { return none }

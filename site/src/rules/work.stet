@@ -2,7 +2,8 @@
 import json { Json }
 import ./drawing { Corner, Drawing, turns_at }
 import ./fit { Fit, Method, pays_exactly }
-import ./money { divide_rounded }
+import ./money
+import ./moving { Move }
 import ./quotes { Chain, has_strike }
 import ./recipes { Construction, has_a_way }
 import ./sample
@@ -67,30 +68,10 @@ pub fn Work.landmarks(self) -> List<Int> {
   (@chain.strikes() + @drawn.turns().map(turn => turn.price)).sorted()
 }
 
-// If the new strikes leave every corner behind, the line moves to them and keeps its slopes.
+// If the new strikes leave every turn behind, the line moves to them and keeps its slopes.
 pub fn Work.with_chain(self, chain: Chain) -> Work {
-  (old_low, old_high) = strike_range(@chain)
-  (low, high) = strike_range(chain)
-  (first_price, last_price) = (@drawn.outer_corner(:left).price, @drawn.outer_corner(:right).price)
-  if low <= last_price and first_price <= high { return Work { ..self, chain } }
-
-  (times, over) = if low < high and old_low < old_high {
-    (high - low, old_high - old_low)
-  } else {
-    (1, 1)
-  }
-
-  corners = @drawn.corners.map(corner => {
-    price = low + divide_rounded((corner.price - old_low) * times, over)
-    Corner.near(price, divide_rounded(corner.payoff * times, over))
-  })
-
-  moved = Drawing.through(corners, @drawn.left_slope, @drawn.right_slope)
-  if corners[0].price == 0 { return Work { ..self, chain, drawn: moved } }
-
-  // A corner that leaves $0 uncovers the left end, which carries on as the line started.
-  start = @drawn.end_gradient(:left)
-  Work { ..self, chain, drawn: moved.with_slope(:left, divide_rounded(start.rise, start.run)) }
+  move = Move { from: strike_range(@chain), to: strike_range(chain), today: @chain.at_the_money() }
+  Work { ..self, chain, drawn: move.carry(@drawn) else @drawn }
 }
 
 // Makes the line flat from the highest strike on, which covers every call that's sold.

@@ -81,6 +81,25 @@ test "a line that's moved is the same picture at the new strikes' scale" (
   }
 }
 
+test "a cliff stays a cliff when the line shrinks, and corners that don't turn come along" {
+  cliff = [Corner.near(90_00, 0), Corner.near(100_00, 0), Corner.near(100_01, 1_000_00)]
+  small = chain_of("c 5 1 1\nc 10 1 1")
+  expect Work { ..first(), drawn: Drawing { corners: cliff } }.with_chain(small).drawn.corners
+    == [Corner.near(6_50, 0), Corner.near(7_50, 0), Corner.near(7_51, 100_00)]
+}
+
+test "a line that would be too large at the new strikes stays where it is" {
+  tall = line(0, [(90, 0), (100, 2_000_000)], 0)
+  expect Work { ..first(), drawn: tall }.with_chain(chain_of("c 4000 1 1\nc 4500 1 1")).drawn
+    == tall
+}
+
+test "so does a straight line that's far past the largest payoff at today's price" {
+  chain = chain_of("p 0.01 0 0\np 50000 0 0")
+  steep = Work { drawn: line(0, [(0, 0)], drawing.max_slope), chain }
+  expect steep.with_chain(chain_of("p 60000 0 0\np 100000 0 0")).drawn == steep.drawn
+}
+
 test "using the same strikes again leaves the line alone" (entered: Work) {
   expect entered.with_chain(entered.chain) == entered
 }
