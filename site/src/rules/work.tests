@@ -100,6 +100,11 @@ test "so does a straight line that's far past the largest payoff at today's pric
   expect steep.with_chain(chain_of("p 60000 0 0\np 100000 0 0")).drawn == steep.drawn
 }
 
+test "listing a strike on the way out to a line leaves the line where it was typed" {
+  beyond = Work { ..first(), drawn: line(0, [(130, 0), (140, 1_000)], 0) }
+  expect beyond.with_chain(chain_of("c 75 9 9\nc 125 2 2\nc 128 1 1")).drawn == beyond.drawn
+}
+
 test "using the same strikes again leaves the line alone" (entered: Work) {
   expect entered.with_chain(entered.chain) == entered
 }
