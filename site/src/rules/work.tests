@@ -105,8 +105,11 @@ test "listing a strike on the way out to a line leaves the line where it was typ
   expect beyond.with_chain(chain_of("c 75 9 9\nc 125 2 2\nc 128 1 1")).drawn == beyond.drawn
 }
 
-test "using the same strikes again leaves the line alone" (entered: Work) {
+test "using the same strikes again, or more, leaves the line alone" (entered: Work, more: Chain) {
   expect entered.with_chain(entered.chain) == entered
+  unlisted = more.quotes.filter(it => entered.chain.find(it.kind, it.strike) is none)
+  wider = Chain.from(entered.chain.quotes + unlisted) else panic("no option is quoted twice")
+  expect entered.with_chain(wider).drawn == entered.drawn
 }
 
 test "capping the loss always puts a limit on it" (small: SmallDrawing, method: Method) {
