@@ -104,8 +104,9 @@ and that no option is quoted twice.
 - "Cheapest" compares the four ways. It doesn't hunt for free money in quotes that disagree.
 - Today's price is taken to be the strike whose call and put cost most nearly the same.
 - If new strikes lie wholly to one side of your line's turns, the line moves to them, and is scaled
-  as they are. One that never turns goes by today's price. Whatever lands below $0 is cut off, and a
-  line that would break the limits below stays where it is.
+  as they are. One that never turns goes by today's price. Whatever lands below $0 is cut off. The
+  line stays where it is if the old strikes were at least as far from it, or if it would break the
+  limits below.
 - A lot is 100 shares, or any number up to 1,000. Prices go up to $100,000. A line has up to 24
   corners, each within $10,000,000 of zero.
 

@@ -10,8 +10,9 @@ pub data Move { from: (Int, Int), to: (Int, Int), today: Int }
 // Returns none if the line should stay where it is: it needn't move, or it wouldn't fit the limits.
 pub fn Move.carry(self, drawn: Drawing) -> Drawing? {
   turns = drawn.turns()
-  (first, last) = (turns.first()?.price else @today, turns.last()?.price else @today)
-  if @from == @to or (@to.0 <= last and first <= @to.1) { return none }
+  if not @leaves_behind(turns.first()?.price else @today, turns.last()?.price else @today) {
+    return none
+  }
 
   // Whatever lands below $0 is cut off, and the left end takes the slope that was there.
   kept = turns.filter(turn => @moved(turn.price) > 0)
@@ -28,6 +29,11 @@ pub fn Move.carry(self, drawn: Drawing) -> Drawing? {
 
   bare = Drawing { corners, left_slope, right_slope: drawn.right_slope }
   bare.with_corners_added(drawn.corners.map(corner => @moved(corner.price)))
+}
+
+// The new strikes miss all the prices from `first` to `last`, and by more than the old ones did.
+fn Move.leaves_behind(self, first: Int, last: Int) -> Bool {
+  @to.0 > max(last, @from.0) or @to.1 < min(first, @from.1)
 }
 
 fn Move.moved(self, price: Int) -> Int { @to.0 + @scaled(price - @from.0) }

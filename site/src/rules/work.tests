@@ -66,12 +66,12 @@ test "a line that's moved is the same picture at the new strikes' scale" (
   moved = Work { ..first(), drawn }.with_chain(strikes.chain()).drawn
   turns = drawn.turns().map(turn => turn.price)
   (low, high) = strike_range(strikes.chain())
-  if turns.any(it => it <= high) and turns.any(it => it >= low) {
+  stops = if turns.is_empty() { [100_00] } else { turns }
+  (is_as_low, is_as_high) = (low <= 75_00, high >= 125_00)
+  if (is_as_low or stops.any(it => it >= low)) and (is_as_high or stops.any(it => it <= high)) {
     expect moved == drawn
     return
   }
-
-  if turns.is_empty() and low <= 100_00 <= high { return }
 
   // Heights are rounded to cents, and below the first turn that's left, the slope is rounded too.
   first_turn = turns.first_where(it => strikes.price_for(it) > 0) else 0
