@@ -104,3 +104,10 @@ test "a put that's drawn from $0 is one put at any new strikes" {
   use_quotes(tab, quotes)
   expect trades(tab) == [put] and shortfalls(tab).is_empty()
 }
+
+test "a corner past the strikes that doesn't turn doesn't set the cap on the loss" {
+  tab = open_with(line(0, [(100, 0), (140, -4_000)], -100), either_method())
+  tab.click("Cap the loss")
+  expect trades(tab) == ["Sell 1 × $100 call", "Buy 1 × $125 call"] and shortfalls(tab).is_empty()
+  expect browsing.drawn_line(tab)[2..4] == [(125, -2_500), (140, -2_500)]
+}
