@@ -131,6 +131,11 @@ test "nor do they with any other quotes" (twins: Twins, chain: Chain) {
   expect answers(dotted.with_chain(chain)) == answers(plain.with_chain(chain))
 }
 
+test "nor do they after the loss is capped" (twins: Twins) {
+  (plain, dotted) = twins.works()
+  expect answers(dotted.with_loss_capped()) == answers(plain.with_loss_capped())
+}
+
 type ChartPrice = Int where 0 <= it <= 150_00
 
 test "a corner that the page adds changes no position and no figure" (

@@ -116,3 +116,17 @@ test "capping the loss always puts a limit on it" (small: SmallDrawing, method: 
   capped = tickets(Work { ..first(), drawn: small_drawing(small), method }.with_loss_capped())
   expect capped.count(held => extremes.worst(held) is :limited(_, _)) == Recipe.all.size
 }
+
+test "the cap changes nothing up to the last strike or turn, and is flat from there" (
+  small: SmallDrawing,
+) {
+  drawn = small_drawing(small)
+
+  // Corners that don't turn may have used up all the room.
+  spare = each(List<Int>(), List.filled_by(drawing.max_corners, at => 61_00 + at * 3_00))
+  capped = Work { ..first(), drawn: drawn.with_corners_added(spare) }.with_loss_capped().drawn
+  from = max(drawn.turns().last()?.price else 0, 125_00)
+  for price in 0..=150_00 by 1_00 {
+    expect capped.payoff_at(price) == drawn.payoff_at(min(price, from))
+  }
+}
