@@ -34,6 +34,8 @@ Chromium.
   past the largest payoff. There a click adds nothing, though a drag still bends the line, and *Add
   corner* goes to the next longest stretch.
 - A line that never turns is matched at today's price.
+- *Cap the loss* flattens the line from the highest strike, or from its last turn if that's further
+  out or there's no room for another.
 - With *Corners only*, a turn below the lowest strike or above the highest counts as a corner at that
   strike, at the height that the drawn line has there. So it doesn't steepen the line between the
   strikes.

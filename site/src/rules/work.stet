@@ -1,6 +1,6 @@
 // Everything that the analyst has entered. The rest of the page is worked out from this.
 import json { Json }
-import ./drawing { Corner, Drawing, turns_at }
+import ./drawing { Corner, Drawing, Payoff, turns_at }
 import ./fit { Fit, Method, pays_exactly }
 import ./money
 import ./moving { Move }
@@ -74,16 +74,23 @@ pub fn Work.with_chain(self, chain: Chain) -> Work {
   Work { ..self, chain, drawn: move.carry(@drawn) else @drawn }
 }
 
-// Makes the line flat from the highest strike on, which covers every call that's sold.
+// Makes the line flat from the highest strike on, which covers every call that's sold. It's flat
+// from the last turn instead, if that's further out or there's no room for another.
 pub fn Work.with_loss_capped(self) -> Work {
   highest = strike_range(@chain).1
-  added = if highest > @drawn.outer_corner(:right).price {
-    @drawn.with_corner_added(highest)
-  } else {
-    none
+  turns = @drawn.turns()
+
+  // A corner at $0 is needed too, since it gives the line the slope that it starts with.
+  var needed =
+    @drawn.corners.filter(it => it.price == 0 or turns.any(turn => turn.price == it.price))
+  has_room = needed.size < drawing.max_corners and needed.all(it => it.price < highest)
+  if has_room and Payoff.of(@drawn.payoff_at(highest)) is some(payoff) {
+    needed.push(Corner { price: highest, payoff })
   }
 
-  Work { ..self, drawn: (added.map(it => it.0) else @drawn).with_slope(:right, 0) }
+  corners = if needed.is_empty() { @drawn.corners } else { needed }
+  flat = Drawing { ..@drawn, corners, right_slope: 0 }
+  Work { ..self, drawn: flat.with_corners_added(@drawn.corners.map(it => Int(it.price))) }
 }
 
 fn strike_range(chain: Chain) -> (Int, Int) {

@@ -117,6 +117,10 @@ test "capping the loss always puts a limit on it" (small: SmallDrawing, method: 
   expect capped.count(held => extremes.worst(held) is :limited(_, _)) == Recipe.all.size
 }
 
+test "any line can be capped" (entered: Work) {
+  expect entered.with_loss_capped().drawn.right_slope == 0
+}
+
 test "the cap changes nothing up to the last strike or turn, and is flat from there" (
   small: SmallDrawing,
 ) {
