@@ -111,3 +111,15 @@ test "a corner past the strikes that doesn't turn doesn't set the cap on the los
   expect trades(tab) == ["Sell 1 × $100 call", "Buy 1 × $125 call"] and shortfalls(tab).is_empty()
   expect browsing.drawn_line(tab)[2..4] == [(125, -2_500), (140, -2_500)]
 }
+
+test "a put that's drawn from $0 is still a put after its top is dragged straight down" {
+  tab = open_with(line(0, [(0, 10_000), (100, 0)], 0), :each_corner)
+  (chart, grip) = (tab.bounding_box(css("#payoff")), tab.bounding_box("Corner 1"))
+  top = grip.y + grip.height / 2.0 - chart.y
+  tab.point_at(css("#payoff"), 1.0, top)
+  tab.pointer_down()
+  tab.point_at(css("#payoff"), 4.0, top + 30.0)
+  tab.pointer_up()
+  expect trades(tab) == ["Buy 1 × $100 put"] and not tab.is_disabled("Undo")
+  expect tab.value("Price $") == "0.00"
+}
