@@ -1,4 +1,4 @@
-import ../rules/helpers { line }
+import ../rules/helpers { SmallDrawing, line, small_drawing }
 
 fn dragged_to(handle: Handle, price: Int, amount: Int) -> Drawing {
   shown = frame.for_payoff(work.first(), none)
@@ -16,6 +16,23 @@ test "further away, it lands on round numbers" {
 test "a corner stays on the chart, and short of its neighbor" {
   expect dragged_to(:corner(0), -500_00, 0).corners[0].price == 71_00
   expect dragged_to(:corner(0), 100_00, 0).corners[0].price == 99_99
+}
+
+test "a corner at $0 or at a strike keeps its price if the pointer stays close to it" (
+  small: SmallDrawing,
+  amount: i32,
+) {
+  bent = small_drawing(small)
+  drawn = each(bent, Drawing { ..bent, corners: [Corner.near(0, 777_00)] + bent.corners })
+  entered = Work { ..work.first(), drawn }
+  shown = frame.for_payoff(entered, none)
+  pull = Pull { price: 1_50, amount: 60_00 }
+  aside = each(-pull.price, 0, pull.price)
+  for at, corner in drawn.corners {
+    if corner.price > 0 and not entered.chain.strikes().has(corner.price) { continue }
+    to = Point { price: corner.price + aside, amount }
+    expect Handle.corner(at).dragged(to, entered, shown, pull).corners[at].price == corner.price
+  }
 }
 
 test "an end turns about its corner" {
