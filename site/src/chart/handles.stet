@@ -68,6 +68,8 @@ pub fn Handle.dragged(self, to: Point, work: Work, shown: Frame, pull: Pull) -> 
 }
 
 pub fn snapped_price(price: Int, work: Work, shown: Frame, pull: Pull) -> Int {
+  // No left end has to fit below a corner at $0, so that pulls as a strike does.
+  if shown.prices.low == 0 and price <= pull.price { return 0 }
   on_chart = price.clamp(end_price(:left, shown), end_price(:right, shown))
   strike = work.chain.nearest_strike(on_chart)
   if (strike - on_chart).abs() <= pull.price { strike } else { shown.prices.rounded(on_chart) }
