@@ -15,6 +15,7 @@ test "the same quotes are read from every layout" {
     "| Type | Strike | Bid | Ask |\n|---|---|---|---|\n| C | 95 | 7.1 | 7.3 |\n| P | 95 | 2 | 2.25 |",
     "Call/Put,Strike,Bid size,Bid,Offer\nCALL,95,40,7.1,7.3\nPUT,95,10,2,2.25",
     "Puts,,,Calls,\nBid,Ask,Strike,Bid,Ask\n2,2.25,95,7.10,7.30",
+    "Put options,,,Call options,\nBid,Ask,Strike,Bid,Ask\n2,2.25,95,7.10,7.30",
     "call 95 7.10 7.30\n\nput 95 2 2.25",
     "95,c,7.10,7.30\n95,p,2,2.25",
   )
