@@ -22,6 +22,39 @@ test "the same quotes are read from every layout" {
   expect read(text) == Reading { quotes: [call_95, put_95] }
 }
 
+// A table with the same headings on each side of the strike, under these rows of titles.
+fn two_sided(left: quotes.Kind, titles: [List<Text>], separator: Str) -> Text {
+  (calls, puts) = ("7.10{separator}7.30", "2{separator}2.25")
+  prices: List<Text> = if left == :call { [calls, "95", puts] } else { [puts, "95", calls] }
+  rows = titles + [["Bid", "Ask", "Strike", "Bid", "Ask"], prices]
+  rows.map(row => row.join(separator)).join("\n")
+}
+
+test "titles over the two sides are followed, however they're worded" (left: quotes.Kind) {
+  right = if left == :call { "put" } else { "call" }
+  (before, after) = each(("", ""), ("", "s"), ("", " options"), ("XYZ ", "s (Jan)"), ("*", "s*"))
+  (first, second) = ("{before}{left.name}{after}", "{before}{right}{after}".upper_ascii())
+  sides: List<Text> = each([first, "", "", second, ""], [first, first, "", second, second])
+  note: List<List<Text>> = [[each("XYZ", "Calls and puts", "Puts & calls", "Put/call table")]]
+  titles = each([sides] + note, note + [sides], [sides] + note + note + note)
+  expect read(two_sided(left, titles, each(",", "\t", " "))).quotes == [call_95, put_95]
+}
+
+test "a title that leaves the sides in doubt never swaps them" {
+  (left, title): (quotes.Kind, List<Text>) = each(
+    (:call, ["XYZ puts and calls"]),
+    (:put, ["XYZ puts and calls"]),
+    (:call, ["", "", "", "Puts", ""]),
+    (:put, ["", "", "", "Calls", ""]),
+  )
+  expect problems(two_sided(left, [title], each(",", "\t", " "))) == ["1: {columns_hint}"]
+}
+
+test "with no title to say otherwise, the calls are on the left" {
+  title = each("XYZ", "S&P output", "Calls and puts on XYZ")
+  expect read(two_sided(:call, [[title]], each(",", "\t", " "))).quotes == [call_95, put_95]
+}
+
 test "an option with neither price isn't listed" {
   expect read(each("95,7.10,7.30,,", "95 7.10 7.30 - -")) == Reading { quotes: [call_95] }
 }
