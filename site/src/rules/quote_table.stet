@@ -20,8 +20,8 @@ pub fn read(text: Str) -> Reading {
   first = rows.first() else return Reading {}
 
   // A title may stand above the headings, but a row of quotes is never passed over as one.
+  var titles = List<List<Text>>()
   for at, row in rows {
-    titles = rows[max(at - 2, 0)..at].flat_map(above => above.cells)
     if quote_columns.from_headings(row.cells, titles) is some(columns) {
       return read_rows(rows[at + 1..], columns)
     }
@@ -30,6 +30,8 @@ pub fn read(text: Str) -> Reading {
       if at > 0 { break }
       return read_rows(rows, quote_columns.from_first_row(row.cells) else break)
     }
+
+    titles.push(row.cells)
   }
 
   Reading { problems: [first.problem(columns_hint)] }
