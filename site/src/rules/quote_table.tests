@@ -85,6 +85,7 @@ test "columns are never guessed when the headings leave doubt" {
     "strike,bid,ask\n95,1,2",
     "strike,bid,ask,bid,ask\n95,1,2,3,4",
     "strike,call bid,call ask,put bid,put last\n95,1,2,3,4",
+    "strike,bid,ask,put bid,put ask\n95,1,2,3,4",
     "k,pb,pa,cb,ca\n95,1,2,3,4",
   )
   expect problems(text) == ["1: {columns_hint}"]
