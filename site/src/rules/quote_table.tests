@@ -91,6 +91,26 @@ test "columns are never guessed when the headings leave doubt" {
   expect problems(text) == ["1: {columns_hint}"]
 }
 
+table Column | heading: Str | cell: Str {
+  kind       | "type"       | "put"
+  bid        | "bid"        | "1"
+  ask        | "ask"        | "12"
+  call_bid   | "call bid"   | "3"
+  call_ask   | "call ask"   | "14"
+  put_bid    | "put bid"    | "5"
+  put_ask    | "put ask"    | "16"
+}
+
+test "a table that's used has had every bid and ask in it read" {
+  columns = Column.all.filter(_ => each(false, true))
+  (headings, cells) =
+    (columns.map(it => it.heading).join(","), columns.map(it => it.cell).join(","))
+  reading = read("strike,{headings}\n95,{cells}")
+  if reading.quotes.is_empty() { return }
+  expect reading.quotes.flat_map(quote => [Int(quote.bid), Int(quote.ask)])
+    == columns.filter_map(column => column.cell.to_int()).map(dollars => dollars * 100)
+}
+
 test "no text makes the reader panic" (text: Text) { _ = read(text) }
 
 test "a written table reads back" (chain: quotes.Chain) {
