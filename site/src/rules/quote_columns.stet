@@ -63,7 +63,9 @@ fn arrange(headings: [Heading]) -> Columns? {
     prices.push(PriceColumns { kind: price_kind, bid: try bid, ask: try ask })
   }
 
-  if prices.is_empty() { return none }
+  // A bid or an ask that's left over belongs to some option, and there's no telling which.
+  named = headings.count(it => it is :bid(_) | :ask(_))
+  if prices.is_empty() or named != 2 * prices.size { return none }
   Columns { count: headings.size, strike, kind, prices }
 }
 
