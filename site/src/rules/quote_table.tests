@@ -59,6 +59,10 @@ test "an option with neither price isn't listed" {
   expect read(each("95,7.10,7.30,,", "95 7.10 7.30 - -")) == Reading { quotes: [call_95] }
 }
 
+test "a table with no headings may start with options that aren't listed" {
+  expect read("70 - - - -\n95 7.10 7.30 2 2.25") == Reading { quotes: [call_95, put_95] }
+}
+
 test "a comma in thousands doesn't split a spaced table" {
   expect read("call 4,500 1,010.50 1,012").quotes
     == [Quote { kind: :call, strike: 4_500_00, bid: 1_010_50, ask: 1_012_00 }]
