@@ -63,6 +63,18 @@ test "a table with no headings may start with options that aren't listed" {
   expect read("70 - - - -\n95 7.10 7.30 2 2.25") == Reading { quotes: [call_95, put_95] }
 }
 
+test "a row is read alike whether it comes first or last" {
+  (good, odd) = each(
+    ("95 7.10 7.30 2 2.25", each("70 - - - -", "70 1 2 - -", "70 1.005 2.005 x -", "x 1 2 3 4")),
+    ("call 95 7.10 7.30", each("put 70 - -", "put 70 - 2", "put 70 1.005 2")),
+  )
+  separator = each(" ", ",", "\t")
+  first = read("{odd}\n{good}".replace(" ", separator))
+  last = read("{good}\n{odd}".replace(" ", separator))
+  expect first.quotes.sorted_by(it => it.strike) == last.quotes.sorted_by(it => it.strike)
+  expect first.problems == last.problems.map(it => Problem { ..it, line: 1 })
+}
+
 test "a comma in thousands doesn't split a spaced table" {
   expect read("call 4,500 1,010.50 1,012").quotes
     == [Quote { kind: :call, strike: 4_500_00, bid: 1_010_50, ask: 1_012_00 }]
