@@ -26,12 +26,12 @@ pub fn read(text: Str) -> Reading {
       return read_rows(rows[at + 1..], columns)
     }
 
-    if row.cells.count(cell => money.read_price(cell) is not none) >= 3 {
-      if at > 0 { break }
-      return read_rows(rows, quote_columns.from_first_row(row.cells) else break)
-    }
-
+    if row.price_count() >= 3 { break }
     titles.push(row.cells)
+  }
+
+  if first.price_count() > 0 and quote_columns.from_first_row(first.cells) is some(columns) {
+    return read_rows(rows, columns)
   }
 
   Reading { problems: [first.problem(columns_hint)] }
@@ -141,6 +141,8 @@ fn Row.price(self, column: Size, name: Str) -> Price {
     fail @problem("The {name}, “{cell}”, should be from $0 to {limit} in whole cents.")
   }
 }
+
+fn Row.price_count(self) -> Int { @cells.count(cell => money.read_price(cell) is not none) }
 
 fn Row.problem(self, message: Str) -> Problem { Problem { line: @line, message } }
 
