@@ -41,6 +41,12 @@ test "a corner can be added, moved and removed without a pointer" {
   expect drawn_line(tab) == first_line
 }
 
+test "Enter on a corner goes to its numbers" {
+  tab = open_tab("/")
+  tab.press_in("Corner 1", "enter")
+  expect tab.is_focused("Price $") and tab.value("Price $") == "90.00"
+}
+
 test "the keys go to a corner that was just pulled out of the line" {
   tab = open_tab("/")
   tab.click("Corner 3")
