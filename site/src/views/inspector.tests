@@ -47,6 +47,24 @@ test "Enter on a corner goes to its numbers" {
   expect tab.is_focused("Price $") and tab.value("Price $") == "90.00"
 }
 
+test "every handle's numbers can be typed by keys alone" {
+  (tabs, fields, typed, point) = each(
+    (0, 0, "-40", (70, 800)),
+    (1, 0, "85", (85, 0)),
+    (2, 1, "500", (100, 500)),
+    (3, 1, "-200", (110, -200)),
+    (4, 0, "-50", (130, 700)),
+  )
+  tab = open_tab("/")
+  tab.focus("Any strike")
+  for _ in 0..=tabs { tab.press("tab") }
+  tab.press(each("enter", "space"))
+  for _ in 0..fields { tab.press("tab") }
+  tab.type(css("input:focus"), typed)
+  tab.press("enter")
+  expect drawn_line(tab)[tabs] == point
+}
+
 test "the keys go to a corner that was just pulled out of the line" {
   tab = open_tab("/")
   tab.click("Corner 3")
