@@ -1,11 +1,18 @@
 // Exact numbers for the handle that's selected.
 import icons { Icon }
 import widgets/toasts
+import ../chart/handles { Handle }
 import ../desk
 import ../rules/drawing { Corner, Payoff, Side, Slope }
 import ../rules/money
 
 type Usd = Decimal(2)
+
+// Tab can't do this, since it selects each later handle on its way to the fields.
+pub fn open(handle: Handle) {
+  desk.select(handle)
+  Window.focus("first-number")
+}
 
 pub view Inspector() {
   <div class="inspector">
@@ -15,7 +22,8 @@ pub view Inspector() {
       }
       some(:end(side)) => <EndFields key={side} side={side} slope={desk.current.drawn.slope(side)}/>
       none => <p class="muted">
-        "Drag a circle to move a corner, a diamond to tilt an end, or the line to bend it."
+        "Drag a circle to move a corner, a diamond to tilt an end, or the line to bend it. "
+        "Or Tab to one, and use the arrow keys or Enter."
       </p>
     }
     <button class="small end" disabled={not desk.can_add_corner} on.click={desk.add_corner()}>
@@ -29,6 +37,7 @@ view CornerFields(at: Size, corner: Corner) {
   <label>
     "Price $"
     <input
+      id="first-number"
       inputmode="decimal"
       value={Usd.units(corner.price)}
       on.change={set_price(at, value.units)}
@@ -52,7 +61,11 @@ view EndFields(side: Side, slope: Slope) {
   </strong>
   <label>
     "Dollars gained for each $1 rise"
-    <input value={slope} on.change={desk.redraw(desk.current.drawn.with_slope(side, value))}/>
+    <input
+      id="first-number"
+      value={slope}
+      on.change={desk.redraw(desk.current.drawn.with_slope(side, value))}
+    />
   </label>
 }
 

@@ -47,6 +47,14 @@ test "Enter on a corner goes to its numbers" {
   expect tab.is_focused("Price $") and tab.value("Price $") == "90.00"
 }
 
+test "Enter still goes there after Undo has dropped the selection" {
+  tab = open_tab("/")
+  tab.press_in("Corner 2", "up")
+  tab.press("ctrl+z")
+  tab.press("enter")
+  expect tab.is_focused("Price $") and tab.value("Price $") == "100.00"
+}
+
 test "every handle's numbers can be typed by keys alone" {
   (tabs, fields, typed, point) = each(
     (0, 0, "-40", (70, 800)),

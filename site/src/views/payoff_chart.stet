@@ -5,6 +5,7 @@ import ../chart/handles { Handle }
 import ../desk
 import ../rules/fit { Method }
 import ../rules/work { Work }
+import ./inspector
 import ./plot { Grid, Lines, PriceLabels }
 import ./readout { Hairline, Readout }
 
@@ -125,6 +126,7 @@ fn press_key(handle: Handle, event: KeyEvent) {
     "ArrowRight" => nudge(handle, stride, 0)
     "ArrowUp" => nudge(handle, 0, stride)
     "ArrowDown" => nudge(handle, 0, -stride)
+    "Enter" | " " => inspector.open(handle)
     "Delete" | "Backspace" => if handle is :corner(at) { desk.remove_corner(at) }
     else => return
   }
