@@ -18,3 +18,12 @@ test "pointing at the line shows where a corner would be made" {
     expect tab.count(css(".new-corner")) == count
   }
 }
+
+test "the keys read out a price too, and leave the line alone" {
+  tab = open_tab("/")
+  tab.press_in("Right end", "tab")
+  for _ in 0..3 { tab.press("left") }
+  expect tab.texts(css(".readout dd")) == ["$97", "$1,190", "$1,400", "+$390"]
+  tab.press("tab")
+  expect tab.count(css(".readout")) == 0 and tab.is_disabled("Undo")
+}
