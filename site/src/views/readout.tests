@@ -27,3 +27,16 @@ test "the keys read out a price too, and leave the line alone" {
   tab.press("tab")
   expect tab.count(css(".readout")) == 0 and tab.is_disabled("Undo")
 }
+
+test "the keys reach both edges of any chart, and read what a pointer reads" {
+  tab = open_tab("/")
+  quotes = each("c 95 9 9\nc 105 2 2", "c 4010 9 9\nc 4510 2 2", "c 0.50 1 1\nc 9.75 0 1")
+  browsing.use_quotes(tab, quotes)
+  box = tab.bounding_box(css("#payoff"))
+  (key, x) = each(("home", 0.5), ("end", box.width - 0.5))
+  tab.point_at(css("#payoff"), x, 5.0)
+  pointed = tab.texts(css(".readout dd"))
+  tab.hover(css("h1"))
+  tab.press_in("Price to read out", key)
+  expect tab.texts(css(".readout dd")) == pointed and not pointed.is_empty()
+}
