@@ -15,6 +15,8 @@ Chromium.
 - **Draw.** Drag a circle to move a corner, a diamond to tilt an end, or the line to add a corner.
   A selected one takes the arrow keys (Shift goes further) and Delete, and Enter goes to its
   numbers. Escape abandons a drag, and Ctrl+Z undoes. Your work is kept in the browser.
+- **Read out** what each line pays at a price by pointing at a chart. The slider that Tab reaches
+  after the handles does the same.
 - **Paste quotes** anywhere on the page. The columns are `strike, call bid, call ask, put bid,
   put ask` or `type, strike, bid, ask`, in any order if they have headings. Leave out both prices of
   an option that isn't listed. With `bid, ask` on each side of the strike, the calls are on the left

@@ -55,6 +55,17 @@
 .hairline, .readout, .new-corner { position: absolute; pointer-events: none }
 .hairline { height: 100%; border-left: 1px dashed var(--muted-foreground) }
 
+.price-slider {
+  position: absolute;
+  inset: auto -8px 0;
+  width: calc(100% + 16px);
+  max-width: none;
+  margin: 0;
+  translate: 0 50%;
+  pointer-events: none;
+}
+.price-slider:not(:focus) { opacity: 0 }
+
 #payoff:has(.new-corner) { cursor: copy }
 .new-corner { width: 17px; height: 17px; translate: -50% -50%; border: 2px dotted var(--drawn); border-radius: 50%; background: var(--sheet) }
 

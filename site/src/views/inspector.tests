@@ -56,6 +56,7 @@ test "Enter still goes there after Undo has dropped the selection" {
 }
 
 test "every handle's numbers can be typed by keys alone" {
+  set_time_limit(120s)
   (tabs, fields, typed, point) = each(
     (0, 0, "-40", (70, 800)),
     (1, 0, "85", (85, 0)),

@@ -7,7 +7,7 @@ import ../rules/fit { Method }
 import ../rules/work { Work }
 import ./inspector
 import ./plot { Grid, Lines, PriceLabels }
-import ./readout { Hairline, Readout }
+import ./readout { Hairline, PriceSlider, Readout }
 
 pub view PayoffChart(shown: Frame) {
   <header class="chart-title">
@@ -32,6 +32,7 @@ pub view PayoffChart(shown: Frame) {
     for handle in handles.all(desk.current.drawn, shown) key handle.label() {
       <Grip handle={handle} point={handle.point(desk.current.drawn, shown)} shown={shown}/>
     }
+    <PriceSlider prices={shown.prices}/>
   </DragSurface>
   <PriceLabels frame={shown}/>
 }

@@ -1,4 +1,5 @@
 // The figures at the price that the pointer is over, in both charts at once.
+import ../chart/axis { Axis }
 import ../chart/frame { Frame }
 import ../desk
 import ../rules/money
@@ -15,6 +16,28 @@ pub fn follow(event: PointerEvent) {
 }
 
 pub fn hide() { @pointed_price = none }
+
+// Does for the keys what pointing does. It only shows while it has the focus.
+pub view PriceSlider(prices: Axis) {
+  live stops = prices.ticks(100)
+  live lowest = @stops[0]
+  live highest = @stops[@stops.size - 1]
+  live chosen = (@pointed_price else @stops[@stops.size / 2]).clamp(@lowest, @highest)
+
+  <input
+    type="range"
+    class="price-slider"
+    aria-label="Price to read out"
+    aria-valuetext={money.dollars(@chosen)}
+    min={@lowest}
+    max={@highest}
+    step={prices.fine_step()}
+    value={@chosen}
+    on.focus={@pointed_price = @chosen}
+    on.input={@pointed_price = value}
+    on.blur={hide()}
+  />
+}
 
 pub view Hairline(shown: Frame) {
   if @price is some(price) and shown.prices.has(price) {
