@@ -94,6 +94,7 @@ test "capping the loss buys a call at the highest strike" {
   tab.click("Cap the loss")
   expect trades(tab).last() == "Buy 1 × $125 call"
   expect figures(tab) == ["$1,063", "$1,063", "$937", "≈ $95.32", "$119.37"]
+  expect tab.texts(css(".break-even")) == ["≈ $95.32", "$119.37"]
   expect not tab.screen().lower_ascii().contains("limit")
 }
 
