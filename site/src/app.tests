@@ -74,6 +74,15 @@ test "the lower chart shows the profit after cost, and the strip shows the lots"
   expect tab.texts(css(".strikes b")) == ["+2", "−2", "−1"] and tab.count(css(".crowded")) == 0
 }
 
+test "the chart's marks read as the list of break-evens does" {
+  // Both break-evens of each of these lie on the chart.
+  (left, strike, right) =
+    each((-300, 95, 100), (-200, 100, 300), (-300, 105, 200), (-100, 100, 100))
+  tab = open_with(line(left, [(strike, 0)], right), :each_corner)
+  expect tab.count(css(".break-even")) == 2
+  expect tab.texts(css(".break-even")) == tab.texts(css(".break-evens dd"))
+}
+
 test "marks stand at their prices, and gains and losses are shaded on their own sides" {
   tab = open_tab("/")
   expect ["$95.05", "$119.90"].map(it => price_of_mark(tab, ".break-even", it)) == [95, 120]
