@@ -1,7 +1,7 @@
 // The profit after cost, with its break-evens.
 import ../chart/frame { Frame, Point }
 import ../chart/axis { Axis }
-import ../rules/break_evens
+import ../rules/break_evens { BreakEven }
 import ../rules/money
 import ../rules/ticket { Ticket }
 import ../rules/wording
@@ -45,16 +45,23 @@ pub view ProfitChart(held: Ticket, prices: Axis) {
 // The labels go above and below the line in turn. More than a few would cover each other, so then
 // they're left to the list beside the chart.
 view BreakEvenMarks(held: Ticket, shown: Frame) {
-  live prices = break_evens.of(held).flat_map(it => it.prices()).filter(it => shown.prices.has(it))
+  live marks =
+    break_evens.of(held).flat_map(it => marks_of(it)).filter(it => shown.prices.has(it.0))
 
-  for at, price in @prices key at {
+  for at, (price, label) in @marks key at {
     <div
       class="break-even"
       class.under={at % 2 == 1}
       style.left="{shown.x(price)}%"
       style.top="{shown.y(0)}%"
     >
-      if @prices.size <= 4 { <span>{money.exact(price)}</span> }
+      if @marks.size <= 4 { <span>{label}</span> }
     </div>
   }
+}
+
+// A range gets a mark at each end.
+fn marks_of(found: BreakEven) -> List<(Int, Text)> {
+  if found is :near(price) { return [(price, wording.break_even(found))] }
+  found.prices().map(price => (price, money.exact(price)))
 }
