@@ -29,6 +29,13 @@ test "the pick lasts through a drag" {
   expect tab.texts(css("[aria-pressed=true] .way-title")) == ["Calls"]
 }
 
+test "the pick lasts through a reload" {
+  tab = open_tab("/")
+  tab.click(css(".way-title", text: "Calls"))
+  tab.reload()
+  expect trades(tab) == ["Buy 2 × $90 call", "Sell 2 × $100 call", "Sell 1 × $110 call"]
+}
+
 test "picking the cheapest goes back to following whichever is cheapest" {
   tab = open_tab("/")
   tab.click(css(".way-title", text: "Calls"))
