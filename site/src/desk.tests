@@ -1,4 +1,4 @@
-import test_tabs { open_tab }
+import test_tabs { BrowserTab, css, open_tab }
 import ./browsing { drawn_line, first_line, point_at, press_and_move }
 
 with test_tabs
@@ -31,6 +31,35 @@ test "the work is still there after a reload" {
   browsing.drag(tab, (100, 1700), (100, 1000))
   tab.reload()
   expect drawn_line(tab)[2] == (100, 1000)
+}
+
+type Choice = shape | method | way | lot_size | quotes | cap
+
+fn Choice.make(self, tab: BrowserTab) {
+  match self {
+    :shape => tab.click("Condor")
+    :method => tab.click("Any strike")
+    :way => tab.click(css(".way-title", text: "Calls"))
+    :lot_size => {
+      tab.type("Shares in a lot", "10")
+      tab.press("enter")
+    }
+    :quotes => browsing.use_quotes(tab, "c 90 11 12\nc 100 5 6\nc 110 1 2")
+    :cap => tab.click("Cap the loss")
+  }
+}
+
+test "whatever changes the answer can be undone, and is kept through a reload" (choice: Choice) {
+  tab = open_tab("/")
+  before = tab.texts(css(".ticket"))
+  choice.make(tab)
+  after = tab.texts(css(".ticket"))
+  expect after != before and not tab.is_disabled("Undo")
+  tab.click("Undo")
+  expect tab.texts(css(".ticket")) == before
+  tab.click("Redo")
+  tab.reload()
+  expect tab.texts(css(".ticket")) == after
 }
 
 test "saved work that breaks a rule isn't loaded" {
