@@ -24,7 +24,8 @@ Chromium.
   Nor is one whose titles leave the sides in doubt.
 - **Choose where to trade.** *Corners only* moves each turn to its nearest strike and rounds the
   slopes to whole lots. *Any strike* trades more, to steer back toward your line at every strike.
-- **Compare** four ways to build the result. The cheapest is used until you pick another.
+- **Compare** four ways to build the result. The cheapest is used until you pick another. Picking
+  the one that's in use by default goes back to following whichever is cheapest.
 
 ## Which corners count
 

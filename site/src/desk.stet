@@ -30,8 +30,7 @@ pub live fitted = @solution.fitted
 pub live constructions = @solution.ways
 pub live cheapest = recipes.cheapest(@constructions)
 
-var picked: Recipe? = none
-live in_use = recipes.in_use(@constructions, @picked)
+live in_use = recipes.in_use(@constructions, @current.picked)
 pub live recipe = @in_use?.recipe
 
 // The positions that every figure and line on the page comes from. There are none if the line
@@ -73,7 +72,7 @@ pub fn redraw(drawn: Drawing) { change(Work { ..@settled, drawn }) }
 
 // Picking the cheapest goes back to following whichever that is.
 pub fn pick(choice: Recipe) {
-  @picked = if choice == @cheapest?.recipe { none } else { choice }
+  change(Work { ..@settled, picked: if choice == @cheapest?.recipe { none } else { choice } })
 }
 
 pub fn select(handle: Handle?) { @selected = handle }

@@ -62,6 +62,15 @@ test "whatever changes the answer can be undone, and is kept through a reload" (
   expect tab.texts(css(".ticket")) == after
 }
 
+test "work that was saved with no pick still loads" {
+  tab = open_tab("/")
+  drawn = `"drawn":{"corners":[{"price":9500,"payoff":0}],"left_slope":0,"right_slope":100}`
+  chain = `"chain":{"quotes":[{"kind":"call","strike":9500,"bid":1,"ask":2}]}`
+  tab.store(:local, "work", "\{{drawn},{chain},\"lot_size\":100,\"method\":\"each_corner\"}")
+  tab.reload()
+  expect browsing.trades(tab) == ["Buy 1 × $95 call"]
+}
+
 test "saved work that breaks a rule isn't loaded" {
   tab = open_tab("/")
   tab.click("Add corner")

@@ -1,5 +1,6 @@
 // The different ways to build one line. A recipe only proposes how many puts to hold at each
 // strike, and `assemble` sees to it that the payoff is right.
+import json { Json }
 import ./assembly { Obstacle }
 import ./fewest_lots
 import ./fit { Bend, Fit, fitted_payoff, is_on_strikes, pays_the_fit }
@@ -14,6 +15,8 @@ pub table Recipe   | title: Str         | summary: Str {
   out_of_the_money | "Out of the money" | "Puts below today’s price, and calls above it."
   fewest_lots      | "Fewest lots"      | "The cheapest mix among those that trade the least."
 }
+
+pub Recipe is Json
 
 pub type Outcome = built(Ticket) | blocked(Obstacle)
 pub data Construction { key recipe: Recipe, outcome: Outcome }

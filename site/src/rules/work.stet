@@ -5,15 +5,17 @@ import ./fit { Fit, Method, pays_exactly }
 import ./money
 import ./moving { Move }
 import ./quotes { Chain, has_strike }
-import ./recipes { Construction, has_a_way }
+import ./recipes { Construction, Recipe, has_a_way }
 import ./sample
 import ./ticket { LotSize, Ticket }
 
+// With no way `picked`, the cheapest is used.
 pub data Work {
   drawn: Drawing,
   chain: Chain,
   lot_size: LotSize = 100,
   method: Method = :each_corner,
+  picked: Recipe? = none,
 }
 
 pub Work is Json
