@@ -74,3 +74,12 @@ test "a picked way that new quotes can't build gives way to one that they can" {
   expect tab.texts(css("[aria-pressed=true] .way-title")) == ["Calls"]
   expect figures(tab)[0] == "$1,300"
 }
+
+test "Escape asks before it throws away a table that was typed" {
+  tab = open_tab("/")
+  tab.click("Paste quotes")
+  tab.type("Table of quotes", three_calls)
+  tab.press("escape")
+  tab.click("Keep editing")
+  expect tab.value("Table of quotes") == three_calls
+}
