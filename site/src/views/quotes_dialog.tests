@@ -1,4 +1,4 @@
-import test_tabs { css, open_tab }
+import test_tabs { BrowserTab, css, open_tab }
 import ../browsing { drawn_line, figures, first_line, trades, use_quotes }
 
 with test_tabs
@@ -82,4 +82,35 @@ test "Escape asks before it throws away a table that was typed" {
   tab.press("escape")
   tab.click("Keep editing")
   expect tab.value("Table of quotes") == three_calls
+}
+
+fn escape_or_fill(tab: BrowserTab, is_escape: Bool) {
+  if is_escape { tab.press("escape") } else { tab.click("Fill in the sample") }
+}
+
+test "what was typed only goes with the analyst's consent" (is_escape: Bool) {
+  tab = open_tab("/")
+  match each("Paste quotes", "Edit quotes", "") {
+    "" => tab.paste(css("h1"), "c 90 1 2")
+    button => tab.click(button)
+  }
+
+  tab.type("Table of quotes", three_calls)
+  for _ in 0..2 {
+    escape_or_fill(tab, is_escape)
+    if each(false, true) { tab.click("Keep editing") } else { tab.press("escape") }
+    expect tab.value("Table of quotes") == three_calls
+  }
+
+  escape_or_fill(tab, is_escape)
+  tab.click("Throw it away")
+  expect tab.is_visible("Table of quotes") != is_escape
+  expect tab.is_visible("Read 22 quotes:") != is_escape and tab.is_disabled("Undo")
+}
+
+test "nothing is asked if nothing was typed" (is_escape: Bool) {
+  tab = open_tab("/")
+  tab.click(each("Paste quotes", "Edit quotes"))
+  escape_or_fill(tab, is_escape)
+  expect not tab.is_visible("Keep editing") and tab.is_visible("Read 22 quotes:") != is_escape
 }
