@@ -21,7 +21,7 @@ Chromium.
   put ask` or `type, strike, bid, ask`, in any order if they have headings. Leave out both prices of
   an option that isn't listed. With `bid, ask` on each side of the strike, the calls are on the left
   unless titles above say otherwise. A table with a mistake isn't used, and you're told the line.
-  Nor is one whose titles leave the sides in doubt.
+  Nor is one whose titles leave the sides in doubt. A table isn't saved until you use it.
 - **Choose where to trade.** *Corners only* moves each turn to its nearest strike and rounds the
   slopes to whole lots. *Any strike* trades more, to steer back toward your line at every strike.
 - **Compare** four ways to build the result. The cheapest is used until you pick another. Picking

@@ -1,5 +1,6 @@
 // Draw the Payoff: drag a line, and get the options that build it.
 import icons { Icon }
+import widgets/dialog
 import widgets/shortcuts { Command }
 import widgets/toasts
 import ./desk
@@ -39,6 +40,7 @@ view Page() {
       <QuotesPanel on.revise={quotes_dialog.open_to_edit(desk.current.chain)}/>
     </main>
     <QuotesDialog/>
+    <dialog.ConfirmDialog/>
     <toasts.ToastList/>
   </div>
 }

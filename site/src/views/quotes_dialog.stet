@@ -18,12 +18,30 @@ const example = """
 // The dialog is open while there's a draft.
 var draft: Text? = none
 
-pub fn open_empty() { @draft = "" }
+// What the draft was before anything was typed into it.
+var given = ""
 
-pub fn open_to_edit(chain: Chain) { @draft = quote_table.write(chain) }
+fn start_from(text: Str) { (@draft, @given) = (some(text), text) }
+
+pub fn open_empty() { start_from("") }
+
+pub fn open_to_edit(chain: Chain) { start_from(quote_table.write(chain)) }
 
 pub fn open_with(pasted: Str) {
-  if not pasted.is_blank() { @draft = pasted }
+  if not pasted.is_blank() { start_from(pasted) }
+}
+
+// Undo doesn't reach the draft, so anything but Cancel asks before it drops what was typed.
+fn may_drop_draft() -> Bool {
+  text = @draft else ""
+  text.is_blank()
+    or text == @given
+    or await dialog.confirm(
+      "Throw away the table that you typed?",
+      accept: "Throw it away",
+      decline: "Keep editing",
+      is_destructive: true,
+    )
 }
 
 // A click outside leaves the dialog open, since it would throw away what was typed.
@@ -32,7 +50,11 @@ pub view QuotesDialog() {
   live chain = if @reading.problems.is_empty() { Chain.from(@reading.quotes) } else { none }
 
   if @draft is some(text) {
-    <dialog.AlertDialog class="quotes-dialog" aria-label="Paste quotes" on.close={@draft = none}>
+    <dialog.AlertDialog
+      class="quotes-dialog"
+      aria-label="Paste quotes"
+      on.close={if await may_drop_draft() { @draft = none }}
+    >
       <h2>"Paste quotes"</h2>
       <p class="muted">
         "Copy them from a spreadsheet, or type them. The columns are strike, call bid, call ask, "
@@ -53,7 +75,9 @@ pub view QuotesDialog() {
         <p role="status">"There are no quotes here yet."</p>
       }
       <footer class="row">
-        <button class="ghost" on.click={open_to_edit(sample.chain())}>"Fill in the sample"</button>
+        <button class="ghost" on.click={if await may_drop_draft() { open_to_edit(sample.chain()) }}>
+          "Fill in the sample"
+        </button>
         <button class="end" on.click={@draft = none}>"Cancel"</button>
         <button
           class="primary"

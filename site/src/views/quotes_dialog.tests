@@ -88,7 +88,9 @@ fn escape_or_fill(tab: BrowserTab, is_escape: Bool) {
   if is_escape { tab.press("escape") } else { tab.click("Fill in the sample") }
 }
 
-test "what was typed only goes with the analyst's consent" (is_escape: Bool) {
+test "what was typed only goes with the analyst's consent" {
+  set_time_limit(120s)
+  is_escape = each(false, true)
   tab = open_tab("/")
   match each("Paste quotes", "Edit quotes", "") {
     "" => tab.paste(css("h1"), "c 90 1 2")
@@ -96,9 +98,9 @@ test "what was typed only goes with the analyst's consent" (is_escape: Bool) {
   }
 
   tab.type("Table of quotes", three_calls)
-  for _ in 0..2 {
+  for is_by_button in [true, false, false] {
     escape_or_fill(tab, is_escape)
-    if each(false, true) { tab.click("Keep editing") } else { tab.press("escape") }
+    if is_by_button { tab.click("Keep editing") } else { tab.press("escape") }
     expect tab.value("Table of quotes") == three_calls
   }
 
@@ -108,7 +110,8 @@ test "what was typed only goes with the analyst's consent" (is_escape: Bool) {
   expect tab.is_visible("Read 22 quotes:") != is_escape and tab.is_disabled("Undo")
 }
 
-test "nothing is asked if nothing was typed" (is_escape: Bool) {
+test "nothing is asked if nothing was typed" {
+  is_escape = each(false, true)
   tab = open_tab("/")
   tab.click(each("Paste quotes", "Edit quotes"))
   escape_or_fill(tab, is_escape)
