@@ -50,3 +50,13 @@ test "a second finger can't take over a drag, and a canceled touch changes nothi
   tab.cancel_touch()
   expect drawn_line(tab) == first_line
 }
+
+test "a press on a corner stays on it when the chart is partly scrolled away" {
+  tab = open_tab("/")
+  tab.scroll_by(css("h1"), 0.0, 190.0)
+  tab.hover("Corner 3")
+  before = tab.bounding_box("Corner 3").y
+  expect tab.bounding_box(css("#payoff")).y < 0.0
+  tab.pointer_down()
+  expect tab.bounding_box("Corner 3").y == before
+}
