@@ -60,3 +60,17 @@ test "a press on a corner stays on it when the chart is partly scrolled away" {
   tab.pointer_down()
   expect tab.bounding_box("Corner 3").y == before
 }
+
+test "no press or touch scrolls the page, whichever edge of the chart is out of sight" {
+  set_time_limit(120s)
+  (height, scrolled) = each((800, 190.0), (400, 0.0))
+  tab = open_tab("/")
+  tab.resize(1280, height)
+  tab.scroll_by(css("h1"), 0.0, scrolled)
+  before = tab.bounding_box(css("#payoff"))
+  expect before.y < 0.0 or before.y + before.height > F64(height)
+
+  handle = each("Corner 2", "Left end")
+  if each(false, true) { tab.tap(handle) } else { tab.click(handle) }
+  expect tab.bounding_box(css("#payoff")).y == before.y and tab.is_disabled("Undo")
+}
