@@ -1,5 +1,6 @@
 /* A finger scrolls the page from the chart's background, and drags from a grip. */
 #payoff { touch-action: pan-y; outline: none }
+#drag-focus { position: fixed; top: 0; outline: none }
 #payoff.dragging, #payoff.dragging .grip { cursor: grabbing }
 
 .grip {

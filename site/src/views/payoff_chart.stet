@@ -57,8 +57,9 @@ view DragSurface(children: view()) {
     @pointer = event.id
     desk.begin_drag(spot_of(event))
 
-    // A finger doesn't take the focus from a field, so its entry would otherwise be lost.
-    Window.focus("payoff")
+    // A finger doesn't take the focus from a field, so its entry would otherwise be lost. To focus
+    // the chart itself would scroll it from under the pointer.
+    Window.focus("drag-focus")
   }
 
   fn move(event: PointerEvent) {
@@ -83,6 +84,7 @@ view DragSurface(children: view()) {
     on.pointerup={if event.id == @pointer { desk.end_drag() }}
     on.pointercancel={if event.id == @pointer { desk.cancel_drag() }}
   >
+    <span id="drag-focus" tabindex="-1"></span>
     children()
     if desk.drag is none and @hovered is some(spot) { <NewCorner spot={spot} shown={desk.shown}/> }
   </div>
