@@ -1,5 +1,6 @@
 import test_tabs { css, open_tab }
-import ../browsing { built_line }
+import ../browsing { built_line, open_with }
+import ../rules/helpers { line }
 
 with test_tabs
 
@@ -48,4 +49,13 @@ test "the positions are pictured adding up, on one scale" {
     "0.00,87.50 50.00,87.50 100.00,12.50",
     "0.00,12.50 50.00,87.50 100.00,12.50",
   ]
+}
+
+test "an empty working says whether the line is flat or can't be built" {
+  (flat, blocked) = ("A flat line needs no contracts.", "until the line can be built.")
+  tab = open_with(line(0, [(100, 700)], 0), :each_corner)
+  expect tab.has_text(css(".working"), flat) and not tab.has_text(css(".working"), blocked)
+  browsing.use_quotes(tab, "c 90 11 12\nc 110 1 2")
+  tab.click("Put")
+  expect tab.has_text(css(".working"), blocked) and not tab.has_text(css(".working"), flat)
 }
