@@ -7,6 +7,12 @@ import ./tables
 
 pub view WorkingPanel() {
   live steps = desk.built.map(held => working.steps(desk.current, desk.fitted, held)) else []
+  live why_empty = if desk.built is none {
+    "There’s nothing to show until the line can be built."
+  } else {
+    "In whole lots this line is flat, so it needs no contracts."
+  }
+
   live columns = [
     data_table.column("strike", "Strike", sortable: false),
     data_table.column("drawn", "Your line turns by", sortable: false, cell_class: "wrap"),
@@ -24,11 +30,7 @@ pub view WorkingPanel() {
         "{money.dollars(desk.current.lot_size * 100)} for each $1 of price. Selling one turns it down."
       </p>
     </hgroup>
-    <data_table.Table
-      table={@table}
-      label="Working"
-      empty="There’s nothing to show until the line can be built."
-    />
+    <data_table.Table table={@table} label="Working" empty={@why_empty}/>
     <p class="muted">
       match desk.current.method {
         :each_corner => {

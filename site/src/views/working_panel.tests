@@ -52,7 +52,7 @@ test "the positions are pictured adding up, on one scale" {
 }
 
 test "an empty working says whether the line is flat or can't be built" {
-  (flat, blocked) = ("A flat line needs no contracts.", "until the line can be built.")
+  (flat, blocked) = ("flat, so it needs no contracts.", "until the line can be built.")
   tab = open_with(line(0, [(100, 700)], 0), :each_corner)
   expect tab.has_text(css(".working"), flat) and not tab.has_text(css(".working"), blocked)
   browsing.use_quotes(tab, "c 90 11 12\nc 110 1 2")
