@@ -10,6 +10,19 @@ Chromium.
     stet prove
     stet release        # writes the site to site/dist
 
+## Open questions
+
+- Should quotes be checked for sense? An ask of $0 is bought for nothing, though many tables mean
+  "no market" by it. `7,100` is read as thousands, and five columns with no headings as strike first.
+  The preview shows what was read. The alternative is to refuse, or warn of, quotes that look wrong.
+- With *Corners only*, two turns that are nearest to one strike lose the step between them. A line
+  that drops $1,000 from $99 to $101 gets no positions, and the miss is reported. The alternative is
+  to send them to neighboring strikes.
+- Should a shape keep its form on uneven strikes? Its corners go to the nearest ones, so with $90,
+  $100 and $105, *Butterfly* has a broken wing. The alternative is to look for even wings.
+- If no strike has both a call and a put, and the highest has only a put, *Cap the loss* can give a
+  line that can't be built. The page says so, and Undo goes back. It could cap at the highest call.
+
 ## Using it
 
 - **Draw.** Drag a circle to move a corner, a diamond to tilt an end, or the line to add a corner.
@@ -24,13 +37,14 @@ Chromium.
   Nor is one whose titles leave the sides in doubt. A table isn't saved until you use it.
 - **Choose where to trade.** *Corners only* moves each turn to its nearest strike and rounds the
   slopes to whole lots. *Any strike* trades more, to steer back toward your line at every strike.
-- **Compare** four ways to build the result. The cheapest is used until you pick another. Picking
-  the one that's in use by default goes back to following whichever is cheapest.
+- **Compare** four ways to build the result. The cheapest is used until you pick another. To go back
+  to following the cheapest, pick the one that would be used.
 
 ## Which corners count
 
 - A corner at which the line doesn't turn has no effect on the positions, the cash or the figures,
-  with either choice of where to trade. It stays on the chart, to be dragged.
+  with either choice of where to trade. It stays on the chart, to be dragged. That goes for moving
+  the line and capping the loss too, though they drop such a corner if it no longer fits.
 - Prices don't go below zero, so a corner at $0 isn't a turn. The line starts there, whatever slope
   its left end was given. If new strikes move the line, the left end takes the slope that it started
   with, to the nearest whole number.
@@ -54,6 +68,7 @@ once it's been moved to listed strikes and whole lots.
 | From your line to the rounded line | Where |
 |-|-|
 | The turns are just the prices above $0 at which your line's slope changes. Its height at any price is read to the nearest cent. | drawing |
+| *Add corner* checks each time that its corner lies exactly on your line. That check is right, and the other corners and the ends stay as they were. Finding a place that passes is only tested. | drawing |
 | If whole lots of the quoted options, with cash, can pay your line exactly at every price, a way is found, and each way pays just that line. That holds with either choice of where to trade. | work, fit |
 | Each end slopes by the nearest whole number of lots. A line that never turns is matched at today's price. | fit |
 | *Corners only* bends only at a strike that's the nearest to a turn. It joins the moved turns by the nearest whole lots, and goes through one that's closest to zero. | fit |
@@ -90,12 +105,15 @@ hand to the page. These are only tested:
   close to zero.
 - Which calls and puts each way chooses, that *Fewest lots* is the cheapest of the mixes that trade
   least, and which of two ways that cost the same is used.
+- Which price a warning names, as in "Above $110", for uncovered calls or puts. The rate is proved
+  to hold from there outward, but a price further out would meet that too.
 - That a break-even marked ≈ isn't listed twice. Two do read alike if a sharp peak crosses zero on
   each side of one cent.
 - The words for each position and for a break-even with no upper end, the copied text's other lines,
   the working, the lots sold and the cost of backing out.
 - That every calculation finishes, and that the largest inputs don't overflow.
-- Dragging, the keys, moving the line to new strikes, capping the loss, undo and saving.
+- Dragging, that a click on the line leaves it the same, the keys, moving the line to new strikes,
+  capping the loss, undo and saving.
 
 These are checked as the page runs, whenever such a value is made or loaded, unless the compiler has
 proved that it needn't be: the limits below, that corners are in order, that no bid is above its ask,
@@ -109,7 +127,8 @@ and that no option is quoted twice.
 - There's one expiry, and no interest, fees or margin. So if the quotes have interest in them, it
   tilts the comparison between ways that use different amounts of cash.
 - "Cheapest" compares the four ways. It doesn't hunt for free money in quotes that disagree.
-- Today's price is taken to be the strike whose call and put cost most nearly the same.
+- Today's price is taken to be the strike whose call and put cost most nearly the same. If no strike
+  has both, it's the middle one.
 - If new strikes lie wholly to one side of your line's turns, the line moves to them, and is scaled
   as they are. One that never turns goes by today's price. Whatever lands below $0 is cut off. The
   line stays where it is if the old strikes were at least as far from it, or if it would break the
