@@ -73,3 +73,8 @@ pub fn NewStrikes.chain(self) -> Chain {
 pub fn chain_of(text: Str) -> Chain {
   Chain.from(quote_table.read(text).quotes) else panic("the table has quotes")
 }
+
+// The sample as it would be pasted, with its headings first and one space between cells.
+pub fn sample_rows() -> List<Text> {
+  quote_table.write(sample.chain()).lines().map(row => row.words().list().join(" "))
+}
