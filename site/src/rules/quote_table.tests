@@ -59,6 +59,37 @@ test "an option with neither price isn't listed" {
   expect read(each("95,7.10,7.30,,", "95 7.10 7.30 - -")) == Reading { quotes: [call_95] }
 }
 
+type FewStrikes = Int where 0 <= it <= 3
+type FewDollars = Int where 0 <= it <= 2
+data Entry { kind: quotes.Kind, strike: FewStrikes, bid: FewDollars, ask: FewDollars }
+
+// Writes the entries with `no_market` for each price of one that's quoted at $0 and $0.
+fn table_of(entries: [Entry], no_market: Str, is_wide: Bool) -> List<Text> {
+  entries.map(entry => {
+    Entry { kind, strike, bid, ask } = entry
+    prices = if bid + ask == 0 { "{no_market} {no_market}" } else { "{bid} {ask}" }
+    match (is_wide, kind) {
+      (false, _) => "{kind.name} {strike} {prices}"
+      (true, :call) => "{strike} {prices} - -"
+      (true, :put) => "{strike} - - {prices}"
+    }
+  })
+}
+
+test "a bid and an ask of $0 are read just as if they were left out" (entries: List<Entry>) {
+  is_wide = each(false, true)
+  headings = if is_wide {
+    "strike call_bid call_ask put_bid put_ask"
+  } else {
+    "type strike bid ask"
+  }
+
+  top = each("", headings) + "\n" + if is_wide { "9 1 2 1 2" } else { "put 9 1 2" }
+  zeros = read(([top] + table_of(entries, each("0", "0.00", "$0"), is_wide)).join("\n"))
+  dashes = read(([top] + table_of(entries, "-", is_wide)).join("\n"))
+  expect (zeros.quotes, zeros.problems) == (dashes.quotes, dashes.problems)
+}
+
 test "a table with no headings may start with options that aren't listed" {
   expect read("70 - - - -\n95 7.10 7.30 2 2.25") == Reading { quotes: [call_95, put_95] }
 }

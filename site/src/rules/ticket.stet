@@ -59,6 +59,9 @@ pub fn Position.cost(self, lot_size: LotSize) -> Int {
   claim if @lots > 0 { result == @lots * lot_size * @quote.ask }
   claim if @lots < 0 { result == @lots * lot_size * @quote.bid }
 
+  // No option is ever bought for $0, wherever its quote came from.
+  claim if @lots > 0 { result > 0 }
+
   @lots * lot_size * @price()
 }
 
