@@ -12,9 +12,6 @@ Chromium.
 
 ## Open questions
 
-- Should quotes be checked for sense? An ask of $0 is bought for nothing, though many tables mean
-  "no market" by it. `7,100` is read as thousands, and five columns with no headings as strike first.
-  The preview shows what was read. The alternative is to refuse, or warn of, quotes that look wrong.
 - With *Corners only*, two turns that are nearest to one strike lose the step between them. A line
   that drops $1,000 from $99 to $101 gets no positions, and the miss is reported. The alternative is
   to send them to neighboring strikes.
@@ -35,6 +32,13 @@ Chromium.
   an option that isn't listed. With `bid, ask` on each side of the strike, the calls are on the left
   unless titles above say otherwise. A table with a mistake isn't used, and you're told the line.
   Nor is one whose titles leave the sides in doubt. A table isn't saved until you use it.
+  - An option whose bid and ask are both $0 has no market. It isn't listed, just as if both were
+    left out, and the preview says how many there were. A $0 bid under a higher ask is listed, and a
+    bid above its ask is a mistake.
+  - Quotes get no other check for sense. `7,100` is read as thousands, and five columns with no
+    headings as strike first. The preview shows what was read.
+  - Work that was saved with options at $0 and $0 opens without them, or on the sample quotes if
+    none remains. Its line is as it was.
 - **Choose where to trade.** *Corners only* moves each turn to its nearest strike and rounds the
   slopes to whole lots. *Any strike* trades more, to steer back toward your line at every strike.
 - **Compare** four ways to build the result. The cheapest is used until you pick another. To go back
@@ -78,6 +82,7 @@ once it's been moved to listed strikes and whole lots.
 |-|-|
 | Every position is a whole number of lots of a quoted option. | recipes, assembly |
 | Purchases cost the ask and sales bring in the bid, so buying and selling back never gains. | ticket |
+| No option is ever bought for $0. That's because no quote can have an ask of $0, which is checked whenever one is made. | ticket |
 | The achieved payoff is what the listed positions and cash pay. | ticket |
 | Each way that can be built pays the same as the rounded line, at every price. | recipes, assembly |
 | A way is found whenever any whole lots of the quoted options can pay the rounded line, and always if some strike has both a call and a put. | recipes |
@@ -99,7 +104,7 @@ hand to the page. These are only tested:
 - That the page passes the rules the current line, quotes and pick, and shows their answers under
   the right names, including the warning. Page tests read back the figures, lists and lines, and
   compare them with answers worked out by hand.
-- Reading quotes, and which strike is today's price. It's only proved to be a listed one.
+- Reading quotes, leaving out those with no market, and which strike is today's price. It's only proved to be a listed one.
 - That adding or removing a corner that leaves the line the same changes no position and no figure.
   The rules above go by the line alone, but they leave ties open, such as two turns that are equally
   close to zero.
@@ -117,7 +122,7 @@ hand to the page. These are only tested:
 
 These are checked as the page runs, whenever such a value is made or loaded, unless the compiler has
 proved that it needn't be: the limits below, that corners are in order, that no bid is above its ask,
-and that no option is quoted twice.
+that no ask is $0, and that no option is quoted twice.
 
 ## Where the brief is silent
 

@@ -15,14 +15,22 @@ test "a sharp peak has a crossing on each side, though both are near one cent" {
   // Five straddles are sold for a cent a share in all, and lose five cents for each that it moves.
   peak = ticket_of([
     position(-5, :call, 100_00, 1, 1),
-    position(-5, :put, 100_00, 0, 0),
+    position(-5, :put, 100_00, 0, 1),
     position(1, :call, 200_00, 4, 4),
   ])
   expect of(peak) == [:near(100_00), :near(100_00)]
 }
 
 test "a line that only touches zero breaks even there once" {
-  free = ticket_of([position(1, :call, 100_00, 0, 0), position(1, :put, 100_00, 0, 0)])
+  given_away = ticket_of([position(-1, :call, 100_00, 0, 1), position(-1, :put, 100_00, 0, 1)])
+  expect of(given_away) == [:exactly(100_00, 100_00)]
+
+  // Here a sale pays for a straddle, so the line touches zero from above.
+  free = ticket_of([
+    position(2, :call, 100_00, 1, 1),
+    position(1, :put, 100_00, 1, 1),
+    position(-1, :call, 110_00, 3, 3),
+  ])
   expect of(free) == [:exactly(100_00, 100_00)]
 }
 

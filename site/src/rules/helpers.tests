@@ -20,7 +20,9 @@ pub type SmallPrice = Int where 0 <= it <= 3
 
 pub fn small_ticket(drawn: [SmallPosition]) -> Ticket {
   held = drawn[..min(drawn.size, 6)].filter(it => it.lots != 0)
-  ticket_of(held.map(it => position(it.lots, it.kind, it.strike, it.bid, it.bid + it.strike % 2)))
+  ticket_of(held.map(it => {
+    position(it.lots, it.kind, it.strike, it.bid, max(it.bid + it.strike % 2, 1))
+  }))
 }
 
 // The corners are given in whole dollars.

@@ -7,8 +7,9 @@ import ./quotes { Quote }
 // Lines are numbered from 1.
 pub data Problem { line: Int, message: Text }
 
-// A row that has a problem gives no quotes.
-pub data Reading { quotes: List<Quote> = [], problems: List<Problem> = [] }
+// A row that has a problem gives no quotes. `without_market` counts the options that were left out
+// because their bid and ask are both $0.
+pub data Reading { quotes: List<Quote> = [], problems: List<Problem> = [], without_market: Int = 0 }
 
 type Row { line: Int, cells: List<Text> }
 
@@ -19,15 +20,21 @@ pub fn read(text: Str) -> Reading {
   rows = split_rows(text) catch problem { return Reading { problems: [problem] } }
   first = rows.first() else return Reading {}
 
-  // A title may stand above the headings, but a row of quotes is never passed over as one.
-  var titles = List<List<Text>>()
+  // A title may stand above the headings, but a row of quotes is never passed over as one. A row
+  // of zeros lists no option, so it may stand there too.
+  var titles = List<List<Text>>(), zeros = List<Row>()
   for at, row in rows {
     if quote_columns.from_headings(row.cells, titles) is some(columns) {
-      return read_rows(rows[at + 1..], columns)
+      return read_rows(zeros + rows[at + 1..], columns)
     }
 
-    if row.price_count() >= 3 { break }
-    titles.push(row.cells)
+    if row.price_count() < 3 {
+      titles.push(row.cells)
+    } else if row.has_only_a_strike() {
+      zeros.push(row)
+    } else {
+      break
+    }
   }
 
   if first.price_count() > 0 and quote_columns.from_first_row(first.cells) is some(columns) {
@@ -97,6 +104,7 @@ fn read_rows(rows: [Row], columns: Columns) -> Reading {
     }
 
     reading.quotes += found
+    reading.without_market += columns.prices.count(prices => row.has_no_market(prices))
   }
 
   reading
@@ -117,9 +125,11 @@ fn Row.quotes(self, columns: Columns, earlier: [Quote]) -> List<Quote> {
   found
 }
 
-// Returns none if both prices are left out, which means that the option isn't listed.
+// Returns none if both prices are left out or both are $0, which means that the option isn't
+// listed.
 fn Row.quote(self, columns: Columns, prices: PriceColumns) -> Quote? {
   if is_left_out(@cells[prices.bid]) and is_left_out(@cells[prices.ask]) { return none }
+  if @has_no_market(prices) { return none }
   kind_cell = if columns.kind is some(at) { @cells[at] } else { "" }
   kind = prices.kind
     else quote_columns.read_kind(kind_cell)
@@ -133,6 +143,10 @@ fn Row.quote(self, columns: Columns, prices: PriceColumns) -> Quote? {
   Quote { kind, strike, bid, ask }
 }
 
+fn Row.has_no_market(self, prices: PriceColumns) -> Bool {
+  is_zero(@cells[prices.bid]) and is_zero(@cells[prices.ask])
+}
+
 fn Row.price(self, column: Size, name: Str) -> Price {
   cell = @cells[column]
   if is_left_out(cell) { fail @problem("The {name} is missing.") }
@@ -144,9 +158,14 @@ fn Row.price(self, column: Size, name: Str) -> Price {
 
 fn Row.price_count(self) -> Int { @cells.count(cell => money.read_price(cell) is not none) }
 
+// All of its prices but one are $0.
+fn Row.has_only_a_strike(self) -> Bool { @cells.count(cell => is_zero(cell)) == @price_count() - 1 }
+
 fn Row.problem(self, message: Str) -> Problem { Problem { line: @line, message } }
 
 fn is_left_out(cell: Str) -> Bool { cell.lower_ascii() is "" | "-" | "--" | "–" | "—" | "n/a" }
+
+fn is_zero(cell: Str) -> Bool { money.read_price(cell) == 0 }
 
 // Writes quotes as a table that `read` takes back.
 pub fn write(chain: quotes.Chain) -> Text {

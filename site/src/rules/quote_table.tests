@@ -88,6 +88,19 @@ test "a bid and an ask of $0 are read just as if they were left out" (entries: L
   zeros = read(([top] + table_of(entries, each("0", "0.00", "$0"), is_wide)).join("\n"))
   dashes = read(([top] + table_of(entries, "-", is_wide)).join("\n"))
   expect (zeros.quotes, zeros.problems) == (dashes.quotes, dashes.problems)
+  expect zeros.without_market == entries.count(it => it.bid + it.ask == 0)
+  expect dashes.without_market == 0
+}
+
+test "zeros leave out only their own option, and one zero beside a blank is a mistake" {
+  expect read("95 0 0 2 2.25") == Reading { quotes: [put_95], without_market: 1 }
+  expect problems("95 0 - 2 2.25\n100 - 0 2 2.25")
+    == ["1: The call’s ask is missing.", "2: The call’s bid is missing."]
+}
+
+test "a row that lists an option isn't passed over above the headings, for all its zeros" {
+  text = "70 0 0.05 0 0\nstrike call_bid call_ask put_bid put_ask\n95 7.10 7.30 2 2.25"
+  expect read(text).problems.map(it => it.line) == [2]
 }
 
 test "a table with no headings may start with options that aren't listed" {

@@ -1,19 +1,26 @@
 // The options that are on offer.
 import json { Json }
 import ./money { Price }
+import ./saved_quotes { SavedChain }
 
 pub type Kind = call | put
 pub Kind is Json
 
-// The bid is what a seller gets for each share, and the ask is what a buyer pays.
-pub data Quote { kind: Kind, strike: Price, bid: Price, ask: Price } where strike > 0 and bid <= ask
-pub Quote is Json
+// The bid is what a seller gets for each share, and the ask is what a buyer pays. An option
+// that nobody asks anything for has no market, and so has no quote.
+pub data Quote { kind: Kind, strike: Price, bid: Price, ask: Price }
+  where strike > 0 and bid <= ask and ask > 0
 
 // The quotes for one share and one expiry date. No option is quoted twice.
 pub type Chain { pub readonly quotes: List<Quote> }
   where not quotes.is_empty() and not has_repeats(quotes)
 
 pub Chain is Json
+
+pub Chain is StandIn {
+  fn stand_in(self) -> SavedChain { SavedChain.from(self) }
+  fn from_stand_in(take saved: SavedChain) -> Chain? { saved.opened() }
+}
 
 fn has_repeats(quotes: [Quote]) -> Bool {
   Set.of(quotes.map(quote => (quote.kind, quote.strike))).size < quotes.size

@@ -68,7 +68,7 @@ test "no mix beats the one with the fewest lots" (rungs: [Rung; 3], left_lots: S
       kind: :call,
       strike,
       bid: rung.call_bid,
-      ask: Int(rung.call_bid) + rung.spread,
+      ask: max(Int(rung.call_bid) + rung.spread, 1),
     })
 
     listed.push(Quote { kind: :put, strike, bid: rung.put_bid, ask: Int(rung.put_bid) + 9 })
@@ -101,7 +101,7 @@ test "no mix of patchy quotes beats the one with the fewest lots" (
     }
 
     if listed != :only_call {
-      quotes.push(Quote { kind: :put, strike, bid: put_bid, ask: put_bid + rung.spread })
+      quotes.push(Quote { kind: :put, strike, bid: put_bid, ask: max(put_bid + rung.spread, 1) })
     }
 
     bends.push(Bend { strike, lots: rung.lots })

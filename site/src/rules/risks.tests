@@ -45,8 +45,9 @@ test "a line from a corner at $0 drifts by its own slope, however slightly" {
 }
 
 test "free money is put down to the quotes, and an exact fit has no gap" {
-  free_call = ticket_of([position(1, :call, 100_00, 0, 0)])
-  expect described(free_call, line(0, [(100, 0)], 100)) == [
+  free_spread = ticket_of([position(1, :call, 100_00, 5, 5), position(-1, :call, 110_00, 5, 5)])
+  expect described(free_spread, line(0, [(100, 0), (110, 1_000)], 0)) == [
     "It can’t lose at expiry. If it can gain too, check the quotes. Real ones rarely give money away.",
+    "You’ve sold 1 lot. A broker may want collateral, and a buyer may exercise early. The charts show expiry only.",
   ]
 }

@@ -95,9 +95,9 @@ test "a line that would be too large at the new strikes stays where it is" {
 }
 
 test "so does a straight line that's far past the largest payoff at today's price" {
-  chain = chain_of("p 0.01 0 0\np 50000 0 0")
+  chain = chain_of("p 0.01 0 1\np 50000 0 1")
   steep = Work { drawn: line(0, [(0, 0)], drawing.max_slope), chain }
-  expect steep.with_chain(chain_of("p 60000 0 0\np 100000 0 0")).drawn == steep.drawn
+  expect steep.with_chain(chain_of("p 60000 0 1\np 100000 0 1")).drawn == steep.drawn
 }
 
 test "listing a strike on the way out to a line leaves the line where it was typed" {

@@ -68,6 +68,7 @@ pub view QuotesDialog() {
         value={edit text}
       ></textarea>
       <Problems problems={@reading.problems}/>
+      <LeftOut count={@reading.without_market}/>
       if @chain is some(chain) {
         <p role="status">"Read {chain.quotes.size.with_noun("quote", "quotes")}:"</p>
         <QuotesTable chain={chain} held={none}/>
@@ -99,6 +100,17 @@ view Problems(problems: [Problem]) {
     }
     if problems.size > problems_shown { <li>"And {problems.size - problems_shown} more."</li> }
   </ul>
+}
+
+view LeftOut(count: Int) {
+  if count == 0 { return }
+  <p role="status">
+    if count == 1 {
+      "1 option was left out, since its bid and ask are both $0."
+    } else {
+      "{count.with_commas()} options were left out, since their bids and asks are all $0."
+    }
+  </p>
 }
 
 fn use(chain: Chain) {

@@ -1,0 +1,32 @@
+// These write what the first builds did, so they'd notice a change of form.
+fn saved_quote(quote: Quote, is_zeroed: Bool) -> Text {
+  (bid, ask) = if is_zeroed { (0, 0) } else { (quote.bid, quote.ask) }
+  json.fill(`{"kind":?,"strike":?,"bid":?,"ask":?}`, quote.kind.name, quote.strike, bid, ask)
+}
+
+fn saved_chain(quotes: [Text]) -> Text { "\{\"quotes\":[{quotes.join(",")}]}" }
+
+test "quotes are saved in the form that every build reads" (chain: Chain) {
+  expect json.encode(chain) == saved_chain(chain.quotes.map(quote => saved_quote(quote, false)))
+}
+
+test "a save keeps each option that has a market, and the sample stands in for none" (
+  chain: Chain,
+  zeroed: List<Bool>,
+) {
+  var written = List<Text>(), kept = List<Quote>()
+  for at, quote in chain.quotes {
+    written.push(saved_quote(quote, zeroed.get(at) == true))
+    if zeroed.get(at) != true { kept.push(quote) }
+  }
+
+  opened = json.try_decode<Chain>(saved_chain(written))
+  expect opened?.quotes == if kept.is_empty() { sample.chain().quotes } else { kept }
+}
+
+test "a save with no quotes, a repeat or a bid above a $0 ask isn't opened" {
+  quote: Text = `{"kind":"call","strike":9500,"bid":1,"ask":2}`
+  expect json.try_decode<Chain>(saved_chain([quote])) is not none
+  quotes: List<Text> = each([], [quote, quote], [quote.replace(`"ask":2`, `"ask":0`)])
+  expect json.try_decode<Chain>(saved_chain(quotes)) is none
+}
