@@ -1,5 +1,6 @@
-import test_tabs { open_tab }
-import ../browsing { built_line, drawn_line, figures }
+import test_tabs { BrowserTab, open_tab }
+import ../browsing { built_line, drawn_line, figures, use_quotes }
+import ../rules/helpers { sample_rows }
 
 with test_tabs
 
@@ -21,4 +22,42 @@ test "each shape is built exactly, with the figures that a textbook gives" {
     expect tab.is_visible("This can lose without limit.") == (title == "Short strangle")
     expect tab.is_visible("You receive") == (title == "Short strangle")
   }
+}
+
+fn open_without(strikes: [Int]) -> BrowserTab {
+  tab = open_tab("/")
+  rows = sample_rows().filter(row => not strikes.any(strike => row.starts_with("{strike}.")))
+  use_quotes(tab, rows.join("\n"))
+  tab
+}
+
+// The drawn line, less the points at the chart's edges.
+fn corners(tab: BrowserTab) -> List<(Int, Int)> {
+  points = drawn_line(tab)
+  points[1..points.size - 1]
+}
+
+test "a butterfly has equal wings on uneven strikes" {
+  tab = open_without([110])
+  tab.click("Butterfly")
+  expect corners(tab) == [(95, 0), (100, 500), (105, 0)] and built_line(tab) == drawn_line(tab)
+  expect figures(tab) == ["$104", "$104", "$396", "$96.04", "$103.96"]
+}
+
+test "so does a condor" {
+  tab = open_without([115])
+  tab.click("Condor")
+  expect corners(tab) == [(90, 0), (95, 500), (105, 500), (110, 0)]
+  expect built_line(tab) == drawn_line(tab)
+  expect figures(tab) == ["$219", "$219", "$281", "$92.19", "$107.81"]
+}
+
+test "a butterfly stays put where its wings are equal already, or where they can't be" {
+  (missing, expected): (List<Int>, List<(Int, Int)>) = each(
+    ([], [(90, 0), (100, 1_000), (110, 0)]),
+    ([75, 80, 85, 95, 110, 115, 120, 125], [(90, 0), (100, 1_000), (105, 500)]),
+  )
+  tab = open_without(missing)
+  tab.click("Butterfly")
+  expect corners(tab) == expected
 }
