@@ -1,4 +1,7 @@
-import ./helpers { chain_of, line }
+import ./fit { Method }
+import ./helpers { chain_of, line, tickets }
+import ./sample
+import ./work { Work }
 
 test "a shape is drawn on whatever strikes are listed" {
   chain = chain_of("40 10 11 1 2\n50 4 5 4 5\n60 1 2 10 11")
@@ -8,4 +11,39 @@ test "a shape is drawn on whatever strikes are listed" {
 
 test "every shape can be drawn on any quotes" (shape: Shape, chain: Chain, lot_size: LotSize) {
   expect shape.drawn_on(chain, lot_size).corners[0].payoff == 0
+}
+
+// Every way to give the corners their own strikes, with wings of equal width.
+fn even_choices(shape: Shape, strikes: [Int]) -> List<List<Int>> {
+  var choices = List<List<Int>>()
+  for low in strikes {
+    for left in strikes.filter(it => it > low) {
+      for right in strikes.filter(it => if shape == :condor { it > left } else { it == left }) {
+        high = right + left - low
+        if not strikes.has(high) { continue }
+        choices.push(if shape == :condor { [low, left, right, high] } else { [low, left, high] })
+      }
+    }
+  }
+
+  choices
+}
+
+// The sample, with the rows whose bits are set.
+fn some_rows(bits: Int) -> Chain {
+  quotes = sample.chain().quotes.filter(it => (bits >> ((it.strike - 75_00) / 5_00)) & 1 == 1)
+  Chain.from(quotes) else panic("a bit is set")
+}
+
+test "with any rows that allow equal wings, the positions pay $0 at both ends" {
+  (shape, method) = (each(Shape.butterfly, :condor), each(Method.each_corner, :every_strike))
+  for bits in 1..2048 {
+    chain = some_rows(bits)
+    if even_choices(shape, chain.strikes()).is_empty() { continue }
+    built = tickets(Work { drawn: shape.drawn_on(chain, 100), chain, method })
+    expect built.size == 4
+    for held in built {
+      expect [0, 75_00, 125_00, 999_00].all(price => held.payoff_at(price) == 0)
+    }
+  }
 }
