@@ -15,8 +15,6 @@ Chromium.
 - With *Corners only*, two turns that are nearest to one strike lose the step between them. A line
   that drops $1,000 from $99 to $101 gets no positions, and the miss is reported. The alternative is
   to send them to neighboring strikes.
-- Should a shape keep its form on uneven strikes? Its corners go to the nearest ones, so with $90,
-  $100 and $105, *Butterfly* has a broken wing. The alternative is to look for even wings.
 - If no strike has both a call and a put, and the highest has only a put, *Cap the loss* can give a
   line that can't be built. The page says so, and Undo goes back. It could cap at the highest call.
 
@@ -25,6 +23,11 @@ Chromium.
 - **Draw.** Drag a circle to move a corner, a diamond to tilt an end, or the line to add a corner.
   A selected one takes the arrow keys (Shift goes further) and Delete, and Enter goes to its
   numbers. Escape abandons a drag, and Ctrl+Z undoes. Your work is kept in the browser.
+- **Start from a shape.** Its corners are spaced around today's price, and go to the nearest strikes
+  if that gives each its own. *Butterfly* and *Condor* then get wings of equal width, with each
+  corner on its own strike, whenever the listed strikes allow it. The inner corners move the fewest
+  dollars in all, and then the outer ones. A tie goes to the lower strikes, comparing from the left.
+  If no strikes give equal wings, the corners don't move.
 - **Read out** what each line pays at a price by pointing at a chart. The slider that Tab reaches
   after the handles does the same.
 - **Paste quotes** anywhere on the page. The columns are `strike, call bid, call ask, put bid,
@@ -73,6 +76,7 @@ once it's been moved to listed strikes and whole lots.
 |-|-|
 | The turns are just the prices above $0 at which your line's slope changes. Its height at any price is read to the nearest cent. | drawing |
 | *Add corner* checks each time that its corner lies exactly on your line. That check is right, and the other corners and the ends stay as they were. Finding a place that passes is only tested. | drawing |
+| Whenever the listed strikes allow equal wings, *Butterfly* and *Condor* are drawn with them, on listed strikes, and the drawn line pays $0 at both ends. | shapes, wings |
 | If whole lots of the quoted options, with cash, can pay your line exactly at every price, a way is found, and each way pays just that line. That holds with either choice of where to trade. | work, fit |
 | Each end slopes by the nearest whole number of lots. A line that never turns is matched at today's price. | fit |
 | *Corners only* bends only at a strike that's the nearest to a turn. It joins the moved turns by the nearest whole lots, and goes through one that's closest to zero. | fit |
@@ -108,6 +112,7 @@ hand to the page. These are only tested:
 - That adding or removing a corner that leaves the line the same changes no position and no figure.
   The rules above go by the line alone, but they leave ties open, such as two turns that are equally
   close to zero.
+- Where a shape's corners start, and that equal wings go to the closest strikes that allow them.
 - Which calls and puts each way chooses, that *Fewest lots* is the cheapest of the mixes that trade
   least, and which of two ways that cost the same is used.
 - Which price a warning names, as in "Above $110", for uncovered calls or puts. The rate is proved

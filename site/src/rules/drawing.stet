@@ -109,6 +109,12 @@ pub fn Corner.near(price: Int, payoff: Int) -> Corner {
 
 // Makes a drawing from corners in order of price. Of several at one price, the first is kept.
 pub fn Drawing.through(corners: [Corner], left_slope: Slope, right_slope: Slope) -> Drawing {
+  claim if every at in 1..corners.size { corners[at - 1].price < corners[at].price } {
+    result.corners == corners
+  }
+
+  claim result.left_slope == left_slope and result.right_slope == right_slope
+
   var kept = List<Corner>()
   for corner in corners {
     if kept.last()?.price != corner.price { kept.push(corner) }

@@ -1,7 +1,9 @@
 // Well-known payoffs to start from.
-import ./drawing { Corner, Drawing }
+import ./drawing { Corner, Drawing, max_payoff }
+import ./money
 import ./quotes { Chain, has_strike }
 import ./ticket { LotSize }
+import ./wings { Wings, are_listed }
 
 pub table Shape  | title: Str {
   call           | "Call"
@@ -28,16 +30,11 @@ table outline(shape: Shape) -> (List<Int>, List<Int>) {
 
 // Some strikes would give this shape wings of equal width, with each corner on its own.
 spec fn allows_equal_wings(chain: Chain, shape: Shape) -> Bool {
-  any left: Int {
-    any right: Int {
-      any width: Int {
-        ((shape == :butterfly and left == right) or (shape == :condor and left < right))
-          and width > 0
-          and has_strike(chain, left - width)
-          and has_strike(chain, left)
-          and has_strike(chain, right)
-          and has_strike(chain, right + width)
-      }
+  any even: Wings {
+    are_listed(even, chain) and match shape {
+      :butterfly => even.left == even.right
+      :condor => even.left < even.right
+      else => false
     }
   }
 }
@@ -56,7 +53,6 @@ spec fn pays_nothing_at_the_ends(drawn: Drawing) -> Bool {
   first.payoff == 0 and last.payoff == 0 and drawn.left_slope == 0 and drawn.right_slope == 0
 }
 
-// The corners go on listed strikes, if there are enough to give each its own.
 pub fn Shape.drawn_on(self, chain: Chain, lot_size: LotSize) -> Drawing {
   claim if allows_equal_wings(chain, self) {
     has_equal_wings(result, chain) and result.corners.size == if self == :condor { 4 } else { 3 }
@@ -65,18 +61,60 @@ pub fn Shape.drawn_on(self, chain: Chain, lot_size: LotSize) -> Drawing {
   claim if allows_equal_wings(chain, self) { pays_nothing_at_the_ends(result) }
 
   (offsets, slopes) = outline(self)
+  usual = placed(offsets, chain)
+  prices = match self {
+    :butterfly => wings.for_butterfly(usual, chain) else usual
+    :condor => wings.for_condor(usual, chain) else usual
+    else => usual
+  }
+
+  corners = corners_at(prices, slopes, lot_size)
+  prove if allows_equal_wings(chain, self) { wings.are_even(prices, chain) }
+  prove if allows_equal_wings(chain, self) {
+    width = prices[1] - prices[0]
+    height(prices, slopes, lot_size, 0) == 0
+      and height(prices, slopes, lot_size, 1) == lot_size * width
+      and height(prices, slopes, lot_size, prices.size - 2) == lot_size * width
+      and height(prices, slopes, lot_size, prices.size - 1) == 0
+  }
+
+  prove if allows_equal_wings(chain, self) {
+    every at, corner in corners { corner.price == prices[at] }
+  }
+
+  Drawing.through(corners, slopes[0] * lot_size, slopes[slopes.size - 1] * lot_size)
+}
+
+// What a line with these slopes pays at one of the prices, if it pays nothing at the first.
+spec fn height(prices: [Int], slopes: [Int], lot_size: Int, at: Int) -> Int {
+  if not 0 < at < min(prices.size, slopes.size) { return 0 }
+  height(prices, slopes, lot_size, at - 1) + slopes[at] * lot_size * (prices[at] - prices[at - 1])
+}
+
+fn corners_at(prices: [Int], slopes: [Int], lot_size: LotSize) -> List<Corner> {
+  claim result.size == prices.size
+  claim every at, corner in result {
+    corner.price == prices[at].clamp(0, money.max_price)
+      and corner.payoff == height(prices, slopes, lot_size, at).clamp(-max_payoff, max_payoff)
+  }
+
+  var corners = List<Corner>(), payoff = 0
+  for at, price in prices {
+    invariant payoff == height(prices, slopes, lot_size, at - 1)
+
+    if at > 0 { payoff += slopes[at] * lot_size * (price - prices[at - 1]) }
+    corners.push(Corner.near(price, payoff))
+  }
+
+  corners
+}
+
+// The corners go on listed strikes, if there are enough to give each its own.
+fn placed(offsets: [Int], chain: Chain) -> List<Int> {
   (strikes, middle) = (chain.strikes(), chain.at_the_money())
   span = if strikes.size > 1 { strikes[strikes.size - 1] - strikes[0] } else { middle / 10 }
   step = max(span / (2 * Int(strikes.size) - 2).clamp(2, 10), 1)
   wanted = offsets.map(offset => middle + offset * step)
   listed = wanted.map(price => chain.nearest_strike(price))
-  prices = if Set.of(listed).size == listed.size { listed } else { wanted }
-
-  var corners = List<Corner>(), payoff = 0
-  for at, price in prices {
-    if at > 0 { payoff += slopes[at] * lot_size * (price - prices[at - 1]) }
-    corners.push(Corner.near(price, payoff))
-  }
-
-  Drawing.through(corners, slopes[0] * lot_size, slopes[slopes.size - 1] * lot_size)
+  if Set.of(listed).size == listed.size { listed } else { wanted }
 }

@@ -47,3 +47,40 @@ test "with any rows that allow equal wings, the positions pay $0 at both ends" {
     }
   }
 }
+
+// Finds where the corners should go by trying every choice.
+fn expected_prices(shape: Shape, chain: Chain) -> List<Int> {
+  start = placed(outline(shape).0, chain).map(price => price.clamp(0, 100_000_00))
+  choices = if shape is :butterfly | :condor { even_choices(shape, chain.strikes()) } else { [] }
+  closest = choices.min_by(prices => {
+    moves = List.filled_by(prices.size, at => (prices[at] - start[at]).abs())
+    (moves[1..moves.size - 1].sum(), moves[0] + moves[moves.size - 1], copy prices)
+  })
+
+  closest else Set.of(start).keys()
+}
+
+fn expect_closest(chain: Chain) {
+  for shape in Shape.all {
+    drawn = shape.drawn_on(chain, 100)
+    expect drawn.corners.map(corner => Int(corner.price)) == expected_prices(shape, chain)
+  }
+}
+
+test "on any of the sample's rows, the inner corners move least, and then the outer" {
+  for bits in 1..2048 { expect_closest(some_rows(bits)) }
+}
+
+type FewCents = Int where 1 <= it <= 40
+
+test "so they do on strikes that are scattered" (first: FewCents, others: List<FewCents>) {
+  scale = each(1, 2_500_00)
+  strikes = Set.of([first] + others).keys()
+  expect_closest(chain_of(strikes.map(it => "c {money.plain(it * scale)} 1 2").join("\n")))
+}
+
+test "wings that are too tall for the chart still end at $0" {
+  chain = chain_of("c 1 1 2\nc 40001 1 2\nc 80001 1 2\nc 99000 1 2")
+  expect Shape.butterfly.drawn_on(chain, 1_000)
+    == line(0, [(1, 0), (40_001, 10_000_000), (80_001, 0)], 0)
+}
