@@ -79,6 +79,9 @@ pub fn Work.with_chain(self, chain: Chain) -> Work {
 // Makes the line flat from the highest strike on, which covers every call that's sold. It's flat
 // from the last turn instead, if that's further out or there's no room for another.
 pub fn Work.with_loss_capped(self) -> Work {
+  // It never turns a line that can be built into one that can't.
+  claim if has_a_way(@solved().ways) { has_a_way(result.solved().ways) }
+
   highest = strike_range(@chain).1
   turns = @drawn.turns()
 

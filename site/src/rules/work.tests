@@ -1,7 +1,7 @@
 import ../chart/frame
 import ./extremes
 import ./helpers {
-  NewStrikes, SmallDrawing, SmallSlope, chain_of, legs, line, small_drawing, tickets,
+  NewStrikes, SmallDrawing, SmallLots, SmallSlope, chain_of, legs, line, small_drawing, tickets,
 }
 import ./recipes { Recipe }
 import ./risks
@@ -115,6 +115,30 @@ test "using the same strikes again, or more, leaves the line alone" (entered: Wo
 test "capping the loss always puts a limit on it" (small: SmallDrawing, method: Method) {
   capped = tickets(Work { ..first(), drawn: small_drawing(small), method }.with_loss_capped())
   expect capped.count(held => extremes.worst(held) is :limited(_, _)) == Recipe.all.size
+}
+
+// A rung of a ladder of strikes. Only one of its options is quoted, and this many lots are held.
+data Rung { kind: quotes.Kind, lots: SmallLots }
+
+// The line that these positions pay, on just their quotes, with a sold call at $80 below them.
+fn on_patchy_quotes(rungs: [Rung], method: Method) -> Work {
+  all = [Rung { kind: :call, lots: -3 }] + rungs
+  rows = List.filled_by(all.size, at => "{all[at].kind.name} {80 + 10 * at} 1 2")
+  left = -100 * all.filter(it => it.kind == :put).sum(it => it.lots)
+  var corners = List<(Int, Int)>(), slope = left, payoff = 0
+  for at, rung in all {
+    corners.push((80 + 10 * at, payoff))
+    slope += 100 * rung.lots
+    payoff += 10 * slope
+  }
+
+  Work { drawn: line(left, corners, slope), chain: chain_of(rows.join("\n")), method }
+}
+
+test "however patchy the quotes, the cap leaves positions" (rungs: [Rung; 4], method: Method) {
+  entered = on_patchy_quotes(rungs, method)
+  expect not tickets(entered).is_empty()
+  expect not tickets(entered.with_loss_capped()).is_empty()
 }
 
 test "any line can be capped" (entered: Work) {
