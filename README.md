@@ -15,8 +15,6 @@ Chromium.
 - With *Corners only*, two turns that are nearest to one strike lose the step between them. A line
   that drops $1,000 from $99 to $101 gets no positions, and the miss is reported. The alternative is
   to send them to neighboring strikes.
-- If no strike has both a call and a put, and the highest has only a put, *Cap the loss* can give a
-  line that can't be built. The page says so, and Undo goes back. It could cap at the highest call.
 
 ## Using it
 
@@ -61,7 +59,9 @@ Chromium.
   corner* goes to the next longest stretch.
 - A line that never turns is matched at today's price.
 - *Cap the loss* flattens the line from the highest strike, or from its last turn if that's further
-  out or there's no room for another.
+  out or there's no room for another. If that can't be built, it goes by the highest strike that has
+  a call instead. If that can't be built either, the page says so, and the work and the warning stay,
+  with nothing to undo.
 - With *Corners only*, a turn below the lowest strike or above the highest counts as a corner at that
   strike, at the height that the drawn line has there. So it doesn't steepen the line between the
   strikes.
@@ -90,6 +90,7 @@ once it's been moved to listed strikes and whole lots.
 | The achieved payoff is what the listed positions and cash pay. | ticket |
 | Each way that can be built pays the same as the rounded line, at every price. | recipes, assembly |
 | A way is found whenever any whole lots of the quoted options can pay the rounded line, and always if some strike has both a call and a put. | recipes |
+| *Cap the loss* checks each time that its line can be built, so it never gives one that can't. It changes nothing but the line, and it's never refused if some strike has both a call and a put. | work |
 | The way in use is the one you picked, if that can be built. Otherwise none of the four costs less. | recipes |
 
 | The figures and the risks | Where |
@@ -123,7 +124,7 @@ hand to the page. These are only tested:
   the working, the lots sold and the cost of backing out.
 - That every calculation finishes, and that the largest inputs don't overflow.
 - Dragging, that a click on the line leaves it the same, the keys, moving the line to new strikes,
-  capping the loss, undo and saving.
+  where the cap flattens the line and that it limits the loss, undo and saving.
 
 These are checked as the page runs, whenever such a value is made or loaded, unless the compiler has
 proved that it needn't be: the limits below, that corners are in order, that no bid is above its ask,

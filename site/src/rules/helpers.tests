@@ -54,6 +54,10 @@ pub fn tickets(entered: Work) -> List<Ticket> {
   entered.solved().ways.filter_map(way => way.ticket())
 }
 
+pub fn capped(entered: Work) -> Work {
+  entered.with_loss_capped() else panic("these quotes can cap any loss")
+}
+
 pub fn legs(held: Ticket) -> Text {
   held.positions.map(it => "{it.lots} {it.quote.kind.name} {it.quote.strike / 100}").join(", ")
 }

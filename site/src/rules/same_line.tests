@@ -2,7 +2,8 @@
 import ./drawing { Corner, Drawing }
 import ./fit { Method }
 import ./helpers {
-  NewStrikes, SmallDrawing, SmallLots, SmallSlope, SmallStrike, line, small_drawing, tickets,
+  NewStrikes, SmallDrawing, SmallLots, SmallSlope, SmallStrike, capped, chain_of, line,
+  small_drawing, tickets,
 }
 import ./quotes { Chain, Kind, Quote }
 import ./risks
@@ -133,7 +134,17 @@ test "nor do they with any other quotes" (twins: Twins, chain: Chain) {
 
 test "nor do they after the loss is capped" (twins: Twins) {
   (plain, dotted) = twins.works()
-  expect answers(dotted.with_loss_capped()) == answers(plain.with_loss_capped())
+  expect answers(capped(dotted)) == answers(capped(plain))
+}
+
+test "nor do they when it's capped at the highest call, or can't be" (twins: Twins) {
+  (plain, dotted) = twins.works()
+  chain = chain_of("p 70 1 2\nc 90 12 13\nc 100 5 6\nc 135 1 2\np 145 45 46")
+  both = [plain, dotted].map(entered => {
+    Work { ..entered, chain }.with_loss_capped().map(flat => answers(flat))
+  })
+
+  expect both[0] == both[1]
 }
 
 type ChartPrice = Int where 0 <= it <= 150_00

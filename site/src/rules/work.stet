@@ -4,7 +4,7 @@ import ./drawing { Corner, Drawing, Payoff, turns_at }
 import ./fit { Fit, Method, pays_exactly }
 import ./money
 import ./moving { Move }
-import ./quotes { Chain, has_strike }
+import ./quotes { Chain, has_both, has_strike }
 import ./recipes { Construction, Recipe, has_a_way }
 import ./sample
 import ./ticket { LotSize, Ticket }
@@ -76,21 +76,38 @@ pub fn Work.with_chain(self, chain: Chain) -> Work {
   Work { ..self, chain, drawn: move.carry(@drawn) else @drawn }
 }
 
-// Makes the line flat from the highest strike on, which covers every call that's sold. It's flat
-// from the last turn instead, if that's further out or there's no room for another.
-pub fn Work.with_loss_capped(self) -> Work {
-  // It never turns a line that can be built into one that can't.
-  claim if has_a_way(@solved().ways) { has_a_way(result.solved().ways) }
+// Makes the line flat from the highest strike on, which covers every call that's sold. If that
+// can't be built, it tries the highest strike that has a call, and failing that returns none.
+pub fn Work.with_loss_capped(self) -> Work? {
+  // It never gives a line that can't be built, and it changes nothing but the line.
+  claim if result is some(capped) {
+    has_a_way(capped.solved().ways) and capped == Work { ..self, drawn: capped.drawn }
+  }
 
-  highest = strike_range(@chain).1
+  claim every strike: Int {
+    if has_both(@chain, strike) { result is not none }
+  }
+
+  usual = @flat_from(strike_range(@chain).1)
+  if usual.can_be_built() { return usual }
+
+  highest_call = try @chain.quotes.filter(it => it.kind == :call).map(it => it.strike).max()
+  earlier = @flat_from(highest_call)
+  if earlier.can_be_built() { earlier } else { none }
+}
+
+fn Work.can_be_built(self) -> Bool { recipes.cheapest(@solved().ways) is not none }
+
+// It's flat from the last turn instead, if that's further out or there's no room for another.
+fn Work.flat_from(self, strike: Int) -> Work {
   turns = @drawn.turns()
 
   // A corner at $0 is needed too, since it gives the line the slope that it starts with.
   var needed =
     @drawn.corners.filter(it => it.price == 0 or turns.any(turn => turn.price == it.price))
-  has_room = needed.size < drawing.max_corners and needed.all(it => it.price < highest)
-  if has_room and Payoff.of(@drawn.payoff_at(highest)) is some(payoff) {
-    needed.push(Corner { price: highest, payoff })
+  has_room = needed.size < drawing.max_corners and needed.all(it => it.price < strike)
+  if has_room and Payoff.of(@drawn.payoff_at(strike)) is some(payoff) {
+    needed.push(Corner { price: strike, payoff })
   }
 
   corners = if needed.is_empty() { @drawn.corners } else { needed }

@@ -1,7 +1,8 @@
 import ../chart/frame
 import ./extremes
 import ./helpers {
-  NewStrikes, SmallDrawing, SmallLots, SmallSlope, chain_of, legs, line, small_drawing, tickets,
+  NewStrikes, SmallDrawing, SmallLots, SmallSlope, capped, chain_of, legs, line, small_drawing,
+  tickets,
 }
 import ./recipes { Recipe }
 import ./risks
@@ -113,8 +114,8 @@ test "using the same strikes again, or more, leaves the line alone" (entered: Wo
 }
 
 test "capping the loss always puts a limit on it" (small: SmallDrawing, method: Method) {
-  capped = tickets(Work { ..first(), drawn: small_drawing(small), method }.with_loss_capped())
-  expect capped.count(held => extremes.worst(held) is :limited(_, _)) == Recipe.all.size
+  ways = tickets(capped(Work { ..first(), drawn: small_drawing(small), method }))
+  expect ways.count(held => extremes.worst(held) is :limited(_, _)) == Recipe.all.size
 }
 
 // A rung of a ladder of strikes. Only one of its options is quoted, and this many lots are held.
@@ -138,11 +139,36 @@ fn on_patchy_quotes(rungs: [Rung], method: Method) -> Work {
 test "however patchy the quotes, the cap leaves positions" (rungs: [Rung; 4], method: Method) {
   entered = on_patchy_quotes(rungs, method)
   expect not tickets(entered).is_empty()
-  expect not tickets(entered.with_loss_capped()).is_empty()
+
+  // With one option at each strike, only a call can flatten the line. The first rung is at $90.
+  last_call = rungs.find_last_where(it => it.kind == :call).map(at => Int(at)) else -1
+  is_in_reach = rungs[last_call + 1..].all(it => it.lots == 0)
+  is_flat = rungs.filter(it => it.kind == :call).sum(it => it.lots) == 3
+  flat = entered.with_loss_capped() else {
+    expect not is_in_reach and not is_flat
+    return
+  }
+
+  expect (is_in_reach or is_flat) and not tickets(flat).is_empty()
+  for held in tickets(flat) {
+    expect extremes.worst(held) is :limited(_, _)
+    for price in 0..=150_00 by 5_00 {
+      from = if is_flat { price } else { 90_00 + last_call * 10_00 }
+      expect held.payoff_at(price) == entered.drawn.payoff_at(min(price, from))
+    }
+  }
 }
 
-test "any line can be capped" (entered: Work) {
-  expect entered.with_loss_capped().drawn.right_slope == 0
+test "the cap falls back on the last turn, if that's past the highest call" {
+  chain = chain_of("c 90 12 13\nc 100 5 6\np 110 12 13")
+  entered = Work { drawn: line(0, [(90, 0), (102, -1_200)], -200), chain }
+  expect entered.with_loss_capped()?.drawn == line(0, [(90, 0), (102, -1_200)], 0)
+}
+
+test "any line can be flattened, and that's the cap if it can be built" (entered: Work) {
+  usual = entered.flat_from(strike_range(entered.chain).1)
+  expect usual.drawn.right_slope == 0
+  if not tickets(usual).is_empty() { expect entered.with_loss_capped() == usual }
 }
 
 test "the cap changes nothing up to the last strike or turn, and is flat from there" (
@@ -152,9 +178,9 @@ test "the cap changes nothing up to the last strike or turn, and is flat from th
 
   // Corners that don't turn may have used up all the room.
   spare = each(List<Int>(), List.filled_by(drawing.max_corners, at => 61_00 + at * 3_00))
-  capped = Work { ..first(), drawn: drawn.with_corners_added(spare) }.with_loss_capped().drawn
+  flat = capped(Work { ..first(), drawn: drawn.with_corners_added(spare) }).drawn
   from = max(drawn.turns().last()?.price else 0, 125_00)
   for price in 0..=150_00 by 1_00 {
-    expect capped.payoff_at(price) == drawn.payoff_at(min(price, from))
+    expect flat.payoff_at(price) == drawn.payoff_at(min(price, from))
   }
 }

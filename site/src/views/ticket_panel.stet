@@ -27,9 +27,7 @@ pub view TicketPanel() {
         <div class="unlimited" role="alert">
           <Icon name={icons.triangle_alert}/>
           <p><strong>"This can lose without limit."</strong> " {warning}"</p>
-          <button class="small" on.click={desk.change(desk.current.with_loss_capped())}>
-            "Cap the loss"
-          </button>
+          <button class="small" on.click={cap_the_loss()}>"Cap the loss"</button>
         </div>
       }
       <Figures held={held}/>
@@ -51,6 +49,14 @@ pub view TicketPanel() {
       </p>
     }
   </section>
+}
+
+fn cap_the_loss() {
+  if desk.current.with_loss_capped() is some(capped) {
+    desk.change(capped)
+  } else {
+    toasts.show("These quotes can’t cap this loss.", kind: :warning)
+  }
 }
 
 action copy_out(text: Text) {
