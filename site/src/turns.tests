@@ -123,3 +123,18 @@ test "a put that's drawn from $0 is still a put after its top is dragged straigh
   expect trades(tab) == ["Buy 1 × $100 put"] and not tab.is_disabled("Undo")
   expect tab.value("Price $") == "0.00"
 }
+
+test "a step whose turns go to one strike is said to be lost, and Any strike builds it" {
+  tab = open_with(line(0, [(100, 0), (102, 1_000)], 0), :each_corner)
+  expect trades(tab).is_empty()
+  expect tab.texts(css(".risks li[data-tone=caution] > *")) == [
+    "Whole lots miss your line",
+    "At $102 they pay $1,000 less than you drew. That’s the widest gap among the strikes and your line’s turns.",
+    "A step is lost",
+    "The turns at $100 and $102 both go to the $100 strike. Any strike may come closer.",
+  ]
+  expect tab.is_visible("A step is lost")
+  tab.click("Any strike")
+  expect trades(tab) == ["Buy 2 × $100 call", "Sell 2 × $105 call"] and figures(tab)[0] == "$444"
+  expect not tab.is_visible("A step is lost")
+}
