@@ -1,5 +1,6 @@
 import ./drawing { Corner, Drawing }
-import ./helpers { line, position, ticket_of }
+import ./fit { Method }
+import ./helpers { line, position, ticket_of, tickets }
 
 fn described(held: Ticket, drawn: Drawing) -> List<Text> {
   of(held, Work { ..work.first(), drawn }).map(risk => "{risk.title}. {risk.detail}")
@@ -50,4 +51,44 @@ test "free money is put down to the quotes, and an exact fit has no gap" {
     "It can’t lose at expiry. If it can gain too, check the quotes. Real ones rarely give money away.",
     "You’ve sold 1 lot. A broker may want collateral, and a buyer may exercise early. The charts show expiry only.",
   ]
+}
+
+fn lost_steps(drawn: Drawing, method: Method) -> List<Text> {
+  entered = Work { ..work.first(), drawn, method }
+  of(tickets(entered)[0], entered).filter(it => it.title == "A step is lost").map(it => it.detail)
+}
+
+fn both_go(first: Int, second: Int, strike: Int) -> Text {
+  "The turns at ${first} and ${second} both go to the ${strike} strike. Any strike may come closer."
+}
+
+// The corners crowd around the lowest, middle and highest strikes, and their heights often tie.
+data Crowded { cluster: Three, offset: Offset, height: Three }
+type Three = Int where 0 <= it <= 2
+type Offset = Int where -3 <= it <= 3
+
+test "the tallest step that goes to one strike is named, and only with Corners only" (
+  crowd: [Crowded; 9],
+) {
+  heights = Map.of(crowd, it => (75 + 25 * it.cluster + it.offset, 600 * it.height))
+  corners = heights.map((price, height) => (price, height)).sorted()
+  points = [(0, corners[0].1)] + corners + [(200, corners[corners.size - 1].1)]
+
+  var expected = List<Text>(), tallest = 0, last_turn: (Int, Int)? = none
+  for at in 1..points.size - 1 {
+    (before, (price, height), after) = (points[at - 1], points[at], points[at + 1])
+    is_straight = (height - before.1) * (after.0 - price) == (after.1 - height) * (price - before.0)
+    if is_straight or price < 75 or price > 125 { continue }
+    strike = (price + 2) / 5 * 5
+    if last_turn is some((last, last_height)) and (last + 2) / 5 * 5 == strike {
+      step = (height - last_height).abs()
+      if step > tallest { (expected, tallest) = ([both_go(last, price, strike)], step) }
+    }
+
+    last_turn = (price, height)
+  }
+
+  drawn = line(0, corners, 0)
+  expect lost_steps(drawn, :each_corner) == expected
+  expect lost_steps(drawn, :every_strike).is_empty()
 }
