@@ -10,12 +10,6 @@ Chromium.
     stet prove
     stet release        # writes the site to site/dist
 
-## Open questions
-
-- With *Corners only*, two turns that are nearest to one strike lose the step between them. A line
-  that drops $1,000 from $99 to $101 gets no positions, and the miss is reported. The alternative is
-  to send them to neighboring strikes.
-
 ## Using it
 
 - **Draw.** Drag a circle to move a corner, a diamond to tilt an end, or the line to add a corner.
@@ -65,6 +59,9 @@ Chromium.
 - With *Corners only*, a turn below the lowest strike or above the highest counts as a corner at that
   strike, at the height that the drawn line has there. So it doesn't steepen the line between the
   strikes.
+- With *Corners only*, two neighboring turns of different heights may go to one strike, which loses
+  the step between them. The risks then say "A step is lost", and name the pair whose heights differ
+  most, or the lowest on a tie. Only turns from the lowest strike to the highest count.
 
 ## The rules, and how they're checked
 
@@ -102,6 +99,7 @@ once it's been moved to listed strikes and whole lots.
 | Uncovered puts are reported whenever more puts are sold than bought, with their true count, the cost of each $1 fall and the result at $0. | risks |
 | The widest gap is right to the nearest cent, and there's no wider one from the lowest strike or turn to the highest. Past those, each end drifts at the rate that's given. | shortfalls, risks |
 | If no miss and no drift is reported, the positions are within half a cent of your line at every price. If they pay it exactly, none is reported. | risks |
+| A lost step is found just when *Corners only* sends two neighboring turns of different heights, within the strikes, to one strike. | lost_steps |
 
 The proofs begin at the corners and the quotes as they're stored, and end at the words that the rules
 hand to the page. These are only tested:
@@ -118,6 +116,7 @@ hand to the page. These are only tested:
   least, and which of two ways that cost the same is used.
 - Which price a warning names, as in "Above $110", for uncovered calls or puts. The rate is proved
   to hold from there outward, but a price further out would meet that too.
+- Which of several lost steps is named, and that the risks give it in the right words.
 - That a break-even marked ≈ isn't listed twice. Two do read alike if a sharp peak crosses zero on
   each side of one cent.
 - The words for each position and for a break-even with no upper end, the copied text's other lines,

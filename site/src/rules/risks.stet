@@ -2,6 +2,7 @@
 import ./drawing { Side }
 import ./extremes { is_worst_at, loses_without_limit }
 import ./fit { pays_exactly }
+import ./lost_steps { LostStep }
 import ./money { divide_rounded, dollars, in_dollars, is_rounded, with_sign }
 import ./shortfalls { Drift, Gap, is_always_close, is_drift, is_never_wider, is_widest }
 import ./ticket { Ticket, is_quoted, net_lots, true_profit }
@@ -82,6 +83,7 @@ pub fn of(held: Ticket, work: Work) -> List<Risk> {
   if uncovered_puts(held) is some(risk) { found.push(risk) }
   short = falling_short(held, work)
   found.extend(short)
+  if lost_step(work) is some(risk) { found.push(risk) }
   if early_exercise(held) is some(risk) { found.push(risk) }
   if spread(held) is some(risk) { found.push(risk) }
 
@@ -293,6 +295,18 @@ fn drifting(drift: Drift, side: Side) -> Risk {
     tone: :caution,
     detail: "{beyond} {dollars(edge)}, whole lots do {amount} "
       + "{if change > 0 { "better" } else { "worse" }} than your line on each $1 {move}.",
+  }
+}
+
+fn lost_step(work: Work) -> Risk? {
+  claim if result is some(risk) { not is_a_shortfall(risk) }
+
+  LostStep { from, to, strike } = try lost_steps.tallest(work)
+  Risk {
+    title: "A step is lost",
+    tone: :caution,
+    detail: "The turns at {dollars(from.price)} and {dollars(to.price)} both go to the "
+      + "{dollars(strike)} strike. Any strike may come closer.",
   }
 }
 

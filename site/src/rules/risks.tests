@@ -53,7 +53,7 @@ test "free money is put down to the quotes, and an exact fit has no gap" {
   ]
 }
 
-fn lost_steps(drawn: Drawing, method: Method) -> List<Text> {
+fn steps_said_lost(drawn: Drawing, method: Method) -> List<Text> {
   entered = Work { ..work.first(), drawn, method }
   of(tickets(entered)[0], entered).filter(it => it.title == "A step is lost").map(it => it.detail)
 }
@@ -89,6 +89,20 @@ test "the tallest step that goes to one strike is named, and only with Corners o
   }
 
   drawn = line(0, corners, 0)
-  expect lost_steps(drawn, :each_corner) == expected
-  expect lost_steps(drawn, :every_strike).is_empty()
+  expect steps_said_lost(drawn, :each_corner) == expected
+  expect steps_said_lost(drawn, :every_strike).is_empty()
+}
+
+test "a corner that doesn't turn is passed over, and turns outside the strikes don't count" {
+  expect steps_said_lost(line(0, [(99, 1_000), (100, 500), (101, 0)], 0), :each_corner)
+    == [both_go(99, 101, 100)]
+  expect steps_said_lost(line(0, [(74, 0), (76, 900), (125, 900), (126, 0)], 0), :each_corner)
+    .is_empty()
+  expect steps_said_lost(line(100, [(99, 0), (101, 0)], -100), :each_corner).is_empty()
+}
+
+test "of two steps that are as tall the lower is named, and otherwise the taller" {
+  (drop, named) = each((500, both_go(89, 91, 90)), (501, both_go(123, 125, 125)))
+  drawn = line(0, [(89, 0), (91, 500), (123, 500), (125, 500 - drop)], 0)
+  expect steps_said_lost(drawn, :each_corner) == [named]
 }
