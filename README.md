@@ -83,7 +83,7 @@ once it's been moved to listed strikes and whole lots.
 |-|-|
 | Every position is a whole number of lots of a quoted option. | recipes, assembly |
 | Purchases cost the ask and sales bring in the bid, so buying and selling back never gains. | ticket |
-| No option is ever bought for $0. That's because no quote can have an ask of $0, which is checked whenever one is made. | ticket |
+| No option is ever bought for $0. That's because no quote can have an ask of $0, which is checked as the page runs. | ticket |
 | The achieved payoff is what the listed positions and cash pay. | ticket |
 | Each way that can be built pays the same as the rounded line, at every price. | recipes, assembly |
 | A way is found whenever any whole lots of the quoted options can pay the rounded line, and always if some strike has both a call and a put. | recipes |
@@ -99,7 +99,7 @@ once it's been moved to listed strikes and whole lots.
 | Uncovered puts are reported whenever more puts are sold than bought, with their true count, the cost of each $1 fall and the result at $0. | risks |
 | The widest gap is right to the nearest cent, and there's no wider one from the lowest strike or turn to the highest. Past those, each end drifts at the rate that's given. | shortfalls, risks |
 | If no miss and no drift is reported, the positions are within half a cent of your line at every price. If they pay it exactly, none is reported. | risks |
-| A lost step is found just when *Corners only* sends two neighboring turns of different heights, within the strikes, to one strike. | lost_steps |
+| A lost step is found just when *Corners only* sends two neighboring turns of different heights, within the strikes, to one strike. It's the tallest, and the lowest on a tie. | lost_steps |
 
 The proofs begin at the corners and the quotes as they're stored, and end at the words that the rules
 hand to the page. These are only tested:
@@ -107,16 +107,18 @@ hand to the page. These are only tested:
 - That the page passes the rules the current line, quotes and pick, and shows their answers under
   the right names, including the warning. Page tests read back the figures, lists and lines, and
   compare them with answers worked out by hand.
-- Reading quotes, leaving out those with no market, and which strike is today's price. It's only proved to be a listed one.
+- Reading quotes, and leaving out the options with no market from a table or from saved work.
+- Which strike is today's price. It's only proved to be a listed one.
 - That adding or removing a corner that leaves the line the same changes no position and no figure.
   The rules above go by the line alone, but they leave ties open, such as two turns that are equally
   close to zero.
 - Where a shape's corners start, and that equal wings go to the closest strikes that allow them.
+  That their positions pay $0 at both ends too is tested on every choice of the sample's rows.
 - Which calls and puts each way chooses, that *Fewest lots* is the cheapest of the mixes that trade
   least, and which of two ways that cost the same is used.
 - Which price a warning names, as in "Above $110", for uncovered calls or puts. The rate is proved
   to hold from there outward, but a price further out would meet that too.
-- Which of several lost steps is named, and that the risks give it in the right words.
+- That the risks give the lost step that was found, in the right words.
 - That a break-even marked ≈ isn't listed twice. Two do read alike if a sharp peak crosses zero on
   each side of one cent.
 - The words for each position and for a break-even with no upper end, the copied text's other lines,

@@ -53,6 +53,7 @@ spec fn pays_nothing_at_the_ends(drawn: Drawing) -> Bool {
   first.payoff == 0 and last.payoff == 0 and drawn.left_slope == 0 and drawn.right_slope == 0
 }
 
+// A butterfly or a condor moves to the closest strikes that give it equal wings, if any do.
 pub fn Shape.drawn_on(self, chain: Chain, lot_size: LotSize) -> Drawing {
   claim if allows_equal_wings(chain, self) {
     has_equal_wings(result, chain) and result.corners.size == if self == :condor { 4 } else { 3 }
@@ -69,6 +70,8 @@ pub fn Shape.drawn_on(self, chain: Chain, lot_size: LotSize) -> Drawing {
   }
 
   corners = corners_at(prices, slopes, lot_size)
+
+  // The right wing comes down as far as the left one went up, and no corner leaves its strike.
   prove if allows_equal_wings(chain, self) { wings.are_even(prices, chain) }
   prove if allows_equal_wings(chain, self) {
     width = prices[1] - prices[0]

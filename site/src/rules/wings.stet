@@ -68,7 +68,6 @@ pub fn for_condor(wanted: [Int], chain: Chain) -> List<Int>? {
   // been passed. So pairs of strikes are tried, where threes would be too slow on a long table.
   var lefts = Map<Int, Int>()
   for at, inner in strikes {
-    invariant if best is some(found) { are_listed(found, chain) and found.left < found.right }
     invariant every width, left in lefts {
       width > 0
         and has_strike(chain, left)
@@ -97,8 +96,7 @@ pub fn for_condor(wanted: [Int], chain: Chain) -> List<Int>? {
   [left - width, left, right, right + width]
 }
 
-// Joins each wing that rises from `right` to the left wing of its width, and returns the closest
-// yet.
+// Pairs each wing that starts at `right` with the left wing of its width. Returns the closest yet.
 fn with_right_wings(
   right: Int,
   highs: [Int],
@@ -145,8 +143,7 @@ fn closer(wings: Wings, rival: Wings?, wanted: [Int]) -> Wings {
   if rival is some(other) and other.rank(wanted) < wings.rank(wanted) { other } else { wings }
 }
 
-// How far the inner corners move, then how far the outer ones do, and then the strikes from the
-// left.
+// How far the inner corners move, then the outer ones, and then the strikes from the left.
 fn Wings.rank(self, wanted: [Int]) -> (Int, Int, Int, Int, Int) {
   last = wanted.size - 1
   inner = (@left - wanted[1]).abs() + (@right - wanted[last - 1]).abs()
