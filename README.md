@@ -1,9 +1,9 @@
 # Draw the Payoff
 
-Drag the corners of the payoff you want, and get the options that build it: the positions, their
-cost, every break-even price and the risks that are left. It's a page with no server, for learning
-with made-up quotes. It's written in Stet, whose pages are experimental, and has only been tried in
-Chromium.
+Drag the corners of the payoff you want, and get the options and shares that build it: the
+positions, their cost, every break-even price and the risks that are left. It's a page with no
+server, for learning with made-up quotes. It's written in Stet, whose pages are experimental, and
+has only been tried in Chromium.
 
     stet run --watch    # serves it on port 8080, and needs Node 22.15 or later
     stet test           # the page tests need Chromium
@@ -34,10 +34,44 @@ Chromium.
     headings as strike first. The preview shows what was read.
   - Work that was saved with options at $0 and $0 opens without them, or on the sample quotes if
     none remains. Its line is as it was.
+- **Quote the share** with one more row, anywhere in the table: `share 99.95 100.05`, bid then ask.
+  `stock` will do, in any case. Empty cells and dashes are ignored, and the row needn't be separated
+  as the others are. A table without it removes the share, and the sample has none.
+  - Its prices follow the options' rules, so `share 0 0` is left out, and the preview says so.
+  - A second such row is a mistake, even if either is left out. A table still needs an option.
+  - Above the headings, a line that goes on with a word is still a title, as `Stock options` and
+    `Share price 100` are.
 - **Choose where to trade.** *Corners only* moves each turn to its nearest strike and rounds the
   slopes to whole lots. *Any strike* trades more, to steer back toward your line at every strike.
-- **Compare** four ways to build the result. The cheapest is used until you pick another. To go back
+- **Compare** five ways to build the result. The cheapest is used until you pick another. To go back
   to following the cheapest, pick the one that would be used.
+- **Set the interest,** from 0 to 100% a year with two decimals, and the days to expiry, from 1 to
+  3,650. They start at 0% and 90, as old saves do. A bad entry isn't used, and you're told what's
+  allowed. Both are saved, can be undone and survive new quotes.
+
+## Shares
+
+- Only *With shares* trades them. It takes puts at the lowest few bends (none or all will do) and
+  calls at the rest, or the other kind where that one isn't listed. Whole lots of shares make up the
+  slope, bought at the ask or shorted at the bid.
+- Of the splits that trade shares, it takes the cheapest, and then the one with the fewest puts. If
+  none does, the line needs no shares. With no share quoted, its card shows the row to add.
+- With a share quoted, every line can be built, and every way pays the same rounded line.
+- Shares are listed first. They count in a way's lots and in backing out, but not in "You've sold".
+- On a rise, bought shares cover sold calls, and bought calls cover shorted shares. On a fall,
+  shorted shares cover sold puts, and bought puts cover bought shares. The warning and the risks
+  name what's left. A loss without limit is always stated, and never when it's covered.
+
+## Interest
+
+- Money grows by 1 + rate × days ÷ 365, whether it's set aside or borrowed.
+- Cash that's due at expiry costs that amount divided by the growth today. Ways, and the mixes of
+  *Fewest lots*, are ranked by their total cost today.
+- Profit is what the options and shares pay, less their net cost times the growth. So cash never
+  makes a gain or a loss.
+- Each of those two amounts is rounded once, to the nearest cent, with halves away from zero.
+- Above 0%, the positions and the copied text give the rate, the days and any cash both today and at
+  expiry, and say that profit is after interest.
 
 ## Which corners count
 
@@ -133,14 +167,16 @@ that no ask is $0, and that no option is quoted twice.
 
 ## Where the brief is silent
 
-- The drawn line is the payoff at expiry, before cost. Break-evens, gains and losses are after cost.
-- Positions are options, and never shares. Options can't raise or lower a whole line, so cash that's
-  set aside or borrowed does that. It's listed, and counts in the cost.
-- There's one expiry, and no interest, fees or margin. So if the quotes have interest in them, it
-  tilts the comparison between ways that use different amounts of cash.
-- "Cheapest" compares the four ways. It doesn't hunt for free money in quotes that disagree.
-- Today's price is taken to be the strike whose call and put cost most nearly the same. If no strike
-  has both, it's the middle one.
+- The drawn line is the payoff at expiry, before cost. Break-evens, gains and losses are after cost
+  and interest.
+- Options and shares can't raise or lower a whole line, so cash that's set aside or borrowed does
+  that. It's listed, and counts in the cost.
+- There's one expiry, and no fees, dividends or margin. The rate is the one that you enter, and isn't
+  read from the quotes.
+- "Cheapest" compares the five ways. It doesn't hunt for free money in quotes that disagree.
+- Today's price is the strike nearest the midpoint of the share's quote, or the lower on a tie. With
+  no share quoted, it's the strike whose call and put cost most nearly the same. If no strike has
+  both, it's the middle one.
 - If new strikes lie wholly to one side of your line's turns, the line moves to them, and is scaled
   as they are. One that never turns goes by today's price. Whatever lands below $0 is cut off. The
   line stays where it is if the old strikes were at least as far from it, or if it would break the
@@ -157,4 +193,4 @@ of its longest searches in proofs/found.
 
 The page uses Stet's look, data_table, dialog, toasts, shortcuts, undo and icons. It leaves out
 zoomable, since a drag here moves a corner and the axes fit themselves; tooltips, since the readout
-follows a price and not an element; and tabs, since the four ways are there to be seen side by side.
+follows a price and not an element; and tabs, since the five ways are there to be seen side by side.
