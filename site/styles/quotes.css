@@ -1,6 +1,8 @@
 .quotes { align-self: start }
 .revise { float: right; margin-top: -0.2rem }
 
+.share-quote { display: flex; flex-wrap: wrap; gap: 0.25rem 1.25rem; margin: 0.5rem 0.3rem }
+
 .quotes-table { max-height: 32rem }
 .quotes-table :is(td, th) { height: auto; padding: 0.35rem 0.3rem }
 .quotes-table mark {

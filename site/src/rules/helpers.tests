@@ -77,10 +77,15 @@ pub fn NewStrikes.chain(self) -> Chain {
 }
 
 pub fn chain_of(text: Str) -> Chain {
-  Chain.from(quote_table.read(text).quotes) else panic("the table has quotes")
+  reading = quote_table.read(text)
+  Chain.from(reading.quotes, share: reading.share) else panic("the table has quotes")
 }
 
 // The sample as it would be pasted, with its headings first and one space between cells.
 pub fn sample_rows() -> List<Text> {
   quote_table.write(sample.chain()).lines().map(row => row.words().list().join(" "))
 }
+
+pub const share_row = "share 99.95 100.05"
+
+pub fn sample_and(row: Str) -> Text { "{sample_rows().join("\n")}\n{row}" }

@@ -2,21 +2,104 @@
 import csv
 import ./money { Price }
 import ./quote_columns { Columns, PriceColumns }
-import ./quotes { Quote }
+import ./quotes { Chain, Quote, ShareQuote }
 
 // Lines are numbered from 1.
 pub data Problem { line: Int, message: Text }
 
 // A row that has a problem gives no quotes. `without_market` counts the options that were left out
 // because their bid and ask are both $0.
-pub data Reading { quotes: List<Quote> = [], problems: List<Problem> = [], without_market: Int = 0 }
+pub data Reading {
+  quotes: List<Quote> = [],
+  share: ShareQuote? = none,
+  problems: List<Problem> = [],
+  without_market: Int = 0,
+  is_share_without_market: Bool = false,
+}
+
+// Returns none if the table has a mistake, or lists no option.
+pub fn Reading.chain(self) -> Chain? {
+  if @problems.is_empty() { Chain.from(@quotes, share: @share) } else { none }
+}
 
 type Row { line: Int, cells: List<Text> }
 
 const columns_hint = "Give the columns as strike, call bid, call ask, put bid, put ask, "
   + "or as type, strike, bid, ask."
 
+const share_hint = "Give the share’s bid and then its ask, as in “share 99.95 100.05”."
+
+// The share's row is taken out first, so that it has no say in how the options are laid out.
 pub fn read(text: Str) -> Reading {
+  var options = "", share_rows = List<Row>()
+  for at, line in text.lines() {
+    if share_prices(line) is some(cells) {
+      share_rows.push(Row { line: at + 1, cells })
+      options.add("\n")
+    } else {
+      options.add("{line}\n")
+    }
+  }
+
+  var reading = read_options(options)
+  for at, row in share_rows {
+    if at > 0 {
+      reading.problems.push(row.problem("The share already has a row."))
+      continue
+    }
+
+    reading.is_share_without_market = row.cells.size == 2 and row.cells.all(cell => is_zero(cell))
+    if reading.is_share_without_market { continue }
+    reading.share = row.share_quote() catch problem {
+      reading.problems.push(problem)
+      continue
+    }
+  }
+
+  if reading.share is not none and reading.quotes.is_empty() and reading.problems.is_empty() {
+    reading.problems.push(share_rows[0].problem("The table needs an option as well as the share."))
+  }
+
+  reading.problems.sort_by(problem => problem.line)
+  reading
+}
+
+fn is_the_share(cell: Str) -> Bool { cell.lower_ascii() is "share" | "stock" }
+
+// Returns the prices on the share's row, or none for any other line. The row is often typed into a
+// table that was pasted, so it may be separated in a way of its own.
+fn share_prices(line: Str) -> List<Text>? {
+  lower = line.lower_ascii()
+  if not lower.contains("share") and not lower.contains("stock") { return none }
+  separators: List<csv.Separator?> = ['\t', ';', '|', ',', none]
+  for separator in separators {
+    cells = (split_cells(line, separator) catch _ { continue }).filter(cell => cell != "")
+    if cells.is_empty() or not is_the_share(cells[0]) { continue }
+    prices = cells[1..].filter(cell => not is_left_out(cell))
+
+    // A title or a row of headings may start in the same way, as "Stock options" does.
+    is_quote = if prices.first() is some(bid) {
+      bid.bytes.any(byte => byte.is_digit())
+    } else {
+      cells.size > 2
+    }
+
+    return if is_quote { some(prices) } else { none }
+  }
+
+  none
+}
+
+// Returns none if both prices are left out.
+fn Row.share_quote(self) -> ShareQuote? {
+  if @cells.is_empty() { return none }
+  if @cells.size != 2 { fail @problem(share_hint) }
+  (bid, ask) = (@price(0, "share’s bid"), @price(1, "share’s ask"))
+  if bid > ask { fail @problem("The share’s bid is above its ask.") }
+  ShareQuote { bid, ask }
+}
+
+fn read_options(text: Str) -> Reading {
   rows = split_rows(text) catch problem { return Reading { problems: [problem] } }
   first = rows.first() else return Reading {}
 
@@ -99,7 +182,8 @@ fn read_rows(rows: [Row], columns: Columns) -> Reading {
   var reading = Reading {}
   for row in rows {
     found = row.quotes(columns, reading.quotes) catch problem {
-      reading.problems.push(problem)
+      is_meant_for_share = row.cells.join(" ").words().list().first().map(is_the_share) == true
+      reading.problems.push(if is_meant_for_share { row.problem(share_hint) } else { problem })
       continue
     }
 
@@ -168,8 +252,13 @@ fn is_left_out(cell: Str) -> Bool { cell.lower_ascii() is "" | "-" | "--" | "–
 fn is_zero(cell: Str) -> Bool { money.read_price(cell) == 0 }
 
 // Writes quotes as a table that `read` takes back.
-pub fn write(chain: quotes.Chain) -> Text {
-  var text = aligned(["strike", "call_bid", "call_ask", "put_bid", "put_ask"])
+pub fn write(chain: Chain) -> Text {
+  var text = ""
+  if chain.share is some(share) {
+    text += aligned(["share", money.plain(share.bid), money.plain(share.ask)])
+  }
+
+  text += aligned(["strike", "call_bid", "call_ask", "put_bid", "put_ask"])
   for strike in chain.strikes() {
     prices = quotes.Kind.all.flat_map(kind => price_cells(chain.find(kind, strike)))
     text += aligned([money.plain(strike)] + prices)

@@ -1,4 +1,4 @@
-// The options that are on offer.
+// The options that are on offer, and the share itself.
 import json { Json }
 import ./money { Price }
 import ./saved_quotes { SavedChain }
@@ -11,8 +11,11 @@ pub Kind is Json
 pub data Quote { kind: Kind, strike: Price, bid: Price, ask: Price }
   where strike > 0 and bid <= ask and ask > 0
 
+pub data ShareQuote { bid: Price, ask: Price } where bid <= ask and ask > 0
+pub ShareQuote is Json
+
 // The quotes for one share and one expiry date. No option is quoted twice.
-pub type Chain { pub readonly quotes: List<Quote> }
+pub type Chain { pub readonly quotes: List<Quote>, pub readonly share: ShareQuote? = none }
   where not quotes.is_empty() and not has_repeats(quotes)
 
 pub Chain is Json
@@ -26,9 +29,9 @@ fn has_repeats(quotes: [Quote]) -> Bool {
   Set.of(quotes.map(quote => (quote.kind, quote.strike))).size < quotes.size
 }
 
-pub fn Chain.from(take quotes: List<Quote>) -> Chain? {
+pub fn Chain.from(take quotes: List<Quote>, share: ShareQuote? = none) -> Chain? {
   if quotes.is_empty() or has_repeats(quotes) { return none }
-  Chain { quotes }
+  Chain { quotes, share }
 }
 
 pub spec fn lists(chain: Chain, kind: Kind, strike: Int) -> Bool {
@@ -90,10 +93,25 @@ pub fn Chain.nearest_strike(self, price: Int) -> Int {
   nearest?.strike else panic("a chain has a quote")
 }
 
-// Returns the strike that's closest to today's share price. The quotes don't give that price, but
-// it's where a call and a put cost the same. If no strike has both, the middle one stands in.
+// The distances are doubled, since a midpoint may lie between two cents.
+spec fn is_nearest_to_midpoint(chain: Chain, share: ShareQuote, strike: Int) -> Bool {
+  every quote in chain.quotes {
+    near = (2 * strike - share.bid - share.ask).abs()
+    other = (2 * quote.strike - share.bid - share.ask).abs()
+    near < other or (near == other and strike <= quote.strike)
+  }
+}
+
+// Returns the strike that's closest to today's share price. If the share isn't quoted, that's where
+// a call and a put cost the same. If no strike has both, the middle one stands in.
 pub fn Chain.at_the_money(self) -> Int {
   claim has_strike(self, result)
+  claim if @share is some(share) { is_nearest_to_midpoint(self, share, result) }
+
+  if @share is some(share) {
+    nearest = @quotes.min_by(it => ((2 * it.strike - share.bid - share.ask).abs(), it.strike))
+    return nearest?.strike else panic("a chain has a quote")
+  }
 
   differences = @quotes.filter(quote => quote.kind == :call).filter_map(call => {
     put = try @find(:put, call.strike)

@@ -21,3 +21,9 @@ test "the money is where a call and a put cost most nearly the same" {
   expect chain(calls + [quote(:put, 90, 1), quote(:put, 110, 6)]).at_the_money() == 110
   expect chain(calls).at_the_money() == 100
 }
+
+test "with the share quoted, the money is the strike nearest its midpoint, to the half cent" {
+  quotes: List<Quote> = [quote(:call, 110, 5), quote(:put, 110, 5), quote(:call, 100, 12)]
+  (bid, ask, nearest) = each((104, 106, 100), (105, 106, 110), (0, 1, 100), (90, 900, 110))
+  expect Chain.from(quotes, share: ShareQuote { bid, ask })?.at_the_money() == nearest
+}

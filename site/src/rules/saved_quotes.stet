@@ -1,7 +1,7 @@
 // Quotes as the browser keeps them. Old saves may have options with a bid and an ask of $0.
 import json { Json }
 import ./money { Price }
-import ./quotes { Chain, Kind, Quote }
+import ./quotes { Chain, Kind, Quote, ShareQuote }
 import ./sample
 
 pub data SavedQuote { kind: Kind, strike: Price, bid: Price, ask: Price }
@@ -9,7 +9,9 @@ pub data SavedQuote { kind: Kind, strike: Price, bid: Price, ask: Price }
 
 pub SavedQuote is Json
 
-pub data SavedChain { quotes: List<SavedQuote> } where not quotes.is_empty()
+pub data SavedChain { quotes: List<SavedQuote>, share: ShareQuote? = none }
+  where not quotes.is_empty()
+
 pub SavedChain is Json
 
 pub fn SavedChain.from(chain: Chain) -> SavedChain {
@@ -20,6 +22,7 @@ pub fn SavedChain.from(chain: Chain) -> SavedChain {
       bid: it.bid,
       ask: it.ask,
     }),
+    share: chain.share,
   }
 }
 
@@ -28,5 +31,5 @@ pub fn SavedChain.opened(self) -> Chain? {
   listed = @quotes
     .filter(it => it.ask > 0)
     .map(it => Quote { kind: it.kind, strike: it.strike, bid: it.bid, ask: it.ask })
-  if listed.is_empty() { sample.chain() } else { Chain.from(listed) }
+  if listed.is_empty() { sample.chain() } else { Chain.from(listed, share: @share) }
 }

@@ -7,7 +7,10 @@ fn saved_quote(quote: Quote, is_zeroed: Bool) -> Text {
 fn saved_chain(quotes: [Text]) -> Text { "\{\"quotes\":[{quotes.join(",")}]}" }
 
 test "quotes are saved in the form that every build reads" (chain: Chain) {
-  expect json.encode(chain) == saved_chain(chain.quotes.map(quote => saved_quote(quote, false)))
+  options = saved_chain(chain.quotes.map(quote => saved_quote(quote, false)))
+  share = chain.share.map(it => json.fill(`{"bid":?,"ask":?}`, it.bid, it.ask))
+  expected = share.map(it => options.replace("]}", "],\"share\":{it}}")) else options
+  expect json.encode(chain) == expected and json.try_decode<Chain>(expected) == chain
 }
 
 test "a save keeps each option that has a market, and the sample stands in for none" (

@@ -47,7 +47,7 @@ fn may_drop_draft() -> Bool {
 // A click outside leaves the dialog open, since it would throw away what was typed.
 pub view QuotesDialog() {
   live reading = quote_table.read(@draft else "")
-  live chain = if @reading.problems.is_empty() { Chain.from(@reading.quotes) } else { none }
+  live chain = @reading.chain()
 
   if @draft is some(text) {
     <dialog.AlertDialog
@@ -58,7 +58,8 @@ pub view QuotesDialog() {
       <h2>"Paste quotes"</h2>
       <p class="muted">
         "Copy them from a spreadsheet, or type them. The columns are strike, call bid, call ask, "
-        "put bid and put ask, or else type, strike, bid and ask. With headings, any order will do."
+        "put bid and put ask, or else type, strike, bid and ask. With headings, any order will do. "
+        "To trade the share too, add a row with its bid and ask, such as “share 99.95 100.05”."
       </p>
       <textarea
         placeholder={example}
@@ -69,8 +70,12 @@ pub view QuotesDialog() {
       ></textarea>
       <Problems problems={@reading.problems}/>
       <LeftOut count={@reading.without_market}/>
+      if @reading.is_share_without_market {
+        <p role="status">"The share was left out, since its bid and ask are both $0."</p>
+      }
       if @chain is some(chain) {
-        <p role="status">"Read {chain.quotes.size.with_noun("quote", "quotes")}:"</p>
+        and_share = if chain.share is none { "" } else { ", and the share’s" }
+        <p role="status">"Read {chain.quotes.size.with_noun("quote", "quotes")}{and_share}:"</p>
         <QuotesTable chain={chain} held={none}/>
       } else if @reading.problems.is_empty() {
         <p role="status">"There are no quotes here yet."</p>

@@ -45,6 +45,13 @@ pub view QuotesTable(chain: Chain, held: Ticket?) {
   )
   live table = data_table.table(@rows, row => "{row.strike}", @columns, tables.every_row)
 
+  if chain.share is some(share) {
+    <p class="share-quote">
+      <b>"Share"</b>
+      <span>"Bid {money.plain(share.bid)}"</span>
+      <span>"Ask {money.plain(share.ask)}"</span>
+    </p>
+  }
   <data_table.Table table={@table} label="Quotes" cards={false} class="quotes-table">
     view cell(row, field) {
       if PriceColumn.from_name(field) is some(column) {
