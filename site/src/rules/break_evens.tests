@@ -1,4 +1,4 @@
-import ./helpers { SmallPosition, position, small_ticket, ticket_of }
+import ./helpers { SmallLots, SmallPosition, position, small_ticket, ticket_of }
 
 test "a straddle breaks even on each side" {
   straddle = ticket_of([position(1, :call, 100_00, 1, 4_10), position(1, :put, 100_00, 1, 3_95)])
@@ -40,8 +40,11 @@ test "a line that runs along zero breaks even over the whole range" {
   expect of(ticket_of([])) == [:exactly(0, none)]
 }
 
-test "the list is what a walk over every cent finds" (drawn: List<SmallPosition>) {
-  held = small_ticket(drawn)
+test "the list is what a walk over every cent finds" (
+  drawn: List<SmallPosition>,
+  share_lots: SmallLots,
+) {
+  held = small_ticket(drawn, share_lots)
   far = 400
   var walked = List<BreakEven>(), zero_since: Int? = none
   for price in 0..far {

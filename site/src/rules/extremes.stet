@@ -1,7 +1,7 @@
 // The most that a ticket can lose or gain, at any price whatever.
 import ./money { max_price }
 import ./pieces { Piece, covers, height }
-import ./ticket { Ticket, net_lots, true_profit, worth }
+import ./ticket { Ticket, net_lots, net_shares, true_profit, worth }
 
 // A limited extreme has the lowest price at which it's reached. An unlimited one has the price from
 // which the line runs away, and its slope from there on.
@@ -94,9 +94,10 @@ pub spec fn runs_on(ticket: Ticket, from: Int, slope: Int) -> Bool {
   }
 }
 
-// Only the calls are left past the strikes, so the loss is unlimited just when some are uncovered.
-pub proof fn final_slope_is_the_calls(held: Ticket) {
-  claim final_slope(held) == held.lot_size * net_lots(held.positions, :call)
+// Only the calls and the shares are left past the strikes, so the loss is unlimited just when some
+// are uncovered.
+pub proof fn final_slope_is_the_calls_and_shares(held: Ticket) {
+  claim final_slope(held) == held.lot_size * (net_shares(held) + net_lots(held.positions, :call))
 
   prove worth(held.positions, max_price + 1) - worth(held.positions, max_price)
     == net_lots(held.positions, :call)

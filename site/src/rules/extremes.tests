@@ -1,4 +1,4 @@
-import ./helpers { SmallPosition, position, small_ticket, ticket_of }
+import ./helpers { SmallLots, SmallPosition, position, small_ticket, ticket_of }
 
 test "a sold call can lose without limit, even behind a bought one" {
   ratio =
@@ -16,7 +16,10 @@ test "a bought call risks its premium for a gain without limit" {
   expect (worst(call), best(call)) == (:limited(-730_00, 0), :unlimited(95_00, 100))
 }
 
-test "the loss is unlimited just when some call is uncovered" (drawn: List<SmallPosition>) {
-  held = small_ticket(drawn)
-  expect (worst(held) is :unlimited(_, _)) == (held.uncovered(:call) > 0)
+test "the loss is unlimited just when some call or shorted share is uncovered" (
+  drawn: List<SmallPosition>,
+  share_lots: SmallLots,
+) {
+  held = small_ticket(drawn, share_lots)
+  expect (worst(held) is :unlimited(_, _)) == (held.uncovered(:call) is not none)
 }

@@ -1,9 +1,9 @@
 import ./drawing { Corner, Drawing, Slope }
 import ./money { Price }
 import ./quote_table
-import ./quotes { Chain, Kind, Quote }
+import ./quotes { Chain, Kind, Quote, ShareQuote }
 import ./sample
-import ./ticket { Position, Ticket }
+import ./ticket { Position, Shares, Ticket }
 import ./work { Work }
 
 pub fn position(lots: Int, kind: Kind, strike: Price, bid: Price, ask: Price) -> Position {
@@ -12,17 +12,24 @@ pub fn position(lots: Int, kind: Kind, strike: Price, bid: Price, ask: Price) ->
 
 pub fn ticket_of(positions: [Position]) -> Ticket { Ticket { positions, lot_size: 100 } }
 
+pub fn with_shares(held: Ticket, lots: Int, bid: Price, ask: Price) -> Ticket {
+  if lots == 0 { return held }
+  Ticket { ..held, shares: Shares { quote: ShareQuote { bid, ask }, lots } }
+}
+
 // The numbers are tiny so that a test can try every cent, and so that ties are common.
 pub data SmallPosition { lots: SmallLots, kind: Kind, strike: SmallStrike, bid: SmallPrice }
 pub type SmallLots = Int where -3 <= it <= 3
 pub type SmallStrike = Int where 1 <= it <= 12
 pub type SmallPrice = Int where 0 <= it <= 3
 
-pub fn small_ticket(drawn: [SmallPosition]) -> Ticket {
+pub fn small_ticket(drawn: [SmallPosition], share_lots: SmallLots) -> Ticket {
   held = drawn[..min(drawn.size, 6)].filter(it => it.lots != 0)
-  ticket_of(held.map(it => {
+  options = ticket_of(held.map(it => {
     position(it.lots, it.kind, it.strike, it.bid, max(it.bid + it.strike % 2, 1))
   }))
+
+  with_shares(options, share_lots, 5, 6)
 }
 
 // The corners are given in whole dollars.
@@ -59,7 +66,9 @@ pub fn capped(entered: Work) -> Work {
 }
 
 pub fn legs(held: Ticket) -> Text {
-  held.positions.map(it => "{it.lots} {it.quote.kind.name} {it.quote.strike / 100}").join(", ")
+  var named = held.positions.map(it => "{it.lots} {it.quote.kind.name} {it.quote.strike / 100}")
+  if held.shares is some(shares) { named.insert(0, "{shares.lots} share") }
+  named.join(", ")
 }
 
 // Quotes like the sample's, from `low` dollars up, with the strikes `times` as far apart.

@@ -63,7 +63,7 @@ fn piece_from(ticket: Ticket, from: Int) -> Piece {
   claim result.from == from and is_piece_of(result, ticket)
   claim if result.to is some(to) { to <= money.max_price }
 
-  slope = ticket.lot_size * lots_above(ticket.positions, from)
+  slope = ticket.lot_size * (ticket.share_lots() + lots_above(ticket.positions, from))
   piece = Piece {
     from,
     to: next_strike(ticket.positions, from),

@@ -5,8 +5,8 @@ import ./fit { pays_exactly }
 import ./lost_steps { LostStep }
 import ./money { divide_rounded, dollars, in_dollars, is_rounded, with_sign }
 import ./shortfalls { Drift, Gap, is_always_close, is_drift, is_never_wider, is_widest }
-import ./ticket { Ticket, is_quoted, net_lots, true_profit }
-import ./wording { sold_lots, warns }
+import ./ticket { Ticket, has_uncovered, is_quoted, true_profit }
+import ./wording { warns, what_is_uncovered }
 import ./work { Work }
 
 pub type Tone = danger | caution | calm
@@ -58,8 +58,8 @@ pub fn of(held: Ticket, work: Work) -> List<Risk> {
     result.first() is some(risk) and gives_worst_case(risk, held)
   }
 
-  claim if net_lots(held.positions, :put) < 0 {
-    any risk in result { gives_uncovered_puts(risk, held) }
+  claim if has_uncovered(held, :put) {
+    any risk in result { gives_uncovered_fall(risk, held) }
   }
 
   claim if is_quoted(held, work.chain) { gives_any_shortfalls(result, held, work) }
@@ -80,7 +80,7 @@ pub fn of(held: Ticket, work: Work) -> List<Risk> {
   }
 
   var found: List<Risk> = [worst_case(held)]
-  if uncovered_puts(held) is some(risk) { found.push(risk) }
+  if uncovered_fall(held) is some(risk) { found.push(risk) }
   short = falling_short(held, work)
   found.extend(short)
   if lost_step(work) is some(risk) { found.push(risk) }
@@ -164,41 +164,47 @@ spec fn falls_steadily_below(held: Ticket, strike: Int) -> Bool {
     and every price in 0..strike { cost_of_a_fall_to(held, price) == cost_of_a_fall_to(held, 0) }
 }
 
+// With no options, a fall costs the same from any price.
 spec fn fall_in_words(held: Ticket, strike: Int) -> [u8] {
   cost = in_dollars(cost_of_a_fall_to(held, 0) * 100)
-  falling = "Below " + in_dollars(strike) + ", each $1 fall costs " + cost + ". "
+  start = if held.positions.is_empty() {
+    "Each".bytes
+  } else {
+    "Below " + in_dollars(strike) + ", each"
+  }
+
+  falling = start + " $1 fall costs " + cost + ". "
   falling + "If the share ends worthless, your result is " + with_sign(true_profit(held, 0)) + "."
 }
 
-spec fn gives_uncovered_puts(risk: Risk, held: Ticket) -> Bool {
+spec fn gives_uncovered_fall(risk: Risk, held: Ticket) -> Bool {
   opaque
-  risk.title == sold_lots(-net_lots(held.positions, :put), "put") + " uncovered"
-    and risk.tone == :danger
-    and any strike: Int {
-      falls_steadily_below(held, strike) and risk.detail == fall_in_words(held, strike)
-    }
+  risk.title == what_is_uncovered(held, :put) and risk.tone == :danger and any strike: Int {
+    falls_steadily_below(held, strike) and risk.detail == fall_in_words(held, strike)
+  }
 }
 
-fn uncovered_puts(held: Ticket) -> Risk? {
-  claim (result is not none) == (net_lots(held.positions, :put) < 0)
+fn uncovered_fall(held: Ticket) -> Risk? {
+  claim (result is not none) == has_uncovered(held, :put)
   claim if result is some(risk) {
-    gives_uncovered_puts(risk, held) and not is_a_shortfall(risk)
+    gives_uncovered_fall(risk, held) and not is_a_shortfall(risk)
   }
 
   // Nobody whose loss keeps growing as the share falls to nothing goes unwarned.
   claim (result is not none) == (true_profit(held, 0) < true_profit(held, 1))
 
-  lots = held.uncovered(:put)
-  if lots == 0 { return none }
-  lowest = try held.positions.map(it => it.quote.strike).min()
-  prove every price in 0..lowest { cost_of_a_fall_to(held, price) == lots * held.lot_size } by {
+  open = try held.uncovered(:put)
+  rate = open.lots * held.lot_size + open.shares
+  lowest = held.positions.map(it => it.quote.strike).min() else money.max_price
+  prove every price in 0..lowest { cost_of_a_fall_to(held, price) == rate } by {
     ticket.only_puts_slope_below_the_strikes(held.positions, price)
   }
 
+  start = if held.positions.is_empty() { "Each" } else { "Below {dollars(lowest)}, each" }
   Risk {
-    title: "{lots.with_noun("sold put is", "sold puts are")} uncovered",
+    title: wording.uncovered(open, :put),
     tone: :danger,
-    detail: "Below {dollars(lowest)}, each $1 fall costs {dollars(lots * held.lot_size * 100)}. "
+    detail: "{start} $1 fall costs {dollars(rate * 100)}. "
       + "If the share ends worthless, your result is {money.signed(held.profit_at(0))}.",
   }
 }

@@ -1,6 +1,6 @@
 import ./drawing { Corner, Drawing }
 import ./fit { Method }
-import ./helpers { line, position, ticket_of, tickets }
+import ./helpers { line, position, ticket_of, tickets, with_shares }
 
 fn described(held: Ticket, drawn: Drawing) -> List<Text> {
   of(held, Work { ..work.first(), drawn }).map(risk => "{risk.title}. {risk.detail}")
@@ -26,6 +26,31 @@ test "a bought put covers a sold one, and a bought call doesn't" {
       + "If the share ends worthless, your result is −$11,789."
   covered = ticket_of([sold, position(3, :put, 80_00, 61, 67)])
   expect not described(covered, line(0, [(90, 0)], 0)).any(it => it.contains("uncovered"))
+}
+
+test "shorted shares cover sold puts, and bought puts cover bought shares" {
+  (puts, shares, titles): (Int, Int, List<Text>) = each(
+    (-3, -1, ["2 sold puts are uncovered"]),
+    (1, 3, ["200 bought shares are uncovered"]),
+    (-1, 1, ["1 sold put and 100 bought shares are uncovered"]),
+    (-2, -2, []),
+    (2, 2, []),
+  )
+  options = ticket_of([position(puts, :put, 90_00, 1, 1), position(5, :call, 110_00, 1, 1)])
+  found = of(with_shares(options, shares, 1, 1), work.first())
+    .filter(it => it.title.contains("uncovered"))
+  expect found.map(it => it.title) == titles
+  expect found.all(it => it.detail.starts_with("Below $90, each $1 fall costs $200. "))
+}
+
+test "shares alone are uncovered from any price, and aren't among the lots sold" {
+  bought = with_shares(ticket_of([]), 1, 99_95, 100_05)
+  expect described(bought, line(100, [(100, 10_000)], 100))[0]
+    == "100 bought shares are uncovered. Each $1 fall costs $100. "
+      + "If the share ends worthless, your result is −$10,005."
+  shorted = with_shares(ticket_of([]), -1, 99_95, 100_05)
+  expect described(shorted, line(-100, [(0, 0)], -100)).map(it => it.cut('.').0)
+    == ["The loss has no limit", "Backing out costs $10"]
 }
 
 test "a falling end that's rounded to flat is reported" {

@@ -1,5 +1,5 @@
-// A set of option positions, with what it costs today and what it pays at expiry.
-import ./quotes { Chain, Kind, Quote }
+// A set of positions in options and shares, with what it costs today and what it pays at expiry.
+import ./quotes { Chain, Kind, Quote, ShareQuote }
 
 pub const max_lot_size = 1000
 
@@ -9,8 +9,20 @@ pub type LotSize = Int where 1 <= it <= max_lot_size, "A lot has from 1 to 1,000
 // `lots` is positive for a purchase and negative for a sale.
 pub data Position { quote: Quote, lots: Int } where lots != 0
 
-// `cash` is set aside today and comes back at expiry. If it's negative, it's borrowed and repaid.
-pub data Ticket { positions: List<Position>, lot_size: LotSize, cash: Int = 0 }
+// Whole lots of the share itself. `lots` is negative if they're shorted.
+pub data Shares { quote: ShareQuote, lots: Int } where lots != 0
+
+// `positions` has the options. `cash` is set aside today and comes back at expiry. If it's
+// negative, it's borrowed and repaid.
+pub data Ticket {
+  shares: Shares? = none,
+  positions: List<Position>,
+  lot_size: LotSize,
+  cash: Int = 0,
+}
+
+// What's left open to a move in the price: lots of sold options, and a number of single shares.
+pub data Uncovered { lots: Int, shares: Int }
 
 // The spec functions say what options are worth, and the claims hold the code to them.
 pub spec fn call_value(strike: Int, price: Int) -> Int { max(price - strike, 0) }
@@ -20,24 +32,38 @@ pub spec fn option_value(quote: Quote, price: Int) -> Int {
   if quote.kind == :call { call_value(quote.strike, price) } else { put_value(quote.strike, price) }
 }
 
-// What the positions would pay if a lot were one share.
+// What the options would pay if a lot were one share.
 pub spec fn worth(positions: [Position], price: Int) -> Int {
   positions.sum(it => it.lots * option_value(it.quote, price))
 }
 
-pub spec fn true_payoff(ticket: Ticket, price: Int) -> Int {
-  ticket.cash + ticket.lot_size * worth(ticket.positions, price)
+// How many lots of shares are held, which is negative if they're shorted.
+pub spec fn net_shares(ticket: Ticket) -> Int { ticket.shares?.lots else 0 }
+
+// What the options and the shares pay.
+pub spec fn proceeds(ticket: Ticket, price: Int) -> Int {
+  ticket.lot_size * (net_shares(ticket) * price + worth(ticket.positions, price))
 }
+
+pub spec fn true_payoff(ticket: Ticket, price: Int) -> Int { ticket.cash + proceeds(ticket, price) }
+
+spec fn traded_at(lots: Int, bid: Int, ask: Int) -> Int { max(lots, 0) * ask - max(-lots, 0) * bid }
 
 pub spec fn true_premium(ticket: Ticket) -> Int {
-  ticket.lot_size
-    * ticket.positions.sum(it => max(it.lots, 0) * it.quote.ask - max(-it.lots, 0) * it.quote.bid)
+  ticket.lot_size * ticket.positions.sum(it => traded_at(it.lots, it.quote.bid, it.quote.ask))
 }
 
-pub spec fn true_cost(ticket: Ticket) -> Int { true_premium(ticket) + ticket.cash }
+spec fn true_share_cost(ticket: Ticket) -> Int {
+  shares = ticket.shares else return 0
+  ticket.lot_size * traded_at(shares.lots, shares.quote.bid, shares.quote.ask)
+}
+
+pub spec fn true_net_cost(ticket: Ticket) -> Int { true_share_cost(ticket) + true_premium(ticket) }
+
+pub spec fn true_cost(ticket: Ticket) -> Int { true_net_cost(ticket) + ticket.cash }
 
 pub spec fn true_profit(ticket: Ticket, price: Int) -> Int {
-  ticket.lot_size * worth(ticket.positions, price) - true_premium(ticket)
+  proceeds(ticket, price) - true_net_cost(ticket)
 }
 
 // How many more lots of this kind are bought than sold.
@@ -45,8 +71,25 @@ pub spec fn net_lots(positions: [Position], kind: Kind) -> Int {
   positions.sum(it => if it.quote.kind == kind { it.lots } else { 0 })
 }
 
+// Calls are for a rise, where bought shares cover sold calls and bought calls cover shorted shares.
+// Puts are for a fall, where shorted shares cover sold puts and bought puts cover bought shares.
+pub spec fn uncovered_lots(ticket: Ticket, kind: Kind) -> Int {
+  cover = max(if kind == :call { net_shares(ticket) } else { -net_shares(ticket) }, 0)
+  max(-net_lots(ticket.positions, kind) - cover, 0)
+}
+
+pub spec fn uncovered_shares(ticket: Ticket, kind: Kind) -> Int {
+  exposed = if kind == :call { -net_shares(ticket) } else { net_shares(ticket) }
+  ticket.lot_size * max(exposed - max(net_lots(ticket.positions, kind), 0), 0)
+}
+
+pub spec fn has_uncovered(ticket: Ticket, kind: Kind) -> Bool {
+  uncovered_lots(ticket, kind) > 0 or uncovered_shares(ticket, kind) > 0
+}
+
 pub spec fn is_quoted(ticket: Ticket, chain: Chain) -> Bool {
-  every position in ticket.positions { chain.quotes.has(position.quote) }
+  (every position in ticket.positions { chain.quotes.has(position.quote) })
+    and if ticket.shares is some(shares) { chain.share == shares.quote }
 }
 
 // The price for each share that this position trades at.
@@ -76,23 +119,51 @@ fn Position.payoff_per_share(self, price: Int) -> Int {
   if gain > 0 { @lots * gain } else { 0 }
 }
 
-// What's paid for the purchases, less what the sales bring in.
+pub fn Shares.price(self) -> Int {
+  if @lots > 0 { @quote.ask } else { @quote.bid }
+}
+
+pub fn Ticket.share_lots(self) -> Int {
+  claim result == net_shares(self)
+
+  @shares?.lots else 0
+}
+
+// Shorted shares have a negative cost.
+pub fn Ticket.share_cost(self) -> Int {
+  claim result == true_share_cost(self)
+
+  // No share is ever bought for $0 either.
+  claim if net_shares(self) > 0 { result > 0 }
+
+  shares = @shares else return 0
+  @lot_size * shares.lots * shares.price()
+}
+
+// What's paid for the options that are bought, less what the sold ones bring in.
 pub fn Ticket.premium(self) -> Int {
   claim result == true_premium(self)
 
   @lot_size * @positions.sum(it => it.lots * it.price())
 }
 
+// What the shares and the options cost together, without the cash.
+pub fn Ticket.net_cost(self) -> Int {
+  claim result == true_net_cost(self)
+
+  @share_cost() + @premium()
+}
+
 pub fn Ticket.cost(self) -> Int {
   claim result == true_cost(self)
 
-  @premium() + @cash
+  @net_cost() + @cash
 }
 
 pub fn Ticket.payoff_at(self, price: Int) -> Int {
   claim result == true_payoff(self, price)
 
-  @cash + @lot_size * @positions.sum(it => it.payoff_per_share(price))
+  @cash + @lot_size * (@share_lots() * price + @positions.sum(it => it.payoff_per_share(price)))
 }
 
 pub fn Ticket.profit_at(self, price: Int) -> Int {
@@ -101,29 +172,39 @@ pub fn Ticket.profit_at(self, price: Int) -> Int {
   @payoff_at(price) - @cost()
 }
 
-// Splits this into a ticket for each position, and one for any cash.
+// Splits this into a ticket for any shares, one for each option, and one for any cash.
 pub fn Ticket.parts(self) -> List<Ticket> {
-  var parts = @positions.map(it => Ticket { positions: [it], lot_size: @lot_size })
-  if @cash != 0 { parts.push(Ticket { ..self, positions: [] }) }
+  nothing = Ticket { ..self, shares: none, positions: [], cash: 0 }
+  var parts = @positions.map(it => Ticket { ..nothing, positions: [it] })
+  if @shares is not none { parts.insert(0, Ticket { ..nothing, shares: @shares }) }
+  if @cash != 0 { parts.push(Ticket { ..nothing, cash: @cash }) }
   parts
 }
 
-pub fn Ticket.lots_traded(self) -> Int { @positions.sum(it => it.lots.abs()) }
+pub fn Ticket.lots_traded(self) -> Int { @share_lots().abs() + @positions.sum(it => it.lots.abs()) }
 
 pub fn Ticket.lots_of(self, quote: Quote) -> Int {
   @positions.sum(it => if it.quote == quote { it.lots } else { 0 })
 }
 
-// How many more lots of this kind are sold than bought.
-pub fn Ticket.uncovered(self, kind: Kind) -> Int {
-  claim result == max(0, -net_lots(@positions, kind))
+// What's left open to a rise if `kind` is a call, or to a fall if it's a put.
+pub fn Ticket.uncovered(self, kind: Kind) -> Uncovered? {
+  claim (result is not none) == has_uncovered(self, kind)
+  claim if result is some(open) {
+    open.lots == uncovered_lots(self, kind) and open.shares == uncovered_shares(self, kind)
+  }
 
-  max(0, -@positions.sum(it => if it.quote.kind == kind { it.lots } else { 0 }))
+  sold = -@positions.sum(it => if it.quote.kind == kind { it.lots } else { 0 })
+  open = sold + if kind == :call { -@share_lots() } else { @share_lots() }
+  if open <= 0 { return none }
+  lots = sold.clamp(0, open)
+  Uncovered { lots, shares: @lot_size * (open - lots) }
 }
 
 // What would be lost by closing every position at once, at the same quotes.
 pub fn Ticket.cost_to_unwind(self) -> Int {
-  @lot_size * @positions.sum(it => it.lots.abs() * (it.quote.ask - it.quote.bid))
+  shares = @shares.map(it => it.lots.abs() * (it.quote.ask - it.quote.bid)) else 0
+  @lot_size * (shares + @positions.sum(it => it.lots.abs() * (it.quote.ask - it.quote.bid)))
 }
 
 pub proof fn only_puts_slope_below_the_strikes(positions: [Position], price: Int) {

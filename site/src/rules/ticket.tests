@@ -1,4 +1,4 @@
-import ./helpers { position, ticket_of }
+import ./helpers { position, ticket_of, with_shares }
 
 fn ratio_spread() -> Ticket {
   ticket_of([position(1, :call, 95_00, 7_10, 7_30), position(-3, :call, 105_00, 2_00, 2_25)])
@@ -23,11 +23,20 @@ test "cash adds to the cost and the payoff alike" {
 }
 
 test "sales are uncovered where they outnumber purchases of the same kind" {
-  expect (ratio_spread().uncovered(:call), ratio_spread().uncovered(:put)) == (2, 0)
+  expect ratio_spread().uncovered(:call) == Uncovered { lots: 2, shares: 0 }
+  expect ratio_spread().uncovered(:put) is none
   expect ratio_spread().lots_traded() == 4
 }
 
 test "each part pays its own share of the whole" {
   parts = Ticket { ..ratio_spread(), cash: 50_00 }.parts()
   expect parts.map(part => part.payoff_at(115_00)) == [2_000_00, -3_000_00, 50_00]
+}
+
+test "shares are bought at the ask and shorted at the bid, and are the first part" {
+  (lots, cost) = each((2, 20_010_00), (-2, -19_990_00))
+  held = with_shares(Ticket { ..ratio_spread(), cash: 50_00 }, lots, 99_95, 100_05)
+  expect (held.cost(), held.lots_traded(), held.cost_to_unwind()) == (cost + 180_00, 6, 115_00)
+  expect held.parts().map(part => part.payoff_at(115_00))
+    == [lots * 11_500_00, 2_000_00, -3_000_00, 50_00]
 }

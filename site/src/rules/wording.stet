@@ -3,7 +3,11 @@ import ./assembly { Obstacle }
 import ./break_evens { BreakEven, always_gains, always_loses }
 import ./extremes { gains_without_limit, is_best_at, is_worst_at, loses_without_limit, runs_on }
 import ./money { dollars, in_dollars, with_cents }
-import ./ticket { Position, Ticket, net_lots, true_cost, true_profit }
+import ./quotes { Kind }
+import ./ticket {
+  Position, Ticket, Uncovered, has_uncovered, true_cost, true_profit, uncovered_lots,
+  uncovered_shares,
+}
 
 // As in "Sell 2 × $100 call".
 pub fn trade(position: Position) -> Text {
@@ -25,21 +29,54 @@ pub fn cash(amount: Int) -> Str {
   if amount < 0 { "Cash borrowed until expiry" } else { "Cash set aside until expiry" }
 }
 
-// As in "2 sold calls are".
-pub spec fn sold_lots(count: Int, kind: Str) -> [u8] {
-  decimal_with_commas(count) + " sold " + kind + if count == 1 { " is" } else { "s are" }
+spec fn counted(count: Int, thing: [u8]) -> [u8] {
+  decimal_with_commas(count) + " " + thing + if count == 1 { "" } else { "s" }
 }
 
-// The words give the true count of uncovered calls, and the true rate at which the loss grows.
+// As in "1 sold call and 100 shorted shares are uncovered".
+pub spec fn uncovered_in_words(lots: Int, shares: Int, kind: Kind) -> [u8] {
+  opaque
+  sold = counted(lots, if kind == :call { "sold call" } else { "sold put" })
+  held = counted(shares, if kind == :call { "shorted share" } else { "bought share" })
+  named = if shares == 0 { sold } else if lots == 0 { held } else { sold + " and " + held }
+  named + if lots + shares == 1 { " is uncovered" } else { " are uncovered" }
+}
+
+pub spec fn what_is_uncovered(held: Ticket, kind: Kind) -> [u8] {
+  uncovered_in_words(uncovered_lots(held, kind), uncovered_shares(held, kind), kind)
+}
+
+pub fn uncovered(open: Uncovered, kind: Kind) -> Text {
+  claim result == uncovered_in_words(open.lots, open.shares, kind)
+
+  (option, share) = if kind == :call {
+    ("sold call", "shorted share")
+  } else {
+    ("sold put", "bought share")
+  }
+
+  (sold, held) =
+    (open.lots.with_noun(option, "{option}s"), open.shares.with_noun(share, "{share}s"))
+  named = if open.shares == 0 { sold } else if open.lots == 0 { held } else { "{sold} and {held}" }
+  "{named} {if open.lots + open.shares == 1 { "is" } else { "are" }} uncovered"
+}
+
+// The words give the true count of what's uncovered, and the true rate at which the loss grows.
+// With no options, it grows at that rate from $0.
 pub spec fn warns(words: [u8], held: Ticket) -> Bool {
   slope = extremes.final_slope(held)
   any from: Int {
+    start = if held.positions.is_empty() {
+      ". Each".bytes
+    } else {
+      ". Above " + in_dollars(from) + ", each"
+    }
+
     runs_on(held, from, slope)
       and words
-        == sold_lots(-net_lots(held.positions, :call), "call")
-          + " uncovered. Above "
-          + in_dollars(from)
-          + ", each $1 rise costs another "
+        == what_is_uncovered(held, :call)
+          + start
+          + " $1 rise costs another "
           + in_dollars(-slope * 100)
           + "."
   }
@@ -56,12 +93,14 @@ pub fn unlimited_loss(held: Ticket) -> Text? {
 
   claim if result is not none { extremes.worst(held) is :unlimited(_, _) }
   claim (result is not none) == loses_without_limit(held)
+  claim (result is not none) == has_uncovered(held, :call)
   claim if result is some(words) { warns(words, held) }
 
-  proof extremes.final_slope_is_the_calls(held)
+  proof extremes.final_slope_is_the_calls_and_shares(held)
   :unlimited(from, slope) = extremes.worst(held) else return none
-  calls = held.uncovered(:call).with_noun("sold call is", "sold calls are")
-  "{calls} uncovered. Above {dollars(from)}, each $1 rise costs another {dollars(-slope * 100)}."
+  open = uncovered(try held.uncovered(:call), :call)
+  start = if held.positions.is_empty() { ". Each" } else { ". Above {dollars(from)}, each" }
+  "{open}{start} $1 rise costs another {dollars(-slope * 100)}."
 }
 
 spec fn amount_or_none(cents: Int) -> [u8] {

@@ -15,7 +15,7 @@ fn check_everything(entered: Work) {
     profits = frame.for_profit(frame.profit_points(held, shown.prices), shown.prices)
     expect shown.amounts.ticks(8).has(0) and profits.amounts.ticks(5).has(0)
     expect shown.amounts.fine_step() >= 1
-    is_unlimited = held.uncovered(:call) > 0
+    is_unlimited = held.uncovered(:call) is not none
     expect wording.summary(held).contains("Worst loss: Unlimited") == is_unlimited
     expect (risks.of(held, entered)[0].title == "The loss has no limit") == is_unlimited
   }
