@@ -1,4 +1,4 @@
-// Draw the Payoff: drag a line, and get the options that build it.
+// Draw the Payoff: drag a line, and get the options and shares that build it.
 import icons { Icon }
 import widgets/dialog
 import widgets/shortcuts { Command }

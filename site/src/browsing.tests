@@ -3,6 +3,7 @@ import json
 import test_tabs { BrowserTab, css, open_tab }
 import ./rules/drawing { Drawing }
 import ./rules/fit { Method }
+import ./rules/helpers { sample_and, share_row }
 import ./rules/work { Work }
 
 // Opens the page on this line and the sample quotes, as if they'd been saved on an earlier visit.
@@ -100,4 +101,11 @@ pub fn drag(tab: BrowserTab, from: (Int, Int), to: (Int, Int)) {
 pub fn use_quotes(tab: BrowserTab, table: Str) {
   tab.paste(css("h1"), table)
   tab.click("Use these quotes")
+}
+
+// Opens the page on this line, and pastes the sample with the share's row.
+pub fn open_with_share(drawn: Drawing) -> BrowserTab {
+  tab = open_with(drawn, :each_corner)
+  use_quotes(tab, sample_and(share_row))
+  tab
 }

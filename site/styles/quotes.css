@@ -5,14 +5,14 @@
 
 .quotes-table { max-height: 32rem }
 .quotes-table :is(td, th) { height: auto; padding: 0.35rem 0.3rem }
-.quotes-table mark {
+.quotes mark {
   margin-right: -0.25rem;
   padding: 0.15rem 0.25rem;
   border-radius: 0.3rem;
   background: color-mix(in srgb, currentColor 12%, transparent);
   font-weight: 650;
 }
-.quotes-table mark small { display: inline; color: inherit; font-weight: 400 }
+.quotes mark small { display: inline; color: inherit; font-weight: 400 }
 
 .lot-size { display: flex; gap: 0.6rem; align-items: center; margin-top: 0.85rem }
 .lot-size input { width: 5rem }

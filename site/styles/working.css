@@ -1,4 +1,5 @@
 .working > p { margin: 0.75rem 0 1.5rem }
+.working > .shares { margin-bottom: 0.75rem }
 
 .addition { display: grid; grid-template-columns: repeat(auto-fill, minmax(9.5rem, 1fr)); gap: 0.75rem 0 }
 .addition figure { display: grid; grid-template-columns: 1.6rem minmax(0, 1fr); gap: 0.3rem 0; align-items: center; margin: 0; text-align: center }

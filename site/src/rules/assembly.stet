@@ -1,13 +1,18 @@
-// Builds a fitted line from calls and puts.
+// Builds a fitted line from calls, puts and shares.
 //
 // A call and a put at the same strike bend a line alike, so any bend can be shared between them.
-// Only the puts slope at the far left, so their lots have to add up to that slope, reversed. What's
-// left over is a constant, and cash makes that up.
+// Of the options, only the puts slope at the far left, so their lots have to add up to that slope,
+// reversed, unless shares make up the difference. What's left is a constant, and cash makes that
+// up.
 import ./fit { Bend, Fit, bent, fitted_payoff }
-import ./quotes { Chain, Kind, lists }
-import ./ticket { Position, Ticket, call_value, put_value, true_payoff, worth }
+import ./quotes { Chain, Kind, ShareQuote, lists }
+import ./ticket { Position, Shares, Ticket, call_value, put_value, true_payoff, worth }
 
-pub type Obstacle = unlisted(kind: Kind, strike: Int) | unbalanced
+pub type Obstacle =
+  | unlisted(kind: Kind, strike: Int)
+  | unbalanced
+  | share_unlisted
+  | needs_no_shares
 
 // The bend can be made of this many puts, with calls doing the rest, from options that are quoted.
 pub spec fn can_share(bend: Bend, puts: Int, chain: Chain) -> Bool {
@@ -19,10 +24,14 @@ pub spec fn can_share_all(bends: [Bend], puts: [Int], chain: Chain) -> Bool {
   puts.size == bends.size and every at, bend in bends { can_share(bend, puts[at], chain) }
 }
 
-// `puts` has the lots of puts to hold at each of the fit's bends, and calls do the rest.
-pub fn assemble(fit: Fit, puts: [Int], chain: Chain) -> Ticket {
+// `puts` has the lots of puts to hold at each of the fit's bends, and calls do the rest. Shares are
+// only traded if `share` gives their quote.
+pub fn assemble(fit: Fit, puts: [Int], chain: Chain, share: ShareQuote? = none) -> Ticket {
   require puts.size == fit.bends.size
-  claim succeeds == (can_share_all(fit.bends, puts, chain) and puts.sum() == -fit.left_lots)
+  claim succeeds
+    == (can_share_all(fit.bends, puts, chain)
+      and (puts.sum() == -fit.left_lots or share is not none))
+  claim if succeeds and result.shares is some(shares) { share == shares.quote }
   claim if succeeds { result.lot_size == fit.lot_size }
   claim if succeeds {
     every position in result.positions { chain.quotes.has(position.quote) }
@@ -44,8 +53,19 @@ pub fn assemble(fit: Fit, puts: [Int], chain: Chain) -> Ticket {
     puts_at_zero += puts[at] * bend.strike
   }
 
-  if put_lots != -fit.left_lots { fail Obstacle.unbalanced }
-  Ticket { positions, lot_size: fit.lot_size, cash: fit.level - fit.lot_size * puts_at_zero }
+  share_lots = fit.left_lots + put_lots
+  shares: Shares? = if share_lots == 0 {
+    none
+  } else {
+    Shares { quote: share else fail Obstacle.unbalanced, lots: share_lots }
+  }
+
+  Ticket {
+    shares,
+    positions,
+    lot_size: fit.lot_size,
+    cash: fit.level - fit.lot_size * puts_at_zero,
+  }
 }
 
 fn hold(edit positions: List<Position>, chain: Chain, kind: Kind, strike: Int, lots: Int) {

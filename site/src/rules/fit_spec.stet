@@ -119,7 +119,7 @@ spec fn steers_by_every_strike(fit: Fit, drawn: Drawing, chain: Chain) -> Bool {
   }
 }
 
-// These are whole lots of quoted options, and with their cash they pay the drawing at every price.
+// These are whole lots of what's quoted, and with their cash they pay the drawing at every price.
 pub spec fn pays_exactly(held: Ticket, drawn: Drawing, chain: Chain, lot_size: Int) -> Bool {
   is_quoted(held, chain) and held.lot_size == lot_size and every price: Int {
     if price >= 0 { passes_through(drawn, price, true_payoff(held, price)) }

@@ -4,7 +4,8 @@ import json { Json }
 import ./assembly { Obstacle }
 import ./fewest_lots
 import ./fit { Bend, Fit, fitted_payoff, is_on_strikes, pays_the_fit }
-import ./quotes { Chain, has_both }
+import ./quotes { Chain, ShareQuote, has_both }
+import ./splits
 import ./ticket { Ticket, is_quoted, true_cost, true_payoff }
 
 part proofs/recipes
@@ -14,6 +15,7 @@ pub table Recipe   | title: Str         | summary: Str {
   puts             | "Puts"             | "A put at each bend, with calls only to tilt the right end."
   out_of_the_money | "Out of the money" | "Puts below today’s price, and calls above it."
   fewest_lots      | "Fewest lots"      | "The cheapest mix among those that trade the least."
+  with_shares      | "With shares"      | "Puts at the lowest bends, calls at the rest, and shares for the slope."
 }
 
 pub Recipe is Json
@@ -21,13 +23,14 @@ pub Recipe is Json
 pub type Outcome = built(Ticket) | blocked(Obstacle)
 pub data Construction { key recipe: Recipe, outcome: Outcome }
 
-// These are whole lots of quoted options, and with their cash they pay the fit at every price.
+// These are whole lots of what's quoted, and with their cash they pay the fit at every price.
 pub spec fn builds(held: Ticket, fit: Fit, chain: Chain) -> Bool {
   is_quoted(held, chain) and held.lot_size == fit.lot_size and pays_the_fit(held, fit)
 }
 
-spec fn can_be_built(fit: Fit, chain: Chain) -> Bool {
-  (any strike: Int { has_both(chain, strike) }) or any held: Ticket { builds(held, fit, chain) }
+spec fn options_can_build(fit: Fit, chain: Chain) -> Bool {
+  (any strike: Int { has_both(chain, strike) })
+    or any held: Ticket { held.shares is none and builds(held, fit, chain) }
 }
 
 pub spec fn has_a_way(ways: [Construction]) -> Bool {
@@ -52,6 +55,9 @@ pub fn ways_to_build(fit: Fit, chain: Chain) -> List<Construction> {
     if has_both(chain, strike) { has_a_way(result) }
   }
 
+  // So will a quote for the share.
+  claim if chain.share is not none { has_a_way(result) }
+
   Recipe.all.map(recipe => construct(recipe, fit, chain))
 }
 
@@ -63,14 +69,26 @@ pub fn construct(recipe: Recipe, fit: Fit, chain: Chain) -> Construction {
       and every price: Int { true_payoff(held, price) == fitted_payoff(fit, price) }
   }
 
-  // The other recipes may be blocked, but this one finds a way whenever there is one.
-  claim if recipe == :fewest_lots and is_on_strikes(fit, chain) and can_be_built(fit, chain) {
+  claim if result.outcome is :built(held) { (held.shares is not none) == (recipe == :with_shares) }
+
+  // The other recipes may be blocked, but this one finds a way whenever options alone have one.
+  claim if recipe == :fewest_lots and is_on_strikes(fit, chain) and options_can_build(fit, chain) {
     result.outcome is :built(_)
   }
 
+  // And with a share quoted, this one finds a way unless they do.
+  claim if recipe == :with_shares and is_on_strikes(fit, chain) and chain.share is not none {
+    result.outcome is :built(_) or options_can_build(fit, chain)
+  }
+
   puts = proposed_puts(recipe, fit, chain)
+    else return Construction { recipe, outcome: :blocked(:share_unlisted) }
+
   prove every other: Ticket {
-    if recipe == :fewest_lots and is_on_strikes(fit, chain) and builds(other, fit, chain) {
+    if recipe == :fewest_lots
+        and is_on_strikes(fit, chain)
+        and other.shares is none
+        and builds(other, fit, chain) {
       puts.sum() == -fit.left_lots
     }
   } by {
@@ -79,8 +97,13 @@ pub fn construct(recipe: Recipe, fit: Fit, chain: Chain) -> Construction {
     }
   }
 
-  held = assembly.assemble(fit, puts, chain) catch obstacle {
+  share: ShareQuote? = if recipe == :with_shares { chain.share } else { none }
+  held = assembly.assemble(fit, puts, chain, share: share) catch obstacle {
     return Construction { recipe, outcome: :blocked(obstacle) }
+  }
+
+  if recipe == :with_shares and held.shares is none {
+    return Construction { recipe, outcome: :blocked(:needs_no_shares) }
   }
 
   Construction { recipe, outcome: :built(held) }
@@ -127,7 +150,8 @@ pub fn in_use(ways: [Construction], picked: Recipe?) -> Construction? {
   cheapest(ways)
 }
 
-fn proposed_puts(recipe: Recipe, fit: Fit, chain: Chain) -> List<Int> {
+// Returns none if the recipe needs the share, and that isn't quoted.
+fn proposed_puts(recipe: Recipe, fit: Fit, chain: Chain) -> List<Int>? {
   middle = chain.at_the_money()
   bent_at = fit.bends.filter(bend => bend.lots != 0).map(bend => bend.strike)
   match recipe {
@@ -135,6 +159,7 @@ fn proposed_puts(recipe: Recipe, fit: Fit, chain: Chain) -> List<Int> {
     :puts => puts_below(bent_at.last() else middle, fit)
     :out_of_the_money => puts_below(middle, fit)
     :fewest_lots => fewest_lots.puts(fit, chain)
+    :with_shares => splits.puts(fit, chain, try chain.share)
   }
 }
 

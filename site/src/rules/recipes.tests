@@ -20,6 +20,7 @@ test "a butterfly is built from calls, from puts, and as an iron butterfly" {
     "1 put 90, -2 put 100, 1 put 110: 305",
     "1 put 90, -1 put 100, -1 call 100, 1 call 110: 295",
     "1 put 90, -1 put 100, -1 call 100, 1 call 110: 295",
+    "blocked",
   ]
   expect cheapest(ways)?.recipe == Recipe.out_of_the_money
 }
@@ -32,7 +33,7 @@ test "a straight line is a call against a put" {
 test "with only calls listed, a left end can't be tilted" {
   calls = chain_of("call 90 11 12\ncall 100 4 5")
   expect described(all_ways(line(0, [(90, 0)], 100), calls))
-    == ["1 call 90: 1200", "1 call 90: 1200", "blocked", "1 call 90: 1200"]
+    == ["1 call 90: 1200", "1 call 90: 1200", "blocked", "1 call 90: 1200", "blocked"]
   expect cheapest(all_ways(line(-100, [(90, 0)], 0), calls)) is none
 }
 
@@ -54,8 +55,10 @@ test "a tie in cost goes to the way with fewer lots, and then to the one with le
   expect in_use(ways, none)?.recipe == Recipe.out_of_the_money
 }
 
-test "every recipe builds every line when each strike has both options" (small: SmallDrawing) {
-  expect all_ways(small_drawing(small), sample.chain()).all(way => way.ticket() is not none)
+test "options alone build every line in each way when each strike has both" (small: SmallDrawing) {
+  ways = all_ways(small_drawing(small), sample.chain())
+  expect ways[..4].all(way => way.ticket() is not none)
+  expect ways[4].outcome == :blocked(:share_unlisted)
 }
 
 data Rung { lots: SmallLots, call_bid: u8, put_bid: u8, spread: u8 }

@@ -1,11 +1,12 @@
 // How positions and their figures are put into words.
+import fields
 import ./assembly { Obstacle }
 import ./break_evens { BreakEven, always_gains, always_loses }
 import ./extremes { gains_without_limit, is_best_at, is_worst_at, loses_without_limit, runs_on }
 import ./money { dollars, in_dollars, with_cents }
 import ./quotes { Kind }
 import ./ticket {
-  Position, Ticket, Uncovered, has_uncovered, true_cost, true_profit, uncovered_lots,
+  Position, Shares, Ticket, Uncovered, has_uncovered, true_cost, true_profit, uncovered_lots,
   uncovered_shares,
 }
 
@@ -21,8 +22,31 @@ pub fn lots(count: Int) -> Text {
   "{sign}{count.abs().with_commas()}"
 }
 
-pub fn trade_price(position: Position) -> Text {
-  "{money.exact(position.price())} {if position.lots > 0 { "ask" } else { "bid" }}"
+// As in "Short 200 shares".
+pub fn share_trade(shares: Shares, lot_size: Int) -> Text {
+  verb = if shares.lots > 0 { "Buy" } else { "Short" }
+  "{verb} {(shares.lots.abs() * lot_size).with_noun("share", "shares")}"
+}
+
+pub data Listing { trade: Text, price: Text, cost: Text, is_sale: Bool }
+pub Listing is fields.Fields
+
+// Returns the words for each position, with any shares first.
+pub fn listings(held: Ticket) -> List<Listing> {
+  options =
+    held.positions.map(it => listing(trade(it), it.lots, it.price(), it.cost(held.lot_size)))
+  shares = held.shares else return options
+  [listing(share_trade(shares, held.lot_size), shares.lots, shares.price(), held.share_cost())]
+    + options
+}
+
+fn listing(words: Str, count: Int, price: Int, cost: Int) -> Listing {
+  Listing {
+    trade: words,
+    price: "{money.exact(price)} {if count > 0 { "ask" } else { "bid" }}",
+    cost: money.exact(cost),
+    is_sale: count < 0,
+  }
 }
 
 pub fn cash(amount: Int) -> Str {
@@ -172,6 +196,9 @@ pub fn obstacle(found: Obstacle) -> Text {
   match found {
     :unlisted(kind, strike) => "It needs a {dollars(strike)} {kind.name}, which isn’t quoted."
     :unbalanced => "It needs a strike that has both a call and a put."
+    :share_unlisted =>
+      "It needs the share’s bid and ask. Add a row to the quotes, such as “share 99.95 100.05”."
+    :needs_no_shares => "This line needs no shares."
   }
 }
 
@@ -180,10 +207,7 @@ pub fn summary(held: Ticket) -> Text {
   claim result.ends_with(figures(held))
 
   var text = ""
-  for it in held.positions {
-    text.add("{trade(it)} at {trade_price(it)}: {money.exact(it.cost(held.lot_size))}\n")
-  }
-
+  for it in listings(held) { text.add("{it.trade} at {it.price}: {it.cost}\n") }
   if held.cash != 0 { text.add("{cash(held.cash)}: {money.exact(held.cash)}\n") }
   text + figures(held)
 }

@@ -76,8 +76,9 @@ pub fn Work.with_chain(self, chain: Chain) -> Work {
   Work { ..self, chain, drawn: move.carry(@drawn) else @drawn }
 }
 
-// Makes the line flat from the highest strike on, which covers every call that's sold. If that
-// can't be built, it tries the highest strike that has a call, and failing that returns none.
+// Makes the line flat from the highest strike on, which covers every sold call and shorted share.
+// If that can't be built, it tries the highest strike that has a call, and failing that returns
+// none.
 pub fn Work.with_loss_capped(self) -> Work? {
   // It never gives a line that can't be built, and it changes nothing but the line.
   claim if result is some(capped) {
@@ -87,6 +88,8 @@ pub fn Work.with_loss_capped(self) -> Work? {
   claim every strike: Int {
     if has_both(@chain, strike) { result is not none }
   }
+
+  claim if @chain.share is not none { result is not none }
 
   usual = @flat_from(strike_range(@chain).1)
   if usual.can_be_built() { return usual }

@@ -4,7 +4,6 @@ import ./helpers {
   NewStrikes, SmallDrawing, SmallLots, SmallSlope, capped, chain_of, legs, line, small_drawing,
   tickets,
 }
-import ./recipes { Recipe }
 import ./risks
 import ./wording
 
@@ -25,13 +24,15 @@ test "any work can be worked out, and an unlimited loss comes first" (entered: W
   check_everything(entered)
 }
 
+const dearest_share = "\nshare 0 100000"
+
 test "the steepest line at the highest prices doesn't overflow" (method: Method) {
   corners = List.filled_by(drawing.max_corners, at => {
     Corner.near(money.max_price - 30 + at, (1 - at % 2 * 2) * drawing.max_payoff)
   })
 
   rows = corners.map(corner => "{money.plain(corner.price)} 0 100000 0 100000")
-  chain = chain_of(rows.join("\n") + each("", "\n0.01 0 100000 0 100000"))
+  chain = chain_of(rows.join("\n") + each("", "\n0.01 0 100000 0 100000") + dearest_share)
   drawn = Drawing { corners, left_slope: drawing.max_slope, right_slope: -drawing.max_slope }
   check_everything(Work { drawn, chain, method, lot_size: each(1, 1000) })
 }
@@ -42,7 +43,7 @@ test "the steepest line from $0 doesn't overflow, however far off the strikes ar
   far = each(List<Corner>(), [Corner.near(money.max_price, drawing.max_payoff)])
   drawn = Drawing { corners: fall + far, right_slope: each(-1, 1) * drawing.max_slope }
   low = each("", "\n0.01 0 100000 0 100000", "\n99999.99 0 100000 0 100000")
-  chain = chain_of("100000 0 100000 0 100000{low}")
+  chain = chain_of("100000 0 100000 0 100000{low}{dearest_share}")
   check_everything(Work { drawn, chain, method, lot_size: each(1, 1000) })
 }
 
@@ -113,9 +114,19 @@ test "using the same strikes again, or more, leaves the line alone" (entered: Wo
   expect entered.with_chain(wider).drawn == entered.drawn
 }
 
+test "with a share quoted, any line can be built and capped" (
+  entered: Work,
+  share: quotes.ShareQuote,
+) {
+  chain = Chain.from(entered.chain.quotes, share: share) else panic("the quotes are valid")
+  quoted = Work { ..entered, chain }
+  expect not tickets(quoted).is_empty()
+  expect tickets(capped(quoted)).all(held => extremes.worst(held) is :limited(_, _))
+}
+
 test "capping the loss always puts a limit on it" (small: SmallDrawing, method: Method) {
   ways = tickets(capped(Work { ..first(), drawn: small_drawing(small), method }))
-  expect ways.count(held => extremes.worst(held) is :limited(_, _)) == Recipe.all.size
+  expect ways.count(held => extremes.worst(held) is :limited(_, _)) == 4
 }
 
 // A rung of a ladder of strikes. Only one of its options is quoted, and this many lots are held.

@@ -36,6 +36,15 @@ pub fn steps(work: Work, fit: Fit, held: Ticket) -> List<Step> {
   found
 }
 
+// Says what any shares are there for. They have no strike, and so no step.
+pub fn shares_explained(fit: Fit, held: Ticket) -> Text? {
+  shares = try held.shares
+  from_options = fit.left_lots - shares.lots
+  "{wording.share_trade(shares, held.lot_size)}: shares don’t turn the line, but tilt all of it. "
+    + "In whole lots it starts with a slope of {wording.lots(fit.left_lots)}. "
+    + "Options give {wording.lots(from_options)} of that, and the shares make up the other {wording.lots(shares.lots)}."
+}
+
 // The change of slope, as in "+1.70 lots at $90".
 fn described(turn: Turn, lot_size: Int) -> Text {
   (before, after) = (turn.before, turn.after)

@@ -9,7 +9,7 @@ import ../rules/wording
 const most_parts = 12
 
 pub view Addition(held: Ticket, prices: Axis) {
-  if not (1 <= held.positions.size <= most_parts) { return }
+  if not (1 <= wording.listings(held).size <= most_parts) { return }
 
   parts = held.parts()
 
@@ -26,7 +26,7 @@ pub view Addition(held: Ticket, prices: Axis) {
 }
 
 fn name_of(part: Ticket) -> Text {
-  part.positions.first().map(it => wording.trade(it)) else "Cash {money.dollars(part.cash)}"
+  wording.listings(part).first()?.trade else "Cash {money.dollars(part.cash)}"
 }
 
 view Term(sign: Str, caption: Str, part: Ticket, shown: Frame) {

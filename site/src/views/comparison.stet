@@ -47,6 +47,7 @@ view Way(way: Construction) {
 view Details(held: Ticket) {
   live least_cost = desk.cheapest?.ticket()?.cost() else 0
   live extra = held.cost() - @least_cost
+  live trades = wording.listings(held)
 
   <span class="way-cost">
     <b>{money.dollars(held.cost())}</b>
@@ -54,15 +55,16 @@ view Details(held: Ticket) {
       if @extra == 0 { "Cheapest" } else { "{money.dollars(@extra)} more" }
     </span>
   </span>
-  for at, position in held.positions[..min(held.positions.size, trades_on_a_card)] key at {
-    <span class="trade" class.sale={position.lots < 0}>{wording.trade(position)}</span>
+  for at, listing in @trades[..min(@trades.size, trades_on_a_card)] key at {
+    <span class="trade" class.sale={listing.is_sale}>{listing.trade}</span>
   }
-  if held.positions.size > trades_on_a_card {
-    <span>"and {held.positions.size - trades_on_a_card} more"</span>
+  if @trades.size > trades_on_a_card {
+    <span>"and {@trades.size - trades_on_a_card} more"</span>
   }
   <small class="way-sums">
-    "{held.lots_traded().with_noun("lot", "lots")} · options {money.dollars(held.premium())} · "
-    "cash {money.dollars(held.cash)}"
+    "{held.lots_traded().with_noun("lot", "lots")} · "
+    if held.shares is not none { "shares {money.dollars(held.share_cost())} · " }
+    "options {money.dollars(held.premium())} · cash {money.dollars(held.cash)}"
   </small>
   if wording.unlimited_loss(held) is not none { <small class="loss">"Unlimited loss"</small> }
 }

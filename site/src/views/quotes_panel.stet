@@ -46,10 +46,11 @@ pub view QuotesTable(chain: Chain, held: Ticket?) {
   live table = data_table.table(@rows, row => "{row.strike}", @columns, tables.every_row)
 
   if chain.share is some(share) {
+    count = held.map(it => it.share_lots() * it.lot_size) else 0
     <p class="share-quote">
       <b>"Share"</b>
-      <span>"Bid {money.plain(share.bid)}"</span>
-      <span>"Ask {money.plain(share.ask)}"</span>
+      <span>"Bid " <Price price={share.bid} traded={min(count, 0)}/></span>
+      <span>"Ask " <Price price={share.ask} traded={max(count, 0)}/></span>
     </p>
   }
   <data_table.Table table={@table} label="Quotes" cards={false} class="quotes-table">
@@ -65,16 +66,23 @@ pub view QuotesTable(chain: Chain, held: Ticket?) {
 
 view PriceCell(listed: quotes.Quote?, column: PriceColumn, held: Ticket?) {
   if listed is some(quote) {
-    price = money.plain(if column.is_ask { quote.ask } else { quote.bid })
     lots = held.map(it => it.lots_of(quote)) else 0
-    if lots != 0 and (lots > 0) == column.is_ask {
-      <mark class={if lots > 0 { "gain" } else { "loss" }}>
-        <small>"{wording.lots(lots)} × "</small>{price}
-      </mark>
+    if column.is_ask {
+      <Price price={quote.ask} traded={max(lots, 0)}/>
     } else {
-      {price}
+      <Price price={quote.bid} traded={min(lots, 0)}/>
     }
   } else {
     "–"
+  }
+}
+
+view Price(price: Int, traded: Int) {
+  if traded == 0 {
+    {money.plain(price)}
+  } else {
+    <mark class={if traded > 0 { "gain" } else { "loss" }}>
+      <small>"{wording.lots(traded)} × "</small>{money.plain(price)}
+    </mark>
   }
 }

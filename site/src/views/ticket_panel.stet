@@ -1,5 +1,4 @@
 // The positions, their cost, and how they can turn out.
-import fields
 import icons { Icon }
 import extra/data_table
 import widgets/toasts
@@ -8,9 +7,6 @@ import ../rules/money
 import ../rules/ticket { Ticket }
 import ../rules/wording
 import ./tables
-
-pub data PositionRow { trade: Text, price: Text, cost: Text, is_sale: Bool }
-pub PositionRow is fields.Fields
 
 pub view TicketPanel() {
   <section class="panel ticket" aria-label="Positions">
@@ -87,13 +83,7 @@ view Figures(held: Ticket) {
 }
 
 view Positions(held: Ticket) {
-  live rows = held.positions.map(position => PositionRow {
-    trade: wording.trade(position),
-    price: wording.trade_price(position),
-    cost: money.exact(position.cost(held.lot_size)),
-    is_sale: position.lots < 0,
-  })
-
+  live rows = wording.listings(held)
   live columns = [
     data_table.column("trade", "Lots", sortable: false),
     data_table.column("price", "Per share", sortable: false, numeric: true),
@@ -119,6 +109,9 @@ view Positions(held: Ticket) {
 view Totals(held: Ticket) {
   <dl class="totals">
     if held.cash != 0 {
+      if held.shares is not none {
+        <div><dt>"Shares"</dt><dd>{money.exact(held.share_cost())}</dd></div>
+      }
       <div><dt>"Options"</dt><dd>{money.exact(held.premium())}</dd></div>
       <div><dt>{wording.cash(held.cash)}</dt><dd>{money.exact(held.cash)}</dd></div>
     }

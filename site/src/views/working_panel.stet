@@ -9,6 +9,8 @@ pub view WorkingPanel() {
   live steps = desk.built.map(held => working.steps(desk.current, desk.fitted, held)) else []
   live why_empty = if desk.built is none {
     "There’s nothing to show until the line can be built."
+  } else if desk.built?.shares is not none {
+    "In whole lots this line is straight, so it needs no contracts."
   } else {
     "In whole lots this line is flat, so it needs no contracts."
   }
@@ -30,6 +32,9 @@ pub view WorkingPanel() {
         "{money.dollars(desk.current.lot_size * 100)} for each $1 of price. Selling one turns it down."
       </p>
     </hgroup>
+    if desk.built is some(held) and working.shares_explained(desk.fitted, held) is some(words) {
+      <p class="shares">{words}</p>
+    }
     <data_table.Table table={@table} label="Working" empty={@why_empty}/>
     <p class="muted">
       match desk.current.method {

@@ -1,4 +1,4 @@
-// Why a line that any positions can build is never refused. If no strike has both a call and a
+// Why a line that any options can build is never refused. If no strike has both a call and a
 // put, there's only one way to share out the bends, so it's the way that those positions use.
 part of recipes
 
@@ -16,7 +16,7 @@ spec fn puts_at(positions: [Position], strike: Int) -> Int {
 }
 
 proof fn only_share_balances(held: Ticket, fit: Fit, chain: Chain, puts: [Int]) {
-  require is_on_strikes(fit, chain) and builds(held, fit, chain)
+  require is_on_strikes(fit, chain) and builds(held, fit, chain) and held.shares is none
   require can_share_all(fit.bends, puts, chain)
   require every bend in fit.bends { not has_both(chain, bend.strike) }
   claim puts.sum() == -fit.left_lots
@@ -33,7 +33,8 @@ proof fn only_share_balances(held: Ticket, fit: Fit, chain: Chain, puts: [Int]) 
 }
 
 proof fn bend_is_held(held: Ticket, fit: Fit, chain: Chain, at: Int) {
-  require is_on_strikes(fit, chain) and builds(held, fit, chain) and 0 <= at < fit.bends.size
+  require is_on_strikes(fit, chain) and builds(held, fit, chain) and held.shares is none
+  require 0 <= at < fit.bends.size
   claim fit.bends[at].lots == lots_at(held.positions, fit.bends[at].strike)
 
   strike = fit.bends[at].strike
