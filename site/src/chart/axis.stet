@@ -32,7 +32,7 @@ pub fn Axis.step(self, parts: Int) -> Int {
   var power = 1
   loop {
     for factor in [1, 2, 5] {
-      if factor * power * parts >= @span() { return factor * power }
+      if factor * power >= @span().ceil_div(parts) { return factor * power }
     }
 
     power *= 10

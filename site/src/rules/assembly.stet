@@ -5,6 +5,7 @@
 // reversed, unless shares make up the difference. What's left is a constant, and cash makes that
 // up.
 import ./fit { Bend, Fit, bent, fitted_payoff }
+import ./interest { Interest }
 import ./quotes { Chain, Kind, ShareQuote, lists }
 import ./ticket { Position, Shares, Ticket, call_value, put_value, true_payoff, worth }
 
@@ -26,13 +27,22 @@ pub spec fn can_share_all(bends: [Bend], puts: [Int], chain: Chain) -> Bool {
 
 // `puts` has the lots of puts to hold at each of the fit's bends, and calls do the rest. Shares are
 // only traded if `share` gives their quote.
-pub fn assemble(fit: Fit, puts: [Int], chain: Chain, share: ShareQuote? = none) -> Ticket {
+pub fn assemble(
+  fit: Fit,
+  puts: [Int],
+  chain: Chain,
+  interest: Interest,
+  share: ShareQuote? = none,
+) -> Ticket {
   require puts.size == fit.bends.size
   claim succeeds
     == (can_share_all(fit.bends, puts, chain)
       and (puts.sum() == -fit.left_lots or share is not none))
   claim if succeeds and result.shares is some(shares) { share == shares.quote }
-  claim if succeeds { result.lot_size == fit.lot_size }
+  claim if succeeds {
+    result.lot_size == fit.lot_size and result.interest == interest
+  }
+
   claim if succeeds {
     every position in result.positions { chain.quotes.has(position.quote) }
   }
@@ -65,6 +75,7 @@ pub fn assemble(fit: Fit, puts: [Int], chain: Chain, share: ShareQuote? = none) 
     positions,
     lot_size: fit.lot_size,
     cash: fit.level - fit.lot_size * puts_at_zero,
+    interest,
   }
 }
 

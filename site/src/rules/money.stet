@@ -18,7 +18,7 @@ pub fn divide_rounded(amount: Int, divisor: Int) -> Int {
   require divisor > 0
   claim is_rounded(result, amount, divisor)
 
-  size = (2 * amount.abs() + divisor) / (2 * divisor)
+  size = (amount.abs() + divisor / 2) / divisor
   if amount < 0 { -size } else { size }
 }
 

@@ -4,6 +4,7 @@ import json { Json }
 import ./assembly { Obstacle }
 import ./fewest_lots
 import ./fit { Bend, Fit, fitted_payoff, is_on_strikes, pays_the_fit }
+import ./interest { Interest }
 import ./quotes { Chain, ShareQuote, has_both }
 import ./splits
 import ./ticket { Ticket, is_quoted, true_cost, true_payoff }
@@ -38,11 +39,11 @@ pub spec fn has_a_way(ways: [Construction]) -> Bool {
 }
 
 // Tries each recipe.
-pub fn ways_to_build(fit: Fit, chain: Chain) -> List<Construction> {
+pub fn ways_to_build(fit: Fit, chain: Chain, interest: Interest) -> List<Construction> {
   proved require is_on_strikes(fit, chain)
   claim result.map(way => way.recipe) == Recipe.all
   claim every way in result {
-    if way.outcome is :built(held) { builds(held, fit, chain) }
+    if way.outcome is :built(held) { builds(held, fit, chain) and held.interest == interest }
   }
 
   // The line is only refused if no positions whatever can build it.
@@ -58,14 +59,15 @@ pub fn ways_to_build(fit: Fit, chain: Chain) -> List<Construction> {
   // So will a quote for the share.
   claim if chain.share is not none { has_a_way(result) }
 
-  Recipe.all.map(recipe => construct(recipe, fit, chain))
+  Recipe.all.map(recipe => construct(recipe, fit, chain, interest))
 }
 
-pub fn construct(recipe: Recipe, fit: Fit, chain: Chain) -> Construction {
+pub fn construct(recipe: Recipe, fit: Fit, chain: Chain, interest: Interest) -> Construction {
   claim result.recipe == recipe
   claim if result.outcome is :built(held) {
     is_quoted(held, chain)
       and held.lot_size == fit.lot_size
+      and held.interest == interest
       and every price: Int { true_payoff(held, price) == fitted_payoff(fit, price) }
   }
 
@@ -81,7 +83,7 @@ pub fn construct(recipe: Recipe, fit: Fit, chain: Chain) -> Construction {
     result.outcome is :built(_) or options_can_build(fit, chain)
   }
 
-  puts = proposed_puts(recipe, fit, chain)
+  puts = proposed_puts(recipe, fit, chain, interest)
     else return Construction { recipe, outcome: :blocked(:share_unlisted) }
 
   prove every other: Ticket {
@@ -98,7 +100,7 @@ pub fn construct(recipe: Recipe, fit: Fit, chain: Chain) -> Construction {
   }
 
   share: ShareQuote? = if recipe == :with_shares { chain.share } else { none }
-  held = assembly.assemble(fit, puts, chain, share: share) catch obstacle {
+  held = assembly.assemble(fit, puts, chain, interest, share: share) catch obstacle {
     return Construction { recipe, outcome: :blocked(obstacle) }
   }
 
@@ -113,7 +115,7 @@ pub fn Construction.ticket(self) -> Ticket? {
   if @outcome is :built(held) { held } else { none }
 }
 
-// `way` is one of these, it can be built, and no other costs less.
+// `way` is one of these, it can be built, and no other costs less today.
 pub spec fn is_cheapest(way: Construction, ways: [Construction]) -> Bool {
   ways.has(way) and way.outcome is :built(held) and every other in ways {
     if other.outcome is :built(rival) { true_cost(held) <= true_cost(rival) }
@@ -151,15 +153,15 @@ pub fn in_use(ways: [Construction], picked: Recipe?) -> Construction? {
 }
 
 // Returns none if the recipe needs the share, and that isn't quoted.
-fn proposed_puts(recipe: Recipe, fit: Fit, chain: Chain) -> List<Int>? {
+fn proposed_puts(recipe: Recipe, fit: Fit, chain: Chain, interest: Interest) -> List<Int>? {
   middle = chain.at_the_money()
   bent_at = fit.bends.filter(bend => bend.lots != 0).map(bend => bend.strike)
   match recipe {
     :calls => puts_below(bent_at.first() else middle, fit)
     :puts => puts_below(bent_at.last() else middle, fit)
     :out_of_the_money => puts_below(middle, fit)
-    :fewest_lots => fewest_lots.puts(fit, chain)
-    :with_shares => splits.puts(fit, chain, try chain.share)
+    :fewest_lots => fewest_lots.puts(fit, chain, interest)
+    :with_shares => splits.puts(fit, chain, try chain.share, interest)
   }
 }
 

@@ -6,7 +6,7 @@ import ./quotes { Quote }
 import ./sample
 
 fn all_ways(drawn: Drawing, chain: Chain) -> List<Construction> {
-  ways_to_build(fit.of(drawn, chain, 100, :each_corner), chain)
+  ways_to_build(fit.of(drawn, chain, 100, :each_corner), chain, Interest {})
 }
 
 fn described(ways: [Construction]) -> List<Text> {
@@ -63,7 +63,12 @@ test "options alone build every line in each way when each strike has both" (sma
 
 data Rung { lots: SmallLots, call_bid: u8, put_bid: u8, spread: u8 }
 
-test "no mix beats the one with the fewest lots" (rungs: [Rung; 3], left_lots: SmallLots) {
+test "no mix beats the one with the fewest lots" (
+  rungs: [Rung; 3],
+  left_lots: SmallLots,
+  given: Interest,
+) {
+  terms = each(Interest {}, given)
   var listed = List<Quote>(), bends = List<Bend>()
   for at, rung in rungs {
     strike = 100 + 50 * at
@@ -80,10 +85,10 @@ test "no mix beats the one with the fewest lots" (rungs: [Rung; 3], left_lots: S
 
   chain = Chain.from(listed) else panic("the quotes are valid")
   target = Fit { level: 0, left_lots, bends, lot_size: 1 }
-  found = construct(:fewest_lots, target, chain).ticket() else panic("everything is listed")
+  found = construct(:fewest_lots, target, chain, terms).ticket() else panic("everything is listed")
   for first in -7..=7 {
     for second in -7..=7 {
-      other = assembly.assemble(target, [first, second, -left_lots - first - second], chain)
+      other = assembly.assemble(target, [first, second, -left_lots - first - second], chain, terms)
       expect (found.lots_traded(), found.cost()) <= (other.lots_traded(), other.cost())
     }
   }
@@ -94,7 +99,9 @@ type Listed = only_call | only_put | both
 test "no mix of patchy quotes beats the one with the fewest lots" (
   rungs: [(Rung, Listed); 3],
   left_lots: SmallLots,
+  given: Interest,
 ) {
+  terms = each(Interest {}, given)
   var quotes = List<Quote>(), bends = List<Bend>()
   for at, (rung, listed) in rungs {
     strike = 100 + 50 * at
@@ -118,11 +125,21 @@ test "no mix of patchy quotes beats the one with the fewest lots" (
   for first in -9..=9 {
     for second in -9..=9 {
       puts = [first, second, -left_lots - first - second]
-      mix = assembly.assemble(target, puts, chain) catch _ { continue }
+      mix = assembly.assemble(target, puts, chain, terms) catch _ { continue }
       mixes.push((mix.lots_traded(), mix.cost()))
     }
   }
 
-  found = construct(:fewest_lots, target, chain).ticket()
+  found = construct(:fewest_lots, target, chain, terms).ticket()
   expect found.map(it => (it.lots_traded(), it.cost())) == mixes.min()
+}
+
+test "of two mixes that tie until their cash is rounded, the one that's rounded down is used" {
+  chain = chain_of("0.01 1 1 1 1\n0.03 1 1 1.01 1.01")
+  bends: List<Bend> = [Bend { strike: 1, lots: 1 }, Bend { strike: 3, lots: 1 }]
+  target = Fit { level: 2, left_lots: -1, bends, lot_size: 1 }
+  doubling = Interest { rate: 100_00, days: 365 }
+  costs = [[1, 0], [0, 1]].map(puts => assembly.assemble(target, puts, chain, doubling).cost())
+  expect costs == [2_01, 2_00]
+  expect construct(:fewest_lots, target, chain, doubling).ticket()?.cost() == 2_00
 }

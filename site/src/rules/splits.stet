@@ -2,16 +2,17 @@
 // and calls at the rest, or the other kind where that one isn't listed. Shares make up the slope.
 import ./assembly { can_share_all }
 import ./fit { Bend, Fit }
+import ./interest { Interest }
 import ./quotes { Chain, ShareQuote, has_strike }
 import ./ticket { Position, Shares, Ticket }
 
 // Returns the lots of puts at each bend. They leave no slope for shares only if every split does.
-pub fn puts(fit: Fit, chain: Chain, share: ShareQuote) -> List<Int> {
+pub fn puts(fit: Fit, chain: Chain, share: ShareQuote, interest: Interest) -> List<Int> {
   claim if every bend in fit.bends { has_strike(chain, bend.strike) } {
     can_share_all(fit.bends, result, chain)
   }
 
-  split(fit, chain, cheapest(fit, chain, share) else 0)
+  split(fit, chain, cheapest(fit, chain, share, interest) else 0)
 }
 
 // The split that prefers puts at this many of the lowest strikes.
@@ -30,7 +31,7 @@ fn split(fit: Fit, chain: Chain, count: Int) -> List<Int> {
 
 // Of the splits that trade shares, returns the count of the cheapest, or the lowest on a tie. Each
 // differs from the last at one bend, so it keeps running totals and doesn't assemble them all.
-fn cheapest(fit: Fit, chain: Chain, share: ShareQuote) -> Int? {
+fn cheapest(fit: Fit, chain: Chain, share: ShareQuote, interest: Interest) -> Int? {
   var share_lots = fit.left_lots, cash = fit.level, extra_premium = 0
   for at, lots in split(fit, chain, 0) {
     share_lots += lots
@@ -51,7 +52,7 @@ fn cheapest(fit: Fit, chain: Chain, share: ShareQuote) -> Int? {
 
     if share_lots == 0 { continue }
     shares = Shares { quote: share, lots: share_lots }
-    rest = Ticket { shares, positions: [], lot_size: fit.lot_size, cash }
+    rest = Ticket { shares, positions: [], lot_size: fit.lot_size, cash, interest }
     costs.push((extra_premium + rest.cost(), count))
   }
 

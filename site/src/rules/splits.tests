@@ -37,7 +37,7 @@ fn Market.laid_out(self) -> (Fit, Chain) {
 }
 
 // Builds every split in full, as the rule is worded.
-fn by_trying_all(market: Market) -> Outcome {
+fn by_trying_all(market: Market, terms: Interest) -> Outcome {
   (target, chain) = market.laid_out()
   var found = List<Ticket>()
   for few in 0..=market.rungs.size {
@@ -47,7 +47,7 @@ fn by_trying_all(market: Market) -> Outcome {
       else => Int(market.rungs[at].lots)
     })
 
-    held = assembly.assemble(target, lots, chain, share: chain.share)
+    held = assembly.assemble(target, lots, chain, terms, share: chain.share)
     if held.shares is not none { found.push(held) }
   }
 
@@ -57,7 +57,10 @@ fn by_trying_all(market: Market) -> Outcome {
 
 test "of the splits that trade shares, it takes the cheapest and then the fewest puts" (
   market: Market,
+  given: Interest,
 ) {
+  terms = each(Interest {}, given)
   (target, chain) = market.laid_out()
-  expect recipes.construct(:with_shares, target, chain).outcome == by_trying_all(market)
+  expect recipes.construct(:with_shares, target, chain, terms).outcome
+    == by_trying_all(market, terms)
 }

@@ -1,4 +1,5 @@
 // A set of positions in options and shares, with what it costs today and what it pays at expiry.
+import ./interest { Interest, discounted, grown }
 import ./quotes { Chain, Kind, Quote, ShareQuote }
 
 pub const max_lot_size = 1000
@@ -12,13 +13,14 @@ pub data Position { quote: Quote, lots: Int } where lots != 0
 // Whole lots of the share itself. `lots` is negative if they're shorted.
 pub data Shares { quote: ShareQuote, lots: Int } where lots != 0
 
-// `positions` has the options. `cash` is set aside today and comes back at expiry. If it's
-// negative, it's borrowed and repaid.
+// `positions` has the options. `cash` comes back at expiry, for what's set aside today. If it's
+// negative, it's repaid, for what's borrowed today.
 pub data Ticket {
   shares: Shares? = none,
   positions: List<Position>,
   lot_size: LotSize,
   cash: Int = 0,
+  interest: Interest = Interest {},
 }
 
 // What's left open to a move in the price: lots of sold options, and a number of single shares.
@@ -60,10 +62,12 @@ spec fn true_share_cost(ticket: Ticket) -> Int {
 
 pub spec fn true_net_cost(ticket: Ticket) -> Int { true_share_cost(ticket) + true_premium(ticket) }
 
-pub spec fn true_cost(ticket: Ticket) -> Int { true_net_cost(ticket) + ticket.cash }
+pub spec fn true_cost(ticket: Ticket) -> Int {
+  true_net_cost(ticket) + discounted(ticket.cash, ticket.interest)
+}
 
 pub spec fn true_profit(ticket: Ticket, price: Int) -> Int {
-  proceeds(ticket, price) - true_net_cost(ticket)
+  proceeds(ticket, price) - grown(true_net_cost(ticket), ticket.interest)
 }
 
 // How many more lots of this kind are bought than sold.
@@ -154,10 +158,12 @@ pub fn Ticket.net_cost(self) -> Int {
   @share_cost() + @premium()
 }
 
+pub fn Ticket.cash_today(self) -> Int { @interest.discount(@cash) }
+
 pub fn Ticket.cost(self) -> Int {
   claim result == true_cost(self)
 
-  @net_cost() + @cash
+  @net_cost() + @cash_today()
 }
 
 pub fn Ticket.payoff_at(self, price: Int) -> Int {
@@ -169,7 +175,16 @@ pub fn Ticket.payoff_at(self, price: Int) -> Int {
 pub fn Ticket.profit_at(self, price: Int) -> Int {
   claim result == true_profit(self, price)
 
-  @payoff_at(price) - @cost()
+  // Cash alone neither gains nor loses, at any rate.
+  claim if @shares is none and @positions.is_empty() { result == 0 }
+
+  @payoff_at(price) - @cash - @interest.grow(@net_cost())
+}
+
+// Nor does it beside any trades, so raising the whole line leaves their profit the same.
+pub proof fn cash_never_gains_or_loses(held: Ticket, cash: Int, price: Int) {
+  require Int.min_value() <= cash <= Int.max_value()
+  claim true_profit(Ticket { ..held, cash }, price) == true_profit(held, price)
 }
 
 // Splits this into a ticket for any shares, one for each option, and one for any cash.

@@ -2,6 +2,7 @@
 import json { Json }
 import ./drawing { Corner, Drawing, Payoff, turns_at }
 import ./fit { Fit, Method, pays_exactly }
+import ./interest { Interest }
 import ./money
 import ./moving { Move }
 import ./quotes { Chain, has_both, has_strike }
@@ -16,6 +17,7 @@ pub data Work {
   lot_size: LotSize = 100,
   method: Method = :each_corner,
   picked: Recipe? = none,
+  interest: Interest = Interest {},
 }
 
 pub Work is Json
@@ -35,7 +37,7 @@ pub data Solution { fitted: Fit, ways: List<Construction> }
 
 pub fn Work.solved(self) -> Solution {
   claim result.fitted == fit.of(@drawn, @chain, @lot_size, @method)
-  claim result.ways == recipes.ways_to_build(result.fitted, @chain)
+  claim result.ways == recipes.ways_to_build(result.fitted, @chain, @interest)
 
   // If any positions can pay the line just as it's drawn, then a way is found, and each way does.
   claim if any held: Ticket { pays_exactly(held, @drawn, @chain, @lot_size) } {
@@ -45,7 +47,7 @@ pub fn Work.solved(self) -> Solution {
   }
 
   fitted = fit.of(@drawn, @chain, @lot_size, @method)
-  Solution { fitted, ways: recipes.ways_to_build(fitted, @chain) }
+  Solution { fitted, ways: recipes.ways_to_build(fitted, @chain, @interest) }
 }
 
 pub spec fn is_landmark(work: Work, price: Int) -> Bool {

@@ -4,6 +4,7 @@ import ./helpers {
   NewStrikes, SmallDrawing, SmallLots, SmallSlope, capped, chain_of, legs, line, small_drawing,
   tickets,
 }
+import ./pieces
 import ./risks
 import ./wording
 
@@ -24,6 +25,8 @@ test "any work can be worked out, and an unlimited loss comes first" (entered: W
   check_everything(entered)
 }
 
+fn least_or_most() -> Interest { each(Interest {}, Interest { rate: 100_00, days: 3_650 }) }
+
 const dearest_share = "\nshare 0 100000"
 
 test "the steepest line at the highest prices doesn't overflow" (method: Method) {
@@ -34,7 +37,28 @@ test "the steepest line at the highest prices doesn't overflow" (method: Method)
   rows = corners.map(corner => "{money.plain(corner.price)} 0 100000 0 100000")
   chain = chain_of(rows.join("\n") + each("", "\n0.01 0 100000 0 100000") + dearest_share)
   drawn = Drawing { corners, left_slope: drawing.max_slope, right_slope: -drawing.max_slope }
-  check_everything(Work { drawn, chain, method, lot_size: each(1, 1000) })
+  check_everything(Work {
+    drawn,
+    chain,
+    method,
+    lot_size: each(1, 1000),
+    interest: least_or_most(),
+  })
+}
+
+test "nor does one that ends almost flat, and breaks even far past the strikes" (method: Method) {
+  sign = each(1, -1)
+  corners = List.filled_by(drawing.max_corners, at => {
+    Corner.near(money.max_price - 30 + at, sign * (1 - at % 2 * 2) * drawing.max_payoff)
+  })
+
+  // Sales bring in nothing, or else purchases cost next to nothing at every other strike.
+  low = each("0 100000 0 100000", "0.01 0.01 0.01 0.01")
+  high = if low.starts_with("0 ") { low } else { "100000 100000 100000 100000" }
+  rows = corners.map(it => "{money.plain(it.price)} {if it.price % 2 == 0 { low } else { high }}")
+  drawn = Drawing { corners, right_slope: each(-1, 1) }
+  chain = chain_of(rows.join("\n") + dearest_share)
+  check_everything(Work { drawn, chain, method, lot_size: 1, interest: least_or_most() })
 }
 
 test "the steepest line from $0 doesn't overflow, however far off the strikes are" {
@@ -44,7 +68,13 @@ test "the steepest line from $0 doesn't overflow, however far off the strikes ar
   drawn = Drawing { corners: fall + far, right_slope: each(-1, 1) * drawing.max_slope }
   low = each("", "\n0.01 0 100000 0 100000", "\n99999.99 0 100000 0 100000")
   chain = chain_of("100000 0 100000 0 100000{low}{dearest_share}")
-  check_everything(Work { drawn, chain, method, lot_size: each(1, 1000) })
+  check_everything(Work {
+    drawn,
+    chain,
+    method,
+    lot_size: each(1, 1000),
+    interest: least_or_most(),
+  })
 }
 
 test "a line can be moved to any quotes" (entered: Work, chain: Chain) {
@@ -193,5 +223,21 @@ test "the cap changes nothing up to the last strike or turn, and is flat from th
   from = max(drawn.turns().last()?.price else 0, 125_00)
   for price in 0..=150_00 by 1_00 {
     expect flat.payoff_at(price) == drawn.payoff_at(min(price, from))
+  }
+}
+
+test "raising the whole line leaves the profit of the same trades as it was" (
+  small: SmallDrawing,
+  terms: Interest,
+  rise: i16,
+) {
+  drawn = small_drawing(small)
+  raised = drawn.corners.map(it => Corner { ..it, payoff: it.payoff + rise })
+  low = Work { drawn, chain: chain_of(helpers.sample_and(helpers.share_row)), interest: terms }
+  for before in tickets(low) {
+    for after in tickets(Work { ..low, drawn: Drawing { ..drawn, corners: raised } }) {
+      if legs(after) != legs(before) { continue }
+      expect pieces.of(after) == pieces.of(before)
+    }
   }
 }
