@@ -16,7 +16,8 @@ pub fn open_with(drawn: Drawing, method: Method) -> BrowserTab {
 
 fn number_in(text: Str) -> F64 {
   digits = text.replace("−", "-").bytes.filter(byte => "-.0123456789".has(byte))
-  digits.utf8_lossy().to_float() else panic("there's no number")
+  number = digits.utf8_lossy().to_float() else panic("there's no number")
+  if text.ends_with("k") { number * 1_000.0 } else { number }
 }
 
 // Two labels of an axis, each as its place in percent and its value in dollars.

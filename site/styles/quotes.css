@@ -14,8 +14,9 @@
 }
 .quotes mark small { display: inline; color: inherit; font-weight: 400 }
 
-.lot-size { display: flex; gap: 0.6rem; align-items: center; margin-top: 0.85rem }
-.lot-size input { width: 5rem }
+.terms { display: flex; flex-wrap: wrap; gap: 0.5rem 1rem; margin-top: 0.85rem }
+.terms label { display: grid; gap: 0.2rem; font-size: 0.85rem }
+.terms input { width: 5.5rem }
 
 .quotes-dialog { width: min(40rem, 100% - 1rem); max-width: none }
 .quotes-dialog textarea { width: 100%; height: 14rem; field-sizing: fixed; font: 0.8rem/1.3 ui-monospace, monospace }

@@ -3,6 +3,7 @@ import fields
 import ./assembly { Obstacle }
 import ./break_evens { BreakEven, always_gains, always_loses }
 import ./extremes { gains_without_limit, is_best_at, is_worst_at, loses_without_limit, runs_on }
+import ./interest { Interest }
 import ./money { dollars, in_dollars, with_cents }
 import ./quotes { Kind }
 import ./ticket {
@@ -49,8 +50,22 @@ fn listing(words: Str, count: Int, price: Int, cost: Int) -> Listing {
   }
 }
 
-pub fn cash(amount: Int) -> Str {
-  if amount < 0 { "Cash borrowed until expiry" } else { "Cash set aside until expiry" }
+// Names the cash that changes hands today. With interest, it gives the amount at expiry too.
+pub fn cash(held: Ticket) -> Text {
+  due = money.exact(held.cash.abs())
+  match (held.cash < 0, held.interest.rate > 0) {
+    (false, false) => "Cash set aside until expiry"
+    (true, false) => "Cash borrowed until expiry"
+    (false, true) => "Cash set aside, for {due} at expiry"
+    (true, true) => "Cash borrowed, with {due} to repay at expiry"
+  }
+}
+
+// Returns none at 0%.
+pub fn interest_note(terms: Interest) -> Text? {
+  if terms.rate == 0 { return none }
+  days = Int(terms.days).with_noun("day", "days")
+  "Interest is {terms.percent()}% a year for {days}, and profit is after interest."
 }
 
 spec fn counted(count: Int, thing: [u8]) -> [u8] {
@@ -208,7 +223,7 @@ pub fn summary(held: Ticket) -> Text {
 
   var text = ""
   for it in listings(held) { text.add("{it.trade} at {it.price}: {it.cost}\n") }
-  if held.cash != 0 { text.add("{cash(held.cash)}: {money.exact(held.cash)}\n") }
+  if held.cash != 0 { text.add("{cash(held)}: {money.exact(held.cash_today())}\n") }
   text + figures(held)
 }
 
@@ -218,6 +233,7 @@ fn figures(held: Ticket) -> Text {
 
   "Total cost today: {money.exact(held.cost())}\n"
     + "Shares in a lot: {held.lot_size}\n"
+    + (interest_note(held.interest).map(note => "{note}\n") else "")
     + "Break-evens: {break_even_prices(held).join("; ")}\n"
     + limits(held)
 }

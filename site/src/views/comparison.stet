@@ -64,7 +64,7 @@ view Details(held: Ticket) {
   <small class="way-sums">
     "{held.lots_traded().with_noun("lot", "lots")} · "
     if held.shares is not none { "shares {money.dollars(held.share_cost())} · " }
-    "options {money.dollars(held.premium())} · cash {money.dollars(held.cash)}"
+    "options {money.dollars(held.premium())} · cash {money.dollars(held.cash_today())}"
   </small>
   if wording.unlimited_loss(held) is not none { <small class="loss">"Unlimited loss"</small> }
 }

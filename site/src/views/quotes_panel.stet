@@ -1,7 +1,9 @@
 // The quotes in use, with the prices that the positions trade at picked out.
 import fields
 import extra/data_table
+import widgets/toasts
 import ../desk
+import ../rules/interest { Interest }
 import ../rules/money
 import ../rules/quotes { Chain, Kind }
 import ../rules/ticket { Ticket }
@@ -27,7 +29,14 @@ pub view QuotesPanel(on.revise) {
       <p>"Prices are per share. You buy at the ask and sell at the bid."</p>
     </hgroup>
     <QuotesTable chain={desk.current.chain} held={desk.built}/>
-    <label class="lot-size">
+    <Terms/>
+  </section>
+}
+
+// The rate and the days are read from text, so that every bad entry can be told what's allowed.
+view Terms() {
+  <div class="terms">
+    <label>
       "Shares in a lot"
       <input
         inputmode="numeric"
@@ -35,7 +44,31 @@ pub view QuotesPanel(on.revise) {
         on.change={desk.change(Work { ..desk.current, lot_size: value })}
       />
     </label>
-  </section>
+    <label>
+      "Interest, % a year"
+      <input inputmode="decimal" value={desk.current.interest.percent()} on.change={set_rate(value)}/>
+    </label>
+    <label>
+      "Days to expiry"
+      <input inputmode="numeric" value="{desk.current.interest.days}" on.change={set_days(value)}/>
+    </label>
+  </div>
+}
+
+fn set_rate(text: Str) {
+  rate = interest.read_rate(text) else {
+    return toasts.show("Interest is from 0 to 100% a year, with at most two decimals.", kind: :warning)
+  }
+
+  desk.change(Work { ..desk.current, interest: Interest { ..desk.current.interest, rate } })
+}
+
+fn set_days(text: Str) {
+  days = interest.read_days(text) else {
+    return toasts.show("Days to expiry are a whole number from 1 to 3,650.", kind: :warning)
+  }
+
+  desk.change(Work { ..desk.current, interest: Interest { ..desk.current.interest, days } })
 }
 
 pub view QuotesTable(chain: Chain, held: Ticket?) {

@@ -37,7 +37,11 @@ pub view TicketPanel() {
         if held.cash < 0 {
           "The loan lowers the line to the height you drew, and is repaid at expiry. "
         }
-        "Fees and interest are left out."
+        if wording.interest_note(held.interest) is some(note) {
+          "{note} Fees are left out."
+        } else {
+          "Fees and interest are left out."
+        }
       </small>
     } else {
       <p class="alert warning" role="alert">
@@ -113,7 +117,7 @@ view Totals(held: Ticket) {
         <div><dt>"Shares"</dt><dd>{money.exact(held.share_cost())}</dd></div>
       }
       <div><dt>"Options"</dt><dd>{money.exact(held.premium())}</dd></div>
-      <div><dt>{wording.cash(held.cash)}</dt><dd>{money.exact(held.cash)}</dd></div>
+      <div><dt>{wording.cash(held)}</dt><dd>{money.exact(held.cash_today())}</dd></div>
     }
     <div><dt>"Total cost today"</dt><dd>{money.exact(held.cost())}</dd></div>
   </dl>
