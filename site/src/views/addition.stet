@@ -12,17 +12,26 @@ pub view Addition(held: Ticket, prices: Axis) {
   if not (1 <= wording.listings(held).size <= most_parts) { return }
 
   parts = held.parts()
+  last = parts.size - 1
 
   // The pictures share one scale, so that they can be added by eye.
   amounts = (parts + [held]).flat_map(it => frame.payoff_points(it, prices)).map(it => it.amount)
   shown = Frame { prices, amounts: axis.around(amounts, 1) }
 
   <div class="addition">
-    for at, part in parts key at {
-      <Term sign={if at > 0 { "+" } else { "" }} caption={name_of(part)} part={part} shown={shown}/>
-    }
-    <Term sign="=" caption="Whole lots" part={held} shown={shown}/>
+    for at in 0..last { <Part parts={parts} at={at} shown={shown}/> }
+
+    // These two wrap together, so that the sum is never on a row alone.
+    <div class="ending">
+      <Part parts={parts} at={last} shown={shown}/>
+      <Term sign="=" caption="Whole lots" part={held} shown={shown}/>
+    </div>
   </div>
+}
+
+view Part(parts: [Ticket], at: Int, shown: Frame) {
+  part = parts[at]
+  <Term sign={if at > 0 { "+" } else { "" }} caption={name_of(part)} part={part} shown={shown}/>
 }
 
 fn name_of(part: Ticket) -> Text {

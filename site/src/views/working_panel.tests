@@ -41,8 +41,8 @@ test "the positions are pictured adding up, on one scale" {
   expect tab.texts(css(".addition figcaption"))[2..]
     == ["Sell 1 × $110 call", "Cash $2,000", "Whole lots"]
   tab.click("Straddle")
-  pictures = [1, 2, 3].map(
-    at => tab.attribute(css(".addition > :nth-child({at}) polyline"), "points") else ""
+  pictures = [".addition > figure", ".ending > :first-child", ".ending > :last-child"].map(
+    figure => tab.attribute(css("{figure} polyline"), "points") else ""
   )
   expect pictures == [
     "0.00,12.50 50.00,87.50 100.00,87.50",
@@ -58,4 +58,16 @@ test "an empty working says whether the line is flat or can't be built" {
   browsing.use_quotes(tab, "c 90 11 12\nc 110 1 2")
   tab.click("Put")
   expect tab.has_text(css(".working"), blocked) and not tab.has_text(css(".working"), flat)
+}
+
+test "at any width, the sum's picture shares a row with the last part's" {
+  set_time_limit(120s)
+  tab = open_tab("/")
+  for width in [320, 360, 540, 700, 900, 1_100, 1_280] {
+    tab.resize(width, 800)
+    last = tab.bounding_box(css(".addition figcaption", text: "Cash $2,000"))
+    sum = tab.bounding_box(css(".addition figcaption", text: "Whole lots"))
+    expect sum.y == last.y and (sum.width - last.width).abs() < 1.0
+    expect not tab.overflows_horizontally(css(".working"))
+  }
 }
