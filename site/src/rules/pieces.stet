@@ -1,7 +1,7 @@
 // A ticket's profit as straight pieces, from a price of zero upward without end. The best case, the
 // worst case and the break-evens are all read from these, so none depends on what a chart shows.
 import ./money
-import ./ticket { Position, Ticket, option_value, true_profit, worth }
+import ./ticket { Position, Ticket, net_shares, option_value, proceeds, true_profit, worth }
 
 // `profit` is the profit at `from`, and `slope` is what it gains for each cent above that. The last
 // piece has no `to`.
@@ -74,7 +74,7 @@ fn piece_from(ticket: Ticket, from: Int) -> Piece {
   prove every price: Int {
     if covers(piece, price) { height(piece, price) == true_profit(ticket, price) }
   } by {
-    if covers(piece, price) { is_straight_between_strikes(ticket.positions, from, price) }
+    if covers(piece, price) { is_straight_between_strikes(ticket, from, price) }
   }
 
   piece
@@ -94,12 +94,17 @@ spec fn option_slope(position: Position, price: Int) -> Int {
   position.lots * (option_value(position.quote, price + 1) - option_value(position.quote, price))
 }
 
-pub spec fn true_slope(positions: [Position], price: Int) -> Int {
+spec fn options_slope(positions: [Position], price: Int) -> Int {
   positions.sum(it => option_slope(it, price))
 }
 
+// The slope in lots. Shares add theirs at every price.
+pub spec fn true_slope(ticket: Ticket, price: Int) -> Int {
+  net_shares(ticket) + options_slope(ticket.positions, price)
+}
+
 fn lots_above(positions: [Position], price: Int) -> Int {
-  claim result == true_slope(positions, price)
+  claim result == options_slope(positions, price)
 
   positions.sum(it => match it.quote.kind {
     :call => if price >= it.quote.strike { it.lots } else { 0 }
@@ -107,14 +112,24 @@ fn lots_above(positions: [Position], price: Int) -> Int {
   })
 }
 
-pub proof fn is_straight_between_strikes(positions: [Position], from: Int, to: Int) {
+pub proof fn is_straight_between_strikes(ticket: Ticket, from: Int, to: Int) {
+  require from <= to
+  require every it in ticket.positions { it.quote.strike <= from or to <= it.quote.strike }
+  claim proceeds(ticket, to)
+    == proceeds(ticket, from) + ticket.lot_size * true_slope(ticket, from) * (to - from)
+
+  options_are_straight(ticket.positions, from, to)
+}
+
+proof fn options_are_straight(positions: [Position], from: Int, to: Int) {
   require from <= to
   require every it in positions { it.quote.strike <= from or to <= it.quote.strike }
-  claim worth(positions, to) == worth(positions, from) + true_slope(positions, from) * (to - from)
+  claim worth(positions, to)
+    == worth(positions, from) + options_slope(positions, from) * (to - from)
 
   if positions.last() is some(last) {
     rest = positions[..positions.size - 1]
-    is_straight_between_strikes(rest, from, to)
+    options_are_straight(rest, from, to)
     prove last.lots * option_value(last.quote, to)
       == last.lots * option_value(last.quote, from) + option_slope(last, from) * (to - from)
   }

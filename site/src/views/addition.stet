@@ -31,6 +31,7 @@ pub view Addition(held: Ticket, prices: Axis) {
 
 view Part(parts: [Ticket], at: Int, shown: Frame) {
   part = parts[at]
+
   <Term sign={if at > 0 { "+" } else { "" }} caption={name_of(part)} part={part} shown={shown}/>
 }
 

@@ -46,7 +46,11 @@ view Terms() {
     </label>
     <label>
       "Interest, % a year"
-      <input inputmode="decimal" value={desk.current.interest.percent()} on.change={set_rate(value)}/>
+      <input
+        inputmode="decimal"
+        value={desk.current.interest.percent()}
+        on.change={set_rate(value)}
+      />
     </label>
     <label>
       "Days to expiry"
@@ -56,17 +60,17 @@ view Terms() {
 }
 
 fn set_rate(text: Str) {
-  rate = interest.read_rate(text) else {
-    return toasts.show("Interest is from 0 to 100% a year, with at most two decimals.", kind: :warning)
-  }
+  rate = interest.read_rate(text) else return toasts.show(
+    "Interest is from 0 to 100% a year, with at most two decimals.",
+    kind: :warning,
+  )
 
   desk.change(Work { ..desk.current, interest: Interest { ..desk.current.interest, rate } })
 }
 
 fn set_days(text: Str) {
-  days = interest.read_days(text) else {
-    return toasts.show("Days to expiry are a whole number from 1 to 3,650.", kind: :warning)
-  }
+  days = interest.read_days(text)
+    else return toasts.show("Days to expiry are a whole number from 1 to 3,650.", kind: :warning)
 
   desk.change(Work { ..desk.current, interest: Interest { ..desk.current.interest, days } })
 }

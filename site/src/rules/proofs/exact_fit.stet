@@ -6,12 +6,10 @@ import ../drawing { Corner, excess, has_no_jump }
 import ../money { max_price }
 import ../pieces { is_straight_between_strikes, true_slope }
 import ../quotes { has_strike }
-import ../ticket { Position, worth }
 
 spec fn has_the_slopes_of(fit: Fit, held: Ticket) -> Bool {
-  fit.left_lots == true_slope(held.positions, 0) and every at, bend in fit.bends {
-    lots_after(fit, at + 1) == true_slope(held.positions, bend.strike)
-  }
+  fit.left_lots == true_slope(held, 0)
+    and every at, bend in fit.bends { lots_after(fit, at + 1) == true_slope(held, bend.strike) }
 }
 
 spec fn is_a_fit_for(fit: Fit, held: Ticket, drawn: Drawing, chain: Chain) -> Bool {
@@ -58,17 +56,25 @@ proof fn is_exact_at_every_strike(
   }
 
   prove every at, bend in fit.bends {
-    lots_after(fit, at + 1) == true_slope(held.positions, bend.strike)
+    lots_after(fit, at + 1) == true_slope(held, bend.strike)
   } by {
     if at + 1 < fit.bends.size {
       prove meets(fit, held, bend.strike) and meets(fit, held, fit.bends[at + 1].strike)
       gap_on_a_step(fit, held, chain, at + 1)
     } else {
-      same_slope_between_strikes(held.positions, bend.strike, max_price)
+      last_bend_is_the_highest(fit, held, chain)
+      same_slope_between_strikes(held, bend.strike, max_price)
     }
   }
 
   same_slopes_pay_the_same(fit, held, chain, fit.bends[start].strike)
+}
+
+proof fn last_bend_is_the_highest(fit: Fit, held: Ticket, chain: Chain) {
+  require is_on_strikes(fit, chain) and is_quoted(held, chain) and not fit.bends.is_empty()
+
+  spec highest = fit.bends[fit.bends.size - 1].strike
+  claim highest <= max_price and every it in held.positions { it.quote.strike <= highest }
 }
 
 spec fn gap_at(fit: Fit, held: Ticket, price: Int) -> Int {
@@ -101,8 +107,7 @@ proof fn meets_at_strike(
     meets_at_strike(fit, held, drawn, chain, start, if at > start { at - 1 } else { at + 1 })
     near_bounds_the_gap(fit, held, drawn, chain, strike, one_lot / 2)
     gap_on_a_step(fit, held, chain, upper)
-    spec extra_lots =
-      lots_after(fit, upper) - true_slope(held.positions, fit.bends[upper - 1].strike)
+    spec extra_lots = lots_after(fit, upper) - true_slope(held, fit.bends[upper - 1].strike)
     prove (extra_lots * one_lot).abs() <= one_lot / 2
     prove extra_lots == 0
   }
@@ -133,10 +138,10 @@ proof fn gap_on_a_step(fit: Fit, held: Ticket, chain: Chain, upper: Int) {
   spec (from, to) = (fit.bends[upper - 1].strike, fit.bends[upper].strike)
   claim from < to
   claim gap_at(fit, held, to) - gap_at(fit, held, from)
-    == (lots_after(fit, upper) - true_slope(held.positions, from)) * ((to - from) * fit.lot_size)
+    == (lots_after(fit, upper) - true_slope(held, from)) * ((to - from) * fit.lot_size)
 
   is_straight_between_bends(fit, upper, from, to)
-  is_straight_between_strikes(held.positions, from, to)
+  is_straight_between_strikes(held, from, to)
 }
 
 proof fn is_exact_at_each_corner(
@@ -164,7 +169,7 @@ proof fn is_exact_at_each_corner(
 
   ends_are_exact(fit, held, drawn, chain)
   prove every at, bend in fit.bends {
-    lots_after(fit, at + 1) == true_slope(held.positions, bend.strike)
+    lots_after(fit, at + 1) == true_slope(held, bend.strike)
   } by {
     joins_exactly(fit, held, drawn, chain, moved, bend.strike, lots_after(fit, at + 1))
   }
@@ -186,7 +191,7 @@ proof fn stays_put(turn: Turn, target: Target, held: Ticket, drawn: Drawing, cha
 
   turns_with_the_positions(held, drawn, chain, turn.price)
   if every it in held.positions { it.quote.strike != turn.price } {
-    same_slope_between_strikes(held.positions, turn.price - 1, turn.price)
+    same_slope_between_strikes(held, turn.price - 1, turn.price)
   }
 
   prove has_strike(chain, turn.price)
@@ -214,9 +219,9 @@ proof fn joins_exactly(
     }
   }
 
-  require fit.left_lots == true_slope(held.positions, 0)
-  require lots_after(fit, fit.bends.size) == true_slope(held.positions, max_price)
-  claim lots == true_slope(held.positions, strike)
+  require fit.left_lots == true_slope(held, 0)
+  require lots_after(fit, fit.bends.size) == true_slope(held, max_price)
+  claim lots == true_slope(held, strike)
 
   if every target in moved { strike < target.strike } {
     is_straight_between_turns(held, drawn, chain, 0, strike)
@@ -224,16 +229,14 @@ proof fn joins_exactly(
     is_straight_between_turns(held, drawn, chain, strike, max_price)
   } else {
     prove every next in 1..moved.size {
-      if moved[next - 1].strike <= strike < moved[next].strike {
-        lots == true_slope(held.positions, strike)
-      }
+      if moved[next - 1].strike <= strike < moved[next].strike { lots == true_slope(held, strike) }
     } by {
       spec (from, to) = (moved[next - 1], moved[next])
       is_straight_between_turns(held, drawn, chain, from.strike, strike)
       is_straight_between_turns(held, drawn, chain, from.strike, to.strike - 1)
       whole_lots_need_no_rounding(
         lots,
-        true_slope(held.positions, strike),
+        true_slope(held, strike),
         to.payoff - from.payoff,
         to.strike - from.strike,
         fit.lot_size,
@@ -246,14 +249,14 @@ proof fn is_straight_between_turns(held: Ticket, drawn: Drawing, chain: Chain, f
   require pays_exactly(held, drawn, chain, held.lot_size) and 0 <= from <= to <= max_price
   require every price in from + 1..=to { not turns_at(drawn, price) }
 
-  spec lots = true_slope(held.positions, from)
-  claim true_slope(held.positions, to) == lots
+  spec lots = true_slope(held, from)
+  claim true_slope(held, to) == lots
   claim true_payoff(held, to + 1) - true_payoff(held, from)
     == lots * (to + 1 - from) * held.lot_size
 
   decreases to - from
 
-  is_straight_between_strikes(held.positions, to, to + 1)
+  is_straight_between_strikes(held, to, to + 1)
   if from < to {
     is_straight_between_turns(held, drawn, chain, from, to - 1)
     turns_with_the_positions(held, drawn, chain, to)
@@ -262,8 +265,7 @@ proof fn is_straight_between_turns(held: Ticket, drawn: Drawing, chain: Chain, f
 
 proof fn turns_with_the_positions(held: Ticket, drawn: Drawing, chain: Chain, price: Int) {
   require pays_exactly(held, drawn, chain, held.lot_size) and 0 < price <= max_price
-  claim turns_at(drawn, price)
-    == (true_slope(held.positions, price - 1) != true_slope(held.positions, price))
+  claim turns_at(drawn, price) == (true_slope(held, price - 1) != true_slope(held, price))
 
   // The two have the same slope on each side of the price.
   slopes_with_the_positions(held, drawn, chain, price - 1)
@@ -274,37 +276,31 @@ proof fn slopes_with_the_positions(held: Ticket, drawn: Drawing, chain: Chain, p
   require pays_exactly(held, drawn, chain, held.lot_size) and 0 <= price <= max_price
 
   spec stretch = stretch_at(drawn, price)
-  claim stretch.rise == true_slope(held.positions, price) * stretch.run * held.lot_size
+  claim stretch.rise == true_slope(held, price) * stretch.run * held.lot_size
 
   prove passes_through(drawn, price, true_payoff(held, price))
   prove passes_through(drawn, price + 1, true_payoff(held, price + 1))
   has_no_jump(drawn, price + 1, true_payoff(held, price + 1))
   prove excess(stretch, price + 1, true_payoff(held, price + 1)) == 0
-  is_straight_between_strikes(held.positions, price, price + 1)
+  is_straight_between_strikes(held, price, price + 1)
 }
 
 proof fn ends_are_exact(fit: Fit, held: Ticket, drawn: Drawing, chain: Chain) {
   require is_a_fit_for(fit, held, drawn, chain)
-  claim fit.left_lots == true_slope(held.positions, 0)
-  claim lots_after(fit, fit.bends.size) == true_slope(held.positions, max_price)
+  claim fit.left_lots == true_slope(held, 0)
+  claim lots_after(fit, fit.bends.size) == true_slope(held, max_price)
 
   spec (left, right) = (end_stretch(drawn, :left), end_stretch(drawn, :right))
 
   // Each end of the drawing slopes by whole lots, since the positions do.
   slopes_with_the_positions(held, drawn, chain, 0)
-  whole_lots_need_no_rounding(
-    fit.left_lots,
-    true_slope(held.positions, 0),
-    left.rise,
-    left.run,
-    fit.lot_size,
-  )
+  whole_lots_need_no_rounding(fit.left_lots, true_slope(held, 0), left.rise, left.run, fit.lot_size)
 
   // The right end is the same.
   slopes_with_the_positions(held, drawn, chain, max_price)
   whole_lots_need_no_rounding(
     lots_after(fit, fit.bends.size),
-    true_slope(held.positions, max_price),
+    true_slope(held, max_price),
     right.rise,
     right.run,
     fit.lot_size,
@@ -319,9 +315,10 @@ proof fn whole_lots_need_no_rounding(rounded: Int, lots: Int, rise: Int, run: In
   claim rounded == lots
 }
 
-proof fn same_slope_between_strikes(positions: [Position], from: Int, to: Int) {
-  require from <= to and every it in positions { it.quote.strike <= from or to < it.quote.strike }
-  claim true_slope(positions, from) == true_slope(positions, to)
+proof fn same_slope_between_strikes(held: Ticket, from: Int, to: Int) {
+  require from <= to
+    and every it in held.positions { it.quote.strike <= from or to < it.quote.strike }
+  claim true_slope(held, from) == true_slope(held, to)
 }
 
 proof fn same_slopes_pay_the_same(fit: Fit, held: Ticket, chain: Chain, pinned: Int) {
@@ -354,8 +351,8 @@ proof fn gap_stays_the_same(fit: Fit, held: Ticket, chain: Chain, price: Int) {
     }
 
     is_straight_between_bends(fit, passed, price - 1, price)
-    same_slope_between_strikes(held.positions, from, price - 1)
-    is_straight_between_strikes(held.positions, price - 1, price)
+    same_slope_between_strikes(held, from, price - 1)
+    is_straight_between_strikes(held, price - 1, price)
   }
 }
 
@@ -365,7 +362,7 @@ pub proof fn a_put_from_zero_can_be_paid(drawn: Drawing, held: Ticket, chain: Ch
   require drawn.corners
       == [Corner { price: 0, payoff: 10_000_00 }, Corner { price: 100_00, payoff: 0 }]
     and drawn.right_slope == 0
-  require is_quoted(held, chain) and held.lot_size == 100 and held.cash == 0
+  require is_quoted(held, chain) and held.lot_size == 100 and held.cash == 0 and held.shares is none
   require held.positions is [put]
     and put.lots == 1
     and put.quote.kind == :put

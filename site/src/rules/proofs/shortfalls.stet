@@ -32,11 +32,11 @@ proof fn is_close_between(held: Ticket, work: Work, from: Int, price: Int, to: I
     prove is_landmark(work, it.quote.strike)
   }
 
-  is_straight_between_strikes(held.positions, from, price)
-  is_straight_between_strikes(held.positions, from, to)
+  is_straight_between_strikes(held, from, price)
+  is_straight_between_strikes(held, from, to)
   is_straight(work.drawn, from, to, end)
   is_as_close_to_both(stretch, stretch_at(work.drawn, to), to, end, to, end, gap)
-  spec rate = held.lot_size * true_slope(held.positions, from) * stretch.run - stretch.rise
+  spec rate = held.lot_size * true_slope(held, from) * stretch.run - stretch.rise
   prove excess(stretch, price, middle) == excess(stretch, from, start) + rate * (price - from)
   prove excess(stretch, to, end) == excess(stretch, from, start) + rate * (to - from)
   prove is_within(stretch, price, middle, gap)
@@ -61,6 +61,16 @@ proof fn is_as_close_to_both(
   claim is_within(first, price, amount, gap) == is_within(second, other_price, other_amount, gap)
 }
 
+// The slope in lots, past all the strikes on one side.
+spec fn end_lots(held: Ticket, side: Side) -> Int {
+  ticket.net_shares(held)
+    + if side == :left {
+      -ticket.net_lots(held.positions, :put)
+    } else {
+      ticket.net_lots(held.positions, :call)
+    }
+}
+
 proof fn drifts_steadily(drift: Drift, held: Ticket, work: Work, side: Side) {
   require is_quoted(held, work.chain)
     and is_edge(work, side, drift.edge)
@@ -75,11 +85,7 @@ proof fn drifts_steadily(drift: Drift, held: Ticket, work: Work, side: Side) {
 
   claim is_drift(drift, held, work, side)
 
-  spec lots = if side == :left {
-    -ticket.net_lots(held.positions, :put)
-  } else {
-    ticket.net_lots(held.positions, :call)
-  }
+  spec lots = end_lots(held, side)
 
   prove every it in held.positions {
     if side == :left { drift.edge <= it.quote.strike } else { it.quote.strike <= drift.edge }
@@ -109,22 +115,17 @@ proof fn runs_on_past(held: Ticket, side: Side, edge: Int, price: Int) {
     if side == :left { edge <= it.quote.strike } else { it.quote.strike <= edge }
   }
 
-  spec lots = if side == :left {
-    -ticket.net_lots(held.positions, :put)
-  } else {
-    ticket.net_lots(held.positions, :call)
-  }
+  spec lots = end_lots(held, side)
 
-  claim ticket.worth(held.positions, price) - ticket.worth(held.positions, edge)
-    == lots * (price - edge)
+  claim true_payoff(held, price) - true_payoff(held, edge) == held.lot_size * lots * (price - edge)
 
   if side == :left {
-    is_straight_between_strikes(held.positions, price, edge)
+    is_straight_between_strikes(held, price, edge)
   } else {
-    is_straight_between_strikes(held.positions, edge, price)
+    is_straight_between_strikes(held, edge, price)
   }
 
-  prove if price != edge { true_slope(held.positions, min(price, edge)) == lots }
+  prove if price != edge { true_slope(held, min(price, edge)) == lots }
 }
 
 proof fn ends_in_parallel(work: Work, side: Side, edge: Int, price: Int) {
