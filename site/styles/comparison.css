@@ -21,7 +21,8 @@
 }
 .way:disabled { border-style: dashed; opacity: 0.8 }
 .way small:not(.loss) { color: var(--muted-foreground) }
-.way-cost { display: flex; gap: 0.6rem; align-items: center; margin: 0.3rem 0 }
+.way-cost { display: flex; flex-wrap: wrap; gap: 0 0.6rem; align-items: center; margin: 0.3rem 0 }
 .way-cost b { font-size: 1.4rem }
 .way-summary { min-height: 2lh }
 .way-sums { padding-top: 0.5rem }
+.way-sums span { display: inline-block }

@@ -16,7 +16,7 @@ pub table Recipe   | title: Str         | summary: Str {
   puts             | "Puts"             | "A put at each bend, with calls only to tilt the right end."
   out_of_the_money | "Out of the money" | "Puts below today’s price, and calls above it."
   fewest_lots      | "Fewest lots"      | "The cheapest mix among those that trade the least."
-  with_shares      | "With shares"      | "Puts at the lowest bends, calls at the rest, and shares for the slope."
+  with_shares      | "With shares"      | "Puts, then calls, with shares making up the slope."
 }
 
 pub Recipe is Json

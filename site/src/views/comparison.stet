@@ -62,9 +62,15 @@ view Details(held: Ticket) {
     <span>"and {@trades.size - trades_on_a_card} more"</span>
   }
   <small class="way-sums">
-    "{held.lots_traded().with_noun("lot", "lots")} · "
-    if held.shares is not none { "shares {money.dollars(held.share_cost())} · " }
-    "options {money.dollars(held.premium())} · cash {money.dollars(held.cash_today())}"
+    {held.lots_traded().with_noun("lot", "lots")}
+    if held.shares is not none { <Sum name="shares" amount={held.share_cost()}/> }
+    <Sum name="options" amount={held.premium()}/>
+    <Sum name="cash" amount={held.cash_today()}/>
   </small>
   if wording.unlimited_loss(held) is not none { <small class="loss">"Unlimited loss"</small> }
+}
+
+// It wraps as one piece, so that an amount isn't parted from its minus sign.
+view Sum(name: Str, amount: Int) {
+  " · " <span>"{name} {money.dollars(amount)}"</span>
 }
