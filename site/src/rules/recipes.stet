@@ -154,12 +154,11 @@ pub fn in_use(ways: [Construction], picked: Recipe?) -> Construction? {
 
 // Returns none if the recipe needs the share, and that isn't quoted.
 fn proposed_puts(recipe: Recipe, fit: Fit, chain: Chain, interest: Interest) -> List<Int>? {
-  middle = chain.at_the_money()
   bent_at = fit.bends.filter(bend => bend.lots != 0).map(bend => bend.strike)
   match recipe {
-    :calls => puts_below(bent_at.first() else middle, fit)
-    :puts => puts_below(bent_at.last() else middle, fit)
-    :out_of_the_money => puts_below(middle, fit)
+    :calls => puts_below(bent_at.first() else chain.at_the_money(), fit)
+    :puts => puts_below(bent_at.last() else chain.at_the_money(), fit)
+    :out_of_the_money => puts_below(chain.at_the_money(), fit)
     :fewest_lots => fewest_lots.puts(fit, chain, interest)
     :with_shares => splits.puts(fit, chain, try chain.share, interest)
   }
