@@ -108,29 +108,36 @@ once it's been moved to listed strikes and whole lots.
 | The turns are just the prices above $0 at which your line's slope changes. Its height at any price is read to the nearest cent. | drawing |
 | *Add corner* checks each time that its corner lies exactly on your line. That check is right, and the other corners and the ends stay as they were. Finding a place that passes is only tested. | drawing |
 | Whenever the listed strikes allow equal wings, *Butterfly* and *Condor* are drawn with them, on listed strikes, and the drawn line pays $0 at both ends. | shapes, wings |
-| If whole lots of the quoted options, with cash, can pay your line exactly at every price, a way is found, and each way pays just that line. That holds with either choice of where to trade. | work, fit |
+| If whole lots of the quoted options and shares, with cash, can pay your line exactly at every price, a way is found, and each way pays just that line. That holds with either choice of where to trade. | work, fit |
+| With a share quoted, today's price is the strike nearest its midpoint, and the lower on a tie. | quotes |
 | Each end slopes by the nearest whole number of lots. A line that never turns is matched at today's price. | fit |
 | *Corners only* bends only at a strike that's the nearest to a turn. It joins the moved turns by the nearest whole lots, and goes through one that's closest to zero. | fit |
 | *Any strike* meets your line at the nearest strike to a turn that's closest to zero. At each other strike, it's off by no more than half of what one lot climbs on the step out to it, to the nearest cent. | fit |
 
 | The positions | Where |
 |-|-|
-| Every position is a whole number of lots of a quoted option. | recipes, assembly |
+| Every position is a whole number of lots of a quoted option, or of the quoted share. *With shares* always trades shares, and the other four never do. | recipes, assembly |
 | Purchases cost the ask and sales bring in the bid, so buying and selling back never gains. | ticket |
-| No option is ever bought for $0. That's because no quote can have an ask of $0, which is checked as the page runs. | ticket |
+| No option or share is ever bought for $0. That's because no quote can have an ask of $0, which is checked as the page runs. | ticket |
 | The achieved payoff is what the listed positions and cash pay. | ticket |
 | Each way that can be built pays the same as the rounded line, at every price. | recipes, assembly |
-| A way is found whenever any whole lots of the quoted options can pay the rounded line, and always if some strike has both a call and a put. | recipes |
-| *Cap the loss* checks each time that its line can be built, so it never gives one that can't. It changes nothing but the line, and it's never refused if some strike has both a call and a put. | work |
-| The way in use is the one you picked, if that can be built. Otherwise none of the four costs less. | recipes |
+| A way is found whenever any whole lots of the quoted options can pay the rounded line, and always if the share is quoted or some strike has both a call and a put. | recipes |
+| *Cap the loss* checks each time that its line can be built, so it never gives one that can't. It changes nothing but the line, and it's never refused if the share is quoted or some strike has both a call and a put. | work |
+| The way in use is the one you picked, if that can be built. Otherwise none of the five costs less today. | recipes |
+
+| Interest | Where |
+|-|-|
+| Each way is costed at the rate and the days that you entered. | work, recipes |
+| The total cost today is the net cost of the options and shares, plus the cash divided by the growth. Profit is what they pay, less their net cost times the growth. Each of the two is rounded once to the nearest cent, with halves away from zero, and at 0% neither changes. | ticket, interest |
+| Cash never makes a gain or a loss, at any rate: the same trades have the same profit with any cash, and cash alone has none. | ticket |
 
 | The figures and the risks | Where |
 |-|-|
-| A warning is worded just when the loss grows without limit. It gives the true count of uncovered calls and the true rate of loss. It ends the copied text, and comes first among the risks. | wording, risks |
+| A warning is worded just when the loss grows without limit, which is just when sold calls or shorted shares are uncovered. It gives the true count of each and the true rate of loss. It ends the copied text, and comes first among the risks. | wording, risks |
 | The worst loss and the best gain read "Unlimited" just when they are. Otherwise each is reached at some price, no price goes beyond it, and the words give that amount, or "None" if there's no loss or no gain. The copied text gives both, and the risks give the worst loss. | extremes, wording, risks, money |
 | The exact break-evens are just the prices with no profit or loss. Each crossing between two cents is found too. They come in order, and the exact ones once each. | break_evens |
 | A break-even that's marked ≈ is a real crossing, rounded to the nearer cent. If none is listed, it does gain, or lose, at every price. | break_evens, wording |
-| Uncovered puts are reported whenever more puts are sold than bought, with their true count, the cost of each $1 fall and the result at $0. | risks |
+| Sold puts and bought shares are reported whenever they're uncovered, with their true counts, the cost of each $1 fall and the result at $0. | risks |
 | The widest gap is right to the nearest cent, and there's no wider one from the lowest strike or turn to the highest. Past those, each end drifts at the rate that's given. | shortfalls, risks |
 | If no miss and no drift is reported, the positions are within half a cent of your line at every price. If they pay it exactly, none is reported. | risks |
 | A lost step is found just when *Corners only* sends two neighboring turns of different heights, within the strikes, to one strike. It's the tallest, and the lowest on a tie. | lost_steps |
@@ -138,11 +145,12 @@ once it's been moved to listed strikes and whole lots.
 The proofs begin at the corners and the quotes as they're stored, and end at the words that the rules
 hand to the page. These are only tested:
 
-- That the page passes the rules the current line, quotes and pick, and shows their answers under
-  the right names, including the warning. Page tests read back the figures, lists and lines, and
-  compare them with answers worked out by hand.
-- Reading quotes, and leaving out the options with no market from a table or from saved work.
-- Which strike is today's price. It's only proved to be a listed one.
+- That the page passes the rules the current line, quotes, interest and pick, and shows their
+  answers under the right names, including the warning. Page tests read back the figures, lists and
+  lines, and compare them with answers worked out by hand.
+- Reading quotes, the share's row, the rate and the days, and leaving out what has no market from a
+  table or from saved work.
+- Which strike is today's price when no share is quoted. It's only proved to be a listed one.
 - That adding or removing a corner that leaves the line the same changes no position and no figure.
   The rules above go by the line alone, but they leave ties open, such as two turns that are equally
   close to zero.
@@ -150,20 +158,22 @@ hand to the page. These are only tested:
   That their positions pay $0 at both ends too is tested on every choice of the sample's rows.
 - Which calls and puts each way chooses, that *Fewest lots* is the cheapest of the mixes that trade
   least, and which of two ways that cost the same is used.
-- Which price a warning names, as in "Above $110", for uncovered calls or puts. The rate is proved
-  to hold from there outward, but a price further out would meet that too.
+- That *With shares* takes the cheapest split, and says that a line needs no shares only if no split
+  trades any. That's tested against building every split.
+- Which price a warning names, as in "Above $110", for a rise or a fall. The rate is proved to hold
+  from there outward, but a price further out would meet that too.
 - That the risks give the lost step that was found, in the right words.
 - That a break-even marked ≈ isn't listed twice. Two do read alike if a sharp peak crosses zero on
   each side of one cent.
-- The words for each position and for a break-even with no upper end, the copied text's other lines,
-  the working, the lots sold and the cost of backing out.
+- The words for each position and for a break-even with no upper end, the words about interest, the
+  copied text's other lines, the working, the lots traded and sold, and the cost of backing out.
 - That every calculation finishes, and that the largest inputs don't overflow.
 - Dragging, that a click on the line leaves it the same, the keys, moving the line to new strikes,
   where the cap flattens the line and that it limits the loss, undo and saving.
 
 These are checked as the page runs, whenever such a value is made or loaded, unless the compiler has
-proved that it needn't be: the limits below, that corners are in order, that no bid is above its ask,
-that no ask is $0, and that no option is quoted twice.
+proved that it needn't be: the limits on prices, lots and interest, that corners are in order, that
+no bid is above its ask, that no ask is $0, and that no option is quoted twice.
 
 ## Where the brief is silent
 

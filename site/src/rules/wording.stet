@@ -101,7 +101,7 @@ pub fn uncovered(open: Uncovered, kind: Kind) -> Text {
 }
 
 // The words give the true count of what's uncovered, and the true rate at which the loss grows.
-// With no options, it grows at that rate from $0.
+// With no options, they name no price.
 pub spec fn warns(words: [u8], held: Ticket) -> Bool {
   slope = extremes.final_slope(held)
   any from: Int {
