@@ -48,6 +48,27 @@ has only been tried in Chromium.
 - **Set the interest,** from 0 to 100% a year with two decimals, and the days to expiry, from 1 to
   3,650. They start at 0% and 90, as old saves do. A bad entry isn't used, and you're told what's
   allowed. Both are saved, can be undone and survive new quotes.
+- **Set the shares in a lot,** a whole number from 1 to 1,000. It's read as the days are, and a bad
+  entry is refused in the same way.
+- **Untick a position** to see what you'd be left with if that order weren't filled.
+
+## Leaving positions out
+
+- Each row of *Your positions* has a tick box, and unticking it leaves that whole row out. Nothing
+  is rebuilt: the other rows and the cash stay as they were. *Put them back* ticks them all.
+- The totals, the figures, the break-evens, the *Whole lots* line, the profit chart, the readout and
+  the copied text are for what remains. So are the warning and the risks, since leaving out a
+  purchase can uncover a sale. The copied text begins by saying how many rows are left out.
+- The five cards, the choice of way and the working describe the whole trade. So do the lots under
+  the chart and the marks in the quotes.
+- Your line keeps its corners and its slopes. The chart's scale still fits itself to both lines, so
+  that what remains is in view.
+- *Cap the loss* redraws the whole trade, so it's only offered if that can lose without limit too.
+- It's only a trial, which isn't saved and isn't a step for Undo. Whatever is such a step ticks every
+  row again, as do Undo, Redo and a change in another tab. An entry that's refused or changes
+  nothing doesn't.
+- A drag shows the whole trade once it has changed the line. If it's abandoned, the ticks are as they
+  were.
 
 ## Shares
 
