@@ -66,19 +66,10 @@ fn scaled(amount: Int, times: Int, divisor: Int) -> Int {
 
 // Reads a percentage such as "5", "4,25" or "4.25%".
 pub fn read_rate(text: Str) -> Rate? {
-  Rate.of(try read_hundredths(text.trim().strip_suffix("%") else text))
+  Rate.of(try money.read_hundredths(text.trim().strip_suffix("%") else text))
 }
 
-pub fn read_days(text: Str) -> Days? {
-  hundredths = try read_hundredths(text)
-  if hundredths % 100 == 0 { Days.of(hundredths / 100) } else { none }
-}
-
-// A number is written as a price is, but without the dollar sign.
-fn read_hundredths(text: Str) -> Int? {
-  if text.has('$') { return none }
-  Int(try money.read_price(text.trim()))
-}
+pub fn read_days(text: Str) -> Days? { Days.of(try money.read_whole(text)) }
 
 // Writes the rate as a bare percentage, and leaves out the decimals if there are none.
 pub fn Interest.percent(self) -> Text {

@@ -90,6 +90,17 @@ pub fn read_price(text: Str) -> Price? {
   Price.of(try digits.parse_digits(10))
 }
 
+// A number is written as a price is, but without the dollar sign.
+pub fn read_hundredths(text: Str) -> Int? {
+  if text.has('$') { return none }
+  Int(try read_price(text.trim()))
+}
+
+pub fn read_whole(text: Str) -> Int? {
+  hundredths = try read_hundredths(text)
+  if hundredths % 100 == 0 { hundredths / 100 } else { none }
+}
+
 fn split_at_decimal_mark(number: Str) -> (Str, Str) {
   has_decimal_comma = not number.has('.') and not is_in_thousands(number)
   (whole, fraction) = if has_decimal_comma { number.cut(',') } else { number.cut('.') }

@@ -1,11 +1,16 @@
 // A set of positions in options and shares, with what it costs today and what it pays at expiry.
 import ./interest { Interest, discounted, grown }
+import ./money
 import ./quotes { Chain, Kind, Quote, ShareQuote }
 
 pub const max_lot_size = 1000
 
 // The number of shares that one contract covers.
 pub type LotSize = Int where 1 <= it <= max_lot_size, "A lot has from 1 to 1,000 shares."
+
+pub fn read_lot_size(text: Str) -> LotSize? {
+  LotSize.of(try money.read_whole(text.trim().strip_prefix("+") else text))
+}
 
 // `lots` is positive for a purchase and negative for a sale.
 pub data Position { quote: Quote, lots: Int } where lots != 0

@@ -40,3 +40,9 @@ test "shares are bought at the ask and shorted at the bid, and are the first par
   expect held.parts().map(part => part.payoff_at(115_00))
     == [lots * 11_500_00, 2_000_00, -3_000_00, 50_00]
 }
+
+test "a lot size is whole, and from 1 to 1,000" {
+  expect ["1", " 25 ", "+10", "1000", "1,000"].map(it => read_lot_size(it))
+    == [1, 25, 10, 1_000, 1_000]
+  expect read_lot_size(each("0", "-1", "1001", "2.5", "2,5", "1.000", "$5", "", "abc")) is none
+}

@@ -55,6 +55,15 @@ test "smaller lots get closer to the line, and a lot of no shares is refused" {
   }
 }
 
+test "a bad number of shares in a lot isn't used, and the page says what's allowed" {
+  tab = open_tab("/")
+  tab.type("Shares in a lot", each("0", "1001", "2.5", "abc", ""))
+  tab.press("enter")
+  expect tab.is_visible("Shares in a lot are a whole number from 1 to 1,000.")
+  expect tab.value("Shares in a lot") == "100" and figures(tab)[0] == "$1,010"
+  expect tab.is_disabled("Undo")
+}
+
 test "a paste into the dialog replaces the old quotes, and the sample can be had back" {
   tab = open_tab("/")
   tab.click("Paste quotes")

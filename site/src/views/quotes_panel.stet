@@ -33,16 +33,12 @@ pub view QuotesPanel(on.revise) {
   </section>
 }
 
-// The rate and the days are read from text, so that every bad entry can be told what's allowed.
+// These are read from text, so that every bad entry can be told what's allowed.
 view Terms() {
   <div class="terms">
     <label>
       "Shares in a lot"
-      <input
-        inputmode="numeric"
-        value={desk.current.lot_size}
-        on.change={desk.change(Work { ..desk.current, lot_size: value })}
-      />
+      <input inputmode="numeric" value="{desk.current.lot_size}" on.change={set_lot_size(value)}/>
     </label>
     <label>
       "Interest, % a year"
@@ -57,6 +53,13 @@ view Terms() {
       <input inputmode="numeric" value="{desk.current.interest.days}" on.change={set_days(value)}/>
     </label>
   </div>
+}
+
+fn set_lot_size(text: Str) {
+  lot_size = ticket.read_lot_size(text)
+    else return toasts.show("Shares in a lot are a whole number from 1 to 1,000.", kind: :warning)
+
+  desk.change(Work { ..desk.current, lot_size })
 }
 
 fn set_rate(text: Str) {
