@@ -3,7 +3,7 @@ import ./drawing { Side }
 import ./extremes { is_worst_at, loses_without_limit }
 import ./fit { pays_exactly }
 import ./lost_steps { LostStep }
-import ./money { divide_rounded, dollars, in_dollars, is_rounded, with_sign }
+import ./money { dollars, in_dollars, is_rounded, with_sign }
 import ./shortfalls { Drift, Gap, is_always_close, is_drift, is_never_wider, is_widest }
 import ./ticket { Ticket, has_uncovered, is_quoted, true_profit }
 import ./wording { warns, what_is_uncovered }
@@ -293,7 +293,7 @@ fn drifting(drift: Drift, side: Side) -> Risk {
   amount = if change.abs() < run {
     "under $0.01"
   } else {
-    dollars(divide_rounded(change.abs(), run))
+    dollars(Int((change.abs() + run / 2) / run))
   }
 
   Risk {

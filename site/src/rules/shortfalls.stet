@@ -13,8 +13,9 @@ part proofs/shortfalls
 pub data Gap { price: Int, amount: Int }
 
 // On each $1 outward from `edge`, the positions gain `change / run` on the drawing. That's a
-// fraction, since a line from a corner at $0 can drift by less than a cent.
-pub data Drift { edge: Int, change: Int, run: Int }
+// fraction, since a line from a corner at $0 can drift by less than a cent. With rows left out,
+// `change` may be too large for an Int, though the fraction isn't.
+pub data Drift { edge: Int, change: i128, run: Int }
 
 // At this price, the positions are no more than `gap` and half a cent from the drawing.
 pub spec fn is_close(held: Ticket, work: Work, price: Int, gap: Int) -> Bool {
@@ -119,7 +120,7 @@ pub fn drift(held: Ticket, work: Work, side: Side) -> Drift {
   }
 
   Gradient { rise, run } = work.drawn.end_gradient(side)
-  change = (held.payoff_at(edge + outward) - held.payoff_at(edge)) * run - rise * outward
+  change = i128(held.payoff_at(edge + outward) - held.payoff_at(edge)) * run - rise * outward
   found = Drift { edge, change, run }
   prove if is_quoted(held, work.chain) { is_drift(found, held, work, side) } by {
     drifts_steadily(found, held, work, side)

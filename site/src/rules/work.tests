@@ -6,11 +6,23 @@ import ./helpers {
 }
 import ./pieces
 import ./risks
+import ./trial { Row, Trial }
 import ./wording
+
+// Purchases and sales offset each other, so the amounts are largest when only one sort is ticked.
+fn lopsided(whole: Ticket) -> List<Ticket> {
+  rows =
+    [(Row.shares, whole.share_lots())] + whole.positions.map(it => (Row.option(it.quote), it.lots))
+  [1, -1].map(sign => {
+    var ticks = Trial()
+    for (row, lots) in rows { ticks = ticks.with_tick(row, sign * lots > 0) }
+    ticks.remains_of(whole)
+  })
+}
 
 // Works out all that the page shows, which panics if a number overflows.
 fn check_everything(entered: Work) {
-  for held in tickets(entered) {
+  for held in tickets(entered).flat_map(whole => [whole] + lopsided(whole)) {
     shown = frame.for_payoff(entered, held)
     profits = frame.for_profit(frame.profit_points(held, shown.prices), shown.prices)
     expect shown.amounts.ticks(8).has(0) and profits.amounts.ticks(5).has(0)
@@ -75,6 +87,17 @@ test "the steepest line from $0 doesn't overflow, however far off the strikes ar
     lot_size: each(1, 1000),
     interest: least_or_most(),
   })
+}
+
+test "nor do the steepest cliffs at the end of the longest slope from $0" (method: Method) {
+  cliffs = List.filled_by(drawing.max_corners - 1, at => {
+    Corner.near(money.max_price - 30 + at, (1 - at % 2 * 2) * drawing.max_payoff)
+  })
+
+  rows = cliffs.map(corner => "{money.plain(corner.price)} 0 100000 0 100000")
+  chain = chain_of(rows.join("\n") + each("", "\n0.01 0 100000 0 100000") + dearest_share)
+  drawn = Drawing { corners: [Corner.near(0, 0)] + cliffs }
+  check_everything(Work { drawn, chain, method, lot_size: 1, interest: least_or_most() })
 }
 
 test "a line can be moved to any quotes" (entered: Work, chain: Chain) {
