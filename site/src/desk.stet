@@ -6,6 +6,7 @@ import ./chart/gesture { Gesture, Spot }
 import ./chart/handles { Handle }
 import ./rules/drawing { Drawing }
 import ./rules/recipes { Recipe }
+import ./rules/trial { Row, Trial }
 import ./rules/work { Work }
 
 live saved = storage.slot("work", work.first(), on.outside_change: follow_other_tab())
@@ -33,16 +34,31 @@ pub live cheapest = recipes.cheapest(@constructions)
 live in_use = recipes.in_use(@constructions, @current.picked)
 pub live recipe = @in_use?.recipe
 
-// The positions that every figure and line on the page comes from. There are none if the line
-// needs an option that isn't listed.
+// The whole trade. There's none if the line needs an option that isn't listed.
 pub live built = @in_use?.ticket()
 
-pub live shown = @drag?.frame() else frame.for_payoff(@current, @built)
+// The ticks are no part of the work, so they're neither saved nor undone. A drag that has changed
+// the line only hides them, in case it's abandoned.
+var settled_ticks = Trial()
+pub live ticks = if @current.drawn == @settled.drawn { @settled_ticks } else { Trial() }
+
+// The ticked rows and the cash, which the figures, the risks and the charts come from.
+pub live remains = @built.map(whole => @ticks.remains_of(whole))
+
+pub live shown = @drag?.frame() else frame.for_payoff(@current, @remains)
+
+pub fn tick(row: Row, is_ticked: Bool) {
+  cancel_drag()
+  @settled_ticks = @settled_ticks.with_tick(row, is_ticked)
+}
+
+pub fn tick_all() { @settled_ticks = Trial() }
 
 pub fn change(next: Work) {
   cancel_drag()
   if next.drawn.corners.size != @settled.drawn.corners.size { @selected = none }
   if next == @settled { return }
+  tick_all()
   @history.record(@settled)
   @saved.set(next)
 }
@@ -59,12 +75,14 @@ pub fn step_forward() {
 
 fn restore(version: Work) {
   (@drag, @selected) = (none, none)
+  tick_all()
   @saved.set(version)
 }
 
 // Undo would erase the other tab's work, so the history goes.
 fn follow_other_tab() {
   (@drag, @selected) = (none, none)
+  tick_all()
   @history.clear()
 }
 

@@ -27,6 +27,9 @@
 .trade::before { content: ""; display: inline-block; width: 0.5rem; height: 0.5rem; margin-right: 0.45rem; border-radius: 50%; background: var(--gain) }
 .trade.sale::before { border-radius: 1px; background: var(--loss) }
 
+.tick { display: flex; gap: 0.5rem; align-items: center; font: inherit; color: inherit; cursor: pointer }
+.ticket tr:has(.unticked) td { color: var(--muted-foreground); text-decoration: line-through }
+
 .totals { display: grid; grid-template-columns: 1fr; gap: 0.25rem }
 .totals > div { display: flex; gap: 1rem; justify-content: space-between }
 .totals > div:last-child > * { color: inherit; font-size: 1rem; font-weight: 650 }

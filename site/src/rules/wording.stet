@@ -10,6 +10,7 @@ import ./ticket {
   Position, Shares, Ticket, Uncovered, has_uncovered, true_cost, true_profit, uncovered_lots,
   uncovered_shares,
 }
+import ./trial { Row }
 
 // As in "Sell 2 × $100 call".
 pub fn trade(position: Position) -> Text {
@@ -29,20 +30,23 @@ pub fn share_trade(shares: Shares, lot_size: Int) -> Text {
   "{verb} {(shares.lots.abs() * lot_size).with_noun("share", "shares")}"
 }
 
-pub data Listing { trade: Text, price: Text, cost: Text, is_sale: Bool }
+pub data Listing { row: Row, trade: Text, price: Text, cost: Text, is_sale: Bool }
 pub Listing is fields.Fields
 
 // Returns the words for each position, with any shares first.
 pub fn listings(held: Ticket) -> List<Listing> {
-  options =
-    held.positions.map(it => listing(trade(it), it.lots, it.price(), it.cost(held.lot_size)))
+  options = held.positions.map(it => {
+    listing(:option(it.quote), trade(it), it.lots, it.price(), it.cost(held.lot_size))
+  })
+
   shares = held.shares else return options
-  [listing(share_trade(shares, held.lot_size), shares.lots, shares.price(), held.share_cost())]
-    + options
+  words = share_trade(shares, held.lot_size)
+  [listing(:shares, words, shares.lots, shares.price(), held.share_cost())] + options
 }
 
-fn listing(words: Str, count: Int, price: Int, cost: Int) -> Listing {
+fn listing(row: Row, words: Str, count: Int, price: Int, cost: Int) -> Listing {
   Listing {
+    row,
     trade: words,
     price: "{money.exact(price)} {if count > 0 { "ask" } else { "bid" }}",
     cost: money.exact(cost),

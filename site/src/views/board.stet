@@ -10,6 +10,6 @@ pub view Board() {
     <PayoffChart shown={desk.shown}/>
     <StrikeStrip frame={desk.shown}/>
     <Inspector/>
-    if desk.built is some(held) { <ProfitChart held={held} prices={desk.shown.prices}/> }
+    if desk.remains is some(held) { <ProfitChart held={held} prices={desk.shown.prices}/> }
   </section>
 }

@@ -22,7 +22,7 @@ pub view PayoffChart(shown: Frame) {
   <DragSurface>
     <Grid frame={shown} rows={8}/>
     <Lines label="Your line, and the payoff that whole lots achieve">
-      if desk.built is some(built) {
+      if desk.remains is some(built) {
         <polyline class="built" points={shown.path(frame.payoff_points(built, shown.prices))}/>
       }
       <polyline class="drawn" points={shown.path(frame.drawn_points(desk.current, shown.prices))}/>

@@ -51,7 +51,7 @@ pub view Readout(shown: Frame) {
     <dl class="readout" class.on-right={shown.x(price) < 40.0}>
       <dt>"If it ends at"</dt><dd>{money.dollars(price)}</dd>
       <dt>"Your line"</dt><dd>{money.dollars(desk.current.drawn.payoff_at(price))}</dd>
-      if desk.built is some(held) {
+      if desk.remains is some(held) {
         <dt>"Whole lots"</dt><dd>{money.dollars(held.payoff_at(price))}</dd>
         <dt>"After cost"</dt>
         <dd class={if held.profit_at(price) < 0 { "loss" } else { "gain" }}>

@@ -2,7 +2,7 @@ import ../desk
 import ../rules/risks
 
 pub view RisksPanel() {
-  held = desk.built else return
+  held = desk.remains else return
 
   <section class="panel risks" aria-label="Risks">
     <hgroup><h2>"What’s left uncovered"</h2></hgroup>

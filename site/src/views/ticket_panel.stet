@@ -5,29 +5,32 @@ import widgets/toasts
 import ../desk
 import ../rules/money
 import ../rules/ticket { Ticket }
-import ../rules/wording
+import ../rules/wording { Listing }
 import ./tables
 
 pub view TicketPanel() {
   <section class="panel ticket" aria-label="Positions">
     <header>
       <h2>"Your positions"</h2>
-      if desk.built is some(held) {
+      if desk.remains is some(held) {
         <button class="small ghost" on.click={copy_out(wording.summary(held))}>
           <Icon name={icons.clipboard_copy}/>"Copy"
         </button>
       }
     </header>
-    if desk.built is some(held) {
+    if desk.built is some(whole) and desk.remains is some(held) {
       if wording.unlimited_loss(held) is some(warning) {
         <div class="unlimited" role="alert">
           <Icon name={icons.triangle_alert}/>
           <p><strong>"This can lose without limit."</strong> " {warning}"</p>
-          <button class="small" on.click={cap_the_loss()}>"Cap the loss"</button>
+          // The cap redraws the whole trade, so it's no cure for a row that's left out.
+          if whole.uncovered(:call) is not none {
+            <button class="small" on.click={cap_the_loss()}>"Cap the loss"</button>
+          }
         </div>
       }
       <Figures held={held}/>
-      <Positions held={held}/>
+      <Positions whole={whole}/>
       <Totals held={held}/>
       <small class="muted">
         "A lot is {Int(held.lot_size).with_noun("share", "shares")}. "
@@ -86,8 +89,8 @@ view Figures(held: Ticket) {
   </dl>
 }
 
-view Positions(held: Ticket) {
-  live rows = wording.listings(held)
+view Positions(whole: Ticket) {
+  live rows = wording.listings(whole)
   live columns = [
     data_table.column("trade", "Lots", sortable: false),
     data_table.column("price", "Per share", sortable: false, numeric: true),
@@ -101,13 +104,22 @@ view Positions(held: Ticket) {
     cards={false}
     empty="No options are needed: in whole lots, this line is flat."
   >
-    view cell(row, field) {
+    view cell(listing, field) {
       match field {
-        "trade" => <span class="trade" class.sale={row.is_sale}>{row.trade}</span>
-        else => "{@table.cell_text(row, field)}"
+        "trade" => <TickBox listing={listing}/>
+        else => "{@table.cell_text(listing, field)}"
       }
     }
   </data_table.Table>
+}
+
+view TickBox(listing: Listing) {
+  live is_ticked = desk.ticks.is_ticked(listing.row)
+
+  <label class="tick" class.unticked={not @is_ticked}>
+    <input type="checkbox" checked={@is_ticked} on.change={desk.tick(listing.row, checked)}/>
+    <span class="trade" class.sale={listing.is_sale}>{listing.trade}</span>
+  </label>
 }
 
 view Totals(held: Ticket) {

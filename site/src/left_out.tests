@@ -1,0 +1,130 @@
+// Unticking positions, to see what's left.
+import test_tabs { BrowserTab, css, open_tab }
+import ./browsing {
+  built_line, drawn_line, figures, open_with, open_with_share, point_at, read_line, trades,
+}
+import ./rules/helpers { line }
+
+with test_tabs
+
+const bought_call = "Buy 1 × $95 call"
+const sold_call = "Sell 1 × $105 call"
+
+fn pick(tab: BrowserTab, way: Str) { tab.click(css(".way-title", text: way)) }
+
+fn enter(tab: BrowserTab, field: Str, text: Str) {
+  tab.type(field, text)
+  tab.press("enter")
+}
+
+fn spread() -> BrowserTab {
+  tab = open_with(line(0, [(95, 0), (105, 1_000)], 0), :each_corner)
+  pick(tab, "Calls")
+  tab
+}
+
+fn unticked(tab: BrowserTab) -> List<Text> { trades(tab).filter(it => not tab.is_checked(it)) }
+
+test "a spread without its sold call is a call, until that's ticked again" {
+  tab = spread()
+  before = tab.screen()
+  expect unticked(tab).is_empty() and figures(tab)[0] == "$497"
+  tab.click(sold_call)
+  expect trades(tab) == [bought_call, sold_call] and unticked(tab) == [sold_call]
+  expect tab.texts(css(".unticked")) == [sold_call]
+  expect figures(tab) == ["$890", "$890", "Unlimited", "$103.90"]
+  expect tab.texts(css(".totals dd")) == ["$890.00"]
+  tab.click(sold_call)
+  expect figures(tab) == ["$497", "$497", "$503", "$99.97"] and tab.screen() == before
+}
+
+test "the charts and the readout are for what remains, beside the line as it was drawn" {
+  tab = spread()
+  tab.click(sold_call)
+  expect drawn_line(tab) == [(70, 0), (95, 0), (105, 1_000), (130, 1_000)]
+  expect built_line(tab) == [(70, 0), (95, 0), (130, 3_500)]
+  expect read_line(tab, "#profit", ".profit") == [(70, -890), (95, -890), (104, 0), (130, 2_610)]
+  expect tab.texts(css(".break-even")) == ["$103.90"]
+  point_at(tab, 120, 500)
+  expect tab.texts(css(".readout dd")) == ["$120", "$1,000", "$2,500", "+$1,610"]
+}
+
+test "the cards, the working, the lots and the quotes still describe the whole trade" {
+  tab = spread()
+  whole = css(".comparison, .working, .strikes, .quotes")
+  before = tab.texts(whole)
+  tab.click(sold_call)
+  expect tab.texts(whole) == before
+  expect tab.texts(css(".way[aria-pressed=true] :is(.way-title, b, .trade)"))
+    == ["Calls", "$497", bought_call, sold_call]
+}
+
+test "the cash stays, with or without interest" {
+  (rate, cash, expected) = each(
+    ("0", "$1,000.00", "$1,387 $387 $9,113 $91.13"),
+    ("5", "$990.10", "$1,377.10 $390.87 $9,109.13 ≈ $91.09"),
+  )
+  tab = spread()
+  enter(tab, "Interest, % a year", rate)
+  enter(tab, "Days to expiry", "73")
+  pick(tab, "Puts")
+  expect trades(tab) == ["Buy 1 × $95 put", "Sell 1 × $105 put"]
+  expect tab.count(css(".ticket input")) == 2
+  tab.click("Sell 1 × $105 put")
+  expect figures(tab).join(" ") == expected
+    and tab.texts(css(".totals dd"))[..2] == ["$387.00", cash]
+}
+
+test "a row goes with all its lots, and every row may go" {
+  tab = open_with(line(-200, [(100, 0)], 100), :each_corner)
+  expect figures(tab)[0] == "$1,845"
+  tab.click("Buy 2 × $100 put")
+  expect figures(tab) == ["$615", "$615", "Unlimited", "$106.15"]
+  tab.click("Buy 1 × $100 call")
+  expect figures(tab) == ["$0", "None", "None", "Every price"] and tab.is_visible("You pay")
+  expect unticked(tab) == ["Buy 2 × $100 put", "Buy 1 × $100 call"]
+}
+
+test "the shares can be left out too" {
+  tab = open_with_share(line(0, [(100, 10_000)], 100))
+  pick(tab, "With shares")
+  expect trades(tab) == ["Buy 100 shares", "Buy 1 × $100 put"] and figures(tab)[0] == "$10,620"
+  tab.click("Buy 100 shares")
+  expect figures(tab) == ["$615", "$615", "$9,385", "$93.85"]
+}
+
+test "a sale that's left uncovered is warned of, with no offer to redraw the line" {
+  tab = spread()
+  tab.click(bought_call)
+  expect figures(tab) == ["$393", "Unlimited", "$393", "$108.93"] and tab.is_visible("You receive")
+  warning = "1 sold call is uncovered. Above $105, each $1 rise costs another $100."
+  expect tab.has_text(css(".unlimited"), warning) and not tab.is_visible("Cap the loss")
+  expect tab.is_visible("Loss grows without limit ↘")
+  expect tab.texts(css(".risks strong")) == [
+    "The loss has no limit",
+    "Whole lots miss your line",
+    "The right end drifts from your line",
+    "You’ve sold 1 lot",
+    "Backing out costs $14",
+  ]
+}
+
+test "the whole trade's own loss can still be capped, and isn't warned of once it's left out" {
+  tab = open_tab("/")
+  tab.click("Sell 1 × $110 call")
+  expect figures(tab)[1] == "$1,260" and tab.count(css(".unlimited")) == 0
+  tab.click("Sell 1 × $110 call")
+  tab.click("Buy 2 × $90 put")
+  tab.click("Cap the loss")
+  expect unticked(tab).is_empty() and figures(tab)[1] == "$1,063"
+}
+
+test "Tab reaches each box, and Space ticks it" {
+  tab = spread()
+  tab.focus(bought_call)
+  tab.press("tab")
+  tab.press("space")
+  expect unticked(tab) == [sold_call] and tab.is_focused(sold_call)
+  tab.press("space")
+  expect unticked(tab).is_empty()
+}
