@@ -44,6 +44,7 @@ pub live ticks = if @current.drawn == @settled.drawn { @settled_ticks } else { T
 
 // The ticked rows and the cash, which the figures, the risks and the charts come from.
 pub live remains = @built.map(whole => @ticks.remains_of(whole))
+pub live left_out = @built.map(whole => @ticks.count_left_out(whole)) else 0
 
 pub live shown = @drag?.frame() else frame.for_payoff(@current, @remains)
 

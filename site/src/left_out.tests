@@ -31,7 +31,7 @@ test "a spread without its sold call is a call, until that's ticked again" {
   expect unticked(tab).is_empty() and figures(tab)[0] == "$497"
   tab.click(sold_call)
   expect trades(tab) == [bought_call, sold_call] and unticked(tab) == [sold_call]
-  expect tab.texts(css(".unticked")) == [sold_call]
+  expect tab.texts(css(".unticked")) == [sold_call] and tab.is_visible("1 position is left out.")
   expect figures(tab) == ["$890", "$890", "Unlimited", "$103.90"]
   expect tab.texts(css(".totals dd")) == ["$890.00"]
   tab.click(sold_call)
@@ -75,7 +75,7 @@ test "the cash stays, with or without interest" {
     and tab.texts(css(".totals dd"))[..2] == ["$387.00", cash]
 }
 
-test "a row goes with all its lots, and every row may go" {
+test "a row goes with all its lots, and every row may go and be put back" {
   tab = open_with(line(-200, [(100, 0)], 100), :each_corner)
   expect figures(tab)[0] == "$1,845"
   tab.click("Buy 2 × $100 put")
@@ -83,6 +83,25 @@ test "a row goes with all its lots, and every row may go" {
   tab.click("Buy 1 × $100 call")
   expect figures(tab) == ["$0", "None", "None", "Every price"] and tab.is_visible("You pay")
   expect unticked(tab) == ["Buy 2 × $100 put", "Buy 1 × $100 call"]
+  expect tab.is_visible("2 positions are left out.")
+  tab.click("Put them back")
+  expect figures(tab)[0] == "$1,845" and unticked(tab).is_empty()
+  expect tab.count(css(".left-out")) == 0 and tab.is_focused(css(".positions"))
+}
+
+test "the copy says what's left out, and has only the rest" {
+  tab = spread()
+  tab.click(sold_call)
+  tab.click("Copy")
+  expect tab.copied() == """
+    1 position is left out.
+    Buy 1 × $95 call at $8.90 ask: $890.00
+    Total cost today: $890.00
+    Shares in a lot: 100
+    Break-evens: $103.90
+    Best gain: Unlimited
+    Worst loss: $890
+    """
 }
 
 test "the shares can be left out too" {

@@ -29,6 +29,8 @@
 
 .tick { display: flex; gap: 0.5rem; align-items: center; font: inherit; color: inherit; cursor: pointer }
 .ticket tr:has(.unticked) td { color: var(--muted-foreground); text-decoration: line-through }
+.positions { outline: none }
+.left-out { display: flex; flex-wrap: wrap; gap: 0.5rem; align-items: center; justify-content: space-between; margin-top: 0.75rem }
 
 .totals { display: grid; grid-template-columns: 1fr; gap: 0.25rem }
 .totals > div { display: flex; gap: 1rem; justify-content: space-between }

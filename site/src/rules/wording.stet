@@ -221,11 +221,19 @@ pub fn obstacle(found: Obstacle) -> Text {
   }
 }
 
-// The whole answer as plain text, to paste into a note. The warning goes with it.
-pub fn summary(held: Ticket) -> Text {
+pub fn rows_left_out(count: Int) -> Text {
+  claim result == counted(count, "position") + if count == 1 { " is left out." } else { " are left out." }
+
+  "{count.with_noun("position", "positions")} {if count == 1 { "is" } else { "are" }} left out."
+}
+
+// The whole answer as plain text, to paste into a note. The warning goes with it. `left_out` is how
+// many more rows the whole trade has.
+pub fn summary(held: Ticket, left_out: Int = 0) -> Text {
+  claim if left_out > 0 { result.starts_with(rows_left_out(left_out) + "\n") }
   claim result.ends_with(figures(held))
 
-  var text = ""
+  var text = if left_out > 0 { "{rows_left_out(left_out)}\n" } else { "" }
   for it in listings(held) { text.add("{it.trade} at {it.price}: {it.cost}\n") }
   if held.cash != 0 { text.add("{cash(held)}: {money.exact(held.cash_today())}\n") }
   text + figures(held)

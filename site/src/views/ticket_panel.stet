@@ -13,7 +13,7 @@ pub view TicketPanel() {
     <header>
       <h2>"Your positions"</h2>
       if desk.remains is some(held) {
-        <button class="small ghost" on.click={copy_out(wording.summary(held))}>
+        <button class="small ghost" on.click={copy_out(wording.summary(held, left_out: desk.left_out))}>
           <Icon name={icons.clipboard_copy}/>"Copy"
         </button>
       }
@@ -30,7 +30,13 @@ pub view TicketPanel() {
         </div>
       }
       <Figures held={held}/>
-      <Positions whole={whole}/>
+      // This takes the focus when "Put them back" goes.
+      <div class="positions" tabindex="-1">
+        <Positions whole={whole}/>
+        <div role="status">
+          if desk.left_out > 0 { <LeftOut count={desk.left_out}/> }
+        </div>
+      </div>
       <Totals held={held}/>
       <small class="muted">
         "A lot is {Int(held.lot_size).with_noun("share", "shares")}. "
@@ -120,6 +126,13 @@ view TickBox(listing: Listing) {
     <input type="checkbox" checked={@is_ticked} on.change={desk.tick(listing.row, checked)}/>
     <span class="trade" class.sale={listing.is_sale}>{listing.trade}</span>
   </label>
+}
+
+view LeftOut(count: Int) {
+  <div class="left-out">
+    <p>{wording.rows_left_out(count)}</p>
+    <button class="small" on.click={desk.tick_all()}>"Put them back"</button>
+  </div>
 }
 
 view Totals(held: Ticket) {
