@@ -1,12 +1,16 @@
 // Unticking positions, to see what's left.
+import json
 import test_tabs { BrowserTab, css, open_tab }
 import ./browsing {
-  built_line, drawn_line, figures, open_with, open_with_share, point_at, read_line, trades,
+  built_line, drawn_line, figures, open_with, open_with_share, point_at, press_and_move, read_line,
+  trades, use_quotes,
 }
-import ./rules/helpers { line }
+import ./rules/helpers { line, sample_and, share_row }
+import ./rules/work { Work }
 
 with test_tabs
 
+const spread_line = line(0, [(95, 0), (105, 1_000)], 0)
 const bought_call = "Buy 1 × $95 call"
 const sold_call = "Sell 1 × $105 call"
 
@@ -18,7 +22,7 @@ fn enter(tab: BrowserTab, field: Str, text: Str) {
 }
 
 fn spread() -> BrowserTab {
-  tab = open_with(line(0, [(95, 0), (105, 1_000)], 0), :each_corner)
+  tab = open_with(spread_line, :each_corner)
   pick(tab, "Calls")
   tab
 }
@@ -146,4 +150,99 @@ test "Tab reaches each box, and Space ticks it" {
   expect unticked(tab) == [sold_call] and tab.is_focused(sold_call)
   tab.press("space")
   expect unticked(tab).is_empty()
+}
+
+// Calls is the cheapest here, so a click on it wouldn't keep it in use once another way costs less.
+fn spread_without_its_sale() -> BrowserTab {
+  tab = open_tab("/")
+  tab.store(:local, "work", json.encode(Work {
+    ..work.first(),
+    drawn: spread_line,
+    picked: :calls,
+  }))
+
+  tab.reload()
+  tab.click(sold_call)
+  tab
+}
+
+fn is_all_ticked(tab: BrowserTab) -> Bool {
+  not trades(tab).is_empty() and unticked(tab).is_empty() and tab.count(css(".left-out")) == 0
+}
+
+type Look = point | select | press_corner | open_quotes | same_days | bad_lot_size
+
+fn Look.make(self, tab: BrowserTab) {
+  match self {
+    :point => point_at(tab, 120, 500)
+    :select => tab.focus("Corner 2")
+    :press_corner => browsing.drag(tab, (105, 1_000), (105, 1_000))
+    :open_quotes => {
+      tab.click("Edit quotes")
+      tab.click("Cancel")
+    }
+    :same_days => enter(tab, "Days to expiry", "90.0")
+    :bad_lot_size => enter(tab, "Shares in a lot", "0")
+  }
+}
+
+test "whatever leaves the work alone leaves the ticks alone" {
+  set_time_limit(120s)
+  tab = spread_without_its_sale()
+  for look in Look.all {
+    look.make(tab)
+    expect (look, unticked(tab), figures(tab)[0]) == (look, [sold_call], "$890")
+  }
+}
+
+type Change = corner | quotes | lot_size | rate | days | method | way | reload | other_tab
+
+fn Change.make(self, tab: BrowserTab) {
+  match self {
+    :corner => tab.press_in("Corner 1", "up")
+    :quotes => use_quotes(tab, sample_and(share_row))
+    :lot_size => enter(tab, "Shares in a lot", "99")
+    :rate => enter(tab, "Interest, % a year", "0.01")
+    :days => enter(tab, "Days to expiry", "30")
+    :method => tab.click("Any strike")
+    :way => {
+      pick(tab, "Puts")
+      expect is_all_ticked(tab)
+      pick(tab, "Calls")
+    }
+    :reload => tab.reload()
+    :other_tab => enter(open_tab("/"), "Days to expiry", "30")
+  }
+}
+
+// The sold call is still listed after each of these, so its tick has to have been put back.
+test "any change to the work ticks every row again, as a reload does" {
+  set_time_limit(120s)
+  tab = spread_without_its_sale()
+  each(Change.all).make(tab)
+  expect trades(tab).has(sold_call) and is_all_ticked(tab)
+}
+
+test "unticking isn't saved and isn't a step, and Undo and Redo tick every row again" {
+  tab = spread()
+  enter(tab, "Days to expiry", "30")
+  saved = tab.stored(:local, "work")
+  tab.click(sold_call)
+  expect tab.stored(:local, "work") == saved
+  if each(false, true) { tab.press("ctrl+z") } else { tab.click("Undo") }
+  expect tab.value("Days to expiry") == "90" and is_all_ticked(tab)
+  tab.click(sold_call)
+  tab.click("Redo")
+  expect tab.value("Days to expiry") == "30" and is_all_ticked(tab)
+}
+
+test "a drag shows the whole trade, and leaves the ticks as they were only if it's abandoned" {
+  tab = spread_without_its_sale()
+  press_and_move(tab, (95, 0), (90, -500))
+  expect trades(tab) == ["Buy 1 × $90 call", sold_call] and is_all_ticked(tab)
+  tab.press("escape")
+  tab.pointer_up()
+  expect unticked(tab) == [sold_call] and figures(tab)[0] == "$890"
+  browsing.drag(tab, (95, 0), (90, -500))
+  expect trades(tab) == ["Buy 1 × $90 call", sold_call] and is_all_ticked(tab)
 }
