@@ -152,6 +152,14 @@ test "Tab reaches each box, and Space ticks it" {
   expect unticked(tab).is_empty()
 }
 
+test "the boxes leave room for the costs on a phone" {
+  tab = open_with_share(line(0, [(90, 9_000), (110, 11_000)], 0))
+  tab.resize(360, 740)
+  tab.click("Buy 100 shares")
+  (table, room) = (tab.bounding_box(css(".positions table")), tab.bounding_box(css(".positions")))
+  expect table.width <= room.width and not tab.overflows_horizontally(css("html"))
+}
+
 // Calls is the cheapest here, so a click on it wouldn't keep it in use once another way costs less.
 fn spread_without_its_sale() -> BrowserTab {
   tab = open_tab("/")

@@ -27,7 +27,7 @@
 .trade::before { content: ""; display: inline-block; width: 0.5rem; height: 0.5rem; margin-right: 0.45rem; border-radius: 50%; background: var(--gain) }
 .trade.sale::before { border-radius: 1px; background: var(--loss) }
 
-.tick { display: flex; gap: 0.5rem; align-items: center; font: inherit; color: inherit; cursor: pointer }
+.tick { display: flex; gap: 0.5rem; align-items: center; font: inherit; color: inherit; white-space: normal; cursor: pointer }
 .ticket tr:has(.unticked) td { color: var(--muted-foreground); text-decoration: line-through }
 .positions { outline: none }
 .left-out { display: flex; flex-wrap: wrap; gap: 0.5rem; align-items: center; justify-content: space-between; margin-top: 0.75rem }
@@ -35,3 +35,7 @@
 .totals { display: grid; grid-template-columns: 1fr; gap: 0.25rem }
 .totals > div { display: flex; gap: 1rem; justify-content: space-between }
 .totals > div:last-child > * { color: inherit; font-size: 1rem; font-weight: 650 }
+
+@media (width < 44rem) {
+  .positions :is(th, td):not(:first-child) { padding-inline-start: 0 }
+}
