@@ -274,12 +274,13 @@ spec fn drift_in_words(drift: Drift, side: Side, amount: [u8]) -> [u8] {
 
 spec fn gives_drift(risk: Risk, drift: Drift, side: Side) -> Bool {
   opaque
+  size = max(drift.change, -drift.change)
   risk.title == "The {side.name} end drifts from your line"
-    and if drift.change.abs() < drift.run {
+    and if size < drift.run {
       risk.detail == drift_in_words(drift, side, "under $0.01")
     } else {
       any cents: Int {
-        is_rounded(cents, drift.change.abs(), drift.run)
+        is_rounded(cents, size, drift.run)
           and risk.detail == drift_in_words(drift, side, in_dollars(cents))
       }
     }
@@ -290,11 +291,7 @@ fn drifting(drift: Drift, side: Side) -> Risk {
 
   Drift { edge, change, run } = drift
   (beyond, move) = if side == :left { ("Below", "fall") } else { ("Above", "rise") }
-  amount = if change.abs() < run {
-    "under $0.01"
-  } else {
-    dollars(Int((change.abs() + run / 2) / run))
-  }
+  amount = if change.abs() < run { "under $0.01" } else { dollars(drift.size()) }
 
   Risk {
     title: "The {side.name} end drifts from your line",

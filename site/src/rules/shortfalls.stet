@@ -17,6 +17,14 @@ pub data Gap { price: Int, amount: Int }
 // `change` may be too large for an Int, though the fraction isn't.
 pub data Drift { edge: Int, change: i128, run: Int }
 
+// The gain or the loss on each $1, to the nearest cent.
+pub fn Drift.size(self) -> Int {
+  require @run > 0
+  claim money.is_rounded(result, max(@change, -@change), @run)
+
+  Int((@change.abs() + @run / 2) / @run)
+}
+
 // At this price, the positions are no more than `gap` and half a cent from the drawing.
 pub spec fn is_close(held: Ticket, work: Work, price: Int, gap: Int) -> Bool {
   is_within(stretch_at(work.drawn, price), price, true_payoff(held, price), gap)

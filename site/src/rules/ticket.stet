@@ -54,13 +54,15 @@ pub spec fn proceeds(ticket: Ticket, price: Int) -> Int {
 
 pub spec fn true_payoff(ticket: Ticket, price: Int) -> Int { ticket.cash + proceeds(ticket, price) }
 
-spec fn traded_at(lots: Int, bid: Int, ask: Int) -> Int { max(lots, 0) * ask - max(-lots, 0) * bid }
+pub spec fn traded_at(lots: Int, bid: Int, ask: Int) -> Int {
+  max(lots, 0) * ask - max(-lots, 0) * bid
+}
 
 pub spec fn true_premium(ticket: Ticket) -> Int {
   ticket.lot_size * ticket.positions.sum(it => traded_at(it.lots, it.quote.bid, it.quote.ask))
 }
 
-spec fn true_share_cost(ticket: Ticket) -> Int {
+pub spec fn true_share_cost(ticket: Ticket) -> Int {
   shares = ticket.shares else return 0
   ticket.lot_size * traded_at(shares.lots, shares.quote.bid, shares.quote.ask)
 }

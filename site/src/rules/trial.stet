@@ -1,7 +1,7 @@
 // What's left of a trade when some of its rows are unticked.
 import ./interest { discounted }
 import ./quotes { Chain, Quote }
-import ./ticket { Ticket, is_quoted, true_cost }
+import ./ticket { Position, Ticket, is_quoted, traded_at, true_cost, true_share_cost }
 
 // A row of the positions, known by what it trades. The cash isn't one.
 pub type Row = shares | option(Quote)
@@ -26,10 +26,15 @@ pub fn Trial.with_tick(take self, row: Row, is_ticked: Bool) -> Trial {
   self
 }
 
+// A row costs the ask for each share that it buys, and brings in the bid for each that it sells.
+spec fn cost_if_ticked(trial: Trial, it: Position, lot_size: Int) -> Int {
+  if not trial.is_ticked(:option(it.quote)) { return 0 }
+  lot_size * traded_at(it.lots, it.quote.bid, it.quote.ask)
+}
+
 spec fn cost_of_ticked_rows(trial: Trial, whole: Ticket) -> Int {
-  (if trial.is_ticked(:shares) { whole.share_cost() } else { 0 }) + whole.positions.sum(it => {
-    if trial.is_ticked(:option(it.quote)) { it.cost(whole.lot_size) } else { 0 }
-  })
+  (if trial.is_ticked(:shares) { true_share_cost(whole) } else { 0 })
+    + whole.positions.sum(it => cost_if_ticked(trial, it, whole.lot_size))
 }
 
 pub fn Trial.remains_of(self, whole: Ticket) -> Ticket {
@@ -48,10 +53,21 @@ pub fn Trial.remains_of(self, whole: Ticket) -> Ticket {
     if is_quoted(whole, chain) { is_quoted(result, chain) }
   }
 
+  proof row_costs_add_up(self, whole.positions, whole.lot_size)
   Ticket {
     ..whole,
     shares: if @is_ticked(:shares) { whole.shares } else { none },
     positions: whole.positions.filter(it => @is_ticked(:option(it.quote))),
+  }
+}
+
+proof fn row_costs_add_up(trial: Trial, positions: [Position], lot_size: Int) {
+  spec ticked = positions.filter(it => trial.is_ticked(:option(it.quote)))
+  claim lot_size * ticked.sum(it => traded_at(it.lots, it.quote.bid, it.quote.ask))
+    == positions.sum(it => cost_if_ticked(trial, it, lot_size))
+
+  if not positions.is_empty() {
+    row_costs_add_up(trial, positions[..positions.size - 1], lot_size)
   }
 }
 

@@ -222,7 +222,8 @@ pub fn obstacle(found: Obstacle) -> Text {
 }
 
 pub fn rows_left_out(count: Int) -> Text {
-  claim result == counted(count, "position") + if count == 1 { " is left out." } else { " are left out." }
+  claim result
+    == counted(count, "position") + if count == 1 { " is left out." } else { " are left out." }
 
   "{count.with_noun("position", "positions")} {if count == 1 { "is" } else { "are" }} left out."
 }

@@ -13,7 +13,10 @@ pub view TicketPanel() {
     <header>
       <h2>"Your positions"</h2>
       if desk.remains is some(held) {
-        <button class="small ghost" on.click={copy_out(wording.summary(held, left_out: desk.left_out))}>
+        <button
+          class="small ghost"
+          on.click={copy_out(wording.summary(held, left_out: desk.left_out))}
+        >
           <Icon name={icons.clipboard_copy}/>"Copy"
         </button>
       }
