@@ -152,6 +152,16 @@ once it's been moved to listed strikes and whole lots.
 | The total cost today is the net cost of the options and shares, plus the cash divided by the growth. Profit is what they pay, less their net cost times the growth. Each of the two is rounded once to the nearest cent, with halves away from zero, and at 0% neither changes. | ticket, interest |
 | Cash never makes a gain or a loss, at any rate: the same trades have the same profit with any cash, and cash alone has none. | ticket |
 
+| Leaving positions out | Where |
+|-|-|
+| Just the ticked rows remain, each with all its lots. The cash, the lot size and the interest stay as they were. | trial |
+| Every row starts ticked, and then what remains is the whole trade. | trial |
+| The total cost today is that of the ticked rows, plus what the cash costs today. | trial |
+| Ticking or unticking a row changes no other. What remains depends only on which rows are ticked, so ticking one again brings back exactly what was there. | trial |
+| The count of rows left out is right, and the copied text begins with it if there are any. | trial, wording |
+
+The next rules hold for any positions, and so for what remains too.
+
 | The figures and the risks | Where |
 |-|-|
 | A warning is worded just when the loss grows without limit, which is just when sold calls or shorted shares are uncovered. It gives the true count of each and the true rate of loss. It ends the copied text, and comes first among the risks. | wording, risks |
@@ -169,8 +179,10 @@ hand to the page. These are only tested:
 - That the page passes the rules the current line, quotes, interest and pick, and shows their
   answers under the right names, including the warning. Page tests read back the figures, lists and
   lines, and compare them with answers worked out by hand.
-- Reading quotes, the share's row, the rate and the days, and leaving out what has no market from a
-  table or from saved work.
+- That each tick box stands for its own row, which parts of the page follow the ticks, and what ticks
+  them all again.
+- Reading quotes, the share's row, the lot size, the rate and the days, and leaving out what has no
+  market from a table or from saved work.
 - Which strike is today's price when no share is quoted. It's only proved to be a listed one.
 - That adding or removing a corner that leaves the line the same changes no position and no figure.
   The rules above go by the line alone, but they leave ties open, such as two turns that are equally
@@ -188,7 +200,8 @@ hand to the page. These are only tested:
   each side of one cent.
 - The words for each position and for a break-even with no upper end, the words about interest, the
   copied text's other lines, the working, the lots traded and sold, and the cost of backing out.
-- That every calculation finishes, and that the largest inputs don't overflow.
+- That every calculation finishes, and that the largest inputs don't overflow, even with only the
+  purchases or only the sales ticked.
 - Dragging, that a click on the line leaves it the same, the keys, moving the line to new strikes,
   where the cap flattens the line and that it limits the loss, undo and saving.
 
@@ -225,3 +238,5 @@ of its longest searches in proofs/found.
 The page uses Stet's look, data_table, dialog, toasts, shortcuts, undo and icons. It leaves out
 zoomable, since a drag here moves a corner and the axes fit themselves; tooltips, since the readout
 follows a price and not an element; and tabs, since the five ways are there to be seen side by side.
+The tick boxes aren't data_table's own, since its selection starts empty and is kept in the table,
+while the ticks start full and the whole page follows them.
