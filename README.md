@@ -120,31 +120,36 @@ has only been tried in Chromium.
 
 ## The rules, and how they're checked
 
-These are proved, in site/src/rules, for any calculation that finishes. Prices are whole cents, and
-"every price" means from zero up, and not just those on the chart. The *rounded line* is your line
-once it's been moved to listed strikes and whole lots.
+The rules in these tables are proved, for any calculation that finishes. The proofs begin with your
+line and your quotes as the page has stored them, and end with the words that it's given to show.
+So they can't tell if the quotes were misread, or if a typed number went to the wrong corner.
+REVIEWS.md has cases of both.
+
+Prices are whole cents, and "every price" means from zero up, and not just those on the chart. A
+*turn* is a price at which your line's slope changes. The *rounded line* is your line once it's been
+moved to listed strikes and whole lots. "Where" names the files in site/src/rules.
 
 | From your line to the rounded line | Where |
 |-|-|
-| The turns are just the prices above $0 at which your line's slope changes. Its height at any price is read to the nearest cent. | drawing |
+| Every turn above $0 is found, and nothing else is taken for one. Your line's height at any price is read to the nearest cent. | drawing |
 | *Add corner* checks each time that its corner lies exactly on your line. That check is right, and the other corners and the ends stay as they were. Finding a place that passes is only tested. | drawing |
 | Whenever the listed strikes allow equal wings, *Butterfly* and *Condor* are drawn with them, on listed strikes, and the drawn line pays $0 at both ends. | shapes, wings |
-| If whole lots of the quoted options and shares, with cash, can pay your line exactly at every price, a way is found, and each way pays just that line. That holds with either choice of where to trade. | work, fit |
+| If whole lots of the quoted options and shares, with cash, can pay your line exactly at every price, a way is found, and each way that's found pays exactly that line. That holds with either choice of where to trade. | work, fit |
 | With a share quoted, today's price is the strike nearest its midpoint, and the lower on a tie. | quotes |
 | Each end slopes by the nearest whole number of lots. A line that never turns is matched at today's price. | fit |
-| *Corners only* bends only at a strike that's the nearest to a turn. It joins the moved turns by the nearest whole lots, and goes through one that's closest to zero. | fit |
-| *Any strike* meets your line at the nearest strike to a turn that's closest to zero. At each other strike, it's off by no more than half of what one lot climbs on the step out to it, to the nearest cent. | fit |
+| *Corners only* bends only at a strike that's the nearest to a turn. Once the turns are moved to those strikes, each slope between them is rounded to the nearest whole lots. The rounded line goes through the moved turn whose payoff is closest to $0. | fit |
+| *Any strike* meets your line at the strike nearest the turn whose payoff is closest to $0, and works outward. At each further strike, it misses by at most half of what one lot gains from the strike before, to the nearest cent. That's $250, with lots of 100 and strikes $5 apart. | fit |
 
 | The positions | Where |
 |-|-|
 | Every position is a whole number of lots of a quoted option, or of the quoted share. *With shares* always trades shares, and the other four never do. | recipes, assembly |
 | Purchases cost the ask and sales bring in the bid, so buying and selling back never gains. | ticket |
 | No option or share is ever bought for $0. That's because no quote can have an ask of $0, which is checked as the page runs. | ticket |
-| The achieved payoff is what the listed positions and cash pay. | ticket |
+| The *Whole lots* payoff is what the positions and the cash pay. | ticket |
 | Each way that can be built pays the same as the rounded line, at every price. | recipes, assembly |
 | A way is found whenever any whole lots of the quoted options can pay the rounded line, and always if the share is quoted or some strike has both a call and a put. | recipes |
-| *Cap the loss* checks each time that its line can be built, so it never gives one that can't. It changes nothing but the line, and it's never refused if the share is quoted or some strike has both a call and a put. | work |
-| The way in use is the one you picked, if that can be built. Otherwise none of the five costs less today. | recipes |
+| *Cap the loss* checks each time that its line can be built, so it never gives one that can't. It changes nothing but the line, and it's never refused if the share is quoted or some strike has both a call and a put. That the new line limits the loss is only tested. | work |
+| The way in use is the one you picked, if that can be built. Otherwise it's the cheapest of the five today. Picking the way that the page would choose counts as no pick, so a later change can switch it. | recipes |
 
 | Interest | Where |
 |-|-|
@@ -160,21 +165,20 @@ once it's been moved to listed strikes and whole lots.
 | Ticking or unticking a row changes no other. What remains depends only on which rows are ticked, so ticking one again brings back exactly what was there. | trial |
 | The count of rows left out is right, and the copied text begins with it if there are any. | trial, wording |
 
-The next rules hold for any positions, and so for what remains too.
+The next rules hold for the whole trade, and for what remains when rows are unticked.
 
 | The figures and the risks | Where |
 |-|-|
-| A warning is worded just when the loss grows without limit, which is just when sold calls or shorted shares are uncovered. It gives the true count of each and the true rate of loss. It ends the copied text, and comes first among the risks. | wording, risks |
-| The worst loss and the best gain read "Unlimited" just when they are. Otherwise each is reached at some price, no price goes beyond it, and the words give that amount, or "None" if there's no loss or no gain. The copied text gives both, and the risks give the worst loss. | extremes, wording, risks, money |
-| The exact break-evens are just the prices with no profit or loss. Each crossing between two cents is found too. They come in order, and the exact ones once each. | break_evens |
-| A break-even that's marked ≈ is a real crossing, rounded to the nearer cent. If none is listed, it does gain, or lose, at every price. | break_evens, wording |
+| There's a warning whenever the loss grows without limit, and never otherwise. That's when sold calls or shorted shares are uncovered. The warning gives the true count of each and the true rate of loss. It ends the copied text, and comes first among the risks. | wording, risks |
+| The worst loss and the best gain read "Unlimited" if they have no limit. Otherwise each gives the most that you can lose or gain at any price, or "None" if you can't. The copied text gives both, and the risks give the worst loss. | extremes, wording, risks, money |
+| Every price with no profit or loss is a break-even, and no other is given as an exact one. Each crossing between two cents is found too. They come in order, and the exact ones once each. | break_evens |
+| A break-even that's marked ≈ is a real crossing, rounded to the nearer cent. If there's no break-even, the page rightly says whether you gain at every price or lose at every price. | break_evens, wording |
 | Sold puts and bought shares are reported whenever they're uncovered, with their true counts, the cost of each $1 fall and the result at $0. | risks |
-| The widest gap is right to the nearest cent, and there's no wider one from the lowest strike or turn to the highest. Past those, each end drifts at the rate that's given. | shortfalls, risks |
+| The widest gap between your line and the positions is right to the nearest cent, and there's no wider one from the lowest strike or turn to the highest. Past those, each end drifts from your line at the rate that's given. | shortfalls, risks |
 | If no miss and no drift is reported, the positions are within half a cent of your line at every price. If they pay it exactly, none is reported. | risks |
-| A lost step is found just when *Corners only* sends two neighboring turns of different heights, within the strikes, to one strike. It's the tallest, and the lowest on a tie. | lost_steps |
+| A lost step is found whenever *Corners only* sends two neighboring turns of different heights, within the strikes, to one strike, and never otherwise. Of several, it's the tallest, and the lowest on a tie. | lost_steps |
 
-The proofs begin at the corners and the quotes as they're stored, and end at the words that the rules
-hand to the page. These are only tested:
+These are only tested:
 
 - That the page passes the rules the current line, quotes, interest and pick, and shows their
   answers under the right names, including the warning. Page tests read back the figures, lists and
@@ -198,12 +202,13 @@ hand to the page. These are only tested:
 - That the risks give the lost step that was found, in the right words.
 - That a break-even marked ≈ isn't listed twice. Two do read alike if a sharp peak crosses zero on
   each side of one cent.
-- The words for each position and for a break-even with no upper end, the words about interest, the
-  copied text's other lines, the working, the lots traded and sold, and the cost of backing out.
+- That each position gets a row with the right words, on the page and in the copied text.
+- The words for a break-even with no upper end, the words about interest, the copied text's other
+  lines, the working, the lots traded and sold, and the cost of backing out.
 - That every calculation finishes, and that the largest inputs don't overflow, even with only the
   purchases or only the sales ticked.
-- Dragging, that a click on the line leaves it the same, the keys, moving the line to new strikes,
-  where the cap flattens the line and that it limits the loss, undo and saving.
+- Pasting, dragging, typing a corner's numbers, that a click on the line leaves it the same, the
+  keys, moving the line to new strikes, where the cap flattens the line, undo and saving.
 
 These are checked as the page runs, whenever such a value is made or loaded, unless the compiler has
 proved that it needn't be: the limits on prices, lots and interest, that corners are in order, that
