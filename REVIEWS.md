@@ -88,3 +88,67 @@ quotes*.
   - `Shares 99.95 100.05` or `share: 99.95 100.05` above the headings is passed over as a title.
 - **Should the page say when saved work can't be read?** With the save cut short, it opens on the
   first screen with no message.
+
+## 2027-01-09, again, at 17ef8cf
+
+The code is the same as above, so those four bugs are still open. I used the built page in headless
+Chromium, and looked where that review didn't.
+
+- **The ways.** On about 3,000 random lines and tables of up to five strikes, with gaps, shares and
+  interest, I checked *Fewest lots* and *With shares* by trying every mix and every split. I also
+  checked the way in use, the cards' "more" amounts, the working's slopes, the lots sold and the cost
+  of backing out. All agreed. *Add corner* changed no figure, and about 1,700 uses of *Cap the loss*
+  each limited the loss and kept the line up to the highest call.
+- **Editing.** About 4,000 random drags, clicks, keys, entries, reloads, Undos and Redos, with strikes
+  from $0.01 to $100,000, gave no panic and lost no work.
+- **Quotes.** I tried 45 more tables, including one table under another, and mixed separators.
+- **The page.** I tried odd text in the corner's fields, clicks while an entry is unfinished, Escape
+  again and again in the dialog, Back after a change in another tab, and a drag with two fingers.
+
+### Bugs, worst first
+
+**5. Adding rows from a spreadsheet drops every quote above them.** On the sample, press *Bull
+spread* and then *Edit quotes*. Paste these lines at the end, with tabs between the cells as a
+spreadsheet gives them, and press *Use these quotes*.
+
+    Strike	Call bid	Call ask	Put bid	Put ask
+    130	0.25	0.29	29.90	30.60
+    135	0.12	0.16	34.80	35.60
+
+- Right: all 26 quotes are read and you still pay $985, or else the table is refused, as it is at
+  line 13 if those cells have spaces between them. README.md says that a table with a mistake isn't
+  used, and that you're told the line. Only titles are passed over, and these are rows of quotes.
+- Seen: no mistake is shown, and the preview reads 4 quotes. The other 22 are gone, from *Edit
+  quotes* too. The line is moved to $131.50 and $133.50, there are no positions, and you pay $0.
+  That's saved. Undo brings the quotes back, but only until a reload.
+- Semicolons do the same. So does one row such as `call 90 12.05 12.35`, typed above the headings of
+  a table that has tabs: that call isn't listed, and nothing says so.
+
+**6. Minor: the drag or click that follows a typed number is lost.** The number is kept each time,
+and a second try works.
+
+- On the first screen, with a mouse, click the $110 corner and type 1800 in *Pays $*. Without
+  pressing Enter, drag the $90 corner to $80. Right: it moves, as it does on the second try. Seen:
+  it stays at $90 for the whole drag.
+- On the first screen, in a 1366 × 768 window, type 5 in *Interest, % a year*, and click *Edit
+  quotes* without pressing Enter. Right: the dialog opens, as it does after typing the days. Seen:
+  the button moves 18 pixels during the click, and nothing opens.
+
+### For the owner to decide
+
+- **Should *Calls* tilt the left end at another strike, if its first bend has no put?** Use these
+  rows and press *Risk reversal*. *Calls* says "It needs a $90 put, which isn't quoted". But *Fewest
+  lots* builds the line with a call at each bend, and tilts it with a $100 put and call.
+
+      90 12.05 12.35 - -
+      100 5.95 6.15 5.95 6.15
+      110 2.50 2.60 12.40 12.70
+
+- **Should a held arrow key be one step for Undo?** Each repeat is a step, and only 200 are kept. On
+  *Condor*, 300 repeats of Up take a corner from $1,000 to $331,600. Undo then stops at $7,000, and
+  all earlier work is out of its reach.
+- **Should a finger be able to drag the line up or down?** The page says to drag "the line to bend
+  it". On a touch screen that scrolls the page, unless you tap first to make a corner.
+- **Should a title between rows of quotes be a mistake?** In a spreadsheet headed `Strike`, `Call
+  bid` and `Call ask`, a row with only `Puts` in its first cell is passed over, and the rows under it
+  are read as calls. Only the preview shows it.
