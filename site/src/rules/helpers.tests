@@ -98,3 +98,9 @@ pub fn sample_rows() -> List<Text> {
 pub const share_row = "share 99.95 100.05"
 
 pub fn sample_and(row: Str) -> Text { "{sample_rows().join("\n")}\n{row}" }
+
+pub const table_a = """
+  strike call_bid call_ask put_bid put_ask
+  95 8.70 8.90 3.73 3.87
+  100 5.95 6.15 5.95 6.15
+  """

@@ -1,0 +1,26 @@
+// Pasting with the browser's own keys. `tab.paste` only tells the page of a paste, while the keys
+// go on to put the text wherever the focus is by then.
+import test_tabs { BrowserTab, open_tab }
+import ./rules/helpers { table_a }
+
+with test_tabs
+
+// The keys don't see `tab.set_clipboard`, so the table is copied out of the dialog.
+fn open_with_table_copied() -> BrowserTab {
+  tab = open_tab("/")
+  tab.click("Paste quotes")
+  tab.type("Table of quotes", table_a)
+  tab.press("ctrl+a")
+  tab.press("ctrl+c")
+  tab.reload()
+  tab
+}
+
+test "Ctrl+V on the first screen pastes a table once, as it does in the dialog" {
+  set_time_limit(120s)
+  tab = open_with_table_copied()
+  if each(false, true) { tab.click("Paste quotes") }
+  tab.press("ctrl+v")
+  expect tab.value("Table of quotes") == table_a
+  expect tab.is_visible("Read 4 quotes:") and tab.is_enabled("Use these quotes")
+}
