@@ -27,7 +27,7 @@ view Page() {
   <div
     class="page"
     on.keydown={if @listener.press(event, commands) is some(id) { run(id) }}
-    on.paste={if not event.in_text_field { quotes_dialog.open_with(event.text) }}
+    on.paste={paste(event)}
   >
     <Masthead/>
     <ShapeBar/>
@@ -43,6 +43,14 @@ view Page() {
     <dialog.ConfirmDialog/>
     <toasts.ToastList/>
   </div>
+}
+
+fn paste(event: TextEvent) {
+  if event.in_text_field { return }
+
+  // The dialog's field takes the focus at once, so the browser would paste into it as well.
+  event.prevent_default()
+  quotes_dialog.open_with(event.text)
 }
 
 fn run(shortcut: Shortcut) {

@@ -9,7 +9,7 @@ with test_tabs
 fn open_with_table_copied() -> BrowserTab {
   tab = open_tab("/")
   tab.click("Paste quotes")
-  tab.type("Table of quotes", table_a)
+  tab.paste("Table of quotes", table_a)
   tab.press("ctrl+a")
   tab.press("ctrl+c")
   tab.reload()
