@@ -104,3 +104,6 @@ pub const table_a = """
   95 8.70 8.90 3.73 3.87
   100 5.95 6.15 5.95 6.15
   """
+
+pub const table_b = "Strike\tCall bid\tCall ask\tPut bid\tPut ask\n"
+  + "130\t0.25\t0.29\t29.90\t30.60\n135\t0.12\t0.16\t34.80\t35.60"

@@ -1,5 +1,6 @@
 import test_tabs { BrowserTab, css, open_tab }
 import ../browsing { drawn_line, figures, first_line, trades, use_quotes }
+import ../rules/helpers { table_b }
 
 with test_tabs
 
@@ -125,4 +126,17 @@ test "nothing is asked if nothing was typed" {
   tab.click(each("Paste quotes", "Edit quotes"))
   escape_or_fill(tab, is_escape)
   expect not tab.is_visible("Keep editing") and tab.is_visible("Read 22 quotes:") != is_escape
+}
+
+test "rows from a spreadsheet that are added at the end don't drop the quotes above them" {
+  tab = open_tab("/")
+  tab.click("Bull spread")
+  tab.click("Edit quotes")
+  tab.type("Table of quotes", tab.value("Table of quotes") + table_b)
+  expect tab.is_disabled("Use these quotes")
+  expect tab.texts(css(".problems li"))[0].starts_with("Line 2: ")
+  tab.click("Cancel")
+  expect figures(tab)[0] == "$985"
+  tab.paste(css("h1"), table_b)
+  expect tab.is_visible("Read 4 quotes:")
 }
