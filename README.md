@@ -39,8 +39,8 @@ has only been tried in Chromium.
   as the others are. A table without it removes the share, and the sample has none.
   - Its prices follow the options' rules, so `share 0 0` is left out, and the preview says so.
   - A second such row is a mistake, even if either is left out. A table still needs an option.
-  - Above the headings, a line that goes on with a word is still a title, as `Stock options` and
-    `Share price 100` are.
+  - Above the headings, `Stock options` and `Share price 100` are still titles. A line with both
+    prices in some other form, such as `Shares 99.95 100.05`, is a mistake.
 - **Choose where to trade.** *Corners only* moves each turn to its nearest strike and rounds the
   slopes to whole lots. *Any strike* trades more, to steer back toward your line at every strike.
 - **Compare** five ways to build the result. The cheapest is used until you pick another. To go back
@@ -51,6 +51,16 @@ has only been tried in Chromium.
 - **Set the shares in a lot,** a whole number from 1 to 1,000. It's read as the days are, and a bad
   entry is refused in the same way.
 - **Untick a position** to see what you'd be left with if that order weren't filled.
+
+## Titles in a table
+
+- Titles above the headings are passed over, and so is a row that has every cell but no prices. A
+  row of quotes is never taken for either, however its cells are separated. If it can't be read with
+  the rest, the table is refused at its line.
+- A line counts as a row of quotes if it would give a quote under the headings, with any separator.
+  So does one with two numbers side by side, if it has no other words, or if the numbers have cents
+  or go with `call`, `put` or `share`. Dates and lone numbers, as in `XYZ options 19 March 2027, spot
+  100`, don't count. A title that looks like quotes, such as `Range 92.50 107.50`, has to go.
 
 ## Leaving positions out
 

@@ -15,6 +15,10 @@ pub fn read_kind(cell: Str) -> Kind? {
   }
 }
 
+pub fn is_left_out(cell: Str) -> Bool {
+  cell.lower_ascii() is "" | "-" | "--" | "–" | "—" | "n/a"
+}
+
 // Returns none unless the headings name one strike, and a bid and an ask to go with it.
 // `titles` has any rows above them.
 pub fn from_headings(cells: [Text], titles: [List<Text>]) -> Columns? {

@@ -1,8 +1,9 @@
 // Reads a table of quotes that was pasted from a spreadsheet or typed by hand.
 import csv
 import ./money { Price }
-import ./quote_columns { Columns, PriceColumns }
+import ./quote_columns { Columns, PriceColumns, is_left_out }
 import ./quotes { Chain, Quote, ShareQuote }
+import ./stray_quotes
 
 // Lines are numbered from 1.
 pub data Problem { line: Int, message: Text }
@@ -22,7 +23,10 @@ pub fn Reading.chain(self) -> Chain? {
   if @problems.is_empty() { Chain.from(@quotes, share: @share) } else { none }
 }
 
-type Row { line: Int, cells: List<Text> }
+type Row { line: Int, text: Text, cells: List<Text> }
+
+// None stands for spaces.
+const separators: List<csv.Separator?> = ['\t', ';', '|', ',', none]
 
 const columns_hint = "Give the columns as strike, call bid, call ask, put bid, put ask, "
   + "or as type, strike, bid, ask."
@@ -34,7 +38,7 @@ pub fn read(text: Str) -> Reading {
   var options = "", share_rows = List<Row>()
   for at, line in text.lines() {
     if share_prices(line) is some(cells) {
-      share_rows.push(Row { line: at + 1, cells })
+      share_rows.push(Row { line: at + 1, text: line, cells })
       options.add("\n")
     } else {
       options.add("{line}\n")
@@ -71,7 +75,6 @@ fn is_the_share(cell: Str) -> Bool { cell.lower_ascii() is "share" | "stock" }
 fn share_prices(line: Str) -> List<Text>? {
   lower = line.lower_ascii()
   if not lower.contains("share") and not lower.contains("stock") { return none }
-  separators: List<csv.Separator?> = ['\t', ';', '|', ',', none]
   for separator in separators {
     cells = (split_cells(line, separator) catch _ { continue }).filter(cell => cell != "")
     if cells.is_empty() or not is_the_share(cells[0]) { continue }
@@ -105,14 +108,16 @@ fn read_options(text: Str) -> Reading {
 
   // A title may stand above the headings, but a row of quotes is never passed over as one. A row
   // of zeros lists no option, so it may stand there too.
-  var titles = List<List<Text>>(), zeros = List<Row>()
+  var titles = List<Row>(), zeros = List<Row>()
   for at, row in rows {
-    if quote_columns.from_headings(row.cells, titles) is some(columns) {
+    if quote_columns.from_headings(row.cells, titles.map(it => it.cells)) is some(columns) {
+      strays = titles.filter_map(title => title.stray_above(row, columns))
+      if not strays.is_empty() { return Reading { problems: strays } }
       return read_rows(zeros + rows[at + 1..], columns)
     }
 
     if row.price_count() < 3 {
-      titles.push(row.cells)
+      titles.push(row)
     } else if row.has_only_a_strike() {
       zeros.push(row)
     } else {
@@ -127,6 +132,26 @@ fn read_options(text: Str) -> Reading {
   Reading { problems: [first.problem(columns_hint)] }
 }
 
+// Returns none if this line, which is above the headings, really is a title.
+fn Row.stray_above(self, headings: Row, columns: Columns) -> Problem? {
+  quoted = stray_quotes.quoted_in(@text)
+  if quoted == :share { return @problem(share_hint) }
+  if quoted is none and not separators.any(it => @fits(columns, it)) { return none }
+  @problem(
+    "These quotes are above the headings on line {headings.line}. "
+      + "Put the headings first, and separate every row’s cells in the same way."
+  )
+}
+
+// It would give a quote, if it were under the headings and its cells were separated like this.
+fn Row.fits(self, columns: Columns, separator: csv.Separator?) -> Bool {
+  found = Row { ..self, cells: split_cells(@text, separator) }.quotes(columns, []) catch _ {
+    return false
+  }
+
+  not found.is_empty()
+}
+
 fn split_rows(text: Str) -> List<Row> {
   separator = separator_of(text)
   var rows = List<Row>()
@@ -137,7 +162,7 @@ fn split_rows(text: Str) -> List<Row> {
       fail Problem { line: at + 1, message: "A quotation mark is out of place." }
     }
 
-    rows.push(Row { line: at + 1, cells })
+    rows.push(Row { line: at + 1, text: line, cells })
   }
 
   rows
@@ -199,6 +224,7 @@ fn Row.quotes(self, columns: Columns, earlier: [Quote]) -> List<Quote> {
     fail @problem("There should be {columns.count} cells, not {@cells.size}.")
   }
 
+  if columns.prices.all(prices => @has_no_prices(prices)) { @check_for_strays(columns) }
   found = columns.prices.filter_map(prices => @quote(columns, prices))
   for quote in found {
     if earlier.any(it => it.kind == quote.kind and it.strike == quote.strike) {
@@ -209,11 +235,21 @@ fn Row.quotes(self, columns: Columns, earlier: [Quote]) -> List<Quote> {
   found
 }
 
+// A row with no prices is passed over, so its other cells mustn't hold quotes. One that names an
+// option that isn't listed may have any numbers there.
+fn Row.check_for_strays(self, columns: Columns) {
+  quoted = stray_quotes.quoted_in(@text) else return
+  if quoted == :share { fail @problem(share_hint) }
+  has_kind = columns.kind.map(at => quote_columns.read_kind(@cells[at]) is not none) else true
+  if not has_kind or money.read_price(@cells[columns.strike]) is none {
+    fail @problem("These quotes aren’t in the table’s columns. Put each price in its own cell.")
+  }
+}
+
 // Returns none if both prices are left out or both are $0, which means that the option isn't
 // listed.
 fn Row.quote(self, columns: Columns, prices: PriceColumns) -> Quote? {
-  if is_left_out(@cells[prices.bid]) and is_left_out(@cells[prices.ask]) { return none }
-  if @has_no_market(prices) { return none }
+  if @has_no_prices(prices) or @has_no_market(prices) { return none }
   kind_cell = if columns.kind is some(at) { @cells[at] } else { "" }
   kind = prices.kind
     else quote_columns.read_kind(kind_cell)
@@ -225,6 +261,10 @@ fn Row.quote(self, columns: Columns, prices: PriceColumns) -> Quote? {
   if strike == 0 { fail @problem("The strike has to be above zero.") }
   if bid > ask { fail @problem("The {kind.name}’s bid is above its ask.") }
   Quote { kind, strike, bid, ask }
+}
+
+fn Row.has_no_prices(self, prices: PriceColumns) -> Bool {
+  is_left_out(@cells[prices.bid]) and is_left_out(@cells[prices.ask])
 }
 
 fn Row.has_no_market(self, prices: PriceColumns) -> Bool {
@@ -246,8 +286,6 @@ fn Row.price_count(self) -> Int { @cells.count(cell => money.read_price(cell) is
 fn Row.has_only_a_strike(self) -> Bool { @cells.count(cell => is_zero(cell)) == @price_count() - 1 }
 
 fn Row.problem(self, message: Str) -> Problem { Problem { line: @line, message } }
-
-fn is_left_out(cell: Str) -> Bool { cell.lower_ascii() is "" | "-" | "--" | "–" | "—" | "n/a" }
 
 fn is_zero(cell: Str) -> Bool { money.read_price(cell) == 0 }
 

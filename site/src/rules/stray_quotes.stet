@@ -1,0 +1,110 @@
+// Tells a row of quotes from a title by its words alone, whatever separates them. Titles have
+// numbers too, as "XYZ options, March 19, 2027, 90 days" does.
+import ./quote_columns
+
+pub type Quoted = option | share
+
+type Word = whole | decimal | name(Quoted) | other
+
+// Returns none for a line that may be a title.
+pub fn quoted_in(line: Str) -> Quoted? {
+  words = pieces_of(line).filter_map(piece => read_word(piece))
+  if not has_prices(words) { return none }
+  if words.has(:name(:share)) and not words.has(:name(:option)) { :share } else { :option }
+}
+
+// Looks at each stretch of numbers and names that no other word interrupts.
+fn has_prices(words: [Word]) -> Bool {
+  var start = 0
+  for end in 0..=words.size {
+    if end < words.size and words[end] != :other { continue }
+    stretch = words[start..end]
+    if has_numbers_side_by_side(stretch) {
+      if end == words.size and (start == 0 or stretch[0] is :name(_)) { return true }
+      is_named = stretch.any(word => word is :name(_))
+      decimals = stretch.count(word => word == :decimal)
+      if are_prices(stretch.count(is_number), decimals, is_named) { return true }
+    }
+
+    start = end + 1
+  }
+
+  false
+}
+
+// Among other words, it takes more than a date would have.
+table are_prices(numbers: Int, decimals: Int, is_named: Bool) -> Bool {
+  _   | 2.. | _    => true
+  3.. | 1.. | _    => true
+  3.. | _   | true => true
+  5.. | _   | _    => true
+  _   | _   | _    => false
+}
+
+fn has_numbers_side_by_side(words: [Word]) -> Bool {
+  for at in 1..words.size {
+    if is_number(words[at - 1]) and is_number(words[at]) { return true }
+  }
+
+  false
+}
+
+fn is_number(word: Word) -> Bool { word is :whole | :decimal }
+
+// Returns none for what may stand between the prices in a row.
+fn read_word(piece: Str) -> Word? {
+  lower = piece.lower_ascii()
+  if quote_columns.is_left_out(lower) { return none }
+  match lower {
+    "bid" | "ask" | "offer" | "strike" | "price" => none
+    "share" | "shares" | "stock" | "stocks" => some(:name(:share))
+    else => if quote_columns.read_kind(lower) is none {
+      some(read_number(lower) else :other)
+    } else {
+      some(:name(:option))
+    }
+  }
+}
+
+// It needn't be a price that's allowed, since a row with a mistake is no title either.
+fn read_number(piece: Str) -> Word? {
+  if not piece.bytes.all(byte => "0123456789.,".has(byte)) { return none }
+  if not piece.bytes.any(byte => byte.is_digit()) { return none }
+  (whole, fraction) = piece.cut('.')
+  if fraction is some(digits) and (digits.has('.') or digits.has(',')) { return none }
+  groups = whole.split(',').list()
+  is_in_thousands = groups.size <= 3 and groups[1..].all(group => group.size == 3)
+  if is_in_thousands {
+    return if fraction is none { :whole } else { :decimal }
+  }
+
+  if groups.size == 2 and fraction is none { :decimal } else { none }
+}
+
+// Splits a line at everything that may stand between cells, but not at a comma in a number.
+pub fn pieces_of(line: Str) -> List<Text> {
+  var spaced = ""
+  for letter in line.chars {
+    is_between = letter is ';' | '|' | '"' | '$' | '€' | '£' | '\u{a0}' | '\u{2000}'..='\u{200a}'
+    spaced.push_char(if is_between { ' ' } else { letter })
+  }
+
+  var pieces = List<Text>()
+  for word in spaced.words() {
+    bare = word.strip_suffix(",") else word
+    if read_number(bare) is not none {
+      pieces.push(bare)
+    } else {
+      for cell in bare.split(',') { pieces += split_at_marks(cell) }
+    }
+  }
+
+  pieces
+}
+
+// Splits "share:" and "99.95/100.05", but not a date, a time or a negative number.
+fn split_at_marks(cell: Str) -> List<Text> {
+  is_date = cell.bytes.first()?.is_digit() == true and not cell.has('.')
+  if is_date or cell.starts_with("-") or quote_columns.is_left_out(cell) { return [cell] }
+  cell.replace("/", " ").replace(":", " ").replace("-", " ").words().list().map(it => "{it}")
+}
