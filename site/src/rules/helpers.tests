@@ -107,3 +107,9 @@ pub const table_a = """
 
 pub const table_b = "Strike\tCall bid\tCall ask\tPut bid\tPut ask\n"
   + "130\t0.25\t0.29\t29.90\t30.60\n135\t0.12\t0.16\t34.80\t35.60"
+
+pub const table_c = """
+  Bid Ask Strike Bid Ask
+  8.70 8.90 95 3.73 3.87
+  3.93 4.07 105 8.90 9.10
+  """

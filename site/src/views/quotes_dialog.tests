@@ -1,6 +1,6 @@
 import test_tabs { BrowserTab, css, open_tab }
 import ../browsing { drawn_line, figures, first_line, trades, use_quotes }
-import ../rules/helpers { table_b }
+import ../rules/helpers { table_b, table_c }
 
 with test_tabs
 
@@ -139,4 +139,17 @@ test "rows from a spreadsheet that are added at the end don't drop the quotes ab
   expect figures(tab)[0] == "$985"
   tab.paste(css("h1"), table_b)
   expect tab.is_visible("Read 4 quotes:")
+}
+
+test "the $95 call only costs the price on the right under the title Puts Calls" {
+  (titles, cost) = each(
+    ("", "$890"),
+    ("Calls and puts\n", "$890"),
+    ("Put call parity exercise\nCalls Puts\n", "$890"),
+    ("Puts Calls\n", "$387"),
+  )
+  tab = open_tab("/")
+  use_quotes(tab, "{titles}{table_c}")
+  tab.click("Call")
+  expect trades(tab) == ["Buy 1 × $95 call"] and figures(tab)[0] == cost
 }
