@@ -25,7 +25,7 @@ has only been tried in Chromium.
 - **Paste quotes** anywhere on the page. The columns are `strike, call bid, call ask, put bid,
   put ask` or `type, strike, bid, ask`, in any order if they have headings. Leave out both prices of
   an option that isn't listed. With `bid, ask` on each side of the strike, the calls are on the left
-  unless titles above say otherwise. A table with a mistake isn't used, and you're told the line.
+  unless a title says `Puts Calls`. A table with a mistake isn't used, and you're told the line.
   Nor is one whose titles leave the sides in doubt. A table isn't saved until you use it.
   - An option whose bid and ask are both $0 has no market. It isn't listed, just as if both were
     left out, and the preview says how many there were. A $0 bid under a higher ask is listed, and a
@@ -61,6 +61,16 @@ has only been tried in Chromium.
   So does one with two numbers side by side, if it has no other words, or if the numbers have cents
   or go with `call`, `put` or `share`. Dates and lone numbers, as in `XYZ options 19 March 2027, spot
   100`, don't count. A title that looks like quotes, such as `Range 92.50 107.50`, has to go.
+- Where the headings don't say which side is which, only a title with nothing but the names of the
+  two sides can put the puts on the left. `Puts Calls` does, as do `Put Put Call Call` and `P C`.
+  Such a title decides, whatever the others say. Of several, the last one does.
+- Without one, a title that names puts before calls gets the table refused at its line, and you're
+  told to add `Calls Puts` or `Puts Calls`. That goes for `Put options  Call options` too, since it
+  has another word. A title that names only one kind also leaves the sides in doubt, unless another
+  has the calls over the left and the puts over the right.
+- The limit of that rule is that a title's meaning is never read. Under `Calls on the right, puts on
+  the left`, the calls are taken to be on the left, and `Put call` alone puts the puts there. Only
+  the preview shows it.
 
 ## Leaving positions out
 

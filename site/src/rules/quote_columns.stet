@@ -19,12 +19,17 @@ pub fn is_left_out(cell: Str) -> Bool {
   cell.lower_ascii() is "" | "-" | "--" | "–" | "—" | "n/a"
 }
 
-// Returns none unless the headings name one strike, and a bid and an ask to go with it.
-// `titles` has any rows above them.
-pub fn from_headings(cells: [Text], titles: [List<Text>]) -> Columns? {
+// The headings have a bid twice, and don't say which is the call's.
+pub fn leave_sides_open(cells: [Text]) -> Bool {
+  cells.count(cell => read_heading(cell) == :bid(none)) == 2
+}
+
+// Returns none unless the headings name one strike, and a bid and an ask to go with it. `left` is
+// the kind that's left of the strike, if they leave that open.
+pub fn from_headings(cells: [Text], left: Kind) -> Columns? {
   headings = cells.map(cell => read_heading(cell))
-  if headings.count(it => it == :bid(none)) != 2 { return arrange(headings) }
-  arrange(with_sides(headings, try headings.find(:strike), try kind_on_the_left(titles)))
+  if not leave_sides_open(cells) { return arrange(headings) }
+  arrange(with_sides(headings, try headings.find(:strike), left))
 }
 
 // Guesses the columns of a table that has no headings, from its first row.
@@ -71,36 +76,6 @@ fn arrange(headings: [Heading]) -> Columns? {
   named = headings.count(it => it is :bid(_) | :ask(_))
   if prices.is_empty() or named != 2 * prices.size { return none }
   Columns { count: headings.size, strike, kind, prices }
-}
-
-// An exchange prints its calls to the left of the strike and its puts to the right, under the same
-// headings, unless its titles say otherwise. Returns none if they leave that in doubt.
-fn kind_on_the_left(titles: [List<Text>]) -> Kind? {
-  if titles.last_where(row => is_over_the_sides(row)) is some(row) { return kinds_in(row)[0] }
-  is_usual = titles.all(row => kinds_in(row) is [] | [:call, :put])
-  if is_usual { some(:call) } else { none }
-}
-
-// Each kind has a title of its own, as they don't in "Puts and calls".
-fn is_over_the_sides(row: [Text]) -> Bool {
-  kinds_in(row).size == 2 and row.all(cell => {
-    kinds_in([cell]).size < 2 and cell.lower_ascii() is not "and" | "or" | "&" | "/"
-  })
-}
-
-// The kinds that a row names, from left to right. One that's named again and again counts once.
-fn kinds_in(row: [Text]) -> List<Kind> {
-  var kinds = List<Kind>()
-  for cell in row {
-    letters = cell.lower_ascii().bytes.map(byte => if byte is 'a'..='z' { byte } else { ' ' })
-    for word in letters.utf8_lossy().words() {
-      // A lone letter only counts if it's the whole cell, so that "S&P" isn't a put.
-      if word.size == 1 and cell.size > 1 { continue }
-      if read_kind(word) is some(kind) and kinds.last() != kind { kinds.push(kind) }
-    }
-  }
-
-  kinds
 }
 
 fn with_sides(headings: [Heading], strike: Size, left: Kind) -> List<Heading> {

@@ -3,6 +3,7 @@ import csv
 import ./money { Price }
 import ./quote_columns { Columns, PriceColumns, is_left_out }
 import ./quotes { Chain, Quote, ShareQuote }
+import ./sides { Sides, Title }
 import ./stray_quotes
 
 // Lines are numbered from 1.
@@ -32,6 +33,10 @@ const columns_hint = "Give the columns as strike, call bid, call ask, put bid, p
   + "or as type, strike, bid, ask."
 
 const share_hint = "Give the share’s bid and then its ask, as in “share 99.95 100.05”."
+
+const sides_hint = "This title names puts before calls, so it’s unclear which side is which. "
+  + "Add a line above the headings with just “Calls Puts”, or “Puts Calls” if the puts are on the "
+  + "left."
 
 // The share's row is taken out first, so that it has no say in how the options are laid out.
 pub fn read(text: Str) -> Reading {
@@ -110,10 +115,16 @@ fn read_options(text: Str) -> Reading {
   // of zeros lists no option, so it may stand there too.
   var titles = List<Row>(), zeros = List<Row>()
   for at, row in rows {
-    if quote_columns.from_headings(row.cells, titles.map(it => it.cells)) is some(columns) {
+    arranged = row.sides_under(titles)
+    left = if arranged == :puts_left { quotes.Kind.put } else { quotes.Kind.call }
+    if quote_columns.from_headings(row.cells, left) is some(columns) {
       strays = titles.filter_map(title => title.stray_above(row, columns))
       if not strays.is_empty() { return Reading { problems: strays } }
-      return read_rows(zeros + rows[at + 1..], columns)
+      if arranged is :puts_mentioned_first(line) {
+        return Reading { problems: [Problem { line, message: sides_hint }] }
+      }
+
+      if arranged != :in_doubt { return read_rows(zeros + rows[at + 1..], columns) }
     }
 
     if row.price_count() < 3 {
@@ -130,6 +141,12 @@ fn read_options(text: Str) -> Reading {
   }
 
   Reading { problems: [first.problem(columns_hint)] }
+}
+
+// The titles only have a say if this row has headings that leave the sides open.
+fn Row.sides_under(self, titles: [Row]) -> Sides {
+  if not quote_columns.leave_sides_open(@cells) { return :calls_left }
+  sides.under(titles.map(it => Title { line: it.line, text: it.text, cells: it.cells }))
 }
 
 // Returns none if this line, which is above the headings, really is a title.

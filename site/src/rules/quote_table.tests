@@ -15,7 +15,7 @@ test "the same quotes are read from every layout" {
     "| Type | Strike | Bid | Ask |\n|---|---|---|---|\n| C | 95 | 7.1 | 7.3 |\n| P | 95 | 2 | 2.25 |",
     "Call/Put,Strike,Bid size,Bid,Offer\nCALL,95,40,7.1,7.3\nPUT,95,10,2,2.25",
     "Puts,,,Calls,\nBid,Ask,Strike,Bid,Ask\n2,2.25,95,7.10,7.30",
-    "Put options,,,Call options,\nBid,Ask,Strike,Bid,Ask\n2,2.25,95,7.10,7.30",
+    "Call options,,,Put options,\nBid,Ask,Strike,Bid,Ask\n7.10,7.30,95,2,2.25",
     "call 95 7.10 7.30\n\nput 95 2 2.25",
     "95,c,7.10,7.30\n95,p,2,2.25",
   )
@@ -30,14 +30,26 @@ fn two_sided(left: quotes.Kind, titles: [List<Text>], separator: Str) -> Text {
   rows.map(row => row.join(separator)).join("\n")
 }
 
-test "titles over the two sides are followed, however they're worded" (left: quotes.Kind) {
+test "titles over the two sides are followed, unless they need the bare names" (left: quotes.Kind) {
   right = if left == :call { "put" } else { "call" }
   (before, after) = each(("", ""), ("", "s"), ("", " options"), ("XYZ ", "s (Jan)"), ("*", "s*"))
   (first, second) = ("{before}{left.name}{after}", "{before}{right}{after}".upper_ascii())
-  sides: List<Text> = each([first, "", "", second, ""], [first, first, "", second, second])
+  names: List<Text> = each([first, "", "", second, ""], [first, first, "", second, second])
   note: List<List<Text>> = [[each("XYZ", "Calls and puts", "Puts & calls", "Put/call table")]]
-  titles = each([sides] + note, note + [sides], [sides] + note + note + note)
-  expect read(two_sided(left, titles, each(",", "\t", " "))).quotes == [call_95, put_95]
+  titles = each([names] + note, note + [names], [names] + note + note + note)
+  text = two_sided(left, titles, each(",", "\t", " "))
+  is_bare = before == "" and after is "" | "s"
+  puts_first = titles.find_where(title => if title == names {
+    left == :put
+  } else {
+    title[0].starts_with("Put")
+  })
+
+  if not is_bare and puts_first is some(at) {
+    expect problems(text) == ["{at + 1}: {sides_hint}"]
+  } else {
+    expect read(text).quotes == [call_95, put_95]
+  }
 }
 
 test "a title that leaves the sides in doubt never swaps them" {
@@ -47,7 +59,19 @@ test "a title that leaves the sides in doubt never swaps them" {
     (:call, ["", "", "", "Puts", ""]),
     (:put, ["", "", "", "Calls", ""]),
   )
-  expect problems(two_sided(left, [title], each(",", "\t", " "))) == ["1: {columns_hint}"]
+  hint = if title.size == 1 { sides_hint } else { columns_hint }
+  expect problems(two_sided(left, [title], each(",", "\t", " "))) == ["1: {hint}"]
+}
+
+test "a title that names puts first is told how to mend it, and the mend works" (
+  left: quotes.Kind,
+) {
+  title: List<Text> = each(["Put options", "", "", "Call options", ""], ["Put call parity"])
+  mend: List<Text> = [if left == :call { "Calls Puts" } else { "Puts Calls" }]
+  separator = each(",", "\t", " ")
+  expect problems(two_sided(left, [["XYZ"], title], separator)) == ["2: {sides_hint}"]
+  expect sides_hint.contains("“{mend[0]}”")
+  expect read(two_sided(left, [["XYZ"], title, mend], separator)).quotes == [call_95, put_95]
 }
 
 test "with no title to say otherwise, the calls are on the left" {

@@ -26,8 +26,8 @@ table Word | written: Str | side: Kind? {
   month    | "(Jan)"      | none
 }
 
-type Title = List<Word> where 1 <= it.size <= 4
-type Titles = List<Title> where it.size <= 3
+type Words = List<Word> where 1 <= it.size <= 4
+type Titles = List<Words> where it.size <= 3
 
 // The side that comes first, if the title is some names of one side and then some of the other.
 fn side_first(title: [Word]) -> Kind? {
