@@ -88,6 +88,12 @@ pub fn point_at(tab: BrowserTab, price: Int, amount: Int) {
   tab.point_at(css("#payoff"), x, y)
 }
 
+pub fn tap_at(tab: BrowserTab, price: Int, amount: Int) {
+  (x, y) = pixel_of(tab, price, amount)
+  tab.finger_down(css("#payoff"), x, y)
+  tab.finger_up()
+}
+
 pub fn press_and_move(tab: BrowserTab, from: (Int, Int), to: (Int, Int)) {
   point_at(tab, from.0, from.1)
   tab.pointer_down()
