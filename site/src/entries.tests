@@ -1,6 +1,9 @@
 // A number that's typed, and then left for the chart without Enter.
-import test_tabs { open_tab }
-import ./browsing { drawn_line, figures, tap_at }
+import json
+import test_tabs { BrowserTab, css, open_tab }
+import ./browsing { drawn_line, figures, pixel_of, tap_at }
+import ./rules/drawing { Corner }
+import ./rules/work { Work }
 
 with test_tabs
 
@@ -12,4 +15,45 @@ test "a tap on the line leaves a typed payoff with the corner that it was typed 
   tap_at(tab, 80, 0)
   expect drawn_line(tab)[1..5] == [(80, 0), (90, 0), (100, at_100), (110, at_110)]
   expect figures(tab)[0] == cost
+}
+
+table Entry    | handle: Str | field: Str                        | typed: Str {
+  first_payoff | "Corner 1"  | "Pays $"                          | "300"
+  middle_price | "Corner 2"  | "Price $"                         | "95"
+  last_payoff  | "Corner 3"  | "Pays $"                          | "500"
+  left_slope   | "Left end"  | "Dollars gained for each $1 rise" | "-40"
+  days         | "Corner 2"  | "Days to expiry"                  | "30"
+}
+
+// What the first screen's work should be once the entry is kept.
+fn Entry.kept(self) -> Work {
+  var kept = work.first()
+  match self {
+    :first_payoff => kept.drawn.corners[0].payoff = 300_00
+    :middle_price => kept.drawn.corners[1].price = 95_00
+    :last_payoff => kept.drawn.corners[2].payoff = 500_00
+    :left_slope => kept.drawn.left_slope = -40
+    :days => kept.interest.days = 30
+  }
+
+  kept
+}
+
+fn saved_work(tab: BrowserTab) -> Work { json.decode<Work>(tab.stored(:local, "work") else "") }
+
+test "wherever a finger then lands, an entry changes just what it was typed for" (entry: Entry) {
+  set_time_limit(120s)
+  (price, amount) = each((80, 0), (105, 1700), (120, 700), (100, 1700), (80, 1000))
+  tab = open_tab("/")
+  tab.tap(entry.handle)
+  tab.type(entry.field, entry.typed)
+  tap_at(tab, price, amount)
+
+  // The tap may add a corner, so long as that's on the line as it was typed.
+  (saved, kept) = (saved_work(tab), entry.kept())
+  expect Work { ..saved, drawn: kept.drawn } == kept
+  expect kept.drawn.corners.all(corner => saved.drawn.corners.has(corner))
+  expect saved.drawn.corners.all(corner => kept.drawn.runs_through(corner))
+  expect (saved.drawn.left_slope, saved.drawn.right_slope)
+    == (kept.drawn.left_slope, kept.drawn.right_slope)
 }
