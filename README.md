@@ -15,6 +15,8 @@ has only been tried in Chromium.
 - **Draw.** Drag a circle to move a corner, a diamond to tilt an end, or the line to add a corner.
   A selected one takes the arrow keys (Shift goes further) and Delete, and Enter goes to its
   numbers. Escape abandons a drag, and Ctrl+Z undoes. Your work is kept in the browser.
+  - A typed number goes to the handle that it was typed for, whether you press Enter or go straight
+    to the chart. That press then goes on, but only makes a corner if the new line is under it.
 - **Start from a shape.** Its corners are spaced around today's price, and go to the nearest strikes
   if that gives each its own. *Butterfly* and *Condor* then get wings of equal width, with each
   corner on its own strike, whenever the listed strikes allow it. The inner corners move the fewest

@@ -20,7 +20,9 @@ pub live can_redo = @history.can_redo()
 pub var drag: Gesture? = none
 pub var selected: Handle? = none
 
-pub live current = if @drag is some(drag) {
+// A press doesn't count until it moves. The corner that it makes would renumber the others while a
+// field still has an entry for one of them.
+pub live current = if @drag is some(drag) and drag.has_moved {
   Work { ..@settled, drawn: drag.drawn }
 } else {
   @settled
@@ -62,6 +64,14 @@ pub fn change(next: Work) {
   tick_all()
   @history.record(@settled)
   @saved.set(next)
+}
+
+// Keeps what was typed in a field. A press on the chart only ends the entry after it has begun, so
+// it goes on from the new line.
+pub fn enter(next: Work) {
+  press = if @drag is some(drag) and not drag.has_moved { @drag.take() } else { none }
+  change(next)
+  if press is some(begun) { @drag = begun.resumed_on(@settled) }
 }
 
 pub fn step_back() {

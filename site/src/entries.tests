@@ -1,7 +1,7 @@
 // A number that's typed, and then left for the chart without Enter.
 import json
-import test_tabs { BrowserTab, css, open_tab }
-import ./browsing { drawn_line, figures, pixel_of, tap_at }
+import test_tabs { BrowserTab, open_tab }
+import ./browsing { drag, drawn_line, figures, first_line, tap_at }
 import ./rules/drawing { Corner }
 import ./rules/work { Work }
 
@@ -41,8 +41,9 @@ fn Entry.kept(self) -> Work {
 
 fn saved_work(tab: BrowserTab) -> Work { json.decode<Work>(tab.stored(:local, "work") else "") }
 
-test "wherever a finger then lands, an entry changes just what it was typed for" (entry: Entry) {
+test "wherever a finger then lands, an entry changes just what it was typed for" {
   set_time_limit(120s)
+  entry = each(Entry.all)
   (price, amount) = each((80, 0), (105, 1700), (120, 700), (100, 1700), (80, 1000))
   tab = open_tab("/")
   tab.tap(entry.handle)
@@ -56,4 +57,25 @@ test "wherever a finger then lands, an entry changes just what it was typed for"
   expect saved.drawn.corners.all(corner => kept.drawn.runs_through(corner))
   expect (saved.drawn.left_slope, saved.drawn.right_slope)
     == (kept.drawn.left_slope, kept.drawn.right_slope)
+}
+
+test "the drag that ends an entry goes on, and each is a step to undo" {
+  tab = open_tab("/")
+  tab.click("Corner 3")
+  tab.type("Pays $", "1800")
+  drag(tab, (90, 0), (80, 0))
+  expect drawn_line(tab)[1..4] == [(80, 0), (100, 1700), (110, 1800)]
+  tab.click("Undo")
+  expect drawn_line(tab)[1..4] == [(90, 0), (100, 1700), (110, 1800)]
+  tab.click("Undo")
+  expect drawn_line(tab) == first_line
+}
+
+test "a press on an end is dropped if the typed corner takes the end's place" {
+  tab = open_tab("/")
+  tab.click("Corner 3")
+  tab.type("Price $", "129")
+  drag(tab, (129, -200), (129, 1000))
+  expect saved_work(tab).drawn.corners[2] == Corner { price: 129_00, payoff: 1_700_00 }
+  expect saved_work(tab).drawn.right_slope == -100
 }

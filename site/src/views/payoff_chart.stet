@@ -10,6 +10,9 @@ import ./plot { Grid, Lines, PriceLabels }
 import ./readout { Hairline, PriceSlider, Readout }
 
 pub view PayoffChart(shown: Frame) {
+  // A press on the line has a grip at once, though its corner isn't yet part of the work.
+  live gripped = desk.drag?.drawn else desk.current.drawn
+
   <header class="chart-title">
     <h2>"Payoff at expiry"</h2>
     <span class="key drawn">"Your line"</span>
@@ -29,8 +32,8 @@ pub view PayoffChart(shown: Frame) {
     </Lines>
     <Hairline shown={shown}/>
     <Readout shown={shown}/>
-    for handle in handles.all(desk.current.drawn, shown) key handle.label() {
-      <Grip handle={handle} point={handle.point(desk.current.drawn, shown)} shown={shown}/>
+    for handle in handles.all(@gripped, shown) key handle.label() {
+      <Grip handle={handle} point={handle.point(@gripped, shown)} shown={shown}/>
     }
     <PriceSlider prices={shown.prices}/>
   </DragSurface>
