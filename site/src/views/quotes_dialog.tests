@@ -153,3 +153,18 @@ test "the $95 call only costs the price on the right under the title Puts Calls"
   tab.click("Call")
   expect trades(tab) == ["Buy 1 × $95 call"] and figures(tab)[0] == cost
 }
+
+test "a second expiry is shown as a mistake, and a table with one is used" {
+  march = "expiry,type,strike,bid,ask\n2027-03-19,call,95,8.70,8.90\n"
+  tab = open_tab("/")
+  tab.paste(css("h1"), "{march}2027-12-17,call,105,9.10,9.30")
+  expect tab.texts(css(".problems li")) == [
+    "Line 3: There are two expiries, “2027-03-19” and “2027-12-17”. Keep one, and remove the other’s rows.",
+  ]
+  expect tab.is_disabled("Use these quotes")
+  tab.type("Table of quotes", "{march}2027-03-19,call,105,3.93,4.07")
+  expect tab.is_visible("Read 2 quotes:")
+  tab.click("Use these quotes")
+  tab.click("Bull spread")
+  expect figures(tab)[0] == "$497"
+}
