@@ -32,6 +32,11 @@ has only been tried in Chromium.
   - An option whose bid and ask are both $0 has no market. It isn't listed, just as if both were
     left out, and the preview says how many there were. A $0 bid under a higher ask is listed, and a
     bid above its ask is a mistake.
+  - A table has one expiry. In a column headed `expiry`, `expiration` or `exp`, in any case, the
+    first cell that differs from an earlier one is a mistake, even in a row that lists no option.
+    Cells are compared as text, ignoring case, empty cells and dashes, so one date that's written in
+    two ways counts as two. Expiries that are given in any other way aren't noticed, such as in a
+    title, in a symbol or under `Expiry date`.
   - Quotes get no other check for sense. `7,100` is read as thousands, and five columns with no
     headings as strike first. The preview shows what was read.
   - Work that was saved with options at $0 and $0 opens without them, or on the sample quotes if

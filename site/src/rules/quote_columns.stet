@@ -3,7 +3,15 @@ import ./quotes { Kind }
 
 // Where the bid and the ask of one option are. With no `kind`, each row says which it is.
 pub data PriceColumns { kind: Kind?, bid: Size, ask: Size }
-pub data Columns { count: Size, strike: Size, kind: Size?, prices: List<PriceColumns> }
+
+// `expiries` has the columns under each heading for an expiry, which may be on both sides.
+pub data Columns {
+  count: Size,
+  strike: Size,
+  kind: Size?,
+  prices: List<PriceColumns>,
+  expiries: List<List<Size>> = [],
+}
 
 type Heading = strike | kind | bid(Kind?) | ask(Kind?) | other
 
@@ -27,9 +35,20 @@ pub fn leave_sides_open(cells: [Text]) -> Bool {
 // Returns none unless the headings name one strike, and a bid and an ask to go with it. `left` is
 // the kind that's left of the strike, if they leave that open.
 pub fn from_headings(cells: [Text], left: Kind) -> Columns? {
-  headings = cells.map(cell => read_heading(cell))
-  if not leave_sides_open(cells) { return arrange(headings) }
-  arrange(with_sides(headings, try headings.find(:strike), left))
+  var headings = cells.map(cell => read_heading(cell))
+  if leave_sides_open(cells) { headings = with_sides(headings, try headings.find(:strike), left) }
+  columns = try arrange(headings)
+  expiries = ["expiry", "expiration", "exp"].map(name => columns_headed(name, cells))
+  Columns { ..columns, expiries }
+}
+
+fn columns_headed(name: Str, cells: [Text]) -> List<Size> {
+  var found = List<Size>()
+  for at, cell in cells {
+    if cell.equals_no_case_ascii(name) { found.push(at) }
+  }
+
+  found
 }
 
 // Guesses the columns of a table that has no headings, from its first row.

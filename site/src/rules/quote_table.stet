@@ -1,5 +1,6 @@
 // Reads a table of quotes that was pasted from a spreadsheet or typed by hand.
 import csv
+import unicode
 import ./money { Price }
 import ./quote_columns { Columns, PriceColumns, is_left_out }
 import ./quotes { Chain, Quote, ShareQuote }
@@ -221,8 +222,15 @@ fn split_at_spaces(line: Str) -> List<Text> {
 }
 
 fn read_rows(rows: [Row], columns: Columns) -> Reading {
+  whole = rows.filter(row => row.cells.size == columns.count)
+  mixed = columns.expiries.filter_map(places => second_expiry(whole, places)).min_by(it => it.line)
   var reading = Reading {}
   for row in rows {
+    if mixed is some(problem) and problem.line == row.line {
+      reading.problems.push(problem)
+      continue
+    }
+
     found = row.quotes(columns, reading.quotes) catch problem {
       is_meant_for_share = row.cells.join(" ").words().list().first().map(is_the_share) == true
       reading.problems.push(if is_meant_for_share { row.problem(share_hint) } else { problem })
@@ -234,6 +242,25 @@ fn read_rows(rows: [Row], columns: Columns) -> Reading {
   }
 
   reading
+}
+
+// Returns the mistake at the first row whose cell in these columns differs from an earlier one.
+fn second_expiry(rows: [Row], places: [Size]) -> Problem? {
+  var first: Text? = none
+  for row in rows {
+    for at in places {
+      cell = row.cells[at]
+      if is_left_out(cell) { continue }
+      if first is none { first = cell }
+      if first is some(expiry) and not unicode.equals_no_case(cell, expiry) {
+        return row.problem(
+          "There are two expiries, “{expiry}” and “{cell}”. Keep one, and remove the other’s rows."
+        )
+      }
+    }
+  }
+
+  none
 }
 
 fn Row.quotes(self, columns: Columns, earlier: [Quote]) -> List<Quote> {
