@@ -65,9 +65,12 @@ has only been tried in Chromium.
   row of quotes is never taken for either, however its cells are separated. If it can't be read with
   the rest, the table is refused at its line.
 - A line counts as a row of quotes if it would give a quote under the headings, with any separator.
-  So does one with two numbers side by side, if it has no other words, or if the numbers have cents
-  or go with `call`, `put` or `share`. Dates and lone numbers, as in `XYZ options 19 March 2027, spot
-  100`, don't count. A title that looks like quotes, such as `Range 92.50 107.50`, has to go.
+  It also does if it has numbers side by side that read as prices:
+  - two or more with no other words, as in `90 12 13`, or that end the line after a name such as
+    `call` or `shares`;
+  - two with decimals, three with a decimal or such a name, or any five.
+- Other numbers are a title's, as in `XYZ options 19 March 2027, spot 100`. So a title such as `Range
+  92.50 107.50` has to be removed, and `XYZ 90 12 13` is only a row if it fits the headings.
 - Where the headings don't say which side is which, only a title with nothing but the names of the
   two sides can put the puts on the left. `Puts Calls` does, as do `Put Put Call Call` and `P C`.
   Such a title decides, whatever the others say. Of several, the last one does.

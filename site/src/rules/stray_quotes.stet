@@ -21,7 +21,7 @@ fn has_prices(words: [Word]) -> Bool {
     stretch = words[start..end]
     if has_numbers_side_by_side(stretch) {
       if end == words.size and (start == 0 or stretch[0] is :name(_)) { return true }
-      is_named = stretch.any(word => word is :name(_))
+      is_named = stretch[0] is :name(_) or stretch.has(:name(:option))
       decimals = stretch.count(word => word == :decimal)
       if are_prices(stretch.count(is_number), decimals, is_named) { return true }
     }
@@ -82,7 +82,7 @@ fn read_number(piece: Str) -> Word? {
 }
 
 // Splits a line at everything that may stand between cells, but not at a comma in a number.
-pub fn pieces_of(line: Str) -> List<Text> {
+fn pieces_of(line: Str) -> List<Text> {
   var spaced = ""
   for letter in line.chars {
     is_between = letter is ';' | '|' | '"' | '$' | '€' | '£' | '\u{a0}' | '\u{2000}'..='\u{200a}'

@@ -146,6 +146,7 @@ test "a real title is passed over, above the headings or among the rows" {
   title = each(
     "XYZ options, March 19, 2027, 90 days",
     "March 19, 2027 calls and puts",
+    "Expires March 19, 2027, 100 shares per lot",
     "Calls and puts 2027-03-19 10:30:15",
     "19/03/2027",
     "19.03.2027",
