@@ -119,8 +119,10 @@ fn read_options(text: Str) -> Reading {
     arranged = row.sides_under(titles)
     left = if arranged == :puts_left { quotes.Kind.put } else { quotes.Kind.call }
     if quote_columns.from_headings(row.cells, left) is some(columns) {
-      strays = titles.filter_map(title => title.stray_above(row, columns))
-      if not strays.is_empty() { return Reading { problems: strays } }
+      for title in titles {
+        if title.stray_above(row, columns) is some(stray) { return Reading { problems: [stray] } }
+      }
+
       if arranged is :puts_mentioned_first(line) {
         return Reading { problems: [Problem { line, message: sides_hint }] }
       }
@@ -157,7 +159,7 @@ fn Row.stray_above(self, headings: Row, columns: Columns) -> Problem? {
   if quoted is none and not separators.any(it => @fits(columns, it)) { return none }
   @problem(
     "These quotes are above the headings on line {headings.line}. "
-      + "Put the headings first, and separate every row’s cells in the same way."
+      + "Keep one row of headings, at the top, and separate every row’s cells in the same way."
   )
 }
 

@@ -134,7 +134,9 @@ test "rows from a spreadsheet that are added at the end don't drop the quotes ab
   tab.click("Edit quotes")
   tab.type("Table of quotes", tab.value("Table of quotes") + table_b)
   expect tab.is_disabled("Use these quotes")
-  expect tab.texts(css(".problems li"))[0].starts_with("Line 2: ")
+  expect tab.texts(css(".problems li")) == [
+    "Line 2: These quotes are above the headings on line 13. Keep one row of headings, at the top, and separate every row’s cells in the same way.",
+  ]
   tab.click("Cancel")
   expect figures(tab)[0] == "$985"
   tab.paste(css("h1"), table_b)
