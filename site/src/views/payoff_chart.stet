@@ -114,7 +114,7 @@ view Grip(handle: Handle, point: frame.Point, shown: Frame) {
     type="button"
     class="plain grip"
     class.tilts={handle is :end(_)}
-    class.selected={desk.selected == handle}
+    class.selected={desk.drag.map(it => it.handle == handle) else (desk.selected == handle)}
     aria-label={handle.label()}
     style.left="{shown.x(point.price)}%"
     style.top="{shown.y(point.amount).clamp(0.0, 100.0)}%"

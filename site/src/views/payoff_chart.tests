@@ -30,6 +30,15 @@ test "dragging the line makes a corner, and dragging the background doesn't" {
   expect drawn_line(tab)[..3] == [(70, 1000), (80, 1000), (90, 0)]
 }
 
+test "a press on the line lights up the corner that it makes, and not one that it renumbers" {
+  tab = open_tab("/")
+  tab.click("Corner 3")
+  point_at(tab, 80, 0)
+  tab.pointer_down()
+  expect tab.count(css(".grip")) == 6
+  expect tab.attribute(css(".grip.selected"), "aria-label") == "Corner 1"
+}
+
 test "Escape abandons a drag, along with the corner that it made" {
   tab = open_tab("/")
   press_and_move(tab, (80, 0), (80, 1000))
