@@ -152,8 +152,8 @@ has only been tried in Chromium.
 
 The rules in these tables are proved, for any calculation that finishes. The proofs begin with your
 line and your quotes as the page has stored them, and end with the words that it's given to show.
-So they can't tell if the quotes were misread, or if a typed number went to the wrong corner.
-REVIEWS.md has cases of both.
+So they can't tell if the quotes were misread, or if a typed number went to the wrong corner. Those
+are only tested.
 
 Prices are whole cents, and "every price" means from zero up, and not just those on the chart. A
 *turn* is a price at which your line's slope changes. The *rounded line* is your line once it's been
@@ -217,6 +217,8 @@ These are only tested:
   them all again.
 - Reading quotes, the share's row, the lot size, the rate and the days, and leaving out what has no
   market from a table or from saved work.
+- That no row of quotes is taken for a title, which side has the calls, and that a table has one
+  expiry. Those are tested on generated tables.
 - Which strike is today's price when no share is quoted. It's only proved to be a listed one.
 - That adding or removing a corner that leaves the line the same changes no position and no figure.
   The rules above go by the line alone, but they leave ties open, such as two turns that are equally
@@ -237,6 +239,8 @@ These are only tested:
   lines, the working, the lots traded and sold, and the cost of backing out.
 - That every calculation finishes, and that the largest inputs don't overflow, even with only the
   purchases or only the sales ticked.
+- That the browser's own Ctrl+V and Shift+Insert paste a table once, and that a typed number changes
+  only its own corner, wherever a finger lands next.
 - Pasting, dragging, typing a corner's numbers, that a click on the line leaves it the same, the
   keys, moving the line to new strikes, where the cap flattens the line, undo and saving.
 

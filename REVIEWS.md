@@ -1,5 +1,9 @@
 # Reviews
 
+The ticket "Pasted quotes are doubled, dropped or mixed up" fixed what's marked *Fixed* below. Bug 4
+and the second half of bug 6 are still open. The owner has decided the other questions: the page
+stays as it is.
+
 ## 2027-01-09, at 612a0e3
 
 I used the built page in headless Chromium 156, with the browser's own clipboard, key, mouse and
@@ -16,8 +20,8 @@ touch input. Bugs 1 and 2 need that input, and the page tests don't show them.
 
 ### Bugs, worst first
 
-**1. A table that's pasted on the page arrives twice, and is refused.** Copy these lines, open the
-page and press Ctrl+V, with the focus anywhere but in a text field.
+**1. A table that's pasted on the page arrives twice, and is refused.** *Fixed.* Copy these lines,
+open the page and press Ctrl+V, with the focus anywhere but in a text field.
 
     strike call_bid call_ask put_bid put_ask
     95 8.70 8.90 3.73 3.87
@@ -29,8 +33,9 @@ page and press Ctrl+V, with the focus anywhere but in a text field.
   and *Use these quotes* is disabled. Every table that opened the dialog this way was refused, and
   Shift+Insert does the same. Pressing *Paste quotes* first, and then pasting, works.
 
-**2. On a touch screen, a typed number goes to the wrong corner, or is lost.** On the first screen,
-tap the corner at $110, and type 500 in *Pays $*. Without pressing Enter, tap the line at $80.
+**2. On a touch screen, a typed number goes to the wrong corner, or is lost.** *Fixed.* On the first
+screen, tap the corner at $110, and type 500 in *Pays $*. Without pressing Enter, tap the line at
+$80.
 
 - Right: the $110 corner pays $500 and you pay $665, as after Enter. A tap on the line only adds a
   corner that leaves it the same.
@@ -39,8 +44,8 @@ tap the corner at $110, and type 500 in *Pays $*. Without pressing Enter, tap th
 - Type into the $100 corner instead, in *Pays $* or *Price $*, and the entry is lost with no message.
   With a mouse, or a tap to the right of the corner, it's kept.
 
-**3. An ordinary title swaps the calls and the puts.** Press *Paste quotes*, use this table, and
-press *Call*.
+**3. An ordinary title swaps the calls and the puts.** *Fixed.* Press *Paste quotes*, use this
+table, and press *Call*.
 
     Put call parity exercise
     Bid Ask Strike Bid Ask
@@ -55,9 +60,9 @@ press *Call*.
 - `Puts vs calls` does the same, as does `Protective put, covered call` with spaces or with commas
   between the cells.
 
-**4. Using the same quotes again ticks every row, and adds an empty step to Undo.** Use this table,
-press *Call* and untick its row. Then press *Edit quotes* and, with nothing changed, *Use these
-quotes*.
+**4. Using the same quotes again ticks every row, and adds an empty step to Undo.** *Open.* Use this
+table, press *Call* and untick its row. Then press *Edit quotes* and, with nothing changed, *Use
+these quotes*.
 
     type,strike,bid,ask
     call,95,8.70,8.90
@@ -84,8 +89,10 @@ quotes*.
   - `Puts, Bid, Ask, Strike, Calls, Bid, Ask` as headings is read with the calls on the left. So is a
     table under the title `Calls on the right, puts on the left`.
   - With semicolons and decimal commas, `8,700` is $8,700 and not $8.70.
-  - An `expiry` column is ignored, so a March $95 call and a December $105 call share one expiry.
-  - `Shares 99.95 100.05` or `share: 99.95 100.05` above the headings is passed over as a title.
+  - *Fixed.* An `expiry` column is ignored, so a March $95 call and a December $105 call share one
+    expiry.
+  - *Fixed.* `Shares 99.95 100.05` or `share: 99.95 100.05` above the headings is passed over as a
+    title.
 - **Should the page say when saved work can't be read?** With the save cut short, it opens on the
   first screen with no message.
 
@@ -107,8 +114,8 @@ Chromium, and looked where that review didn't.
 
 ### Bugs, worst first
 
-**5. Adding rows from a spreadsheet drops every quote above them.** On the sample, press *Bull
-spread* and then *Edit quotes*. Paste these lines at the end, with tabs between the cells as a
+**5. Adding rows from a spreadsheet drops every quote above them.** *Fixed.* On the sample, press
+*Bull spread* and then *Edit quotes*. Paste these lines at the end, with tabs between the cells as a
 spreadsheet gives them, and press *Use these quotes*.
 
     Strike	Call bid	Call ask	Put bid	Put ask
@@ -127,12 +134,12 @@ spreadsheet gives them, and press *Use these quotes*.
 **6. Minor: the drag or click that follows a typed number is lost.** The number is kept each time,
 and a second try works.
 
-- On the first screen, with a mouse, click the $110 corner and type 1800 in *Pays $*. Without
-  pressing Enter, drag the $90 corner to $80. Right: it moves, as it does on the second try. Seen:
-  it stays at $90 for the whole drag.
-- On the first screen, in a 1366 × 768 window, type 5 in *Interest, % a year*, and click *Edit
-  quotes* without pressing Enter. Right: the dialog opens, as it does after typing the days. Seen:
-  the button moves 18 pixels during the click, and nothing opens.
+- *Fixed,* along with bug 2. On the first screen, with a mouse, click the $110 corner and type 1800
+  in *Pays $*. Without pressing Enter, drag the $90 corner to $80. Right: it moves, as it does on
+  the second try. Seen: it stays at $90 for the whole drag.
+- *Open.* On the first screen, in a 1366 × 768 window, type 5 in *Interest, % a year*, and click
+  *Edit quotes* without pressing Enter. Right: the dialog opens, as it does after typing the days.
+  Seen: the button moves 18 pixels during the click, and nothing opens.
 
 ### For the owner to decide
 
