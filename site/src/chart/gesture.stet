@@ -33,8 +33,8 @@ pub fn begin(spot: Spot, work: Work, shown: Frame) -> Gesture? {
   Gesture { handle: :corner(at), drawn, start: shown, pressed: spot }
 }
 
-// Returns the same press on a line whose numbers have changed. It keeps the handle that it took, but
-// only makes a corner if the line is still under it.
+// Returns the same press on a line whose numbers have changed. It keeps the handle that it took,
+// but only makes a corner if the line is still under it.
 pub fn Gesture.resumed_on(self, work: Work) -> Gesture? {
   if @drawn.corners.size != work.drawn.corners.size { return begin(@pressed, work, @start) }
   if not handles.all(work.drawn, @start).has(@handle) { return none }

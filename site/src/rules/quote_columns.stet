@@ -23,9 +23,7 @@ pub fn read_kind(cell: Str) -> Kind? {
   }
 }
 
-pub fn is_left_out(cell: Str) -> Bool {
-  cell.lower_ascii() is "" | "-" | "--" | "–" | "—" | "n/a"
-}
+pub fn is_left_out(cell: Str) -> Bool { cell.lower_ascii() is "" | "-" | "--" | "–" | "—" | "n/a" }
 
 // The headings have a bid twice, and don't say which is the call's.
 pub fn leave_sides_open(cells: [Text]) -> Bool {
@@ -36,7 +34,10 @@ pub fn leave_sides_open(cells: [Text]) -> Bool {
 // the kind that's left of the strike, if they leave that open.
 pub fn from_headings(cells: [Text], left: Kind) -> Columns? {
   var headings = cells.map(cell => read_heading(cell))
-  if leave_sides_open(cells) { headings = with_sides(headings, try headings.find(:strike), left) }
+  if leave_sides_open(cells) {
+    headings = with_sides(headings, try headings.find(:strike), left)
+  }
+
   columns = try arrange(headings)
   expiries = ["expiry", "expiration", "exp"].map(name => columns_headed(name, cells))
   Columns { ..columns, expiries }
