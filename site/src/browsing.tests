@@ -6,12 +6,17 @@ import ./rules/fit { Method }
 import ./rules/helpers { sample_and, share_row }
 import ./rules/work { Work }
 
-// Opens the page on this line and the sample quotes, as if they'd been saved on an earlier visit.
-pub fn open_with(drawn: Drawing, method: Method) -> BrowserTab {
+// Opens the page as if an earlier visit had saved this text.
+pub fn open_saved(text: Str) -> BrowserTab {
   tab = open_tab("/")
-  tab.store(:local, "work", json.encode(Work { ..work.first(), drawn, method }))
+  tab.store(:local, "work", text)
   tab.reload()
   tab
+}
+
+// Opens the page on this line and the sample quotes.
+pub fn open_with(drawn: Drawing, method: Method) -> BrowserTab {
+  open_saved(json.encode(Work { ..work.first(), drawn, method }))
 }
 
 fn number_in(text: Str) -> F64 {
@@ -104,6 +109,20 @@ pub fn drag(tab: BrowserTab, from: (Int, Int), to: (Int, Int)) {
   press_and_move(tab, from, to)
   tab.pointer_up()
 }
+
+pub fn fill_in(tab: BrowserTab, field: Str, text: Str) {
+  tab.type(field, text)
+  tab.press("enter")
+}
+
+pub fn pick_way(tab: BrowserTab, way: Str) { tab.click(css(".way-title", text: way)) }
+
+pub fn way_in_use(tab: BrowserTab) -> List<Text> {
+  tab.texts(css("[aria-pressed=true] .way-title"))
+}
+
+// What the dialog says that it has read.
+pub fn preview(tab: BrowserTab) -> List<Text> { tab.texts(css(".quotes-dialog p[role=status]")) }
 
 pub fn use_quotes(tab: BrowserTab, table: Str) {
   tab.paste(css("h1"), table)

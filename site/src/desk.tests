@@ -1,5 +1,5 @@
 import test_tabs { BrowserTab, css, open_tab }
-import ./browsing { drawn_line, first_line, point_at, press_and_move }
+import ./browsing { drawn_line, fill_in, first_line, pick_way, point_at, press_and_move }
 
 with test_tabs
 
@@ -39,17 +39,15 @@ fn Choice.make(self, tab: BrowserTab) {
   match self {
     :shape => tab.click("Condor")
     :method => tab.click("Any strike")
-    :way => tab.click(css(".way-title", text: "Calls"))
-    :lot_size => {
-      tab.type("Shares in a lot", "10")
-      tab.press("enter")
-    }
+    :way => pick_way(tab, "Calls")
+    :lot_size => fill_in(tab, "Shares in a lot", "10")
     :quotes => browsing.use_quotes(tab, "c 90 11 12\nc 100 5 6\nc 110 1 2")
     :cap => tab.click("Cap the loss")
   }
 }
 
-test "whatever changes the answer can be undone, and is kept through a reload" (choice: Choice) {
+test "whatever changes the answer can be undone, and is kept through a reload" {
+  choice = each(Choice.all)
   tab = open_tab("/")
   before = tab.texts(css(".ticket"))
   choice.make(tab)

@@ -1,17 +1,14 @@
 // What the page makes of a rate and a number of days.
 import test_tabs { BrowserTab, css, open_tab }
-import ./browsing { built_line, figures, open_with_share, read_line, trades, use_quotes }
+import ./browsing {
+  built_line, fill_in, figures, open_with_share, pick_way, read_line, trades, use_quotes,
+}
 import ./rules/helpers { line, sample_rows }
 
 with test_tabs
 
 const rate = "Interest, % a year"
 const days = "Days to expiry"
-
-fn enter(tab: BrowserTab, field: Str, text: Str) {
-  tab.type(field, text)
-  tab.press("enter")
-}
 
 fn terms(tab: BrowserTab) -> List<Text> { [tab.value(rate), tab.value(days)] }
 
@@ -21,8 +18,8 @@ fn totals(tab: BrowserTab) -> List<Text> {
 
 // Money grows by 1.01.
 fn at_five_percent(take tab: BrowserTab) -> BrowserTab {
-  enter(tab, rate, "5")
-  enter(tab, days, "73")
+  fill_in(tab, rate, "5")
+  fill_in(tab, days, "73")
   tab
 }
 
@@ -59,7 +56,7 @@ test "with interest, a covered call is cheaper as a sold put and cash" {
 
 test "the shares cost the same, but gain less, and a reload keeps it all" {
   tab = covered_call()
-  tab.click(css(".way-title", text: "With shares"))
+  pick_way(tab, "With shares")
   if each(false, true) { tab.reload() }
   expect figures(tab) == ["$9,755", "$9,852.55", "$1,147.45", "≈ $98.53"]
   expect terms(tab) == ["5", "73"] and tab.is_visible("The loss stops at $9,852.55")
@@ -67,7 +64,7 @@ test "the shares cost the same, but gain less, and a reload keeps it all" {
 
 test "the profit chart and the readout are after interest, and the payoff isn't" {
   tab = covered_call()
-  tab.click(css(".way-title", text: "With shares"))
+  pick_way(tab, "With shares")
   expect built_line(tab) == [(70, 7_000), (110, 11_000), (130, 11_000)]
   expect read_line(tab, "#profit", ".profit") == [(70, -2_850), (99, 0), (110, 1_150), (130, 1_150)]
   browsing.point_at(tab, 120, 5_000)
@@ -96,7 +93,7 @@ test "a bad entry isn't used, and the page says what's allowed" {
   )
   tab = at_five_percent(open_tab("/"))
   before = figures(tab)
-  enter(tab, field, text)
+  fill_in(tab, field, text)
   expect tab.is_visible(allowed) and terms(tab) == ["5", "73"] and figures(tab) == before
 }
 

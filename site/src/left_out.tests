@@ -2,8 +2,8 @@
 import json
 import test_tabs { BrowserTab, css, open_tab }
 import ./browsing {
-  built_line, drawn_line, figures, open_with, open_with_share, point_at, press_and_move, read_line,
-  trades, use_quotes,
+  built_line, drawn_line, fill_in, figures, open_saved, open_with, open_with_share, pick_way,
+  point_at, press_and_move, read_line, trades, use_quotes,
 }
 import ./rules/helpers { line, sample_and, share_row }
 import ./rules/work { Work }
@@ -14,16 +14,9 @@ const spread_line = line(0, [(95, 0), (105, 1_000)], 0)
 const bought_call = "Buy 1 × $95 call"
 const sold_call = "Sell 1 × $105 call"
 
-fn pick(tab: BrowserTab, way: Str) { tab.click(css(".way-title", text: way)) }
-
-fn enter(tab: BrowserTab, field: Str, text: Str) {
-  tab.type(field, text)
-  tab.press("enter")
-}
-
 fn spread() -> BrowserTab {
   tab = open_with(spread_line, :each_corner)
-  pick(tab, "Calls")
+  pick_way(tab, "Calls")
   tab
 }
 
@@ -69,9 +62,9 @@ test "the cash stays, with or without interest" {
     ("5", "$990.10", "$1,377.10 $390.87 $9,109.13 ≈ $91.09"),
   )
   tab = spread()
-  enter(tab, "Interest, % a year", rate)
-  enter(tab, "Days to expiry", "73")
-  pick(tab, "Puts")
+  fill_in(tab, "Interest, % a year", rate)
+  fill_in(tab, "Days to expiry", "73")
+  pick_way(tab, "Puts")
   expect trades(tab) == ["Buy 1 × $95 put", "Sell 1 × $105 put"]
   expect tab.count(css(".ticket input")) == 2
   tab.click("Sell 1 × $105 put")
@@ -110,7 +103,7 @@ test "the copy says what's left out, and has only the rest" {
 
 test "the shares can be left out too" {
   tab = open_with_share(line(0, [(100, 10_000)], 100))
-  pick(tab, "With shares")
+  pick_way(tab, "With shares")
   expect trades(tab) == ["Buy 100 shares", "Buy 1 × $100 put"] and figures(tab)[0] == "$10,620"
   tab.click("Buy 100 shares")
   expect figures(tab) == ["$615", "$615", "$9,385", "$93.85"]
@@ -162,14 +155,7 @@ test "the boxes leave room for the costs on a phone" {
 
 // Calls is the cheapest here, so a click on it wouldn't keep it in use once another way costs less.
 fn spread_without_its_sale() -> BrowserTab {
-  tab = open_tab("/")
-  tab.store(:local, "work", json.encode(Work {
-    ..work.first(),
-    drawn: spread_line,
-    picked: :calls,
-  }))
-
-  tab.reload()
+  tab = open_saved(json.encode(Work { ..work.first(), drawn: spread_line, picked: :calls }))
   tab.click(sold_call)
   tab
 }
@@ -189,8 +175,8 @@ fn Look.make(self, tab: BrowserTab) {
       tab.click("Edit quotes")
       tab.click("Cancel")
     }
-    :same_days => enter(tab, "Days to expiry", "90.0")
-    :bad_lot_size => enter(tab, "Shares in a lot", "0")
+    :same_days => fill_in(tab, "Days to expiry", "90.0")
+    :bad_lot_size => fill_in(tab, "Shares in a lot", "0")
   }
 }
 
@@ -209,17 +195,17 @@ fn Change.make(self, tab: BrowserTab) {
   match self {
     :corner => tab.press_in("Corner 1", "up")
     :quotes => use_quotes(tab, sample_and(share_row))
-    :lot_size => enter(tab, "Shares in a lot", "99")
-    :rate => enter(tab, "Interest, % a year", "0.01")
-    :days => enter(tab, "Days to expiry", "30")
+    :lot_size => fill_in(tab, "Shares in a lot", "99")
+    :rate => fill_in(tab, "Interest, % a year", "0.01")
+    :days => fill_in(tab, "Days to expiry", "30")
     :method => tab.click("Any strike")
     :way => {
-      pick(tab, "Puts")
+      pick_way(tab, "Puts")
       expect is_all_ticked(tab)
-      pick(tab, "Calls")
+      pick_way(tab, "Calls")
     }
     :reload => tab.reload()
-    :other_tab => enter(open_tab("/"), "Days to expiry", "30")
+    :other_tab => fill_in(open_tab("/"), "Days to expiry", "30")
   }
 }
 
@@ -233,7 +219,7 @@ test "any change to the work ticks every row again, as a reload does" {
 
 test "unticking isn't saved and isn't a step, and Undo and Redo tick every row again" {
   tab = spread()
-  enter(tab, "Days to expiry", "30")
+  fill_in(tab, "Days to expiry", "30")
   saved = tab.stored(:local, "work")
   tab.click(sold_call)
   expect tab.stored(:local, "work") == saved

@@ -1,7 +1,7 @@
 // What the page makes of options that are quoted at $0.
 import json
 import test_tabs { BrowserTab, css, open_tab }
-import ./browsing { drawn_line, figures, open_with, trades }
+import ./browsing { drawn_line, figures, open_with, preview, trades, way_in_use }
 import ./rules/helpers { line, sample_rows }
 import ./rules/sample
 
@@ -10,8 +10,6 @@ with test_tabs
 fn sample_with(prices: Str, in_place_of: Str) -> Text {
   sample_rows().join("\n").replace(in_place_of, prices)
 }
-
-fn preview(tab: BrowserTab) -> List<Text> { tab.texts(css(".quotes-dialog p[role=status]")) }
 
 fn strikes(tab: BrowserTab) -> List<Text> { tab.texts(css(".quotes td b")) }
 
@@ -93,6 +91,6 @@ test "if no option remains, it opens on the sample, with its line and its choice
   )
   expect strikes(tab).size == 11 and drawn_line(tab) == [(70, 0), (110, 0), (130, 2_000)]
   expect trades(tab) == ["Buy 10 × $110 call"] and figures(tab)[0] == "$260"
-  expect tab.texts(css("[aria-pressed=true] .way-title")) == ["Fewest lots"]
+  expect way_in_use(tab) == ["Fewest lots"]
   expect tab.has_text(css(".working"), "At every strike")
 }

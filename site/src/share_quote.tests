@@ -1,13 +1,11 @@
 // The share's row in a table of quotes.
 import test_tabs { BrowserTab, css, open_tab }
-import ./browsing { drawn_line, use_quotes }
+import ./browsing { drawn_line, preview, use_quotes }
 import ./rules/helpers { sample_and, share_row }
 
 with test_tabs
 
 const shown: List<Text> = ["Share", "Bid 99.95", "Ask 100.05"]
-
-fn preview(tab: BrowserTab) -> List<Text> { tab.texts(css(".quotes-dialog p[role=status]")) }
 
 fn share_in(tab: BrowserTab, place: Str) -> List<Text> {
   tab.texts(css("{place} .share-quote > *"))

@@ -1,6 +1,6 @@
 // Lines that are built with shares.
 import test_tabs { BrowserTab, css, open_tab }
-import ./browsing { built_line, figures, open_with, open_with_share, trades, use_quotes }
+import ./browsing { built_line, figures, open_with, open_with_share, pick_way, trades, use_quotes }
 import ./rules/helpers { line, sample_rows }
 import ./rules/money
 import ./rules/sample
@@ -113,7 +113,7 @@ test "with no puts quoted, a put is a call and a short" {
 test "With shares can be picked, and pays the same line" {
   tab = open_with_share(line(0, [(100, 0)], 200))
   before = built_line(tab)
-  tab.click(css(".way-title", text: "With shares"))
+  pick_way(tab, "With shares")
   tab.reload()
   expect trades(tab) == ["Buy 200 shares", "Buy 2 × $100 put"] and built_line(tab) == before
   expect figures(tab) == ["$1,240", "$1,240", "Unlimited", "$106.20"]

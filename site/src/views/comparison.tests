@@ -1,5 +1,5 @@
 import test_tabs { css, open_tab }
-import ../browsing { built_line, drag, figures, trades }
+import ../browsing { built_line, drag, figures, pick_way, trades, way_in_use }
 
 with test_tabs
 
@@ -16,7 +16,7 @@ test "each way shows its cost, and how much dearer it is" {
 test "picking a way changes the positions and the cost, but not the payoff" {
   tab = open_tab("/")
   before = built_line(tab)
-  tab.click(css(".way-title", text: "Calls"))
+  pick_way(tab, "Calls")
   expect trades(tab) == ["Buy 2 × $90 call", "Sell 2 × $100 call", "Sell 1 × $110 call"]
   expect figures(tab) == ["$1,030", "Unlimited", "$970", "$95.15", "$119.70"]
   expect built_line(tab) == before
@@ -24,24 +24,24 @@ test "picking a way changes the positions and the cost, but not the payoff" {
 
 test "the pick lasts through a drag" {
   tab = open_tab("/")
-  tab.click(css(".way-title", text: "Calls"))
+  pick_way(tab, "Calls")
   drag(tab, (100, 1700), (105, 1500))
-  expect tab.texts(css("[aria-pressed=true] .way-title")) == ["Calls"]
+  expect way_in_use(tab) == ["Calls"]
 }
 
 test "the pick lasts through a reload" {
   tab = open_tab("/")
-  tab.click(css(".way-title", text: "Calls"))
+  pick_way(tab, "Calls")
   tab.reload()
   expect trades(tab) == ["Buy 2 × $90 call", "Sell 2 × $100 call", "Sell 1 × $110 call"]
 }
 
 test "picking the cheapest goes back to following whichever is cheapest" {
   tab = open_tab("/")
-  tab.click(css(".way-title", text: "Calls"))
-  tab.click(css(".way-title", text: "Puts"))
+  pick_way(tab, "Calls")
+  pick_way(tab, "Puts")
   tab.click("Butterfly")
   expect tab.texts(css(".way-cost b")) == ["$305", "$305", "$295", "$295"]
-  expect tab.texts(css("[aria-pressed=true] .way-title")) == ["Out of the money"]
+  expect way_in_use(tab) == ["Out of the money"]
   expect figures(tab)[0] == "$295"
 }

@@ -1,5 +1,5 @@
 import test_tabs { css, open_tab }
-import ../browsing { drag, drawn_line, first_line }
+import ../browsing { drag, drawn_line, fill_in, first_line }
 
 with test_tabs
 
@@ -17,8 +17,7 @@ test "a corner takes typed numbers, and a click doesn't snap it away from them" 
 test "a price past a neighbor is refused, with the reason" {
   tab = open_tab("/")
   tab.click("Corner 2")
-  tab.type("Price $", "115")
-  tab.press("enter")
+  fill_in(tab, "Price $", "115")
   expect tab.is_visible("This corner can’t go past $109.99.")
   expect tab.value("Price $") == "100.00" and drawn_line(tab) == first_line
 }
@@ -26,8 +25,7 @@ test "a price past a neighbor is refused, with the reason" {
 test "an end takes a typed slope" {
   tab = open_tab("/")
   tab.click("Left end")
-  tab.type("Dollars gained for each $1 rise", "-40")
-  tab.press("enter")
+  fill_in(tab, "Dollars gained for each $1 rise", "-40")
   expect drawn_line(tab)[0] == (70, 800)
 }
 

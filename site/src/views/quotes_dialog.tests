@@ -1,5 +1,7 @@
 import test_tabs { BrowserTab, css, open_tab }
-import ../browsing { drawn_line, figures, first_line, trades, use_quotes }
+import ../browsing {
+  drawn_line, fill_in, figures, first_line, pick_way, trades, use_quotes, way_in_use,
+}
 import ../rules/helpers { table_b, table_c }
 
 with test_tabs
@@ -49,8 +51,7 @@ test "a line that the quotes can't build gets no positions or figures" {
 test "smaller lots get closer to the line, and a lot of no shares is refused" {
   tab = open_tab("/")
   for size in ["10", "0"] {
-    tab.type("Shares in a lot", size)
-    tab.press("enter")
+    fill_in(tab, "Shares in a lot", size)
     expect trades(tab) == ["Buy 17 × $90 put", "Sell 17 × $100 put", "Sell 10 × $110 call"]
     expect figures(tab)[0] == "$821"
   }
@@ -58,8 +59,7 @@ test "smaller lots get closer to the line, and a lot of no shares is refused" {
 
 test "a bad number of shares in a lot isn't used, and the page says what's allowed" {
   tab = open_tab("/")
-  tab.type("Shares in a lot", each("0", "1001", "2.5", "abc", ""))
-  tab.press("enter")
+  fill_in(tab, "Shares in a lot", each("0", "1001", "2.5", "abc", ""))
   expect tab.is_visible("Shares in a lot are a whole number from 1 to 1,000.")
   expect tab.value("Shares in a lot") == "100" and figures(tab)[0] == "$1,010"
   expect tab.is_disabled("Undo")
@@ -79,9 +79,9 @@ test "a paste into the dialog replaces the old quotes, and the sample can be had
 
 test "a picked way that new quotes can't build gives way to one that they can" {
   tab = open_tab("/")
-  tab.click(css(".way-title", text: "Out of the money"))
+  pick_way(tab, "Out of the money")
   use_quotes(tab, three_calls)
-  expect tab.texts(css("[aria-pressed=true] .way-title")) == ["Calls"]
+  expect way_in_use(tab) == ["Calls"]
   expect figures(tab)[0] == "$1,300"
 }
 
