@@ -1,7 +1,7 @@
 import test_tabs { css, open_tab, role }
 import ./browsing {
-  built_line, drawn_line, figures, first_line, open_with, price_of_mark, read_line, trades,
-  use_quotes,
+  built_line, drawn_line, figures, first_line, open_with, price_of_mark, read_line, risk_titles,
+  trades, use_quotes,
 }
 import ./rules/helpers { line }
 
@@ -92,9 +92,39 @@ test "marks stand at their prices, and gains and losses are shaded on their own 
     == [(70, -1010), (90, -1010), (130, -1010)]
 }
 
+test "a spread that brings in money can't lose, and never breaks even" {
+  tab = open_tab("/")
+  use_quotes(tab, "call 95 3.00 3.10\ncall 105 3.93 4.07")
+  tab.click("Bull spread")
+  expect figures(tab) == ["$83", "None", "$1,083", "None: it gains at every price"]
+  expect tab.is_visible("You receive") and risk_titles(tab)[0] == "It can’t lose at expiry"
+}
+
+test "a line that's flat at $0 has no positions, and nothing at risk" {
+  tab = open_tab("/")
+  tab.click("Call")
+  tab.press_in("Right end", "down")
+  expect trades(tab).is_empty() and tab.is_visible("You pay")
+  expect figures(tab) == ["$0", "None", "None", "Every price"]
+  expect risk_titles(tab) == ["Nothing is at risk"]
+}
+
+test "many break-evens are marked without labels, and a card counts the trades that don't fit" {
+  peaks = [(85, 0), (90, 500), (95, 0), (100, 500), (105, 0), (110, 500), (115, 0)]
+  tab = open_with(line(0, peaks, 0), :each_corner)
+  expect figures(tab)[0] == "$251" and tab.is_visible("You pay") and trades(tab).size == 8
+  expect figures(tab)[3..] == ["$87.51", "$92.49", "$97.51", "$102.49", "$107.51", "$112.49"]
+  expect tab.count(css(".break-even")) == 6 and tab.count(css(".break-even span")) == 0
+
+  calls = ".way:first-child"
+  expect tab.texts(css("{calls} :is(.way-title, b)")) == ["Calls", "$293"]
+  expect tab.count(css("{calls} .trade")) == 6
+  expect tab.texts(css("{calls} .trade + span")).last() == "and 1 more"
+}
+
 test "capping the loss buys a call at the highest strike" {
   tab = open_tab("/")
-  expect tab.texts(css(".risks strong")) == [
+  expect risk_titles(tab) == [
     "The loss has no limit",
     "Whole lots miss your line",
     "You’ve sold 3 lots",

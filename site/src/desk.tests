@@ -1,5 +1,5 @@
 import test_tabs { BrowserTab, css, open_tab }
-import ./browsing { drawn_line, fill_in, first_line, pick_way, point_at, press_and_move }
+import ./browsing { drawn_line, figures, fill_in, first_line, pick_way, point_at, press_and_move }
 
 with test_tabs
 
@@ -14,6 +14,18 @@ test "a whole drag is one step to undo, and a click is none" {
   expect drawn_line(tab) == first_line and tab.is_disabled("Undo")
   tab.click("Redo")
   expect drawn_line(tab)[2] == (100, 1000)
+}
+
+test "Backspace removes a corner, and the keys undo and redo that" {
+  tab = open_tab("/")
+  tab.click("Corner 3")
+  tab.press("backspace")
+  expect drawn_line(tab) == [(70, 0), (90, 0), (100, 1700), (130, -1300)]
+  expect figures(tab)[0] == "$665" and figures(tab)[3..] == ["≈ $93.33", "$113.35"]
+  tab.press("ctrl+z")
+  expect figures(tab)[0] == "$1,010"
+  tab.press("ctrl+shift+z")
+  expect figures(tab)[0] == "$665"
 }
 
 test "undo can take away the corner that's being dragged" {

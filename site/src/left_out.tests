@@ -2,8 +2,8 @@
 import json
 import test_tabs { BrowserTab, css, open_tab }
 import ./browsing {
-  built_line, drawn_line, fill_in, figures, open_saved, open_with, open_with_share, pick_way,
-  point_at, press_and_move, read_line, trades, use_quotes,
+  built_line, drawn_line, figures, fill_in, open_saved, open_with, open_with_share, pick_way,
+  point_at, press_and_move, read_line, risk_titles, trades, use_quotes,
 }
 import ./rules/helpers { line, sample_and, share_row }
 import ./rules/work { Work }
@@ -116,7 +116,7 @@ test "a sale that's left uncovered is warned of, with no offer to redraw the lin
   warning = "1 sold call is uncovered. Above $105, each $1 rise costs another $100."
   expect tab.has_text(css(".unlimited"), warning) and not tab.is_visible("Cap the loss")
   expect tab.is_visible("Loss grows without limit ↘")
-  expect tab.texts(css(".risks strong")) == [
+  expect risk_titles(tab) == [
     "The loss has no limit",
     "Whole lots miss your line",
     "The right end drifts from your line",

@@ -1,13 +1,13 @@
 // Lines that are built with shares.
 import test_tabs { BrowserTab, css, open_tab }
-import ./browsing { built_line, figures, open_with, open_with_share, pick_way, trades, use_quotes }
+import ./browsing {
+  built_line, figures, open_with, open_with_share, pick_way, risk_titles, trades, use_quotes,
+}
 import ./rules/helpers { line, sample_rows }
 import ./rules/money
 import ./rules/sample
 
 with test_tabs
-
-fn risks(tab: BrowserTab) -> List<Text> { tab.texts(css(".risks strong")) }
 
 fn warning(tab: BrowserTab) -> List<Text> {
   tab.texts(css(".unlimited p")).map(it => it.replace("This can lose without limit. ", ""))
@@ -19,7 +19,7 @@ test "a covered call buys the shares, until the quotes come without them" {
   expect figures(tab) == ["$9,755", "$9,755", "$1,245", "$97.55"] and warning(tab).is_empty()
   expect tab.texts(css(".totals dd")) == ["$9,755.00"]
   expect tab.texts(css(".way-cost b"))[0] == "$9,760"
-  expect risks(tab) == [
+  expect risk_titles(tab) == [
     "100 bought shares are uncovered",
     "The loss stops at $9,755",
     "You’ve sold 1 lot",
@@ -53,7 +53,7 @@ test "a collar leaves nothing uncovered" {
   tab = open_with_share(line(0, [(90, 9_000), (110, 11_000)], 0))
   expect trades(tab) == ["Buy 100 shares", "Buy 1 × $90 put", "Sell 1 × $110 call"]
   expect figures(tab) == ["$9,980", "$980", "$1,020", "$99.80"]
-  expect warning(tab).is_empty() and not risks(tab).any(it => it.contains("uncovered"))
+  expect warning(tab).is_empty() and not risk_titles(tab).any(it => it.contains("uncovered"))
 }
 
 test "a short is warned of, in the copy too, until its loss is capped" {

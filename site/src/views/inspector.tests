@@ -1,5 +1,5 @@
 import test_tabs { css, open_tab }
-import ../browsing { drag, drawn_line, fill_in, first_line }
+import ../browsing { drag, drawn_line, figures, fill_in, first_line }
 
 with test_tabs
 
@@ -20,6 +20,15 @@ test "a price past a neighbor is refused, with the reason" {
   fill_in(tab, "Price $", "115")
   expect tab.is_visible("This corner can’t go past $109.99.")
   expect tab.value("Price $") == "100.00" and drawn_line(tab) == first_line
+}
+
+test "a payoff past the limit is refused, with the limit" {
+  tab = open_tab("/")
+  tab.click("Corner 2")
+  fill_in(tab, "Pays $", each("10000000.01", "-10000000.01"))
+  expect tab.is_visible("A corner can pay or owe at most $10,000,000.")
+  expect tab.value("Pays $") == "1700.00" and figures(tab)[0] == "$1,010"
+  expect tab.is_disabled("Undo")
 }
 
 test "an end takes a typed slope" {
@@ -91,4 +100,13 @@ test "the last corner stays" {
   tab.press("delete")
   expect tab.is_disabled("Remove")
   expect drawn_line(tab) == [(70, 1700), (110, 1700), (130, -300)]
+}
+
+test "Add corner stops at 24 corners, and changes no cost" {
+  tab = open_tab("/")
+  for _ in 0..20 { tab.click("Add corner") }
+  expect tab.is_enabled("Add corner")
+  tab.click("Add corner")
+  expect tab.count(css(".grip:not(.tilts)")) == 24 and tab.is_disabled("Add corner")
+  expect figures(tab)[0] == "$1,010"
 }

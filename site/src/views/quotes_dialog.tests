@@ -31,6 +31,13 @@ test "a table with a mistake can't be used, and Cancel keeps the old quotes" {
   expect figures(tab)[0] == "$1,010"
 }
 
+test "the first five mistakes are listed, and the rest are counted" {
+  tab = open_tab("/")
+  tab.paste(css("h1"), List.filled_by(7, at => "call {90 + 5 * at} 2 1").join("\n"))
+  listed = List.filled_by(5, at => "Line {at + 1}: The call’s bid is above its ask.")
+  expect tab.texts(css(".problems li")) == listed + ["And 2 more."]
+}
+
 test "the line moves to strikes that are far away, and Undo brings both back" {
   tab = open_tab("/")
   use_quotes(tab, "c 4000 9 9\nc 4150 8 8\nc 4250 5 5\nc 4350 2 2\nc 4500 1 1")
