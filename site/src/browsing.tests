@@ -77,6 +77,8 @@ pub fn trades(tab: BrowserTab) -> List<Text> { tab.texts(css(".ticket .trade")) 
 // The cost, the worst loss and the best gain, and then the break-evens.
 pub fn figures(tab: BrowserTab) -> List<Text> { tab.texts(css(".figures dd, .break-evens dd")) }
 
+pub fn strikes(tab: BrowserTab) -> List<Text> { tab.texts(css(".quotes td b")) }
+
 pub fn risk_titles(tab: BrowserTab) -> List<Text> { tab.texts(css(".risks strong")) }
 
 fn Ruler.percent(self, dollars: Int) -> F64 {

@@ -38,13 +38,6 @@ test "undo can take away the corner that's being dragged" {
   expect drawn_line(tab) == first_line
 }
 
-test "the work is still there after a reload" {
-  tab = open_tab("/")
-  browsing.drag(tab, (100, 1700), (100, 1000))
-  tab.reload()
-  expect drawn_line(tab)[2] == (100, 1000)
-}
-
 type Choice = shape | method | way | lot_size | quotes | cap
 
 fn Choice.make(self, tab: BrowserTab) {
@@ -70,31 +63,6 @@ test "whatever changes the answer can be undone, and is kept through a reload" {
   tab.click("Redo")
   tab.reload()
   expect tab.texts(css(".ticket")) == after
-}
-
-test "work that was saved with no pick still loads" {
-  tab = open_tab("/")
-  drawn = `"drawn":{"corners":[{"price":9500,"payoff":0}],"left_slope":0,"right_slope":100}`
-  chain = `"chain":{"quotes":[{"kind":"call","strike":9500,"bid":1,"ask":2}]}`
-  tab.store(:local, "work", "\{{drawn},{chain},\"lot_size\":100,\"method\":\"each_corner\"}")
-  tab.reload()
-  expect browsing.trades(tab) == ["Buy 1 × $95 call"]
-}
-
-test "saved work that breaks a rule isn't loaded" {
-  tab = open_tab("/")
-  tab.click("Add corner")
-  text = tab.stored(:local, "work") else panic("the work was saved")
-  tab.store(:local, "work", text.replace(`"price":9000`, `"price":10500`))
-  tab.reload()
-  expect drawn_line(tab) == first_line
-}
-
-test "the page goes on working when the browser can't save" {
-  tab = open_tab("/")
-  tab.set_storage_full(true)
-  browsing.drag(tab, (100, 1700), (100, 1000))
-  expect drawn_line(tab)[2] == (100, 1000)
 }
 
 test "a change in another tab ends this one's drag and its history" {

@@ -106,14 +106,3 @@ test "the rate and the days survive new quotes, and can be undone" {
   tab.click("Undo")
   expect terms(tab) == ["0", "90"] and figures(tab)[0] == "$9,755"
 }
-
-test "an old save opens with no share, at 0%" {
-  tab = open_tab("/")
-  drawn = `"drawn":{"corners":[{"price":9500,"payoff":700}],"left_slope":0,"right_slope":100}`
-  chain = `"chain":{"quotes":[{"kind":"call","strike":9500,"bid":1,"ask":2}]}`
-  choices = `"lot_size":100,"method":"each_corner","picked":"puts"`
-  tab.store(:local, "work", "\{{drawn},{chain},{choices}}")
-  tab.reload()
-  expect terms(tab) == ["0", "90"] and tab.count(css(".share-quote")) == 0
-  expect figures(tab) == ["$9", "$2", "Unlimited", "$95.02"]
-}

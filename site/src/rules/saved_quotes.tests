@@ -1,13 +1,12 @@
-// These write what the first builds did, so they'd notice a change of form.
+import ./old_saves { old_chain, old_quote }
+
 fn saved_quote(quote: Quote, is_zeroed: Bool) -> Text {
   (bid, ask) = if is_zeroed { (0, 0) } else { (quote.bid, quote.ask) }
-  json.fill(`{"kind":?,"strike":?,"bid":?,"ask":?}`, quote.kind.name, quote.strike, bid, ask)
+  old_quote(quote.kind, quote.strike, bid, ask)
 }
 
-fn saved_chain(quotes: [Text]) -> Text { "\{\"quotes\":[{quotes.join(",")}]}" }
-
 test "quotes are saved in the form that every build reads" (chain: Chain) {
-  options = saved_chain(chain.quotes.map(quote => saved_quote(quote, false)))
+  options = old_chain(chain.quotes.map(quote => saved_quote(quote, false)))
   share = chain.share.map(it => json.fill(`{"bid":?,"ask":?}`, it.bid, it.ask))
   expected = share.map(it => options.replace("]}", "],\"share\":{it}}")) else options
   expect json.encode(chain) == expected and json.try_decode<Chain>(expected) == chain
@@ -23,13 +22,13 @@ test "a save keeps each option that has a market, and the sample stands in for n
     if zeroed.get(at) != true { kept.push(quote) }
   }
 
-  opened = json.try_decode<Chain>(saved_chain(written))
+  opened = json.try_decode<Chain>(old_chain(written))
   expect opened?.quotes == if kept.is_empty() { sample.chain().quotes } else { kept }
 }
 
 test "a save with no quotes, a repeat or a bid above a $0 ask isn't opened" {
-  quote: Text = `{"kind":"call","strike":9500,"bid":1,"ask":2}`
-  expect json.try_decode<Chain>(saved_chain([quote])) is not none
-  quotes: List<Text> = each([], [quote, quote], [quote.replace(`"ask":2`, `"ask":0`)])
-  expect json.try_decode<Chain>(saved_chain(quotes)) is none
+  quote = old_quote(:call, 95_00, 1, 2)
+  expect json.try_decode<Chain>(old_chain([quote])) is not none
+  quotes: List<Text> = each([], [quote, quote], [old_quote(:call, 95_00, 1, 0)])
+  expect json.try_decode<Chain>(old_chain(quotes)) is none
 }
