@@ -122,21 +122,6 @@ test "many break-evens are marked without labels, and a card counts the trades t
   expect tab.texts(css("{calls} .trade + span")).last() == "and 1 more"
 }
 
-test "capping the loss buys a call at the highest strike" {
-  tab = open_tab("/")
-  expect risk_titles(tab) == [
-    "The loss has no limit",
-    "Whole lots miss your line",
-    "You’ve sold 3 lots",
-    "Backing out costs $70",
-  ]
-  tab.click("Cap the loss")
-  expect trades(tab).last() == "Buy 1 × $125 call"
-  expect figures(tab) == ["$1,063", "$1,063", "$937", "≈ $95.32", "$119.37"]
-  expect tab.texts(css(".break-even")) == ["≈ $95.32", "$119.37"]
-  expect not tab.screen().lower_ascii().contains("limit")
-}
-
 test "a copy of the positions carries the warning with it" {
   tab = open_tab("/")
   tab.click("Copy")

@@ -1,10 +1,25 @@
-// What Cap the loss does when the highest strike has no call.
-import test_tabs { BrowserTab, css }
-import ./browsing { drawn_line, figures, open_with, trades, use_quotes }
+// What Cap the loss does.
+import test_tabs { BrowserTab, css, open_tab }
+import ./browsing { drawn_line, figures, open_with, risk_titles, trades, use_quotes }
 import ./rules/drawing { Drawing }
 import ./rules/helpers { line }
 
 with test_tabs
+
+test "capping the loss buys a call at the highest strike" {
+  tab = open_tab("/")
+  expect risk_titles(tab) == [
+    "The loss has no limit",
+    "Whole lots miss your line",
+    "You’ve sold 3 lots",
+    "Backing out costs $70",
+  ]
+  tab.click("Cap the loss")
+  expect trades(tab).last() == "Buy 1 × $125 call"
+  expect figures(tab) == ["$1,063", "$1,063", "$937", "≈ $95.32", "$119.37"]
+  expect tab.texts(css(".break-even")) == ["≈ $95.32", "$119.37"]
+  expect not tab.screen().lower_ascii().contains("limit")
+}
 
 const refusal = "These quotes can’t cap this loss."
 

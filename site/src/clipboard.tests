@@ -1,7 +1,7 @@
 // Pasting with the browser's own keys. `tab.paste` only tells the page of a paste, while the keys
 // go on to put the text wherever the focus is by then.
 import test_tabs { BrowserTab, css, open_tab }
-import ./rules/helpers { table_a }
+import ./rules/helpers { named_sides }
 
 with test_tabs
 
@@ -9,7 +9,7 @@ with test_tabs
 fn open_with_table_copied() -> BrowserTab {
   tab = open_tab("/")
   tab.click("Paste quotes")
-  tab.paste("Table of quotes", table_a)
+  tab.paste("Table of quotes", named_sides)
   tab.press("ctrl+a")
   tab.press("ctrl+c")
   tab.reload()
@@ -21,7 +21,7 @@ test "Ctrl+V on the first screen pastes a table once, as it does in the dialog" 
   tab = open_with_table_copied()
   if each(false, true) { tab.click("Paste quotes") }
   tab.press("ctrl+v")
-  expect tab.value("Table of quotes") == table_a
+  expect tab.value("Table of quotes") == named_sides
   expect tab.is_visible("Read 4 quotes:") and tab.is_enabled("Use these quotes")
 }
 
@@ -35,7 +35,7 @@ test "wherever the focus is, either shortcut puts the table in the dialog once" 
   }
 
   tab.press(each("ctrl+v", "shift+insert"))
-  expect tab.value("Table of quotes") == table_a
+  expect tab.value("Table of quotes") == named_sides
 }
 
 test "a paste into one of the page's fields stays there" {

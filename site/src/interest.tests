@@ -54,7 +54,7 @@ test "with interest, a covered call is cheaper as a sold put and cash" {
     """
 }
 
-test "the shares cost the same, but gain less, and a reload keeps it all" {
+test "with interest, the shares cost the same but gain less, and a reload keeps it all" {
   tab = covered_call()
   pick_way(tab, "With shares")
   if each(false, true) { tab.reload() }
@@ -81,7 +81,7 @@ test "cash alone neither gains nor loses" {
   expect totals(tab)[1] == cash and tab.is_visible("This line needs no shares.")
 }
 
-test "a bad entry isn't used, and the page says what's allowed" {
+test "a bad rate or number of days isn't used, and the page says what's allowed" {
   set_time_limit(120s)
   (field, text, allowed) = each(
     (

@@ -119,7 +119,7 @@ test "With shares can be picked, and pays the same line" {
   expect figures(tab) == ["$1,240", "$1,240", "Unlimited", "$106.20"]
 }
 
-test "its card shows the row to add, or says that the line needs no shares" {
+test "the card for With shares shows the row to add, or says that the line needs no shares" {
   expect open_tab("/").texts(css(".way:disabled .obstacle"))
     == ["It needs the share’s bid and ask. Add a row to the quotes, such as “share 99.95 100.05”."]
   flat = open_with_share(line(0, [(100, 1_000)], 0))

@@ -9,7 +9,7 @@ test "a corner is pulled onto a strike and a whole lot's slope when it's close" 
   expect dragged_to(:corner(1), 104_40, 1_447_00).corners[1] == Corner.near(105_00, 1_500_00)
 }
 
-test "further away, it lands on round numbers" {
+test "a corner that's far from a strike and a whole lot's slope lands on round numbers" {
   expect dragged_to(:corner(1), 102_90, 741_13).corners[1] == Corner.near(103_00, 750_00)
 }
 

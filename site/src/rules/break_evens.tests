@@ -40,7 +40,7 @@ test "a line that runs along zero breaks even over the whole range" {
   expect of(ticket_of([])) == [:exactly(0, none)]
 }
 
-test "the list is what a walk over every cent finds" (
+test "the break-evens are what a walk over every cent finds" (
   drawn: List<SmallPosition>,
   share_lots: SmallLots,
 ) {

@@ -1,14 +1,14 @@
 // A table's column of expiries.
 import ./quote_table { read }
 
-const table_d = """
+const two_expiries = """
   expiry,type,strike,bid,ask
   2027-03-19,call,95,8.70,8.90
   2027-12-17,call,105,9.10,9.30
   """
 
 test "a table with two expiries is refused at the row that differs" {
-  reading = read(table_d)
+  reading = read(two_expiries)
   expect reading.problems.map(it => it.line) == [3] and reading.chain() is none
   message = reading.problems[0].message
   expect message.contains("2027-03-19") and message.contains("2027-12-17")
@@ -64,8 +64,8 @@ test "a table is used just when its expiries agree" (rows: FewRows, place: Place
 }
 
 test "a strike that comes again under a second expiry is told about the expiry, once" {
-  reading = read(table_d.replace("105", "95"))
-  expect reading.problems == read(table_d).problems and reading.problems.size == 1
+  reading = read(two_expiries.replace("105", "95"))
+  expect reading.problems == read(two_expiries).problems and reading.problems.size == 1
 }
 
 test "a column of expiries on each side of the strike has to agree too" {
@@ -80,5 +80,5 @@ test "columns with different headings may write one expiry in different ways" {
 }
 
 test "expiries under any other heading aren't noticed" {
-  expect read(table_d.replace("expiry", each("date", "expiry date"))).chain()?.quotes.size == 2
+  expect read(two_expiries.replace("expiry", each("date", "expiry date"))).chain()?.quotes.size == 2
 }

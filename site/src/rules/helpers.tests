@@ -99,16 +99,17 @@ pub const share_row = "share 99.95 100.05"
 
 pub fn sample_and(row: Str) -> Text { "{sample_rows().join("\n")}\n{row}" }
 
-pub const table_a = """
+// Three small tables, each with two strikes. This one's headings say which prices are the calls'.
+pub const named_sides = """
   strike call_bid call_ask put_bid put_ask
   95 8.70 8.90 3.73 3.87
   100 5.95 6.15 5.95 6.15
   """
 
-pub const table_b = "Strike\tCall bid\tCall ask\tPut bid\tPut ask\n"
+pub const from_spreadsheet = "Strike\tCall bid\tCall ask\tPut bid\tPut ask\n"
   + "130\t0.25\t0.29\t29.90\t30.60\n135\t0.12\t0.16\t34.80\t35.60"
 
-pub const table_c = """
+pub const unnamed_sides = """
   Bid Ask Strike Bid Ask
   8.70 8.90 95 3.73 3.87
   3.93 4.07 105 8.90 9.10

@@ -17,7 +17,7 @@ test "prices are read as people write them" {
   expect read_price(".05") == 5
 }
 
-test "anything else is refused, and never rounded" {
+test "text that isn't a price in whole cents is refused, and never rounded" {
   expect read_price(each("", "$", ".", "-1", "1e3", "1.2.3", "1,2,3", "12,34.5")) is none
   expect read_price(each("0.125", "0,125", "1.250", "100000.01", "99999999999999999999")) is none
 }

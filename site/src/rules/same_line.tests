@@ -122,22 +122,24 @@ test "corners that leave the line the same change no position and no figure" (tw
   expect answers(dotted) == answers(plain)
 }
 
-test "nor do they after the line is moved to new strikes" (twins: Twins, strikes: NewStrikes) {
+test "corners that don't turn change nothing at new strikes" (twins: Twins, strikes: NewStrikes) {
   (plain, dotted) = twins.works()
   expect answers(dotted.with_chain(strikes.chain())) == answers(plain.with_chain(strikes.chain()))
 }
 
-test "nor do they with any other quotes" (twins: Twins, chain: Chain) {
+test "corners that don't turn change nothing with any other quotes" (twins: Twins, chain: Chain) {
   (plain, dotted) = twins.works()
   expect answers(dotted.with_chain(chain)) == answers(plain.with_chain(chain))
 }
 
-test "nor do they after the loss is capped" (twins: Twins) {
+test "corners that don't turn change nothing after the loss is capped" (twins: Twins) {
   (plain, dotted) = twins.works()
   expect answers(capped(dotted)) == answers(capped(plain))
 }
 
-test "nor do they when it's capped at the highest call, or can't be" (twins: Twins) {
+test "corners that don't turn don't change a cap at the highest call, or its refusal" (
+  twins: Twins,
+) {
   (plain, dotted) = twins.works()
   chain = chain_of("p 70 1 2\nc 90 12 13\nc 100 5 6\nc 135 1 2\np 145 45 46")
   both = [plain, dotted].map(entered => {
@@ -164,7 +166,7 @@ test "a corner that the page adds changes no position and no figure" (
   expect same.without_corner(at) == drawn and (same.corners[at].price - price).abs() < 80
 }
 
-test "a left slope that a corner at $0 hides has no effect after new quotes either" (
+test "a left slope that a corner at $0 hides has no effect after new quotes" (
   small: SmallDrawing,
   stray: SmallSlope,
   chain: Chain,

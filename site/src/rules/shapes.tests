@@ -73,7 +73,10 @@ test "on any of the sample's rows, the inner corners move least, and then the ou
 
 type FewCents = Int where 1 <= it <= 40
 
-test "so they do on strikes that are scattered" (first: FewCents, others: List<FewCents>) {
+test "on scattered strikes, the inner corners move least, and then the outer" (
+  first: FewCents,
+  others: List<FewCents>,
+) {
   scale = each(1, 2_500_00)
   strikes = Set.of([first] + others).keys()
   expect_closest(chain_of(strikes.map(it => "c {money.plain(it * scale)} 1 2").join("\n")))

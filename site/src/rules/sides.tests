@@ -1,17 +1,17 @@
 // Which side of the strike has the calls, where the headings don't say.
-import ./helpers { table_a, table_c }
+import ./helpers { named_sides, unnamed_sides }
 import ./quote_table { read }
 import ./quotes { Kind }
 
 test "a title that only mentions puts before calls is refused, at its line" {
   title = each("Put call parity exercise", "Puts vs calls", "Protective put, covered call")
-  reading = read("{title}\n{table_c.replace(" ", each(" ", ",", "\t"))}")
+  reading = read("{title}\n{unnamed_sides.replace(" ", each(" ", ",", "\t"))}")
   expect reading.problems.map(it => it.line) == [1] and reading.chain() is none
 }
 
 test "a title has no say if the headings name the sides" {
-  reading = read("Put call parity exercise\n{table_a}")
-  expect reading == read(table_a) and reading.chain()?.quotes.size == 4
+  reading = read("Put call parity exercise\n{named_sides}")
+  expect reading == read(named_sides) and reading.chain()?.quotes.size == 4
 }
 
 table Word | written: Str | side: Kind? {
@@ -49,7 +49,7 @@ test "the puts are on the left just when a title of the two names alone says so"
   separator = each(" ", ",", "\t", ";", "|")
   between = each(" ", ", ", separator)
   above = titles.map(title => title.map(word => word.written).join(between) + "\n").join("")
-  reading = read(above + table_c.replace(" ", separator))
+  reading = read(above + unnamed_sides.replace(" ", separator))
   call_ask = reading.chain()?.find(:call, 95_00)?.ask
 
   if titles.filter_map(title => side_first(title)).last() is some(left) {

@@ -55,7 +55,7 @@ fn by_trying_all(market: Market, terms: Interest) -> Outcome {
   if best is some(held) { :built(held) } else { :blocked(:needs_no_shares) }
 }
 
-test "of the splits that trade shares, it takes the cheapest and then the fewest puts" (
+test "With shares takes the cheapest split that trades shares, and then the fewest puts" (
   market: Market,
   given: Interest,
 ) {

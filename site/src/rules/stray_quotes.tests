@@ -1,23 +1,24 @@
 // Rows of quotes that stand where a title might.
-import ./helpers { table_b }
+import ./helpers { from_spreadsheet }
 import ./money
 import ./quote_table { read }
 
 fn lines_refused(text: Str) -> List<Int> { read(text).problems.map(it => it.line) }
 
 test "an option's row above the headings is refused, though its cells have spaces between them" {
-  expect lines_refused("call 90 12.05 12.35\n{table_b}") == [1]
+  expect lines_refused("call 90 12.05 12.35\n{from_spreadsheet}") == [1]
 }
 
 test "a misspelled row for the share is told how it should be written" {
-  text = each("Shares 99.95 100.05", "share: 99.95 100.05") + "\n{table_b}"
+  text = each("Shares 99.95 100.05", "share: 99.95 100.05") + "\n{from_spreadsheet}"
   expect read(text).problems.map(it => "{it.line}: {it.message}")
     == ["1: Give the share’s bid and then its ask, as in “share 99.95 100.05”."]
 }
 
 test "a title with numbers in it is passed over" {
-  reading = read(each("Share price 100", "XYZ options 19 March 2027, spot 100") + "\n{table_b}")
-  expect reading == read(table_b) and reading.chain()?.quotes.size == 4
+  reading =
+    read(each("Share price 100", "XYZ options 19 March 2027, spot 100") + "\n{from_spreadsheet}")
+  expect reading == read(from_spreadsheet) and reading.chain()?.quotes.size == 4
 }
 
 type Separator = space | tab | comma | comma_and_space | semicolon | bar | quoted | hard_space
@@ -139,7 +140,7 @@ test "a row is never a title for being oddly written, or for having a mistake" {
     "Shares 99.95-100.05",
     "Spot 99.95 100.05",
   )
-  expect lines_refused("XYZ options\n{row}\n{table_b}") == [2]
+  expect lines_refused("XYZ options\n{row}\n{from_spreadsheet}") == [2]
 }
 
 test "a real title is passed over, above the headings or among the rows" {
@@ -160,7 +161,8 @@ test "a real title is passed over, above the headings or among the rows" {
     "Shares in a lot: 100",
     "Strikes 95, 100, 105",
   )
-  expect read(each("{title}\n{table_b}", "{table_b}\n{title}\t\t\t\t")) == read(table_b)
+  expect read(each("{title}\n{from_spreadsheet}", "{from_spreadsheet}\n{title}\t\t\t\t"))
+    == read(from_spreadsheet)
 }
 
 test "a row that misses the columns of prices is refused, but one that lists nothing isn't" {

@@ -58,7 +58,7 @@ test "the steepest line at the highest prices doesn't overflow" (method: Method)
   })
 }
 
-test "nor does one that ends almost flat, and breaks even far past the strikes" (method: Method) {
+test "a line that breaks even far past the strikes doesn't overflow" (method: Method) {
   sign = each(1, -1)
   corners = List.filled_by(drawing.max_corners, at => {
     Corner.near(money.max_price - 30 + at, sign * (1 - at % 2 * 2) * drawing.max_payoff)
@@ -89,7 +89,7 @@ test "the steepest line from $0 doesn't overflow, however far off the strikes ar
   })
 }
 
-test "nor do the steepest cliffs at the end of the longest slope from $0" (method: Method) {
+test "the steepest cliffs after the longest slope from $0 don't overflow" (method: Method) {
   cliffs = List.filled_by(drawing.max_corners - 1, at => {
     Corner.near(money.max_price - 30 + at, (1 - at % 2 * 2) * drawing.max_payoff)
   })
@@ -149,7 +149,7 @@ test "a line that would be too large at the new strikes stays where it is" {
     == tall
 }
 
-test "so does a straight line that's far past the largest payoff at today's price" {
+test "a straight line that's far past the largest payoff at today's price stays where it is" {
   chain = chain_of("p 0.01 0 1\np 50000 0 1")
   steep = Work { drawn: line(0, [(0, 0)], drawing.max_slope), chain }
   expect steep.with_chain(chain_of("p 60000 0 1\np 100000 0 1")).drawn == steep.drawn

@@ -54,7 +54,7 @@ test "Enter on a corner goes to its numbers" {
   expect tab.is_focused("Price $") and tab.value("Price $") == "90.00"
 }
 
-test "Enter still goes there after Undo has dropped the selection" {
+test "Enter goes to a corner's numbers after Undo has dropped the selection" {
   tab = open_tab("/")
   tab.press_in("Corner 2", "up")
   tab.press("ctrl+z")

@@ -1,8 +1,5 @@
 import test_tabs { BrowserTab, css, open_tab }
-import ../browsing {
-  drawn_line, fill_in, figures, first_line, pick_way, trades, use_quotes, way_in_use,
-}
-import ../rules/helpers { table_b, table_c }
+import ../browsing { drawn_line, figures, first_line, pick_way, trades, use_quotes, way_in_use }
 
 with test_tabs
 
@@ -53,23 +50,6 @@ test "a line that the quotes can't build gets no positions or figures" {
   tab.press_in("Left end", "up")
   expect tab.has_text(css(".ticket"), "These quotes can’t build this line.")
   expect figures(tab).is_empty() and tab.count(css("polyline.built")) == 0
-}
-
-test "smaller lots get closer to the line, and a lot of no shares is refused" {
-  tab = open_tab("/")
-  for size in ["10", "0"] {
-    fill_in(tab, "Shares in a lot", size)
-    expect trades(tab) == ["Buy 17 × $90 put", "Sell 17 × $100 put", "Sell 10 × $110 call"]
-    expect figures(tab)[0] == "$821"
-  }
-}
-
-test "a bad number of shares in a lot isn't used, and the page says what's allowed" {
-  tab = open_tab("/")
-  fill_in(tab, "Shares in a lot", each("0", "1001", "2.5", "abc", ""))
-  expect tab.is_visible("Shares in a lot are a whole number from 1 to 1,000.")
-  expect tab.value("Shares in a lot") == "100" and figures(tab)[0] == "$1,010"
-  expect tab.is_disabled("Undo")
 }
 
 test "a paste into the dialog replaces the old quotes, and the sample can be had back" {
@@ -133,47 +113,4 @@ test "nothing is asked if nothing was typed" {
   tab.click(each("Paste quotes", "Edit quotes"))
   escape_or_fill(tab, is_escape)
   expect not tab.is_visible("Keep editing") and tab.is_visible("Read 22 quotes:") != is_escape
-}
-
-test "rows from a spreadsheet that are added at the end don't drop the quotes above them" {
-  tab = open_tab("/")
-  tab.click("Bull spread")
-  tab.click("Edit quotes")
-  tab.type("Table of quotes", tab.value("Table of quotes") + table_b)
-  expect tab.is_disabled("Use these quotes")
-  expect tab.texts(css(".problems li")) == [
-    "Line 2: These quotes are above the headings on line 13. Keep one row of headings, at the top, and separate every row’s cells in the same way.",
-  ]
-  tab.click("Cancel")
-  expect figures(tab)[0] == "$985"
-  tab.paste(css("h1"), table_b)
-  expect tab.is_visible("Read 4 quotes:")
-}
-
-test "the $95 call only costs the price on the right under the title Puts Calls" {
-  (titles, cost) = each(
-    ("", "$890"),
-    ("Calls and puts\n", "$890"),
-    ("Put call parity exercise\nCalls Puts\n", "$890"),
-    ("Puts Calls\n", "$387"),
-  )
-  tab = open_tab("/")
-  use_quotes(tab, "{titles}{table_c}")
-  tab.click("Call")
-  expect trades(tab) == ["Buy 1 × $95 call"] and figures(tab)[0] == cost
-}
-
-test "a second expiry is shown as a mistake, and a table with one is used" {
-  march = "expiry,type,strike,bid,ask\n2027-03-19,call,95,8.70,8.90\n"
-  tab = open_tab("/")
-  tab.paste(css("h1"), "{march}2027-12-17,call,105,9.10,9.30")
-  expect tab.texts(css(".problems li")) == [
-    "Line 3: There are two expiries, “2027-03-19” and “2027-12-17”. Keep one, and remove the other’s rows.",
-  ]
-  expect tab.is_disabled("Use these quotes")
-  tab.type("Table of quotes", "{march}2027-03-19,call,105,3.93,4.07")
-  expect tab.is_visible("Read 2 quotes:")
-  tab.click("Use these quotes")
-  tab.click("Bull spread")
-  expect figures(tab)[0] == "$497"
 }

@@ -44,7 +44,7 @@ test "a butterfly has equal wings on uneven strikes" {
   expect figures(tab) == ["$104", "$104", "$396", "$96.04", "$103.96"]
 }
 
-test "so does a condor" {
+test "a condor has equal wings on uneven strikes" {
   tab = open_without([115])
   tab.click("Condor")
   expect corners(tab) == [(90, 0), (95, 500), (105, 500), (110, 0)]
