@@ -25,10 +25,10 @@ table Expiry  | cell: Str    | date: Int? {
   dash        | "-"          | none
 }
 
-type Listed { expiry: Expiry, has_market: Bool }
+type DatedRow { expiry: Expiry, has_market: Bool }
 type Place = Int where 0 <= it <= 4
 
-fn with_column(heading: Str, place: Place, rows: [Listed], separator: Str) -> Text {
+fn with_column(heading: Str, place: Place, rows: [DatedRow], separator: Str) -> Text {
   var lines = List<List<Text>>()
   lines.push(["type", "strike", "bid", "ask"])
   lines[0].insert(place, heading)
@@ -44,7 +44,7 @@ fn with_column(heading: Str, place: Place, rows: [Listed], separator: Str) -> Te
   lines.map(cells => cells.join(separator)).join("\n")
 }
 
-type FewRows = List<Listed> where it.size <= 6
+type FewRows = List<DatedRow> where it.size <= 6
 
 test "a table is used just when its expiries agree" (rows: FewRows, place: Place) {
   separator = each(",", "\t", " ")

@@ -2,7 +2,7 @@ import ./drawing { Drawing }
 import ./helpers {
   SmallDrawing, SmallLots, chain_of, legs, line, position, small_drawing, ticket_of,
 }
-import ./quotes { Quote }
+import ./ladders { Rung, ladder }
 import ./sample
 
 fn all_ways(drawn: Drawing, chain: Chain) -> List<Construction> {
@@ -61,29 +61,13 @@ test "options alone build every line in each way when each strike has both" (sma
   expect ways[4].outcome == :blocked(:share_unlisted)
 }
 
-data Rung { lots: SmallLots, call_bid: u8, put_bid: u8, spread: u8 }
-
 test "no mix beats the one with the fewest lots" (
   rungs: [Rung; 3],
   left_lots: SmallLots,
   given: Interest,
 ) {
   terms = each(Interest {}, given)
-  var listed = List<Quote>(), bends = List<Bend>()
-  for at, rung in rungs {
-    strike = 100 + 50 * at
-    listed.push(Quote {
-      kind: :call,
-      strike,
-      bid: rung.call_bid,
-      ask: max(Int(rung.call_bid) + rung.spread, 1),
-    })
-
-    listed.push(Quote { kind: :put, strike, bid: rung.put_bid, ask: Int(rung.put_bid) + 9 })
-    bends.push(Bend { strike, lots: rung.lots })
-  }
-
-  chain = Chain.from(listed) else panic("the quotes are valid")
+  (bends, chain) = ladder(rungs.map(rung => Rung { ..rung, listed: :both }), 100, 50)
   target = Fit { level: 0, left_lots, bends, lot_size: 1 }
   found = construct(:fewest_lots, target, chain, terms).ticket() else panic("everything is listed")
   for first in -7..=7 {
@@ -94,30 +78,13 @@ test "no mix beats the one with the fewest lots" (
   }
 }
 
-type Listed = only_call | only_put | both
-
 test "no mix of patchy quotes beats the one with the fewest lots" (
-  rungs: [(Rung, Listed); 3],
+  rungs: [Rung; 3],
   left_lots: SmallLots,
   given: Interest,
 ) {
   terms = each(Interest {}, given)
-  var quotes = List<Quote>(), bends = List<Bend>()
-  for at, (rung, listed) in rungs {
-    strike = 100 + 50 * at
-    (call_bid, put_bid) = (Int(rung.call_bid), Int(rung.put_bid))
-    if listed != :only_put {
-      quotes.push(Quote { kind: :call, strike, bid: call_bid, ask: call_bid + 9 })
-    }
-
-    if listed != :only_call {
-      quotes.push(Quote { kind: :put, strike, bid: put_bid, ask: max(put_bid + rung.spread, 1) })
-    }
-
-    bends.push(Bend { strike, lots: rung.lots })
-  }
-
-  chain = Chain.from(quotes) else panic("the quotes are valid")
+  (bends, chain) = ladder(rungs, 100, 50)
   target = Fit { level: 0, left_lots, bends, lot_size: 1 }
 
   // No best mix needs more puts at a strike than the left end and two other bends come to.

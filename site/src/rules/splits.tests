@@ -1,12 +1,8 @@
 import ./helpers { SmallLots, SmallPrice }
-import ./quotes { Kind, Quote }
+import ./ladders { Market, Rung, ladder }
 import ./recipes { Outcome }
 
-type Listed = only_call | only_put | both
-data Rung { lots: SmallLots, listed: Listed, call_bid: SmallPrice, put_bid: SmallPrice }
-
-// The numbers are tiny, so that splits often cost the same.
-data Market {
+data Trade {
   rungs: [Rung; 4],
   left_lots: SmallLots,
   level: i8,
@@ -16,35 +12,25 @@ data Market {
 
 type Few = Int where 1 <= it <= 3
 
-fn Market.laid_out(self) -> (Fit, Chain) {
-  var listed = List<Quote>(), bends = List<Bend>()
-  for at, rung in @rungs {
-    for (kind, bid, without) in [
-      (Kind.call, rung.call_bid, Listed.only_put),
-      (Kind.put, rung.put_bid, Listed.only_call),
-    ] {
-      if rung.listed != without {
-        listed.push(Quote { kind, strike: at + 1, bid, ask: bid + 1 })
-      }
-    }
+// The numbers are tiny, so that splits often cost the same.
+fn tiny(market: Market) -> Market { Market { bid: market.bid % 4, spread: 1 } }
 
-    bends.push(Bend { strike: at + 1, lots: rung.lots })
-  }
-
+fn Trade.laid_out(self) -> (Fit, Chain) {
+  rungs = @rungs.map(rung => Rung { ..rung, call: tiny(rung.call), put: tiny(rung.put) })
   share = ShareQuote { bid: @share_bid, ask: @share_bid + 1 }
-  chain = Chain.from(listed, share: share) else panic("the quotes are valid")
+  (bends, chain) = ladder(rungs, 1, 1, share: share)
   (Fit { level: @level, left_lots: @left_lots, bends, lot_size: @lot_size }, chain)
 }
 
 // Builds every split in full, as the rule is worded.
-fn by_trying_all(market: Market, terms: Interest) -> Outcome {
-  (target, chain) = market.laid_out()
+fn by_trying_all(trade: Trade, terms: Interest) -> Outcome {
+  (target, chain) = trade.laid_out()
   var found = List<Ticket>()
-  for few in 0..=market.rungs.size {
-    lots = List.filled_by(market.rungs.size, at => match market.rungs[at].listed {
+  for few in 0..=trade.rungs.size {
+    lots = List.filled_by(trade.rungs.size, at => match trade.rungs[at].listed {
       :only_call => 0
       :both if at >= few => 0
-      else => Int(market.rungs[at].lots)
+      else => Int(trade.rungs[at].lots)
     })
 
     held = assembly.assemble(target, lots, chain, terms, share: chain.share)
@@ -56,11 +42,11 @@ fn by_trying_all(market: Market, terms: Interest) -> Outcome {
 }
 
 test "With shares takes the cheapest split that trades shares, and then the fewest puts" (
-  market: Market,
+  trade: Trade,
   given: Interest,
 ) {
   terms = each(Interest {}, given)
-  (target, chain) = market.laid_out()
+  (target, chain) = trade.laid_out()
   expect recipes.construct(:with_shares, target, chain, terms).outcome
-    == by_trying_all(market, terms)
+    == by_trying_all(trade, terms)
 }

@@ -182,32 +182,32 @@ test "capping the loss always puts a limit on it" (small: SmallDrawing, method: 
   expect ways.count(held => extremes.worst(held) is :limited(_, _)) == 4
 }
 
-// A rung of a ladder of strikes. Only one of its options is quoted, and this many lots are held.
-data Rung { kind: quotes.Kind, lots: SmallLots }
+// The only option that's quoted at a strike, and the lots of it that are held.
+data Leg { kind: quotes.Kind, lots: SmallLots }
 
 // The line that these positions pay, on just their quotes, with a sold call at $80 below them.
-fn on_patchy_quotes(rungs: [Rung], method: Method) -> Work {
-  all = [Rung { kind: :call, lots: -3 }] + rungs
+fn on_patchy_quotes(patchy: [Leg], method: Method) -> Work {
+  all = [Leg { kind: :call, lots: -3 }] + patchy
   rows = List.filled_by(all.size, at => "{all[at].kind.name} {80 + 10 * at} 1 2")
   left = -100 * all.filter(it => it.kind == :put).sum(it => it.lots)
   var corners = List<(Int, Int)>(), slope = left, payoff = 0
-  for at, rung in all {
+  for at, leg in all {
     corners.push((80 + 10 * at, payoff))
-    slope += 100 * rung.lots
+    slope += 100 * leg.lots
     payoff += 10 * slope
   }
 
   Work { drawn: line(left, corners, slope), chain: chain_of(rows.join("\n")), method }
 }
 
-test "however patchy the quotes, the cap leaves positions" (rungs: [Rung; 4], method: Method) {
-  entered = on_patchy_quotes(rungs, method)
+test "however patchy the quotes, the cap leaves positions" (patchy: [Leg; 4], method: Method) {
+  entered = on_patchy_quotes(patchy, method)
   expect not tickets(entered).is_empty()
 
-  // With one option at each strike, only a call can flatten the line. The first rung is at $90.
-  last_call = rungs.find_last_where(it => it.kind == :call).map(at => Int(at)) else -1
-  is_in_reach = rungs[last_call + 1..].all(it => it.lots == 0)
-  is_flat = rungs.filter(it => it.kind == :call).sum(it => it.lots) == 3
+  // With one option at each strike, only a call can flatten the line. The first leg is at $90.
+  last_call = patchy.find_last_where(it => it.kind == :call).map(at => Int(at)) else -1
+  is_in_reach = patchy[last_call + 1..].all(it => it.lots == 0)
+  is_flat = patchy.filter(it => it.kind == :call).sum(it => it.lots) == 3
   flat = entered.with_loss_capped() else {
     expect not is_in_reach and not is_flat
     return
