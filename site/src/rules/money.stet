@@ -107,7 +107,13 @@ fn split_at_decimal_mark(number: Str) -> (Str, Str) {
   (whole, fraction else "")
 }
 
+// The first group has to be as people write it, so that "0,125" isn't read as $125.
 fn is_in_thousands(digits: Str) -> Bool {
-  groups = digits.split(',').list()
-  1 <= groups[0].size <= 3 and not digits.starts_with("0") and groups[1..].all(it => it.size == 3)
+  first = digits.cut(',').0
+  1 <= first.size <= 3 and not first.starts_with("0") and has_commas_by_threes(digits)
+}
+
+// Each comma has three digits after it.
+pub fn has_commas_by_threes(digits: Str) -> Bool {
+  digits.split(',').list()[1..].all(group => group.size == 3)
 }

@@ -2,13 +2,12 @@
 import csv
 import unicode
 import ./money { Price }
-import ./quote_columns { Columns, PriceColumns, is_left_out }
+import ./reader/quote_columns { Columns, PriceColumns }
 import ./quotes { Chain, Quote, ShareQuote }
-import ./sides { Sides, Title }
-import ./stray_quotes
-
-// Lines are numbered from 1.
-pub data Problem { line: Int, message: Text }
+import ./reader/sides { Sides }
+import ./reader/stray_quotes
+import ./reader/pasted { Problem, Row, separators, split_cells, split_rows }
+import ./reader/vocabulary { is_empty_cell, is_the_share, is_zero, mentions_the_share, read_kind }
 
 // A row that has a problem gives no quotes. `without_market` counts the options that were left out
 // because their bid and ask are both $0.
@@ -24,11 +23,6 @@ pub data Reading {
 pub fn Reading.chain(self) -> Chain? {
   if @problems.is_empty() { Chain.from(@quotes, share: @share) } else { none }
 }
-
-type Row { line: Int, text: Text, cells: List<Text> }
-
-// None stands for spaces.
-const separators: List<csv.Separator?> = ['\t', ';', '|', ',', none]
 
 const columns_hint = "Give the columns as strike, call bid, call ask, put bid, put ask, "
   + "or as type, strike, bid, ask."
@@ -60,7 +54,7 @@ pub fn read(text: Str) -> Reading {
 
     reading.is_share_without_market = row.cells.size == 2 and row.cells.all(cell => is_zero(cell))
     if reading.is_share_without_market { continue }
-    reading.share = row.share_quote() catch problem {
+    reading.share = share_quote(row) catch problem {
       reading.problems.push(problem)
       continue
     }
@@ -74,17 +68,14 @@ pub fn read(text: Str) -> Reading {
   reading
 }
 
-fn is_the_share(cell: Str) -> Bool { cell.lower_ascii() is "share" | "stock" }
-
 // Returns the prices on the share's row, or none for any other line. The row is often typed into a
 // table that was pasted, so it may be separated in a way of its own.
 fn share_prices(line: Str) -> List<Text>? {
-  lower = line.lower_ascii()
-  if not lower.contains("share") and not lower.contains("stock") { return none }
+  if not mentions_the_share(line) { return none }
   for separator in separators {
     cells = (split_cells(line, separator) catch _ { continue }).filter(cell => cell != "")
     if cells.is_empty() or not is_the_share(cells[0]) { continue }
-    prices = cells[1..].filter(cell => not is_left_out(cell))
+    prices = cells[1..].filter(cell => not is_empty_cell(cell))
 
     // A title or a row of headings may start in the same way, as "Stock options" does.
     is_quote = if prices.first() is some(bid) {
@@ -100,11 +91,11 @@ fn share_prices(line: Str) -> List<Text>? {
 }
 
 // Returns none if both prices are left out.
-fn Row.share_quote(self) -> ShareQuote? {
-  if @cells.is_empty() { return none }
-  if @cells.size != 2 { fail @problem(share_hint) }
-  (bid, ask) = (@price(0, "share’s bid"), @price(1, "share’s ask"))
-  if bid > ask { fail @problem("The share’s bid is above its ask.") }
+fn share_quote(row: Row) -> ShareQuote? {
+  if row.cells.is_empty() { return none }
+  if row.cells.size != 2 { fail row.problem(share_hint) }
+  (bid, ask) = (row.price(0, "share’s bid"), row.price(1, "share’s ask"))
+  if bid > ask { fail row.problem("The share’s bid is above its ask.") }
   ShareQuote { bid, ask }
 }
 
@@ -116,11 +107,11 @@ fn read_options(text: Str) -> Reading {
   // of zeros lists no option, so it may stand there too.
   var titles = List<Row>(), zeros = List<Row>()
   for at, row in rows {
-    arranged = row.sides_under(titles)
+    arranged = sides_under(row, titles)
     left = if arranged == :puts_left { quotes.Kind.put } else { quotes.Kind.call }
     if quote_columns.from_headings(row.cells, left) is some(columns) {
       for title in titles {
-        if title.stray_above(row, columns) is some(stray) { return Reading { problems: [stray] } }
+        if stray_above(title, row, columns) is some(stray) { return Reading { problems: [stray] } }
       }
 
       if arranged is :puts_mentioned_first(line) {
@@ -130,16 +121,16 @@ fn read_options(text: Str) -> Reading {
       if arranged != :in_doubt { return read_rows(zeros + rows[at + 1..], columns) }
     }
 
-    if row.price_count() < 3 {
+    if price_count(row) < pasted.prices_in_a_quote {
       titles.push(row)
-    } else if row.has_only_a_strike() {
+    } else if has_only_a_strike(row) {
       zeros.push(row)
     } else {
       break
     }
   }
 
-  if first.price_count() > 0 and quote_columns.from_first_row(first.cells) is some(columns) {
+  if price_count(first) > 0 and quote_columns.from_first_row(first.cells) is some(columns) {
     return read_rows(rows, columns)
   }
 
@@ -147,80 +138,29 @@ fn read_options(text: Str) -> Reading {
 }
 
 // The titles only have a say if this row has headings that leave the sides open.
-fn Row.sides_under(self, titles: [Row]) -> Sides {
-  if not quote_columns.leave_sides_open(@cells) { return :calls_left }
-  sides.under(titles.map(it => Title { line: it.line, text: it.text, cells: it.cells }))
+fn sides_under(row: Row, titles: [Row]) -> Sides {
+  if not quote_columns.leave_sides_open(row.cells) { return :calls_left }
+  sides.under(titles)
 }
 
 // Returns none if this line, which is above the headings, really is a title.
-fn Row.stray_above(self, headings: Row, columns: Columns) -> Problem? {
-  quoted = stray_quotes.quoted_in(@text)
-  if quoted == :share { return @problem(share_hint) }
-  if quoted is none and not separators.any(it => @fits(columns, it)) { return none }
-  @problem(
+fn stray_above(row: Row, headings: Row, columns: Columns) -> Problem? {
+  quoted = stray_quotes.quoted_in(row.text)
+  if quoted == :share { return row.problem(share_hint) }
+  if quoted is none and not separators.any(it => fits(row, columns, it)) { return none }
+  row.problem(
     "These quotes are above the headings on line {headings.line}. "
       + "Keep one row of headings, at the top, and separate every row’s cells in the same way."
   )
 }
 
 // It would give a quote, if it were under the headings and its cells were separated like this.
-fn Row.fits(self, columns: Columns, separator: csv.Separator?) -> Bool {
-  found = Row { ..self, cells: split_cells(@text, separator) }.quotes(columns, []) catch _ {
+fn fits(row: Row, columns: Columns, separator: csv.Separator?) -> Bool {
+  found = quotes_in(Row { ..row, cells: split_cells(row.text, separator) }, columns, []) catch _ {
     return false
   }
 
   not found.is_empty()
-}
-
-fn split_rows(text: Str) -> List<Row> {
-  separator = separator_of(text)
-  var rows = List<Row>()
-  for at, line in text.lines() {
-    // This passes over blank rows, and the rule that's drawn under headings.
-    if line.bytes.all(byte => " \t,;|-:=".has(byte)) { continue }
-    cells = split_cells(line, separator) catch _ {
-      fail Problem { line: at + 1, message: "A quotation mark is out of place." }
-    }
-
-    rows.push(Row { line: at + 1, text: line, cells })
-  }
-
-  rows
-}
-
-// Returns none for a table whose cells have only spaces between them.
-fn separator_of(text: Str) -> csv.Separator? {
-  if text.has('\t') { return '\t' }
-  if text.has(';') { return ';' }
-  if text.has('|') { return '|' }
-  is_spaced = text.lines().any(line => {
-    line.words()
-        .list()
-        .count(word => not word.ends_with(",") and money.read_price(word) is not none)
-      >= 3
-  })
-
-  if is_spaced { none } else { ',' }
-}
-
-fn split_cells(line: Str, separator: csv.Separator?) -> List<Text> {
-  between = separator else return split_at_spaces(line)
-  csv.rows(line, between).flat_map(cells => cells.map(cell => "{cell.trim()}"))
-}
-
-// A heading such as "Call bid" stays in one piece.
-fn split_at_spaces(line: Str) -> List<Text> {
-  var cells = List<Text>()
-  for word in line.words() {
-    follows_kind = cells.last() is some(last) and quote_columns.read_kind(last) is not none
-    if follows_kind and word.lower_ascii() is "bid" | "ask" {
-      cells[cells.size - 1] += word
-    } else {
-      cells.push(word)
-    }
-  }
-
-  cells
 }
 
 fn read_rows(rows: [Row], columns: Columns) -> Reading {
@@ -233,14 +173,14 @@ fn read_rows(rows: [Row], columns: Columns) -> Reading {
       continue
     }
 
-    found = row.quotes(columns, reading.quotes) catch problem {
+    found = quotes_in(row, columns, reading.quotes) catch problem {
       is_meant_for_share = row.cells.join(" ").words().list().first().map(is_the_share) == true
       reading.problems.push(if is_meant_for_share { row.problem(share_hint) } else { problem })
       continue
     }
 
     reading.quotes += found
-    reading.without_market += columns.prices.count(prices => row.has_no_market(prices))
+    reading.without_market += columns.prices.count(prices => has_no_market(row, prices))
   }
 
   reading
@@ -252,7 +192,7 @@ fn second_expiry(rows: [Row], places: [Size]) -> Problem? {
   for row in rows {
     for at in places {
       cell = row.cells[at]
-      if is_left_out(cell) { continue }
+      if is_empty_cell(cell) { continue }
       if first is none { first = cell }
       if first is some(expiry) and not unicode.equals_no_case(cell, expiry) {
         return row.problem(
@@ -265,16 +205,16 @@ fn second_expiry(rows: [Row], places: [Size]) -> Problem? {
   none
 }
 
-fn Row.quotes(self, columns: Columns, earlier: [Quote]) -> List<Quote> {
-  if @cells.size != columns.count {
-    fail @problem("There should be {columns.count} cells, not {@cells.size}.")
+fn quotes_in(row: Row, columns: Columns, earlier: [Quote]) -> List<Quote> {
+  if row.cells.size != columns.count {
+    fail row.problem("There should be {columns.count} cells, not {row.cells.size}.")
   }
 
-  if columns.prices.all(prices => @has_no_prices(prices)) { @check_for_strays(columns) }
-  found = columns.prices.filter_map(prices => @quote(columns, prices))
+  if columns.prices.all(prices => has_no_prices(row, prices)) { check_for_strays(row, columns) }
+  found = columns.prices.filter_map(prices => quote_in(row, columns, prices))
   for quote in found {
     if earlier.any(it => it.kind == quote.kind and it.strike == quote.strike) {
-      fail @problem("The {money.dollars(quote.strike)} {quote.kind.name} is already quoted.")
+      fail row.problem("The {money.dollars(quote.strike)} {quote.kind.name} is already quoted.")
     }
   }
 
@@ -283,57 +223,46 @@ fn Row.quotes(self, columns: Columns, earlier: [Quote]) -> List<Quote> {
 
 // A row with no prices is passed over, so its other cells mustn't hold quotes. One that names an
 // option that isn't listed may have any numbers there.
-fn Row.check_for_strays(self, columns: Columns) {
-  quoted = stray_quotes.quoted_in(@text) else return
-  if quoted == :share { fail @problem(share_hint) }
-  has_kind = columns.kind.map(at => quote_columns.read_kind(@cells[at]) is not none) else true
-  if not has_kind or money.read_price(@cells[columns.strike]) is none {
-    fail @problem("These quotes aren’t in the table’s columns. Put each price in its own cell.")
+fn check_for_strays(row: Row, columns: Columns) {
+  quoted = stray_quotes.quoted_in(row.text) else return
+  if quoted == :share { fail row.problem(share_hint) }
+  has_kind = columns.kind.map(at => read_kind(row.cells[at]) is not none) else true
+  if not has_kind or money.read_price(row.cells[columns.strike]) is none {
+    fail row.problem("These quotes aren’t in the table’s columns. Put each price in its own cell.")
   }
 }
 
 // Returns none if both prices are left out or both are $0, which means that the option isn't
 // listed.
-fn Row.quote(self, columns: Columns, prices: PriceColumns) -> Quote? {
-  if @has_no_prices(prices) or @has_no_market(prices) { return none }
-  kind_cell = if columns.kind is some(at) { @cells[at] } else { "" }
+fn quote_in(row: Row, columns: Columns, prices: PriceColumns) -> Quote? {
+  if has_no_prices(row, prices) or has_no_market(row, prices) { return none }
+  kind_cell = if columns.kind is some(at) { row.cells[at] } else { "" }
   kind = prices.kind
-    else quote_columns.read_kind(kind_cell)
-    else fail @problem("“{kind_cell}” should be call or put.")
+    else read_kind(kind_cell)
+    else fail row.problem("“{kind_cell}” should be call or put.")
 
-  strike = @price(columns.strike, "strike")
-  bid = @price(prices.bid, "{kind.name}’s bid")
-  ask = @price(prices.ask, "{kind.name}’s ask")
-  if strike == 0 { fail @problem("The strike has to be above zero.") }
-  if bid > ask { fail @problem("The {kind.name}’s bid is above its ask.") }
+  strike = row.price(columns.strike, "strike")
+  bid = row.price(prices.bid, "{kind.name}’s bid")
+  ask = row.price(prices.ask, "{kind.name}’s ask")
+  if strike == 0 { fail row.problem("The strike has to be above zero.") }
+  if bid > ask { fail row.problem("The {kind.name}’s bid is above its ask.") }
   Quote { kind, strike, bid, ask }
 }
 
-fn Row.has_no_prices(self, prices: PriceColumns) -> Bool {
-  is_left_out(@cells[prices.bid]) and is_left_out(@cells[prices.ask])
+fn has_no_prices(row: Row, prices: PriceColumns) -> Bool {
+  is_empty_cell(row.cells[prices.bid]) and is_empty_cell(row.cells[prices.ask])
 }
 
-fn Row.has_no_market(self, prices: PriceColumns) -> Bool {
-  is_zero(@cells[prices.bid]) and is_zero(@cells[prices.ask])
+fn has_no_market(row: Row, prices: PriceColumns) -> Bool {
+  is_zero(row.cells[prices.bid]) and is_zero(row.cells[prices.ask])
 }
 
-fn Row.price(self, column: Size, name: Str) -> Price {
-  cell = @cells[column]
-  if is_left_out(cell) { fail @problem("The {name} is missing.") }
-  money.read_price(cell) else {
-    limit = money.dollars(money.max_price)
-    fail @problem("The {name}, “{cell}”, should be from $0 to {limit} in whole cents.")
-  }
-}
-
-fn Row.price_count(self) -> Int { @cells.count(cell => money.read_price(cell) is not none) }
+fn price_count(row: Row) -> Int { row.cells.count(cell => money.read_price(cell) is not none) }
 
 // All of its prices but one are $0.
-fn Row.has_only_a_strike(self) -> Bool { @cells.count(cell => is_zero(cell)) == @price_count() - 1 }
-
-fn Row.problem(self, message: Str) -> Problem { Problem { line: @line, message } }
-
-fn is_zero(cell: Str) -> Bool { money.read_price(cell) == 0 }
+fn has_only_a_strike(row: Row) -> Bool {
+  row.cells.count(cell => is_zero(cell)) == price_count(row) - 1
+}
 
 // Writes quotes as a table that `read` takes back.
 pub fn write(chain: Chain) -> Text {

@@ -2,8 +2,9 @@
 import widgets/dialog
 import widgets/toasts
 import ../desk
-import ../rules/quote_table { Problem }
+import ../rules/quote_table
 import ../rules/quotes { Chain }
+import ../rules/reader/pasted { Problem }
 import ../rules/sample
 import ./quotes_panel { QuotesTable }
 

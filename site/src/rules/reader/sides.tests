@@ -1,7 +1,7 @@
 // Which side of the strike has the calls, where the headings don't say.
-import ./helpers { named_sides, unnamed_sides }
-import ./quote_table { read }
-import ./quotes { Kind }
+import ../helpers { named_sides, unnamed_sides }
+import ../quote_table { read }
+import ../quotes { Kind }
 
 test "a title that only mentions puts before calls is refused, at its line" {
   title = each("Put call parity exercise", "Puts vs calls", "Protective put, covered call")

@@ -1,6 +1,8 @@
 // Tells a row of quotes from a title by its words alone, whatever separates them. Titles have
 // numbers too, as "XYZ options, March 19, 2027, 90 days" does.
-import ./quote_columns
+import ../money
+import ./pasted { cut_at, is_between_cells }
+import ./vocabulary { is_empty_cell, read_kind, resembles_the_share }
 
 pub type Quoted = option | share
 
@@ -54,43 +56,33 @@ fn is_number(word: Word) -> Bool { word is :whole | :decimal }
 // Returns none for what may stand between the prices in a row.
 fn read_word(piece: Str) -> Word? {
   lower = piece.lower_ascii()
-  if quote_columns.is_left_out(lower) { return none }
-  match lower {
-    "bid" | "ask" | "offer" | "strike" | "price" => none
-    "share" | "shares" | "stock" | "stocks" => some(:name(:share))
-    else => if quote_columns.read_kind(lower) is none {
-      some(read_number(lower) else :other)
-    } else {
-      some(:name(:option))
-    }
-  }
+  if is_empty_cell(lower) or lower is "bid" | "ask" | "offer" | "strike" | "price" { return none }
+  if resembles_the_share(lower) { return :name(:share) }
+  if read_kind(lower) is not none { return :name(:option) }
+  read_number(lower) else :other
 }
 
-// It needn't be a price that's allowed, since a row with a mistake is no title either.
+// This is looser than `money.read_price`, since a row with a mistake is no title either. It takes
+// any size, any decimals, and anything before the first comma of its thousands, as in "0,125". But
+// it stops at millions, since "90,120,125,110" is a row with commas between its cells.
 fn read_number(piece: Str) -> Word? {
   if not piece.bytes.all(byte => "0123456789.,".has(byte)) { return none }
   if not piece.bytes.any(byte => byte.is_digit()) { return none }
   (whole, fraction) = piece.cut('.')
   if fraction is some(digits) and (digits.has('.') or digits.has(',')) { return none }
-  groups = whole.split(',').list()
-  is_in_thousands = groups.size <= 3 and groups[1..].all(group => group.size == 3)
-  if is_in_thousands {
+  commas = whole.bytes.count(byte => byte == ',')
+  if commas <= 2 and money.has_commas_by_threes(whole) {
     return if fraction is none { :whole } else { :decimal }
   }
 
-  if groups.size == 2 and fraction is none { :decimal } else { none }
+  if commas == 1 and fraction is none { :decimal } else { none }
 }
 
-// Splits a line at everything that may stand between cells, but not at a comma in a number.
+// Cuts a line so that each number stands whole and bare. So unlike a title's words, its pieces keep
+// a comma that's in a number, and lose the signs and the wide spaces that are around one.
 fn pieces_of(line: Str) -> List<Text> {
-  var spaced = ""
-  for letter in line.chars {
-    is_between = letter is ';' | '|' | '"' | '$' | '€' | '£' | '\u{a0}' | '\u{2000}'..='\u{200a}'
-    spaced.push_char(if is_between { ' ' } else { letter })
-  }
-
   var pieces = List<Text>()
-  for word in spaced.words() {
+  for word in cut_at(line, is_beside_a_number) {
     bare = word.strip_suffix(",") else word
     if read_number(bare) is not none {
       pieces.push(bare)
@@ -102,9 +94,14 @@ fn pieces_of(line: Str) -> List<Text> {
   pieces
 }
 
+fn is_beside_a_number(letter: Char) -> Bool {
+  (is_between_cells(letter) and letter != ',')
+    or letter is '$' | '€' | '£' | '\u{a0}' | '\u{2000}'..='\u{200a}'
+}
+
 // Splits "share:" and "99.95/100.05", but not a date, a time or a negative number.
 fn split_at_marks(cell: Str) -> List<Text> {
   is_date = cell.bytes.first()?.is_digit() == true and not cell.has('.')
-  if is_date or cell.starts_with("-") or quote_columns.is_left_out(cell) { return [cell] }
-  cell.replace("/", " ").replace(":", " ").replace("-", " ").words().list().map(it => "{it}")
+  if is_date or cell.starts_with("-") or is_empty_cell(cell) { return [cell] }
+  cut_at(cell, letter => letter is '/' | ':' | '-')
 }

@@ -1,5 +1,6 @@
 // Works out which column of a pasted table holds what.
-import ./quotes { Kind }
+import ../quotes { Kind }
+import ./vocabulary { read_kind }
 
 // Where the bid and the ask of one option are. With no `kind`, each row says which it is.
 pub data PriceColumns { kind: Kind?, bid: Size, ask: Size }
@@ -14,16 +15,6 @@ pub data Columns {
 }
 
 type Heading = strike | kind | bid(Kind?) | ask(Kind?) | other
-
-pub fn read_kind(cell: Str) -> Kind? {
-  match cell.lower_ascii() {
-    "c" | "call" | "calls" => some(:call)
-    "p" | "put" | "puts" => some(:put)
-    else => none
-  }
-}
-
-pub fn is_left_out(cell: Str) -> Bool { cell.lower_ascii() is "" | "-" | "--" | "–" | "—" | "n/a" }
 
 // The headings have a bid twice, and don't say which is the call's.
 pub fn leave_sides_open(cells: [Text]) -> Bool {

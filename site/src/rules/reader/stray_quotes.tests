@@ -1,7 +1,7 @@
 // Rows of quotes that stand where a title might.
-import ./helpers { from_spreadsheet }
-import ./money
-import ./quote_table { read }
+import ../helpers { from_spreadsheet }
+import ../money
+import ../quote_table { read }
 
 fn lines_refused(text: Str) -> List<Int> { read(text).problems.map(it => it.line) }
 

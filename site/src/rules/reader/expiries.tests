@@ -1,5 +1,5 @@
 // A table's column of expiries.
-import ./quote_table { read }
+import ../quote_table { read }
 
 const two_expiries = """
   expiry,type,strike,bid,ask
