@@ -1,6 +1,7 @@
 import ./drawing { Corner, Drawing, Slope }
 import ./money { Price }
 import ./quote_table
+import ./quote_writer
 import ./quotes { Chain, Kind, Quote, ShareQuote }
 import ./sample
 import ./ticket { Position, Shares, Ticket }
@@ -92,7 +93,7 @@ pub fn chain_of(text: Str) -> Chain {
 
 // The sample as it would be pasted, with its headings first and one space between cells.
 pub fn sample_rows() -> List<Text> {
-  quote_table.write(sample.chain()).lines().map(row => row.words().list().join(" "))
+  quote_writer.write(sample.chain()).lines().map(row => row.words().list().join(" "))
 }
 
 pub const share_row = "share 99.95 100.05"
@@ -114,3 +115,10 @@ pub const unnamed_sides = """
   8.70 8.90 95 3.73 3.87
   3.93 4.07 105 8.90 9.10
   """
+
+pub const call_95 = Quote { kind: :call, strike: 95_00, bid: 7_10, ask: 7_30 }
+pub const put_95 = Quote { kind: :put, strike: 95_00, bid: 2_00, ask: 2_25 }
+
+pub fn problems(text: Str) -> List<Text> {
+  quote_table.read(text).problems.map(it => "{it.line}: {it.message}")
+}

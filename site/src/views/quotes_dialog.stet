@@ -3,6 +3,7 @@ import widgets/dialog
 import widgets/toasts
 import ../desk
 import ../rules/quote_table
+import ../rules/quote_writer
 import ../rules/quotes { Chain }
 import ../rules/reader/pasted { Problem }
 import ../rules/sample
@@ -26,7 +27,7 @@ fn start_from(text: Str) { (@draft, @given) = (some(text), text) }
 
 pub fn open_empty() { start_from("") }
 
-pub fn open_to_edit(chain: Chain) { start_from(quote_table.write(chain)) }
+pub fn open_to_edit(chain: Chain) { start_from(quote_writer.write(chain)) }
 
 pub fn open_with(pasted: Str) {
   if not pasted.is_blank() { start_from(pasted) }

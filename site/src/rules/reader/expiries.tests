@@ -1,4 +1,3 @@
-// A table's column of expiries.
 import ../quote_table { read }
 
 const two_expiries = """
