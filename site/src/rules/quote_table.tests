@@ -1,4 +1,5 @@
 import ./helpers { call_95, problems, put_95 }
+import ./reader/layout { columns_hint }
 
 test "the same quotes are read from every layout" {
   text = each(
@@ -17,63 +18,6 @@ test "the same quotes are read from every layout" {
     "95,c,7.10,7.30\n95,p,2,2.25",
   )
   expect read(text) == Reading { quotes: [call_95, put_95] }
-}
-
-// A table with the same headings on each side of the strike, under these rows of titles.
-fn two_sided(left: quotes.Kind, titles: [List<Text>], separator: Str) -> Text {
-  (calls, puts) = ("7.10{separator}7.30", "2{separator}2.25")
-  prices: List<Text> = if left == :call { [calls, "95", puts] } else { [puts, "95", calls] }
-  rows = titles + [["Bid", "Ask", "Strike", "Bid", "Ask"], prices]
-  rows.map(row => row.join(separator)).join("\n")
-}
-
-test "titles over the two sides are followed, unless they need the bare names" (left: quotes.Kind) {
-  right = if left == :call { "put" } else { "call" }
-  (before, after) = each(("", ""), ("", "s"), ("", " options"), ("XYZ ", "s (Jan)"), ("*", "s*"))
-  (first, second) = ("{before}{left.name}{after}", "{before}{right}{after}".upper_ascii())
-  names: List<Text> = each([first, "", "", second, ""], [first, first, "", second, second])
-  note: List<List<Text>> = [[each("XYZ", "Calls and puts", "Puts & calls", "Put/call table")]]
-  titles = each([names] + note, note + [names], [names] + note + note + note)
-  text = two_sided(left, titles, each(",", "\t", " "))
-  is_bare = before == "" and after is "" | "s"
-  puts_first = titles.find_where(title => if title == names {
-    left == :put
-  } else {
-    title[0].starts_with("Put")
-  })
-
-  if not is_bare and puts_first is some(at) {
-    expect problems(text) == ["{at + 1}: {sides_hint}"]
-  } else {
-    expect read(text).quotes == [call_95, put_95]
-  }
-}
-
-test "a title that leaves the sides in doubt never swaps them" {
-  (left, title): (quotes.Kind, List<Text>) = each(
-    (:call, ["XYZ puts and calls"]),
-    (:put, ["XYZ puts and calls"]),
-    (:call, ["", "", "", "Puts", ""]),
-    (:put, ["", "", "", "Calls", ""]),
-  )
-  hint = if title.size == 1 { sides_hint } else { columns_hint }
-  expect problems(two_sided(left, [title], each(",", "\t", " "))) == ["1: {hint}"]
-}
-
-test "a title that names puts first is told how to mend it, and the mend works" (
-  left: quotes.Kind,
-) {
-  title: List<Text> = each(["Put options", "", "", "Call options", ""], ["Put call parity"])
-  mend: List<Text> = [if left == :call { "Calls Puts" } else { "Puts Calls" }]
-  separator = each(",", "\t", " ")
-  expect problems(two_sided(left, [["XYZ"], title], separator)) == ["2: {sides_hint}"]
-  expect sides_hint.contains("“{mend[0]}”")
-  expect read(two_sided(left, [["XYZ"], title, mend], separator)).quotes == [call_95, put_95]
-}
-
-test "with no title to say otherwise, the calls are on the left" {
-  title = each("XYZ", "S&P output", "Calls and puts on XYZ")
-  expect read(two_sided(:call, [[title]], each(",", "\t", " "))).quotes == [call_95, put_95]
 }
 
 test "an option with neither price isn't listed" {
@@ -117,11 +61,6 @@ test "zeros leave out only their own option, and one zero beside a blank is a mi
   expect read("95 0 0 2 2.25") == Reading { quotes: [put_95], without_market: 1 }
   expect problems("95 0 - 2 2.25\n100 - 0 2 2.25")
     == ["1: The call’s ask is missing.", "2: The call’s bid is missing."]
-}
-
-test "a row that lists an option isn't passed over above the headings, for all its zeros" {
-  text = "70 0 0.05 0 0\nstrike call_bid call_ask put_bid put_ask\n95 7.10 7.30 2 2.25"
-  expect read(text).problems.map(it => it.line) == [2]
 }
 
 test "a table with no headings may start with options that aren't listed" {

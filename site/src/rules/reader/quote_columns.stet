@@ -1,4 +1,5 @@
 // Works out which column of a pasted table holds what.
+import ../money
 import ../quotes { Kind }
 import ./vocabulary { read_kind }
 
@@ -43,8 +44,10 @@ fn columns_headed(name: Str, cells: [Text]) -> List<Size> {
   found
 }
 
-// Guesses the columns of a table that has no headings, from its first row.
+// Guesses the columns of a table that has no headings, from its first row. One price is enough,
+// since that row's options may not be listed.
 pub fn from_first_row(cells: [Text]) -> Columns? {
+  if cells.all(cell => money.read_price(cell) is none) { return none }
   match (cells.size, cells.find_where(cell => read_kind(cell) is not none)) {
     (5, none) => arrange([:strike, :bid(:call), :ask(:call), :bid(:put), :ask(:put)])
     (4, some(0)) => arrange([:kind, :strike, :bid(none), :ask(none)])

@@ -1,15 +1,61 @@
-// Tells a row of quotes from a title by its words alone, whatever separates them. Titles have
-// numbers too, as "XYZ options, March 19, 2027, 90 days" does.
+// Tells a row of quotes from a title, so that no quote is passed over as one. The reader asks in
+// three places, and the three public functions here are all of its answers.
+import csv
 import ../money
-import ./pasted { cut_at, is_between_cells }
-import ./vocabulary { is_empty_cell, read_kind, resembles_the_share }
+import ./option_row
+import ./pasted { Row, cut_at, is_between_cells, prices_in_a_quote, separators, split_cells }
+import ./quote_columns { Columns }
+import ./share_row { share_hint }
+import ./vocabulary { is_empty_cell, is_zero, read_kind, resembles_the_share }
 
-pub type Quoted = option | share
+// A row of zeros has a strike but lists no option, so it may stand above the headings.
+pub type Line = title | zeros | quotes
+
+type Quoted = option | share
 
 type Word = whole | decimal | name(Quoted) | other
 
-// Returns none for a line that may be a title.
-pub fn quoted_in(line: Str) -> Quoted? {
+// While the headings are still to be found, a line can only be judged by the prices in its cells.
+pub fn before_headings(row: Row) -> Line {
+  prices = row.cells.count(cell => money.read_price(cell) is not none)
+  if prices < prices_in_a_quote { return :title }
+  if row.cells.count(cell => is_zero(cell)) == prices - 1 { :zeros } else { :quotes }
+}
+
+// Once they're found, this fails if what was taken for a title has quotes after all: either its
+// words read as quotes, or it would give one under the headings with some separator.
+pub fn check_above_headings(title: Row, headings: Row, columns: Columns) {
+  quoted = quoted_in(title.text)
+  if quoted == :share { fail title.problem(share_hint) }
+  if quoted == :option or separators.any(it => gives_a_quote(title, columns, it)) {
+    fail title.problem(
+      "These quotes are above the headings on line {headings.line}. "
+        + "Keep one row of headings, at the top, and separate every row’s cells in the same way."
+    )
+  }
+}
+
+// Among the rows, one with no prices is passed over, so this fails if its words read as quotes. One
+// that names an option that isn't listed may have any numbers in its other cells.
+pub fn check_among_rows(row: Row, columns: Columns) {
+  if not option_row.has_no_prices(row, columns) { return }
+  quoted = quoted_in(row.text) else return
+  if quoted == :share { fail row.problem(share_hint) }
+  has_kind = columns.kind.map(at => read_kind(row.cells[at]) is not none) else true
+  if not has_kind or money.read_price(row.cells[columns.strike]) is none {
+    fail row.problem("These quotes aren’t in the table’s columns. Put each price in its own cell.")
+  }
+}
+
+fn gives_a_quote(row: Row, columns: Columns, separator: csv.Separator?) -> Bool {
+  cells = split_cells(row.text, separator) catch _ { return false }
+  found = option_row.quotes_in(Row { ..row, cells }, columns) catch _ { return false }
+  not found.is_empty()
+}
+
+// Judges a line by its words alone, whatever separates them, and returns none if it may be a title.
+// Titles have numbers too, as "XYZ options, March 19, 2027, 90 days" does.
+fn quoted_in(line: Str) -> Quoted? {
   words = pieces_of(line).filter_map(piece => read_word(piece))
   if not has_prices(words) { return none }
   if words.has(:name(:share)) and not words.has(:name(:option)) { :share } else { :option }

@@ -175,3 +175,8 @@ test "a row that misses the columns of prices is refused, but one that lists not
   )
   expect lines_refused("last,close,type,strike,bid,ask\n{row}\n1,2,call,95,8.70,8.90") == lines
 }
+
+test "a row that lists an option isn't passed over above the headings, for all its zeros" {
+  text = "70 0 0.05 0 0\nstrike call_bid call_ask put_bid put_ask\n95 7.10 7.30 2 2.25"
+  expect read(text).problems.map(it => it.line) == [2]
+}
