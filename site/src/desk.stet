@@ -36,8 +36,8 @@ pub live cheapest = recipes.cheapest(@constructions)
 live in_use = recipes.in_use(@constructions, @current.picked)
 pub live recipe = @in_use?.recipe
 
-// The whole trade. There's none if the line needs an option that isn't listed.
-pub live built = @in_use?.ticket()
+// Every row, ticked or not. There's none if the line needs an option that isn't listed.
+pub live whole_trade = @in_use?.ticket()
 
 // The ticks are no part of the work, so they're neither saved nor undone. A drag that has changed
 // the line only hides them, in case it's abandoned.
@@ -45,8 +45,8 @@ var settled_ticks = Trial()
 pub live ticks = if @current.drawn == @settled.drawn { @settled_ticks } else { Trial() }
 
 // The ticked rows and the cash, which the figures, the risks and the charts come from.
-pub live remains = @built.map(whole => @ticks.remains_of(whole))
-pub live left_out = @built.map(whole => @ticks.count_left_out(whole)) else 0
+pub live remains = @whole_trade.map(whole => @ticks.remains_of(whole))
+pub live rows_left_out = @whole_trade.map(whole => @ticks.count_left_out(whole)) else 0
 
 pub live shown = @drag?.frame() else frame.for_payoff(@current, @remains)
 
@@ -57,7 +57,9 @@ pub fn tick(row: Row, is_ticked: Bool) {
 
 pub fn tick_all() { @settled_ticks = Trial() }
 
-pub fn change(next: Work) {
+// Makes a change that's saved and can be undone, and ends any drag. It's for a button, a key or the
+// end of a drag. A field calls `set_typed_work`.
+pub fn set_work(next: Work) {
   cancel_drag()
   if next.drawn.corners.size != @settled.drawn.corners.size { @selected = none }
   if next == @settled { return }
@@ -66,13 +68,17 @@ pub fn change(next: Work) {
   @saved.set(next)
 }
 
+pub fn set_line(drawn: Drawing) { set_work(Work { ..@settled, drawn }) }
+
 // Keeps what was typed in a field. A press on the chart only ends the entry after it has begun, so
 // it goes on from the new line.
-pub fn enter(next: Work) {
+pub fn set_typed_work(next: Work) {
   press = if @drag is some(drag) and not drag.has_moved { @drag.take() } else { none }
-  change(next)
+  set_work(next)
   if press is some(begun) { @drag = begun.resumed_on(@settled) }
 }
+
+pub fn set_typed_line(drawn: Drawing) { set_typed_work(Work { ..@settled, drawn }) }
 
 pub fn step_back() {
   var earlier = copy @settled
@@ -85,23 +91,25 @@ pub fn step_forward() {
 }
 
 fn restore(version: Work) {
-  (@drag, @selected) = (none, none)
-  tick_all()
+  drop_unsaved()
   @saved.set(version)
 }
 
 // Undo would erase the other tab's work, so the history goes.
 fn follow_other_tab() {
-  (@drag, @selected) = (none, none)
-  tick_all()
+  drop_unsaved()
   @history.clear()
 }
 
-pub fn redraw(drawn: Drawing) { change(Work { ..@settled, drawn }) }
+// The drag, the selection and the ticks belong to the work that's being replaced.
+fn drop_unsaved() {
+  (@drag, @selected) = (none, none)
+  tick_all()
+}
 
 // Picking the cheapest goes back to following whichever that is.
 pub fn pick(choice: Recipe) {
-  change(Work { ..@settled, picked: if choice == @cheapest?.recipe { none } else { choice } })
+  set_work(Work { ..@settled, picked: if choice == @cheapest?.recipe { none } else { choice } })
 }
 
 pub fn select(handle: Handle?) { @selected = handle }
@@ -111,11 +119,11 @@ pub live can_add_corner = @with_new_corner is not none
 
 pub fn add_corner() {
   (drawn, at) = @with_new_corner else return
-  redraw(drawn)
+  set_line(drawn)
   @selected = :corner(at)
 }
 
-pub fn remove_corner(at: Size) { redraw(@current.drawn.without_corner(at)) }
+pub fn remove_corner(at: Size) { set_line(@current.drawn.without_corner(at)) }
 
 // The selection waits for a move or the release. To change it now would take away a field whose
 // entry hasn't been kept yet.
@@ -131,7 +139,7 @@ pub fn drag_to(spot: Spot) {
 pub fn end_drag() {
   finished = @drag.take() else return
   if not finished.is_kept(@settled) { return select(none) }
-  redraw(finished.drawn)
+  set_line(finished.drawn)
   @selected = finished.handle
 }
 

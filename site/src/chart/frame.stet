@@ -7,10 +7,10 @@ import ./axis { Axis }
 pub data Frame { prices: Axis, amounts: Axis }
 pub data Point { price: Int, amount: Int }
 
-// The frame that shows every strike, the drawn line and the built one.
-pub fn for_payoff(work: Work, built: Ticket?) -> Frame {
+// The frame that shows every strike, the drawn line and what these positions pay.
+pub fn for_payoff(work: Work, held: Ticket?) -> Frame {
   prices = price_axis(work)
-  lines = drawn_points(work, prices) + (built.map(it => payoff_points(it, prices)) else [])
+  lines = drawn_points(work, prices) + (held.map(it => payoff_points(it, prices)) else [])
   least_span = prices.span() * min(work.lot_size, 100) / 3
   Frame { prices, amounts: axis.around(lines.map(point => point.amount), least_span) }
 }
@@ -30,15 +30,15 @@ pub fn drawn_points(work: Work, prices: Axis) -> List<Point> {
   across(prices, work.drawn.corners.map(it => Int(it.price)), price => work.drawn.payoff_at(price))
 }
 
-pub fn payoff_points(built: Ticket, prices: Axis) -> List<Point> {
-  across(prices, built.positions.map(it => Int(it.quote.strike)), price => built.payoff_at(price))
+pub fn payoff_points(held: Ticket, prices: Axis) -> List<Point> {
+  across(prices, held.positions.map(it => Int(it.quote.strike)), price => held.payoff_at(price))
 }
 
 // There's a point at each break-even too, where the shading changes sides.
-pub fn profit_points(built: Ticket, prices: Axis) -> List<Point> {
-  crossings = break_evens.of(built).flat_map(it => it.prices()).filter(it => prices.has(it))
-  strikes = built.positions.map(it => Int(it.quote.strike))
-  across(prices, strikes + crossings, price => built.profit_at(price))
+pub fn profit_points(held: Ticket, prices: Axis) -> List<Point> {
+  crossings = break_evens.of(held).flat_map(it => it.prices()).filter(it => prices.has(it))
+  strikes = held.positions.map(it => Int(it.quote.strike))
+  across(prices, strikes + crossings, price => held.profit_at(price))
 }
 
 // Traces a line from one edge to the other, given the prices at which it bends.

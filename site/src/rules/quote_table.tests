@@ -41,7 +41,7 @@ fn table_of(entries: [Entry], no_market: Str, is_wide: Bool) -> List<Text> {
   })
 }
 
-test "a bid and an ask of $0 are read just as if they were left out" (entries: List<Entry>) {
+test "a bid and an ask of $0 are read just as empty cells are" (entries: List<Entry>) {
   is_wide = each(false, true)
   headings = if is_wide {
     "strike call_bid call_ask put_bid put_ask"

@@ -3,9 +3,8 @@ import icons { Icon }
 import widgets/toasts
 import ../chart/handles { Handle }
 import ../desk
-import ../rules/drawing { Corner, Drawing, Payoff, Side, Slope }
+import ../rules/drawing { Corner, Payoff, Side, Slope }
 import ../rules/money
-import ../rules/work { Work }
 
 type Usd = Decimal(2)
 
@@ -65,12 +64,10 @@ view EndFields(side: Side, slope: Slope) {
     <input
       id="first-number"
       value={slope}
-      on.change={enter(desk.current.drawn.with_slope(side, value))}
+      on.change={desk.set_typed_line(desk.current.drawn.with_slope(side, value))}
     />
   </label>
 }
-
-fn enter(drawn: Drawing) { desk.enter(Work { ..desk.current, drawn }) }
 
 fn set_price(at: Size, cents: Int) {
   drawn = desk.current.drawn
@@ -79,7 +76,7 @@ fn set_price(at: Size, cents: Int) {
     return toasts.show("This corner can’t go past {money.exact(price)}.", kind: :warning)
   }
 
-  enter(drawn.with_corner_moved(at, Corner { ..drawn.corners[at], price }))
+  desk.set_typed_line(drawn.with_corner_moved(at, Corner { ..drawn.corners[at], price }))
 }
 
 fn set_payoff(at: Size, cents: Int) {
@@ -89,5 +86,5 @@ fn set_payoff(at: Size, cents: Int) {
     return toasts.show("A corner can pay or owe at most {limit}.", kind: :warning)
   }
 
-  enter(drawn.with_corner_moved(at, Corner { ..drawn.corners[at], payoff }))
+  desk.set_typed_line(drawn.with_corner_moved(at, Corner { ..drawn.corners[at], payoff }))
 }

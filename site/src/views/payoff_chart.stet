@@ -25,8 +25,8 @@ pub view PayoffChart(shown: Frame) {
   <DragSurface>
     <Grid frame={shown} rows={8}/>
     <Lines label="Your line, and the payoff that whole lots achieve">
-      if desk.remains is some(built) {
-        <polyline class="built" points={shown.path(frame.payoff_points(built, shown.prices))}/>
+      if desk.remains is some(held) {
+        <polyline class="built" points={shown.path(frame.payoff_points(held, shown.prices))}/>
       }
       <polyline class="drawn" points={shown.path(frame.drawn_points(desk.current, shown.prices))}/>
     </Lines>
@@ -44,7 +44,7 @@ view MethodButton(method: Method, label: Str) {
   <button
     class="small"
     aria-pressed={desk.current.method == method}
-    on.click={desk.change(Work { ..desk.current, method })}
+    on.click={desk.set_work(Work { ..desk.current, method })}
   >
     {label}
   </button>
@@ -141,5 +141,5 @@ fn press_key(handle: Handle, event: KeyEvent) {
 }
 
 fn nudge(handle: Handle, across: Int, up: Int) {
-  desk.redraw(handle.nudged(across, up, desk.current, desk.shown))
+  desk.set_line(handle.nudged(across, up, desk.current, desk.shown))
 }

@@ -71,7 +71,7 @@ pub view QuotesDialog() {
         value={edit text}
       ></textarea>
       <Problems problems={@reading.problems}/>
-      <LeftOut count={@reading.without_market}/>
+      <WithoutMarket count={@reading.without_market}/>
       if @reading.is_share_without_market {
         <p role="status">"The share was left out, since its bid and ask are both $0."</p>
       }
@@ -109,7 +109,7 @@ view Problems(problems: [Problem]) {
   </ul>
 }
 
-view LeftOut(count: Int) {
+view WithoutMarket(count: Int) {
   if count == 0 { return }
   <p role="status">
     if count == 1 {
@@ -123,6 +123,6 @@ view LeftOut(count: Int) {
 fn use(chain: Chain) {
   next = desk.current.with_chain(chain)
   if next.drawn != desk.current.drawn { toasts.show("Your line was moved to the new strikes.") }
-  desk.change(next)
+  desk.set_work(next)
   @draft = none
 }

@@ -28,7 +28,7 @@ pub view QuotesPanel(on.revise) {
       <h2>"Quotes"</h2>
       <p>"Prices are per share. You buy at the ask and sell at the bid."</p>
     </hgroup>
-    <QuotesTable chain={desk.current.chain} held={desk.built}/>
+    <QuotesTable chain={desk.current.chain} held={desk.whole_trade}/>
     <Terms/>
   </section>
 }
@@ -59,7 +59,7 @@ fn set_lot_size(text: Str) {
   lot_size = ticket.read_lot_size(text)
     else return toasts.show("Shares in a lot are a whole number from 1 to 1,000.", kind: :warning)
 
-  desk.enter(Work { ..desk.current, lot_size })
+  desk.set_typed_work(Work { ..desk.current, lot_size })
 }
 
 fn set_rate(text: Str) {
@@ -68,14 +68,14 @@ fn set_rate(text: Str) {
     kind: :warning,
   )
 
-  desk.enter(Work { ..desk.current, interest: Interest { ..desk.current.interest, rate } })
+  desk.set_typed_work(Work { ..desk.current, interest: Interest { ..desk.current.interest, rate } })
 }
 
 fn set_days(text: Str) {
   days = interest.read_days(text)
     else return toasts.show("Days to expiry are a whole number from 1 to 3,650.", kind: :warning)
 
-  desk.enter(Work { ..desk.current, interest: Interest { ..desk.current.interest, days } })
+  desk.set_typed_work(Work { ..desk.current, interest: Interest { ..desk.current.interest, days } })
 }
 
 pub view QuotesTable(chain: Chain, held: Ticket?) {

@@ -10,7 +10,7 @@ pub view ShapeBar() {
     for shape in Shape.all {
       <button
         class="small"
-        on.click={desk.redraw(shape.drawn_on(desk.current.chain, desk.current.lot_size))}
+        on.click={desk.set_line(shape.drawn_on(desk.current.chain, desk.current.lot_size))}
       >
         <svg viewBox="0 0 100 100" preserveAspectRatio="none" aria-hidden="true">
           <polyline points={thumbnail(shape)}/>

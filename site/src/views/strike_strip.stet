@@ -11,7 +11,7 @@ pub view StrikeStrip(frame: Frame) {
   <div class="strikes" class.crowded={is_crowded(desk.fitted.bends, frame)} aria-hidden="true">
     <small>"Lots"</small>
     for bend in desk.fitted.bends key bend.strike {
-      if bend.lots == 0 or desk.built is none {
+      if bend.lots == 0 or desk.whole_trade is none {
         <i style.left="{frame.x(bend.strike)}%"></i>
       } else {
         <b class.sale={bend.lots < 0} style.left="{frame.x(bend.strike)}%">

@@ -15,13 +15,13 @@ pub view TicketPanel() {
       if desk.remains is some(held) {
         <button
           class="small ghost"
-          on.click={copy_out(wording.summary(held, left_out: desk.left_out))}
+          on.click={copy_out(wording.summary(held, left_out: desk.rows_left_out))}
         >
           <Icon name={icons.clipboard_copy}/>"Copy"
         </button>
       }
     </header>
-    if desk.built is some(whole) and desk.remains is some(held) {
+    if desk.whole_trade is some(whole) and desk.remains is some(held) {
       if wording.unlimited_loss(held) is some(warning) {
         <div class="unlimited" role="alert">
           <Icon name={icons.triangle_alert}/>
@@ -37,7 +37,7 @@ pub view TicketPanel() {
       <div class="positions" tabindex="-1">
         <Positions whole={whole}/>
         <div role="status">
-          if desk.left_out > 0 { <LeftOut count={desk.left_out}/> }
+          if desk.rows_left_out > 0 { <RowsLeftOut count={desk.rows_left_out}/> }
         </div>
       </div>
       <Totals held={held}/>
@@ -65,7 +65,7 @@ pub view TicketPanel() {
 
 fn cap_the_loss() {
   if desk.current.with_loss_capped() is some(capped) {
-    desk.change(capped)
+    desk.set_work(capped)
   } else {
     toasts.show("These quotes can’t cap this loss.", kind: :warning)
   }
@@ -131,7 +131,7 @@ view TickBox(listing: Listing) {
   </label>
 }
 
-view LeftOut(count: Int) {
+view RowsLeftOut(count: Int) {
   <div class="left-out">
     <p>{wording.rows_left_out(count)}</p>
     <button class="small" on.click={desk.tick_all()}>"Put them back"</button>

@@ -6,10 +6,10 @@ import ./addition { Addition }
 import ./tables
 
 pub view WorkingPanel() {
-  live steps = desk.built.map(held => working.steps(desk.current, desk.fitted, held)) else []
-  live why_empty = if desk.built is none {
+  live steps = desk.whole_trade.map(held => working.steps(desk.current, desk.fitted, held)) else []
+  live why_empty = if desk.whole_trade is none {
     "There’s nothing to show until the line can be built."
-  } else if desk.built?.shares is not none {
+  } else if desk.whole_trade?.shares is not none {
     "In whole lots this line is straight, so it needs no contracts."
   } else {
     "In whole lots this line is flat, so it needs no contracts."
@@ -32,7 +32,8 @@ pub view WorkingPanel() {
         "{money.dollars(desk.current.lot_size * 100)} for each $1 of price. Selling one turns it down."
       </p>
     </hgroup>
-    if desk.built is some(held) and working.shares_explained(desk.fitted, held) is some(words) {
+    if desk.whole_trade is some(held)
+        and working.shares_explained(desk.fitted, held) is some(words) {
       <p class="shares">{words}</p>
     }
     <data_table.Table table={@table} label="Working" empty={@why_empty}/>
@@ -49,6 +50,6 @@ pub view WorkingPanel() {
       "prices don’t go below zero, so the line starts there, whatever slope its left end was given. "
       "A line that never turns is matched at today’s price."
     </p>
-    if desk.built is some(held) { <Addition held={held} prices={desk.shown.prices}/> }
+    if desk.whole_trade is some(held) { <Addition held={held} prices={desk.shown.prices}/> }
   </section>
 }
