@@ -7,6 +7,7 @@ import ./assembly { can_share_all }
 import ./fit { Bend, Fit }
 import ./interest { Interest, parts_in_one }
 import ./quotes { Chain, Kind, has_both, has_strike }
+import ./ticket { trade_price }
 
 pub fn puts(fit: Fit, chain: Chain, interest: Interest) -> List<Int> {
   claim if every bend in fit.bends { has_strike(chain, bend.strike) } {
@@ -84,5 +85,5 @@ fn premiums(bend: Bend, put_lots: Int, chain: Chain) -> Int? {
 
 fn premium(kind: Kind, strike: Int, lots: Int, chain: Chain) -> Int? {
   quote = try chain.find(kind, strike)
-  lots * (if lots > 0 { quote.ask } else { quote.bid })
+  lots * trade_price(lots, quote.bid, quote.ask)
 }

@@ -2,9 +2,15 @@
 import json { Json }
 import ./money { is_rounded }
 
+const max_rate = 100_00
+const max_days = 3_650
+
 // In hundredths of a percent a year.
-pub type Rate = Int where 0 <= it <= 100_00
-pub type Days = Int where 1 <= it <= 3_650
+pub type Rate = Int where 0 <= it <= max_rate
+pub const rate_hint = "Interest is from 0 to {max_rate / 100}% a year, with at most two decimals."
+
+pub type Days = Int where 1 <= it <= max_days
+pub const days_hint = "Days to expiry are a whole number from 1 to {max_days.with_commas()}."
 
 pub data Interest { rate: Rate = 0, days: Days = 90 }
 pub Interest is Json

@@ -1,13 +1,18 @@
 // A set of positions in options and shares, with what it costs today and what it pays at expiry.
 import ./interest { Interest, discounted, grown }
-import ./money
+import ./money { Price }
 import ./quotes { Chain, Kind, Quote, ShareQuote }
 
 pub const max_lot_size = 1000
 
 // The number of shares that one contract covers.
-pub type LotSize = Int where 1 <= it <= max_lot_size, "A lot has from 1 to 1,000 shares."
+pub type LotSize = Int where 1 <= it <= max_lot_size
 
+pub const lot_size_hint =
+  "Shares in a lot are a whole number from 1 to {max_lot_size.with_commas()}."
+
+// Unlike the rate and the days, this takes a plus sign. Its field was once read as a plain Int,
+// which took one, and an entry that worked then still does.
 pub fn read_lot_size(text: Str) -> LotSize? {
   LotSize.of(try money.read_whole(text.trim().strip_prefix("+") else text))
 }
@@ -103,10 +108,12 @@ pub spec fn is_quoted(ticket: Ticket, chain: Chain) -> Bool {
     and if ticket.shares is some(shares) { chain.share == shares.quote }
 }
 
-// The price for each share that this position trades at.
-pub fn Position.price(self) -> Int {
-  if @lots > 0 { @quote.ask } else { @quote.bid }
+// The price for each share: the ask for a purchase, and the bid for a sale.
+pub fn trade_price(lots: Int, bid: Price, ask: Price) -> Int {
+  if lots > 0 { ask } else { bid }
 }
+
+pub fn Position.price(self) -> Int { trade_price(@lots, @quote.bid, @quote.ask) }
 
 // A sale's cost is negative.
 pub fn Position.cost(self, lot_size: LotSize) -> Int {
@@ -130,9 +137,7 @@ fn Position.payoff_per_share(self, price: Int) -> Int {
   if gain > 0 { @lots * gain } else { 0 }
 }
 
-pub fn Shares.price(self) -> Int {
-  if @lots > 0 { @quote.ask } else { @quote.bid }
-}
+pub fn Shares.price(self) -> Int { trade_price(@lots, @quote.bid, @quote.ask) }
 
 pub fn Ticket.share_lots(self) -> Int {
   claim result == net_shares(self)

@@ -56,27 +56,25 @@ view Terms() {
 }
 
 fn set_lot_size(text: Str) {
-  lot_size = ticket.read_lot_size(text)
-    else return toasts.show("Shares in a lot are a whole number from 1 to 1,000.", kind: :warning)
-
+  lot_size = ticket.read_lot_size(text) else return refuse(ticket.lot_size_hint)
   desk.set_typed_work(Work { ..desk.current, lot_size })
 }
 
 fn set_rate(text: Str) {
-  rate = interest.read_rate(text) else return toasts.show(
-    "Interest is from 0 to 100% a year, with at most two decimals.",
-    kind: :warning,
-  )
-
-  desk.set_typed_work(Work { ..desk.current, interest: Interest { ..desk.current.interest, rate } })
+  rate = interest.read_rate(text) else return refuse(interest.rate_hint)
+  set_interest(Interest { ..desk.current.interest, rate })
 }
 
 fn set_days(text: Str) {
-  days = interest.read_days(text)
-    else return toasts.show("Days to expiry are a whole number from 1 to 3,650.", kind: :warning)
-
-  desk.set_typed_work(Work { ..desk.current, interest: Interest { ..desk.current.interest, days } })
+  days = interest.read_days(text) else return refuse(interest.days_hint)
+  set_interest(Interest { ..desk.current.interest, days })
 }
+
+fn set_interest(terms: Interest) {
+  desk.set_typed_work(Work { ..desk.current, interest: terms })
+}
+
+fn refuse(hint: Str) { toasts.show(hint, kind: :warning) }
 
 pub view QuotesTable(chain: Chain, held: Ticket?) {
   live rows = chain.strikes().map(strike => StrikeRow { strike })
