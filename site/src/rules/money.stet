@@ -115,5 +115,6 @@ fn is_in_thousands(digits: Str) -> Bool {
 
 // Each comma has three digits after it.
 pub fn has_commas_by_threes(digits: Str) -> Bool {
-  digits.split(',').list()[1..].all(group => group.size == 3)
+  groups = digits.cut(',').1 else return true
+  groups.split(',').list().all(group => group.size == 3)
 }

@@ -101,11 +101,11 @@ fn is_number(word: Word) -> Bool { word is :whole | :decimal }
 
 // Returns none for what may stand between the prices in a row.
 fn read_word(piece: Str) -> Word? {
-  lower = piece.lower_ascii()
-  if is_empty_cell(lower) or lower is "bid" | "ask" | "offer" | "strike" | "price" { return none }
-  if resembles_the_share(lower) { return :name(:share) }
-  if read_kind(lower) is not none { return :name(:option) }
-  read_number(lower) else :other
+  if read_number(piece) is some(number) { return number }
+  if is_empty_cell(piece) { return none }
+  if piece.lower_ascii() is "bid" | "ask" | "offer" | "strike" | "price" { return none }
+  if resembles_the_share(piece) { return :name(:share) }
+  if read_kind(piece) is none { :other } else { :name(:option) }
 }
 
 // This is looser than `money.read_price`, since a row with a mistake is no title either. It takes
