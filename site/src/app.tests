@@ -1,11 +1,15 @@
-import test_tabs { css, open_tab, role }
+import test_tabs { BrowserTab, css, open_tab, role }
 import ./browsing {
-  built_line, drawn_line, figures, first_line, open_with, price_of_mark, read_line, risk_titles,
-  trades, use_quotes,
+  built_line, drawn_line, figures, fill_in, first_line, open_with, price_of_mark, read_line,
+  risk_titles, trades, use_quotes,
 }
 import ./rules/helpers { line }
 
 with test_tabs
+
+fn position_rows(tab: BrowserTab) -> List<Text> {
+  tab.texts(css(".ticket td")).filter(it => it != "").chunks(3).map(it => it.join(" | "))
+}
 
 test "the page opens with a line, and what whole lots make of it" {
   tab = open_tab("/")
@@ -15,14 +19,39 @@ test "the page opens with a line, and what whole lots make of it" {
 
 test "the positions are listed with their cost and their break-evens" {
   tab = open_tab("/")
-  expect tab.texts(css(".ticket td")).filter(it => it != "").chunks(3).map(it => it.join(" | "))
-    == [
-      "Buy 2 × $90 put | $2.25 ask | $450.00",
-      "Sell 2 × $100 put | $5.95 bid | −$1,190.00",
-      "Sell 1 × $110 call | $2.50 bid | −$250.00",
-    ]
+  expect position_rows(tab) == [
+    "Buy 2 × $90 put | $2.25 ask | $450.00",
+    "Sell 2 × $100 put | $5.95 bid | −$1,190.00",
+    "Sell 1 × $110 call | $2.50 bid | −$250.00",
+  ]
   expect tab.texts(css(".totals dd")) == ["−$990.00", "$2,000.00", "$1,010.00"]
   expect figures(tab) == ["$1,010", "Unlimited", "$990", "$95.05", "$119.90"]
+}
+
+test "the example in README.md runs as it's shown" {
+  tab = open_tab("/")
+  tab.click("Paste quotes")
+  tab.paste(
+    "Table of quotes",
+    """
+      type  strike    bid    ask
+      call      90  12.05  12.35
+      call     100   5.95   6.15
+      call     110   2.50   2.60
+      """,
+  )
+  tab.click("Use these quotes")
+  tab.click("Butterfly")
+  expect drawn_line(tab) == [(88, 0), (90, 0), (100, 1_000), (110, 0), (112, 0)]
+  tab.click("Corner 2")
+  fill_in(tab, "Pays $", "2000")
+  expect position_rows(tab) == [
+    "Buy 2 × $90 call | $12.35 ask | $2,470.00",
+    "Sell 4 × $100 call | $5.95 bid | −$2,380.00",
+    "Buy 2 × $110 call | $2.60 ask | $520.00",
+  ]
+  expect figures(tab) == ["$610", "$610", "$1,390", "$93.05", "$106.95"]
+  expect tab.is_visible("You pay")
 }
 
 test "each figure stands under its own name" {
