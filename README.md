@@ -1,9 +1,9 @@
 # Draw the Payoff
 
 This page is for junior analysts who are learning to build a payoff from options. You draw what you
-want to be paid at each price of a share, and paste some made-up quotes. The page finds the options
-and shares that come closest in whole lots. It lists them with their cost, every break-even price
-and the risks that are left.
+want to be paid at each price of a share, and paste some made-up quotes. The page rounds that to
+whole lots of options and shares. It lists them with their cost, every break-even price and the
+risks that are left.
 
 It has no server, and keeps your work in the browser. It's written in Stet, whose pages are
 experimental, and has only been tried in Chromium.
